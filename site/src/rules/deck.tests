@@ -1,0 +1,36 @@
+test "a 24 foot deck has 19 joists at 16 inches" {
+  deck = Deck {}
+  expect deck.last_joist() == 18
+  expect deck.measure(Span { row: 0, from: 3, to: 9 }) == 8 * foot
+}
+
+test "the last bay takes up an odd length" {
+  deck = Deck { length: 10 * foot }
+  expect deck.last_joist() == 8
+  expect deck.measure(Span { row: 0, from: 7, to: 8 }) == 8 * inch
+}
+
+test "a joist that would overlap the end of the frame is left out" {
+  expect Deck { length: 8 * foot + 2 * inch }.last_joist() == 6
+  expect Deck { length: 8 * foot + 3 * inch }.last_joist() == 7
+}
+
+test "only the pieces at the ends of a row overhang" {
+  deck = Deck { length: 8 * foot, overhang: inch }
+  expect deck.measure(Span { row: 0, from: 0, to: 2 }) == 33 * inch
+  expect deck.measure(Span { row: 0, from: 2, to: 4 }) == 32 * inch
+  expect deck.measure(Span { row: 0, from: 0, to: 6 }) == 98 * inch
+}
+
+test "the last row is ripped to fit" {
+  // 25 rows and their gaps take 140 5/8 of the 144 inches.
+  expect Deck {}.row_count() == 26
+  expect Deck {}.row_width(24) == 5 * inch + 8
+  expect Deck {}.row_width(25) == 3 * inch + 6
+}
+
+test "a width that ends in a gap needs no further row" {
+  deck = Deck { width: 45 * inch }
+  expect deck.row_count() == 8
+  expect deck.row_width(7) == deck.board_width
+}
