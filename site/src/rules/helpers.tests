@@ -1,0 +1,12 @@
+import ./deck { Deck, Joist, Row, Span }
+import ./lengths { foot }
+import ./plan { Plan }
+
+pub fn span(row: Row, from: Joist, to: Joist) -> Span { Span { row, from, to } }
+
+// A plan with nothing laid, and boards of these lengths in feet, whose ids count up from 0.
+pub fn plan_with(feet: [Int], deck: Deck = Deck {}) -> Plan {
+  var plan = Plan(deck)
+  for length in feet { plan.add_board(length * foot) }
+  plan
+}

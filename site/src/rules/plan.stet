@@ -1,0 +1,161 @@
+// The plan for a deck: which boards there are, and which piece is cut from which.
+//
+// An offcut is never stored. It's whatever a board has left after its pieces and their saw cuts, so
+// there's no second record of it to forget when a piece is removed. Other modules can only change a
+// plan by the methods here, which all have to keep the claims below.
+import ./deck { Deck, Span }
+import ./lengths { foot }
+
+pub const shortest_board = foot
+pub const longest_board = 24 * foot
+
+pub type BoardLength = Int where shortest_board <= it <= longest_board
+pub type BoardId = Size
+pub type Origin = on_hand | to_buy
+
+pub data Board { length: BoardLength, origin: Origin }
+pub data Piece { span: Span, board: BoardId }
+
+// A piece is cut from what's left of a board in the pile, or from a new board of some length.
+pub type Source = pile(BoardId) | store(BoardLength)
+
+pub type Refusal = off_the_deck | too_few_joists | already_covered | too_short | not_there | in_use
+
+pub type Plan {
+  pub readonly deck: Deck,
+  pub readonly boards: Map<BoardId, Board>,
+  pub readonly pieces: List<Piece>,
+}
+  // Every piece runs from one of the deck's joists to another, and spans enough of them.
+  claim every piece in @pieces {
+    piece.span.row < @deck.row_count()
+      and piece.span.to <= @deck.last_joist()
+      and piece.span.to - piece.span.from + 1 >= @deck.min_joists
+  }
+  // No part of the deck is covered twice.
+  claim every later in 0..@pieces.size {
+    every earlier in 0..later { not @pieces[earlier].span.overlaps(@pieces[later].span) }
+  }
+  // Every piece has a board, and no board gives more than it has. Its last piece may reach its very
+  // end, and so needs no room for a saw cut.
+  claim every piece in @pieces { @boards.has(piece.board) }
+  claim every id, board in @boards { wood_used(@deck, @pieces, id) <= board.length + @deck.kerf }
+  // No board is bought for nothing.
+  claim every id, board in @boards {
+    board.origin == :on_hand or @pieces.any(piece => piece.board == id)
+  }
+
+// The length of a board's pieces, with a saw cut after each.
+pub spec fn wood_used(deck: Deck, pieces: [Piece], id: BoardId) -> Int {
+  pieces.sum(piece => if piece.board == id { deck.measure(piece.span) + deck.kerf } else { 0 })
+}
+
+pub fn Plan.new(deck: Deck) -> Plan { Plan { deck, boards: Map(), pieces: [] } }
+
+// The length of a board's offcut, or of the board itself if nothing is cut from it.
+pub fn Plan.leftover(self, id: BoardId) -> Int {
+  claim result == match @boards.get(id) {
+    some(board) => max(0, board.length - wood_used(@deck, @pieces, id))
+    none => 0
+  }
+
+  board = @boards.get(id) else return 0
+  used = @pieces.sum(it => if it.board == id { @deck.measure(it.span) + @deck.kerf } else { 0 })
+  max(0, board.length - used)
+}
+
+pub fn Plan.length_of(self, source: Source) -> Int {
+  match source {
+    :pile(id) => @leftover(id)
+    :store(length) => length
+  }
+}
+
+pub fn Plan.is_cut(self, id: BoardId) -> Bool { @pieces.any(piece => piece.board == id) }
+
+pub fn Plan.is_bare(self, span: Span) -> Bool {
+  not @pieces.any(piece => piece.span.overlaps(span))
+}
+
+pub fn Plan.piece_on(self, span: Span) -> Piece? {
+  @pieces.first_where(piece => piece.span == span)
+}
+
+fn Plan.unused_id(self) -> BoardId {
+  claim not @boards.has(result)
+
+  var id = 0
+  while @boards.has(id) { id += 1 }
+  id
+}
+
+pub fn Plan.add_board(edit self, length: BoardLength) {
+  claim @boards.size == old @boards.size + 1 and @pieces == old @pieces
+
+  @boards[@unused_id()] = Board { length, origin: :on_hand }
+}
+
+pub fn Plan.discard_board(edit self, id: BoardId) {
+  claim fails == old @is_cut(id) and @pieces == old @pieces
+
+  if @is_cut(id) { fail Refusal.in_use }
+  _ = @boards.swap_remove(id)
+}
+
+// Covers a span with one piece.
+pub fn Plan.lay(edit self, span: Span, source: Source) {
+  claim succeeds
+    == old (@deck.allows(span) and @is_bare(span) and @deck.measure(span) <= @length_of(source))
+  claim if fails { identical(self, old self) }
+  claim if succeeds {
+    @pieces.map(it => it.span) == (old @pieces).map(it => it.span) + [span]
+  }
+
+  match source {
+    :pile(id) => @put(Piece { span, board: id }, @boards.get(id) else fail Refusal.not_there)
+    :store(length) => @put(Piece { span, board: @unused_id() }, Board { length, origin: :to_buy })
+  }
+}
+
+// Adds a piece, and `board` as its board if the plan doesn't have that yet.
+fn Plan.put(edit self, piece: Piece, board: Board) {
+  available = if @boards.has(piece.board) { @leftover(piece.board) } else { board.length }
+
+  if not @deck.has(piece.span) { fail Refusal.off_the_deck }
+  if not @deck.allows(piece.span) { fail Refusal.too_few_joists }
+  if not @is_bare(piece.span) { fail Refusal.already_covered }
+  if @deck.measure(piece.span) > available { fail Refusal.too_short }
+
+  if not @boards.has(piece.board) { @boards[piece.board] = board }
+  @pieces.push(piece)
+}
+
+// Takes up the piece that covers a span. Any pieces that were cut from its offcut stay where they
+// are, and the board's one offcut grows.
+pub fn Plan.remove(edit self, span: Span) -> ignorable Piece {
+  claim succeeds == (old @pieces).any(piece => piece.span == span)
+  claim if fails { identical(self, old self) }
+  claim if succeeds { @pieces.size == old @pieces.size - 1 and @is_bare(span) }
+  claim every piece in old @pieces { piece.span == span or @pieces.has(piece) }
+
+  // Its own board gets back the piece and one saw cut, and no other board gets anything.
+  claim if succeeds {
+    every id: BoardId {
+      old wood_used(@deck, @pieces, id) - wood_used(@deck, @pieces, id)
+        == if id == result.board { @deck.measure(span) + @deck.kerf } else { 0 }
+    }
+  }
+
+  // No board appears or changes its length, and none that's on hand is lost.
+  claim every id, board in @boards { (old @boards).get(id) == board }
+  claim every id, board in old @boards { board.origin == :to_buy or @boards.has(id) }
+
+  position = @pieces.find_where(piece => piece.span == span) else fail Refusal.not_there
+  removed = @pieces.remove(position)
+  is_needed = @pieces.any(piece => piece.board == removed.board)
+  if @boards[removed.board].origin == :to_buy and not is_needed {
+    _ = @boards.swap_remove(removed.board)
+  }
+
+  removed
+}

@@ -1,0 +1,58 @@
+import ./helpers { plan_with, span }
+import ./lengths { inch }
+
+test "a piece takes its length and a saw cut from its board" {
+  var plan = plan_with([10])
+  plan.lay(span(0, 0, 7), :pile(0))
+  expect plan.leftover(0) == 8 * inch - 2
+}
+
+test "a board can be used to its very end" {
+  var plan = plan_with([8])
+  plan.lay(span(0, 0, 6), :pile(0))
+  expect plan.leftover(0) == 0
+}
+
+test "an 8 foot board doesn't give two 4 foot pieces, because of the saw cut" {
+  var plan = plan_with([8])
+  plan.lay(span(0, 0, 3), :pile(0))
+  expect plan.lay(span(1, 0, 3), :pile(0)) fails :too_short
+}
+
+test "a piece that breaks a rule is refused" {
+  var plan = plan_with([16])
+  plan.lay(span(0, 0, 3), :pile(0))
+  expect plan.lay(span(0, 2, 5), :pile(0)) fails :already_covered
+  expect plan.lay(span(0, 3, 4), :pile(0)) fails :too_few_joists
+  expect plan.lay(span(0, 16, 19), :pile(0)) fails :off_the_deck
+  expect plan.lay(span(26, 0, 3), :pile(0)) fails :off_the_deck
+  expect plan.lay(span(0, 3, 6), :pile(1)) fails :not_there
+}
+
+test "removing a piece leaves the one that was cut from its offcut" {
+  var plan = plan_with([16])
+  plan.lay(span(0, 0, 6), :pile(0))
+  plan.lay(span(1, 0, 3), :pile(0))
+  plan.remove(span(0, 0, 6))
+  expect plan.pieces == [Piece { span: span(1, 0, 3), board: 0 }]
+  expect plan.leftover(0) == 12 * foot - 2
+  expect plan.remove(span(0, 0, 6)) fails :not_there
+}
+
+test "a new board is bought for as long as any piece needs it" {
+  var plan = plan_with([])
+  plan.lay(span(0, 0, 6), :store(16 * foot))
+  plan.lay(span(1, 0, 3), :pile(0))
+  plan.remove(span(0, 0, 6))
+  expect plan.boards.values() == [Board { length: 16 * foot, origin: :to_buy }]
+  plan.remove(span(1, 0, 3))
+  expect plan.boards.is_empty()
+}
+
+test "a board can't be discarded once it's cut" {
+  var plan = plan_with([16, 12])
+  plan.lay(span(0, 0, 6), :pile(0))
+  expect plan.discard_board(0) fails :in_use
+  plan.discard_board(1)
+  expect plan.boards.keys() == [0]
+}
