@@ -1,0 +1,107 @@
+// The cut list, which follows each board through the saw, and accounts for all of its length.
+import ./deck { Deck, Span }
+import ./plan { Board, BoardId, BoardLength, Piece, Plan }
+
+// One piece, and the wood that the saw takes as it's cut off.
+pub data Cut { number: Int, span: Span, length: Int, sawdust: Int }
+
+pub type SawnBoard {
+  pub readonly id: BoardId,
+  pub readonly board: Board,
+  pub readonly cuts: List<Cut>,
+  pub readonly leftover: Int,
+}
+  // Pieces, saw cuts and the leftover add up exactly to the board, and none of them is negative.
+  claim @cuts.sum(cut => cut.length) + @cuts.sum(cut => cut.sawdust) + @leftover == @board.length
+  claim @leftover >= 0 and every cut in @cuts { cut.length > 0 and cut.sawdust >= 0 }
+
+// Whether `sawn` is a true account of one of the plan's boards.
+spec fn follows(sawn: SawnBoard, plan: Plan) -> Bool {
+  pieces = plan.pieces.filter(piece => piece.board == sawn.id)
+
+  plan.boards.get(sawn.id) == sawn.board
+    and sawn.cuts.map(cut => cut.span) == pieces.map(piece => piece.span)
+    and every cut in sawn.cuts { cut.length == plan.deck.measure(cut.span) }
+    and takes_full_kerfs(sawn.cuts, sawn.leftover, plan.deck.kerf)
+}
+
+// Each cut takes the width of the blade, though the last takes less if the board runs out.
+spec fn takes_full_kerfs(cuts: [Cut], leftover: Int, kerf: Int) -> Bool {
+  every at in 0..cuts.size {
+    cuts[at].sawdust == kerf or (cuts[at].sawdust < kerf and at == cuts.size - 1 and leftover == 0)
+  }
+}
+
+fn saw(plan: Plan, id: BoardId, first_number: Int) -> SawnBoard {
+  require plan.boards.has(id)
+  claim result.id == id and follows(result, plan)
+
+  // What comes off the saw is the offcut that the pile offers.
+  claim result.leftover == plan.leftover(id)
+
+  board = plan.boards[id]
+  pieces = plan.pieces.filter(piece => piece.board == id)
+  (cuts, leftover) = cut_off(plan.deck, pieces, board.length, first_number)
+  SawnBoard { id, board, cuts, leftover }
+}
+
+spec fn wood_for(deck: Deck, pieces: [Piece]) -> Int {
+  pieces.sum(piece => deck.measure(piece.span) + deck.kerf)
+}
+
+// Cuts the pieces from one length of wood in turn, and returns the cuts and what's left.
+fn cut_off(deck: Deck, pieces: [Piece], whole: BoardLength, first_number: Int) -> (List<Cut>, Int) {
+  proved require every piece in pieces { deck.measure(piece.span) > 0 }
+  proved require wood_for(deck, pieces) <= whole + deck.kerf
+  claim result.0.map(cut => cut.span) == pieces.map(piece => piece.span)
+  claim every cut in result.0 {
+    cut.length == deck.measure(cut.span) and cut.length > 0 and cut.sawdust >= 0
+  }
+
+  claim takes_full_kerfs(result.0, result.1, deck.kerf)
+  claim result.0.sum(cut => cut.length) + result.0.sum(cut => cut.sawdust) + result.1 == whole
+  claim result.1 == max(0, whole - wood_for(deck, pieces))
+
+  var cuts = List<Cut>(), leftover: Int = whole
+  for at, piece in pieces {
+    invariant cuts.map(cut => cut.span) == pieces[..at].map(it => it.span)
+    invariant every cut in cuts {
+      cut.length == deck.measure(cut.span) and cut.length > 0 and cut.sawdust >= 0
+    }
+
+    invariant takes_full_kerfs(cuts, leftover, deck.kerf)
+    invariant cuts.sum(cut => cut.length) + cuts.sum(cut => cut.sawdust) + leftover == whole
+    invariant leftover == max(0, whole - wood_for(deck, pieces[..at]))
+
+    length = deck.measure(piece.span)
+    prove wood_for(deck, pieces[at + 1..]) >= 0
+    prove length <= leftover
+    sawdust = min(deck.kerf, leftover - length)
+    cuts.push(Cut { number: first_number + at, span: piece.span, length, sawdust })
+    leftover -= length + sawdust
+  }
+
+  (cuts, leftover)
+}
+
+// Every board, cut or not, in order. The cuts are numbered from 1, a board at a time, so that each
+// board goes on the saw once.
+pub fn cut_list(plan: Plan) -> List<SawnBoard> {
+  claim is_permutation(result.map(sawn => sawn.id), plan.boards.keys())
+  claim every sawn in result { follows(sawn, plan) }
+
+  var boards = List<SawnBoard>(), next_number = 1
+  for id in plan.boards.keys().sorted() {
+    sawn = saw(plan, id, next_number)
+    next_number += sawn.cuts.size
+    boards.push(sawn)
+  }
+
+  boards
+}
+
+// Boards go by letters, from A to Z and then AA, so that nobody takes one for a cut's number.
+pub fn board_name(id: BoardId) -> Text {
+  letter = Char(u8('A') + u8(id % 26))
+  if id < 26 { "{letter}" } else { "{board_name(id / 26 - 1)}{letter}" }
+}

@@ -1,0 +1,26 @@
+import ./helpers { plan_with, span }
+import ./lengths { foot }
+
+test "cuts are numbered a board at a time" {
+  var plan = plan_with([16, 10, 12])
+  plan.lay(span(0, 0, 9), :pile(2))
+  plan.lay(span(1, 0, 6), :pile(0))
+  plan.lay(span(2, 0, 3), :pile(0))
+
+  boards = cut_list(plan)
+  expect boards.map(sawn => sawn.leftover) == [4 * foot - 4, 10 * foot, 0]
+  expect boards.flat_map(sawn => sawn.cuts) == [
+    Cut { number: 1, span: span(1, 0, 6), length: 8 * foot, sawdust: 2 },
+    Cut { number: 2, span: span(2, 0, 3), length: 4 * foot, sawdust: 2 },
+    Cut { number: 3, span: span(0, 0, 9), length: 12 * foot, sawdust: 0 },
+  ]
+}
+
+test "a cut that's nearer the end than the blade is wide takes just what's there" {
+  var plan = plan_with([])
+  plan.lay(span(0, 0, 6), :store(8 * foot + 1))
+  sawn = cut_list(plan)[0]
+  expect sawn.cuts[0].sawdust == 1 and sawn.leftover == 0
+}
+
+expect [0, 25, 26, 27, 701, 702].map(id => board_name(id)) == ["A", "Z", "AA", "AB", "ZZ", "AAA"]
