@@ -1,0 +1,76 @@
+// The deck as seen from above.
+import extra/zoomable { Zoomable }
+import /site/src/job
+import /site/src/rules/cuts { Cut, SawnBoard, board_name }
+import /site/src/rules/joints { Flag }
+import /site/src/rules/lengths { in_feet }
+import /site/src/words
+import ./scale { Area, Scale, drawing_width }
+
+live layout = Scale(job.deck)
+
+pub view Drawing() {
+  <Zoomable label="Drawing of the deck">
+    <svg
+      class="deck"
+      viewBox="0 0 {drawing_width} {@layout.height()}"
+      font-size={@layout.font_size()}
+    >
+      <Frame/>
+      for sawn in job.sawn_boards key sawn.id {
+        for cut in sawn.cuts key cut.span { <LaidPiece sawn={sawn} cut={cut}/> }
+      }
+      for flag in job.flags key flag { <FlagMark flag={flag}/> }
+    </svg>
+  </Zoomable>
+}
+
+view Block(area: Area, ...rect) {
+  <rect x={area.x} y={area.y} width={area.width} height={area.height} .../>
+}
+
+view Frame() {
+  <g aria-hidden="true">
+    for joist in 0..=job.deck.last_joist() {
+      area = @layout.joist(joist)
+      <Block class="joist" area={area}/>
+      <text class="ruler" x={area.middle_x()} y={area.y - 12.0}>"{joist + 1}"</text>
+    }
+    for row in 0..job.deck.row_count() {
+      area = @layout.row(row)
+      <text class="ruler" x={area.x - 15.0} y={area.middle_y()}>"{row + 1}"</text>
+    }
+  </g>
+}
+
+view LaidPiece(sawn: SawnBoard, cut: Cut) {
+  area = @layout.span(cut.span)
+
+  <g class="piece {sawn.board.origin.name} shade-{sawn.id % 5}" aria-label={words.place(cut.span)}>
+    <Block area={area} rx="1.5"/>
+    if area.height >= @layout.font_size() {
+      <text x={area.middle_x()} y={area.middle_y()}>
+        <tspan class="cut-number">"#{cut.number}"</tspan>
+        if area.width > @layout.font_size() * 8.5 {
+          " {board_name(sawn.id)} · {in_feet(cut.length)}"
+        }
+      </text>
+    }
+  </g>
+}
+
+// A ring round the two joints.
+view FlagMark(flag: Flag) {
+  (upper, lower) = (@layout.row(flag.row), @layout.row(flag.row + 1))
+  left = @layout.cut_x(min(flag.joist, flag.next_joist))
+  right = @layout.cut_x(max(flag.joist, flag.next_joist))
+  room = @layout.font_size() * 0.8
+  ring = Area {
+    x: left - room,
+    y: upper.y - room / 3.0,
+    width: right - left + 2.0 * room,
+    height: lower.y + lower.height - upper.y + room / 1.5,
+  }
+
+  <Block class="flag" area={ring} rx={room}/>
+}

@@ -1,0 +1,52 @@
+// Where the parts of a deck go in its drawing, which is to scale.
+import /site/src/rules/deck { Deck, Joist, Row, Span, joist_thickness }
+
+pub const drawing_width = 1000.0
+
+const margin = 30.0
+const most_height = 620.0
+
+pub data Area { x: F64, y: F64, width: F64, height: F64 }
+
+pub fn Area.middle_x(self) -> F64 { @x + @width / 2.0 }
+pub fn Area.middle_y(self) -> F64 { @y + @height / 2.0 }
+
+// `factor` is the drawing's units to a sixteenth, and `left` is where the frame begins.
+pub type Scale { deck: Deck, factor: F64, left: F64 }
+
+pub fn Scale.new(deck: Deck) -> Scale {
+  factor =
+    min((drawing_width - 2.0 * margin) / F64(deck.row_length()), most_height / F64(deck.width))
+  Scale { deck, factor, left: (drawing_width - F64(deck.length) * factor) / 2.0 }
+}
+
+fn Scale.size(self, length: Int) -> F64 { F64(length) * @factor }
+
+pub fn Scale.height(self) -> F64 { @size(@deck.width) + 2.0 * margin }
+
+pub fn Scale.cut_x(self, joist: Joist) -> F64 { @left + @size(@deck.cut_line(joist)) }
+
+pub fn Scale.span(self, span: Span) -> Area {
+  Area {
+    x: @cut_x(span.from),
+    y: margin + @size(span.row * @deck.pitch()),
+    width: @size(@deck.measure(span)),
+    height: @size(@deck.row_width(span.row)),
+  }
+}
+
+pub fn Scale.row(self, row: Row) -> Area { @span(Span { row, from: 0, to: @deck.last_joist() }) }
+
+// The two end joists are flush with the frame, and the others are centered on their marks.
+pub fn Scale.joist(self, joist: Joist) -> Area {
+  edge = (@deck.cut_line(joist) - joist_thickness / 2).clamp(0, @deck.length - joist_thickness)
+  Area {
+    x: @left + @size(edge),
+    y: margin,
+    width: @size(joist_thickness),
+    height: @size(@deck.width),
+  }
+}
+
+// Text has to fit on a board.
+pub fn Scale.font_size(self) -> F64 { min(13.0, @size(@deck.board_width) * 0.64) }
