@@ -82,6 +82,14 @@ pub fn Deck.has(self, span: Span) -> Bool {
 // Whether a piece may cover this span.
 pub fn Deck.allows(self, span: Span) -> Bool { @has(span) and span.joist_count() >= @min_joists }
 
+// Whether wood is too short for any piece. A narrow last bay lets in a shorter piece than the rest
+// of the row does.
+pub fn Deck.is_scrap(self, length: Int) -> Bool {
+  bays = min(@min_joists - 1, @last_joist())
+  at_right_end = Span { row: 0, from: @last_joist() - bays, to: @last_joist() }
+  length < min(bays * @spacing, @measure(at_right_end))
+}
+
 // However a row is divided, its pieces reach from one end to the other, with nothing between them.
 pub proof fn pieces_fill_their_row(deck: Deck, row: Row, from: Joist, joint: Joist, to: Joist) {
   claim deck.measure(Span { row, from: 0, to: deck.last_joist() }) == deck.row_length()

@@ -34,3 +34,11 @@ test "a width that ends in a gap needs no further row" {
   expect deck.row_count() == 8
   expect deck.row_width(7) == deck.board_width
 }
+
+test "wood that would make a piece isn't scrap" (deck: Deck, from: Joist) {
+  span = Span { row: 0, from, to: min(90, from + deck.min_joists - 1) }
+  if deck.allows(span) { expect not deck.is_scrap(deck.measure(span)) }
+}
+
+expect Deck {}.is_scrap(32 * inch - 1)
+expect not Deck { length: 10 * foot }.is_scrap(24 * inch)

@@ -61,3 +61,9 @@ fn close_pairs(row: Row, joints: [Joist], next_joints: [Joist], stagger: Int) ->
   pairs = joints.flat_map(joist => next_joints.map(next_joist => Flag { row, joist, next_joist }))
   pairs.filter(pair => pair.bays_apart() < stagger)
 }
+
+// Whether a joint here would be too close to one in the row before or the row after.
+pub fn would_be_flagged(plan: Plan, row: Row, joist: Joist) -> Bool {
+  neighbors = in_row(plan, row - 1) + in_row(plan, row + 1)
+  neighbors.any(other => (other - joist).abs() < plan.deck.stagger)
+}

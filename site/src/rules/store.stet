@@ -1,0 +1,20 @@
+// What the lumberyard sells.
+import ./lengths { foot }
+import ./plan { BoardLength }
+
+pub type Usd = Decimal(2)
+pub type Price = Usd where 0 < it <= 1000, "Give a price from 0.01 to 1,000 dollars."
+
+pub data Offer { length: BoardLength, price: Price, is_sold: Bool = true }
+
+// These prices are only a place to start.
+pub fn usual_offers() -> List<Offer> {
+  [
+    Offer { length: 8 * foot, price: 11.50 },
+    Offer { length: 10 * foot, price: 14.50 },
+    Offer { length: 12 * foot, price: 17.25 },
+    Offer { length: 14 * foot, price: 20.50 },
+    Offer { length: 16 * foot, price: 23.00 },
+    Offer { length: 20 * foot, price: 33.00 },
+  ]
+}
