@@ -1,9 +1,17 @@
 // A page that assigns lumber to the rows of a deck.
+import ./job
 import ./views/drawing { Drawing }
+import ./views/picker { Picker }
 
 view Page() {
-  <main>
+  <div class="page">
     <h1>"Deck Board Layout"</h1>
-    <Drawing/>
-  </main>
+    <main>
+      <div class="board">
+        <Drawing/>
+        <p class="news" role="status">{job.news}</p>
+      </div>
+      <Picker/>
+    </main>
+  </div>
 }

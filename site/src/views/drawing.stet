@@ -2,8 +2,10 @@
 import extra/zoomable { Zoomable }
 import /site/src/job
 import /site/src/rules/cuts { Cut, SawnBoard, board_name }
+import /site/src/rules/deck { Span }
 import /site/src/rules/joints { Flag }
 import /site/src/rules/lengths { in_feet }
+import /site/src/selection
 import /site/src/words
 import ./scale { Area, Scale, drawing_width }
 
@@ -17,9 +19,11 @@ pub view Drawing() {
       font-size={@layout.font_size()}
     >
       <Frame/>
+      for gap in job.gaps key gap { <Gap span={gap}/> }
       for sawn in job.sawn_boards key sawn.id {
         for cut in sawn.cuts key cut.span { <LaidPiece sawn={sawn} cut={cut}/> }
       }
+      <Selection/>
       for flag in job.flags key flag { <FlagMark flag={flag}/> }
     </svg>
   </Zoomable>
@@ -43,10 +47,43 @@ view Frame() {
   </g>
 }
 
+view Gap(span: Span) {
+  <Block
+    class="gap"
+    area={@layout.span(span)}
+    role="button"
+    aria-label="Gap: {words.place(span)}"
+    on.click={selection.select(span)}
+  />
+}
+
+// The outline of the selected stretch, and the piece that the wood under the pointer would give.
+view Selection() {
+  if selection.preview is some(outcome) {
+    area = @layout.span(outcome.span)
+    <g class="preview" class.flagged={outcome.is_flagged}>
+      <Block area={area}/>
+      <text x={area.middle_x()} y={area.middle_y()}>
+        {in_feet(outcome.length)}
+        if outcome.is_flagged { ", joint too close" }
+      </text>
+    </g>
+  }
+  if selection.stretch is some(stretch) {
+    <Block class="outline" area={@layout.span(stretch.span)} rx="2"/>
+  }
+}
+
 view LaidPiece(sawn: SawnBoard, cut: Cut) {
   area = @layout.span(cut.span)
 
-  <g class="piece {sawn.board.origin.name} shade-{sawn.id % 5}" aria-label={words.place(cut.span)}>
+  <g
+    class="piece {sawn.board.origin.name} shade-{sawn.id % 5}"
+    class.same-board={selection.stretch?.board == sawn.id}
+    role="button"
+    aria-label="Piece: {words.place(cut.span)}"
+    on.click={selection.select(cut.span)}
+  >
     <Block area={area} rx="1.5"/>
     if area.height >= @layout.font_size() {
       <text x={area.middle_x()} y={area.middle_y()}>

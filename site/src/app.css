@@ -1,0 +1,10 @@
+.page { display: grid; grid-template-columns: minmax(0, 1fr); gap: 0.75rem; max-width: 100rem; margin-inline: auto; padding: 0.75rem 1.25rem 3rem }
+
+main { display: grid; grid-template-columns: minmax(0, 1fr); gap: 1rem 1.25rem; align-items: start }
+.board { display: grid; grid-template-columns: minmax(0, 1fr); gap: 0.6rem }
+.news { min-height: 1.5em; font-size: 0.9rem }
+
+@media screen and (min-width: 60rem) {
+  main { grid-template-columns: minmax(0, 1fr) 21.5rem; grid-template-rows: auto 1fr }
+  main > :global(aside) { position: sticky; top: 0.75rem; grid-area: 1 / 2 / 3; max-height: calc(100dvh - 4.5rem) }
+}

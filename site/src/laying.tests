@@ -1,0 +1,94 @@
+import test_tabs { css, open_tab }
+import ./helpers { news, offcuts, selected, whole_boards }
+
+with test_tabs
+
+test "a board is cut back to a joist, and its remainder goes back to the pile" {
+  tab = open_tab("/")
+  expect selected(tab) == "Row 9, joists 15 to 19"
+  expect whole_boards(tab) == ["16' × 3", "14' × 4", "12' × 5", "10' × 5", "8' × 6"]
+  expect tab.texts(css(".shelf.whole .outcome"))[0] == `Cut 5' 4", leaves 10' 7 7/8"`
+
+  tab.click("Use 16' board")
+  expect news(tab) == `Laid 5' 4" in row 9. Board F has 10' 7 7/8" left in the pile.`
+  expect whole_boards(tab)[0] == "16' × 2"
+  expect offcuts(tab) == [`10' 7 7/8"`, `6' 7 3/4"`]
+  expect selected(tab) == "Row 10, joists 1 to 19"
+
+  // The saw cut has left this offcut an eighth of an inch short of the ninth joist.
+  tab.click(`Use 10' 7 7/8" offcut`)
+  expect selected(tab) == "Row 10, joists 8 to 19"
+  expect offcuts(tab) == [`6' 7 3/4"`]
+  expect tab.is_visible(`4 scraps too short to lay, 3' 11 1/8" in all`)
+}
+
+test "removing a piece doesn't bring back an offcut that has been used" {
+  tab = open_tab("/")
+  tab.click("Use 16' board")
+  tab.click(`Use 10' 7 7/8" offcut`)
+
+  tab.click("Piece: Row 9, joists 15 to 19")
+  expect tab.count(css(".same-board")) == 2
+  tab.click("Remove")
+  expect whole_boards(tab)[0] == "16' × 2"
+  expect offcuts(tab) == [`6' 7 7/8"`, `6' 7 3/4"`]
+
+  tab.click("Piece: Row 10, joists 1 to 8")
+  tab.click("Remove")
+  expect news(tab) == "Removed a piece from row 10. Board F is whole again."
+  expect whole_boards(tab)[0] == "16' × 3"
+  expect offcuts(tab) == [`6' 7 3/4"`]
+}
+
+test "a new board's offcut goes when its last piece does" {
+  tab = open_tab("/")
+  tab.click("Buy 20' board")
+  expect offcuts(tab) == [`14' 7 7/8"`, `6' 7 3/4"`]
+  tab.click("Piece: Row 9, joists 15 to 19")
+  tab.click("Remove")
+  expect news(tab) == "Removed a piece from row 9. Board AP is off the shopping list."
+  expect offcuts(tab) == [`6' 7 3/4"`]
+}
+
+test "any row can be started, from either end" {
+  tab = open_tab("/")
+  tab.click("Gap: Row 20, joists 1 to 19")
+  tab.click("From the right")
+  tab.click("Use 8' board")
+  expect tab.is_visible("Piece: Row 20, joists 13 to 19")
+  expect selected(tab) == "Row 20, joists 1 to 13"
+}
+
+test "a piece can be swapped for other wood that's long enough" {
+  tab = open_tab("/")
+  tab.click("Piece: Row 2, joists 1 to 10")
+  expect tab.is_disabled("Use 10' board")
+  tab.click("Use 16' board")
+  expect whole_boards(tab)[..3] == ["16' × 2", "14' × 4", "12' × 6"]
+  expect tab.is_visible("12' from board F. Pick wood to swap it.")
+}
+
+test "a joint that lines up is foretold, and then flagged" {
+  tab = open_tab("/")
+  tab.click("Gap: Row 20, joists 1 to 19")
+  tab.click("Use 8' board")
+  tab.click("Gap: Row 21, joists 1 to 19")
+  tab.hover("Use 12' board")
+  expect tab.texts(css(".preview")) == ["12'"]
+  tab.hover("Use 8' board")
+  expect tab.texts(css(".preview")) == ["8', joint too close"]
+  tab.click("Use 8' board")
+  expect tab.count(css(".flag")) == 2 and tab.count(css(".preview")) == 0
+}
+
+test "a piece is drawn from the center of one joist to the center of another" {
+  tab = open_tab("/")
+  piece = tab.bounding_box("Piece: Row 3, joists 5 to 15")
+  centers = tab.bounding_boxes(css(".joist")).map(joist => joist.x + joist.width / 2.0)
+  expect (piece.x - centers[4]).abs() < 1.0
+  expect (piece.x + piece.width - centers[14]).abs() < 1.0
+
+  // A real pointer has to get through the frame that pans the drawing.
+  tab.click("Piece: Row 3, joists 5 to 15")
+  expect selected(tab) == "Row 3, joists 5 to 15"
+}

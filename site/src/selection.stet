@@ -1,0 +1,36 @@
+// The stretch that's being worked on, and the wood that could go there.
+import ./job
+import ./rules/choices
+import ./rules/deck { Span }
+import ./rules/plan { Source }
+import ./rules/stretches { End, Stretch }
+
+// The selection is kept as a place on the deck, so that it still means something after the pieces
+// there have changed.
+var place: Span? = none
+var pointed_at: Source? = none
+
+// The end of a gap that the next piece is laid against.
+pub var start = End.left
+
+pub live stretch = stretch_at(@place) else first_gap()
+pub live wood = choices.list(job.plan, job.offers, @stretch, @start)
+pub live preview = @wood.first_where(choice => @pointed_at == choice.source)?.outcome
+
+fn stretch_at(wanted: Span?) -> Stretch? {
+  span = try wanted
+  if span.row >= job.deck.row_count() { return none }
+  stretches.in_row(job.plan, span.row).first_where(other => other.span.overlaps(span))
+}
+
+fn first_gap() -> Stretch? { Stretch { span: try job.gaps.first(), board: none } }
+
+// With none, the selection is the first gap.
+pub fn select(span: Span?) {
+  @place = span
+  @pointed_at = none
+}
+
+pub fn point_at(source: Source?) { @pointed_at = source }
+
+pub fn start_from(end: End) { @start = end }

@@ -1,0 +1,60 @@
+// Says which stretch is selected, and has the controls that apply to it.
+import icons { Icon }
+import /site/src/job
+import /site/src/laying
+import /site/src/rules/cuts { board_name }
+import /site/src/rules/deck { Span }
+import /site/src/rules/lengths { in_feet }
+import /site/src/rules/plan { BoardId }
+import /site/src/rules/stretches { End }
+import /site/src/selection
+import /site/src/words
+
+pub view SelectedStretch() {
+  <div class="selected-stretch">
+    if selection.stretch is some(stretch) {
+      <h2 aria-live="polite">{words.place(stretch.span)}</h2>
+      match stretch.board {
+        some(board) => <SelectedPiece span={stretch.span} board={board}/>
+        none => <SelectedGap span={stretch.span}/>
+      }
+    } else {
+      <h2>"The deck is covered"</h2>
+      <p>"Select a piece on the drawing to change it."</p>
+    }
+  </div>
+}
+
+view SelectedGap(span: Span) {
+  <p>
+    <strong>{in_feet(job.deck.measure(span))}</strong>
+    if job.deck.allows(span) {
+      " to cover. Pick wood for it below."
+    } else {
+      " is too short for a piece. Remove or lengthen one beside it."
+    }
+  </p>
+  <div class="segmented" role="group" aria-label="End to start from">
+    for end in End.all {
+      <button
+        class="small"
+        aria-pressed={selection.start == end}
+        on.click={selection.start_from(end)}
+      >
+        "From the {end.name}"
+      </button>
+    }
+  </div>
+}
+
+view SelectedPiece(span: Span, board: BoardId) {
+  <p>
+    <strong>{in_feet(job.deck.measure(span))}</strong>
+    " from board {board_name(board)}. Pick wood to swap it."
+  </p>
+  <div class="controls">
+    <button class="small" on.click={laying.remove_selected()}>
+      <Icon name={icons.trash_2}/>"Remove"
+    </button>
+  </div>
+}
