@@ -1,11 +1,18 @@
 // A page that assigns lumber to the rows of a deck.
+import widgets/tooltips
 import ./job
 import ./views/drawing { Drawing }
 import ./views/picker { Picker }
+import ./views/toolbar { Toolbar }
 
 view Page() {
   <div class="page">
-    <h1>"Deck Board Layout"</h1>
+    <Toolbar/>
+    if job.is_unreadable {
+      <p class="alert warning" role="alert">
+        "The plan that was saved here can't be read, so this is the example."
+      </p>
+    }
     <main>
       <div class="board">
         <Drawing/>
@@ -13,5 +20,6 @@ view Page() {
       </div>
       <Picker/>
     </main>
+    <tooltips.Tooltips/>
   </div>
 }

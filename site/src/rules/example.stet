@@ -2,6 +2,8 @@
 import ./deck { Deck, Joist, Span }
 import ./lengths { foot }
 import ./plan { BoardId, Plan }
+import ./project { Project }
+import ./store { usual_offers }
 
 // How many boards there are of each length in feet.
 const boards_on_hand = [(8, 16), (5, 14), (12, 12), (6, 10), (10, 8)]
@@ -19,7 +21,9 @@ const rows_laid: List<List<(Joist, BoardId)>> = [
   [(5, 4), (14, 19)],
 ]
 
-pub fn plan() -> Plan {
+pub fn project() -> Project { Project { plan: partly_laid(), offers: usual_offers() } }
+
+fn partly_laid() -> Plan {
   var example = Plan(Deck {})
   for (count, feet) in boards_on_hand {
     for _ in 0..count { example.add_board(feet * foot) }

@@ -3,6 +3,7 @@
 // An offcut is never stored. It's whatever a board has left after its pieces and their saw cuts, so
 // there's no second record of it to forget when a piece is removed. Other modules can only change a
 // plan by the methods here, which all have to keep the claims below.
+import json { Json }
 import ./deck { Deck, Span }
 import ./lengths { foot }
 
@@ -33,17 +34,23 @@ pub type Plan {
       and piece.span.to - piece.span.from + 1 >= @deck.min_joists
   }
   // No part of the deck is covered twice.
+  // allow(slow-guard): The largest deck has only a few thousand pieces.
   claim every later in 0..@pieces.size {
     every earlier in 0..later { not @pieces[earlier].span.overlaps(@pieces[later].span) }
   }
-  // Every piece has a board, and no board gives more than it has. Its last piece may reach its very
-  // end, and so needs no room for a saw cut.
+  // Every piece comes from one of the boards.
   claim every piece in @pieces { @boards.has(piece.board) }
+  // No board gives more than it has. Its last piece may reach its very end, with no saw cut.
+  // allow(slow-guard): There are about as many boards as pieces.
   claim every id, board in @boards { wood_used(@deck, @pieces, id) <= board.length + @deck.kerf }
   // No board is bought for nothing.
+  // allow(slow-guard): There are about as many boards as pieces.
   claim every id, board in @boards {
     board.origin == :on_hand or @pieces.any(piece => piece.board == id)
   }
+
+// A plan that's read is tested against those claims, and refused if it breaks one.
+pub Plan is Json
 
 // The length of a board's pieces, with a saw cut after each.
 pub spec fn wood_used(deck: Deck, pieces: [Piece], id: BoardId) -> Int {

@@ -1,0 +1,3 @@
+header { display: flex; flex-wrap: wrap; gap: 0.6rem; align-items: center }
+h1 { font-size: 1.35rem }
+.tools { display: flex; gap: 0.25rem; margin-inline-start: auto }

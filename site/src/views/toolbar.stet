@@ -1,0 +1,30 @@
+// The page's title, and the controls for the job as a whole.
+import icons { Icon }
+import /site/src/job
+
+pub view Toolbar() {
+  <header>
+    <img src="/logo.svg" alt="" width="32" height="32"/>
+    <h1>"Deck Board Layout"</h1>
+    <div class="tools">
+      <button
+        class="ghost icon"
+        aria-label="Undo"
+        data-tip="Undo"
+        disabled={not job.can_undo}
+        on.click={job.undo()}
+      >
+        <Icon name={icons.undo_2}/>
+      </button>
+      <button
+        class="ghost icon"
+        aria-label="Redo"
+        data-tip="Redo"
+        disabled={not job.can_redo}
+        on.click={job.redo()}
+      >
+        <Icon name={icons.redo_2}/>
+      </button>
+    </div>
+  </header>
+}
