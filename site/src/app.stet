@@ -1,6 +1,8 @@
 // A page that assigns lumber to the rows of a deck.
+import widgets/toasts
 import widgets/tooltips
 import ./job
+import ./views/deck_form { DeckForm }
 import ./views/drawing { Drawing }
 import ./views/picker { Picker }
 import ./views/toolbar { Toolbar }
@@ -15,11 +17,13 @@ view Page() {
     }
     <main>
       <div class="board">
+        <DeckForm/>
         <Drawing/>
         <p class="news" role="status">{job.news}</p>
       </div>
       <Picker/>
     </main>
+    <toasts.ToastList/>
     <tooltips.Tooltips/>
   </div>
 }

@@ -7,3 +7,10 @@ pub fn selected(tab: BrowserTab) -> Text { tab.texts(css(".selected-stretch h2")
 pub fn whole_boards(tab: BrowserTab) -> List<Text> { tab.texts(css(".shelf.whole .size")) }
 
 pub fn offcuts(tab: BrowserTab) -> List<Text> { tab.texts(css(".shelf.offcut .size")) }
+
+pub fn fill_in(tab: BrowserTab, field: Str, text: Str) {
+  tab.type(field, text)
+  tab.press("enter")
+}
+
+pub fn has_toast(tab: BrowserTab, text: Str) -> Bool { tab.has_text(css(".toasts"), text) }

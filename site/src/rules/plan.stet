@@ -166,3 +166,21 @@ pub fn Plan.remove(edit self, span: Span) -> ignorable Piece {
 
   removed
 }
+
+// The same pile on another deck, with as many of the pieces that `keeps` accepts as still fit.
+pub fn Plan.moved_to(self, deck: Deck, keeps: fn(Span) -> Bool) -> Plan {
+  claim result.deck == deck
+  claim every id, board in @boards { board.origin == :to_buy or result.boards.get(id) == board }
+
+  var on_hand = copy @boards
+  on_hand.retain((_, board) => board.origin == :on_hand)
+
+  var moved = Plan { deck, boards: on_hand, pieces: [] }
+  for piece in @pieces {
+    if keeps(piece.span) {
+      moved.put(piece, @boards[piece.board]) catch _ { continue }
+    }
+  }
+
+  moved
+}

@@ -1,0 +1,65 @@
+// Changes to the deck's measurements, and what becomes of the pieces that are already laid.
+import ./deck { Deck }
+import ./lengths { Unit, foot, inch }
+import ./plan { Plan }
+import ./stretches
+
+pub table Measurement | label: Str             | unit: Unit | least: Int | most: Int {
+  length              | "Deck length"          | :feet      | 4 * foot   | 60 * foot
+  width               | "Deck width"           | :feet      | foot       | 40 * foot
+  spacing             | "Joist spacing"        | :inches    | 8 * inch   | 24 * inch
+  board_width         | "Board width"          | :inches    | 3 * inch   | 12 * inch
+  gap                 | "Gap between rows"     | :inches    | 0          | inch
+  overhang            | "Overhang at each end" | :inches    | 0          | 4 * inch
+  kerf                | "Saw cut"              | :inches    | 0          | inch / 2
+}
+
+pub fn Measurement.get(self, deck: Deck) -> Int {
+  match self {
+    :length => deck.length
+    :width => deck.width
+    :spacing => deck.spacing
+    :board_width => deck.board_width
+    :gap => deck.gap
+    :overhang => deck.overhang
+    :kerf => deck.kerf
+  }
+}
+
+// Returns none if the value is out of range.
+pub fn Measurement.set(self, deck: Deck, value: Int) -> Deck? {
+  claim never panics
+  claim (result is some(changed) and @get(changed) == value) == (@least <= value <= @most)
+
+  if not (@least <= value <= @most) { return none }
+  match self {
+    :length => Deck { ..deck, length: value }
+    :width => Deck { ..deck, width: value }
+    :spacing => Deck { ..deck, spacing: value }
+    :board_width => Deck { ..deck, board_width: value }
+    :gap => Deck { ..deck, gap: value }
+    :overhang => Deck { ..deck, overhang: value }
+    :kerf => Deck { ..deck, kerf: value }
+  }
+}
+
+// Keeps the pieces that still make sense on the new deck, and gives the rest back to their boards.
+pub fn resized(plan: Plan, deck: Deck) -> Plan {
+  joists_have_moved = deck.spacing != plan.deck.spacing
+
+  // On a longer deck, the pieces that reached the old end would leave a joint in line in every row.
+  old_end = plan.deck.last_joist()
+  is_longer = deck.last_joist() > old_end
+
+  moved =
+    plan.moved_to(deck, span => not joists_have_moved and not (is_longer and span.to == old_end))
+  without_stubs(moved)
+}
+
+// A gap that's too short for any piece is opened up, by taking up the pieces beside it.
+fn without_stubs(plan: Plan) -> Plan {
+  stubs = stretches.gaps(plan).filter(gap => not plan.deck.allows(gap))
+  plan.moved_to(plan.deck, span => {
+    not stubs.any(stub => stub.row == span.row and (stub.from == span.to or stub.to == span.from))
+  })
+}

@@ -1,0 +1,7 @@
+.deck-form { display: flex; flex-wrap: wrap; gap: 0.5rem 0.6rem; align-items: end }
+.deck-form > label { width: 6.9rem }
+label { gap: 0.15rem; font-size: 0.8rem }
+input, select { width: 100%; min-width: 0 }
+
+.more { display: grid; grid-template-columns: 1fr 1fr; gap: 0.6rem; align-items: end }
+.whole-line { grid-column: 1 / -1 }
