@@ -1,5 +1,5 @@
 // The wood that's left to pick from.
-import ./plan { BoardId, Plan }
+import ./plan { BoardId, BoardLength, Plan }
 
 pub data Stock { board: BoardId, length: Int, is_offcut: Bool }
 
@@ -22,4 +22,19 @@ pub fn pile(plan: Plan) -> List<Stock> {
 
   found.sort_by(stock => (-stock.length, stock.board))
   found
+}
+
+// The boards on hand of one length, and those of them that nothing is cut from.
+pub data Bundle { length: BoardLength, count: Int = 0, unused: List<BoardId> = [] }
+
+pub fn bundles(plan: Plan) -> List<Bundle> {
+  var by_length = Map<Int, Bundle>()
+  for id, board in plan.boards {
+    if board.origin == :to_buy { continue }
+    edit bundle = by_length.get_or_insert(board.length, Bundle { length: board.length })
+    bundle.count += 1
+    if not plan.is_cut(id) { bundle.unused.push(id) }
+  }
+
+  by_length.values().sorted_by(bundle => -bundle.length)
 }

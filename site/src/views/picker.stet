@@ -6,6 +6,7 @@ import /site/src/rules/choices { Choice, Kind, Outcome }
 import /site/src/rules/lengths { in_feet }
 import /site/src/rules/plan { Origin }
 import /site/src/selection
+import ./pile_editor { PileEditor }
 import ./selected { SelectedStretch }
 
 live longest = selection.wood.map(choice => choice.length).max() else 1
@@ -16,7 +17,7 @@ pub view Picker() {
     <SelectedStretch/>
     <div class="shelves">
       <section>
-        <header><h3>"Boards on hand"</h3></header>
+        <header><h3>"Boards on hand"</h3><PileEditor/></header>
         <Shelf kind={:whole} empty="There are no whole boards in the pile."/>
       </section>
       <section>
