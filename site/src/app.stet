@@ -4,6 +4,7 @@ import widgets/tooltips
 import ./job
 import ./views/deck_form { DeckForm }
 import ./views/drawing { Drawing }
+import ./views/flags { FlagList }
 import ./views/picker { Picker }
 import ./views/toolbar { Toolbar }
 
@@ -20,6 +21,7 @@ view Page() {
         <DeckForm/>
         <Drawing/>
         <p class="news" role="status">{job.news}</p>
+        <FlagList/>
       </div>
       <Picker/>
     </main>

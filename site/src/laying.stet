@@ -1,11 +1,15 @@
 // The things that someone does to the pieces on the deck.
+import widgets/toasts
 import ./job
 import ./rules/choices { Choice }
 import ./rules/cuts { board_name }
-import ./rules/deck { Span }
+import ./rules/deck { Joist, Span }
+import ./rules/joints { Flag }
 import ./rules/lengths { in_feet }
+import ./rules/moves { Move }
 import ./rules/plan { BoardId, Plan }
 import ./selection
+import ./words
 
 // Covers the selected gap, or as much of it as the wood reaches, or else swaps the selected piece.
 pub fn pick(choice: Choice) {
@@ -34,6 +38,35 @@ pub fn remove_selected() {
   var plan = copy job.plan
   plan.remove(target.span)
   job.set_plan(plan, "Removed a piece from row {target.span.row + 1}. {whats_left(plan, board)}")
+}
+
+// Moves the end of a piece that's on `joist`, and keeps that piece selected.
+pub fn move_end(span: Span, joist: Joist, to: Joist) {
+  move = moves.move_joint(job.plan, span.row, joist, to) catch refusal {
+    return toasts.show(words.explain(refusal, job.deck), kind: :error)
+  }
+
+  make(move)
+  selection.select(moves.with_end_moved(span, joist, to))
+}
+
+pub fn stagger(flag: Flag) {
+  move = moves.stagger(job.plan, flag) else {
+    advice =
+      "Neither joint can move clear with the wood in the pile. Remove a piece, and try another."
+    return toasts.show(advice, kind: :error)
+  }
+
+  make(move)
+}
+
+fn make(move: Move) {
+  var news = "Moved a joint in row {move.row + 1} to joist {move.to + 1}."
+  if move.new_board is some(id) {
+    news += " The longer piece now comes from board {board_name(id)}."
+  }
+
+  job.set_plan(move.plan, news)
 }
 
 fn whats_left(plan: Plan, id: BoardId) -> Text {

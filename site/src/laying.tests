@@ -1,5 +1,5 @@
 import test_tabs { css, open_tab }
-import ./helpers { news, offcuts, selected, whole_boards }
+import ./helpers { has_toast, news, offcuts, selected, whole_boards }
 
 with test_tabs
 
@@ -91,4 +91,40 @@ test "a piece is drawn from the center of one joist to the center of another" {
   // A real pointer has to get through the frame that pans the drawing.
   tab.click("Piece: Row 3, joists 5 to 15")
   expect selected(tab) == "Row 3, joists 5 to 15"
+}
+
+test "Stagger moves a flagged joint clear" {
+  tab = open_tab("/")
+  expect tab.texts(css(".flags span")) == ["Rows 6 and 7: joints line up on joist 13."]
+  tab.click("Stagger")
+  expect news(tab) == "Moved a joint in row 7 to joist 11. The longer piece now comes from board U."
+  expect tab.count(css(".flag")) == 0 and not tab.is_visible("Stagger")
+
+  // The 8 foot board has come back, and each of the two new cuts has left a scrap.
+  expect whole_boards(tab)[2..] == ["12' × 4", "10' × 5", "8' × 7"]
+  expect tab.is_visible(`5 scraps too short to lay, 6' 7 1/8" in all`)
+}
+
+test "a piece's end moves a joist at a time, down to the minimum" {
+  tab = open_tab("/")
+  tab.click("Piece: Row 6, joists 1 to 4")
+  expect tab.is_disabled("Move the left end left")
+  for _ in 0..2 { tab.click("Move the right end left") }
+  expect selected(tab) == "Row 6, joists 1 to 3" and tab.is_visible("Piece: Row 6, joists 3 to 13")
+  expect has_toast(tab, "Every piece has to span at least 3 joists.")
+}
+
+test "a stub is pointed out, and can be closed by lengthening its neighbor" {
+  tab = open_tab("/")
+  tab.click("Use 8' board")
+  tab.click("Piece: Row 9, joists 15 to 19")
+  tab.click("Move the right end left")
+  expect tab.is_visible("Rows 8 and 9: joints on joists 17 and 18 are too close.")
+  tab.click(css(".stub"))
+  expect tab.has_text(css(".selected-stretch"), "too short for a piece")
+  expect tab.is_disabled("Use 8' board")
+
+  tab.click("Piece: Row 9, joists 15 to 18")
+  tab.click("Move the right end right")
+  expect tab.count(css(".stub")) == 0
 }

@@ -1,5 +1,7 @@
 // How the page names things. It counts rows and joists from 1.
-import ./rules/deck { Span }
+import ./rules/deck { Deck, Span }
+import ./rules/joints { Flag }
+import ./rules/plan { Refusal }
 
 pub fn joists(span: Span) -> Text { "{span.from + 1} to {span.to + 1}" }
 
@@ -8,4 +10,20 @@ pub fn place(span: Span) -> Text { "Row {span.row + 1}, joists {joists(span)}" }
 pub fn not_a_length(typed: Str) -> Text {
   advice = `Type a length such as 12, 12' 6" or 5 1/2", to the nearest sixteenth of an inch.`
   if typed.is_blank() { advice } else { "Couldn't read “{typed.trim()}”. {advice}" }
+}
+
+pub fn explain(refusal: Refusal, deck: Deck) -> Text {
+  match refusal {
+    :off_the_deck | :too_few_joists => "Every piece has to span at least {deck.min_joists} joists."
+    :already_covered => "Another piece is in the way."
+    :too_short => "No wood in the pile is long enough for that."
+    :not_there => "That's no longer there."
+    :in_use => "That board is in use."
+  }
+}
+
+pub fn describe(flag: Flag) -> Text {
+  rows = "Rows {flag.row + 1} and {flag.row + 2}"
+  if flag.bays_apart() == 0 { return "{rows}: joints line up on joist {flag.joist + 1}." }
+  "{rows}: joints on joists {flag.joist + 1} and {flag.next_joist + 1} are too close."
 }

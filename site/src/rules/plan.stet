@@ -167,6 +167,14 @@ pub fn Plan.remove(edit self, span: Span) -> ignorable Piece {
   removed
 }
 
+// The plan with one piece made longer or shorter, and still cut from the same board.
+pub fn Plan.recut(self, span: Span, new_span: Span) -> Plan {
+  var changed = copy self
+  piece = changed.remove(span)
+  changed.put(Piece { ..piece, span: new_span }, @boards[piece.board])
+  changed
+}
+
 // The same pile on another deck, with as many of the pieces that `keeps` accepts as still fit.
 pub fn Plan.moved_to(self, deck: Deck, keeps: fn(Span) -> Bool) -> Plan {
   claim result.deck == deck

@@ -12,6 +12,7 @@ text { text-anchor: middle; dominant-baseline: central; pointer-events: none }
 
 .gap, .piece { cursor: pointer }
 .gap { fill: #ffffff0d }
+.gap.stub { fill: #ff5a4d77 }
 .gap:hover { fill: #ffffff30 }
 .piece:hover rect { fill: color-mix(in srgb, var(--wood) 75%, white) }
 .piece.same-board rect { fill: #ffe08a }

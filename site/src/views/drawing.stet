@@ -50,6 +50,7 @@ view Frame() {
 view Gap(span: Span) {
   <Block
     class="gap"
+    class.stub={not job.deck.allows(span)}
     area={@layout.span(span)}
     role="button"
     aria-label="Gap: {words.place(span)}"

@@ -53,8 +53,39 @@ view SelectedPiece(span: Span, board: BoardId) {
     " from board {board_name(board)}. Pick wood to swap it."
   </p>
   <div class="controls">
-    <button class="small" on.click={laying.remove_selected()}>
-      <Icon name={icons.trash_2}/>"Remove"
+    <EndMover span={span} end={:left}/>
+    <EndMover span={span} end={:right}/>
+    <button
+      class="icon small"
+      aria-label="Remove"
+      data-tip="Remove"
+      on.click={laying.remove_selected()}
+    >
+      <Icon name={icons.trash_2}/>
+    </button>
+  </div>
+}
+
+view EndMover(span: Span, end: End) {
+  joist = if end == :left { span.from } else { span.to }
+
+  <div class="mover">
+    <button
+      class="icon small"
+      aria-label="Move the {end.name} end left"
+      disabled={joist == 0}
+      on.click={laying.move_end(span, joist, joist - 1)}
+    >
+      <Icon name={icons.chevron_left}/>
+    </button>
+    <span>"{end.name} end"</span>
+    <button
+      class="icon small"
+      aria-label="Move the {end.name} end right"
+      disabled={joist == job.deck.last_joist()}
+      on.click={laying.move_end(span, joist, joist + 1)}
+    >
+      <Icon name={icons.chevron_right}/>
     </button>
   </div>
 }

@@ -1,0 +1,36 @@
+import ./helpers { plan_with, span }
+import ./lengths { foot, inch }
+
+// Rows of two 12 foot pieces, each from the next board.
+fn jointed_in_the_middle(rows: Row, feet: [Int]) -> Plan {
+  var plan = plan_with(feet)
+  for row in 0..rows {
+    plan.lay(span(row, 0, 9), :pile(2 * row))
+    plan.lay(span(row, 9, 18), :pile(2 * row + 1))
+  }
+
+  plan
+}
+
+test "a moved joint recuts both pieces from their own boards" {
+  move = move_joint(jointed_in_the_middle(1, [12, 16]), 0, 9, 8)
+  expect move.plan.leftover(0) == 16 * inch - 2 and move.plan.leftover(1) == 32 * inch - 2
+  expect move.new_board is none
+}
+
+test "a piece that outgrows its board takes the shortest wood that will do" {
+  move = move_joint(jointed_in_the_middle(1, [12, 12, 16, 14, 10]), 0, 9, 10)
+  expect move.new_board == 3 and move.plan.leftover(0) == 12 * foot
+}
+
+test "a move is refused if a piece would be too short, or has no wood" {
+  expect move_joint(jointed_in_the_middle(1, [12, 12]), 0, 9, 10) fails :too_short
+  expect move_joint(jointed_in_the_middle(1, [24, 24]), 0, 9, 1) fails :too_few_joists
+}
+
+test "staggering clears a flag, if there's wood for it" {
+  flag = Flag { row: 0, joist: 9, next_joist: 9 }
+  move = stagger(jointed_in_the_middle(2, [12, 12, 12, 12, 16]), flag) else panic("there's a move")
+  expect (move.row, move.to) == (1, 7) and joints.flags(move.plan).is_empty()
+  expect stagger(jointed_in_the_middle(2, [12, 12, 12, 12, 14]), flag) is none
+}
