@@ -18,11 +18,10 @@ pub fn pick(choice: Choice) {
 
   var plan = copy job.plan
   if target.board is not none { plan.remove(target.span) }
-  plan.lay(outcome.span, choice.source)
+  board = plan.lay(outcome.span, choice.source)
 
-  piece = plan.piece_on(outcome.span) else panic("the piece was just laid")
   laid = "Laid {in_feet(outcome.length)} in row {outcome.span.row + 1}."
-  job.set_plan(plan, "{laid} {whats_left(plan, piece.board)}")
+  job.set_plan(plan, "{laid} {whats_left(plan, board)}")
   if target.board is none { selection.select(next_gap(target.span)) }
 }
 

@@ -84,10 +84,6 @@ pub fn Plan.is_bare(self, span: Span) -> Bool {
   not @pieces.any(piece => piece.span.overlaps(span))
 }
 
-pub fn Plan.piece_on(self, span: Span) -> Piece? {
-  @pieces.first_where(piece => piece.span == span)
-}
-
 fn Plan.unused_id(self) -> BoardId {
   claim not @boards.has(result)
 
@@ -109,19 +105,22 @@ pub fn Plan.discard_board(edit self, id: BoardId) {
   _ = @boards.swap_remove(id)
 }
 
-// Covers a span with one piece.
-pub fn Plan.lay(edit self, span: Span, source: Source) {
+// Covers a span with one piece, and returns the board that it's cut from.
+pub fn Plan.lay(edit self, span: Span, source: Source) -> ignorable BoardId {
   claim succeeds
     == old (@deck.allows(span) and @is_bare(span) and @deck.measure(span) <= @length_of(source))
+
   claim if fails { identical(self, old self) }
-  claim if succeeds {
-    @pieces.map(it => it.span) == (old @pieces).map(it => it.span) + [span]
+  claim if succeeds { @pieces == old @pieces + [Piece { span, board: result }] }
+  claim if succeeds and source is :pile(picked) { result == picked }
+
+  (id, board) = match source {
+    :pile(picked) => (picked, @boards.get(picked) else fail Refusal.not_there)
+    :store(length) => (@unused_id(), Board { length, origin: :to_buy })
   }
 
-  match source {
-    :pile(id) => @put(Piece { span, board: id }, @boards.get(id) else fail Refusal.not_there)
-    :store(length) => @put(Piece { span, board: @unused_id() }, Board { length, origin: :to_buy })
-  }
+  @put(Piece { span, board: id }, board)
+  id
 }
 
 // Adds a piece, and `board` as its board if the plan doesn't have that yet.

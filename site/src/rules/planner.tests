@@ -1,0 +1,47 @@
+import ./deck { Deck }
+import ./example
+import ./helpers { plan_with }
+import ./joints
+import ./lengths { inch }
+import ./store { usual_offers }
+
+fn bought(plan: Plan) -> List<Int> {
+  plan.boards.values().filter(board => board.origin == :to_buy).map(board => board.length / foot)
+}
+
+test "the example is finished with no new flags, and no more wood than it's short of" {
+  plan = filled(example.project().plan, usual_offers())
+  expect stretches.gaps(plan).is_empty() and joints.flags(plan).size == 1
+
+  // The deck takes 468 bays of wood. The pile had 356, and has lost 2 to the saw, so it's 114
+  // short, or 152 feet.
+  expect bought(plan).sum() == 152
+}
+
+test "nothing is bought while the pile will do" {
+  plan = filled(plan_with([16, 16, 12, 12, 8, 8], Deck { width: 16 * inch }), usual_offers())
+  expect stretches.gaps(plan).is_empty() and joints.flags(plan).is_empty()
+  expect bought(plan).is_empty()
+}
+
+test "a row that one board can cover gets no joint" {
+  plan = filled(plan_with([], Deck { length: 11 * foot, width: foot }), usual_offers())
+  expect bought(plan) == [12, 12, 12] and plan.pieces.size == 3
+}
+
+test "with nothing for sale, the pile goes as far as it can" {
+  closed = usual_offers().map(offer => Offer { ..offer, is_sold: false })
+  plan = filled(plan_with([12, 12, 8]), closed)
+  expect plan.pieces.sum(piece => plan.deck.measure(piece.span)) == 32 * foot
+}
+
+// Five rows are enough for a row to have two neighbors on each side.
+test "any deck is covered, whatever the pile" (deck: Deck, lengths: List<plan.BoardLength>) {
+  set_time_limit(120s)
+
+  var start = Plan(Deck { ..deck, width: min(deck.width, 5 * deck.pitch()) })
+  for length in lengths { start.add_board(length) }
+
+  has_room = deck.last_joist() + 1 >= deck.min_joists
+  expect stretches.gaps(filled(start, usual_offers())).is_empty() == has_room
+}

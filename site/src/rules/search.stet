@@ -1,0 +1,111 @@
+// Finds a cheap way across one gap. Costs are counted in sixteenths of an inch of wasted wood.
+import random
+import ./deck { Joist, Span }
+import ./draft { Draft, Pick }
+import ./lengths { foot }
+import ./store { Offer }
+
+// A flagged joint is worse than any waste, and a bare bay is worse than any number of those.
+const flag_cost = 1000 * foot
+pub const bare_bay_cost = 1000 * flag_cost
+
+// A joint that's in line with one two rows away isn't flagged, but it does catch the eye.
+const echo_cost = foot / 2
+
+// What one attempt cares about. The percentages are how much of a usable offcut it expects to go to
+// waste, and how much it minds buying wood. `whim` is the most that chance adds to a joint's cost.
+pub data Style { piece_cost: Int, offcut_percent: Int, buying_percent: Int, whim: Int, seed: Int }
+
+pub fn Style.new(seed: Size) -> Style {
+  var chance = random.new(seed)
+  Style {
+    piece_cost: foot / 2 + chance.below(3 * foot),
+    offcut_percent: chance.below(50),
+    buying_percent: 5 + chance.below(100),
+    whim: 1 + chance.below(2 * foot),
+    seed,
+  }
+}
+
+data Priced { pick: Pick, cost: Int }
+data Step { to: Joist, pick: Pick }
+
+// The cheapest way on from some joist. With no first step, it leaves the rest of the gap bare.
+data Route { cost: Int = 0, first: Step? = none }
+
+// A route may count on the same wood twice, so only its first piece is cut before looking again.
+pub fn cover(edit draft: Draft, gap: Span, style: Style) {
+  var chance = random.new(style.seed * 1000 + gap.row)
+  joint_costs = List.filled_by(gap.to + 1, joist => {
+    if joist == gap.to { 0 } else { joint_cost(draft, gap.row, joist) + chance.below(style.whim) }
+  })
+
+  var rest = gap
+  while best_route(draft, rest, joint_costs, style).first is some(step) {
+    draft.cut(Span { ..rest, to: step.to }, step.pick)
+    rest.from = step.to
+  }
+}
+
+pub fn joint_cost(draft: Draft, row: Int, joist: Joist) -> Int {
+  if joist == draft.deck.last_joist() { return 0 }
+  if draft.has_joint_near(row, joist, 1, draft.deck.stagger) { return flag_cost }
+  if draft.has_joint_near(row, joist, 2, 1) { echo_cost } else { 0 }
+}
+
+// Works back from the right end, so that each joist's best route builds on those after it.
+fn best_route(draft: Draft, gap: Span, joint_costs: [Int], style: Style) -> Route {
+  min_bays = draft.deck.min_joists - 1
+  var routes = List.filled(gap.to + 1, Route {})
+  var best_by_length = Map<Int, Priced?>()
+
+  for from in reverse gap.from..gap.to {
+    routes[from].cost = (gap.to - from) * bare_bay_cost
+    for to in from + min_bays..=gap.to {
+      if 0 < gap.to - to < min_bays { continue }
+      length = draft.deck.measure(Span { ..gap, from, to })
+      if not best_by_length.has(length) { best_by_length[length] = best_pick(draft, length, style) }
+
+      wood = best_by_length[length] else break
+      cost = wood.cost + style.piece_cost + joint_costs[to] + routes[to].cost
+      if cost < routes[from].cost {
+        routes[from] = Route { cost, first: Step { to, pick: wood.pick } }
+      }
+    }
+  }
+
+  routes[gap.from]
+}
+
+fn best_pick(draft: Draft, length: Int, style: Style) -> Priced? {
+  var best: Priced? = none
+  for position, wood in draft.woods {
+    if wood.left() < length { continue }
+
+    // What wood has beyond a whole number of bays is lost however it's used.
+    cost = waste(draft, wood.left() - length, style) - wood.left() % draft.deck.spacing
+    if cost < (best?.cost else Int.max_value()) { best = Priced { pick: :have(position), cost } }
+  }
+
+  for offer in draft.offers {
+    if offer.length < length { continue }
+
+    extra = worth(draft, offer) - offer.length + offer.length * style.buying_percent / 100
+    cost = waste(draft, offer.length - length, style) + extra
+    if cost < (best?.cost else Int.max_value()) { best = Priced { pick: :buy(offer), cost } }
+  }
+
+  best
+}
+
+// How much is likely to be lost of the wood that a piece doesn't need.
+fn waste(draft: Draft, spare: Int, style: Style) -> Int {
+  offcut = spare - draft.deck.kerf
+  if draft.deck.is_scrap(offcut) { return spare }
+  offcut % draft.deck.spacing + offcut * style.offcut_percent / 100
+}
+
+// The most wood that an offer's price could buy, which makes a price comparable with a waste.
+pub fn worth(draft: Draft, offer: Offer) -> Int {
+  draft.offers.map(other => other.length * offer.price.units / other.price.units).max() else 0
+}
