@@ -2,6 +2,7 @@
 
 main { display: grid; grid-template-columns: minmax(0, 1fr); gap: 1rem 1.25rem; align-items: start }
 .board { display: grid; grid-template-columns: minmax(0, 1fr); gap: 0.6rem }
+.controls { display: flex; flex-wrap: wrap; gap: 0.6rem; justify-content: space-between; align-items: end }
 .news { min-height: 1.5em; font-size: 0.9rem }
 
 @media screen and (min-width: 60rem) {

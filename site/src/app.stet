@@ -1,11 +1,14 @@
 // A page that assigns lumber to the rows of a deck.
+import icons { Icon }
 import widgets/toasts
 import widgets/tooltips
 import ./job
+import ./laying
 import ./views/deck_form { DeckForm }
 import ./views/drawing { Drawing }
 import ./views/flags { FlagList }
 import ./views/picker { Picker }
+import ./views/summary { Summary }
 import ./views/toolbar { Toolbar }
 
 view Page() {
@@ -18,10 +21,16 @@ view Page() {
     }
     <main>
       <div class="board">
-        <DeckForm/>
+        <div class="controls screen-only">
+          <DeckForm/>
+          <button class="primary" disabled={job.gaps.is_empty()} on.click={laying.fill_the_rest()}>
+            <Icon name={icons.wand_sparkles}/>"Fill the rest"
+          </button>
+        </div>
         <Drawing/>
         <p class="news" role="status">{job.news}</p>
         <FlagList/>
+        <Summary/>
       </div>
       <Picker/>
     </main>

@@ -1,4 +1,5 @@
 import test_tabs { css, open_tab }
+import ./helpers { figures, news, selected }
 
 with test_tabs
 
@@ -8,4 +9,27 @@ test "a first visit shows a deck that's partly laid" {
   expect tab.count(css(".piece")) == 21
   expect tab.count(css(".flag")) == 1
   expect tab.texts(css(".piece"))[..2] == ["#1 A · 16'", `#2 B · 5' 4"`]
+}
+
+test "the figures follow what's laid" {
+  tab = open_tab("/")
+  tab.click("Buy 20' board")
+
+  // Nine of the 26 rows are laid, which is 216 feet, from 220 feet on hand and 20 new. The saw has
+  // made eight cuts, and so taken an inch.
+  expect figures(tab)[..2] == ["34%", "408' to go"]
+  expect figures(tab)[2..6] == ["18 boards", "23 not used", "1 board", "$33.00"]
+  expect figures(tab)[6..] == [`23' 11"`, "From 5 boards"]
+}
+
+test "Fill the rest covers the deck, as one step to undo" {
+  tab = open_tab("/")
+  tab.click("Stagger")
+  tab.click("Fill the rest")
+  expect news(tab).ends_with("The deck is covered.") and selected(tab) == "The deck is covered"
+  expect figures(tab)[..4] == ["100%", "Nothing to go", "41 boards", "0 not used"]
+  expect tab.count(css(".gap, .flag")) == 0 and tab.is_disabled("Fill the rest")
+
+  tab.click("Undo")
+  expect tab.count(css(".piece")) == 21
 }

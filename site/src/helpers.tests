@@ -14,3 +14,5 @@ pub fn fill_in(tab: BrowserTab, field: Str, text: Str) {
 }
 
 pub fn has_toast(tab: BrowserTab, text: Str) -> Bool { tab.has_text(css(".toasts"), text) }
+
+pub fn figures(tab: BrowserTab) -> List<Text> { tab.texts(css(".figures dd")) }

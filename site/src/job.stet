@@ -8,6 +8,7 @@ import ./rules/joints
 import ./rules/pile { pile }
 import ./rules/plan { Plan }
 import ./rules/project { Project }
+import ./rules/shopping
 import ./rules/stretches
 
 const undo_steps = 200
@@ -29,7 +30,10 @@ pub live deck = @plan.deck
 pub live sawn_boards = cuts.cut_list(@plan)
 pub live stock = pile(@plan)
 pub live gaps = stretches.gaps(@plan)
+pub live bare_length = @gaps.sum(gap => @deck.measure(gap))
 pub live flags = joints.flags(@plan)
+pub live shopping_list = shopping.list(@plan, @offers)
+pub live total_cost = @shopping_list.sum(line => line.cost())
 
 // Every change goes through here, and is one step to undo.
 pub fn set_project(changed: Project, what_happened: Str) {

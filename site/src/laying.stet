@@ -8,6 +8,8 @@ import ./rules/joints { Flag }
 import ./rules/lengths { in_feet }
 import ./rules/moves { Move }
 import ./rules/plan { BoardId, Plan }
+import ./rules/planner
+import ./rules/stretches
 import ./selection
 import ./words
 
@@ -37,6 +39,19 @@ pub fn remove_selected() {
   var plan = copy job.plan
   plan.remove(target.span)
   job.set_plan(plan, "Removed a piece from row {target.span.row + 1}. {whats_left(plan, board)}")
+}
+
+pub fn fill_the_rest() {
+  plan = planner.filled(job.plan, job.offers)
+  laid = plan.pieces.size - job.plan.pieces.size
+  ending = if stretches.gaps(plan).is_empty() {
+    "The deck is covered."
+  } else {
+    "Nothing in the pile or at the store fits the gaps that are left."
+  }
+
+  job.set_plan(plan, "Laid {laid.with_noun("piece", "pieces")}. {ending}")
+  selection.select(none)
 }
 
 // Moves the end of a piece that's on `joist`, and keeps that piece selected.

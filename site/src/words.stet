@@ -2,10 +2,15 @@
 import ./rules/deck { Deck, Span }
 import ./rules/joints { Flag }
 import ./rules/plan { Refusal }
+import ./rules/store { Usd }
 
 pub fn joists(span: Span) -> Text { "{span.from + 1} to {span.to + 1}" }
 
 pub fn place(span: Span) -> Text { "Row {span.row + 1}, joists {joists(span)}" }
+
+pub fn dollars(amount: Usd) -> Text {
+  "${(amount.units / 100).with_commas()}.{(amount.units % 100).zero_pad(2)}"
+}
 
 pub fn not_a_length(typed: Str) -> Text {
   advice = `Type a length such as 12, 12' 6" or 5 1/2", to the nearest sixteenth of an inch.`
