@@ -15,3 +15,13 @@
 .shade-2 { --shade: 62% }
 .shade-3 { --shade: 69% }
 .shade-4 { --shade: 59% }
+
+h1, h2, h3, p { margin: 0 }
+
+@media screen {
+  .paper-only { display: none !important }
+}
+
+@media print {
+  .screen-only { display: none !important }
+}

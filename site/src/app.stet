@@ -7,6 +7,7 @@ import ./laying
 import ./views/deck_form { DeckForm }
 import ./views/drawing { Drawing }
 import ./views/flags { FlagList }
+import ./views/lists { Lists }
 import ./views/picker { Picker }
 import ./views/summary { Summary }
 import ./views/toolbar { Toolbar }
@@ -33,6 +34,7 @@ view Page() {
         <Summary/>
       </div>
       <Picker/>
+      <Lists/>
     </main>
     <toasts.ToastList/>
     <tooltips.Tooltips/>

@@ -1,12 +1,20 @@
 // How the page names things. It counts rows and joists from 1.
 import ./rules/deck { Deck, Span }
 import ./rules/joints { Flag }
-import ./rules/plan { Refusal }
+import ./rules/lengths { in_feet }
+import ./rules/plan { Board, Refusal }
 import ./rules/store { Usd }
 
 pub fn joists(span: Span) -> Text { "{span.from + 1} to {span.to + 1}" }
 
 pub fn place(span: Span) -> Text { "Row {span.row + 1}, joists {joists(span)}" }
+
+pub fn board(described: Board) -> Text {
+  match described.origin {
+    :on_hand => in_feet(described.length)
+    :to_buy => "new {in_feet(described.length)}"
+  }
+}
 
 pub fn dollars(amount: Usd) -> Text {
   "${(amount.units / 100).with_commas()}.{(amount.units % 100).zero_pad(2)}"

@@ -14,6 +14,7 @@ live layout = Scale(job.deck)
 pub view Drawing() {
   <Zoomable label="Drawing of the deck">
     <svg
+      id="drawing"
       class="deck"
       viewBox="0 0 {drawing_width} {@layout.height()}"
       font-size={@layout.font_size()}

@@ -1,0 +1,104 @@
+// The numbered cut list, as a table and as a file for a spreadsheet.
+import browser
+import csv
+import fields
+import icons { Icon }
+import extra/data_table { column }
+import /site/src/job
+import /site/src/rules/cuts { Cut, SawnBoard, board_name }
+import /site/src/rules/deck { Span }
+import /site/src/rules/lengths { in_feet, in_inches }
+import /site/src/selection
+import /site/src/words
+
+data CutRow { number: Int, board: Text, length: Int, row: Int, span: Span, note: Text }
+pub CutRow is fields.Fields
+
+live rows = job.sawn_boards.flat_map(sawn => sawn.cuts.map(cut => row_for(sawn, cut)))
+
+live columns = [
+  column("number", "No."),
+  column("board", "Board", sortable: false),
+  column("length", "Cut to"),
+  column("row", "Row"),
+  column("joists", "Joists", sortable: false, has_data: false),
+  column("note", "Then", sortable: false),
+]
+
+fn row_for(sawn: SawnBoard, cut: Cut) -> CutRow {
+  CutRow {
+    number: cut.number,
+    board: "{board_name(sawn.id)} ({words.board(sawn.board)})",
+    length: cut.length,
+    row: cut.span.row + 1,
+    span: cut.span,
+    note: what_comes_next(sawn, cut),
+  }
+}
+
+fn what_comes_next(sawn: SawnBoard, cut: Cut) -> Text {
+  if sawn.cuts.last() != cut { return "Cut #{cut.number + 1} from the offcut" }
+  if sawn.leftover > 0 { return "{in_feet(sawn.leftover)} is left over" }
+  if cut.sawdust == 0 { "Lay it with no cut" } else { "Nothing is left" }
+}
+
+fn cell_text(row: CutRow, field: Str) -> Text {
+  match field {
+    "number" => "{row.number}"
+    "board" => row.board
+    "length" => "{in_feet(row.length)} ({in_inches(row.length)})"
+    "row" => "{row.row}"
+    "joists" => words.joists(row.span)
+    else => row.note
+  }
+}
+
+fn download() {
+  var file = csv.Writer.for_people(',')
+  file.write_row(@columns.map(it => it.label))
+  for row in @rows { file.write_row(@columns.map(it => cell_text(row, it.field))) }
+  Files.download(File([file.take_text()], "cut-list.csv"))
+}
+
+fn show_on_drawing(span: Span) {
+  selection.select(span)
+  Window.scroll_into_view("drawing")
+}
+
+pub view CutList() {
+  live table = data_table.table(
+    @rows,
+    row => "{row.number}",
+    @columns,
+    default_sort: "number",
+    is_paged: false,
+  )
+
+  <header>
+    <p>"Mark each board with its letter, and each piece with its number."</p>
+    <button class="small screen-only" disabled={@rows.is_empty()} on.click={download()}>
+      <Icon name={icons.download}/>"Download CSV"
+    </button>
+  </header>
+  <data_table.Table
+    table={@table}
+    label="Cut list"
+    class="cut-table"
+    cards={false}
+    empty="Lay a piece, and its cut will be listed here."
+  >
+    view cell(row, field) {
+      if field == "number" {
+        <button
+          class="link"
+          aria-label="Show piece {row.number}"
+          on.click={show_on_drawing(row.span)}
+        >
+          "#{row.number}"
+        </button>
+      } else {
+        {cell_text(row, field)}
+      }
+    }
+  </data_table.Table>
+}

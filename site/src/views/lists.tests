@@ -1,0 +1,55 @@
+import test_tabs { BrowserTab, css, open_tab }
+import /site/src/helpers { fill_in, selected }
+
+with test_tabs
+
+fn cut_rows(tab: BrowserTab) -> List<Text> {
+  tab.texts(css(".cut-table tbody td"))
+    .filter(cell => cell != "")
+    .chunks(6)
+    .map(row => row.join(" | "))
+}
+
+test "the cut list follows each board through the saw" {
+  tab = open_tab("/")
+  expect cut_rows(tab)[..4] == [
+    `#1 | A (16') | 16' (192") | 1 | 1 to 13 | Lay it with no cut`,
+    `#2 | B (16') | 5' 4" (64") | 3 | 1 to 5 | Cut #3 from the offcut`,
+    `#3 | B (16') | 5' 4" (64") | 3 | 15 to 19 | Cut #4 from the offcut`,
+    `#4 | B (16') | 4' (48") | 6 | 1 to 4 | 1' 3 5/8" is left over`,
+  ]
+
+  tab.click("Show piece 4")
+  expect selected(tab) == "Row 6, joists 1 to 4"
+}
+
+test "the cut list sorts by length, and not by how it's written" {
+  tab = open_tab("/")
+  tab.click("Cut to")
+  expect tab.texts(css(".cut-table tbody button"))[..4] == ["#7", "#4", "#2", "#3"]
+}
+
+test "the download has every cut" {
+  tab = open_tab("/")
+  tab.click("Buy 8' board")
+  tab.click("Download CSV")
+  lines = tab.downloads()[0].text().lines().map(line => Text(line))
+  expect lines.size == 23
+  expect lines[22] == `22,AP (new 8'),"5' 4"" (64"")",9,15 to 19,"2' 7 7/8"" is left over"`
+}
+
+test "each board is shown adding up" {
+  tab = open_tab("/")
+  tab.click("Board by board")
+  expect tab.count(css(".sum")) == 18
+  expect tab.texts(css(".sum"))[..2]
+    == ["16', used whole", `5' 4" + 5' 4" + 4' + 3/8" saw + 1' 3 5/8" left = 16'`]
+}
+
+test "the lists say when they're empty" {
+  tab = open_tab("/")
+  fill_in(tab, "Joist spacing", "12")
+  expect tab.is_visible("Lay a piece, and its cut will be listed here.")
+  tab.click("Board by board")
+  expect tab.is_visible("No board is in use yet.")
+}
