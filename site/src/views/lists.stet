@@ -2,10 +2,12 @@
 import widgets/tabs
 import ./board_list { BoardList }
 import ./cut_list { CutList }
+import ./shopping_list { ShoppingList }
 
 table Sheet | title: Str {
   cuts      | "Cut list"
   boards    | "Board by board"
+  shopping  | "Shopping list"
 }
 
 pub view Lists() {
@@ -29,6 +31,7 @@ pub view Lists() {
           match sheet {
             :cuts => <CutList/>
             :boards => <BoardList/>
+            :shopping => <ShoppingList/>
           }
         </section>
       }

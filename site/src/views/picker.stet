@@ -7,6 +7,7 @@ import /site/src/rules/lengths { in_feet }
 import /site/src/rules/plan { Origin }
 import /site/src/selection
 import ./pile_editor { PileEditor }
+import ./price_editor { PriceEditor }
 import ./selected { SelectedStretch }
 
 live longest = selection.wood.map(choice => choice.length).max() else 1
@@ -31,8 +32,8 @@ pub view Picker() {
         }
       </section>
       <section>
-        <header><h3>"Buy a new board"</h3></header>
-        <Shelf kind={:new} empty="The store sells no lengths."/>
+        <header><h3>"Buy a new board"</h3><PriceEditor/></header>
+        <Shelf kind={:new} empty="No length is for sale."/>
       </section>
     </div>
   </aside>

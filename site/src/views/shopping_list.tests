@@ -1,0 +1,58 @@
+import test_tabs { BrowserTab, css, open_tab }
+import /site/src/helpers { figures, fill_in, news }
+
+with test_tabs
+
+// The third piece is cut from the first new board's offcut.
+fn tab_with_three_to_buy() -> BrowserTab {
+  tab = open_tab("/")
+  for pick in ["Buy 12' board", "Buy 12' board", `Use 6' 7 7/8" offcut`, "Buy 8' board"] {
+    tab.click(pick)
+  }
+
+  tab.click(css("[role=tab]", text: "Shopping list"))
+  tab
+}
+
+test "the shopping list has each new board once" {
+  tab = tab_with_three_to_buy()
+  cells = tab.texts(css(".shopping-table tbody td")).filter(cell => cell != "")
+  expect cells[..5] == [`8' deck board, 5 1/2" wide`, "1", "$11.50", "$11.50", "Mark as AR"]
+  expect cells[5..10] == [`12' deck board, 5 1/2" wide`, "2", "$17.25", "$34.50", "Mark as AP, AQ"]
+  expect tab.texts(css(".total")) == ["$46.00"]
+  expect tab.is_visible("This is only for what's laid. There's still 384' to cover.")
+
+  // Ten rows cross 19 joists each, and there's a second piece on the joist at each of 15 joints.
+  expect cells[10..12] == ["Deck screw", "410"]
+}
+
+test "the list can be copied" {
+  tab = tab_with_three_to_buy()
+  tab.click("Copy the list")
+  expect tab.copied() == """
+    1 × 8' deck board, 5 1/2" wide
+    2 × 12' deck board, 5 1/2" wide
+    410 × Deck screw
+    """
+}
+
+test "the total follows a new price, and ignores one that makes no sense" {
+  tab = tab_with_three_to_buy()
+  tab.click("Lengths and prices")
+  fill_in(tab, "Price for 12'", "600.05")
+  fill_in(tab, "Price for 8'", each("0", "free"))
+  tab.click("Close")
+  expect tab.texts(css(".total")) == ["$1,211.60"]
+}
+
+test "with nothing for sale, filling the deck uses up the pile and says that gaps are left" {
+  tab = open_tab("/")
+  tab.click("Lengths and prices")
+  for feet in [8, 10, 12, 14, 16, 20] { tab.click("{feet}' boards") }
+  tab.click("Close")
+  expect tab.is_visible("No length is for sale.")
+
+  tab.click("Fill the rest")
+  expect news(tab).ends_with("Nothing in the pile or for sale fits the gaps that are left.")
+  expect figures(tab)[1..6] == ["152' to go", "41 boards", "0 not used", "0 boards", "$0.00"]
+}
