@@ -65,11 +65,10 @@ pub fn move_end(span: Span, joist: Joist, to: Joist) {
 }
 
 pub fn stagger(flag: Flag) {
-  move = moves.stagger(job.plan, flag) else {
-    advice =
-      "Neither joint can move clear with the wood in the pile. Remove a piece, and try another."
-    return toasts.show(advice, kind: :error)
-  }
+  move = moves.stagger(job.plan, flag, job.offers) else return toasts.show(
+    "Neither joint can move clear. Remove a piece, and try again.",
+    kind: :error,
+  )
 
   make(move)
 }
@@ -77,7 +76,7 @@ pub fn stagger(flag: Flag) {
 fn make(move: Move) {
   var news = "Moved a joint in row {move.row + 1} to joist {move.to + 1}."
   if move.new_board is some(id) {
-    news += " The longer piece now comes from board {board_name(id)}."
+    news += " The piece that grew now comes from board {words.named_board(id, move.plan.boards[id])}."
   }
 
   job.set_plan(move.plan, news)

@@ -97,12 +97,20 @@ test "Stagger moves a flagged joint clear" {
   tab = open_tab("/")
   expect tab.texts(css(".flags span")) == ["Rows 6 and 7: joints line up on joist 13."]
   tab.click("Stagger")
-  expect news(tab) == "Moved a joint in row 7 to joist 11. The longer piece now comes from board U."
+  expect news(tab)
+    == "Moved a joint in row 7 to joist 11. The piece that grew now comes from board U (12')."
   expect tab.count(css(".flag")) == 0 and not tab.is_visible("Stagger")
 
   // The 8 foot board has come back, and each of the two new cuts has left a scrap.
   expect whole_boards(tab)[2..] == ["12' × 4", "10' × 5", "8' × 7"]
   expect tab.is_visible(`5 scraps too short to lay, 6' 7 1/8" in all`)
+}
+
+test "Stagger says so if it has to buy a board" {
+  tab = open_tab("/")
+  tab.click("Fill the rest")
+  tab.click("Stagger")
+  expect news(tab).ends_with("(new 12').") and tab.count(css(".flag")) == 0
 }
 
 test "a piece's end moves a joist at a time, down to the minimum" {

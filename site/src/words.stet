@@ -1,8 +1,9 @@
 // How the page names things. It counts rows and joists from 1.
+import ./rules/cuts { board_name }
 import ./rules/deck { Deck, Span }
 import ./rules/joints { Flag }
 import ./rules/lengths { in_feet }
-import ./rules/plan { Board, Refusal }
+import ./rules/plan { Board, BoardId, Refusal }
 import ./rules/store { Usd }
 
 pub fn joists(span: Span) -> Text { "{span.from + 1} to {span.to + 1}" }
@@ -14,6 +15,10 @@ pub fn board(described: Board) -> Text {
     :on_hand => in_feet(described.length)
     :to_buy => "new {in_feet(described.length)}"
   }
+}
+
+pub fn named_board(id: BoardId, described: Board) -> Text {
+  "{board_name(id)} ({board(described)})"
 }
 
 pub fn dollars(amount: Usd) -> Text {

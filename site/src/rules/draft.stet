@@ -51,8 +51,7 @@ pub fn Draft.has_joint_near(self, row: Int, joist: Joist, rows_away: Int, bays: 
 // The cheapest board that holds a new wood's pieces, which may not be the one that was first
 // picked.
 pub fn Draft.offer_for(self, wood: Wood) -> Offer {
-  long_enough = @offers.filter(offer => wood.used <= offer.length + @deck.kerf)
-  long_enough.min_by(offer => offer.price) else panic("the offer that was picked is long enough")
+  store.cheapest(@offers, wood.used - @deck.kerf) else panic("the first pick is long enough")
 }
 
 pub fn Draft.lay_on(self, edit plan: Plan) {

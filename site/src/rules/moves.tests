@@ -30,7 +30,16 @@ test "a move is refused if a piece would be too short, or has no wood" {
 
 test "staggering clears a flag, if there's wood for it" {
   flag = Flag { row: 0, joist: 9, next_joist: 9 }
-  move = stagger(jointed_in_the_middle(2, [12, 12, 12, 12, 16]), flag) else panic("there's a move")
+  move =
+    stagger(jointed_in_the_middle(2, [12, 12, 12, 12, 16]), flag, []) else panic("there's a move")
   expect (move.row, move.to) == (1, 7) and joints.flags(move.plan).is_empty()
-  expect stagger(jointed_in_the_middle(2, [12, 12, 12, 12, 14]), flag) is none
+  expect stagger(jointed_in_the_middle(2, [12, 12, 12, 12, 14]), flag, []) is none
+}
+
+test "staggering buys a board only if the pile has nothing that will do" {
+  flag = Flag { row: 0, joist: 9, next_joist: 9 }
+  (spare, bought) = each((16, 0), (14, 1))
+  plan = jointed_in_the_middle(2, [12, 12, 12, 12, spare])
+  move = stagger(plan, flag, store.usual_offers()) else panic("there's a move")
+  expect joints.flags(move.plan).is_empty() and move.plan.boards.size == 5 + bought
 }

@@ -18,3 +18,9 @@ pub fn usual_offers() -> List<Offer> {
     Offer { length: 20 * foot, price: 33.00 },
   ]
 }
+
+// The cheapest board for sale that's at least this long.
+pub fn cheapest(offers: [Offer], length: Int) -> Offer? {
+  long_enough = offers.filter(offer => offer.is_sold and offer.length >= length)
+  long_enough.min_by(offer => offer.price)
+}

@@ -5,7 +5,7 @@ import fields
 import icons { Icon }
 import extra/data_table { column }
 import /site/src/job
-import /site/src/rules/cuts { Cut, SawnBoard, board_name }
+import /site/src/rules/cuts { Cut, SawnBoard }
 import /site/src/rules/deck { Span }
 import /site/src/rules/lengths { in_feet, in_inches }
 import /site/src/selection
@@ -28,7 +28,7 @@ live columns = [
 fn row_for(sawn: SawnBoard, cut: Cut) -> CutRow {
   CutRow {
     number: cut.number,
-    board: "{board_name(sawn.id)} ({words.board(sawn.board)})",
+    board: words.named_board(sawn.id, sawn.board),
     length: cut.length,
     row: cut.span.row + 1,
     span: cut.span,
