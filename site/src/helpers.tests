@@ -16,3 +16,8 @@ pub fn fill_in(tab: BrowserTab, field: Str, text: Str) {
 pub fn has_toast(tab: BrowserTab, text: Str) -> Bool { tab.has_text(css(".toasts"), text) }
 
 pub fn figures(tab: BrowserTab) -> List<Text> { tab.texts(css(".figures dd")) }
+
+pub fn choose_from_job_menu(tab: BrowserTab, item: Str) {
+  tab.click("Job")
+  tab.click(item)
+}

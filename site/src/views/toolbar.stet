@@ -1,6 +1,7 @@
 // The page's title, and the controls for the job as a whole.
 import icons { Icon }
 import /site/src/job
+import ./job_menu { JobMenu }
 
 pub view Toolbar() {
   <header>
@@ -25,6 +26,7 @@ pub view Toolbar() {
       >
         <Icon name={icons.redo_2}/>
       </button>
+      <JobMenu/>
     </div>
   </header>
 }

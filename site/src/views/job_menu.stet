@@ -1,0 +1,90 @@
+// Starting over, and keeping a job in a file. Nothing here asks first, since it can all be undone.
+import browser
+import icons { Icon }
+import json
+import widgets/dialog
+import widgets/menus { Menu, MenuItem }
+import /site/src/job
+import /site/src/rules/deck { Deck }
+import /site/src/rules/example
+import /site/src/rules/plan { Plan }
+import /site/src/rules/project { Project }
+import /site/src/selection
+
+pub view JobMenu() {
+  var is_opening = false
+
+  <Menu>
+    view label() { "Job" <Icon name={icons.chevron_down}/> }
+    <MenuItem on.click={start_new()}><Icon name={icons.file_plus}/>"Start a new job"</MenuItem>
+    <MenuItem on.click={remove_every_piece()}>
+      <Icon name={icons.eraser}/>"Remove every piece"
+    </MenuItem>
+    <MenuItem on.click={switch_to(example.project(), "This is the example job.")}>
+      <Icon name={icons.lightbulb}/>"Load the example"
+    </MenuItem>
+    <hr/>
+    <MenuItem on.click={save_file()}><Icon name={icons.download}/>"Save to a file"</MenuItem>
+    <MenuItem on.click={@is_opening = true}><Icon name={icons.folder_open}/>"Open a file"</MenuItem>
+  </Menu>
+  if @is_opening { <OpenDialog on.close={@is_opening = false}/> }
+}
+
+fn switch_to(next: Project, what_happened: Str) {
+  job.set_project(next, what_happened)
+  selection.select(none)
+}
+
+// The lumberyard's prices carry over from one job to the next.
+fn start_new() {
+  blank = Project { plan: Plan(Deck {}), offers: job.offers }
+  switch_to(blank, "This is a new job. Enter the deck's size, and then add your boards.")
+}
+
+fn remove_every_piece() {
+  bare = Project { plan: job.plan.moved_to(job.deck, _ => false), offers: job.offers }
+  switch_to(bare, "Every board on hand is whole again, and there's nothing to buy.")
+}
+
+fn save_file() {
+  Files.download(File([json.encode(job.project)], "deck.json"))
+}
+
+view OpenDialog(on.close) {
+  var refusals = 0
+
+  action open(file: File) {
+    restart if running
+
+    text = await Files.read_text(file)
+    if json.try_decode<Project>(text else "") is some(opened) {
+      switch_to(opened, "Opened the job in that file.")
+      await on.close()
+    } else {
+      @refusals += 1
+    }
+  }
+
+  <dialog.Dialog aria-label="Open a job" on.close={on.close()}>
+    <div class="stack">
+      <h2>"Open a job"</h2>
+      <label>
+        "A file that this page saved"
+        // A new key empties the field, so that the same file can be chosen again.
+        <input
+          type="file"
+          accept=".json"
+          autofocus
+          key={@refusals}
+          on.change={for file in event.files { open(file) }}
+        />
+      </label>
+      if @refusals > 0 {
+        <p class="alert danger" role="alert">
+          "That file isn't a job from this page, or it's damaged."
+        </p>
+      }
+      <div class="row"><button class="end" on.click={on.close()}>"Cancel"</button></div>
+    </div>
+  </dialog.Dialog>
+}
