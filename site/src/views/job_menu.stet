@@ -2,6 +2,7 @@
 import browser
 import icons { Icon }
 import json
+import uploads
 import widgets/dialog
 import widgets/menus { Menu, MenuItem }
 import /site/src/job
@@ -51,7 +52,7 @@ fn save_file() {
 }
 
 view OpenDialog(on.close) {
-  var refusals = 0
+  var is_refused = false
 
   action open(file: File) {
     restart if running
@@ -61,25 +62,24 @@ view OpenDialog(on.close) {
       switch_to(opened, "Opened the job in that file.")
       await on.close()
     } else {
-      @refusals += 1
+      @is_refused = true
     }
   }
 
   <dialog.Dialog aria-label="Open a job" on.close={on.close()}>
     <div class="stack">
       <h2>"Open a job"</h2>
-      <label>
-        "A file that this page saved"
-        // A new key empties the field, so that the same file can be chosen again.
-        <input
-          type="file"
+      <uploads.DropZone class="empty" on.files={for file in value { open(file) }}>
+        <p>"Drop a file here that this page saved."</p>
+        <uploads.FileButton
           accept=".json"
-          autofocus
-          key={@refusals}
-          on.change={for file in event.files { open(file) }}
-        />
-      </label>
-      if @refusals > 0 {
+          multiple={false}
+          on.files={for file in value { open(file) }}
+        >
+          "Choose a file"
+        </uploads.FileButton>
+      </uploads.DropZone>
+      if @is_refused {
         <p class="alert danger" role="alert">
           "That file isn't a job from this page, or it's damaged."
         </p>

@@ -6,7 +6,7 @@ with test_tabs
 fn open_file(tab: BrowserTab, contents: Str) {
   tab.add_file("deck.json", "application/json", contents.bytes)
   choose_from_job_menu(tab, "Open a file")
-  tab.type("A file that this page saved", "deck.json")
+  tab.drop_files(css(".drop-zone"), ["deck.json"])
 }
 
 test "a new job has no wood, and can be undone" {
