@@ -3,6 +3,7 @@ import icons { Icon }
 import widgets/toasts
 import widgets/tooltips
 import ./job
+import ./keys
 import ./laying
 import ./views/deck_form { DeckForm }
 import ./views/drawing { Drawing }
@@ -13,7 +14,7 @@ import ./views/summary { Summary }
 import ./views/toolbar { Toolbar }
 
 view Page() {
-  <div class="page">
+  <div class="page" on.keydown={keys.press(event, keys.anywhere)}>
     <Toolbar/>
     if job.is_unreadable {
       <p class="alert warning" role="alert">

@@ -74,3 +74,19 @@ spec fn will_do(deck: Deck, gap: Span, length: Int, start: End, span: Span) -> B
     and span.joist_count() >= deck.min_joists
     and (ahead == 0 or ahead + 1 >= deck.min_joists)
 }
+
+pub type Direction = left | right | up | down
+
+// The stretch beside a span, or the one that's above or below its middle.
+pub fn next_to(plan: Plan, span: Span, direction: Direction) -> Stretch? {
+  middle = (span.from + span.to - 1) / 2
+  (row, bay) = match direction {
+    :left => (Int(span.row), span.from - 1)
+    :right => (Int(span.row), Int(span.to))
+    :up => (span.row - 1, middle)
+    :down => (span.row + 1, middle)
+  }
+
+  if not (0 <= row < plan.deck.row_count()) { return none }
+  in_row(plan, row).first_where(other => other.span.from <= bay < other.span.to)
+}

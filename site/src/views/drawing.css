@@ -10,7 +10,7 @@ text { text-anchor: middle; dominant-baseline: central; pointer-events: none }
 
 .flag { fill: #e0201833; stroke: #d3170f; stroke-width: 2.5; pointer-events: none }
 
-.gap, .piece { cursor: pointer }
+.stretch { cursor: pointer; outline: none }
 .gap { fill: #ffffff0d }
 .gap.stub { fill: #ff5a4d77 }
 .gap:hover { fill: #ffffff30 }

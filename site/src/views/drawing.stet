@@ -1,6 +1,7 @@
 // The deck as seen from above.
 import extra/zoomable { Zoomable }
 import /site/src/job
+import /site/src/keys
 import /site/src/rules/cuts { Cut, SawnBoard, board_name }
 import /site/src/rules/deck { Span }
 import /site/src/rules/joints { Flag }
@@ -48,15 +49,27 @@ view Frame() {
   </g>
 }
 
-view Gap(span: Span) {
-  <Block
-    class="gap"
-    class.stub={not job.deck.allows(span)}
-    area={@layout.span(span)}
+// The Tab key stops at just one stretch, and the arrows go to the others.
+view Selectable(span: Span, kind: Str, children: view()) {
+  tab_stop = selection.stretch.map(it => (it.span.row, it.span.from)) else (0, 0)
+
+  <g
+    id="stretch-{span.row}-{span.from}"
+    class="stretch"
     role="button"
-    aria-label="Gap: {words.place(span)}"
+    aria-label="{kind}: {words.place(span)}"
+    tabindex={if tab_stop == (span.row, span.from) { 0 } else { -1 }}
     on.click={selection.select(span)}
-  />
+    on.keydown={keys.press(event, keys.on_drawing)}
+  >
+    children()
+  </g>
+}
+
+view Gap(span: Span) {
+  <Selectable span={span} kind="Gap">
+    <Block class="gap" class.stub={not job.deck.allows(span)} area={@layout.span(span)}/>
+  </Selectable>
 }
 
 // The outline of the selected stretch, and the piece that the wood under the pointer would give.
@@ -78,24 +91,20 @@ view Selection() {
 
 view LaidPiece(sawn: SawnBoard, cut: Cut) {
   area = @layout.span(cut.span)
+  font_size = min(@layout.font_size(), area.height * 0.85)
 
-  <g
-    class="piece {sawn.board.origin.name} shade-{sawn.id % 5}"
-    class.same-board={selection.stretch?.board == sawn.id}
-    role="button"
-    aria-label="Piece: {words.place(cut.span)}"
-    on.click={selection.select(cut.span)}
-  >
-    <Block area={area} rx="1.5"/>
-    if area.height >= @layout.font_size() {
-      <text x={area.middle_x()} y={area.middle_y()}>
+  <Selectable span={cut.span} kind="Piece">
+    <g
+      class="piece {sawn.board.origin.name} shade-{sawn.id % 5}"
+      class.same-board={selection.stretch?.board == sawn.id}
+    >
+      <Block area={area} rx="1.5"/>
+      <text x={area.middle_x()} y={area.middle_y()} font-size={font_size}>
         <tspan class="cut-number">"#{cut.number}"</tspan>
-        if area.width > @layout.font_size() * 8.5 {
-          " {board_name(sawn.id)} · {in_feet(cut.length)}"
-        }
+        if area.width > font_size * 8.5 { " {board_name(sawn.id)} · {in_feet(cut.length)}" }
       </text>
-    }
-  </g>
+    </g>
+  </Selectable>
 }
 
 // A ring round the two joints.

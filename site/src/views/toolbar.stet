@@ -1,6 +1,7 @@
 // The page's title, and the controls for the job as a whole.
 import icons { Icon }
 import /site/src/job
+import ./help { Help }
 import ./job_menu { JobMenu }
 
 pub view Toolbar() {
@@ -26,6 +27,7 @@ pub view Toolbar() {
       >
         <Icon name={icons.redo_2}/>
       </button>
+      <Help/>
       <JobMenu/>
     </div>
   </header>

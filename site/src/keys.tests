@@ -1,0 +1,41 @@
+import test_tabs { css, open_tab, role }
+import ./helpers { selected }
+
+with test_tabs
+
+test "the arrows move over the drawing, and stop at its edge" {
+  tab = open_tab("/")
+  tab.focus("Gap: Row 9, joists 15 to 19")
+  tab.press("right")
+  expect selected(tab) == "Row 9, joists 15 to 19"
+  tab.press("left")
+  tab.press("up")
+  expect selected(tab) == "Row 8, joists 8 to 17" and tab.is_focused("Piece: Row 8, joists 8 to 17")
+  tab.press("enter")
+  expect tab.is_focused(css("#picker"))
+}
+
+test "Delete removes one piece however often it's pressed, and can be undone by key" {
+  tab = open_tab("/")
+  tab.click("Piece: Row 8, joists 8 to 17")
+  for _ in 0..2 { tab.press("delete") }
+  expect tab.count(css(".piece")) == 20 and tab.is_focused("Gap: Row 8, joists 8 to 17")
+  tab.press("ctrl+z")
+  expect tab.count(css(".piece")) == 21
+  tab.press("ctrl+shift+z")
+  expect tab.count(css(".piece")) == 20
+}
+
+test "a field keeps its own keys" {
+  tab = open_tab("/")
+  tab.click("Use 8' board")
+  tab.click("Piece: Row 8, joists 8 to 17")
+  for key in ["delete", "ctrl+z"] { tab.press_in("Deck width", key) }
+  expect tab.count(css(".piece")) == 22
+}
+
+test "the help lists the keys" {
+  tab = open_tab("/")
+  tab.click("Help")
+  expect tab.has_text(role(:dialog), "Remove the selected piece")
+}

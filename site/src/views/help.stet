@@ -1,0 +1,34 @@
+// A dialog that says how to use the page, and the button that opens it.
+import icons { Icon }
+import widgets/dialog
+import widgets/shortcuts
+import /site/src/keys
+
+pub view Help() {
+  var is_open = false
+
+  <button class="ghost icon" aria-label="Help" data-tip="Help" on.click={@is_open = true}>
+    <Icon name={icons.circle_question_mark}/>
+  </button>
+  if @is_open {
+    <dialog.Dialog aria-label="How it works" on.close={@is_open = false}>
+      <div class="stack">
+        <h2 tabindex="-1" autofocus style.outline="none">"How it works"</h2>
+        <ol>
+          <li>"Enter the size of the deck's frame. The boards run along its length."</li>
+          <li>"Add the boards that you have on hand."</li>
+          <li>
+            "Select a gap, and pick wood for it. That's cut back to a joist, and the rest goes back "
+            "to the pile. Or let the page fill the rest."
+          </li>
+          <li>
+            "Select a piece to move its ends or remove it. The others from its board turn yellow."
+          </li>
+          <li>"Stagger any joints that are ringed in red, and print the plan."</li>
+        </ol>
+        <shortcuts.Sheet commands={keys.on_drawing + keys.anywhere}/>
+        <div class="row"><button class="end" on.click={@is_open = false}>"Close"</button></div>
+      </div>
+    </dialog.Dialog>
+  }
+}
