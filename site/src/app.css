@@ -9,3 +9,8 @@ main { display: grid; grid-template-columns: minmax(0, 1fr); gap: 1rem 1.25rem; 
   main { grid-template-columns: minmax(0, 1fr) 21.5rem; grid-template-rows: auto 1fr }
   main > :global(aside) { position: sticky; top: 0.75rem; grid-area: 1 / 2 / 3; max-height: calc(100dvh - 4.5rem) }
 }
+
+/* A grid doesn't break well across sheets of paper. */
+@media print {
+  .page, main { display: block; padding: 0 0.4rem; print-color-adjust: exact }
+}

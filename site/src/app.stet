@@ -30,7 +30,7 @@ view Page() {
           </button>
         </div>
         <Drawing/>
-        <p class="news" role="status">{job.news}</p>
+        <p class="news screen-only" role="status">{job.news}</p>
         <FlagList/>
         <Summary/>
       </div>

@@ -17,7 +17,8 @@ live saved = storage.slot("deck-project", example.project(), on.outside_change: 
 var history = History<Project>.new(undo_steps)
 
 // What the latest change did, in a sentence or two.
-pub var news = ""
+pub var news =
+  "Select a gap on the deck and pick wood for it from the pile, or let the page fill the rest."
 
 pub live project = @saved.value
 pub live is_unreadable = @saved.is_unreadable

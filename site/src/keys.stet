@@ -22,6 +22,8 @@ pub const on_drawing: List<Command<Action>> = [
   Command { id: Action.remove, label: "Remove the selected piece", keys: "delete" },
 ]
 
+pub const all = on_drawing + anywhere
+
 var listener = shortcuts.Listener()
 
 pub fn press(key: KeyEvent, commands: [Command<Action>]) {

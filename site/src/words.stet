@@ -2,13 +2,29 @@
 import ./rules/cuts { board_name }
 import ./rules/deck { Deck, Span }
 import ./rules/joints { Flag }
-import ./rules/lengths { in_feet }
+import ./rules/lengths { in_feet, in_inches }
 import ./rules/plan { Board, BoardId, Refusal }
 import ./rules/store { Usd }
 
 pub fn joists(span: Span) -> Text { "{span.from + 1} to {span.to + 1}" }
 
 pub fn place(span: Span) -> Text { "Row {span.row + 1}, joists {joists(span)}" }
+
+pub fn caption(deck: Deck) -> Text {
+  var parts: List<Text> = [
+    "{in_feet(deck.length)} × {in_feet(deck.width)}",
+    "joists {in_inches(deck.spacing)} on center",
+    "{in_inches(deck.board_width)} boards, {in_inches(deck.gap)} apart",
+  ]
+
+  last_row = deck.row_count() - 1
+  if deck.overhang > 0 { parts.push("{in_inches(deck.overhang)} overhang") }
+  if deck.is_ripped(last_row) {
+    parts.push("last row ripped to {in_inches(deck.row_width(last_row))}")
+  }
+
+  parts.join(" · ")
+}
 
 pub fn board(described: Board) -> Text {
   match described.origin {

@@ -75,6 +75,8 @@ pub fn Deck.row_count(self) -> Row {
 // The last row is ripped to fit, unless a whole board happens to.
 pub fn Deck.row_width(self, row: Row) -> Int { min(@board_width, @width - row * @pitch()) }
 
+pub fn Deck.is_ripped(self, row: Row) -> Bool { @row_width(row) < @board_width }
+
 pub fn Deck.has(self, span: Span) -> Bool {
   span.row < @row_count() and span.from < span.to <= @last_joist()
 }

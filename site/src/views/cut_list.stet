@@ -17,12 +17,12 @@ pub CutRow is fields.Fields
 live rows = job.sawn_boards.flat_map(sawn => sawn.cuts.map(cut => row_for(sawn, cut)))
 
 live columns = [
-  column("number", "No."),
-  column("board", "Board", sortable: false),
-  column("length", "Cut to"),
-  column("row", "Row"),
-  column("joists", "Joists", sortable: false, has_data: false),
-  column("note", "Then", sortable: false),
+  column("number", "No.", width: 68),
+  column("board", "Board", sortable: false, width: 124),
+  column("length", "Cut to", width: 124),
+  column("row", "Row", width: 72),
+  column("joists", "Joists", sortable: false, width: 104, has_data: false),
+  column("note", "Note", sortable: false),
 ]
 
 fn row_for(sawn: SawnBoard, cut: Cut) -> CutRow {
@@ -32,14 +32,19 @@ fn row_for(sawn: SawnBoard, cut: Cut) -> CutRow {
     length: cut.length,
     row: cut.span.row + 1,
     span: cut.span,
-    note: what_comes_next(sawn, cut),
+    note: rip_note(cut.span) + what_comes_next(sawn, cut),
   }
+}
+
+fn rip_note(span: Span) -> Text {
+  if not job.deck.is_ripped(span.row) { return "" }
+  "Rip to {in_inches(job.deck.row_width(span.row))} wide. "
 }
 
 fn what_comes_next(sawn: SawnBoard, cut: Cut) -> Text {
   if sawn.cuts.last() != cut { return "Cut #{cut.number + 1} from the offcut" }
   if sawn.leftover > 0 { return "{in_feet(sawn.leftover)} is left over" }
-  if cut.sawdust == 0 { "Lay it with no cut" } else { "Nothing is left" }
+  if cut.sawdust == 0 { "Use its full length" } else { "Nothing is left" }
 }
 
 fn cell_text(row: CutRow, field: Str) -> Text {

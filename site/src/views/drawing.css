@@ -1,10 +1,13 @@
+.frame { overflow: hidden; border-radius: 12px }
 .deck { display: block; width: 100%; background: var(--ground); user-select: none }
 
 text { text-anchor: middle; dominant-baseline: central; pointer-events: none }
-.ruler { fill: #b4c0b4 }
+.ruler, .caption { fill: #b4c0b4 }
+.caption { font-size: 13px }
+pattern path { fill: none; stroke: #4a2a0c1c; stroke-width: 0.8 }
 .joist { fill: #77705c }
 
-.piece rect { fill: var(--wood); stroke: var(--ground); stroke-width: 1 }
+.face { fill: var(--wood); stroke: var(--ground); stroke-width: 1 }
 .piece text { fill: var(--ink-on-wood) }
 .cut-number { font-weight: 700 }
 
@@ -14,10 +17,20 @@ text { text-anchor: middle; dominant-baseline: central; pointer-events: none }
 .gap { fill: #ffffff0d }
 .gap.stub { fill: #ff5a4d77 }
 .gap:hover { fill: #ffffff30 }
-.piece:hover rect { fill: color-mix(in srgb, var(--wood) 75%, white) }
-.piece.same-board rect { fill: #ffe08a }
+.piece:hover .face { fill: color-mix(in srgb, var(--wood) 75%, white) }
 
-.outline { fill: #ffd23f26; stroke: #ffd23f; stroke-width: 2.5; pointer-events: none }
+.outline { fill: #ffd23f38; stroke: white; stroke-width: 2.5; filter: drop-shadow(0 0 2px black); pointer-events: none }
 .preview { fill: #fff3cfe0; pointer-events: none }
 .preview.flagged { fill: #ffb4abe8 }
 .preview text { fill: var(--ink-on-wood); font-weight: 700 }
+
+@media screen {
+  .piece.same-board .face { fill: #ffd966 }
+}
+
+@media print {
+  .deck { max-height: 85vh; background: none }
+  .ruler, .caption { fill: black }
+  .joist { fill: #ccc }
+  .outline, .preview, .frame :global(button) { display: none }
+}

@@ -1,5 +1,5 @@
 // The deck as seen from above.
-import extra/zoomable { Zoomable }
+import extra/zoomable { Zoom, Zoomable }
 import /site/src/job
 import /site/src/keys
 import /site/src/rules/cuts { Cut, SawnBoard, board_name }
@@ -8,19 +8,32 @@ import /site/src/rules/joints { Flag }
 import /site/src/rules/lengths { in_feet }
 import /site/src/selection
 import /site/src/words
-import ./scale { Area, Scale, drawing_width }
+import ./scale { Area, Scale, drawing_width, footer }
 
 live layout = Scale(job.deck)
 
 pub view Drawing() {
-  <Zoomable label="Drawing of the deck">
+  var zoom = Zoom()
+
+  task show_all_on_paper {
+    loop {
+      await Window.wait_for(["beforeprint"])
+      @zoom = Zoom()
+    }
+  }
+
+  <Zoomable class="frame" label="Drawing of the deck" zoom={edit @zoom}>
     <svg
       id="drawing"
       class="deck"
       viewBox="0 0 {drawing_width} {@layout.height()}"
       font-size={@layout.font_size()}
     >
+      <Grain/>
       <Frame/>
+      <text class="caption" x={drawing_width / 2.0} y={@layout.height() - footer / 2.0}>
+        {words.caption(job.deck)}
+      </text>
       for gap in job.gaps key gap { <Gap span={gap}/> }
       for sawn in job.sawn_boards key sawn.id {
         for cut in sawn.cuts key cut.span { <LaidPiece sawn={sawn} cut={cut}/> }
@@ -33,6 +46,14 @@ pub view Drawing() {
 
 view Block(area: Area, ...rect) {
   <rect x={area.x} y={area.y} width={area.width} height={area.height} .../>
+}
+
+view Grain() {
+  <defs>
+    <pattern id="grain" width="240" height="31" patternUnits="userSpaceOnUse">
+      <path d="M0 3q60-3 120 0t120 0M0 9q40 3 110 0t130 0M20 15q70-3 170 0M0 21q80 3 140 0t100 0M90 27q60-2 140 0"/>
+    </pattern>
+  </defs>
 }
 
 view Frame() {
@@ -98,7 +119,8 @@ view LaidPiece(sawn: SawnBoard, cut: Cut) {
       class="piece {sawn.board.origin.name} shade-{sawn.id % 5}"
       class.same-board={selection.stretch?.board == sawn.id}
     >
-      <Block area={area} rx="1.5"/>
+      <Block class="face" area={area} rx="1.5"/>
+      <Block area={area} fill="url(#grain)"/>
       <text x={area.middle_x()} y={area.middle_y()} font-size={font_size}>
         <tspan class="cut-number">"#{cut.number}"</tspan>
         if area.width > font_size * 8.5 { " {board_name(sawn.id)} · {in_feet(cut.length)}" }

@@ -26,7 +26,7 @@ pub view Help() {
           </li>
           <li>"Stagger any joints that are ringed in red, and print the plan."</li>
         </ol>
-        <shortcuts.Sheet commands={keys.on_drawing + keys.anywhere}/>
+        <shortcuts.Sheet commands={keys.all}/>
         <div class="row"><button class="end" on.click={@is_open = false}>"Close"</button></div>
       </div>
     </dialog.Dialog>

@@ -5,10 +5,13 @@ section > :global(header) {
   justify-content: space-between;
   align-items: center;
   min-height: 2rem;
-  margin-block-end: 0.6rem;
+  margin-block: 0.6rem;
   font-size: 0.9rem;
   color: var(--muted-foreground);
 }
+
+section :global(.cut-table td) { height: auto; padding-block: 0.3rem }
+section :global(td) { white-space: normal }
 
 h2 { margin-block-start: 1.5rem; break-after: avoid }
 

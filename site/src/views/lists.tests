@@ -13,7 +13,7 @@ fn cut_rows(tab: BrowserTab) -> List<Text> {
 test "the cut list follows each board through the saw" {
   tab = open_tab("/")
   expect cut_rows(tab)[..4] == [
-    `#1 | A (16') | 16' (192") | 1 | 1 to 13 | Lay it with no cut`,
+    `#1 | A (16') | 16' (192") | 1 | 1 to 13 | Use its full length`,
     `#2 | B (16') | 5' 4" (64") | 3 | 1 to 5 | Cut #3 from the offcut`,
     `#3 | B (16') | 5' 4" (64") | 3 | 15 to 19 | Cut #4 from the offcut`,
     `#4 | B (16') | 4' (48") | 6 | 1 to 4 | 1' 3 5/8" is left over`,
@@ -52,4 +52,30 @@ test "the lists say when they're empty" {
   expect tab.is_visible("Lay a piece, and its cut will be listed here.")
   tab.click("Board by board")
   expect tab.is_visible("No board is in use yet.")
+}
+
+test "the last row's pieces say what width to rip them to" {
+  tab = open_tab("/")
+  expect tab.texts(css(".caption"))
+    == [`24' × 12' · joists 16" on center · 5 1/2" boards, 1/8" apart · last row ripped to 3 3/8"`]
+
+  // Two rows and their gaps take 11 1/4 inches.
+  fill_in(tab, "Deck width", `15"`)
+  expect cut_rows(tab)[1].contains(`| 3 | 1 to 5 | Rip to 3 3/4" wide.`)
+  expect cut_rows(tab).count(row => row.contains("Rip")) == 3
+}
+
+test "a printout has every list, and none of the controls" {
+  tab = open_tab("/")
+  expect not tab.is_visible(css(".total")) and tab.is_visible("Use 8' board")
+  tab.set_printing(true)
+  expect tab.is_visible(css(".total")) and not tab.is_visible("Use 8' board")
+  expect cut_rows(tab).size == 21 and tab.count(css(".sum")) == 18
+}
+
+test "a printout has the whole drawing, even if it was zoomed in" {
+  tab = open_tab("/")
+  tab.click("Zoom in")
+  tab.set_printing(true)
+  expect tab.bounding_box(css(".deck")).width <= tab.bounding_box(css("main")).width
 }

@@ -14,7 +14,7 @@ live longest = selection.wood.map(choice => choice.length).max() else 1
 live scraps = job.stock.filter(stock => job.deck.is_scrap(stock.length))
 
 pub view Picker() {
-  <aside id="picker" class="picker" aria-label="Pick wood" tabindex="-1">
+  <aside id="picker" class="picker screen-only" aria-label="Pick wood" tabindex="-1">
     <SelectedStretch/>
     <div class="shelves">
       <section>

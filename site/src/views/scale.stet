@@ -6,6 +6,9 @@ pub const drawing_width = 1000.0
 const margin = 30.0
 const most_height = 620.0
 
+// The room below the deck is for its caption and the zoom buttons.
+pub const footer = 54.0
+
 pub data Area { x: F64, y: F64, width: F64, height: F64 }
 
 pub fn Area.middle_x(self) -> F64 { @x + @width / 2.0 }
@@ -22,7 +25,7 @@ pub fn Scale.new(deck: Deck) -> Scale {
 
 fn Scale.size(self, length: Int) -> F64 { F64(length) * @factor }
 
-pub fn Scale.height(self) -> F64 { @size(@deck.width) + 2.0 * margin }
+pub fn Scale.height(self) -> F64 { margin + @size(@deck.width) + footer }
 
 pub fn Scale.cut_x(self, joist: Joist) -> F64 { @left + @size(@deck.cut_line(joist)) }
 

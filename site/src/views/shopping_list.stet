@@ -19,7 +19,7 @@ live columns = [
   column("quantity", "Quantity", sortable: false, numeric: true),
   column("price", "Each", sortable: false, numeric: true),
   column("cost", "Cost", sortable: false, numeric: true),
-  column("note", "Note", sortable: false, cell_class: "wrapping"),
+  column("note", "Note", sortable: false),
 ]
 
 fn boards(line: Line) -> Item {

@@ -8,7 +8,7 @@ pub view Toolbar() {
   <header>
     <img src="/logo.svg" alt="" width="32" height="32"/>
     <h1>"Deck Board Layout"</h1>
-    <div class="tools">
+    <div class="tools screen-only">
       <button
         class="ghost icon"
         aria-label="Undo"
@@ -29,6 +29,7 @@ pub view Toolbar() {
       </button>
       <Help/>
       <JobMenu/>
+      <button on.click={Window.print()}><Icon name={icons.printer}/>"Print"</button>
     </div>
   </header>
 }
