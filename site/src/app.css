@@ -1,9 +1,12 @@
-.page { display: grid; grid-template-columns: minmax(0, 1fr); gap: 0.75rem; max-width: 100rem; margin-inline: auto; padding: 0.75rem 1.25rem 3rem }
+.page { display: grid; grid-template-columns: minmax(0, 1fr); gap: 0.75rem; max-width: 100rem; margin-inline: auto; padding: 0.75rem clamp(0.75rem, 2vw, 1.25rem) 3rem }
 
-main { display: grid; grid-template-columns: minmax(0, 1fr); gap: 1rem 1.25rem; align-items: start }
-.board { display: grid; grid-template-columns: minmax(0, 1fr); gap: 0.6rem }
-.controls { display: flex; flex-wrap: wrap; gap: 0.6rem; justify-content: space-between; align-items: end }
+main { display: grid; grid-template-columns: minmax(0, 1fr); gap: 0.6rem 1.25rem; align-items: start }
+.column { display: grid; grid-template-columns: minmax(0, 1fr); gap: 0.6rem }
+.controls { display: flex; flex-wrap: wrap; gap: 0.5rem 0.6rem; align-items: end }
 .news { min-height: 1.5em; font-size: 0.9rem }
+
+/* In one column, the pile scrolls by itself, so that the drawing stays in sight above it. */
+main > :global(aside) { max-height: max(20rem, 55dvh) }
 
 @media screen and (min-width: 60rem) {
   main { grid-template-columns: minmax(0, 1fr) 21.5rem; grid-template-rows: auto 1fr }

@@ -22,20 +22,26 @@ view Page() {
       </p>
     }
     <main>
-      <div class="board">
+      <div class="column">
         <div class="controls screen-only">
           <DeckForm/>
-          <button class="primary" disabled={job.gaps.is_empty()} on.click={laying.fill_the_rest()}>
+          <button
+            class="primary end"
+            disabled={job.gaps.is_empty()}
+            on.click={laying.fill_the_rest()}
+          >
             <Icon name={icons.wand_sparkles}/>"Fill the rest"
           </button>
         </div>
         <Drawing/>
         <p class="news screen-only" role="status">{job.news}</p>
-        <FlagList/>
-        <Summary/>
       </div>
       <Picker/>
-      <Lists/>
+      <div class="column">
+        <FlagList/>
+        <Summary/>
+        <Lists/>
+      </div>
     </main>
     <toasts.ToastList/>
     <tooltips.Tooltips/>

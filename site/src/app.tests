@@ -33,3 +33,10 @@ test "Fill the rest covers the deck, as one step to undo" {
   tab.click("Undo")
   expect tab.count(css(".piece")) == 21
 }
+
+test "the page fits a phone" {
+  tab = open_tab("/")
+  tab.resize(360, 740)
+  tab.click(css("[role=tab]", text: each("Cut list", "Board by board", "Shopping list")))
+  expect not tab.overflows_horizontally(css("html"))
+}

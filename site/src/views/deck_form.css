@@ -1,4 +1,5 @@
-.deck-form { display: flex; flex-wrap: wrap; gap: 0.5rem 0.6rem; align-items: end }
+/* The fields wrap along with the button that follows them. */
+.deck-form { display: contents }
 .deck-form > label { width: 6.9rem }
 label { gap: 0.15rem; font-size: 0.8rem }
 input, select { width: 100%; min-width: 0 }

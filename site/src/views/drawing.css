@@ -19,7 +19,8 @@ pattern path { fill: none; stroke: #4a2a0c1c; stroke-width: 0.8 }
 .gap:hover { fill: #ffffff30 }
 .piece:hover .face { fill: color-mix(in srgb, var(--wood) 75%, white) }
 
-.outline { fill: #ffd23f38; stroke: white; stroke-width: 2.5; filter: drop-shadow(0 0 2px black); pointer-events: none }
+.outline { fill: none; stroke: white; stroke-width: 2.5; filter: drop-shadow(0 0 2px black); pointer-events: none }
+.outline.bare { fill: #ffd966a0 }
 .preview { fill: #fff3cfe0; pointer-events: none }
 .preview.flagged { fill: #ffb4abe8 }
 .preview text { fill: var(--ink-on-wood); font-weight: 700 }
@@ -33,4 +34,9 @@ pattern path { fill: none; stroke: #4a2a0c1c; stroke-width: 0.8 }
   .ruler, .caption { fill: black }
   .joist { fill: #ccc }
   .outline, .preview, .frame :global(button) { display: none }
+}
+
+/* On a small drawing the zoom buttons would cover the last rows, so they get a strip of their own. */
+@media screen and (max-width: 75rem) {
+  .frame { padding-block-end: 2rem; background: var(--ground) }
 }

@@ -106,7 +106,12 @@ view Selection() {
     </g>
   }
   if selection.stretch is some(stretch) {
-    <Block class="outline" area={@layout.span(stretch.span)} rx="2"/>
+    <Block
+      class="outline"
+      class.bare={stretch.board is none}
+      area={@layout.span(stretch.span)}
+      rx="2"
+    />
   }
 }
 

@@ -16,9 +16,9 @@ live items = job.shopping_list.map(line => boards(line)) + screws()
 
 live columns = [
   column("name", "Item", sortable: false),
-  column("quantity", "Quantity", sortable: false, numeric: true),
-  column("price", "Each", sortable: false, numeric: true),
-  column("cost", "Cost", sortable: false, numeric: true),
+  column("quantity", "Quantity", sortable: false, width: 104, numeric: true),
+  column("price", "Each", sortable: false, width: 104, numeric: true),
+  column("cost", "Cost", sortable: false, width: 104, numeric: true),
   column("note", "Note", sortable: false),
 ]
 

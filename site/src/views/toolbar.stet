@@ -6,7 +6,7 @@ import ./job_menu { JobMenu }
 
 pub view Toolbar() {
   <header>
-    <img src="/logo.svg" alt="" width="32" height="32"/>
+    <img class="wide-only" src="/logo.svg" alt="" width="32" height="32"/>
     <h1>"Deck Board Layout"</h1>
     <div class="tools screen-only">
       <button
@@ -29,7 +29,9 @@ pub view Toolbar() {
       </button>
       <Help/>
       <JobMenu/>
-      <button on.click={Window.print()}><Icon name={icons.printer}/>"Print"</button>
+      <button aria-label="Print" on.click={Window.print()}>
+        <Icon name={icons.printer}/><span class="wide-only">"Print"</span>
+      </button>
     </div>
   </header>
 }
