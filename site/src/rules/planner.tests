@@ -24,6 +24,13 @@ test "nothing is bought while the pile will do" {
   expect bought(plan).is_empty()
 }
 
+test "nor is anything bought for a job that's too large for a second attempt" {
+  deck = Deck { length: 60 * foot, width: 20 * foot, spacing: 8 * inch }
+  plan = filled(plan_with(List.filled(600, 9), deck), usual_offers())
+  expect stretches.gaps(plan).is_empty() and joints.flags(plan).is_empty()
+  expect bought(plan).is_empty()
+}
+
 test "a row that one board can cover gets no joint" {
   plan = filled(plan_with([], Deck { length: 11 * foot, width: foot }), usual_offers())
   expect bought(plan) == [12, 12, 12] and plan.pieces.size == 3

@@ -16,7 +16,12 @@ const echo_cost = foot / 2
 // waste, and how much it minds buying wood. `whim` is the most that chance adds to a joint's cost.
 pub data Style { piece_cost: Int, offcut_percent: Int, buying_percent: Int, whim: Int, seed: Int }
 
+// The first style is a thrifty one, since the largest jobs get no other.
 pub fn Style.new(seed: Size) -> Style {
+  if seed == 0 {
+    return Style { piece_cost: foot, offcut_percent: 20, buying_percent: 200, whim: foot / 2, seed }
+  }
+
   var chance = random.new(seed)
   Style {
     piece_cost: foot / 2 + chance.below(3 * foot),
