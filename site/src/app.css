@@ -2,7 +2,6 @@
 
 main { display: grid; grid-template-columns: minmax(0, 1fr); gap: 0.6rem 1.25rem; align-items: start }
 .column { display: grid; grid-template-columns: minmax(0, 1fr); gap: 0.6rem }
-.controls { display: flex; flex-wrap: wrap; gap: 0.5rem 0.6rem; align-items: end }
 .news { min-height: 1.5em; font-size: 0.9rem }
 
 /* In one column, the pile scrolls by itself, so that the drawing stays in sight above it. */

@@ -23,8 +23,7 @@ view Page() {
     }
     <main>
       <div class="column">
-        <div class="controls screen-only">
-          <DeckForm/>
+        <DeckForm>
           <button
             class="primary end"
             disabled={job.gaps.is_empty()}
@@ -32,7 +31,7 @@ view Page() {
           >
             <Icon name={icons.wand_sparkles}/>"Fill the rest"
           </button>
-        </div>
+        </DeckForm>
         <Drawing/>
         <p class="news screen-only" role="status">{job.news}</p>
       </div>

@@ -4,14 +4,14 @@ import ./lengths { Unit, foot, inch }
 import ./plan { Plan }
 import ./stretches
 
-pub table Measurement | label: Str             | unit: Unit | least: Int | most: Int {
-  length              | "Deck length"          | :feet      | 4 * foot   | 60 * foot
-  width               | "Deck width"           | :feet      | foot       | 40 * foot
-  spacing             | "Joist spacing"        | :inches    | 8 * inch   | 24 * inch
-  board_width         | "Board width"          | :inches    | 3 * inch   | 12 * inch
-  gap                 | "Gap between rows"     | :inches    | 0          | inch
-  overhang            | "Overhang at each end" | :inches    | 0          | 4 * inch
-  kerf                | "Saw cut"              | :inches    | 0          | inch / 2
+pub table Measurement | label: Str      | unit: Unit | least: Int | most: Int {
+  length              | "Deck length"   | :feet      | 4 * foot   | 60 * foot
+  width               | "Deck width"    | :feet      | foot       | 40 * foot
+  spacing             | "Joist spacing" | :inches    | 8 * inch   | 24 * inch
+  board_width         | "Board width"   | :inches    | 3 * inch   | 12 * inch
+  gap                 | "Row gap"       | :inches    | 0          | inch
+  overhang            | "End overhang"  | :inches    | 0          | 4 * inch
+  kerf                | "Saw cut"       | :inches    | 0          | inch / 2
 }
 
 pub fn Measurement.get(self, deck: Deck) -> Int {

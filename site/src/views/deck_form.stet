@@ -1,6 +1,5 @@
 // The deck's measurements and rules. Each takes effect when its field is left, or at Enter.
 import icons { Icon }
-import widgets/menus
 import widgets/toasts
 import /site/src/job
 import /site/src/rules/deck { Deck }
@@ -9,40 +8,55 @@ import /site/src/rules/resizing { Measurement, resized }
 import /site/src/selection
 import /site/src/words
 
-pub view DeckForm() {
-  <div class="deck-form">
+// `children` go at the end of the first line.
+pub view DeckForm(children: view()) {
+  // The other fields aren't in a popover, since a click outside one would lose what was just typed.
+  var shows_more = false
+
+  <div class="fields screen-only">
     for measurement in [Measurement.length, :width, :spacing] {
       <LengthField measurement={measurement}/>
     }
-    <label>
-      "Shortest piece"
-      <select
-        value={Int(job.deck.min_joists)}
-        on.change={change_deck(Deck { ..job.deck, min_joists: value })}
-      >
-        for count in 2..=6 { <option value="{count}">"{count} joists"</option> }
-      </select>
-    </label>
-    <menus.Popover class="ghost" popup_label="More measurements">
-      view label() { <Icon name={icons.sliders_horizontal}/>"More" }
-      <div class="more">
-        for measurement in [Measurement.board_width, :gap, :overhang, :kerf] {
-          <LengthField measurement={measurement}/>
-        }
-        <label class="whole-line">
-          "Joints in neighboring rows"
-          <select
-            value={Int(job.deck.stagger)}
-            on.change={change_deck(Deck { ..job.deck, stagger: value })}
-          >
-            for bays in 1..=3 {
-              <option value="{bays}">"At least {bays.with_noun("joist", "joists")} apart"</option>
-            }
-          </select>
-        </label>
-      </div>
-    </menus.Popover>
+    <MinimumField/>
+    <button class="ghost" aria-expanded={@shows_more} on.click={@shows_more = not @shows_more}>
+      "More" <Icon name={if @shows_more { icons.chevron_up } else { icons.chevron_down }}/>
+    </button>
+    children()
   </div>
+  if @shows_more {
+    <div class="fields screen-only">
+      for measurement in [Measurement.board_width, :gap, :overhang, :kerf] {
+        <LengthField measurement={measurement}/>
+      }
+      <StaggerField/>
+    </div>
+  }
+}
+
+view MinimumField() {
+  <label>
+    "Shortest piece"
+    <select
+      value={Int(job.deck.min_joists)}
+      on.change={change_deck(Deck { ..job.deck, min_joists: value })}
+    >
+      for count in 2..=6 { <option value="{count}">"{count} joists"</option> }
+    </select>
+  </label>
+}
+
+view StaggerField() {
+  <label class="wider">
+    "Joints in neighboring rows"
+    <select
+      value={Int(job.deck.stagger)}
+      on.change={change_deck(Deck { ..job.deck, stagger: value })}
+    >
+      for bays in 1..=3 {
+        <option value="{bays}">"At least {bays.with_noun("joist", "joists")} apart"</option>
+      }
+    </select>
+  </label>
 }
 
 view LengthField(measurement: Measurement) {

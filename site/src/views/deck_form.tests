@@ -56,3 +56,33 @@ test "a deck can't be too short for the shortest piece" {
   fill_in(tab, "Deck length", "4")
   expect has_toast(tab, "A deck with 4 joists has no room for a piece that spans 5.")
 }
+
+test "a measurement that's typed and left counts for the next pick" {
+  tab = open_tab("/")
+  tab.click("More")
+  tab.type("Saw cut", "1/2")
+  tab.click("Use 16' board")
+  expect news(tab) == `Laid 5' 4" in row 9. Board F has 10' 7 1/2" left in the pile.`
+}
+
+test "an overhang lengthens the end pieces, and takes up those that have no wood for it" {
+  tab = open_tab("/")
+  tab.click("More")
+  fill_in(tab, "End overhang", "1")
+  expect tab.texts(css("#stretch-2-0, #stretch-2-4"))
+      .map(text => Text(text.cut_text(" · ").1 else ""))
+    == [`5' 5"`, `13' 4"`]
+  expect selected(tab) == "Row 1, joists 1 to 19"
+}
+
+test "a wider stagger flags more joints" {
+  tab = open_tab("/")
+  tab.click("More")
+  tab.type("Joints in neighboring rows", "At least 3 joists apart")
+  expect tab.texts(css(".flags span")) == [
+    "Rows 3 and 4: joints on joists 5 and 7 are too close.",
+    "Rows 6 and 7: joints line up on joist 13.",
+    "Rows 8 and 9: joints on joists 8 and 6 are too close.",
+    "Rows 8 and 9: joints on joists 17 and 15 are too close.",
+  ]
+}

@@ -56,3 +56,13 @@ test "with nothing for sale, filling the deck uses up the pile and says that gap
   expect news(tab).ends_with("Nothing in the pile or for sale fits the gaps that are left.")
   expect figures(tab)[1..6] == ["152' to go", "41 boards", "0 not used", "0 boards", "$0.00"]
 }
+
+test "a price isn't lost to a click outside its dialog" {
+  tab = tab_with_three_to_buy()
+  tab.click("Lengths and prices")
+  tab.type("Price for 8'", "10")
+  tab.point_at(css("dialog"), -20.0, 20.0)
+  tab.pointer_down()
+  tab.pointer_up()
+  expect tab.texts(css(".total")) == ["$44.50"]
+}
