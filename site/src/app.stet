@@ -7,7 +7,7 @@ import ./keys
 import ./laying
 import ./views/deck_form { DeckForm }
 import ./views/drawing { Drawing }
-import ./views/flags { FlagList }
+import ./views/flags { FlagList, SliverWarning }
 import ./views/lists { Lists }
 import ./views/picker { Picker }
 import ./views/summary { Summary }
@@ -38,6 +38,7 @@ view Page() {
       <Picker/>
       <div class="column">
         <FlagList/>
+        <SliverWarning/>
         <Summary/>
         <Lists/>
       </div>

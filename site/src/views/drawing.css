@@ -2,7 +2,7 @@
 .deck { display: block; width: 100%; background: var(--ground); user-select: none }
 
 text { text-anchor: middle; dominant-baseline: central; pointer-events: none }
-.ruler, .caption { fill: #b4c0b4 }
+.ruler, .caption, .piece text.below { fill: #b4c0b4 }
 .caption { font-size: 13px }
 pattern path { fill: none; stroke: #4a2a0c1c; stroke-width: 0.8 }
 .joist { fill: #77705c }
@@ -31,7 +31,7 @@ pattern path { fill: none; stroke: #4a2a0c1c; stroke-width: 0.8 }
 
 @media print {
   .deck { max-height: 85vh; background: none }
-  .ruler, .caption { fill: black }
+  .ruler, .caption, .piece text.below { fill: black }
   .joist { fill: #ccc }
   .outline, .preview, .frame :global(button) { display: none }
 }

@@ -61,7 +61,7 @@ view Frame() {
     for joist in 0..=job.deck.last_joist() {
       area = @layout.joist(joist)
       <Block class="joist" area={area}/>
-      <text class="ruler" x={area.middle_x()} y={area.y - 12.0}>"{joist + 1}"</text>
+      <text class="ruler" x={@layout.number_x(joist)} y={area.y - 12.0}>"{joist + 1}"</text>
     }
     for row in 0..job.deck.row_count() {
       area = @layout.row(row)
@@ -83,6 +83,7 @@ view Selectable(span: Span, kind: Str, children: view()) {
     on.click={selection.select(span)}
     on.keydown={keys.press(event, keys.on_drawing)}
   >
+    <Block area={@layout.room_for(span)} fill="transparent"/>
     children()
   </g>
 }
@@ -117,7 +118,9 @@ view Selection() {
 
 view LaidPiece(sawn: SawnBoard, cut: Cut) {
   area = @layout.span(cut.span)
-  font_size = min(@layout.font_size(), area.height * 0.85)
+  font_size = @layout.font_size()
+  is_label_below = area.height < font_size * 0.9
+  label_y = if is_label_below { area.y + area.height + font_size * 0.7 } else { area.middle_y() }
 
   <Selectable span={cut.span} kind="Piece">
     <g
@@ -126,7 +129,7 @@ view LaidPiece(sawn: SawnBoard, cut: Cut) {
     >
       <Block class="face" area={area} rx="1.5"/>
       <Block area={area} fill="url(#grain)"/>
-      <text x={area.middle_x()} y={area.middle_y()} font-size={font_size}>
+      <text class.below={is_label_below} x={area.middle_x()} y={label_y}>
         <tspan class="cut-number">"#{cut.number}"</tspan>
         if area.width > font_size * 8.5 { " {board_name(sawn.id)} · {in_feet(cut.length)}" }
       </text>

@@ -38,7 +38,14 @@ pub fn Scale.span(self, span: Span) -> Area {
   }
 }
 
-pub fn Scale.row(self, row: Row) -> Area { @span(Span { row, from: 0, to: @deck.last_joist() }) }
+// The room that a whole board would take. A row that's ripped thin needs it for labels and clicks.
+pub fn Scale.room_for(self, span: Span) -> Area {
+  Area { ..@span(span), height: @size(@deck.board_width) }
+}
+
+pub fn Scale.row(self, row: Row) -> Area {
+  @room_for(Span { row, from: 0, to: @deck.last_joist() })
+}
 
 // The two end joists are flush with the frame, and the others are centered on their marks.
 pub fn Scale.joist(self, joist: Joist) -> Area {
@@ -49,6 +56,12 @@ pub fn Scale.joist(self, joist: Joist) -> Area {
     width: @size(joist_thickness),
     height: @size(@deck.width),
   }
+}
+
+// A narrow last bay would put two joists' numbers on top of each other.
+pub fn Scale.number_x(self, joist: Joist) -> F64 {
+  x = @joist(joist).middle_x()
+  if joist < @deck.last_joist() { x } else { max(x, @cut_x(joist - 1) + 1.5 * @font_size()) }
 }
 
 // Text has to fit on a board.
