@@ -40,3 +40,9 @@ test "the page fits a phone" {
   tab.click(css("[role=tab]", text: each("Cut list", "Board by board", "Shopping list")))
   expect not tab.overflows_horizontally(css("html"))
 }
+
+test "clicking and typing at random breaks nothing" {
+  set_time_limit(120s)
+  tab = open_tab("/")
+  tab.run_random_steps(80)
+}

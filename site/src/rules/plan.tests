@@ -1,5 +1,9 @@
+import ./cuts { cut_list }
 import ./helpers { plan_with, span }
 import ./lengths { inch }
+import ./pile { pile }
+import ./shopping
+import ./stretches
 
 test "a piece takes its length and a saw cut from its board" {
   var plan = plan_with([10])
@@ -55,4 +59,32 @@ test "a board can't be discarded once it's cut" {
   expect plan.discard_board(0) fails :in_use
   plan.discard_board(1)
   expect plan.boards.keys() == [0]
+}
+
+// With few rows, joists and boards, the steps often meet on the same ones.
+type Few = Int where 0 <= it <= 3
+type Step = lay(row: Few, from: Few, bays: Few, board: Few) | buy(row: Few, from: Few) | remove(Few)
+
+test "whatever is laid and removed, the deck, the sawdust and the pile hold all the wood" (
+  steps: List<Step>,
+) {
+  var plan = plan_with([16, 8])
+  for step in steps {
+    take_step(edit plan, step) catch _ { continue }
+
+    laid = plan.pieces.sum(piece => (piece.span.to - piece.span.from) * 16 * inch)
+    sawdust = cut_list(plan).sum(sawn => sawn.cuts.sum(cut => cut.sawdust))
+    in_pile = pile(plan).sum(stock => stock.length)
+    bought = shopping.list(plan, []).sum(line => line.length * line.boards.size)
+    expect laid + sawdust + in_pile == 24 * foot + bought
+    expect laid + stretches.gaps(plan).sum(gap => plan.deck.measure(gap)) == 624 * foot
+  }
+}
+
+fn take_step(edit plan: Plan, step: Step) {
+  match step {
+    :lay(row, from, bays, board) => plan.lay(span(row, 3 * from, 3 * from + 2 * bays), :pile(board))
+    :buy(row, from) => plan.lay(span(row, 3 * from, 3 * from + 3), :store(12 * foot))
+    :remove(position) => plan.remove(plan.pieces.get(position)?.span else return)
+  }
 }
