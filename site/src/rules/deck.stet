@@ -32,6 +32,10 @@ pub fn Span.joist_count(self) -> Int { @to - @from + 1 }
 
 // Spans that only meet on a joist don't overlap.
 pub fn Span.overlaps(self, other: Span) -> Bool {
+  claim every bay: Int {
+    if @row == other.row and @from <= bay < @to and other.from <= bay < other.to { result }
+  }
+
   @row == other.row and @from < other.to and other.from < @to
 }
 
@@ -56,6 +60,11 @@ pub fn Deck.cut_line(self, joist: Joist) -> Int {
 // The length of the piece that covers a span.
 pub fn Deck.measure(self, span: Span) -> Int {
   claim if span.from < span.to <= @last_joist() { result > 0 }
+
+  // Butted against the pieces before it, a piece ends on its joist's center.
+  claim if span.from < span.to < @last_joist() {
+    result == (span.to - span.from) * @spacing + if span.from == 0 { @overhang } else { 0 }
+  }
 
   @cut_line(span.to) - @cut_line(span.from)
 }

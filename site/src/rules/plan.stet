@@ -112,7 +112,16 @@ pub fn Plan.lay(edit self, span: Span, source: Source) -> ignorable BoardId {
 
   claim if fails { identical(self, old self) }
   claim if succeeds { @pieces == old @pieces + [Piece { span, board: result }] }
-  claim if succeeds and source is :pile(picked) { result == picked }
+
+  // The boards stay as they were, but for a new one if it's bought.
+  claim every id, board in old @boards { @boards.get(id) == board }
+  claim if succeeds {
+    match source {
+      :pile(picked) => result == picked and @boards.size == old @boards.size
+      :store(length) => @boards.get(result) == Board { length, origin: :to_buy }
+        and @boards.size == old @boards.size + 1
+    }
+  }
 
   (id, board) = match source {
     :pile(picked) => (picked, @boards.get(picked) else fail Refusal.not_there)
@@ -141,6 +150,7 @@ fn Plan.put(edit self, piece: Piece, board: Board) {
 pub fn Plan.remove(edit self, span: Span) -> ignorable Piece {
   claim succeeds == (old @pieces).any(piece => piece.span == span)
   claim if fails { identical(self, old self) }
+  claim if succeeds { (old @pieces).has(result) and result.span == span }
   claim if succeeds { @pieces.size == old @pieces.size - 1 and @is_bare(span) }
   claim every piece in old @pieces { piece.span == span or @pieces.has(piece) }
 
