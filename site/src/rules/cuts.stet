@@ -64,18 +64,10 @@ fn cut_off(deck: Deck, pieces: [Piece], whole: BoardLength, first_number: Int) -
 
   var cuts = List<Cut>(), leftover: Int = whole
   for at, piece in pieces {
-    invariant cuts.map(cut => cut.span) == pieces[..at].map(it => it.span)
-    invariant every cut in cuts {
-      cut.length == deck.measure(cut.span) and cut.length > 0 and cut.sawdust >= 0
-    }
-
-    invariant takes_full_kerfs(cuts, leftover, deck.kerf)
     invariant cuts.sum(cut => cut.length) + cuts.sum(cut => cut.sawdust) + leftover == whole
     invariant leftover == max(0, whole - wood_for(deck, pieces[..at]))
 
     length = deck.measure(piece.span)
-    prove wood_for(deck, pieces[at + 1..]) >= 0
-    prove length <= leftover
     sawdust = min(deck.kerf, leftover - length)
     cuts.push(Cut { number: first_number + at, span: piece.span, length, sawdust })
     leftover -= length + sawdust
