@@ -21,3 +21,6 @@ pub fn choose_from_job_menu(tab: BrowserTab, item: Str) {
   tab.click("Job")
   tab.click(item)
 }
+
+// Strokes and rounding move an edge by up to a pixel or so.
+pub fn is_near(pixels: F64, wanted: F64) -> Bool { (pixels - wanted).abs() < 1.5 }

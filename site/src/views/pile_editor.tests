@@ -1,4 +1,4 @@
-import test_tabs { open_tab, role }
+import test_tabs { css, open_tab, role }
 import /site/src/helpers { whole_boards }
 
 with test_tabs
@@ -24,6 +24,7 @@ test "only a board that isn't in use can be taken away" {
   for _ in 0..3 { tab.click("One fewer 16' board") }
   expect tab.is_disabled("One fewer 16' board")
   expect tab.is_visible("38 boards, 434' in all")
+  expect tab.texts(css("dialog li small, .count"))[..4] == ["5 in use", "5", "1 in use", "5"]
 }
 
 test "a bad entry is explained, and adds nothing" {

@@ -1,0 +1,47 @@
+import test_tabs { css, open_tab }
+import /site/src/helpers { is_near }
+
+with test_tabs
+
+test "the last row is drawn ripped, and ends where the joists do" {
+  tab = open_tab("/")
+  joist = tab.bounding_boxes(css(".joist"))[0]
+  last_row = tab.bounding_box(css("#stretch-25-0 .gap"))
+  expect is_near(last_row.y + last_row.height, joist.y + joist.height)
+  expect is_near(last_row.height, joist.height * 3.375 / 144.0)
+}
+
+test "a flag's ring is centered on its two joints" {
+  tab = open_tab("/")
+  ring = tab.bounding_box(css(".flag"))
+  lower_right = tab.bounding_box("Piece: Row 7, joists 13 to 19")
+  expect is_near(ring.x + ring.width / 2.0, lower_right.x)
+  expect is_near(ring.y + ring.height / 2.0, lower_right.y)
+}
+
+test "a piece is laid just where its preview was, in the color of new wood" {
+  tab = open_tab("/")
+  tab.hover("Buy 8' board")
+  preview = tab.bounding_box(css(".preview rect"))
+  tab.click("Buy 8' board")
+  piece = tab.bounding_box(css(".piece.to_buy"))
+  expect is_near(piece.x, preview.x) and is_near(piece.width, preview.width)
+}
+
+test "the bars in the pile and in the list of boards are to scale" {
+  tab = open_tab("/")
+
+  // The selected gap takes 64 of an 8 foot board's 96 inches.
+  bars = tab.bounding_boxes(css(".whole .bar"))
+  expect is_near(bars[4].width, bars[0].width / 2.0)
+  expect is_near(tab.bounding_boxes(css(".whole .bar span"))[4].width, bars[4].width * 64.0 / 96.0)
+
+  // Piece 17 is 112 of the 120 inches of the fourteenth board in use.
+  tab.click("Board by board")
+  planks = tab.bounding_boxes(css(".plank"))
+  expect is_near(planks[13].width, planks[0].width * 10.0 / 16.0)
+  expect is_near(
+    tab.bounding_box(css(".plank span", text: "#17")).width,
+    planks[13].width * 112.0 / 120.0,
+  )
+}
