@@ -47,7 +47,7 @@ pub fn fill_the_rest() {
   ending = if stretches.gaps(plan).is_empty() {
     "The deck is covered."
   } else {
-    "Nothing in the pile or for sale fits the gaps that are left."
+    "No wood was found for the gaps that are left."
   }
 
   job.set_plan(plan, "Laid {laid.with_noun("piece", "pieces")}. {ending}")

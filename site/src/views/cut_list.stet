@@ -18,7 +18,7 @@ live rows = job.sawn_boards.flat_map(sawn => sawn.cuts.map(cut => row_for(sawn, 
 
 live columns = [
   column("number", "No.", width: 68),
-  column("board", "Board", sortable: false, width: 124),
+  column("board", "Board", sortable: false, width: 148),
   column("length", "Cut to", width: 124),
   column("row", "Row", width: 72),
   column("joists", "Joists", sortable: false, width: 104, has_data: false),

@@ -32,7 +32,7 @@ pub view JobMenu() {
 }
 
 fn switch_to(next: Project, what_happened: Str) {
-  job.set_project(next, what_happened)
+  job.set_project(next, "{what_happened} Undo brings back what was here.")
   selection.select(none)
 }
 

@@ -53,7 +53,7 @@ test "with nothing for sale, filling the deck uses up the pile and says that gap
   expect tab.is_visible("No length is for sale.")
 
   tab.click("Fill the rest")
-  expect news(tab).ends_with("Nothing in the pile or for sale fits the gaps that are left.")
+  expect news(tab).ends_with("No wood was found for the gaps that are left.")
   expect figures(tab)[1..6] == ["152' to go", "41 boards", "0 not used", "0 boards", "$0.00"]
 }
 
