@@ -93,6 +93,13 @@ pub fn Deck.has(self, span: Span) -> Bool {
 // Whether a piece may cover this span.
 pub fn Deck.allows(self, span: Span) -> Bool { @has(span) and span.joist_count() >= @min_joists }
 
+// Whether a row crosses enough joists for the shortest piece. If not, nothing could be laid.
+pub fn Deck.has_room(self) -> Bool {
+  claim result == @allows(Span { row: 0, from: 0, to: @last_joist() })
+
+  @last_joist() + 1 >= @min_joists
+}
+
 // Whether wood is too short for any piece. A narrow last bay lets in a shorter piece than the rest
 // of the row does.
 pub fn Deck.is_scrap(self, length: Int) -> Bool {

@@ -4,6 +4,15 @@ import ./plan { Plan }
 
 pub fn span(row: Row, from: Joist, to: Joist) -> Span { Span { row, from, to } }
 
+// Makes a generated deck into one that a plan can have, with no more than so many rows.
+pub fn with_room(deck: Deck, rows: Int) -> Deck {
+  Deck {
+    ..deck,
+    width: (rows * deck.pitch()).clamp(foot, deck.width),
+    min_joists: min(deck.min_joists, deck.last_joist() + 1),
+  }
+}
+
 // A plan with nothing laid, and boards of these lengths in feet, whose ids count up from 0.
 pub fn plan_with(feet: [Int], deck: Deck = Deck {}) -> Plan {
   var plan = Plan(deck)

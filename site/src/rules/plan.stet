@@ -27,6 +27,8 @@ pub type Plan {
   pub readonly boards: Map<BoardId, Board>,
   pub readonly pieces: List<Piece>,
 }
+  // The deck's rows can be covered.
+  claim @deck.has_room()
   // Every piece runs from one of the deck's joists to another, and spans enough of them.
   claim every piece in @pieces {
     piece.span.row < @deck.row_count()
@@ -57,7 +59,11 @@ pub spec fn wood_used(deck: Deck, pieces: [Piece], id: BoardId) -> Int {
   pieces.sum(piece => if piece.board == id { deck.measure(piece.span) + deck.kerf } else { 0 })
 }
 
-pub fn Plan.new(deck: Deck) -> Plan { Plan { deck, boards: Map(), pieces: [] } }
+pub fn Plan.new(deck: Deck) -> Plan {
+  proved require deck.has_room()
+
+  Plan { deck, boards: Map(), pieces: [] }
+}
 
 // The length of a board's offcut, or of the board itself if nothing is cut from it.
 pub fn Plan.leftover(self, id: BoardId) -> Int {
@@ -186,6 +192,7 @@ pub fn Plan.recut(self, span: Span, new_span: Span) -> Plan {
 
 // The same pile on another deck, with as many of the pieces that `keeps` accepts as still fit.
 pub fn Plan.moved_to(self, deck: Deck, keeps: fn(Span) -> Bool) -> Plan {
+  proved require deck.has_room()
   claim result.deck == deck
   claim every id, board in @boards { board.origin == :to_buy or result.boards.get(id) == board }
 

@@ -1,6 +1,6 @@
 import ./deck { Deck }
 import ./example
-import ./helpers { plan_with }
+import ./helpers { plan_with, with_room }
 import ./joints
 import ./lengths { inch }
 import ./store { usual_offers }
@@ -46,9 +46,8 @@ test "with nothing for sale, the pile goes as far as it can" {
 test "any deck is covered, whatever the pile" (deck: Deck, lengths: List<plan.BoardLength>) {
   set_time_limit(120s)
 
-  var start = Plan(Deck { ..deck, width: min(deck.width, 5 * deck.pitch()) })
+  var start = Plan(with_room(deck, 5))
   for length in lengths { start.add_board(length) }
 
-  has_room = deck.last_joist() + 1 >= deck.min_joists
-  expect stretches.gaps(filled(start, usual_offers())).is_empty() == has_room
+  expect stretches.gaps(filled(start, usual_offers())).is_empty()
 }

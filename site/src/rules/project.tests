@@ -1,5 +1,7 @@
+import ./deck { Deck }
 import ./example
 import ./helpers { plan_with, span }
+import ./lengths { foot }
 
 test "a project reads back as it was saved" {
   expect json.try_decode<Project>(json.encode(example.project())) == example.project()
@@ -20,4 +22,12 @@ test "a saved plan that breaks a rule isn't read" {
     (`"board":0`, `"board":1`),
   )
   expect json.try_decode<Project>(saved.replace(good, bad)) is none
+}
+
+test "a saved deck is only read if it has room for its shortest piece" {
+  // A 4 foot deck on 16 inch centers has four joists.
+  saved = json.encode(Project { plan: plan_with([16], Deck { length: 4 * foot }), offers: [] })
+  (joists, is_read) = each((4, true), (5, false), (6, false))
+  edited = saved.replace(`"min_joists":3`, `"min_joists":` + "{joists}")
+  expect (json.try_decode<Project>(edited) is not none) == is_read
 }

@@ -45,6 +45,8 @@ pub fn Measurement.set(self, deck: Deck, value: Int) -> Deck? {
 
 // Keeps the pieces that still make sense on the new deck, and gives the rest back to their boards.
 pub fn resized(plan: Plan, deck: Deck) -> Plan {
+  proved require deck.has_room()
+
   joists_have_moved = deck.spacing != plan.deck.spacing
 
   // On a longer deck, the pieces that reached the old end would leave a joint in line in every row.

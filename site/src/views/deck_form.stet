@@ -82,7 +82,7 @@ fn enter(measurement: Measurement, typed: Str) {
 fn change_deck(deck: Deck) {
   if deck == job.deck { return }
   joists = deck.last_joist() + 1
-  if joists < deck.min_joists {
+  if not deck.has_room() {
     return refuse(
       "A deck with {joists} joists has no room for a piece that spans {deck.min_joists}."
     )

@@ -43,7 +43,8 @@ fn start_new() {
 }
 
 fn remove_every_piece() {
-  bare = Project { plan: job.plan.moved_to(job.deck, _ => false), offers: job.offers }
+  laid = job.plan
+  bare = Project { plan: laid.moved_to(laid.deck, _ => false), offers: job.offers }
   switch_to(bare, "Every board on hand is whole again, and there's nothing to buy.")
 }
 

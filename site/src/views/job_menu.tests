@@ -1,5 +1,5 @@
 import test_tabs { BrowserTab, css, open_tab, role }
-import /site/src/helpers { choose_from_job_menu, figures, offcuts, selected, whole_boards }
+import /site/src/helpers { choose_from_job_menu, figures, fill_in, offcuts, selected, whole_boards }
 
 with test_tabs
 
@@ -44,4 +44,15 @@ test "a file whose boards don't add up is refused" {
   expect tab.has_text(role(:dialog), "or it's damaged")
   tab.click("Cancel")
   expect tab.is_disabled("Undo")
+}
+
+test "a file is refused if the form would refuse its deck" {
+  tab = open_tab("/")
+  choose_from_job_menu(tab, "Start a new job")
+  fill_in(tab, "Deck length", "4")
+  choose_from_job_menu(tab, "Save to a file")
+  open_file(tab, tab.downloads()[0].text().replace(`"min_joists":3`, `"min_joists":6`))
+  expect tab.has_text(role(:dialog), "or it's damaged")
+  tab.click("Cancel")
+  expect not tab.is_disabled("Buy 8' board")
 }
