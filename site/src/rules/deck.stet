@@ -36,6 +36,8 @@ pub fn Span.overlaps(self, other: Span) -> Bool {
     if @row == other.row and @from <= bay < @to and other.from <= bay < other.to { result }
   }
 
+  claim if @row != other.row or @to <= other.from or other.to <= @from { not result }
+
   @row == other.row and @from < other.to and other.from < @to
 }
 

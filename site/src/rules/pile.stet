@@ -1,5 +1,5 @@
 // The wood that's left to pick from.
-import ./plan { BoardId, BoardLength, Plan }
+import ./plan { Board, BoardId, BoardLength, Plan }
 
 pub data Stock { board: BoardId, length: Int, is_offcut: Bool }
 
@@ -11,6 +11,7 @@ pub fn pile(plan: Plan) -> List<Stock> {
   }
 
   claim every stock in result { stock.length == plan.leftover(stock.board) }
+  claim every stock in result { stock.is_offcut == plan.is_cut(stock.board) }
 
   var found = List<Stock>()
   for id, _ in plan.boards {
@@ -27,9 +28,22 @@ pub fn pile(plan: Plan) -> List<Stock> {
 // The boards on hand of one length, and those of them that nothing is cut from.
 pub data Bundle { length: BoardLength, count: Int = 0, unused: List<BoardId> = [] }
 
+spec fn lists_whole_boards(bundle: Bundle, plan: Plan) -> Bool {
+  every id in bundle.unused {
+    plan.boards.get(id) == Board { length: bundle.length, origin: :on_hand } and not plan.is_cut(id)
+  }
+}
+
 pub fn bundles(plan: Plan) -> List<Bundle> {
+  // So "One fewer" takes away a whole board on hand, of the length that it's beside.
+  claim every bundle in result { lists_whole_boards(bundle, plan) }
+
   var by_length = Map<Int, Bundle>()
   for id, board in plan.boards {
+    invariant every length, bundle in by_length {
+      bundle.length == length and lists_whole_boards(bundle, plan)
+    }
+
     if board.origin == :to_buy { continue }
     edit bundle = by_length.get_or_insert(board.length, Bundle { length: board.length })
     bundle.count += 1

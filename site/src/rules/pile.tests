@@ -20,3 +20,13 @@ test "the pile is longest first, without the boards that are used up" {
   plan.lay(span(0, 0, 6), :pile(0))
   expect pile(plan).map(stock => stock.board) == [2, 1]
 }
+
+test "boards on hand are bundled by length, without those to buy" {
+  var plan = plan_with([8, 12, 8, 8])
+  plan.lay(span(0, 0, 3), :pile(2))
+  plan.lay(span(1, 0, 3), :store(8 * foot))
+  expect bundles(plan) == [
+    Bundle { length: 12 * foot, count: 1, unused: [1] },
+    Bundle { length: 8 * foot, count: 3, unused: [0, 3] },
+  ]
+}

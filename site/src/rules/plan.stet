@@ -50,6 +50,8 @@ pub type Plan {
   claim every id, board in @boards {
     board.origin == :on_hand or @pieces.any(piece => piece.board == id)
   }
+  // No edit changes the deck. Another deck takes another plan, from `moved_to`.
+  claim every method { @deck == old @deck }
 
 // A plan that's read is tested against those claims, and refused if it breaks one.
 pub Plan is Json
@@ -98,14 +100,25 @@ fn Plan.unused_id(self) -> BoardId {
   id
 }
 
-pub fn Plan.add_board(edit self, length: BoardLength) {
+// Puts one more whole board on hand, and returns its id.
+pub fn Plan.add_board(edit self, length: BoardLength) -> ignorable BoardId {
   claim @boards.size == old @boards.size + 1 and @pieces == old @pieces
+  claim not (old @boards).has(result) and @boards.get(result) == Board { length, origin: :on_hand }
+  claim every other: BoardId {
+    other == result or @boards.get(other) == (old @boards).get(other)
+  }
 
-  @boards[@unused_id()] = Board { length, origin: :on_hand }
+  id = @unused_id()
+  @boards[id] = Board { length, origin: :on_hand }
+  id
 }
 
 pub fn Plan.discard_board(edit self, id: BoardId) {
   claim fails == old @is_cut(id) and @pieces == old @pieces
+  claim if fails { identical(self, old self) } else { not @boards.has(id) }
+  claim every other: BoardId {
+    other == id or @boards.get(other) == (old @boards).get(other)
+  }
 
   if @is_cut(id) { fail Refusal.in_use }
   _ = @boards.swap_remove(id)
@@ -159,6 +172,7 @@ pub fn Plan.remove(edit self, span: Span) -> ignorable Piece {
   claim if succeeds { (old @pieces).has(result) and result.span == span }
   claim if succeeds { @pieces.size == old @pieces.size - 1 and @is_bare(span) }
   claim every piece in old @pieces { piece.span == span or @pieces.has(piece) }
+  claim every piece in @pieces { (old @pieces).has(piece) }
 
   // Its own board gets back the piece and one saw cut, and no other board gets anything.
   claim if succeeds {
@@ -195,6 +209,18 @@ pub fn Plan.moved_to(self, deck: Deck, keeps: fn(Span) -> Bool) -> Plan {
   proved require deck.has_room()
   claim result.deck == deck
   claim every id, board in @boards { board.origin == :to_buy or result.boards.get(id) == board }
+
+  // No board or piece appears, and no piece moves or changes its board.
+  claim every id, board in result.boards { @boards.get(id) == board }
+  claim every piece in result.pieces { @pieces.has(piece) and keeps(piece.span) }
+
+  // An accepted piece is only lost if the new deck doesn't allow it, or its board runs out there.
+  claim every piece in @pieces {
+    if keeps(piece.span) and deck.allows(piece.span) and not result.pieces.has(piece) {
+      wood_used(deck, result.pieces, piece.board) + deck.measure(piece.span)
+        > @boards[piece.board].length
+    }
+  }
 
   var on_hand = copy @boards
   on_hand.retain((_, board) => board.origin == :on_hand)
