@@ -30,6 +30,9 @@ pub data Span { row: Row, from: Joist, to: Joist }
 
 pub fn Span.joist_count(self) -> Int { @to - @from + 1 }
 
+// A bay is the space between two joists, and has the number of the one on its left.
+pub spec fn Span.covers(self, row: Int, bay: Int) -> Bool { @row == row and @from <= bay < @to }
+
 // Spans that only meet on a joist don't overlap.
 pub fn Span.overlaps(self, other: Span) -> Bool {
   claim every bay: Int {

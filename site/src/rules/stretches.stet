@@ -1,18 +1,60 @@
 // A row is a run of stretches, each of which is either one piece or a gap that's still bare.
 import ./deck { Deck, Joist, Row, Span }
-import ./plan { BoardId, Plan }
+import ./plan { BoardId, Piece, Plan }
 
 // `board` is the board that the piece is cut from, and none for a gap.
 pub data Stretch { span: Span, board: BoardId? }
 
 pub type End = left | right
 
+// A gap is on the deck, has no piece on it, and runs as far as it can both ways.
+pub spec fn is_gap(plan: Plan, span: Span) -> Bool {
+  plan.deck.has(span)
+    and (every piece in plan.pieces { not piece.span.overlaps(span) })
+    and (span.from == 0
+      or any piece in plan.pieces { piece.span.row == span.row and piece.span.to == span.from })
+    and (span.to == plan.deck.last_joist()
+      or any piece in plan.pieces { piece.span.row == span.row and piece.span.from == span.to })
+}
+
+pub spec fn is_stretch(plan: Plan, stretch: Stretch) -> Bool {
+  match stretch.board {
+    some(board) => plan.pieces.has(Piece { span: stretch.span, board })
+    none => is_gap(plan, stretch.span)
+  }
+}
+
+pub spec fn is_covered(plan: Plan, row: Int, bay: Int) -> Bool {
+  any piece in plan.pieces { piece.span.covers(row, bay) }
+}
+
 // A row's stretches, from left to right.
 pub fn in_row(plan: Plan, row: Row) -> List<Stretch> {
-  pieces = plan.pieces.filter(piece => piece.span.row == row).sorted_by(piece => piece.span.from)
+  claim every stretch in result { stretch.span.row == row }
+  claim if row < plan.deck.row_count() {
+    every stretch in result { is_stretch(plan, stretch) }
+  }
+
+  // Each bay is in just one of them.
+  claim every bay in 0..plan.deck.last_joist() {
+    any stretch in result { stretch.span.covers(row, bay) }
+  }
+
+  claim are_in_order(result)
+
+  pieces = pieces_in(plan, row)
 
   var found = List<Stretch>(), reached: Joist = 0
-  for piece in pieces {
+  for at, piece in pieces {
+    invariant reached == if at == 0 { 0 } else { pieces[at - 1].span.to }
+    invariant every stretch in found { stretch.span.row == row and stretch.span.to <= reached }
+    invariant every stretch in found { is_stretch(plan, stretch) }
+    invariant every bay in 0..reached {
+      any stretch in found { stretch.span.covers(row, bay) }
+    }
+
+    invariant are_in_order(found)
+
     if reached < piece.span.from { found.push(bare(row, reached, piece.span.from)) }
     found.push(Stretch { span: piece.span, board: piece.board })
     reached = piece.span.to
@@ -22,19 +64,77 @@ pub fn in_row(plan: Plan, row: Row) -> List<Stretch> {
   found
 }
 
+spec fn comes_before(span: Span, other: Span) -> Bool {
+  span.row < other.row or (span.row == other.row and span.to <= other.from)
+}
+
+spec fn are_in_order(stretches: [Stretch]) -> Bool {
+  every later in 0..stretches.size {
+    every earlier in 0..later { comes_before(stretches[earlier].span, stretches[later].span) }
+  }
+}
+
+fn pieces_in(plan: Plan, row: Row) -> List<Piece> {
+  claim every piece in result { plan.pieces.has(piece) and piece.span.row == row }
+  claim every piece in plan.pieces { piece.span.row != row or result.has(piece) }
+  claim every later in 0..result.size {
+    every earlier in 0..later { result[earlier].span.to <= result[later].span.from }
+  }
+
+  plan.pieces.filter(piece => piece.span.row == row).sorted_by(piece => piece.span.from)
+}
+
 fn bare(row: Row, from: Joist, to: Joist) -> Stretch {
   Stretch { span: Span { row, from, to }, board: none }
 }
 
 // Every stretch of the deck, a row at a time.
 pub fn all(plan: Plan) -> List<Stretch> {
+  claim every stretch in result { is_stretch(plan, stretch) }
+  claim every row in 0..plan.deck.row_count() {
+    every bay in 0..plan.deck.last_joist() {
+      any stretch in result { stretch.span.covers(row, bay) }
+    }
+  }
+
+  claim are_in_order(result)
+
   var found = List<Stretch>()
-  for row in 0..plan.deck.row_count() { found.append(in_row(plan, row)) }
+  for row in 0..plan.deck.row_count() {
+    invariant every stretch in found { stretch.span.row < row }
+
+    found.append(in_row(plan, row))
+  }
+
   found
 }
 
 pub fn gaps(plan: Plan) -> List<Span> {
-  all(plan).filter(stretch => stretch.board is none).map(stretch => stretch.span)
+  // "The deck is covered" is said when there's a piece on every bay of every row, and only then.
+  claim result.is_empty() == every row in 0..plan.deck.row_count() {
+    every bay in 0..plan.deck.last_joist() { is_covered(plan, row, bay) }
+  }
+
+  // Each bare bay is in just one gap, and nothing else is in any.
+  claim every gap in result { is_gap(plan, gap) }
+  claim every row in 0..plan.deck.row_count() {
+    every bay in 0..plan.deck.last_joist() {
+      is_covered(plan, row, bay) or any gap in result { gap.covers(row, bay) }
+    }
+  }
+
+  claim every later in 0..result.size {
+    every earlier in 0..later { comes_before(result[earlier], result[later]) }
+  }
+
+  stretches = all(plan)
+  found = stretches.filter(stretch => stretch.board is none).map(stretch => stretch.span)
+  prove every stretch in stretches { stretch.board is not none or found.has(stretch.span) }
+  prove if found.first() is some(gap) {
+    plan.deck.has(gap) and not is_covered(plan, gap.row, gap.from)
+  }
+
+  found
 }
 
 // Lays `length` of wood against one end of a gap, and cuts it back to the farthest joist that will

@@ -22,3 +22,15 @@ test "wood that's too short gives no piece" {
   expect cut_back(Deck {}, span(0, 0, 18), 2 * foot, :left) is none
   expect cut_back(Deck {}, span(0, 0, 3), 3 * foot, :left) is none
 }
+
+test "one bare bay is a gap, wherever it is" {
+  var plan = plan_with([], Deck { width: foot, min_joists: 2 })
+  (row, bay) = (each(0, 1, 2), each(0, 9, 17))
+  for other_row in 0..3 {
+    for from in 0..18 { plan.lay(span(other_row, from, from + 1), :store(2 * foot)) }
+  }
+
+  expect gaps(plan).is_empty()
+  plan.remove(span(row, bay, bay + 1))
+  expect gaps(plan) == [span(row, bay, bay + 1)]
+}
