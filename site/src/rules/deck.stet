@@ -108,9 +108,30 @@ pub fn Deck.has_room(self) -> Bool {
 // Whether wood is too short for any piece. A narrow last bay lets in a shorter piece than the rest
 // of the row does.
 pub fn Deck.is_scrap(self, length: Int) -> Bool {
-  bays = min(@min_joists - 1, @last_joist())
-  at_right_end = Span { row: 0, from: @last_joist() - bays, to: @last_joist() }
-  length < min(bays * @spacing, @measure(at_right_end))
+  claim every span: Span {
+    if @allows(span) and @measure(span) <= length { not result }
+  }
+
+  claim if @has_room() and not result {
+    any span: Span { @allows(span) and @measure(span) <= length }
+  }
+
+  last = @last_joist()
+  bays = @min_joists - 1
+  if bays >= last { return length < @row_length() }
+
+  // On a short deck, there's no room for a piece that reaches neither end.
+  has_middle = bays + 2 <= last
+  elsewhere = bays * @spacing + if has_middle { 0 } else { @overhang }
+  at_right_end = Span { row: 0, from: last - bays, to: last }
+  spec other = if has_middle {
+    Span { row: 0, from: 1, to: bays + 1 }
+  } else {
+    Span { row: 0, from: 0, to: bays }
+  }
+
+  prove @allows(at_right_end) and @allows(other) and @measure(other) == elsewhere
+  length < min(elsewhere, @measure(at_right_end))
 }
 
 // However a row is divided, its pieces reach from one end to the other, with nothing between them.

@@ -1,3 +1,5 @@
+import ./helpers { with_room }
+
 test "a 24 foot deck has 19 joists at 16 inches" {
   deck = Deck {}
   expect deck.last_joist() == 18
@@ -42,3 +44,23 @@ test "wood that would make a piece isn't scrap" (deck: Deck, from: Joist) {
 
 expect Deck {}.is_scrap(32 * inch - 1)
 expect not Deck { length: 10 * foot }.is_scrap(24 * inch)
+
+test "wood is scrap if no span that's allowed is as short" (drawn: Deck) {
+  deck = with_room(drawn, 1)
+  var shortest = deck.row_length()
+  for from in 0..deck.last_joist() {
+    for to in from + deck.min_joists - 1..=deck.last_joist() {
+      shortest = min(shortest, deck.measure(Span { row: 0, from, to }))
+    }
+  }
+
+  expect deck.is_scrap(shortest - 1) and not deck.is_scrap(shortest)
+}
+
+test "on a short deck, every piece takes in an overhang or the last bay" {
+  (deck, shortest) = each(
+    (Deck { length: 4 * foot, overhang: inch }, 33 * inch),
+    (Deck { length: 50 * inch, min_joists: 4 }, 50 * inch),
+  )
+  expect deck.is_scrap(shortest - 1) and not deck.is_scrap(shortest)
+}
