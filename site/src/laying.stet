@@ -19,8 +19,7 @@ pub fn pick(choice: Choice) {
   outcome = choice.outcome else return
 
   var plan = copy job.plan
-  if target.board is not none { plan.remove(target.span) }
-  board = plan.lay(outcome.span, choice.source)
+  board = choices.pick(edit plan, target, choice.source, outcome)
 
   laid = "Laid {in_feet(outcome.length)} in row {outcome.span.row + 1}."
   job.set_plan(plan, "{laid} {whats_left(plan, board)}")

@@ -1,10 +1,10 @@
 // The wood that could be picked for a stretch, and what would come of each pick.
-import ./deck { Span }
+import ./deck { Joist, Span }
 import ./joints
 import ./pile { pile }
-import ./plan { Plan, Source }
+import ./plan { BoardId, Piece, Plan, Source }
 import ./store { Offer }
-import ./stretches { End, Stretch, cut_back }
+import ./stretches { End, Stretch, cut_back, is_stretch }
 
 pub type Kind = whole | offcut | new
 
@@ -13,11 +13,75 @@ pub data Choice { kind: Kind, length: Int, count: Int = 1, source: Source, outco
 
 pub data Outcome { span: Span, length: Int, leftover: Int, is_flagged: Bool }
 
+// What's known of an outcome before it's picked. `pick` claims that it then comes true.
+spec fn foretells(outcome: Outcome, plan: Plan, target: Stretch, wood: Int) -> Bool {
+  (piece, stretch) = (outcome.span, target.span)
+
+  piece.row == stretch.row
+    and stretch.from <= piece.from
+    and piece.to <= stretch.to
+    and (if target.board is none {
+      piece.joist_count() >= plan.deck.min_joists
+    } else {
+      piece == stretch
+    })
+    and outcome.length == plan.deck.measure(piece)
+    and outcome.length <= wood
+    and outcome.leftover == max(0, wood - outcome.length - plan.deck.kerf)
+    and outcome.is_flagged
+      == (is_flagged_inside(plan, stretch, piece.from)
+        or is_flagged_inside(plan, stretch, piece.to))
+}
+
+spec fn is_flagged_inside(plan: Plan, stretch: Span, joist: Int) -> Bool {
+  stretch.from < joist < stretch.to and joints.is_near_joint(plan, stretch.row, joist)
+}
+
+spec fn is_own_board(source: Source, target: Stretch) -> Bool {
+  source is :pile(id) and target.board == id
+}
+
+// A choice has a true outcome, or else its wood really won't fit.
+spec fn is_truthful(listed: Choice, plan: Plan, target: Stretch?, start: End) -> Bool {
+  if listed.length != plan.length_of(listed.source) { return false }
+  stretch = target else return listed.outcome is none
+
+  not is_own_board(listed.source, stretch) and match listed.outcome {
+    some(outcome) => foretells(outcome, plan, stretch, listed.length)
+    none if stretch.board is none => cut_back(plan.deck, stretch.span, listed.length, start) is none
+    none => listed.length < plan.deck.measure(stretch.span)
+  }
+}
+
+spec fn has_from_pile(found: [Choice], length: Int) -> Bool {
+  any listed in found { listed.kind != :new and listed.length == length }
+}
+
 // Lists the pile, longest first, and then the store. A pick for a gap is cut back to a joist, and a
 // pick for a piece takes that piece's place.
 pub fn list(plan: Plan, offers: [Offer], target: Stretch?, start: End) -> List<Choice> {
+  claim every listed in result { is_truthful(listed, plan, target, start) }
+
+  // No wood is hidden, but for scraps and the piece's own offcut.
+  claim every id: BoardId {
+    if plan.leftover(id) > 0 and not plan.deck.is_scrap(plan.leftover(id)) and target?.board != id {
+      has_from_pile(result, plan.leftover(id))
+    }
+  }
+
+  claim every listed in result {
+    if listed.source is :store(length) { store.sells(offers, length) }
+  }
+
   var found = List<Choice>()
-  for stock in pile(plan) {
+  in_pile = pile(plan)
+  for at, stock in in_pile {
+    invariant every done in in_pile[..at] {
+      plan.deck.is_scrap(done.length)
+        or target?.board == done.board
+        or has_from_pile(found, done.length)
+    }
+
     // To swap a piece for its own offcut would change nothing.
     if plan.deck.is_scrap(stock.length) or target?.board == stock.board { continue }
 
@@ -29,6 +93,12 @@ pub fn list(plan: Plan, offers: [Offer], target: Stretch?, start: End) -> List<C
   }
 
   for offer in offers {
+    invariant every done in in_pile {
+      plan.deck.is_scrap(done.length)
+        or target?.board == done.board
+        or has_from_pile(found, done.length)
+    }
+
     if offer.is_sold {
       found.push(choice(plan, :new, :store(offer.length), target, start))
     }
@@ -38,11 +108,20 @@ pub fn list(plan: Plan, offers: [Offer], target: Stretch?, start: End) -> List<C
 }
 
 fn choice(plan: Plan, kind: Kind, source: Source, target: Stretch?, start: End) -> Choice {
+  claim result.kind == kind and result.source == source and result.length == plan.length_of(source)
+  claim if not (target is some(stretch) and is_own_board(source, stretch)) {
+    is_truthful(result, plan, target, start)
+  }
+
   length = plan.length_of(source)
   Choice { kind, length, source, outcome: foresee(plan, length, target, start) }
 }
 
 fn foresee(plan: Plan, wood: Int, target: Stretch?, start: End) -> Outcome? {
+  claim if result is some(outcome) {
+    target is some(picked_for) and foretells(outcome, plan, picked_for, wood)
+  }
+
   stretch = try target
   span = match stretch.board {
     some(_) => stretch.span
@@ -60,4 +139,47 @@ fn adds_flag(plan: Plan, piece: Span, stretch: Span) -> Bool {
   [piece.from, piece.to].any(joist => {
     stretch.from < joist < stretch.to and joints.would_be_flagged(plan, piece.row, joist)
   })
+}
+
+// Lays the piece that was foreseen, in the gap or in place of the old piece, and returns its board.
+pub fn pick(edit plan: Plan, target: Stretch, source: Source, outcome: Outcome) -> BoardId {
+  spec was_listed = old (is_stretch(plan, target)
+      and foretells(outcome, plan, target, plan.length_of(source)))
+    and not is_own_board(source, target)
+  claim if was_listed {
+    succeeds and plan.pieces.has(Piece { span: outcome.span, board: result })
+  }
+
+  claim if was_listed and succeeds { plan.leftover(result) == outcome.leftover }
+  claim if was_listed and succeeds { outcome.is_flagged == joints.has_new_flag(old plan, plan) }
+
+  spec before = plan
+  if target.board is not none { plan.remove(target.span) }
+  board = plan.lay(outcome.span, source)
+
+  spec span = outcome.span
+  prove if was_listed {
+    every row: Int {
+      every joist: Joist {
+        joints.is_joint(plan, row, joist)
+          == (joints.is_joint(before, row, joist)
+            or (row == span.row
+              and target.span.from < joist < target.span.to
+              and (joist == span.from or joist == span.to)))
+      }
+    }
+  }
+
+  prove if was_listed {
+    every joist in target.span.from + 1..target.span.to {
+      not joints.is_joint(before, span.row, joist)
+    }
+  }
+
+  prove if was_listed and outcome.is_flagged { joints.has_new_flag(before, plan) } by {
+    joints.new_joint_is_flagged(before, plan, span.row, span.from)
+    joints.new_joint_is_flagged(before, plan, span.row, span.to)
+  }
+
+  board
 }

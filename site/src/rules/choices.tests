@@ -29,3 +29,17 @@ test "a piece can be swapped for wood that's as long, but not for its own offcut
   piece = Stretch { span: span(0, 0, 8), board: 0 }
   expect list(plan, [], piece, :left).map(it => it.outcome?.span) == [some(span(0, 0, 8)), none]
 }
+
+test "a choice warns just when picking it adds a flag" {
+  var plan = plan_with([24, 16, 12, 10, 8, 6, 4], deck.Deck { stagger: each(1, 2, 3) })
+  plan.lay(span(1, 7, 12), :pile(0))
+  gap = Stretch { span: span(each(0, 2, 3), 0, 18), board: none }
+
+  for listed in list(plan, [], gap, each(End.left, End.right)) {
+    outcome = listed.outcome else panic("every board fits an empty row")
+    var picked = copy plan
+    board = pick(edit picked, gap, listed.source, outcome)
+    expect outcome.is_flagged == not joints.flags(picked).is_empty()
+    expect outcome.leftover == picked.leftover(board)
+  }
+}

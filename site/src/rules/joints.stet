@@ -9,7 +9,7 @@ pub fn Flag.bays_apart(self) -> Int { (@joist - @next_joist).abs() }
 
 // A piece's end counts as a joint even while it's next to a gap, since a piece will have to meet
 // it.
-spec fn is_joint(plan: Plan, row: Int, joist: Int) -> Bool {
+pub spec fn is_joint(plan: Plan, row: Int, joist: Int) -> Bool {
   0 < joist < plan.deck.last_joist() and any piece in plan.pieces {
     piece.span.row == row and (piece.span.from == joist or piece.span.to == joist)
   }
@@ -27,7 +27,7 @@ pub fn in_row(plan: Plan, row: Int) -> List<Joist> {
   found
 }
 
-spec fn is_too_close(plan: Plan, pair: Flag) -> Bool {
+pub spec fn is_too_close(plan: Plan, pair: Flag) -> Bool {
   is_joint(plan, pair.row, pair.joist)
     and is_joint(plan, pair.row + 1, pair.next_joist)
     and -plan.deck.stagger < pair.joist - pair.next_joist < plan.deck.stagger
@@ -62,8 +62,50 @@ fn close_pairs(row: Row, joints: [Joist], next_joints: [Joist], stagger: Int) ->
   pairs.filter(pair => pair.bays_apart() < stagger)
 }
 
+pub spec fn is_near_joint(plan: Plan, row: Int, joist: Int) -> Bool {
+  any other: Joist {
+    (is_joint(plan, row - 1, other) or is_joint(plan, row + 1, other))
+      and -plan.deck.stagger < other - joist < plan.deck.stagger
+  }
+}
+
 // Whether a joint here would be too close to one in the row before or the row after.
 pub fn would_be_flagged(plan: Plan, row: Row, joist: Joist) -> Bool {
+  claim result == is_near_joint(plan, row, joist)
+
   neighbors = in_row(plan, row - 1) + in_row(plan, row + 1)
   neighbors.any(other => (other - joist).abs() < plan.deck.stagger)
+}
+
+pub spec fn has_new_flag(before: Plan, after: Plan) -> Bool {
+  any pair: Flag { is_too_close(after, pair) and not is_too_close(before, pair) }
+}
+
+// What's foretold of a new joint is what `flags` finds once it's there.
+pub proof fn new_joint_is_flagged(before: Plan, after: Plan, row: Row, joist: Joist) {
+  require after.deck == before.deck
+  require every other_row: Int {
+    every other: Joist {
+      if other_row != row {
+        is_joint(after, other_row, other) == is_joint(before, other_row, other)
+      }
+    }
+  }
+
+  claim if is_joint(after, row, joist)
+      and not is_joint(before, row, joist)
+      and is_near_joint(before, row, joist) {
+    has_new_flag(before, after)
+  }
+
+  prove every other: Joist {
+    if is_joint(after, row, joist) and -before.deck.stagger < other - joist < before.deck.stagger {
+      (if is_joint(before, row + 1, other) {
+        is_too_close(after, Flag { row, joist, next_joist: other })
+      })
+        and (if is_joint(before, row - 1, other) {
+          is_too_close(after, Flag { row: row - 1, joist: other, next_joist: joist })
+        })
+    }
+  }
 }

@@ -19,8 +19,19 @@ pub fn usual_offers() -> List<Offer> {
   ]
 }
 
+pub spec fn sells(offers: [Offer], length: Int) -> Bool {
+  any offer in offers { offer.is_sold and offer.length == length }
+}
+
 // The cheapest board for sale that's at least this long.
 pub fn cheapest(offers: [Offer], length: Int) -> Offer? {
+  claim if result is some(best) { offers.has(best) and best.is_sold and best.length >= length }
+  claim every offer in offers {
+    if offer.is_sold and offer.length >= length {
+      result is some(best) and best.price <= offer.price
+    }
+  }
+
   long_enough = offers.filter(offer => offer.is_sold and offer.length >= length)
   long_enough.min_by(offer => offer.price)
 }
