@@ -2,7 +2,7 @@
 import ./deck { Joist, Row, Span }
 import ./joints { Flag }
 import ./pile { pile }
-import ./plan { BoardId, Plan, Refusal, Source }
+import ./plan { BoardId, Piece, Plan, Refusal, Source, keeps_deck_and_pile }
 import ./store { Offer }
 import ./stretches
 
@@ -13,12 +13,63 @@ pub fn with_end_moved(span: Span, joist: Joist, to: Joist) -> Span {
   if span.from == joist { Span { ..span, from: to } } else { Span { ..span, to } }
 }
 
+spec fn ends_on(span: Span, row: Row, joist: Joist) -> Bool {
+  span.row == row and (span.from == joist or span.to == joist)
+}
+
+// The pieces that ended on `joist` now end on the move's joist, with their far ends where they
+// were. Every other piece is as it was, and comes from the same board.
+spec fn moves_only(joist: Joist, plan: Plan, move: Move) -> Bool {
+  keeps_deck_and_pile(plan, move.plan)
+    and move.plan.pieces.size == plan.pieces.size
+    and every piece in plan.pieces {
+      if ends_on(piece.span, move.row, joist) {
+        any now in move.plan.pieces {
+          now.span == with_end_moved(piece.span, joist, move.to)
+            and (now.board == piece.board or move.new_board == now.board)
+        }
+      } else {
+        move.plan.pieces.has(piece)
+          and move.plan.boards.get(piece.board) == plan.boards.get(piece.board)
+      }
+    }
+}
+
+// The only board that can be new is the one that the move reports, and the store sells it.
+spec fn buys_only_from(offers: [Offer], plan: Plan, move: Move) -> Bool {
+  every id, board in move.plan.boards {
+    plan.boards.get(id) == board or (move.new_board == id and store.sells(offers, board.length))
+  }
+}
+
 // A board is only bought if nothing in the pile will do, and so never if there are no `offers`.
 pub fn move_joint(plan: Plan, row: Row, joist: Joist, to: Joist, offers: [Offer] = []) -> Move {
+  claim if succeeds {
+    result.row == row and result.to == to and moves_only(joist, plan, result)
+  }
+
+  claim if succeeds { buys_only_from(offers, plan, result) }
+  claim if succeeds {
+    every piece in result.plan.pieces {
+      any was in plan.pieces {
+        piece.span
+          == if ends_on(was.span, row, joist) {
+            with_end_moved(was.span, joist, to)
+          } else {
+            was.span
+          }
+      }
+    }
+  }
+
   spans = plan.pieces.map(piece => piece.span).filter(span => span.row == row)
   on_left = spans.first_where(span => span.to == joist)
   on_right = spans.first_where(span => span.from == joist)
   (shrinking, growing) = if to < joist { (on_left, on_right) } else { (on_right, on_left) }
+
+  prove every piece in plan.pieces {
+    ends_on(piece.span, row, joist) == (on_left == piece.span or on_right == piece.span)
+  }
 
   // One piece has to shrink before there's room for the other to grow.
   var move = Move { plan, row, to }
@@ -31,6 +82,31 @@ pub fn move_joint(plan: Plan, row: Row, joist: Joist, to: Joist, offers: [Offer]
 }
 
 fn Move.lengthen(edit self, span: Span, longer: Span, offers: [Offer]) {
+  claim @row == old @row and @to == old @to
+  claim if succeeds {
+    keeps_deck_and_pile(old @plan, @plan) and @plan.pieces.size == old @plan.pieces.size
+  }
+
+  claim if succeeds { buys_only_from(offers, old @plan, self) }
+  claim if succeeds {
+    every piece in old @plan.pieces {
+      if piece.span == span {
+        any now in @plan.pieces {
+          now.span == longer and (now.board == piece.board or @new_board == now.board)
+        }
+      } else {
+        @plan.pieces.has(piece)
+          and @plan.boards.get(piece.board) == (old @plan.boards).get(piece.board)
+      }
+    }
+  }
+
+  claim if succeeds {
+    every piece in @plan.pieces {
+      piece.span == longer or (piece.span != span and (old @plan.pieces).has(piece))
+    }
+  }
+
   @plan = @plan.recut(span, longer) catch :too_short {
     @plan.remove(span)
     source = wood_for(@plan, @plan.deck.measure(longer), offers) else fail Refusal.too_short
@@ -40,18 +116,44 @@ fn Move.lengthen(edit self, span: Span, longer: Span, offers: [Offer]) {
 }
 
 fn wood_for(plan: Plan, length: Int, offers: [Offer]) -> Source? {
+  claim if result is some(source) { plan.length_of(source) >= length }
+  claim if result is some(:store(bought)) { store.sells(offers, bought) }
+
+  // It's the shortest wood in the pile that will do, if there is any.
+  claim every id: BoardId {
+    if plan.leftover(id) >= length > 0 {
+      result is some(:pile(picked)) and plan.leftover(picked) <= plan.leftover(id)
+    }
+  }
+
   long_enough = pile(plan).filter(stock => stock.length >= length)
   if long_enough.min_by(stock => stock.length) is some(shortest) { return :pile(shortest.board) }
   :store((try store.cheapest(offers, length)).length)
 }
 
+// The move takes one of the flag's two joints, and leaves neither that flag nor any new one.
+spec fn clears(flag: Flag, plan: Plan, move: Move) -> Bool {
+  ((move.row == flag.row and moves_only(flag.joist, plan, move))
+      or (move.row == flag.row + 1 and moves_only(flag.next_joist, plan, move)))
+    and not joints.is_too_close(move.plan, flag)
+    and not joints.has_new_flag(plan, move.plan)
+}
+
 // The shortest move of either of a flag's joints that takes it clear of every neighbor. Any move
 // that needs no new board comes first.
 pub fn stagger(plan: Plan, flag: Flag, offers: [Offer]) -> Move? {
+  claim if result is some(move) {
+    clears(flag, plan, move) and buys_only_from(offers, plan, move)
+  }
+
   nearest_clear_move(plan, flag, []) else nearest_clear_move(plan, flag, offers)
 }
 
 fn nearest_clear_move(plan: Plan, flag: Flag, offers: [Offer]) -> Move? {
+  claim if result is some(move) {
+    clears(flag, plan, move) and buys_only_from(offers, plan, move)
+  }
+
   for distance in 1..plan.deck.last_joist() {
     for (row, joist) in [(flag.row + 1, flag.next_joist), (Int(flag.row), flag.joist)] {
       for to in [joist - distance, joist + distance] {
@@ -64,6 +166,13 @@ fn nearest_clear_move(plan: Plan, flag: Flag, offers: [Offer]) -> Move? {
 }
 
 fn move_clear(plan: Plan, row: Row, joist: Joist, to: Int, offers: [Offer]) -> Move? {
+  claim if result is some(made) {
+    made.row == row and moves_only(joist, plan, made) and buys_only_from(offers, plan, made)
+  }
+
+  claim if result is some(made) { not joints.has_new_flag(plan, made.plan) }
+  claim if result is some(made) and to != joist { not joints.is_joint(made.plan, row, joist) }
+
   if not (0 < to < plan.deck.last_joist()) or joints.would_be_flagged(plan, row, to) { return none }
   move = move_joint(plan, row, joist, to, offers) catch _ { return none }
   leaves_stub = stretches.in_row(move.plan, row).any(stretch => not plan.deck.allows(stretch.span))

@@ -43,3 +43,35 @@ test "staggering buys a board only if the pile has nothing that will do" {
   move = stagger(plan, flag, store.usual_offers()) else panic("there's a move")
   expect joints.flags(move.plan).is_empty() and move.plan.boards.size == 5 + bought
 }
+
+test "a piece that's the only one from a new board keeps that board when it's recut" {
+  var plan = plan_with([])
+  plan.lay(span(0, 0, 6), :store(10 * foot))
+  to = each(5, 7)
+  move = move_joint(plan, 0, 6, to)
+  expect move.plan.pieces == [Piece { span: span(0, 0, to), board: 0 }]
+  expect move.plan.boards == plan.boards
+}
+
+test "an end can't move over another piece" {
+  var plan = plan_with([24])
+  plan.lay(span(0, 0, 3), :pile(0))
+  plan.lay(span(0, 4, 7), :pile(0))
+  expect move_joint(plan, 0, 3, 4) succeeds
+  expect move_joint(plan, 0, 3, 5) fails :already_covered
+}
+
+test "staggering passes over a joist that's too close to the row on the other side" {
+  var plan = jointed_in_the_middle(2, [12, 12, 16, 16, 24])
+  plan.lay(span(2, 0, 6), :pile(4))
+  move = stagger(plan, Flag { row: 0, joist: 9, next_joist: 9 }, []) else panic("there's a move")
+  expect (move.row, move.to) == (1, 11) and joints.flags(move.plan).is_empty()
+}
+
+test "staggering passes over a joist that would leave a gap too short to cover" {
+  var plan = plan_with([24, 24])
+  plan.lay(span(0, 3, 18), :pile(0))
+  plan.lay(span(1, 3, 18), :pile(1))
+  move = stagger(plan, Flag { row: 0, joist: 3, next_joist: 3 }, []) else panic("there's a move")
+  expect (move.row, move.to) == (1, 5)
+}

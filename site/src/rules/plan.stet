@@ -61,6 +61,17 @@ pub spec fn wood_used(deck: Deck, pieces: [Piece], id: BoardId) -> Int {
   pieces.sum(piece => if piece.board == id { deck.measure(piece.span) + deck.kerf } else { 0 })
 }
 
+// The deck and the boards on hand are what someone has measured, so planning mustn't change them.
+pub spec fn keeps_deck_and_pile(before: Plan, after: Plan) -> Bool {
+  after.deck == before.deck
+    and (every id, board in before.boards {
+      board.origin == :to_buy or after.boards.get(id) == board
+    })
+    and (every id, board in after.boards {
+      board.origin == :to_buy or before.boards.get(id) == board
+    })
+}
+
 pub fn Plan.new(deck: Deck) -> Plan {
   proved require deck.has_room()
 
@@ -198,6 +209,32 @@ pub fn Plan.remove(edit self, span: Span) -> ignorable Piece {
 
 // The plan with one piece made longer or shorter, and still cut from the same board.
 pub fn Plan.recut(self, span: Span, new_span: Span) -> Plan {
+  claim succeeds == any piece in @pieces {
+    piece.span == span
+      and @deck.allows(new_span)
+      and (every other in @pieces { other.span == span or not other.span.overlaps(new_span) })
+      and wood_used(@deck, @pieces, piece.board) - @deck.measure(span) + @deck.measure(new_span)
+        <= @boards[piece.board].length + @deck.kerf
+  }
+
+  // Nothing changes but that piece's span.
+  claim if succeeds { result.deck == @deck and result.pieces.size == @pieces.size }
+  claim if succeeds {
+    every id: BoardId { result.boards.get(id) == @boards.get(id) }
+  }
+
+  claim if succeeds {
+    every piece in @pieces {
+      result.pieces.has(if piece.span == span { Piece { ..piece, span: new_span } } else { piece })
+    }
+  }
+
+  claim if succeeds {
+    every piece in result.pieces {
+      piece.span == new_span or (piece.span != span and @pieces.has(piece))
+    }
+  }
+
   var changed = copy self
   piece = changed.remove(span)
   changed.put(Piece { ..piece, span: new_span }, @boards[piece.board])
