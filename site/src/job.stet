@@ -34,7 +34,7 @@ pub live gaps = stretches.gaps(@plan)
 pub live bare_length = @gaps.sum(gap => @deck.measure(gap))
 pub live flags = joints.flags(@plan)
 pub live shopping_list = shopping.list(@plan, @offers)
-pub live total_cost = @shopping_list.sum(line => line.cost())
+pub live total_cost = shopping.total(@shopping_list)
 
 // Every change goes through here, and is one step to undo.
 pub fn set_project(changed: Project, what_happened: Str) {

@@ -32,9 +32,16 @@ spec fn takes_full_kerfs(cuts: [Cut], leftover: Int, kerf: Int) -> Bool {
   }
 }
 
+spec fn counts_up_from(first: Int, cuts: [Cut]) -> Bool {
+  every at, cut in cuts { cut.number == first + at }
+}
+
+pub spec fn all_cuts(boards: [SawnBoard]) -> [Cut] { boards.flat_map(sawn => sawn.cuts) }
+
 fn saw(plan: Plan, id: BoardId, first_number: Int) -> SawnBoard {
   require plan.boards.has(id)
   claim result.id == id and follows(result, plan)
+  claim counts_up_from(first_number, result.cuts)
 
   // What comes off the saw is the offcut that the pile offers.
   claim result.leftover == plan.leftover(id)
@@ -58,6 +65,7 @@ fn cut_off(deck: Deck, pieces: [Piece], whole: BoardLength, first_number: Int) -
     cut.length == deck.measure(cut.span) and cut.length > 0 and cut.sawdust >= 0
   }
 
+  claim counts_up_from(first_number, result.0)
   claim takes_full_kerfs(result.0, result.1, deck.kerf)
   claim result.0.sum(cut => cut.length) + result.0.sum(cut => cut.sawdust) + result.1 == whole
   claim result.1 == max(0, whole - wood_for(deck, pieces))
@@ -81,9 +89,15 @@ fn cut_off(deck: Deck, pieces: [Piece], whole: BoardLength, first_number: Int) -
 pub fn cut_list(plan: Plan) -> List<SawnBoard> {
   claim is_permutation(result.map(sawn => sawn.id), plan.boards.keys())
   claim every sawn in result { follows(sawn, plan) }
+  claim every sawn in result { sawn.leftover == plan.leftover(sawn.id) }
+
+  // No number is repeated or skipped.
+  claim counts_up_from(1, all_cuts(result))
 
   var boards = List<SawnBoard>(), next_number = 1
   for id in plan.boards.keys().sorted() {
+    invariant counts_up_from(1, all_cuts(boards)) and next_number == all_cuts(boards).size + 1
+
     sawn = saw(plan, id, next_number)
     next_number += sawn.cuts.size
     boards.push(sawn)
@@ -94,6 +108,14 @@ pub fn cut_list(plan: Plan) -> List<SawnBoard> {
 
 // Boards go by letters, from A to Z and then AA, so that nobody takes one for a cut's number.
 pub fn board_name(id: BoardId) -> Text {
+  // The name tells which board it is, so no two boards share one.
+  claim place_in_alphabet(result.bytes) == id + 1
+
   letter = Char(u8('A') + u8(id % 26))
   if id < 26 { "{letter}" } else { "{board_name(id / 26 - 1)}{letter}" }
+}
+
+spec fn place_in_alphabet(name: [u8]) -> Int {
+  last = name.last() else return 0
+  26 * place_in_alphabet(name[..name.size - 1]) + Int(last) - Int('A') + 1
 }

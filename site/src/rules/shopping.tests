@@ -13,5 +13,6 @@ test "each new board is bought once, however many pieces it gives" {
     Line { length: 9 * foot, boards: [3], price: none },
     Line { length: 16 * foot, boards: [1, 2], price: 23.00 },
   ]
+  expect total(list(plan, store.usual_offers())) == 46.00
   expect screw_count(plan) == 58
 }
