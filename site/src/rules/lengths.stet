@@ -1,8 +1,12 @@
 // Lengths as a tape measure gives them. Every length in the program is a whole number of sixteenths
 // of an inch, so that sums are exact.
+part proofs/lengths
 
 pub const inch = 16
 pub const foot = 12 * inch
+
+// This is far longer than any board or row.
+const longest_written = 1000 * foot
 
 // What a number means if it's typed with no mark after it.
 pub table Unit | sixteenths: Int {
@@ -35,9 +39,21 @@ pub fn in_inches(length: Int) -> Text {
 }
 
 fn fraction(sixteenths: Int) -> Text {
-  var top = sixteenths, bottom = inch
-  while top % 2 == 0 and bottom > 1 { (top, bottom) = (top / 2, bottom / 2) }
+  (top, bottom) = lowest_terms(sixteenths)
   "{top}/{bottom}"
+}
+
+fn lowest_terms(sixteenths: Int) -> (Int, Int) {
+  claim result.0 * inch == sixteenths * result.1 and result.1 is 1 | 2 | 4 | 8 | 16
+
+  var top = sixteenths, bottom = inch
+  while top % 2 == 0 and bottom > 1 {
+    invariant top * inch == sixteenths * bottom and bottom is 1 | 2 | 4 | 8 | 16
+
+    (top, bottom) = (top / 2, bottom / 2)
+  }
+
+  (top, bottom)
 }
 
 // Longer spellings come first, so that "inches" isn't taken for "in". A phone types curly quotes.
@@ -48,10 +64,10 @@ const inch_marks: List<Text> = ["inches", "inch", "in", "\u{2033}", "”", "“"
 // including a length that falls between two sixteenths, since rounding it would invent or lose
 // wood.
 pub fn parse(typed: Str, unit: Unit) -> Int? {
-  var text = typed.trim().lower_ascii()
-  for mark in foot_marks { text = text.replace(mark, "'") }
-  for mark in inch_marks { text = text.replace(mark, "\"") }
+  claim never panics
+  claim if result is some(length) { length >= 0 }
 
+  text = with_plain_marks(typed)
   (feet, after_feet) = text.cut('\'')
   if after_feet is some(rest) {
     return (try parse_amount(feet, foot)) + (try parse_inches_after_feet(rest.trim()))
@@ -59,6 +75,25 @@ pub fn parse(typed: Str, unit: Unit) -> Int? {
 
   if text.strip_suffix("\"") is some(inches) { return parse_amount(inches, inch) }
   parse_amount(text, unit.sixteenths)
+}
+
+fn with_plain_marks(typed: Str) -> Text {
+  claim if is_tidy(typed) { result == typed }
+
+  var text = typed.trim().lower_ascii()
+  for mark in foot_marks {
+    invariant if is_tidy(typed) { text == typed }
+
+    text = text.replace(mark, "'")
+  }
+
+  for mark in inch_marks {
+    invariant if is_tidy(typed) { text == typed }
+
+    text = text.replace(mark, "\"")
+  }
+
+  text
 }
 
 fn parse_inches_after_feet(text: Str) -> Int? {
@@ -69,6 +104,11 @@ fn parse_inches_after_feet(text: Str) -> Int? {
 
 // Reads 5, 5.5, 1/2, 5 1/2 or 5-1/2, as that many of a unit that's `size` sixteenths long.
 fn parse_amount(text: Str, size: Int) -> Int? {
+  require size == inch or size == foot
+  claim never panics
+  claim terminates
+  claim if result is some(length) { 0 <= length <= 2 * most_typed * size }
+
   if text.trim().starts_with("-") { return none }
   spaced = text.replace("-", " ")
   match spaced.words().list() {
@@ -92,10 +132,24 @@ fn parse_decimal(text: Str, size: Int) -> Int? {
 }
 
 // Nine digits are more than any deck needs, and too few to overflow.
+const most_typed = 999_999_999
+
 fn parse_number(text: Str) -> Int? {
+  claim if result is some(number) { 0 <= number <= most_typed and text.size <= 9 }
+
   if text.size > 9 { none } else { text.parse_digits(10) }
 }
 
 fn divide_exactly(top: Int, bottom: Int) -> Int? {
   if bottom > 0 and top % bottom == 0 { top / bottom } else { none }
+}
+
+// A length reads back as itself, whichever way it's written, and whichever field it's typed in.
+pub proof fn reads_back(length: Int, unit: Unit) {
+  require 0 <= length <= longest_written
+  claim parse(in_inches(length), unit) == length
+  claim parse(in_feet(length), unit) == length
+
+  inches_read(length, unit)
+  if length >= foot { feet_read(length, unit) }
 }
