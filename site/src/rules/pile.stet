@@ -10,6 +10,7 @@ pub fn pile(plan: Plan) -> List<Stock> {
     result.count(stock => stock.board == id) == if plan.leftover(id) > 0 { 1 } else { 0 }
   }
 
+  claim result.all_distinct(stock => stock.board)
   claim every stock in result { stock.length == plan.leftover(stock.board) }
   claim every stock in result { stock.is_offcut == plan.is_cut(stock.board) }
 

@@ -80,6 +80,7 @@ pub fn Plan.new(deck: Deck) -> Plan {
 
 // The length of a board's offcut, or of the board itself if nothing is cut from it.
 pub fn Plan.leftover(self, id: BoardId) -> Int {
+  claim never panics
   claim result == match @boards.get(id) {
     some(board) => max(0, board.length - wood_used(@deck, @pieces, id))
     none => 0
@@ -90,7 +91,19 @@ pub fn Plan.leftover(self, id: BoardId) -> Int {
   max(0, board.length - used)
 }
 
+// How much wood a source has left to give.
+pub spec fn wood_in(plan: Plan, source: Source) -> Int {
+  match source {
+    :pile(id) if plan.boards.has(id) =>
+      max(0, plan.boards[id].length - wood_used(plan.deck, plan.pieces, id))
+    :pile(_) => 0
+    :store(length) => length
+  }
+}
+
 pub fn Plan.length_of(self, source: Source) -> Int {
+  claim result == wood_in(self, source)
+
   match source {
     :pile(id) => @leftover(id)
     :store(length) => length
@@ -146,11 +159,23 @@ pub fn Plan.lay(edit self, span: Span, source: Source) -> ignorable BoardId {
   // The boards stay as they were, but for a new one if it's bought.
   claim every id, board in old @boards { @boards.get(id) == board }
   claim if succeeds {
+    every id, _ in @boards {
+      (old @boards).has(id) != (id == result and source is :store(_))
+    }
+  }
+
+  claim if succeeds {
     match source {
       :pile(picked) => result == picked and @boards.size == old @boards.size
       :store(length) => @boards.get(result) == Board { length, origin: :to_buy }
         and @boards.size == old @boards.size + 1
     }
+  }
+
+  // The wood loses the piece and a saw cut.
+  claim if succeeds {
+    wood_in(self, :pile(result))
+      == max(0, wood_in(old self, source) - @deck.measure(span) - @deck.kerf)
   }
 
   (id, board) = match source {

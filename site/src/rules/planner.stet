@@ -1,8 +1,8 @@
 // Fills a plan's gaps, by drafting many layouts in different styles and laying the best of them.
 import ./deck { Span }
-import ./draft { Draft, Wood }
+import ./draft { Draft, Wood, only_adds }
 import ./lengths { foot }
-import ./plan { Plan }
+import ./plan { Plan, keeps_deck_and_pile }
 import ./search { Style }
 import ./store { Offer }
 import ./stretches
@@ -17,8 +17,12 @@ const piece_cost = foot
 
 // The same plan always gets the same answer.
 pub fn filled(plan: Plan, offers: [Offer]) -> Plan {
+  claim succeeds
+
   // What was laid before stays as it was.
   claim if succeeds { plan.pieces.is_prefix_of(result.pieces) }
+  claim if succeeds { keeps_deck_and_pile(plan, result) }
+  claim if succeeds { only_adds(plan, result, offers) }
 
   var finished = copy plan
   best_draft(plan, offers).lay_on(edit finished)
@@ -26,17 +30,49 @@ pub fn filled(plan: Plan, offers: [Offer]) -> Plan {
 }
 
 fn best_draft(plan: Plan, offers: [Offer]) -> Draft {
+  claim result.suits(plan) and every offer in result.offers { offers.has(offer) }
+
   (blank, gaps) = (Draft(plan, offers), stretches.gaps(plan))
   bare_bays = gaps.sum(gap => gap.to - gap.from)
   work = 1 + bare_bays * (blank.woods.size + bare_bays / 10)
 
-  drafts = List.filled_by((work_limit / work).clamp(1, most_attempts), seed => {
-    var draft = copy blank
-    for gap in gaps { search.cover(edit draft, gap, Style(seed)) }
-    draft
-  })
+  attempts = (work_limit / work).clamp(1, most_attempts)
+  drafts = List.filled_by(attempts, seed => attempt(blank, gaps, Style(seed)))
+  prove every piece in plan.pieces {
+    every gap in gaps { not gap.overlaps(piece.span) }
+  }
 
+  prove every draft in drafts { draft.adds_only_in(gaps, blank) }
+  prove every draft in drafts { draft.suits(plan) } by { still_suits(draft, blank, gaps, plan) }
   drafts.min_by(draft => cost_of(draft)) else panic("there's at least one attempt")
+}
+
+fn attempt(blank: Draft, gaps: [Span], style: Style) -> Draft {
+  proved require every later, gap in gaps {
+    blank.deck.has(gap)
+      and blank.is_bare(gap)
+      and every earlier in 0..later { not gaps[earlier].overlaps(gap) }
+  }
+
+  claim result.adds_only_in(gaps, blank)
+
+  var draft = copy blank
+  for at, gap in gaps {
+    invariant draft.adds_only_in(gaps[..at], blank)
+
+    search.cover(edit draft, gap, style)
+  }
+
+  draft
+}
+
+proof fn still_suits(draft: Draft, blank: Draft, gaps: [Span], plan: Plan) {
+  require blank.suits(plan) and draft.adds_only_in(gaps, blank)
+  require every piece in plan.pieces {
+    every gap in gaps { not gap.overlaps(piece.span) }
+  }
+
+  claim draft.suits(plan)
 }
 
 fn cost_of(draft: Draft) -> Int {

@@ -1,6 +1,6 @@
 import ./deck { Deck }
 import ./example
-import ./helpers { plan_with, with_room }
+import ./helpers { plan_with, span, with_room }
 import ./joints
 import ./lengths { inch }
 import ./store { usual_offers }
@@ -50,4 +50,16 @@ test "any deck is covered, whatever the pile" (deck: Deck, lengths: List<plan.Bo
   for length in lengths { start.add_board(length) }
 
   expect stretches.gaps(filled(start, usual_offers())).is_empty()
+}
+
+test "only a length that's for sale is bought, even if another would be cheaper" {
+  offers = usual_offers().map(offer => Offer { ..offer, is_sold: offer.length == 20 * foot })
+  plan = filled(plan_with([], Deck { length: 11 * foot, width: foot }), offers)
+  expect stretches.gaps(plan).is_empty() and bought(plan).all(feet => feet == 20)
+}
+
+test "a gap that's too short for a piece is left, and the others are filled" {
+  var plan = plan_with([8], Deck { width: foot })
+  plan.lay(span(1, 1, 4), :pile(0))
+  expect stretches.gaps(filled(plan, usual_offers())) == [span(1, 0, 1)]
 }

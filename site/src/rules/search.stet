@@ -1,6 +1,6 @@
 // Finds a cheap way across one gap. Costs are counted in sixteenths of an inch of wasted wood.
 import random
-import ./deck { Joist, Span }
+import ./deck { Joist, Row, Span }
 import ./draft { Draft, Pick }
 import ./lengths { foot }
 import ./store { Offer }
@@ -38,8 +38,19 @@ data Step { to: Joist, pick: Pick }
 // The cheapest way on from some joist. With no first step, it leaves the rest of the gap bare.
 data Route { cost: Int = 0, first: Step? = none }
 
+// Whatever a route costs, its first piece is one that can be cut and laid.
+spec fn can_start(route: Route, draft: Draft, row: Row, from: Joist, end: Joist) -> Bool {
+  if route.first is some(step) {
+    from + draft.deck.min_joists - 1 <= step.to <= end
+      and draft.can_cut(draft.deck.measure(Span { row, from, to: step.to }), step.pick)
+  }
+}
+
 // A route may count on the same wood twice, so only its first piece is cut before looking again.
 pub fn cover(edit draft: Draft, gap: Span, style: Style) {
+  proved require draft.deck.has(gap) and draft.is_bare(gap)
+  claim draft.adds_only_in([gap], old draft)
+
   var chance = random.new(style.seed * 1000 + gap.row)
   joint_costs = List.filled_by(gap.to + 1, joist => {
     if joist == gap.to { 0 } else { joint_cost(draft, gap.row, joist) + chance.below(style.whim) }
@@ -47,6 +58,10 @@ pub fn cover(edit draft: Draft, gap: Span, style: Style) {
 
   var rest = gap
   while best_route(draft, rest, joint_costs, style).first is some(step) {
+    invariant rest.row == gap.row and gap.from <= rest.from <= rest.to and rest.to == gap.to
+    invariant draft.adds_only_in([gap], old draft)
+    invariant rest.from == rest.to or draft.is_bare(rest)
+
     draft.cut(Span { ..rest, to: step.to }, step.pick)
     rest.from = step.to
   }
@@ -60,13 +75,27 @@ pub fn joint_cost(draft: Draft, row: Int, joist: Joist) -> Int {
 
 // Works back from the right end, so that each joist's best route builds on those after it.
 fn best_route(draft: Draft, gap: Span, joint_costs: [Int], style: Style) -> Route {
+  claim can_start(result, draft, gap.row, gap.from, gap.to)
+
   min_bays = draft.deck.min_joists - 1
   var routes = List.filled(gap.to + 1, Route {})
   var best_by_length = Map<Int, Priced?>()
 
   for from in reverse gap.from..gap.to {
+    invariant routes.size == gap.to + 1
+      and every joist, route in routes { can_start(route, draft, gap.row, joist, gap.to) }
+    invariant every wanted, best in best_by_length {
+      if best is some(found) { draft.can_cut(wanted, found.pick) }
+    }
+
     routes[from].cost = (gap.to - from) * bare_bay_cost
     for to in from + min_bays..=gap.to {
+      invariant routes.size == gap.to + 1
+        and every joist, route in routes { can_start(route, draft, gap.row, joist, gap.to) }
+      invariant every wanted, best in best_by_length {
+        if best is some(found) { draft.can_cut(wanted, found.pick) }
+      }
+
       if 0 < gap.to - to < min_bays { continue }
       length = draft.deck.measure(Span { ..gap, from, to })
       if not best_by_length.has(length) { best_by_length[length] = best_pick(draft, length, style) }
@@ -83,6 +112,8 @@ fn best_route(draft: Draft, gap: Span, joint_costs: [Int], style: Style) -> Rout
 }
 
 fn best_pick(draft: Draft, length: Int, style: Style) -> Priced? {
+  claim if result is some(found) { draft.can_cut(length, found.pick) }
+
   var best: Priced? = none
   for position, wood in draft.woods {
     if wood.left() < length { continue }
