@@ -132,6 +132,8 @@ pub fn Draft.has_joint_near(self, row: Int, joist: Joist, rows_away: Int, bays: 
 // The cheapest board that holds a new wood's pieces, which may not be the one that was first
 // picked.
 pub fn Draft.offer_for(self, wood: Wood) -> Offer {
+  proved require @woods.has(wood) and wood.board is none
+  claim never panics
   claim @offers.has(result) and wood.used <= result.length + @deck.kerf
 
   store.cheapest(@offers, wood.used - @deck.kerf) else panic("the first pick is long enough")

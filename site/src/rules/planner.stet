@@ -82,6 +82,8 @@ fn cost_of(draft: Draft) -> Int {
 
 // Wood on hand is paid for, so it only costs half of what's cut off it and left over.
 fn wood_cost(draft: Draft, wood: Wood) -> Int {
+  proved require draft.woods.has(wood)
+
   if wood.board is none { search.worth(draft, draft.offer_for(wood)) } else { wood.left() / 2 }
 }
 
