@@ -1,5 +1,5 @@
 // Changes to the deck's measurements, and what becomes of the pieces that are already laid.
-import ./deck { Deck }
+import ./deck { Deck, Span }
 import ./lengths { Unit, foot, inch }
 import ./plan { Plan }
 import ./stretches
@@ -43,9 +43,23 @@ pub fn Measurement.set(self, deck: Deck, value: Int) -> Deck? {
   }
 }
 
+// Pieces may have come up, along with the boards that were bought for them, but nothing else
+// differs.
+spec fn only_takes_up(before: Plan, after: Plan) -> Bool {
+  (every piece in after.pieces { before.pieces.has(piece) })
+    and (every id, board in after.boards { before.boards.get(id) == board })
+    and every id, board in before.boards { board.origin == :to_buy or after.boards.has(id) }
+}
+
 // Keeps the pieces that still make sense on the new deck, and gives the rest back to their boards.
 pub fn resized(plan: Plan, deck: Deck) -> Plan {
   proved require deck.has_room()
+  claim result.deck == deck and only_takes_up(plan, result)
+
+  // Every gap that's left can be covered.
+  claim every gap: Span {
+    if stretches.is_gap(result, gap) { deck.allows(gap) }
+  }
 
   joists_have_moved = deck.spacing != plan.deck.spacing
 
@@ -60,8 +74,26 @@ pub fn resized(plan: Plan, deck: Deck) -> Plan {
 
 // A gap that's too short for any piece is opened up, by taking up the pieces beside it.
 fn without_stubs(plan: Plan) -> Plan {
+  claim result.deck == plan.deck and only_takes_up(plan, result)
+  claim every gap: Span {
+    if stretches.is_gap(result, gap) { plan.deck.allows(gap) }
+  }
+
   stubs = stretches.gaps(plan).filter(gap => not plan.deck.allows(gap))
-  plan.moved_to(plan.deck, span => {
+  opened = plan.moved_to(plan.deck, span => {
     not stubs.any(stub => stub.row == span.row and (stub.from == span.to or stub.to == span.from))
   })
+
+  prove every gap: Span {
+    if stretches.is_gap(opened, gap) { plan.deck.allows(gap) }
+  } by {
+    prove every piece in plan.pieces {
+      if piece.span.overlaps(gap) { gap.from <= piece.span.from and piece.span.to <= gap.to }
+    }
+
+    prove plan.deck.allows(gap) or stretches.is_gap(plan, gap)
+    prove plan.deck.allows(gap) or stubs.has(gap)
+  }
+
+  opened
 }

@@ -1,4 +1,3 @@
-import ./deck { Span }
 import ./helpers { plan_with, span }
 
 // Lays one row with an 8 foot board that needs no cut and two other pieces, and changes the deck.

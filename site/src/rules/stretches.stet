@@ -117,6 +117,10 @@ pub fn gaps(plan: Plan) -> List<Span> {
 
   // Each bare bay is in just one gap, and nothing else is in any.
   claim every gap in result { is_gap(plan, gap) }
+  claim every span: Span {
+    if is_gap(plan, span) { result.has(span) }
+  }
+
   claim every row in 0..plan.deck.row_count() {
     every bay in 0..plan.deck.last_joist() {
       is_covered(plan, row, bay) or any gap in result { gap.covers(row, bay) }
@@ -130,6 +134,16 @@ pub fn gaps(plan: Plan) -> List<Span> {
   stretches = all(plan)
   found = stretches.filter(stretch => stretch.board is none).map(stretch => stretch.span)
   prove every stretch in stretches { stretch.board is not none or found.has(stretch.span) }
+  prove every span: Span {
+    if is_gap(plan, span) { found.has(span) }
+  } by {
+    prove not is_covered(plan, span.row, span.from)
+    prove any gap in found { gap.covers(span.row, span.from) }
+    prove every gap in found {
+      if gap.covers(span.row, span.from) { gap == span }
+    }
+  }
+
   prove if found.first() is some(gap) {
     plan.deck.has(gap) and not is_covered(plan, gap.row, gap.from)
   }
