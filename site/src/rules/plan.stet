@@ -73,6 +73,7 @@ pub spec fn keeps_deck_and_pile(before: Plan, after: Plan) -> Bool {
 }
 
 pub fn Plan.new(deck: Deck) -> Plan {
+  require deck.has_room()
   proved require deck.has_room()
 
   Plan { deck, boards: Map(), pieces: [] }
@@ -268,6 +269,7 @@ pub fn Plan.recut(self, span: Span, new_span: Span) -> Plan {
 
 // The same pile on another deck, with as many of the pieces that `keeps` accepts as still fit.
 pub fn Plan.moved_to(self, deck: Deck, keeps: fn(Span) -> Bool) -> Plan {
+  require deck.has_room()
   proved require deck.has_room()
   claim result.deck == deck
   claim every id, board in @boards { board.origin == :to_buy or result.boards.get(id) == board }
