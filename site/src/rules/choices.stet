@@ -2,7 +2,7 @@
 import ./deck { Joist, Span }
 import ./joints
 import ./pile { pile }
-import ./plan { BoardId, Piece, Plan, Source }
+import ./plan { BoardId, Piece, Plan, Source, keeps_deck_and_pile }
 import ./store { Offer }
 import ./stretches { End, Stretch, cut_back, is_stretch }
 
@@ -152,6 +152,11 @@ pub fn pick(edit plan: Plan, target: Stretch, source: Source, outcome: Outcome) 
 
   claim if was_listed and succeeds { plan.leftover(result) == outcome.leftover }
   claim if was_listed and succeeds { outcome.is_flagged == joints.has_new_flag(old plan, plan) }
+
+  // Whatever is picked, no other piece and no board on hand changes.
+  claim keeps_deck_and_pile(old plan, plan)
+  claim every piece in old plan.pieces { piece.span == target.span or plan.pieces.has(piece) }
+  claim every piece in plan.pieces { piece.span == outcome.span or (old plan.pieces).has(piece) }
 
   spec before = plan
   if target.board is not none { plan.remove(target.span) }
