@@ -1,5 +1,6 @@
 import test_tabs { BrowserTab, css, open_tab }
 import /site/src/helpers { fill_in, selected }
+import /site/src/rules/lengths { inch, parse }
 
 with test_tabs
 
@@ -21,6 +22,29 @@ test "the cut list follows each board through the saw" {
 
   tab.click("Show piece 4")
   expect selected(tab) == "Row 6, joists 1 to 4"
+}
+
+test "pieces that are cut to the lengths as written fill each row, to the sixteenth" {
+  tab = open_tab("/")
+  tab.click("More")
+  fill_in(tab, "Deck width", `16"`)
+  fill_in(tab, "Deck length", `30' 0 5/16"`)
+  fill_in(tab, "Joist spacing", "19 3/16")
+  fill_in(tab, "End overhang", "3/8")
+  tab.click("Fill the rest")
+
+  var row_lengths = [0, 0, 0]
+  for at, row in cut_rows(tab) {
+    cells = row.split('|').map(cell => Text(cell.trim()))
+    (feet, inches) = cells[2].cut('(')
+    length = parse(feet, :feet) else panic("a cut's length can be read")
+    expect cells[0] == "#{at + 1}"
+    expect parse(inches?.strip_suffix(")") else "", :feet) == length
+    row_lengths[(cells[3].to_int() else panic("a row is a number")) - 1] += length
+  }
+
+  // That's 360 5/16 inches, and 3/8 more at each end.
+  expect row_lengths == [361 * inch + 1; 3]
 }
 
 test "the cut list sorts by length, and not by how it's written" {
