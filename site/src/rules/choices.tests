@@ -1,3 +1,4 @@
+import ./deck { Deck }
 import ./helpers { plan_with, span }
 import ./lengths { foot, inch }
 
@@ -42,4 +43,11 @@ test "a choice warns just when picking it adds a flag" {
     expect outcome.is_flagged == not joints.flags(picked).is_empty()
     expect outcome.leftover == picked.leftover(board)
   }
+}
+
+test "an offcut isn't counted among the whole boards of its length" {
+  var plan = plan_with([16, 8], Deck { kerf: 0 })
+  plan.lay(span(0, 0, 6), :pile(0))
+  expect list(plan, [], none, :left).map(it => (it.kind, it.source, it.count))
+    == [(Kind.offcut, Source.pile(0), 1), (Kind.whole, Source.pile(1), 1)]
 }

@@ -1,3 +1,4 @@
+import ./deck { Deck }
 import ./helpers { plan_with, span }
 import ./lengths { foot, inch }
 
@@ -74,4 +75,17 @@ test "staggering passes over a joist that would leave a gap too short to cover" 
   plan.lay(span(1, 3, 18), :pile(1))
   move = stagger(plan, Flag { row: 0, joist: 3, next_joist: 3 }, []) else panic("there's a move")
   expect (move.row, move.to) == (1, 5)
+}
+
+test "staggering moves the upper joint if the lower one can't move, and only as far as it has to" {
+  var plan = plan_with([12, 14, 12, 12], Deck { stagger: 1 })
+  for row in 0..2 {
+    plan.lay(span(row, 0, 9), :pile(2 * row))
+    plan.lay(span(row, 9, 18), :pile(2 * row + 1))
+  }
+
+  // A new board would let the lower joint move, but this move needs none.
+  flag = Flag { row: 0, joist: 9, next_joist: 9 }
+  move = stagger(plan, flag, store.usual_offers()) else panic("there's a move")
+  expect (move.row, move.to) == (0, 8) and move.plan.boards == plan.boards
 }

@@ -63,3 +63,10 @@ test "a gap that's too short for a piece is left, and the others are filled" {
   plan.lay(span(1, 1, 4), :pile(0))
   expect stretches.gaps(filled(plan, usual_offers())) == [span(1, 0, 1)]
 }
+
+test "when the wood runs out, the gap that's left is long enough for a piece" {
+  // The board would reach across 17 of the 18 bays.
+  plan = filled(plan_with([23]), [])
+  expect plan.pieces.sum(piece => piece.span.to - piece.span.from) == 17
+  expect stretches.gaps(plan).all(gap => plan.deck.allows(gap))
+}

@@ -31,3 +31,8 @@ test "a saved deck is only read if it has room for its shortest piece" {
   edited = saved.replace(`"min_joists":3`, `"min_joists":` + "{joists}")
   expect (json.try_decode<Project>(edited) is not none) == is_read
 }
+
+test "a saved job can't have two prices for one length" {
+  saved = json.encode(Project { plan: plan_with([]), offers: store.usual_offers() })
+  expect json.try_decode<Project>(saved.replace(":{10 * foot}", ":{8 * foot}")) is none
+}

@@ -31,6 +31,12 @@ pub fn Measurement.set(self, deck: Deck, value: Int) -> Deck? {
   claim never panics
   claim (result is some(changed) and @get(changed) == value) == (@least <= value <= @most)
 
+  // The rest of the deck stays as it was.
+  claim if result is some(changed) {
+    (changed.min_joists, changed.stagger) == (deck.min_joists, deck.stagger)
+      and every other: Measurement { other == self or other.get(changed) == other.get(deck) }
+  }
+
   if not (@least <= value <= @most) { return none }
   match self {
     :length => Deck { ..deck, length: value }

@@ -18,3 +18,15 @@ expect spans_kept(Deck { overhang: inch }) == [span(5, 6, 14), span(5, 14, 18)]
 test "no stub is left that nothing could cover" {
   expect spans_kept(each(Deck { length: 20 * foot }, Deck { min_joists: 6 })) == [span(5, 0, 6)]
 }
+
+test "a deck that's longer by less than a joist keeps its end pieces" {
+  expect spans_kept(Deck { length: 24 * foot + 2 * inch }).size == 3
+}
+
+test "a stub takes up no piece in another row" {
+  var plan = plan_with([24, 24])
+  for row in 0..3 { plan.lay(span(row, 4, 8), :pile(0)) }
+  plan.lay(span(1, 0, 3), :pile(1))
+  expect resized(plan, Deck { stagger: 1 }).pieces.map(piece => piece.span)
+    == [span(0, 4, 8), span(2, 4, 8)]
+}
