@@ -162,6 +162,7 @@ pub fn pick(edit plan: Plan, target: Stretch, source: Source, outcome: Outcome) 
   if target.board is not none { plan.remove(target.span) }
   board = plan.lay(outcome.span, source)
 
+  // The only new joints are those ends of the piece that fall inside the stretch.
   spec span = outcome.span
   prove if was_listed {
     every row: Int {

@@ -124,6 +124,8 @@ pub fn Deck.is_scrap(self, length: Int) -> Bool {
   has_middle = bays + 2 <= last
   elsewhere = bays * @spacing + if has_middle { 0 } else { @overhang }
   at_right_end = Span { row: 0, from: last - bays, to: last }
+
+  // One of these two spans is the shortest that the deck allows.
   spec other = if has_middle {
     Span { row: 0, from: 1, to: bays + 1 }
   } else {

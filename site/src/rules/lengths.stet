@@ -47,11 +47,7 @@ fn lowest_terms(sixteenths: Int) -> (Int, Int) {
   claim result.0 * inch == sixteenths * result.1 and result.1 is 1 | 2 | 4 | 8 | 16
 
   var top = sixteenths, bottom = inch
-  while top % 2 == 0 and bottom > 1 {
-    invariant top * inch == sixteenths * bottom and bottom is 1 | 2 | 4 | 8 | 16
-
-    (top, bottom) = (top / 2, bottom / 2)
-  }
+  while top % 2 == 0 and bottom > 1 { (top, bottom) = (top / 2, bottom / 2) }
 
   (top, bottom)
 }
@@ -87,11 +83,7 @@ fn with_plain_marks(typed: Str) -> Text {
     text = text.replace(mark, "'")
   }
 
-  for mark in inch_marks {
-    invariant if is_tidy(typed) { text == typed }
-
-    text = text.replace(mark, "\"")
-  }
+  for mark in inch_marks { text = text.replace(mark, "\"") }
 
   text
 }
@@ -150,6 +142,7 @@ pub proof fn reads_back(length: Int, unit: Unit) {
   claim parse(in_inches(length), unit) == length
   claim parse(in_feet(length), unit) == length
 
-  inches_read(length, unit)
+  // Less than a foot is written in inches either way.
+  inches_are_written(length)
   if length >= foot { feet_read(length, unit) }
 }

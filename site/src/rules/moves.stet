@@ -67,6 +67,7 @@ pub fn move_joint(plan: Plan, row: Row, joist: Joist, to: Joist, offers: [Offer]
   on_right = spans.first_where(span => span.from == joist)
   (shrinking, growing) = if to < joist { (on_left, on_right) } else { (on_right, on_left) }
 
+  // Since pieces don't overlap, no other one ends on this joist.
   prove every piece in plan.pieces {
     ends_on(piece.span, row, joist) == (on_left == piece.span or on_right == piece.span)
   }

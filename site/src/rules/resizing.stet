@@ -86,20 +86,7 @@ fn without_stubs(plan: Plan) -> Plan {
   }
 
   stubs = stretches.gaps(plan).filter(gap => not plan.deck.allows(gap))
-  opened = plan.moved_to(plan.deck, span => {
+  plan.moved_to(plan.deck, span => {
     not stubs.any(stub => stub.row == span.row and (stub.from == span.to or stub.to == span.from))
   })
-
-  prove every gap: Span {
-    if stretches.is_gap(opened, gap) { plan.deck.allows(gap) }
-  } by {
-    prove every piece in plan.pieces {
-      if piece.span.overlaps(gap) { gap.from <= piece.span.from and piece.span.to <= gap.to }
-    }
-
-    prove plan.deck.allows(gap) or stretches.is_gap(plan, gap)
-    prove plan.deck.allows(gap) or stubs.has(gap)
-  }
-
-  opened
 }

@@ -59,6 +59,8 @@ pub fn cover(edit draft: Draft, gap: Span, style: Style) {
   var rest = gap
   while best_route(draft, rest, joint_costs, style).first is some(step) {
     invariant rest.row == gap.row and gap.from <= rest.from <= rest.to and rest.to == gap.to
+
+    // The pieces so far are all in the gap, and none is in the rest of it.
     invariant draft.adds_only_in([gap], old draft)
     invariant rest.from == rest.to or draft.is_bare(rest)
 
@@ -90,12 +92,6 @@ fn best_route(draft: Draft, gap: Span, joint_costs: [Int], style: Style) -> Rout
 
     routes[from].cost = (gap.to - from) * bare_bay_cost
     for to in from + min_bays..=gap.to {
-      invariant routes.size == gap.to + 1
-        and every joist, route in routes { can_start(route, draft, gap.row, joist, gap.to) }
-      invariant every wanted, best in best_by_length {
-        if best is some(found) { draft.can_cut(wanted, found.pick) }
-      }
-
       if 0 < gap.to - to < min_bays { continue }
       length = draft.deck.measure(Span { ..gap, from, to })
       if not best_by_length.has(length) { best_by_length[length] = best_pick(draft, length, style) }

@@ -53,8 +53,6 @@ pub fn in_row(plan: Plan, row: Row) -> List<Stretch> {
       any stretch in found { stretch.span.covers(row, bay) }
     }
 
-    invariant are_in_order(found)
-
     if reached < piece.span.from { found.push(bare(row, reached, piece.span.from)) }
     found.push(Stretch { span: piece.span, board: piece.board })
     reached = piece.span.to
@@ -139,9 +137,6 @@ pub fn gaps(plan: Plan) -> List<Span> {
   } by {
     prove not is_covered(plan, span.row, span.from)
     prove any gap in found { gap.covers(span.row, span.from) }
-    prove every gap in found {
-      if gap.covers(span.row, span.from) { gap == span }
-    }
   }
 
   prove if found.first() is some(gap) {

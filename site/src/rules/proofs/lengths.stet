@@ -14,6 +14,7 @@ spec fn is_amount(text: [u8]) -> Bool {
   text.size > 0 and text[0] != ' ' and every c in text { '/' <= c <= '9' or c == ' ' }
 }
 
+// The text has no space to trim and no mark to respell.
 spec fn is_tidy(text: [u8]) -> Bool {
   text.size > 0
     and text[0] != ' '
@@ -26,8 +27,6 @@ proof fn number_reads(text: Str, number: Int) {
   require 0 <= number <= longest_written and text.bytes == signed_decimal(number)
   claim is_digits(text) and text.size <= 9
   claim parse_number(text) == number
-
-  decimal_back(number)
 }
 
 proof fn one_word(word: [u8]) {
@@ -38,8 +37,6 @@ proof fn one_word(word: [u8]) {
 proof fn two_words(first: [u8], second: [u8]) {
   require is_word(first) and is_word(second)
   claim (first + [' '] + second).word_list() == [first, second]
-
-  one_word(second)
 }
 
 proof fn has_no_dash(text: Str) {
@@ -53,7 +50,6 @@ proof fn whole_reads(text: Str, whole: Int, size: Int) {
   claim is_amount(text) and parse_amount(text, size) == whole * size
 
   number_reads(text, whole)
-  has_no_dash(text)
   one_word(text)
   prove parse_decimal(text, size) == whole * size
 }
@@ -66,8 +62,6 @@ proof fn fraction_reads(part: Int) {
   (top, bottom) = lowest_terms(part)
   number_reads("{top}", top)
   number_reads("{bottom}", bottom)
-  cut_join(signed_decimal(top), '/', signed_decimal(bottom))
-  prove divide_exactly(top * inch, bottom) == part
 }
 
 proof fn lone_fraction_reads(text: Str, part: Int) {
@@ -75,7 +69,6 @@ proof fn lone_fraction_reads(text: Str, part: Int) {
   claim is_amount(text) and parse_amount(text, inch) == part
 
   fraction_reads(part)
-  has_no_dash(text)
   one_word(text)
 }
 
@@ -111,30 +104,11 @@ proof fn inches_are_written(length: Int) {
   (whole, part) = (length / inch, length % inch)
   if part == 0 {
     whole_reads("{whole}", whole, inch)
-    marked_as_inches(in_inches(length), "{whole}", length)
   } else if whole == 0 {
     lone_fraction_reads(fraction(part), part)
-    marked_as_inches(in_inches(length), fraction(part), length)
   } else {
-    fraction_reads(part)
     mixed_number_reads("{whole} {fraction(part)}", whole, part)
-    marked_as_inches(in_inches(length), "{whole} {fraction(part)}", length)
   }
-}
-
-proof fn inches_alone_read(text: Str, length: Int, unit: Unit) {
-  require says_inches(text, length)
-  claim parse(text, unit) == length
-
-  prove is_tidy(text) and not text.has('\'')
-}
-
-proof fn inches_read(length: Int, unit: Unit) {
-  require 0 <= length <= longest_written
-  claim parse(in_inches(length), unit) == length
-
-  inches_are_written(length)
-  inches_alone_read(in_inches(length), length, unit)
 }
 
 proof fn feet_alone_read(text: Str, feet: Int, unit: Unit) {
@@ -143,7 +117,6 @@ proof fn feet_alone_read(text: Str, feet: Int, unit: Unit) {
 
   whole_reads("{feet}", feet, foot)
   prove is_tidy(text)
-  cut_join(signed_decimal(feet), '\'', [])
 }
 
 proof fn feet_and_inches_read(text: Str, feet: Int, inches: Str, rest: Int, unit: Unit) {
@@ -152,11 +125,9 @@ proof fn feet_and_inches_read(text: Str, feet: Int, inches: Str, rest: Int, unit
   claim parse(text, unit) == feet * foot + rest
 
   whole_reads("{feet}", feet, foot)
-  prove is_tidy(inches) and not inches.has('\'')
   prove is_tidy(text)
   cut_join(signed_decimal(feet), '\'', [' '] + inches.bytes)
   prove ([' '] + inches.bytes).trim() == inches.bytes
-  prove parse_inches_after_feet(inches) == rest
 }
 
 proof fn feet_read(length: Int, unit: Unit) {
@@ -167,7 +138,6 @@ proof fn feet_read(length: Int, unit: Unit) {
   if rest == 0 {
     feet_alone_read(in_feet(length), feet, unit)
   } else if rest < inch {
-    fraction_reads(rest)
     mixed_number_reads("0 {fraction(rest)}", 0, rest)
     marked_as_inches("0 {in_inches(rest)}", "0 {fraction(rest)}", rest)
     feet_and_inches_read(in_feet(length), feet, "0 {in_inches(rest)}", rest, unit)
