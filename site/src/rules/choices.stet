@@ -48,6 +48,8 @@ spec fn is_truthful(listed: Choice, plan: Plan, target: Stretch?, start: End) ->
 
   not is_own_board(listed.source, stretch) and match listed.outcome {
     some(outcome) => foretells(outcome, plan, stretch, listed.length)
+      and (stretch.board is not none
+        or cut_back(plan.deck, stretch.span, listed.length, start) == outcome.span)
     none if stretch.board is none => cut_back(plan.deck, stretch.span, listed.length, start) is none
     none => listed.length < plan.deck.measure(stretch.span)
   }
