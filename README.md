@@ -23,28 +23,47 @@ The job is saved in the browser, and can be kept in a file. The last 200 changes
 
 ## The rules
 
-These are proved for every plan, however it was made. One that's read from storage or a file is checked against the rules, and refused if it breaks one. The files are in site/src/rules.
+The files are in site/src/rules. A proof is about calls that return, so it doesn't rule out a panic unless it says so. No proof covers what the page draws, or that a handler passes the right values to a rule.
+
+### Proved of every plan
 
 | What's proved | Where |
 |-|-|
 | Each board's pieces, saw cuts and leftover add up exactly to its length, and none is negative. A saw cut takes the blade's whole width, unless the board runs out first. | cuts.stet |
-| The cut list has every board once, with just the pieces that are cut from it. | cuts.stet |
-| Every piece runs from one joist to another, so every joint is on a joist's center. Every piece spans the chosen minimum of joists, and no two overlap. | plan.stet, deck.stet |
-| Removing a piece frees its length and its saw cut on its own board and no other, and leaves every other piece in place. | plan.stet |
+| Every piece runs from one joist to another, so every joint is on a joist's center. Every piece spans the chosen minimum of joists, and no two overlap. The deck has enough joists for that minimum. | plan.stet, deck.stet |
+| The cut list has every board once, with just the pieces that are cut from it. Its numbers run from 1, with none repeated or skipped. No two boards have the same letters. | cuts.stet |
+| Any length up to 1,000 feet, written in feet or in inches, reads back as the same length. Nothing that's typed reads as a negative length, or makes the reader panic. | lengths.stet |
 | The pile has each board's remainder exactly once, at the length that the cut list leaves. | pile.stet, cuts.stet |
-| A piece is accepted if it keeps those rules and its wood is long enough. A refusal changes nothing. | plan.stet |
-| Wood is cut back to the farthest joist that it reaches without leaving a gap too short for any piece. | stretches.stet |
+| Wood is scrap just when it's too short for every piece that the deck allows. | deck.stet |
+| Each bare bay is in exactly one gap, and nothing else is. So there are no gaps just when every bay of every row has a piece, which is what "The deck is covered" goes by. | stretches.stet |
 | Joints in neighboring rows are flagged if they're closer than the chosen stagger, and no others are. | joints.stet |
-| Every board to buy is on the shopping list under its length, and no other board is. Each has a piece cut from it. | shopping.stet, plan.stet |
-| Fill the rest never moves a piece that's already laid. | planner.stet |
+| Every board to buy is on the shopping list once, under its length, and no other board is. Each has a piece cut from it. The total has each one's price once, and leaves out a length that has no price. | shopping.stet, plan.stet |
 
-The rest is only tested:
+### Proved of each change
 
-- All that the page draws, and its handlers, undo and saving. That includes grouping the pile by length, and what each choice says it would leave.
-- Reading and writing lengths, finding the gaps, and numbering the cuts.
-- Which pieces survive a change to the deck, and where Stagger moves a joint.
-- Prices, totals, the count of screws, and that the shopping list repeats no board.
-- That Fill the rest covers the deck, avoids flags and buys little. It's a search, so it may miss the cheapest layout, and it will lay a flagged joint rather than leave a gap.
+| Change | What's proved | What's only tested | Where |
+|-|-|-|-|
+| Adding or discarding a board | One board of that length comes, or the named one goes, and nothing else changes. It's refused just when that board is cut. "One fewer" is offered only whole boards on hand of its own length. | The counts in the dialog, and that every whole board is offered. | plan.stet, pile.stet |
+| Laying a piece | It's accepted if it keeps the rules above and its wood is long enough. A refusal changes nothing. | Which reason a refusal gives. | plan.stet |
+| Picking wood | Every length in the pile is offered, but for scraps and the piece's own offcut. Wood is cut back to the farthest joist that it reaches without leaving a gap too short for any piece, and "won't fit" only if there's none. A pick that's offered is accepted, leaves what it said, and adds a flag just when it warned of one. No other piece or board on hand changes. | The shelf and the count of each choice, and that every length for sale is offered. | choices.stet, stretches.stet |
+| Removing a piece | It frees its length and its saw cut on its own board and no other, and leaves every other piece in place. | | plan.stet |
+| Moving a joint | Only the pieces that meet there change, and only at that end. The deck and the boards on hand stay as they were. A piece keeps its board unless the move reports another, and any new board is a length that's for sale. | That a move which could be made is made. | moves.stet, plan.stet |
+| Stagger | It's such a move, of one of the flag's two joints. That flag goes, and no flag is added. | That it finds a move, takes the nearest, buys only if it must, and leaves no gap too short to cover. | moves.stet |
+| Fill the rest | None of its pieces is ever refused. The deck, the boards and the laid pieces stay as they were, and it buys only lengths that are for sale. | That it lays anything, covers the deck, avoids flags, buys little and doesn't panic. | planner.stet, draft.stet |
+| Changing the deck | A typed measurement changes no other. Pieces may come up, but none appears, moves or changes its board, and the boards on hand stay. No gap is left that's too short for a piece. | Which pieces stay. | resizing.stet, plan.stet |
+
+Fill the rest is a search, so it may miss the cheapest layout, and it will lay a flagged joint rather than leave a gap. It works from the left of each gap, so when the wood runs out it may leave an offcut that would fit only at the right end.
+
+### Checked at run time
+
+A job that's read from storage or a file is refused unless its deck has room for a piece, its pieces keep the rules above, no board gives more than it has or is bought for nothing, and no length has two prices.
+
+### Also only tested
+
+- All that the page draws, prints and downloads, and its handlers, undo and saving.
+- The other ways to type a length, the count of screws, and the width of the last row.
+
+session.tests makes random changes of every kind to generated decks, and compares the wood, the gaps and the flags with a plain model after each one.
 
 ## What was decided
 
@@ -53,7 +72,7 @@ The brief leaves these open.
 - Lengths are in feet and inches, to the sixteenth, and prices are in dollars. There's no metric. The starting prices are made up.
 - The deck is a rectangle of up to 60 by 40 feet. Its boards are all one width, and the last row is ripped to fit. The strip that comes off isn't tracked.
 - Joists are 1 1/2" thick, and are laid out from the left, so the last bay takes any odd length. One that would overlap the end joist is left out.
-- A piece's count of joists includes the two that its ends rest on.
+- A piece's count of joists includes the two that its ends rest on. A deck with fewer joists than its shortest piece is refused, whether it comes from the form, a file or storage.
 - A board's whole length counts as usable, and joints are butted tight. If a board's ends need squaring, enter it that much shorter.
 - The plan is made before anything is sawn. So when a piece is removed, the pieces that came from its offcut stay, and the board's one offcut grows. Cut numbers change as the plan does, so print it last.
 - A piece's end counts as a joint even before another piece meets it.
@@ -61,7 +80,7 @@ The brief leaves these open.
 
 ## The code
 
-site/src/rules has the rules, with no page in them. An offcut is never stored, but is worked out from a board and its pieces, so there's no second record of it to go stale. The files in site/src hold the state and the actions, and site/src/views draws them.
+site/src/rules has the rules, with no page in them. An offcut is never stored, but is worked out from a board and its pieces, so there's no second record of it to go stale. Its folder proofs has the lemmas about lengths. The files in site/src hold the state and the actions, and site/src/views draws them.
 
 The page uses Stet's look, icons, data table, zoomable, undo, uploads, dialogs, menus, tabs, toasts, tooltips and shortcuts. It leaves out two parts that might have fitted:
 
