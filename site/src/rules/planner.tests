@@ -70,3 +70,9 @@ test "when the wood runs out, the gap that's left is long enough for a piece" {
   expect plan.pieces.sum(piece => piece.span.to - piece.span.from) == 17
   expect stretches.gaps(plan).all(gap => plan.deck.allows(gap))
 }
+
+test "wood that only fits at the right end of a gap is laid there" {
+  // The last bay is 6 inches, so a piece there is 22 inches, and anywhere else it's 32.
+  plan = filled(plan_with([2], Deck { length: 12 * foot + 6 * inch, width: foot }), [])
+  expect plan.pieces.map(piece => (piece.span.from, piece.span.to)) == [(8, 10)]
+}
