@@ -1,9 +1,11 @@
+import ./choices
 import ./deck { Deck }
 import ./example
 import ./helpers { plan_with, span, with_room }
 import ./joints
 import ./lengths { inch }
 import ./store { usual_offers }
+import ./stretches { End, Stretch }
 
 fn bought(plan: Plan) -> List<Int> {
   plan.boards.values().filter(board => board.origin == :to_buy).map(board => board.length / foot)
@@ -75,4 +77,28 @@ test "wood that only fits at the right end of a gap is laid there" {
   // The last bay is 6 inches, so a piece there is 22 inches, and anywhere else it's 32.
   plan = filled(plan_with([2], Deck { length: 12 * foot + 6 * inch, width: foot }), [])
   expect plan.pieces.map(piece => (piece.span.from, piece.span.to)) == [(8, 10)]
+}
+
+// Wood that's just long enough for one of the deck's pieces is the likeliest to be overlooked.
+test "a gap is only left if the pile has nothing to pick for it, from either end" (
+  deck: Deck,
+  places: List<(u8, End)>,
+) {
+  set_time_limit(120s)
+
+  var start = Plan(with_room(deck, 3))
+  last = start.deck.last_joist()
+  for (size, end) in places {
+    bays = min(last, start.deck.min_joists - 1 + size % 3)
+    piece = if end == :left { span(0, 0, bays) } else { span(0, last - bays, last) }
+    start.add_board(max(foot, start.deck.measure(piece)))
+  }
+
+  plan = filled(start, [])
+  for gap in stretches.gaps(plan) {
+    for end in End.all {
+      expect choices.list(plan, [], Stretch { span: gap, board: none }, end)
+        .all(choice => choice.outcome is none)
+    }
+  }
 }

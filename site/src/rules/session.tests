@@ -113,8 +113,10 @@ fn take_step(step: Step, edit plan: Plan, edit on_hand: List<Int>, offers: [Offe
 
       // A gap is only left if there's no wood to start it with.
       for gap in stretches.gaps(plan) {
-        expect choices.list(plan, offers, Stretch { span: gap, board: none }, :left)
-          .all(it => it.outcome is none)
+        for start in End.all {
+          expect choices.list(plan, offers, Stretch { span: gap, board: none }, start)
+            .all(it => it.outcome is none)
+        }
       }
     }
     // A new spacing would always take up every piece.
