@@ -119,7 +119,17 @@ pub fn Draft.cut(edit self, span: Span, pick: Pick) {
 
   @woods[position].used += @deck.measure(span) + @deck.kerf
   @woods[position].spans.push(span)
-  if span.to < @deck.last_joist() { @joints[span.row].push(span.to) }
+  for joist in [span.from, span.to] {
+    if 0 < joist < @deck.last_joist() and not @joints[span.row].has(joist) {
+      @joints[span.row].push(joist)
+    }
+  }
+}
+
+pub fn Draft.longest_for_sale(self) -> Int { @offers.map(offer => Int(offer.length)).max() else 0 }
+
+pub fn Draft.longest_wood(self) -> Int {
+  max(@longest_for_sale(), @woods.map(wood => wood.left()).max() else 0)
 }
 
 // Whether a row that's `rows_away` on either side has a joint less than `bays` from this joist.

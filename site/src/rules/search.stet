@@ -4,6 +4,7 @@ import ./deck { Joist, Row, Span }
 import ./draft { Draft, Pick }
 import ./lengths { foot }
 import ./store { Offer }
+import ./stretches { cut_back }
 
 // A flagged joint is worse than any waste, and a bare bay is worse than any number of those.
 const flag_cost = 1000 * foot
@@ -66,6 +67,17 @@ pub fn cover(edit draft: Draft, gap: Span, style: Style) {
 
     draft.cut(Span { ..rest, to: step.to }, step.pick)
     rest.from = step.to
+  }
+
+  // A narrow last bay or an overhang lets in wood at the right end that's too short for the left.
+  while cut_back(draft.deck, rest, draft.longest_wood(), :right) is some(span) {
+    invariant rest.row == gap.row and gap.from <= rest.from <= rest.to <= gap.to
+    invariant draft.adds_only_in([gap], old draft)
+    invariant rest.from == rest.to or draft.is_bare(rest)
+
+    wood = best_pick(draft, draft.deck.measure(span), style) else panic("the longest wood will do")
+    draft.cut(span, wood.pick)
+    rest.to = span.from
   }
 }
 
