@@ -102,3 +102,10 @@ test "a gap is only left if the pile has nothing to pick for it, from either end
     }
   }
 }
+
+test "a board on hand isn't laid so as to leave a gap that nothing for sale can cover" {
+  // Pieces of 6 to 8 feet can cover 20 feet, but not the 10 feet that the whole board would leave.
+  deck = Deck { length: 20 * foot, width: foot, spacing: 24 * inch, min_joists: 4 }
+  plan = filled(plan_with([10], deck), usual_offers()[..1])
+  expect stretches.gaps(plan).is_empty() and plan.is_cut(0)
+}
