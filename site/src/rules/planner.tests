@@ -109,3 +109,24 @@ test "a board on hand isn't laid so as to leave a gap that nothing for sale can 
   plan = filled(plan_with([10], deck), usual_offers()[..1])
   expect stretches.gaps(plan).is_empty() and plan.is_cut(0)
 }
+
+type FewBays = Int where 0 <= it <= 3
+type FewBoards = List<FewBays> where it.size <= 4
+
+// Each piece of a row is as short as it may be, or a bay longer, and the store sells that length.
+// So the store can cover the deck, though there are lengths of gap that it can't.
+test "a deck that the store can cover is covered, whatever the pile" (
+  deck: Deck,
+  are_longer: [Bool; 3],
+  extra_bays: FewBoards,
+) {
+  set_time_limit(120s)
+
+  shortest = deck.min_joists - 1
+  length = (3 * shortest + are_longer.count(it => it)) * deck.spacing
+  var start = Plan(with_room(Deck { ..deck, length: max(4 * foot, length), overhang: 0 }, 2))
+  for extra in extra_bays { start.add_board((shortest + 1 + extra) * deck.spacing) }
+
+  offers = [Offer { length: (shortest + 1) * deck.spacing, price: 10 }]
+  expect stretches.gaps(filled(start, offers)).is_empty()
+}
