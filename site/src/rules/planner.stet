@@ -37,7 +37,12 @@ fn best_draft(plan: Plan, offers: [Offer]) -> Draft {
   work = 1 + bare_bays * (blank.woods.size + bare_bays / 10)
 
   attempts = (work_limit / work).clamp(1, most_attempts)
-  drafts = List.filled_by(attempts, seed => attempt(blank, gaps, Style(seed)))
+  var drafts = List.filled_by(attempts, seed => attempt(blank, gaps, Style(seed)))
+
+  // Each of those may have counted on a board twice, and been left with a gap that nothing fits.
+  if not blank.offers.is_empty() and drafts.all(draft => bays_laid(draft) < bare_bays) {
+    drafts.push(attempt(blank, gaps, Style { ..Style(0), is_cautious: true }))
+  }
 
   prove every draft in drafts { draft.suits(plan) } by { still_suits(draft, blank, gaps, plan) }
   drafts.min_by(draft => cost_of(draft)) else panic("there's at least one attempt")
@@ -65,6 +70,10 @@ proof fn still_suits(draft: Draft, blank: Draft, gaps: [Span], plan: Plan) {
   }
 
   claim draft.suits(plan)
+}
+
+fn bays_laid(draft: Draft) -> Int {
+  draft.woods.sum(wood => wood.spans.sum(span => span.to - span.from))
 }
 
 fn cost_of(draft: Draft) -> Int {

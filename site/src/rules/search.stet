@@ -10,12 +10,23 @@ import ./stretches { cut_back }
 const flag_cost = 1000 * foot
 pub const bare_bay_cost = 1000 * flag_cost
 
+// A joint that the store couldn't finish the gap from is worse than a whole row of flagged ones.
+const dead_end_cost = 100 * flag_cost
+
 // A joint that's in line with one two rows away isn't flagged, but it does catch the eye.
 const echo_cost = foot / 2
 
 // What one attempt cares about. The percentages are how much of a usable offcut it expects to go to
 // waste, and how much it minds buying wood. `whim` is the most that chance adds to a joint's cost.
-pub data Style { piece_cost: Int, offcut_percent: Int, buying_percent: Int, whim: Int, seed: Int }
+// A cautious attempt doesn't count on the pile to finish a gap that the store could.
+pub data Style {
+  piece_cost: Int,
+  offcut_percent: Int,
+  buying_percent: Int,
+  whim: Int,
+  seed: Int,
+  is_cautious: Bool = false,
+}
 
 // The first style is a thrifty one, since the largest jobs get no other.
 pub fn Style.new(seed: Size) -> Style {
@@ -53,8 +64,11 @@ pub fn cover(edit draft: Draft, gap: Span, style: Style) {
   claim draft.adds_only_in([gap], old draft)
 
   var chance = random.new(style.seed * 1000 + gap.row)
+  to_avoid = if style.is_cautious { dead_ends(draft, gap) } else { [] }
   joint_costs = List.filled_by(gap.to + 1, joist => {
-    if joist == gap.to { 0 } else { joint_cost(draft, gap.row, joist) + chance.below(style.whim) }
+    if joist == gap.to { return 0 }
+    risk = if to_avoid.has(joist) { dead_end_cost } else { 0 }
+    joint_cost(draft, gap.row, joist) + risk + chance.below(style.whim)
   })
 
   var rest = gap
@@ -79,6 +93,23 @@ pub fn cover(edit draft: Draft, gap: Span, style: Style) {
     draft.cut(span, wood.pick)
     rest.to = span.from
   }
+}
+
+// The joists from which the rest of the gap can't be covered with new boards alone.
+fn dead_ends(draft: Draft, gap: Span) -> List<Joist> {
+  longest = draft.longest_for_sale()
+
+  var dead = List<Joist>(), open: List<Joist> = [gap.to]
+  for from in reverse gap.from..gap.to {
+    can_go_on = open.any(to => {
+      piece = Span { ..gap, from, to }
+      draft.deck.allows(piece) and draft.deck.measure(piece) <= longest
+    })
+
+    if can_go_on { open.push(from) } else { dead.push(from) }
+  }
+
+  dead
 }
 
 pub fn joint_cost(draft: Draft, row: Int, joist: Joist) -> Int {
