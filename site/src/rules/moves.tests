@@ -89,3 +89,14 @@ test "staggering moves the upper joint if the lower one can't move, and only as 
   move = stagger(plan, flag, store.usual_offers()) else panic("there's a move")
   expect (move.row, move.to) == (0, 8) and move.plan.boards == plan.boards
 }
+
+test "a gap that was too short already doesn't stop a joint in its row from being staggered" {
+  var plan = plan_with([14, 12, 12])
+  plan.lay(span(0, 1, 9), :pile(0))
+  plan.lay(span(1, 0, 9), :pile(1))
+  plan.lay(span(1, 9, 18), :pile(2))
+
+  flag = Flag { row: 0, joist: 9, next_joist: 9 }
+  move = stagger(plan, flag, each([], store.usual_offers())) else panic("there's a move")
+  expect (move.row, move.to) == (0, 7) and move.plan.boards == plan.boards
+}
