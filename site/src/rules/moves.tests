@@ -100,3 +100,61 @@ test "a gap that was too short already doesn't stop a joint in its row from bein
   move = stagger(plan, flag, each([], store.usual_offers())) else panic("there's a move")
   expect (move.row, move.to) == (0, 7) and move.plan.boards == plan.boards
 }
+
+type SpareBays = Int where 0 <= it <= 3
+
+// A row with one joint, whose pieces may stop short of its ends, and their boards' spare bays.
+data JointedRow {
+  from: Int where 0 <= it <= 2,
+  joint: Int where 5 <= it <= 7,
+  to: Int where 10 <= it <= 12,
+  spare: [SpareBays; 2],
+}
+
+fn plan_of(rows: [JointedRow]) -> Plan {
+  var plan = plan_with([], Deck { length: 16 * foot })
+  for row, laid in rows {
+    for at, piece in [span(row, laid.from, laid.joint), span(row, laid.joint, laid.to)] {
+      board = plan.add_board(plan.deck.measure(piece) + laid.spare[at] * plan.deck.spacing)
+      plan.lay(piece, :pile(board))
+    }
+  }
+
+  plan
+}
+
+// Tries both joints on every joist. Each move that will do gives whether it buys, and its length.
+fn clear_moves(plan: Plan, flag: Flag, offers: [Offer]) -> List<(Bool, Int)> {
+  var found = List<(Bool, Int)>()
+  for (row, joist) in [(Int(flag.row), flag.joist), (flag.row + 1, flag.next_joist)] {
+    for to in 1..plan.deck.last_joist() {
+      after = move_joint(plan, row, joist, to, offers).plan catch _ { continue }
+      is_flagged = joints.flags(after).any(
+        it => (it.row == row and it.joist == to) or (it.row + 1 == row and it.next_joist == to)
+      )
+      makes_stub = stretches.gaps(after)
+        .any(gap => gap.joist_count() < plan.deck.min_joists and not stretches.gaps(plan).has(gap))
+      if not is_flagged and not makes_stub {
+        found.push((after.boards.size > plan.boards.size, (to - joist).abs()))
+      }
+    }
+  }
+
+  found
+}
+
+test "staggering takes the nearest move that will do, and one that buys nothing if it can" (
+  rows: [JointedRow; 3],
+  is_store_open: Bool,
+) {
+  plan = plan_of(rows)
+  offers = store.usual_offers().filter(_ => is_store_open)
+  for flag in joints.flags(plan) {
+    made = stagger(plan, flag, offers).map(move => {
+      joist = if move.row == flag.row { flag.joist } else { flag.next_joist }
+      (move.plan.boards.size > plan.boards.size, (move.to - joist).abs())
+    })
+
+    expect made == clear_moves(plan, flag, offers).min()
+  }
+}
