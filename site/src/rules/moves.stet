@@ -132,12 +132,20 @@ fn wood_for(plan: Plan, length: Int, offers: [Offer]) -> Source? {
   :store((try store.cheapest(offers, length)).length)
 }
 
-// The move takes one of the flag's two joints, and leaves neither that flag nor any new one.
+spec fn adds_no_stub(before: Plan, after: Plan) -> Bool {
+  every span: Span {
+    if stretches.is_stub(after, span) { stretches.is_stub(before, span) }
+  }
+}
+
+// The move takes one of the flag's two joints, and leaves neither that flag nor any new one. Nor
+// does it make a gap that's too short to cover.
 spec fn clears(flag: Flag, plan: Plan, move: Move) -> Bool {
   ((move.row == flag.row and moves_only(flag.joist, plan, move))
       or (move.row == flag.row + 1 and moves_only(flag.next_joist, plan, move)))
     and not joints.is_too_close(move.plan, flag)
     and not joints.has_new_flag(plan, move.plan)
+    and adds_no_stub(plan, move.plan)
 }
 
 // The shortest move of either of a flag's joints that takes it clear of every neighbor. Any move
@@ -172,10 +180,11 @@ fn move_clear(plan: Plan, row: Row, joist: Joist, to: Int, offers: [Offer]) -> M
   }
 
   claim if result is some(made) { not joints.has_new_flag(plan, made.plan) }
+  claim if result is some(made) { adds_no_stub(plan, made.plan) }
   claim if result is some(made) and to != joist { not joints.is_joint(made.plan, row, joist) }
 
   if not (0 < to < plan.deck.last_joist()) or joints.would_be_flagged(plan, row, to) { return none }
   move = move_joint(plan, row, joist, to, offers) catch _ { return none }
-  leaves_stub = stretches.in_row(move.plan, row).any(stretch => not plan.deck.allows(stretch.span))
-  if leaves_stub { none } else { move }
+  old_stubs = stretches.stubs(plan)
+  if stretches.stubs(move.plan).all(stub => old_stubs.has(stub)) { move } else { none }
 }

@@ -85,7 +85,7 @@ fn without_stubs(plan: Plan) -> Plan {
     if stretches.is_gap(result, gap) { plan.deck.allows(gap) }
   }
 
-  stubs = stretches.gaps(plan).filter(gap => not plan.deck.allows(gap))
+  stubs = stretches.stubs(plan)
   plan.moved_to(plan.deck, span => {
     not stubs.any(stub => stub.row == span.row and (stub.from == span.to or stub.to == span.from))
   })

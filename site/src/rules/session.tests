@@ -102,11 +102,11 @@ fn take_step(step: Step, edit plan: Plan, edit on_hand: List<Int>, offers: [Offe
       plan = move.plan
     }
     :stagger(which) => {
-      flags = joints.flags(plan)
+      (flags, gaps) = (joints.flags(plan), stretches.gaps(plan))
       move = moves.stagger(plan, one_of(flags, which) else return, offers) else return
       plan = move.plan
       expect joints.flags(plan).size < flags.size
-      expect stretches.gaps(plan).all(gap => gap.row != move.row or plan.deck.allows(gap))
+      expect stretches.gaps(plan).all(gap => gaps.has(gap) or plan.deck.allows(gap))
     }
     :fill => {
       plan = planner.filled(plan, offers)

@@ -146,6 +146,17 @@ pub fn gaps(plan: Plan) -> List<Span> {
   found
 }
 
+pub spec fn is_stub(plan: Plan, span: Span) -> Bool {
+  is_gap(plan, span) and span.joist_count() < plan.deck.min_joists
+}
+
+// The gaps that are too short for any piece.
+pub fn stubs(plan: Plan) -> List<Span> {
+  claim every span: Span { result.has(span) == is_stub(plan, span) }
+
+  gaps(plan).filter(gap => not plan.deck.allows(gap))
+}
+
 // Lays `length` of wood against one end of a gap, and cuts it back to the farthest joist that will
 // do. Returns the span of that piece, or none if the wood is too short for any.
 pub fn cut_back(deck: Deck, gap: Span, length: Int, start: End) -> Span? {
