@@ -97,3 +97,12 @@ test "a sliver of a last row gets a warning, whose advice works" {
   fill_in(tab, "Deck width", each(`15' 11 1/8"`, `16' 4 3/4"`))
   expect tab.count(css(".sliver")) == 0 and not tab.has_text(css(".caption"), "ripped")
 }
+
+test "a measurement that's typed and left doesn't send the next pick to another row" {
+  tab = open_tab("/")
+  tab.click("More")
+  tab.click("Gap: Row 20, joists 1 to 19")
+  tab.type("Saw cut", "1/4")
+  tab.click("Use 12' board")
+  expect news(tab) == "Laid 12' in row 20. Board U is used up."
+}
