@@ -1,5 +1,7 @@
 import test_tabs { css, open_tab }
 import /site/src/helpers { fill_in, has_toast, news, offcuts, selected, whole_boards }
+import /site/src/rules/deck { Deck }
+import /site/src/rules/resizing { Measurement }
 
 with test_tabs
 
@@ -105,4 +107,28 @@ test "a measurement that's typed and left doesn't send the next pick to another 
   tab.type("Saw cut", "1/4")
   tab.click("Use 12' board")
   expect news(tab) == "Laid 12' in row 20. Board U is used up."
+}
+
+test "the selection stays through a change to any field that leaves its place on the deck" {
+  set_time_limit(120s)
+
+  tab = open_tab("/")
+  tab.click("More")
+  (kind, place) = each(("Gap", "Row 20, joists 1 to 19"), ("Piece", "Row 3, joists 5 to 15"))
+  tab.click("{kind}: {place}")
+
+  for measurement in Measurement.all {
+    // A new spacing takes up every piece.
+    if measurement == :spacing and kind == "Piece" { continue }
+    fill_in(tab, measurement.label, measurement.unit.show(measurement.get(Deck {}) + 1))
+    expect selected(tab) == place
+  }
+
+  for (field, option) in [
+    ("Shortest piece", "2 joists"),
+    ("Joints in neighboring rows", "At least 3 joists apart"),
+  ] {
+    tab.type(field, option)
+    expect selected(tab) == place
+  }
 }
