@@ -5,7 +5,6 @@ import /site/src/job
 import /site/src/rules/deck { Deck }
 import /site/src/rules/lengths
 import /site/src/rules/resizing { Measurement, resized }
-import /site/src/selection
 import /site/src/words
 
 // `children` go at the end of the first line.
@@ -96,7 +95,6 @@ fn change_deck(deck: Deck) {
   }
 
   job.set_plan(plan, news)
-  selection.select(none)
 }
 
 fn refuse(reason: Str) { toasts.show(reason, kind: :error) }
