@@ -39,3 +39,12 @@ test "the help lists the keys" {
   tab.click("Help")
   expect tab.has_text(role(:dialog), "Remove the selected piece")
 }
+
+test "a piece can be selected from the keyboard once the deck is covered" {
+  tab = open_tab("/")
+  tab.click("Fill the rest")
+  tab.focus("Piece: Row 1, joists 1 to 13")
+  expect selected(tab) == "Row 1, joists 1 to 13"
+  tab.press("down")
+  expect selected(tab) == "Row 2, joists 1 to 10"
+}
