@@ -1,5 +1,5 @@
 import test_tabs { css, open_tab, role }
-import ./helpers { selected }
+import ./helpers { fill_in, selected }
 
 with test_tabs
 
@@ -47,4 +47,29 @@ test "a piece can be selected from the keyboard once the deck is covered" {
   expect selected(tab) == "Row 1, joists 1 to 13"
   tab.press("down")
   expect selected(tab) == "Row 2, joists 1 to 10"
+}
+
+const tab_stop = css(`.stretch[tabindex="0"]`)
+
+type Route = partly_laid | filled | reloaded | redone_on_the_drawing
+
+test "however the job got here, the arrows go from the drawing's tab stop to every row" {
+  set_time_limit(120s)
+
+  tab = open_tab("/")
+  fill_in(tab, "Deck width", `15"`)
+  fill_in(tab, "Deck length", "26")
+  route = each(Route.all)
+  if route != :partly_laid { tab.click("Fill the rest") }
+  if route == :reloaded { tab.reload() }
+  if route == :redone_on_the_drawing { tab.click("Undo") }
+
+  tab.focus(if route == :redone_on_the_drawing { css("#stretch-0-0") } else { tab_stop })
+  if route == :redone_on_the_drawing { tab.press("ctrl+shift+z") }
+
+  tab.press("up")
+  for row in 1..=3 {
+    expect selected(tab).starts_with("Row {row},") and tab.is_focused(tab_stop)
+    tab.press("down")
+  }
 }
