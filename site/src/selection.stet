@@ -31,6 +31,11 @@ pub fn select(span: Span?) {
   @pointed_at = none
 }
 
+// A covered deck has no gap to fall back on, and the keyboard needs somewhere to start from.
+pub fn select_if_none(span: Span) {
+  if @stretch is none { select(span) }
+}
+
 pub fn point_at(source: Source?) { @pointed_at = source }
 
 pub fn start_from(end: End) { @start = end }

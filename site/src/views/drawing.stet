@@ -81,7 +81,11 @@ view Selectable(span: Span, kind: Str, children: view()) {
     aria-label="{kind}: {words.place(span)}"
     tabindex={if tab_stop == (span.row, span.from) { 0 } else { -1 }}
     on.click={selection.select(span)}
-    on.keydown={keys.press(event, keys.on_drawing)}
+    on.focus={selection.select_if_none(span)}
+    on.keydown={
+      selection.select_if_none(span)
+      keys.press(event, keys.on_drawing)
+    }
   >
     <Block area={@layout.room_for(span)} fill="transparent"/>
     children()
