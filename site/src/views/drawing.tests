@@ -1,4 +1,4 @@
-import test_tabs { css, open_tab }
+import test_tabs { BoundingBox, BrowserTab, css, open_tab, wait }
 import /site/src/helpers { is_near }
 
 with test_tabs
@@ -44,4 +44,21 @@ test "the bars in the pile and in the list of boards are to scale" {
     tab.bounding_box(css(".plank span", text: "#17")).width,
     planks[13].width * 112.0 / 120.0,
   )
+}
+
+// Whether the selection's outline is in the drawing's frame, and in the window.
+fn shows_selection(tab: BrowserTab) -> Bool {
+  outline = tab.bounding_box(css(".outline"))
+  window = BoundingBox { x: 0.0, y: 0.0, width: 1280.0, height: 800.0 }
+  outline.overlaps(tab.bounding_box(css(".frame"))) and outline.overlaps(window)
+}
+
+test "a drawing that's zoomed in follows the arrows, and the page stays put" {
+  tab = open_tab("/")
+  for _ in 0..2 { tab.click("Zoom in") }
+  frame = tab.bounding_box(css(".frame"))
+  tab.focus("Gap: Row 9, joists 15 to 19")
+  for _ in 0..16 { tab.press("down") }
+  wait(1s)
+  expect shows_selection(tab) and tab.bounding_box(css(".frame")) == frame
 }
