@@ -62,3 +62,24 @@ test "a drawing that's zoomed in follows the arrows, and the page stays put" {
   wait(1s)
   expect shows_selection(tab) and tab.bounding_box(css(".frame")) == frame
 }
+
+test "at any zoom, the selection is in sight however it has moved" {
+  set_time_limit(120s)
+
+  tab = open_tab("/")
+  for _ in 0..each(0, 1, 3) { tab.click("Zoom in") }
+
+  // These pieces are far apart, and a pick goes on to the next gap.
+  for button in ["Show piece 1", "Show piece 3", "Show piece 8", "Remove", "Use 16' board"] {
+    tab.click(button)
+    wait(1s)
+    expect shows_selection(tab)
+  }
+
+  tab.focus(css(`.stretch[tabindex="0"]`))
+  for key in ["up", "up", "left", "left", "right", "right", "down", "down", "down"] {
+    tab.press(key)
+    wait(1s)
+    expect shows_selection(tab)
+  }
+}
