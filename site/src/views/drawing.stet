@@ -22,9 +22,15 @@ pub view Drawing() {
     }
   }
 
-  <Zoomable class="frame" label="Drawing of the deck" zoom={edit @zoom}>
+  task follow_the_selection {
+    restart on selection.stretch?.span
+
+    span = selection.stretch?.span else return
+    @zoom = @layout.panned_to(span, @zoom)
+  }
+
+  <Zoomable id="drawing" class="frame" label="Drawing of the deck" zoom={edit @zoom}>
     <svg
-      id="drawing"
       class="deck"
       viewBox="0 0 {drawing_width} {@layout.height()}"
       font-size={@layout.font_size()}

@@ -1,4 +1,5 @@
 // Where the parts of a deck go in its drawing, which is to scale.
+import extra/zoomable { Zoom }
 import /site/src/rules/deck { Deck, Joist, Row, Span, joist_thickness }
 
 pub const drawing_width = 1000.0
@@ -45,6 +46,21 @@ pub fn Scale.room_for(self, span: Span) -> Area {
 
 pub fn Scale.row(self, row: Row) -> Area {
   @room_for(Span { row, from: 0, to: @deck.last_joist() })
+}
+
+// Pans a zoomed drawing no farther than it takes to show a span.
+pub fn Scale.panned_to(self, span: Span, zoom: Zoom) -> Zoom {
+  area = @room_for(span)
+  half_view = 0.5 / zoom.scale
+  x = middle_to_show(area.x / drawing_width, area.width / drawing_width, zoom.x, half_view)
+  y = middle_to_show(area.y / @height(), area.height / @height(), zoom.y, half_view)
+  Zoom(scale: zoom.scale, x: x, y: y)
+}
+
+// These are fractions of the drawing, along one side. Something long only has to fill half the view.
+fn middle_to_show(start: F64, size: F64, middle: F64, half_view: F64) -> F64 {
+  reach = half_view - min(size, half_view)
+  middle.clamp(start - reach, start + size + reach)
 }
 
 // The two end joists are flush with the frame, and the others are centered on their marks.
