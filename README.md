@@ -9,6 +9,19 @@ It's written in Stet, whose pages are experimental. This one has only been tried
     stet prove
     stet release        # writes the site to site/dist
 
+## Questions for the owner
+
+The brief doesn't settle these. Each says what the page does today.
+
+1. **Should a replaced job outlast a reload?** The browser keeps one job. Start a new job, Load the example and Open a file replace it without asking, in every tab, and only Undo brings it back, until a reload. The last two replace the prices too. The page could ask first, or keep the previous job.
+2. **Should the shopping list warn of a length that's no longer sold?** Buy a 20' board and then untick that length, and the list still has it, at its price.
+3. **Should a new board shrink to what's cut from it?** If pieces are removed until a 20' board gives only 5' 4", the list still buys 20' for $33.00, where 8' would do for $11.50.
+4. **Is 19.2" spacing needed?** It's refused, since it falls between sixteenths. With 19 3/16" in its place, the joints drift off center by almost half an inch in 60 feet.
+5. **Should a joist that's close to the end one count toward the minimum?** It does, so on a 12' 6" deck with 16" centers, a 22" piece spans three joists.
+6. **Should every setting clear short gaps?** Even a new stagger or row gap takes up the pieces beside a gap that's too short to cover. The page says so, and it can be undone.
+7. **Should a copied shopping list say that the deck isn't covered?** The screen and the printout do, and the copy doesn't.
+8. **Should a save that can't be read be offered as a file?** At the next change its warning goes, and its text is kept in the browser's storage as `deck-project.unread`, which the page never shows.
+
 ## Using it
 
 A first visit shows an example. **Job > Start a new job** clears it.
@@ -52,7 +65,7 @@ The files are in site/src/rules. A proof is about calls that return, so it doesn
 | Fill the rest | None of its pieces is ever refused. The deck, the boards and the laid pieces stay as they were, and it buys only lengths that are for sale. | That it covers any deck that the store could, leaves a gap only if no wood can be picked for it, avoids flags, buys little and doesn't panic. | planner.stet, draft.stet |
 | Changing the deck | A typed measurement changes no other. Pieces may come up, but none appears, moves or changes its board, and the boards on hand stay. No gap is left that's too short for a piece. | Which pieces stay. | resizing.stet, plan.stet |
 
-Fill the rest is a search, so it may miss the cheapest layout, and it will lay a flagged joint rather than leave a gap.
+Fill the rest is a search, so it may miss the cheapest layout, and it will lay a flagged joint rather than leave a gap. Like a pick, it only lays wood against one end of a gap. Stagger moves one joint to another joist inside the deck, and doesn't try trading the two pieces' boards.
 
 ### Checked at run time
 
@@ -76,7 +89,7 @@ The brief leaves these open.
 - A board's whole length counts as usable, and joints are butted tight. If a board's ends need squaring, enter it that much shorter.
 - The plan is made before anything is sawn. So when a piece is removed, the pieces that came from its offcut stay, and the board's one offcut grows. Cut numbers change as the plan does, so print it last.
 - A piece's end counts as a joint even before another piece meets it.
-- A change to the deck keeps the pieces that still fit, except beside a gap that would be too short to cover, or at the old end of a deck that has gained joists. A new spacing takes them all up.
+- A change to the deck keeps the pieces that still fit, except beside a gap that would be too short to cover, or at the old end of a deck that has gained joists. A new spacing takes them all up. What you've selected stays selected, if its place is still on the deck.
 
 ## The code
 
