@@ -57,7 +57,7 @@ pub fn Scale.panned_to(self, span: Span, zoom: Zoom) -> Zoom {
   Zoom(scale: zoom.scale, x: x, y: y)
 }
 
-// These are fractions of the drawing, along one side. Something long only has to fill half the view.
+// All are fractions of one side of the drawing. Something long only has to fill half the view.
 fn middle_to_show(start: F64, size: F64, middle: F64, half_view: F64) -> F64 {
   reach = half_view - min(size, half_view)
   middle.clamp(start - reach, start + size + reach)
