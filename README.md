@@ -9,19 +9,6 @@ It's written in Stet, whose pages are experimental. This one has only been tried
     stet prove
     stet release        # writes the site to site/dist
 
-## Questions for the owner
-
-The brief doesn't settle these. Each says what the page does today.
-
-1. **Should a replaced job outlast a reload?** The browser keeps one job. Start a new job, Load the example and Open a file replace it without asking, in every tab, and only Undo brings it back, until a reload. The last two replace the prices too. The page could ask first, or keep the previous job.
-2. **Should the shopping list warn of a length that's no longer sold?** Buy a 20' board and then untick that length, and the list still has it, at its price.
-3. **Should a new board shrink to what's cut from it?** If pieces are removed until a 20' board gives only 5' 4", the list still buys 20' for $33.00, where 8' would do for $11.50.
-4. **Is 19.2" spacing needed?** It's refused, since it falls between sixteenths. With 19 3/16" in its place, the joints drift off center by almost half an inch in 60 feet.
-5. **Should a joist that's close to the end one count toward the minimum?** It does, so on a 12' 6" deck with 16" centers, a 22" piece spans three joists.
-6. **Should every setting clear short gaps?** Even a new stagger or row gap takes up the pieces beside a gap that's too short to cover. The page says so, and it can be undone.
-7. **Should a copied shopping list say that the deck isn't covered?** The screen and the printout do, and the copy doesn't.
-8. **Should a save that can't be read be offered as a file?** At the next change its warning goes, and its text is kept in the browser's storage as `deck-project.unread`, which the page never shows.
-
 ## Using it
 
 A first visit shows an example. **Job > Start a new job** clears it.
@@ -82,14 +69,30 @@ session.tests makes random changes of every kind to generated decks, and compare
 
 The brief leaves these open.
 
-- Lengths are in feet and inches, to the sixteenth, and prices are in dollars. There's no metric. The starting prices are made up.
+### The deck and its wood
+
+- Lengths are in feet and inches, to the sixteenth. There's no metric. A spacing of 19.2" is refused, since it falls between sixteenths.
 - The deck is a rectangle of up to 60 by 40 feet. Its boards are all one width, and the last row is ripped to fit. The strip that comes off isn't tracked.
 - Joists are 1 1/2" thick, and are laid out from the left, so the last bay takes any odd length. One that would overlap the end joist is left out.
-- A piece's count of joists includes the two that its ends rest on. A deck with fewer joists than its shortest piece is refused, whether it comes from the form, a file or storage.
+- A piece's count of joists includes the two that its ends rest on, even if the end joist is close to the one before it. A deck with fewer joists than its shortest piece is refused, whether it comes from the form, a file or storage, where it counts as unreadable.
 - A board's whole length counts as usable, and joints are butted tight. If a board's ends need squaring, enter it that much shorter.
 - The plan is made before anything is sawn. So when a piece is removed, the pieces that came from its offcut stay, and the board's one offcut grows. Cut numbers change as the plan does, so print it last.
 - A piece's end counts as a joint even before another piece meets it.
-- A change to the deck keeps the pieces that still fit, except beside a gap that would be too short to cover, or at the old end of a deck that has gained joists. A new spacing takes them all up. What you've selected stays selected, if its place is still on the deck.
+- A change to the deck keeps the pieces that still fit, except beside a gap that would be too short to cover, or at the old end of a deck that has gained joists. A new spacing takes them all up. Every setting clears such short gaps, even the stagger or the row gap. What you've selected stays selected, if its place is still on the deck.
+
+### Buying
+
+- Prices are in dollars, from 0.01 to 1,000, and may be typed with a dollar sign. The starting prices are made up.
+- A length that's no longer sold stays on the shopping list and in its total. Its line says so, on screen, on paper and in the copy.
+- New boards never change by themselves. **Buy the cheapest that will do** changes each to the cheapest length for sale that gives all of its pieces, with the saw cuts between them. On a tie a board keeps its length if it can, and otherwise takes the shortest. A length that's no longer sold is replaced even by a dearer one, and stays if nothing for sale will do.
+- If the deck isn't covered, a copied shopping list says so in its last line.
+
+### Replacing a job
+
+- Start a new job, Load the example and Open a file don't ask first. The browser keeps the job that they replace, with its prices, through reloads and for every tab. Only the latest is kept. A job with no boards, or the example with its plan unchanged, is never kept.
+- **Job > Bring back the previous job** replaces the current job under the same rule, so two jobs can trade places.
+- A new job and the example leave your prices and ticks alone. A file and the previous job bring their own.
+- A save that can't be read isn't offered as a file. At the next change its warning goes, and its text is kept in the browser's storage as `deck-project.unread`, which the page never shows.
 
 ## The code
 
