@@ -1,9 +1,11 @@
 // A dialog for saying which lengths the lumberyard sells and for how much, and its button.
+import browser
 import widgets/dialog
+import widgets/toasts
 import /site/src/job
 import /site/src/rules/lengths { in_feet }
 import /site/src/rules/project { Project }
-import /site/src/rules/store { Offer }
+import /site/src/rules/store { Offer, parse_price }
 
 pub view PriceEditor() {
   var is_open = false
@@ -40,10 +42,22 @@ view OfferRow(offer: Offer) {
       style.width="7rem"
       inputmode="decimal"
       aria-label="Price for {length}"
-      value={offer.price}
-      on.change={update(Offer { ..offer, price: value })}
+      value={offer.price.text()}
+      on.change={enter_price(offer, value)}
     />
   </div>
+}
+
+fn enter_price(offer: Offer, typed: Str) {
+  price = parse_price(typed, decimal_mark())
+    else return toasts.show("Give a price from 0.01 to 1,000 dollars.", kind: :error)
+  update(Offer { ..offer, price })
+}
+
+// This goes by the reader's language, where `locale` would go by the page's.
+fn decimal_mark() -> Text {
+  parts = NumberFormat(navigator.language).format_to_parts(0.5) catch _ { return "." }
+  parts.first_where(part => part.type == "decimal")?.value else "."
 }
 
 fn update(changed: Offer) {

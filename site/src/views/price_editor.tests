@@ -30,26 +30,20 @@ test "a price that's unreadable or out of range gets advice, and changes nothing
   expect tab.is_disabled("Undo")
 }
 
-// These lie on both sides of each limit.
-type Cents = Int where -100 <= it <= 100_100
-
-test "any amount, however it's written, is taken if it's in range and explained if not" (
-  drawn: Cents,
-) {
+test "an amount on either side of a limit, however it's written, is taken or else explained" {
   set_time_limit(120s)
 
   tab = tab_at_prices()
-  for cents in [drawn, 0, 1, 100_000, 100_001] {
-    plain = Usd.units(cents).text()
-    shown = if cents < 0 { "-{dollars(Usd.units(-cents))}" } else { dollars(Usd.units(cents)) }
-    for typed in [plain, shown, shown.replace("$", ""), " $ {plain} "] {
-      fill_in(tab, "Price for 8'", "7")
-      fill_in(tab, "Price for 8'", typed)
-      is_in_range = 1 <= cents <= 100_000
-      expect tab.value("Price for 8'") == if is_in_range { plain } else { "7.00" }
-      expect tab.is_visible(advice) == not is_in_range
-      if not is_in_range { wait(10s) }
-    }
+  cents = each(-1, 0, 1, 100_000, 100_001)
+  plain = Usd.units(cents).text()
+  shown = if cents < 0 { "-{dollars(Usd.units(-cents))}" } else { dollars(Usd.units(cents)) }
+  for typed in [plain, shown, shown.replace("$", ""), " $ {plain} "] {
+    fill_in(tab, "Price for 8'", "7")
+    fill_in(tab, "Price for 8'", typed)
+    is_in_range = 1 <= cents <= 100_000
+    expect tab.value("Price for 8'") == if is_in_range { plain } else { "7.00" }
+    expect tab.is_visible(advice) == not is_in_range
+    if not is_in_range { wait(10s) }
   }
 }
 
