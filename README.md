@@ -47,7 +47,7 @@ The files are in site/src/rules. A proof is about calls that return, so it doesn
 | Laying a piece | It's accepted if it keeps the rules above and its wood is long enough. A refusal changes nothing. | Which reason a refusal gives. | plan.stet |
 | Picking wood | Every length in the pile is offered, but for scraps and the piece's own offcut. Wood is cut back to the farthest joist that it reaches without leaving a gap too short for any piece, and "won't fit" only if there's none. A pick that's offered is accepted, leaves what it said, and adds a flag just when it warned of one. No other piece or board on hand changes. | The shelf and the count of each choice, and that every length for sale is offered. | choices.stet, stretches.stet |
 | Removing a piece | It frees its length and its saw cut on its own board and no other, and leaves every other piece in place. | | plan.stet |
-| Moving a joint | Only the pieces that meet there change, and only at that end. The deck and the boards on hand stay as they were. A piece keeps its board unless the move reports another, and any new board is a length that's for sale. | That a move which could be made is made. | moves.stet, plan.stet |
+| Moving a joint | It's made if the pieces that meet there would keep the rules, and the one that grows has the wood on its own board or in the pile. Only those pieces change, and only at that end. The deck and the boards on hand stay as they were. A piece keeps its board unless the move reports another, and any new board is a length that's for sale. | That it can also use wood which the shrinking piece gives up, and is refused otherwise. | moves.stet, plan.stet |
 | Stagger | It's such a move, of one of the flag's two joints. That flag goes, no flag is added, and it makes no gap too short to cover. | That it finds a move if there is one, takes the nearest, and buys only if every move would. | moves.stet |
 | Fill the rest | None of its pieces is ever refused. The deck, the boards and the laid pieces stay as they were, and it buys only lengths that are for sale. | That it covers any deck that the store could, leaves a gap only if no wood can be picked for it, avoids flags, buys little and doesn't panic. | planner.stet, draft.stet |
 | Changing the deck | A typed measurement changes no other. Pieces may come up, but none appears, moves or changes its board, and the boards on hand stay. No gap is left that's too short for a piece. | Which pieces stay. | resizing.stet, plan.stet |

@@ -1,4 +1,4 @@
-import test_tabs { BrowserTab, css }
+import test_tabs { BrowserTab, css, open_tab }
 
 pub fn news(tab: BrowserTab) -> Text { tab.texts(css(".news")).join("") }
 
@@ -20,6 +20,19 @@ pub fn figures(tab: BrowserTab) -> List<Text> { tab.texts(css(".figures dd")) }
 pub fn choose_from_job_menu(tab: BrowserTab, item: Str) {
   tab.click("Job")
   tab.click(item)
+}
+
+pub fn tab_with_new_job() -> BrowserTab {
+  tab = open_tab("/")
+  choose_from_job_menu(tab, "Start a new job")
+  tab
+}
+
+pub fn add_boards(tab: BrowserTab, count: Int, length: Str) {
+  tab.click("Add or remove")
+  tab.type("Board length", length)
+  fill_in(tab, "How many", "{count}")
+  tab.click("Close")
 }
 
 // Strokes and rounding move an edge by up to a pixel or so.

@@ -1,5 +1,5 @@
 import test_tabs { css, open_tab }
-import ./helpers { has_toast, news, offcuts, selected, whole_boards }
+import ./helpers { add_boards, has_toast, news, offcuts, selected, tab_with_new_job, whole_boards }
 
 with test_tabs
 
@@ -120,6 +120,21 @@ test "a piece's end moves a joist at a time, down to the minimum" {
   for _ in 0..2 { tab.click("Move the right end left") }
   expect selected(tab) == "Row 6, joists 1 to 3" and tab.is_visible("Piece: Row 6, joists 3 to 13")
   expect has_toast(tab, "Every piece has to span at least 3 joists.")
+}
+
+test "an end can be moved off either end of the deck, and back" {
+  tab = tab_with_new_job()
+  add_boards(tab, 1, "24")
+  tab.click("Use 24' board")
+  tab.click("Piece: Row 1, joists 1 to 19")
+
+  (end, inward, outward, shorter) =
+    each(("left", "right", "left", "2 to 19"), ("right", "left", "right", "1 to 18"))
+  tab.click("Move the {end} end {inward}")
+  expect selected(tab) == "Row 1, joists {shorter}"
+  tab.click("Move the {end} end {outward}")
+  expect selected(tab) == "Row 1, joists 1 to 19"
+  expect tab.is_visible("24' from board A. Pick wood to swap it.")
 }
 
 test "a stub is pointed out, and can be closed by lengthening its neighbor" {

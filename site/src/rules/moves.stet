@@ -2,7 +2,7 @@
 import ./deck { Joist, Row, Span }
 import ./joints { Flag }
 import ./pile { pile }
-import ./plan { BoardId, Piece, Plan, Refusal, Source, keeps_deck_and_pile }
+import ./plan { BoardId, Piece, Plan, Refusal, Source, keeps_deck_and_pile, wood_in, wood_used }
 import ./store { Offer }
 import ./stretches
 
@@ -42,8 +42,30 @@ spec fn buys_only_from(offers: [Offer], plan: Plan, move: Move) -> Bool {
   }
 }
 
+// The piece's own board has enough to spare, or other wood in the pile would give all of it.
+spec fn has_wood_for(plan: Plan, piece: Piece, recut: Span) -> Bool {
+  growth = plan.deck.measure(recut) - plan.deck.measure(piece.span)
+
+  wood_used(plan.deck, plan.pieces, piece.board) + growth
+      <= plan.boards[piece.board].length + plan.deck.kerf
+    or any id: BoardId { wood_in(plan, :pile(id)) >= plan.deck.measure(recut) }
+}
+
+// The pieces that meet at the joint would still be allowed, run into no other, and have the wood.
+spec fn can_move(plan: Plan, row: Row, joist: Joist, to: Joist) -> Bool {
+  every piece in plan.pieces {
+    if ends_on(piece.span, row, joist) {
+      moved = with_end_moved(piece.span, joist, to)
+      plan.deck.allows(moved) and has_wood_for(plan, piece, moved) and every other in plan.pieces {
+        ends_on(other.span, row, joist) or not other.span.overlaps(moved)
+      }
+    }
+  }
+}
+
 // A board is only bought if nothing in the pile will do, and so never if there are no `offers`.
 pub fn move_joint(plan: Plan, row: Row, joist: Joist, to: Joist, offers: [Offer] = []) -> Move {
+  claim if can_move(plan, row, joist, to) { succeeds }
   claim if succeeds {
     result.row == row and result.to == to and moves_only(joist, plan, result)
   }
@@ -78,12 +100,47 @@ pub fn move_joint(plan: Plan, row: Row, joist: Joist, to: Joist, offers: [Offer]
     move.plan = move.plan.recut(span, with_end_moved(span, joist, to))
   }
 
-  if growing is some(span) { move.lengthen(span, with_end_moved(span, joist, to), offers) }
+  if growing is some(span) {
+    longer = with_end_moved(span, joist, to)
+    prove if can_move(plan, row, joist, to) { can_grow(move.plan, span, longer) } by {
+      if can_move(plan, row, joist, to) {
+        prove any piece in plan.pieces {
+          piece.span == span and move.plan.pieces.has(piece) and has_wood_for(plan, piece, longer)
+        }
+
+        wood_is_still_there(plan, move.plan, longer)
+      }
+    }
+
+    move.lengthen(span, longer, offers)
+  }
+
   move
+}
+
+spec fn can_grow(plan: Plan, span: Span, longer: Span) -> Bool {
+  plan.deck.allows(longer)
+    and (every other in plan.pieces { other.span == span or not other.span.overlaps(longer) })
+    and any piece in plan.pieces { piece.span == span and has_wood_for(plan, piece, longer) }
+}
+
+proof fn wood_is_still_there(before: Plan, after: Plan, longer: Span) {
+  require after.deck == before.deck
+  require every id: BoardId { after.boards.get(id) == before.boards.get(id) }
+  require every id: BoardId {
+    wood_used(before.deck, after.pieces, id) <= wood_used(before.deck, before.pieces, id)
+  }
+
+  claim every piece in before.pieces {
+    if has_wood_for(before, piece, longer) { has_wood_for(after, piece, longer) }
+  }
+
+  prove every id: BoardId { wood_in(after, :pile(id)) >= wood_in(before, :pile(id)) }
 }
 
 fn Move.lengthen(edit self, span: Span, longer: Span, offers: [Offer]) {
   claim @row == old @row and @to == old @to
+  claim if old can_grow(@plan, span, longer) { succeeds }
   claim if succeeds {
     keeps_deck_and_pile(old @plan, @plan) and @plan.pieces.size == old @plan.pieces.size
   }
@@ -109,7 +166,20 @@ fn Move.lengthen(edit self, span: Span, longer: Span, offers: [Offer]) {
   }
 
   @plan = @plan.recut(span, longer) catch :too_short {
-    @plan.remove(span)
+    spec before = @plan
+    spec could_grow = can_grow(@plan, span, longer)
+    removed = @plan.remove(span)
+    prove if could_grow {
+      any id: BoardId {
+        id != removed.board and wood_in(before, :pile(id)) >= before.deck.measure(longer)
+      }
+    }
+
+    prove every id: BoardId {
+      id == removed.board or wood_in(@plan, :pile(id)) == wood_in(before, :pile(id))
+    }
+
+    prove if could_grow { @plan.deck.allows(longer) and @plan.is_bare(longer) }
     source = wood_for(@plan, @plan.deck.measure(longer), offers) else fail Refusal.too_short
     @new_board = @plan.lay(longer, source)
     return
@@ -119,6 +189,9 @@ fn Move.lengthen(edit self, span: Span, longer: Span, offers: [Offer]) {
 fn wood_for(plan: Plan, length: Int, offers: [Offer]) -> Source? {
   claim if result is some(source) { plan.length_of(source) >= length }
   claim if result is some(:store(bought)) { store.sells(offers, bought) }
+  claim if result is none and length > 0 {
+    every id: BoardId { wood_in(plan, :pile(id)) < length }
+  }
 
   // It's the shortest wood in the pile that will do, if there is any.
   claim every id: BoardId {

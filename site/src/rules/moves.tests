@@ -158,3 +158,78 @@ test "staggering takes the nearest move that will do, and one that buys nothing 
     expect made == clear_moves(plan, flag, offers).min()
   }
 }
+
+// A piece in one of two rows of a 9 foot deck. It's cut from one of three boards, or a new one.
+data Laying {
+  row: Int where 0 <= it <= 1,
+  from: Int where 0 <= it <= 6,
+  bays: Int where 1 <= it <= 5,
+  board: Int where 0 <= it <= 3,
+}
+
+type Feet = Int where 3 <= it <= 9
+type FewJoists = Int where 2 <= it <= 4
+type Sixteenths = Int where 0 <= it <= 2
+
+// Whether the pieces would keep the rules, and every board would have the wood for its own.
+fn could_be_laid(pieces: [Piece], plan: Plan) -> Bool {
+  deck = plan.deck
+  for piece in pieces {
+    (row, from, to) = (piece.span.row, piece.span.from, piece.span.to)
+    if to - from + 1 < deck.min_joists { return false }
+    if pieces.count(it => it.span.row == row and it.span.from < to and from < it.span.to) > 1 {
+      return false
+    }
+
+    lengths = pieces.filter(it => it.board == piece.board).map(it => deck.measure(it.span))
+    if lengths.sum() + (lengths.size - 1) * deck.kerf > plan.boards[piece.board].length {
+      return false
+    }
+  }
+
+  true
+}
+
+// Tries the piece that grows on every board.
+fn could_move(plan: Plan, row: Row, joist: Joist, to: Joist) -> Bool {
+  plan.boards.keys().any(board => {
+    pieces = plan.pieces.map(piece => {
+      var moved = copy piece
+      if piece.span.row == row and piece.span.from == joist { moved.span.from = to }
+      if piece.span.row == row and piece.span.to == joist { moved.span.to = to }
+      if moved.span.joist_count() > piece.span.joist_count() { moved.board = board }
+      moved
+    })
+
+    could_be_laid(pieces, plan)
+  })
+}
+
+test "an end moves to just those joists that the rules and the wood allow" (
+  layings: [Laying; 8],
+  feet: [Feet; 3],
+  min_joists: FewJoists,
+  overhang: Sixteenths,
+  kerf: Sixteenths,
+) {
+  var plan = plan_with(feet, Deck { length: 9 * foot, min_joists, overhang, kerf })
+  last = plan.deck.last_joist()
+  for laid in layings {
+    source: Source = if laid.board < 3 { :pile(laid.board) } else { :store(8 * foot) }
+    plan.lay(span(laid.row, laid.from, min(last, laid.from + laid.bays)), source) catch _ {
+      continue
+    }
+  }
+
+  for piece in plan.pieces {
+    for joist in [piece.span.from, piece.span.to] {
+      for to in 0..=last {
+        if could_move(plan, piece.span.row, joist, to) {
+          expect move_joint(plan, piece.span.row, joist, to) succeeds
+        } else {
+          expect move_joint(plan, piece.span.row, joist, to) fails _
+        }
+      }
+    }
+  }
+}

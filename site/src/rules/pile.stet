@@ -1,5 +1,5 @@
 // The wood that's left to pick from.
-import ./plan { Board, BoardId, BoardLength, Plan }
+import ./plan { Board, BoardId, BoardLength, Plan, wood_in }
 
 pub data Stock { board: BoardId, length: Int, is_offcut: Bool }
 
@@ -8,6 +8,11 @@ pub fn pile(plan: Plan) -> List<Stock> {
   // A board is in the pile once if any of it is left, and never twice.
   claim every id: BoardId {
     result.count(stock => stock.board == id) == if plan.leftover(id) > 0 { 1 } else { 0 }
+  }
+
+  claim every id: BoardId {
+    wood_in(plan, :pile(id)) == 0
+      or any stock in result { stock.board == id and stock.length == wood_in(plan, :pile(id)) }
   }
 
   claim result.all_distinct(stock => stock.board)

@@ -222,6 +222,9 @@ pub fn Plan.remove(edit self, span: Span) -> ignorable Piece {
   // No board appears or changes its length, and none that's on hand is lost.
   claim every id, board in @boards { (old @boards).get(id) == board }
   claim every id, board in old @boards { board.origin == :to_buy or @boards.has(id) }
+  claim if succeeds {
+    every id: BoardId { id == result.board or @boards.get(id) == (old @boards).get(id) }
+  }
 
   position = @pieces.find_where(piece => piece.span == span) else fail Refusal.not_there
   removed = @pieces.remove(position)
@@ -259,6 +262,11 @@ pub fn Plan.recut(self, span: Span, new_span: Span) -> Plan {
     every piece in result.pieces {
       piece.span == new_span or (piece.span != span and @pieces.has(piece))
     }
+  }
+
+  // A piece that shrinks takes no more from any board.
+  claim if succeeds and @deck.measure(new_span) <= @deck.measure(span) {
+    every id: BoardId { wood_used(@deck, result.pieces, id) <= wood_used(@deck, @pieces, id) }
   }
 
   var changed = copy self
