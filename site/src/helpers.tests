@@ -35,5 +35,7 @@ pub fn add_boards(tab: BrowserTab, count: Int, length: Str) {
   tab.click("Close")
 }
 
+pub fn show_list(tab: BrowserTab, title: Str) { tab.click(css("[role=tab]", text: title)) }
+
 // Strokes and rounding move an edge by up to a pixel or so.
 pub fn is_near(pixels: F64, wanted: F64) -> Bool { (pixels - wanted).abs() < 1.5 }

@@ -1,5 +1,8 @@
 import test_tabs { css, open_tab }
-import /site/src/helpers { fill_in, has_toast, news, offcuts, selected, whole_boards }
+import /site/src/helpers {
+  add_boards, fill_in, has_toast, news, offcuts, selected, show_list, tab_with_new_job,
+  whole_boards,
+}
 import /site/src/rules/deck { Deck }
 import /site/src/rules/resizing { Measurement }
 
@@ -131,4 +134,18 @@ test "the selection stays through a change to any field that leaves its place on
     tab.type(field, option)
     expect selected(tab) == place
   }
+}
+
+test "a piece stays when the overhang shrinks, and is cut shorter" {
+  tab = tab_with_new_job()
+  tab.click("More")
+  fill_in(tab, "End overhang", "1")
+  add_boards(tab, 1, "16")
+  tab.click("Use 16' board")
+  expect news(tab).starts_with(`Laid 14' 9" in row 1.`)
+
+  fill_in(tab, "End overhang", "0")
+  expect tab.is_visible("Piece: Row 1, joists 1 to 12")
+  show_list(tab, "Board by board")
+  expect tab.texts(css(".sum")) == [`14' 8" + 1/8" saw + 1' 3 7/8" left = 16'`]
 }
