@@ -37,7 +37,7 @@ The files are in site/src/rules. A proof is about calls that return, so it doesn
 | Wood is scrap just when it's too short for every piece that the deck allows. | deck.stet |
 | Each bare bay is in exactly one gap, and nothing else is. So there are no gaps just when every bay of every row has a piece, which is what "The deck is covered" goes by. | stretches.stet |
 | Joints in neighboring rows are flagged if they're closer than the chosen stagger, and no others are. | joints.stet |
-| Every board to buy is on the shopping list once, under its length, and no other board is. Each has a piece cut from it. The total has each one's price once, and leaves out a length that has no price. | shopping.stet, plan.stet |
+| Every board to buy is on the shopping list once, under its length, and no other board is. Each has a piece cut from it. A line is marked just when its length isn't sold. The total has each one's price once, and leaves out a length that has no price. | shopping.stet, plan.stet |
 
 ### Proved of each change
 

@@ -1,10 +1,10 @@
 // What has to be bought for the pieces that are laid.
 import ./plan { Board, BoardId, BoardLength, Plan }
-import ./store { Offer, Usd }
+import ./store { Offer, Usd, sells }
 
 // The new boards of one length. A plan from a file may have a length that the store has no price
 // for.
-pub data Line { length: BoardLength, boards: List<BoardId>, price: Usd? }
+pub data Line { length: BoardLength, boards: List<BoardId>, price: Usd?, is_sold: Bool }
 
 pub fn Line.cost(self) -> Usd { (@price else 0) * @boards.size }
 
@@ -47,11 +47,13 @@ pub fn list(plan: Plan, offers: [Offer]) -> List<Line> {
   // So the quantities are the boards to buy, and each of those is paid for once.
   claim every line in result { line.boards.size == count_to_buy(plan, line.length) }
   claim every line in result { line.price == price_of(offers, line.length) }
+  claim every line in result { line.is_sold == sells(offers, line.length) }
 
   lengths_to_buy(plan).map(length => Line {
     length,
     boards: boards_to_buy(plan, length),
     price: offers.first_where(offer => offer.length == length)?.price,
+    is_sold: offers.any(offer => offer.length == length and offer.is_sold),
   })
 }
 

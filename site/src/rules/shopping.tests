@@ -10,8 +10,8 @@ test "each new board is bought once, however many pieces it gives" {
   plan.lay(span(4, 0, 3), :store(9 * foot))
 
   expect list(plan, store.usual_offers()) == [
-    Line { length: 9 * foot, boards: [3], price: none },
-    Line { length: 16 * foot, boards: [1, 2], price: 23.00 },
+    Line { length: 9 * foot, boards: [3], price: none, is_sold: false },
+    Line { length: 16 * foot, boards: [1, 2], price: 23.00, is_sold: true },
   ]
   expect total(list(plan, store.usual_offers())) == 46.00
   expect screw_count(plan) == 58

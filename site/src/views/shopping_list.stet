@@ -14,6 +14,12 @@ pub Item is fields.Fields
 
 live items = job.shopping_list.map(line => boards(line)) + screws()
 
+live warning: Text? = if job.bare_length > 0 {
+  "This is only for what's laid. There's still {in_feet(job.bare_length)} to cover."
+} else {
+  none
+}
+
 live columns = [
   column("name", "Item", sortable: false),
   column("quantity", "Quantity", sortable: false, width: 104, numeric: true),
@@ -23,9 +29,10 @@ live columns = [
 ]
 
 fn boards(line: Line) -> Item {
+  name = "{in_feet(line.length)} deck board, {in_inches(job.deck.board_width)} wide"
   Item {
     quantity: line.boards.size,
-    name: "{in_feet(line.length)} deck board, {in_inches(job.deck.board_width)} wide",
+    name: if line.is_sold { name } else { "{name} (no longer sold)" },
     note: "Mark as {line.boards.map(id => board_name(id)).join(", ")}",
     price: line.price.map(price => dollars(price)) else "No price",
     cost: if line.price is none { "" } else { dollars(line.cost()) },
@@ -46,7 +53,10 @@ fn screws() -> List<Item> {
 action copy_list() {
   skip if running
 
-  if await Clipboard.write(@items.map(item => "{item.quantity} × {item.name}").join("\n")) {
+  var lines = @items.map(item => "{item.quantity} × {item.name}")
+  if @warning is some(last_line) { lines.push(last_line) }
+
+  if await Clipboard.write(lines.join("\n")) {
     toasts.show("The shopping list is copied.", kind: :success)
   } else {
     toasts.show("This browser wouldn't copy the list.", kind: :error)
@@ -63,11 +73,7 @@ pub view ShoppingList() {
     </button>
   </header>
   <div class="stack">
-    if job.bare_length > 0 {
-      <p class="alert warning">
-        "This is only for what's laid. There's still {in_feet(job.bare_length)} to cover."
-      </p>
-    }
+    if @warning is some(warning) { <p class="alert warning">{warning}</p> }
     <data_table.Table
       table={@table}
       label="Shopping list"

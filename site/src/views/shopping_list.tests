@@ -1,5 +1,5 @@
 import test_tabs { BrowserTab, css, open_tab }
-import /site/src/helpers { figures, fill_in, news }
+import /site/src/helpers { figures, fill_in, news, show_list, tab_with_new_job }
 
 with test_tabs
 
@@ -10,7 +10,7 @@ fn tab_with_three_to_buy() -> BrowserTab {
     tab.click(pick)
   }
 
-  tab.click(css("[role=tab]", text: "Shopping list"))
+  show_list(tab, "Shopping list")
   tab
 }
 
@@ -33,7 +33,47 @@ test "the list can be copied" {
     1 × 8' deck board, 5 1/2" wide
     2 × 12' deck board, 5 1/2" wide
     410 × Deck screw
+    This is only for what's laid. There's still 384' to cover.
     """
+}
+
+test "the copy for a covered deck has no warning" {
+  tab = tab_with_new_job()
+  fill_in(tab, "Deck length", "8")
+  fill_in(tab, "Deck width", "1")
+  for _ in 0..3 { tab.click("Buy 8' board") }
+  show_list(tab, "Shopping list")
+  tab.click("Copy the list")
+  expect tab.copied() == """
+    3 × 8' deck board, 5 1/2" wide
+    42 × Deck screw
+    """
+}
+
+fn toggle_length(tab: BrowserTab, feet: Int) {
+  tab.click("Lengths and prices")
+  tab.click("{feet}' boards")
+  tab.click("Close")
+}
+
+test "a length that's no longer sold is marked on screen, in the copy and on paper" {
+  tab = tab_with_new_job()
+  tab.click("Buy 20' board")
+  toggle_length(tab, 20)
+  show_list(tab, "Shopping list")
+  marked = `20' deck board, 5 1/2" wide (no longer sold)`
+  expect tab.is_visible(marked) and tab.texts(css(".total")) == ["$33.00"]
+
+  tab.click("Copy the list")
+  expect tab.copied() == """
+    1 × 20' deck board, 5 1/2" wide (no longer sold)
+    32 × Deck screw
+    This is only for what's laid. There's still 604' to cover.
+    """
+
+  show_list(tab, "Cut list")
+  tab.set_printing(true)
+  expect tab.is_visible(marked)
 }
 
 test "the total follows a new price, and ignores one that makes no sense" {
