@@ -11,8 +11,9 @@ pub fn pile(plan: Plan) -> List<Stock> {
   }
 
   claim every id: BoardId {
-    wood_in(plan, :pile(id)) == 0
-      or any stock in result { stock.board == id and stock.length == wood_in(plan, :pile(id)) }
+    wood_in(plan, :pile(id)) == 0 or any stock in result {
+      stock.board == id and stock.length == wood_in(plan, :pile(id))
+    }
   }
 
   claim result.all_distinct(stock => stock.board)

@@ -149,6 +149,22 @@ pub fn Plan.discard_board(edit self, id: BoardId) {
   _ = @boards.swap_remove(id)
 }
 
+// The length of a board's pieces, with the saw cuts between them.
+pub fn Plan.wood_needed(self, id: BoardId) -> Int {
+  claim result == wood_used(@deck, @pieces, id) - @deck.kerf
+
+  @pieces.sum(it => if it.board == id { @deck.measure(it.span) + @deck.kerf } else { 0 })
+    - @deck.kerf
+}
+
+// Buys another length in place of a new board, to give the same pieces under the same letter.
+pub fn Plan.buy_instead(edit self, id: BoardId, length: BoardLength) {
+  proved require @boards.has(id) and @boards[id].origin == :to_buy
+  proved require wood_used(@deck, @pieces, id) <= length + @deck.kerf
+
+  @boards[id] = Board { length, origin: :to_buy }
+}
+
 // Covers a span with one piece, and returns the board that it's cut from.
 pub fn Plan.lay(edit self, span: Span, source: Source) -> ignorable BoardId {
   claim succeeds
@@ -223,7 +239,9 @@ pub fn Plan.remove(edit self, span: Span) -> ignorable Piece {
   claim every id, board in @boards { (old @boards).get(id) == board }
   claim every id, board in old @boards { board.origin == :to_buy or @boards.has(id) }
   claim if succeeds {
-    every id: BoardId { id == result.board or @boards.get(id) == (old @boards).get(id) }
+    every id: BoardId {
+      id == result.board or @boards.get(id) == (old @boards).get(id)
+    }
   }
 
   position = @pieces.find_where(piece => piece.span == span) else fail Refusal.not_there
@@ -266,7 +284,9 @@ pub fn Plan.recut(self, span: Span, new_span: Span) -> Plan {
 
   // A piece that shrinks takes no more from any board.
   claim if succeeds and @deck.measure(new_span) <= @deck.measure(span) {
-    every id: BoardId { wood_used(@deck, result.pieces, id) <= wood_used(@deck, @pieces, id) }
+    every id: BoardId {
+      wood_used(@deck, result.pieces, id) <= wood_used(@deck, @pieces, id)
+    }
   }
 
   var changed = copy self

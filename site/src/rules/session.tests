@@ -2,6 +2,7 @@
 // would show with a plain model. This covers what the claims leave open, such as that a change does
 // anything.
 import json
+import ./bargains
 import ./choices
 import ./cuts { cut_list }
 import ./deck { Deck, Span }
@@ -27,6 +28,7 @@ type Step =
   | move(piece: u8, end: End, toward: End)
   | stagger(u8)
   | fill
+  | buy_cheapest
   | resize(Deck)
 
 type Steps = List<Step> where it.size <= 12
@@ -119,6 +121,7 @@ fn take_step(step: Step, edit plan: Plan, edit on_hand: List<Int>, offers: [Offe
         }
       }
     }
+    :buy_cheapest => plan = bargains.at_cheapest(plan, offers)
     // A new spacing would always take up every piece.
     :resize(deck) => plan = resized(plan, with_room(Deck { ..deck, spacing: plan.deck.spacing }, 3))
   }

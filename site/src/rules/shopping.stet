@@ -22,7 +22,9 @@ spec fn price_of(offers: [Offer], length: Int) -> Usd? {
   offers.first_where(offer => offer.length == length)?.price
 }
 
-spec fn cents_for(offers: [Offer], length: Int) -> Int { (price_of(offers, length) else 0).units }
+pub spec fn cents_for(offers: [Offer], length: Int) -> Int {
+  (price_of(offers, length) else 0).units
+}
 
 // A line for each length, shortest first.
 pub fn list(plan: Plan, offers: [Offer]) -> List<Line> {
@@ -63,11 +65,14 @@ pub fn total(lines: [Line]) -> Usd {
   lines.sum(line => line.cost())
 }
 
-// The total is what the till would come to, if the boards to buy were rung up one at a time.
+// What the till would come to, if the boards to buy were rung up one at a time.
+pub spec fn cents_to_pay(plan: Plan, offers: [Offer]) -> Int {
+  plan.boards.values()
+    .sum(board => if board.origin == :to_buy { cents_for(offers, board.length) } else { 0 })
+}
+
 pub proof fn each_board_is_paid_for_once(plan: Plan, offers: [Offer]) {
-  claim total(list(plan, offers)).units
-    == plan.boards.values()
-      .sum(board => if board.origin == :to_buy { cents_for(offers, board.length) } else { 0 })
+  claim total(list(plan, offers)).units == cents_to_pay(plan, offers)
 
   lines_add_up(plan, offers, list(plan, offers))
 }
