@@ -17,7 +17,8 @@ A first visit shows an example. **Job > Start a new job** clears it.
 2. Add the boards that you have on hand.
 3. Select a gap on the drawing, and pick a board, an offcut or a new board for it. Each choice shows what it would leave, and warns if its joint would be flagged. Or press **Fill the rest**.
 4. Select a piece to move its ends, swap its wood or remove it. **Stagger** moves a flagged joint clear.
-5. Print the drawing with the cut list and the shopping list.
+5. On the shopping list, **Buy the cheapest that will do** changes any new board that costs more than it has to.
+6. Print the drawing with the cut list and the shopping list.
 
 The job is saved in the browser, and can be kept in a file. The last 200 changes can be undone, until the page is reloaded or another tab changes the job.
 

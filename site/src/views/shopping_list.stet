@@ -4,6 +4,7 @@ import icons { Icon }
 import extra/data_table { column }
 import widgets/toasts
 import /site/src/job
+import /site/src/rules/bargains
 import /site/src/rules/cuts { board_name }
 import /site/src/rules/lengths { in_feet, in_inches }
 import /site/src/rules/shopping { Line, screw_count }
@@ -13,6 +14,9 @@ data Item { quantity: Int, name: Text, note: Text, price: Text = "", cost: Text 
 pub Item is fields.Fields
 
 live items = job.shopping_list.map(line => boards(line)) + screws()
+
+live cheapest = bargains.at_cheapest(job.plan, job.offers)
+live cheapest_total = shopping.total(shopping.list(@cheapest, job.offers))
 
 live warning: Text? = if job.bare_length > 0 {
   "This is only for what's laid. There's still {in_feet(job.bare_length)} to cover."
@@ -63,6 +67,12 @@ action copy_list() {
   }
 }
 
+fn buy_cheapest() {
+  count = @cheapest.boards.count((id, board) => job.plan.boards[id] != board)
+  changed = "Changed the length of {count.with_noun("board", "boards")} to buy."
+  job.set_plan(@cheapest, "{changed} New boards come to {dollars(@cheapest_total)}.")
+}
+
 pub view ShoppingList() {
   live table = data_table.table(@items, item => item.name, @columns, is_paged: false)
 
@@ -73,6 +83,17 @@ pub view ShoppingList() {
     </button>
   </header>
   <div class="stack">
+    <div class="row screen-only">
+      <button
+        class="small"
+        aria-describedby="cheapest-total"
+        disabled={@cheapest == job.plan}
+        on.click={buy_cheapest()}
+      >
+        "Buy the cheapest that will do"
+      </button>
+      <span id="cheapest-total">"for " <strong>{dollars(@cheapest_total)}</strong> " in all"</span>
+    </div>
     if @warning is some(warning) { <p class="alert warning">{warning}</p> }
     <data_table.Table
       table={@table}

@@ -3,6 +3,8 @@ import /site/src/helpers { figures, fill_in, news, show_list, tab_with_new_job }
 
 with test_tabs
 
+const cheapest_button = "Buy the cheapest that will do"
+
 // The third piece is cut from the first new board's offcut.
 fn tab_with_three_to_buy() -> BrowserTab {
   tab = open_tab("/")
@@ -63,6 +65,7 @@ test "a length that's no longer sold is marked on screen, in the copy and on pap
   show_list(tab, "Shopping list")
   marked = `20' deck board, 5 1/2" wide (no longer sold)`
   expect tab.is_visible(marked) and tab.texts(css(".total")) == ["$33.00"]
+  expect tab.is_disabled(cheapest_button)
 
   tab.click("Copy the list")
   expect tab.copied() == """
@@ -73,7 +76,7 @@ test "a length that's no longer sold is marked on screen, in the copy and on pap
 
   show_list(tab, "Cut list")
   tab.set_printing(true)
-  expect tab.is_visible(marked)
+  expect tab.is_visible(marked) and not tab.is_visible(cheapest_button)
 }
 
 test "the total follows a new price, and ignores one that makes no sense" {
@@ -105,4 +108,64 @@ test "a price isn't lost to a click outside its dialog" {
   tab.pointer_down()
   tab.pointer_up()
   expect tab.texts(css(".total")) == ["$44.50"]
+}
+
+// The total as it is, and as the button would make it.
+fn totals(tab: BrowserTab) -> List<Text> { tab.texts(css(".total, #cheapest-total strong")) }
+
+fn board_sums(tab: BrowserTab) -> List<Text> {
+  show_list(tab, "Board by board")
+  sums = tab.texts(css(".sum"))
+  show_list(tab, "Shopping list")
+  sums
+}
+
+fn tab_with_one_to_buy(deck_length: Str, feet: Int) -> BrowserTab {
+  tab = tab_with_new_job()
+  fill_in(tab, "Deck length", deck_length)
+  tab.click("Buy {feet}' board")
+  show_list(tab, "Shopping list")
+  tab
+}
+
+test "a cheaper board is offered, and taking it is one step to undo" {
+  tab = tab_with_one_to_buy(`5' 4"`, 20)
+  expect totals(tab) == ["$33.00", "$11.50"]
+  tab.click(cheapest_button)
+  expect news(tab) == "Changed the length of 1 board to buy. New boards come to $11.50."
+  expect board_sums(tab) == [`5' 4" + 1/8" saw + 2' 7 7/8" left = 8'`]
+  expect totals(tab) == ["$11.50", "$11.50"] and tab.is_disabled(cheapest_button)
+
+  tab.click("Undo")
+  expect board_sums(tab) == [`5' 4" + 1/8" saw + 14' 7 7/8" left = 20'`]
+
+  tab.click("Lengths and prices")
+  tab.click("8' boards")
+  for feet in [10, 12] { fill_in(tab, "Price for {feet}'", "$14.50") }
+  tab.click("Close")
+  tab.click(cheapest_button)
+  expect board_sums(tab) == [`5' 4" + 1/8" saw + 4' 7 7/8" left = 10'`]
+}
+
+test "the cheaper board has room for the saw cut between its pieces" {
+  tab = tab_with_one_to_buy("4", 20)
+  tab.click(`Use 15' 11 7/8" offcut`)
+  (kerf, total, sum) = each(
+    ("1/8", "$14.50", `4' + 4' + 1/4" saw + 1' 11 3/4" left = 10'`),
+    ("0", "$11.50", "4' + 4' = 8'"),
+  )
+  tab.click("More")
+  fill_in(tab, "Saw cut", kerf)
+  expect totals(tab) == ["$33.00", total]
+  tab.click(cheapest_button)
+  expect board_sums(tab) == [sum]
+}
+
+test "a length that's no longer sold gives way to a dearer one" {
+  tab = tab_with_one_to_buy("8", 8)
+  expect tab.is_disabled(cheapest_button)
+  toggle_length(tab, 8)
+  expect totals(tab) == ["$11.50", "$14.50"]
+  tab.click(cheapest_button)
+  expect tab.is_visible(`10' deck board, 5 1/2" wide`) and totals(tab) == ["$14.50", "$14.50"]
 }
