@@ -20,7 +20,7 @@ A first visit shows an example. **Job > Start a new job** clears it.
 5. On the shopping list, **Buy the cheapest that will do** changes any new board that costs more than it has to.
 6. Print the drawing with the cut list and the shopping list.
 
-The job is saved in the browser, and can be kept in a file. The last 200 changes can be undone, until the page is reloaded or another tab changes the job.
+The job is saved in the browser, and can be kept in a file. If you replace it by mistake, choose **Job > Bring back the previous job**. The last 200 changes can be undone, until the page is reloaded or another tab changes the job.
 
 ## The rules
 
@@ -52,6 +52,7 @@ The files are in site/src/rules. A proof is about calls that return, so it doesn
 | Stagger | It's such a move, of one of the flag's two joints. That flag goes, no flag is added, and it makes no gap too short to cover. | That it finds a move if there is one, takes the nearest, and buys only if every move would. | moves.stet |
 | Fill the rest | None of its pieces is ever refused. The deck, the boards and the laid pieces stay as they were, and it buys only lengths that are for sale. | That it covers any deck that the store could, leaves a gap only if no wood can be picked for it, avoids flags, buys little and doesn't panic. | planner.stet, draft.stet |
 | Buy the cheapest that will do | Each board to buy gets the length that "What was decided" gives it, ties included. Every piece keeps its place and its board, no board comes or goes, and the deck and the boards on hand stay as they were. While every board to buy is a length that's sold, the total doesn't go up. | That the cut numbers stay, and that a second press would change nothing. | bargains.stet, shopping.stet |
+| Replacing the job | A job that's worth keeping becomes the previous one, exactly as it was, and nothing else pushes out the previous one. | Which jobs are worth keeping, and that the previous one is saved, read back and undone. | jobs.stet |
 | Changing the deck | A typed measurement changes no other. Pieces may come up, but none appears, moves or changes its board, and the boards on hand stay. No gap is left that's too short for a piece. | That the pieces which stay are those that "What was decided" names. | resizing.stet, plan.stet |
 
 Fill the rest is a search, so it may miss the cheapest layout, and it will lay a flagged joint rather than leave a gap. Like a pick, it only lays wood against one end of a gap. Stagger moves one joint to another joist inside the deck, and doesn't try trading the two pieces' boards.
@@ -92,7 +93,7 @@ The brief leaves these open.
 ### Replacing a job
 
 - Start a new job, Load the example and Open a file don't ask first. The browser keeps the job that they replace, with its prices, through reloads and for every tab. Only the latest is kept. A job with no boards, or the example with its plan unchanged, is never kept.
-- **Job > Bring back the previous job** replaces the current job under the same rule, so two jobs can trade places.
+- **Job > Bring back the previous job** replaces the current job under the same rule, so two jobs can trade places. If the current one isn't kept, the previous one stays kept too. Undo puts both jobs back where they were. Replacing a job with the very same one changes nothing.
 - A new job and the example leave your prices and ticks alone. A file and the previous job bring their own.
 - A save that can't be read isn't offered as a file. At the next change its warning goes, and its text is kept in the browser's storage as `deck-project.unread`, which the page never shows.
 

@@ -1,9 +1,10 @@
 // The job that's being planned, and all that follows from it. It's saved in the browser at each
-// change.
+// change, and so is the job that it replaced.
 import storage
 import extra/undo { History }
 import ./rules/cuts
 import ./rules/example
+import ./rules/jobs { Jobs }
 import ./rules/joints
 import ./rules/pile { pile }
 import ./rules/plan { Plan }
@@ -14,13 +15,19 @@ import ./rules/stretches
 const undo_steps = 200
 
 live saved = storage.slot("deck-project", example.project(), on.outside_change: follow_other_tab())
-var history = History<Project>.new(undo_steps)
+
+live kept =
+  storage.slot<Project?>("deck-previous-project", none, on.outside_change: follow_other_tab())
+
+// A step has both jobs, or undoing a trade would lose the one that was brought back.
+var history = History<Jobs>.new(undo_steps)
 
 // What the latest change did, in a sentence or two.
 pub var news =
   "Select a gap on the deck and pick wood for it from the pile, or let the page fill the rest."
 
 pub live project = @saved.value
+pub live previous = @kept.value
 pub live is_unreadable = @saved.is_unreadable
 pub live can_undo = @history.can_undo()
 pub live can_redo = @history.can_redo()
@@ -36,12 +43,28 @@ pub live flags = joints.flags(@plan)
 pub live shopping_list = shopping.list(@plan, @offers)
 pub live total_cost = shopping.total(@shopping_list)
 
+fn both_jobs() -> Jobs { Jobs { current: @project, previous: @previous } }
+
 // Every change goes through here, and is one step to undo.
-pub fn set_project(changed: Project, what_happened: Str) {
+fn set_jobs(changed: Jobs, what_happened: Str) {
   @news = what_happened
-  if changed == @project { return }
-  @history.record(@project)
-  @saved.set(changed)
+  if changed.current == @project { return }
+  @history.record(both_jobs())
+  save(changed)
+}
+
+fn save(changed: Jobs) {
+  if changed.previous != @previous { @kept.set(changed.previous) }
+  @saved.set(changed.current)
+}
+
+// Puts another job in this one's place, and keeps this one if it's worth keeping.
+pub fn replace_with(next: Project, what_happened: Str) {
+  set_jobs(both_jobs().replaced_by(next), what_happened)
+}
+
+pub fn set_project(changed: Project, what_happened: Str) {
+  set_jobs(Jobs { current: changed, previous: @previous }, what_happened)
 }
 
 pub fn set_plan(changed: Plan, what_happened: Str) {
@@ -49,16 +72,16 @@ pub fn set_plan(changed: Plan, what_happened: Str) {
 }
 
 pub fn undo() {
-  var restored = copy @project
+  var restored = both_jobs()
   if not @history.undo(edit restored) { return }
-  @saved.set(restored)
+  save(restored)
   @news = "Undone."
 }
 
 pub fn redo() {
-  var restored = copy @project
+  var restored = both_jobs()
   if not @history.redo(edit restored) { return }
-  @saved.set(restored)
+  save(restored)
   @news = "Redone."
 }
 

@@ -1,4 +1,5 @@
-// Starting over, and keeping a job in a file. Nothing here asks first, since it can all be undone.
+// Starting over, and keeping a job in a file. Nothing here asks first, since it can all be undone,
+// and a job that's replaced is kept.
 import browser
 import icons { Icon }
 import json
@@ -21,8 +22,9 @@ pub view JobMenu() {
     <MenuItem on.click={remove_every_piece()}>
       <Icon name={icons.eraser}/>"Remove every piece"
     </MenuItem>
-    <MenuItem on.click={switch_to(example.project(), "This is the example job.")}>
-      <Icon name={icons.lightbulb}/>"Load the example"
+    <MenuItem on.click={load_example()}><Icon name={icons.lightbulb}/>"Load the example"</MenuItem>
+    <MenuItem disabled={job.previous is none} on.click={bring_back()}>
+      <Icon name={icons.history}/>"Bring back the previous job"
     </MenuItem>
     <hr/>
     <MenuItem on.click={save_file()}><Icon name={icons.download}/>"Save to a file"</MenuItem>
@@ -31,8 +33,10 @@ pub view JobMenu() {
   if @is_opening { <OpenDialog on.close={@is_opening = false}/> }
 }
 
+const undo_hint = "Undo brings back what was here."
+
 fn switch_to(next: Project, what_happened: Str) {
-  job.set_project(next, "{what_happened} Undo brings back what was here.")
+  job.replace_with(next, "{what_happened} {undo_hint}")
   selection.select(none)
 }
 
@@ -42,10 +46,19 @@ fn start_new() {
   switch_to(blank, "This is a new job. Enter the deck's size, and then add your boards.")
 }
 
+fn load_example() {
+  switch_to(Project { ..example.project(), offers: job.offers }, "This is the example job.")
+}
+
+fn bring_back() {
+  switch_to(job.previous else return, "This is the previous job.")
+}
+
 fn remove_every_piece() {
   laid = job.plan
-  bare = Project { plan: laid.moved_to(laid.deck, _ => false), offers: job.offers }
-  switch_to(bare, "Every board on hand is whole again, and there's nothing to buy.")
+  bare = laid.moved_to(laid.deck, _ => false)
+  job.set_plan(bare, "Every board on hand is whole again, and there's nothing to buy. {undo_hint}")
+  selection.select(none)
 }
 
 fn save_file() {
