@@ -56,6 +56,9 @@ fn set_jobs(changed: Jobs, what_happened: Str) {
 fn save(changed: Jobs) {
   if changed.previous != @previous { @kept.set(changed.previous) }
   @saved.set(changed.current)
+
+  // Storage that had no room for the replaced job twice over may have room for it now.
+  if @kept.has_failed { @kept.set(changed.previous) }
 }
 
 // Puts another job in this one's place, and keeps this one if it's worth keeping.

@@ -193,3 +193,17 @@ test "damage to one saved job leaves the other" {
   if has_previous(tab) { choose_from_job_menu(tab, previous_item) }
   expect whole_boards(tab) == [boards]
 }
+
+test "a job is kept even if the browser's storage has no room for two copies of it" {
+  tab = open_tab("/")
+  tab.click("Use 16' board")
+
+  // Chromium gives a site this many characters. A blank job takes under 1,000.
+  room = 5 * 1024 * 1024 - (tab.stored(:local, "deck-project") else "").size
+  tab.store(:local, "filler", "x".repeat(room - 1000))
+  choose_from_job_menu(tab, "Start a new job")
+  tab.store(:local, "filler", none)
+  tab.reload()
+  choose_from_job_menu(tab, previous_item)
+  expect tab.count(css(".piece")) == 22
+}
