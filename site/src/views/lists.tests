@@ -1,5 +1,5 @@
 import test_tabs { BrowserTab, css, open_tab }
-import /site/src/helpers { fill_in, selected }
+import /site/src/helpers { fill_in, is_near, selected }
 import /site/src/rules/lengths { inch, parse }
 
 with test_tabs
@@ -102,4 +102,21 @@ test "a printout has the whole drawing, even if it was zoomed in" {
   tab.click("Zoom in")
   tab.set_printing(true)
   expect tab.bounding_box(css(".deck")).width <= tab.bounding_box(css("main")).width
+}
+
+test "a cut's joists are on one line, on a phone, a wide screen and paper" {
+  (width, is_printing) = each((390, false), (1280, false), (1280, true))
+  tab = open_tab("/")
+  tab.resize(width, 800)
+  tab.set_printing(is_printing)
+  expect tab.texts(css(".cut-table td:nth-child(5)"))[..3] == ["1 to 13", "1 to 5", "15 to 19"]
+  cells = tab.bounding_boxes(css(".cut-table td:nth-child(5)"))
+  expect is_near(cells[2].height, cells[0].height)
+}
+
+test "a phone shows the whole width of the cut list" {
+  tab = open_tab("/")
+  tab.resize(390, 800)
+  expect not tab.overflows_horizontally(css(".cut-table"))
+  expect tab.bounding_boxes(css(".cut-table td")).all(cell => cell.x + cell.width <= 390.0)
 }
