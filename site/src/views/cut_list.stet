@@ -102,7 +102,7 @@ pub view CutList() {
           "#{row.number}"
         </button>
       } else {
-        {cell_text(row, field)}
+        <span>{cell_text(row, field)}</span>
       }
     }
   </data_table.Table>

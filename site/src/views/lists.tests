@@ -1,6 +1,11 @@
-import test_tabs { BrowserTab, css, open_tab }
+import json
+import test_tabs { BrowserTab, css, open_blank_tab, open_tab }
 import /site/src/helpers { fill_in, is_near, selected }
-import /site/src/rules/lengths { inch, parse }
+import /site/src/rules/deck { Deck, Span }
+import /site/src/rules/example
+import /site/src/rules/lengths { foot, inch, parse }
+import /site/src/rules/plan { Plan }
+import /site/src/rules/project { Project }
 
 with test_tabs
 
@@ -119,4 +124,41 @@ test "a phone shows the whole width of the cut list" {
   tab.resize(390, 800)
   expect not tab.overflows_horizontally(css(".cut-table"))
   expect tab.bounding_boxes(css(".cut-table td")).all(cell => cell.x + cell.width <= 390.0)
+}
+
+// Its cuts have long names and lengths, and the highest numbers of any row or joist.
+fn job_with_wide_cells() -> Project {
+  deck = Deck {
+    length: 60 * foot - 1,
+    width: 40 * foot,
+    spacing: 8 * inch,
+    board_width: 3 * inch,
+    gap: 0,
+  }
+
+  var plan = Plan(deck)
+  for _ in 0..26 { plan.add_board(8 * foot) }
+  for row in 158..160 { plan.lay(Span { row, from: 62, to: 90 }, :store(20 * foot)) }
+  Project { plan, offers: [] }
+}
+
+test "at any width, every cell of the cut list is in sight and uncut, with its joists on one line" {
+  set_time_limit(120s)
+
+  tab = open_blank_tab()
+  tab.store(:local, "deck-project", json.encode(each(job_with_wide_cells(), example.project())))
+  tab.visit("/")
+
+  // A sheet of paper is about 720 pixels across.
+  screens = [320, 360, 390, 600, 700, 768, 960, 1100, 1280].map(width => (width, false))
+  for (width, is_printing) in screens + [(720, true), (1280, true)] {
+    tab.resize(width, 800)
+    tab.set_printing(is_printing)
+    expect not tab.overflows_horizontally(css("html, .cut-table, .cut-table th, .cut-table td"))
+
+    line = tab.bounding_boxes(css(".cut-table td:nth-child(4) span"))[0].height
+    joists = tab.bounding_boxes(css(".cut-table td:nth-child(5) span"))
+    expect joists.all(box => is_near(box.height, line))
+    expect cut_rows(tab).size == joists.size
+  }
 }
