@@ -21,7 +21,7 @@ live columns = [
   column("board", "Board", sortable: false, width: 148),
   column("length", "Cut to", width: 124),
   column("row", "Row", width: 72),
-  column("joists", "Joists", sortable: false, width: 104, has_data: false),
+  column("joists", "Joists", sortable: false, width: 120, cell_class: "joists", has_data: false),
   column("note", "Note", sortable: false),
 ]
 

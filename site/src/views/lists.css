@@ -12,9 +12,26 @@ section > :global(header) {
 
 section :global(.cut-table td) { height: auto; padding-block: 0.3rem }
 section :global(td) { white-space: normal }
+section :global(td.joists) { white-space: nowrap }
 
 h2 { margin-block-start: 1.5rem; break-after: avoid }
 
 @media screen {
+  section { container-type: inline-size }
   section :global(.cut-table) { max-height: 75vh }
+}
+
+/* With no room for six columns, a cut's note goes under the rest. Cards would fit only three cuts on a phone. */
+@container (max-width: 42rem) {
+  section :global(.cut-table :is(table, thead, tbody)) { display: block; min-width: 0 }
+  section :global(.cut-table thead) { position: sticky; top: 0; z-index: 1 }
+  section :global(.cut-table tr) { display: grid; grid-template-columns: 3.25rem 1fr 1.4fr 3.25rem 5rem }
+  section :global(.cut-table tbody tr) { border-bottom: 1px solid var(--border) }
+  section :global(.cut-table :is(th, td)) { width: auto; min-width: 0; height: auto; padding: 0.3rem 0.25rem; border: 0 }
+  section :global(.cut-table th) { align-content: center }
+  section :global(.cut-table th button) { gap: 0; margin-inline: 0; padding-inline: 0 }
+  section :global(.cut-table :is(th, td):nth-child(5)) { padding-inline: 1rem 0 }
+  section :global(.cut-table th:last-child) { display: none }
+  section :global(.cut-table td:last-child) { grid-column: 2 / -1; padding-top: 0; font-size: 0.8rem; color: var(--muted-foreground) }
+  section :global(.cut-table td:only-child) { grid-column: 1 / -1 }
 }
