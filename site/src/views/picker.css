@@ -8,10 +8,16 @@
   outline: none;
 }
 
-.shelves { position: relative; display: grid; gap: 0.6rem; align-content: start; padding: 0.5rem; overflow-y: auto }
+.shelves { position: relative; padding: 0.5rem; overflow-y: auto; scroll-padding-block: 2.5rem }
+section { margin-block-end: 0.6rem }
 header { display: flex; justify-content: space-between; align-items: center; min-height: 1.6rem; padding-inline: 0.5rem }
 h3 { font-size: 0.75rem; letter-spacing: 0.05em; text-transform: uppercase; color: var(--muted-foreground) }
 p { padding: 0.25rem 0.5rem; font-size: 0.8rem; color: var(--muted-foreground) }
+
+/* The store's heading waits at the foot of the panel until its boards are scrolled into sight. */
+.store { display: contents }
+.store header { position: sticky; bottom: -0.5rem; margin-inline: -0.5rem; padding: 0.45rem 1rem; background: var(--card); border-top: 1px solid var(--border) }
+.store h3 button { display: flex; gap: 0.25rem; align-items: center; letter-spacing: inherit; text-transform: inherit }
 
 .wood {
   display: grid;

@@ -31,8 +31,15 @@ pub view Picker() {
           </p>
         }
       </section>
-      <section>
-        <header><h3>"Buy a new board"</h3><PriceEditor/></header>
+      <section class="store">
+        <header>
+          <h3>
+            <button class="plain" on.click={Window.scroll_into_view("shelf-new")}>
+              "Buy a new board" <Icon name={icons.chevron_down}/>
+            </button>
+          </h3>
+          <PriceEditor/>
+        </header>
         <Shelf kind={:new} empty="No length is for sale."/>
       </section>
     </div>
@@ -42,7 +49,7 @@ pub view Picker() {
 view Shelf(kind: Kind, empty: Str) {
   shown = selection.wood.filter(choice => choice.kind == kind)
 
-  <div class="shelf {kind.name}">
+  <div id="shelf-{kind.name}" class="shelf {kind.name}">
     for choice in shown key choice.length { <WoodButton choice={choice}/> }
     if shown.is_empty() { <p>{empty}</p> }
   </div>

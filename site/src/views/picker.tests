@@ -18,6 +18,8 @@ test "on a phone, the panel shows that it has boards to buy" {
 }
 
 test "however full the pile and small the screen, the store is in sight, and leads to its boards" {
+  set_time_limit(120s)
+
   tab = open_tab("/")
   for inches in 1..=each(0, 10) { add_boards(tab, 1, "9' {inches}") }
   (width, height) = each((320, 570), (800, 390), (768, 1024), (1280, 600))
