@@ -51,8 +51,8 @@ The files are in site/src/rules. A proof is about calls that return, so it doesn
 | Moving a joint | It's made if the pieces that meet there would keep the rules, and the one that grows has the wood on its own board or in the pile. Only those pieces change, and only at that end. The deck and the boards on hand stay as they were. A piece keeps its board unless the move reports another, and any new board is a length that's for sale. | That it can also use wood which the shrinking piece gives up, and is refused otherwise. | moves.stet, plan.stet |
 | Stagger | It's such a move, of one of the flag's two joints. That flag goes, no flag is added, and it makes no gap too short to cover. | That it finds a move if there is one, takes the nearest, and buys only if every move would. | moves.stet |
 | Fill the rest | None of its pieces is ever refused. The deck, the boards and the laid pieces stay as they were, and it buys only lengths that are for sale. | That it covers any deck that the store could, leaves a gap only if no wood can be picked for it, avoids flags, buys little and doesn't panic. | planner.stet, draft.stet |
-| Buy the cheapest that will do | Each board to buy gets the length that "What was decided" gives it, ties included. Every piece keeps its place and its board, no board comes or goes, and the deck and the boards on hand stay as they were. While every board to buy is a length that's sold, the total doesn't go up. | That the cut numbers stay, and that a second press would change nothing. | bargains.stet, shopping.stet |
-| Replacing the job | A job that's worth keeping becomes the previous one, exactly as it was, and nothing else pushes out the previous one. | Which jobs are worth keeping, and that the previous one is saved, read back and undone. | jobs.stet |
+| Buy the cheapest that will do | Each board to buy gets the length that "What was decided" gives it, ties included. Every piece keeps its place and its letter, no board comes or goes, and the deck and the boards on hand stay as they were. While every board to buy is a length that's sold, the total doesn't go up. | That the cut numbers stay, and that a second press would change nothing. | bargains.stet, shopping.stet |
+| Replacing the job | When a different job takes its place, one that's worth keeping becomes the previous one, exactly as it was, and nothing else pushes out the previous one. | Which jobs are worth keeping, and that the previous one is saved, read back and undone. | jobs.stet |
 | Changing the deck | A typed measurement changes no other. Pieces may come up, but none appears, moves or changes its board, and the boards on hand stay. No gap is left that's too short for a piece. | That the pieces which stay are those that "What was decided" names. | resizing.stet, plan.stet |
 
 Fill the rest is a search, so it may miss the cheapest layout, and it will lay a flagged joint rather than leave a gap. Like a pick, it only lays wood against one end of a gap. Stagger moves one joint to another joist inside the deck, and doesn't try trading the two pieces' boards.
@@ -64,9 +64,9 @@ A job that's read from storage or a file is refused unless its deck has room for
 ### Also only tested
 
 - All that the page draws, prints and downloads, and its handlers, undo and saving.
-- The other ways to type a length, the count of screws, and the width of the last row.
+- Reading a price, the other ways to type a length, the count of screws, and the width of the last row.
 
-session.tests makes random changes of every kind to generated decks, and compares the wood, the gaps and the flags with a plain model after each one.
+session.tests makes random changes of every kind to generated decks, and compares the wood, the gaps and the flags with a plain model after each one. moves.tests and resizing.tests have models of when an end can move, and of which pieces stay.
 
 ## What was decided
 
@@ -101,7 +101,8 @@ The brief leaves these open.
 
 site/src/rules has the rules, with no page in them. An offcut is never stored, but is worked out from a board and its pieces, so there's no second record of it to go stale. Its folder proofs has the lemmas about lengths. The files in site/src hold the state and the actions, and site/src/views draws them.
 
-The page uses Stet's look, icons, data table, zoomable, undo, uploads, dialogs, menus, tabs, toasts, tooltips and shortcuts. It leaves out two parts that might have fitted:
+The page uses Stet's look, icons, data table, zoomable, undo, uploads, dialogs, menus, tabs, toasts, tooltips and shortcuts. It leaves out three parts that might have fitted:
 
 - **A popover,** for the less common measurements. A click outside one lost what had just been typed, so they unfold in place.
+- **The data table's cards,** for the cut list on a phone. Only three would fit on the screen, so its rows are restyled instead.
 - **extra/panes,** between the drawing and the pile. Panes fill a box of fixed size, and this page scrolls, and stacks on a phone.

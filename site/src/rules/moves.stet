@@ -100,6 +100,9 @@ pub fn move_joint(plan: Plan, row: Row, joist: Joist, to: Joist, offers: [Offer]
     move.plan = move.plan.recut(span, with_end_moved(span, joist, to))
   }
 
+  prove keeps_deck_and_pile(plan, move.plan)
+  prove every piece in plan.pieces { shrinking == piece.span or move.plan.pieces.has(piece) }
+
   if growing is some(span) {
     longer = with_end_moved(span, joist, to)
     prove if can_move(plan, row, joist, to) { can_grow(move.plan, span, longer) } by {
@@ -124,6 +127,7 @@ spec fn can_grow(plan: Plan, span: Span, longer: Span) -> Bool {
     and any piece in plan.pieces { piece.span == span and has_wood_for(plan, piece, longer) }
 }
 
+// The piece that shrinks takes no wood away from the one that grows.
 proof fn wood_is_still_there(before: Plan, after: Plan, longer: Span) {
   require after.deck == before.deck
   require every id: BoardId { after.boards.get(id) == before.boards.get(id) }
@@ -134,8 +138,6 @@ proof fn wood_is_still_there(before: Plan, after: Plan, longer: Span) {
   claim every piece in before.pieces {
     if has_wood_for(before, piece, longer) { has_wood_for(after, piece, longer) }
   }
-
-  prove every id: BoardId { wood_in(after, :pile(id)) >= wood_in(before, :pile(id)) }
 }
 
 fn Move.lengthen(edit self, span: Span, longer: Span, offers: [Offer]) {
@@ -166,6 +168,7 @@ fn Move.lengthen(edit self, span: Span, longer: Span, offers: [Offer]) {
   }
 
   @plan = @plan.recut(span, longer) catch :too_short {
+    // Its own board has run out, so if there's wood for it, that's on another.
     spec before = @plan
     spec could_grow = can_grow(@plan, span, longer)
     removed = @plan.remove(span)
@@ -175,11 +178,6 @@ fn Move.lengthen(edit self, span: Span, longer: Span, offers: [Offer]) {
       }
     }
 
-    prove every id: BoardId {
-      id == removed.board or wood_in(@plan, :pile(id)) == wood_in(before, :pile(id))
-    }
-
-    prove if could_grow { @plan.deck.allows(longer) and @plan.is_bare(longer) }
     source = wood_for(@plan, @plan.deck.measure(longer), offers) else fail Refusal.too_short
     @new_board = @plan.lay(longer, source)
     return
