@@ -149,3 +149,13 @@ test "a piece stays when the overhang shrinks, and is cut shorter" {
   show_list(tab, "Board by board")
   expect tab.texts(css(".sum")) == [`14' 8" + 1/8" saw + 1' 3 7/8" left = 16'`]
 }
+
+// With no saw cut, a scrap becomes an offcut, which pushes the store down the panel.
+test "a click isn't lost when the measurement that it leaves moves its button" {
+  tab = open_tab("/")
+  tab.click("Stagger")
+  tab.click("More")
+  tab.type("Saw cut", "0")
+  tab.click("Lengths and prices")
+  expect tab.is_visible("Price for 8'") and offcuts(tab).has(`2' 8"`)
+}
