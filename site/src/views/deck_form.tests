@@ -159,3 +159,19 @@ test "a click isn't lost when the measurement that it leaves moves its button" {
   tab.click("Lengths and prices")
   expect tab.is_visible("Price for 8'") and offcuts(tab).has(`2' 8"`)
 }
+
+test "whichever button a typed measurement moves, the click reaches it" {
+  tab = open_tab("/")
+  tab.resize(each(1280, 390), 2400)
+
+  // This takes up every piece, which changes the pile, the flags, the figures and the news.
+  tab.type("Joist spacing", "12")
+  (button, outcome) = each(
+    ("Use 8' board", "Piece: Row 1, joists 1 to 9"),
+    ("Add or remove", "Board length"),
+    ("Lengths and prices", "Price for 8'"),
+    (css("[role=tab]", text: "Shopping list"), "Copy the list"),
+  )
+  tab.click(button)
+  expect tab.is_visible(outcome) and tab.value("Joist spacing") == `12"`
+}
