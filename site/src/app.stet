@@ -1,8 +1,8 @@
 // A page that assigns lumber to the rows of a deck.
-import browser
 import icons { Icon }
 import widgets/toasts
 import widgets/tooltips
+import ./clicks
 import ./job
 import ./keys
 import ./laying
@@ -15,7 +15,12 @@ import ./views/summary { Summary }
 import ./views/toolbar { Toolbar }
 
 view Page() {
-  <div class="page" on.keydown={keys.press(event, keys.anywhere)} on.pointerdown={hold_button(event)}>
+  <div
+    class="page"
+    on.keydown={keys.press(event, keys.anywhere)}
+    on.pointerdown={clicks.note_press(event)}
+    on.click={clicks.pass_on_if_missed(event)}
+  >
     <Toolbar/>
     if job.is_unreadable {
       <p class="alert warning" role="alert">
@@ -47,13 +52,4 @@ view Page() {
     <toasts.ToastList/>
     <tooltips.Tooltips/>
   </div>
-}
-
-// A press that leaves a field puts its entry into effect, which may move the button that's being
-// pressed. The button is given the pointer, so that it still gets the click.
-fn hold_button(press: PointerEvent) {
-  if document.active_element?.as<HTMLInputElement>() is none { return }
-  pressed = browser.event_of(press.handle)?.target?.as<Element>() else return
-  button = pressed.closest("button") else return
-  if button.is_connected { button.set_pointer_capture(press.id) }
 }

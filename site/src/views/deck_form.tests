@@ -161,8 +161,11 @@ test "a click isn't lost when the measurement that it leaves moves its button" {
 }
 
 test "whichever button a typed measurement moves, the click reaches it" {
+  set_time_limit(120s)
+
+  (width, is_finger) = each((1280, false), (390, false), (390, true))
   tab = open_tab("/")
-  tab.resize(each(1280, 390), 2400)
+  tab.resize(width, 2400)
 
   // This takes up every piece, which changes the pile, the flags, the figures and the news.
   tab.type("Joist spacing", "12")
@@ -172,6 +175,6 @@ test "whichever button a typed measurement moves, the click reaches it" {
     ("Lengths and prices", "Price for 8'"),
     (css("[role=tab]", text: "Shopping list"), "Copy the list"),
   )
-  tab.click(button)
+  if is_finger { tab.tap(button) } else { tab.click(button) }
   expect tab.is_visible(outcome) and tab.value("Joist spacing") == `12"`
 }
