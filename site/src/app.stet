@@ -17,6 +17,7 @@ import ./views/toolbar { Toolbar }
 view Page() {
   <div
     class="page"
+    role="presentation"
     on.keydown={keys.press(event, keys.anywhere)}
     on.pointerdown={clicks.note_press(event)}
     on.click={clicks.pass_on_if_missed(event)}
