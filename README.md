@@ -79,22 +79,35 @@ The brief leaves these open.
 - Joists are 1 1/2" thick, and are laid out from the left, so the last bay takes any odd length. One that would overlap the end joist is left out.
 - A piece's count of joists includes the two that its ends rest on, even if the end joist is close to the one before it. A deck with fewer joists than its shortest piece is refused, whether it comes from the form, a file or storage, where it counts as unreadable.
 - A board's whole length counts as usable, and joints are butted tight. If a board's ends need squaring, enter it that much shorter.
-- The plan is made before anything is sawn. So when a piece is removed, the pieces that came from its offcut stay, and the board's one offcut grows. Cut numbers change as the plan does, so print it last.
+- A piece that isn't ticked hasn't been sawn. So when it's removed, the pieces that came from its offcut stay, and that offcut grows. Until sawing starts, cut numbers change as the plan does.
 - A piece's end counts as a joint even before another piece meets it.
-- A change to the deck keeps the pieces that still fit, except beside a gap that would be too short to cover, or at the old end of a deck that has gained joists. If a board can no longer give all of its pieces, the lower numbers get its wood first. A new spacing takes them all up. Every setting clears such short gaps, even the stagger or the row gap. What you've selected stays selected, if its place is still on the deck.
+- A change to the deck keeps the pieces that still fit, except beside a gap that would be too short to cover, or at the old end of a deck that has gained joists. If a board can no longer give all of its pieces, those that are cut have its wood already, and then the lower numbers get it first. A new spacing takes them all up. Every setting clears such short gaps, even the stagger or the row gap. What you've selected stays selected, if its place is still on the deck.
+
+### At the saw
+
+- Any piece can be ticked as cut, in any order. Unticking means that it was never cut.
+- A cut piece can't be swapped or removed, and no joint that it touches can move. Stagger moves the flag's other joint if it can, and **Remove every piece** leaves it in place. Each refusal names a cut piece that's in the way.
+- A change to the deck is refused if it would change a cut piece's length or width, or take it up by the rule above. So while a cut piece is beside a gap that's too short to cover, every change that leaves that gap is refused. A new row gap is allowed, since a piece's place is its row and its joists.
+- **Take up** puts a cut piece in the pile as a separate offcut of its own length. Those from board A are marked A2, A3 and so on, even one that came from A2. Each is used like any offcut, and none counts as a board or uses up a letter.
+- **Spoiled** writes a cut piece's wood off, and uses up no mark. It's the only choice for a piece that's been ripped.
+- Either way the piece leaves a gap, its saw cut stays spent, and the wood that it came from keeps its other pieces and the same offcut. That board is never whole again.
+- Sawing has started while any piece is ticked, or once any has been taken up or spoiled. From then on the saw cut can't be changed, and every piece keeps its number, even when it's moved or swapped. A new piece takes the next number above all that have been used since.
+- The cut list then keeps each board's cuts together: its own by number, and then each separate offcut's. A note doesn't tell you to cut a piece that's already cut.
+- Once sawing has started, the pile gives each offcut's mark. Offcuts of one length are still one choice, and a pick takes the first that's named.
 
 ### Buying
 
 - Prices are in dollars, from 0.01 to 1,000, and may be typed with a dollar sign. The starting prices are made up.
 - A length that's no longer sold stays on the shopping list and in its total. Its line says so, on screen, on paper and in the copy.
 - New boards never change by themselves. **Buy the cheapest that will do** changes each to the cheapest length for sale that gives all of its pieces, with the saw cuts between them. On a tie a board keeps its length if it can, and otherwise takes the shortest. A length that's no longer sold is replaced even by a dearer one, and stays if nothing for sale will do.
+- Ticking a piece from a board to buy makes that board one on hand, with the same letter and pieces, and unticking leaves it so. **I bought these** does that for every board to buy, and doesn't start the sawing.
 - If the deck isn't covered, a copied shopping list says so in its last line.
 
 ### Replacing a job
 
 - Start a new job, Load the example and Open a file don't ask first. The browser keeps the job that they replace, with its prices, through reloads and for every tab. Only the latest is kept. A job with no boards, or the example with its plan unchanged, is never kept.
 - **Job > Bring back the previous job** replaces the current job under the same rule, so two jobs can trade places. If the current one isn't kept, the previous one stays kept too. Undo puts both jobs back where they were. Replacing a job with the very same one changes nothing.
-- A new job and the example leave your prices and ticks alone. A file and the previous job bring their own.
+- A new job and the example leave your prices, and which lengths are sold, alone. A file and the previous job bring their own.
 - A save that can't be read isn't offered as a file. At the next change its warning goes, and its text is kept in the browser's storage as `deck-project.unread`, which the page never shows.
 
 ## The code
