@@ -165,6 +165,14 @@ pub fn Plan.buy_instead(edit self, id: BoardId, length: BoardLength) {
   @boards[id] = Board { length, origin: :to_buy }
 }
 
+// Every board to buy becomes one on hand, with the same letter and pieces.
+pub fn Plan.buy_all(edit self) {
+  claim @pieces == old @pieces and @boards.size == old @boards.size
+  claim every id, board in old @boards { @boards.get(id) == Board { ..board, origin: :on_hand } }
+
+  for _, edit board in @boards { board.origin = :on_hand }
+}
+
 // Covers a span with one piece, and returns the board that it's cut from.
 pub fn Plan.lay(edit self, span: Span, source: Source) -> ignorable BoardId {
   claim succeeds

@@ -73,6 +73,13 @@ fn buy_cheapest() {
   job.set_plan(@cheapest, "{changed} New boards come to {dollars(@cheapest_total)}.")
 }
 
+fn buy_all() {
+  count = job.shopping_list.sum(line => line.boards.size)
+  var plan = copy job.plan
+  plan.buy_all()
+  job.set_plan(plan, "Put {count.with_noun("new board", "new boards")} on hand.")
+}
+
 pub view ShoppingList() {
   live table = data_table.table(@items, item => item.name, @columns, is_paged: false)
 
@@ -93,6 +100,9 @@ pub view ShoppingList() {
         "Buy the cheapest that will do"
       </button>
       <span id="cheapest-total">"for " <strong>{dollars(@cheapest_total)}</strong> " in all"</span>
+      <button class="small end" disabled={job.shopping_list.is_empty()} on.click={buy_all()}>
+        "I bought these"
+      </button>
     </div>
     if @warning is some(warning) { <p class="alert warning">{warning}</p> }
     <data_table.Table

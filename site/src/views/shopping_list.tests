@@ -169,3 +169,15 @@ test "a length that's no longer sold gives way to a dearer one" {
   tab.click(cheapest_button)
   expect tab.is_visible(`10' deck board, 5 1/2" wide`) and totals(tab) == ["$14.50", "$14.50"]
 }
+
+test "boards that have been bought are on hand, with the same letters and pieces" {
+  tab = tab_with_three_to_buy()
+  pieces = tab.texts(css(".piece"))
+  tab.click("I bought these")
+  expect news(tab) == "Put 3 new boards on hand." and tab.is_disabled("I bought these")
+  expect figures(tab)[2..6] == ["21 boards", "23 not used", "0 boards", "$0.00"]
+  expect tab.texts(css(".piece.on_hand")) == pieces
+
+  tab.click("Undo")
+  expect tab.texts(css(".total")) == ["$46.00"]
+}
