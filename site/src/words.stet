@@ -53,6 +53,8 @@ pub fn explain(refusal: Refusal, deck: Deck) -> Text {
     :too_short => "No wood in the pile is long enough for that."
     :not_there => "That's no longer there."
     :in_use => "That board is in use."
+    :already_cut(number) => "#{number} is already cut, so it has to stay as it is."
+    :sawing_has_started => "The saw cut can't be changed now that sawing has started, since what's left of each board depends on it."
   }
 }
 

@@ -2,7 +2,7 @@
 import ./deck { Joist, Span }
 import ./joints
 import ./pile { pile }
-import ./plan { BoardId, Piece, Plan, Source, keeps_deck_and_pile }
+import ./plan { BoardId, Plan, Source, keeps_deck_and_pile }
 import ./store { Offer }
 import ./stretches { End, Stretch, cut_back, is_stretch }
 
@@ -148,8 +148,9 @@ pub fn pick(edit plan: Plan, target: Stretch, source: Source, outcome: Outcome) 
   spec was_listed = old (is_stretch(plan, target)
       and foretells(outcome, plan, target, plan.length_of(source)))
     and not is_own_board(source, target)
+    and not (old plan.pieces).any(piece => piece.span == target.span and piece.is_ticked)
   claim if was_listed {
-    succeeds and plan.pieces.has(Piece { span: outcome.span, board: result })
+    succeeds and any piece in plan.pieces { piece.span == outcome.span and piece.board == result }
   }
 
   claim if was_listed and succeeds { plan.leftover(result) == outcome.leftover }
@@ -161,8 +162,11 @@ pub fn pick(edit plan: Plan, target: Stretch, source: Source, outcome: Outcome) 
   claim every piece in plan.pieces { piece.span == outcome.span or (old plan.pieces).has(piece) }
 
   spec before = plan
-  if target.board is not none { plan.remove(target.span) }
-  board = plan.lay(outcome.span, source)
+  board = if target.board is none {
+    plan.lay(outcome.span, source)
+  } else {
+    plan.swap(target.span, outcome.span, source)
+  }
 
   // The only new joints are those ends of the piece that fall inside the stretch.
   spec span = outcome.span

@@ -3,7 +3,7 @@ import ./deck { Deck, Span }
 import ./plan { Board, BoardId, BoardLength, Piece, Plan }
 
 // One piece, and the wood that the saw takes as it's cut off.
-pub data Cut { number: Int, span: Span, length: Int, sawdust: Int }
+pub data Cut { number: Int, span: Span, length: Int, sawdust: Int, is_ticked: Bool = false }
 
 pub type SawnBoard {
   pub readonly id: BoardId,
@@ -41,7 +41,7 @@ pub spec fn all_cuts(boards: [SawnBoard]) -> [Cut] { boards.flat_map(sawn => saw
 fn saw(plan: Plan, id: BoardId, first_number: Int) -> SawnBoard {
   require plan.boards.has(id)
   claim result.id == id and follows(result, plan)
-  claim counts_up_from(first_number, result.cuts)
+  claim plan.is_sawing() or counts_up_from(first_number, result.cuts)
 
   // What comes off the saw is the offcut that the pile offers.
   claim result.leftover == plan.leftover(id)
@@ -65,7 +65,7 @@ fn cut_off(deck: Deck, pieces: [Piece], whole: BoardLength, first_number: Int) -
     cut.length == deck.measure(cut.span) and cut.length > 0 and cut.sawdust >= 0
   }
 
-  claim counts_up_from(first_number, result.0)
+  claim if pieces.all(piece => piece.number == 0) { counts_up_from(first_number, result.0) }
   claim takes_full_kerfs(result.0, result.1, deck.kerf)
   claim result.0.sum(cut => cut.length) + result.0.sum(cut => cut.sawdust) + result.1 == whole
   claim result.1 == max(0, whole - wood_for(deck, pieces))
@@ -77,26 +77,28 @@ fn cut_off(deck: Deck, pieces: [Piece], whole: BoardLength, first_number: Int) -
 
     length = deck.measure(piece.span)
     sawdust = min(deck.kerf, leftover - length)
-    cuts.push(Cut { number: first_number + at, span: piece.span, length, sawdust })
+    number = if piece.number > 0 { piece.number } else { first_number + at }
+    cuts.push(Cut { number, span: piece.span, length, sawdust, is_ticked: piece.is_ticked })
     leftover -= length + sawdust
   }
 
   (cuts, leftover)
 }
 
-// Every board, cut or not, in order. The cuts are numbered from 1, a board at a time, so that each
-// board goes on the saw once.
+// Every board, cut or not, in order. Until sawing starts, the cuts are numbered from 1, a board at
+// a time, so that each board goes on the saw once.
 pub fn cut_list(plan: Plan) -> List<SawnBoard> {
   claim is_permutation(result.map(sawn => sawn.id), plan.boards.keys())
   claim every sawn in result { follows(sawn, plan) }
   claim every sawn in result { sawn.leftover == plan.leftover(sawn.id) }
 
   // No number is repeated or skipped.
-  claim counts_up_from(1, all_cuts(result))
+  claim plan.is_sawing() or counts_up_from(1, all_cuts(result))
 
   var boards = List<SawnBoard>(), next_number = 1
   for id in plan.boards.keys().sorted() {
-    invariant counts_up_from(1, all_cuts(boards)) and next_number == all_cuts(boards).size + 1
+    invariant plan.is_sawing() or counts_up_from(1, all_cuts(boards))
+    invariant next_number == all_cuts(boards).size + 1
 
     sawn = saw(plan, id, next_number)
     next_number += sawn.cuts.size
@@ -104,6 +106,11 @@ pub fn cut_list(plan: Plan) -> List<SawnBoard> {
   }
 
   boards
+}
+
+// The number that the cut list gives each piece.
+pub fn numbers_by_span(plan: Plan) -> Map<Span, Int> {
+  Map.of(cut_list(plan).flat_map(sawn => sawn.cuts), cut => (cut.span, cut.number))
 }
 
 // Boards go by letters, from A to Z and then AA, so that nobody takes one for a cut's number.

@@ -91,6 +91,9 @@ pub fn Deck.row_width(self, row: Row) -> Int { min(@board_width, @width - row * 
 
 pub fn Deck.is_ripped(self, row: Row) -> Bool { @row_width(row) < @board_width }
 
+// The length and the width of the piece that covers a span.
+pub fn Deck.size_of(self, span: Span) -> (Int, Int) { (@measure(span), @row_width(span.row)) }
+
 pub fn Deck.has(self, span: Span) -> Bool {
   span.row < @row_count() and span.from < span.to <= @last_joist()
 }

@@ -1,3 +1,4 @@
+import ./cuts { cut_list }
 import ./deck { Deck, Joist, Row, Span }
 import ./lengths { foot }
 import ./plan { Plan }
@@ -18,4 +19,9 @@ pub fn plan_with(feet: [Int], deck: Deck = Deck {}) -> Plan {
   var plan = Plan(deck)
   for length in feet { plan.add_board(length * foot) }
   plan
+}
+
+// Each cut's number and row, in the cut list's order.
+pub fn numbered_rows(plan: Plan) -> List<(Int, Int)> {
+  cut_list(plan).flat_map(sawn => sawn.cuts.map(cut => (cut.number, Int(cut.span.row))))
 }

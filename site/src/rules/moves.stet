@@ -51,16 +51,29 @@ spec fn has_wood_for(plan: Plan, piece: Piece, recut: Span) -> Bool {
     or any id: BoardId { wood_in(plan, :pile(id)) >= plan.deck.measure(recut) }
 }
 
-// The pieces that meet at the joint would still be allowed, run into no other, and have the wood.
+// The pieces that meet at the joint aren't cut, would still be allowed, run into no other, and have
+// the wood.
 spec fn can_move(plan: Plan, row: Row, joist: Joist, to: Joist) -> Bool {
   every piece in plan.pieces {
     if ends_on(piece.span, row, joist) {
       moved = with_end_moved(piece.span, joist, to)
-      plan.deck.allows(moved) and has_wood_for(plan, piece, moved) and every other in plan.pieces {
-        ends_on(other.span, row, joist) or not other.span.overlaps(moved)
-      }
+      not piece.is_ticked
+        and plan.deck.allows(moved)
+        and has_wood_for(plan, piece, moved)
+        and every other in plan.pieces {
+          ends_on(other.span, row, joist) or not other.span.overlaps(moved)
+        }
     }
   }
+}
+
+// A cut piece that ends at a joint, which then can't move.
+pub fn cut_piece_at(plan: Plan, row: Row, joist: Joist) -> Piece? {
+  plan.pieces.first_where(piece => {
+    piece.is_ticked
+      and piece.span.row == row
+      and (piece.span.from == joist or piece.span.to == joist)
+  })
 }
 
 // A board is only bought if nothing in the pile will do, and so never if there are no `offers`.
@@ -83,6 +96,8 @@ pub fn move_joint(plan: Plan, row: Row, joist: Joist, to: Joist, offers: [Offer]
       }
     }
   }
+
+  if cut_piece_at(plan, row, joist) is some(piece) { fail Refusal.already_cut(piece.number) }
 
   spans = plan.pieces.map(piece => piece.span).filter(span => span.row == row)
   on_left = spans.first_where(span => span.to == joist)
@@ -124,7 +139,9 @@ pub fn move_joint(plan: Plan, row: Row, joist: Joist, to: Joist, offers: [Offer]
 spec fn can_grow(plan: Plan, span: Span, longer: Span) -> Bool {
   plan.deck.allows(longer)
     and (every other in plan.pieces { other.span == span or not other.span.overlaps(longer) })
-    and any piece in plan.pieces { piece.span == span and has_wood_for(plan, piece, longer) }
+    and any piece in plan.pieces {
+      piece.span == span and not piece.is_ticked and has_wood_for(plan, piece, longer)
+    }
 }
 
 // The piece that shrinks takes no wood away from the one that grows.
@@ -169,17 +186,8 @@ fn Move.lengthen(edit self, span: Span, longer: Span, offers: [Offer]) {
 
   @plan = @plan.recut(span, longer) catch :too_short {
     // Its own board has run out, so if there's wood for it, that's on another.
-    spec before = @plan
-    spec could_grow = can_grow(@plan, span, longer)
-    removed = @plan.remove(span)
-    prove if could_grow {
-      any id: BoardId {
-        id != removed.board and wood_in(before, :pile(id)) >= before.deck.measure(longer)
-      }
-    }
-
     source = wood_for(@plan, @plan.deck.measure(longer), offers) else fail Refusal.too_short
-    @new_board = @plan.lay(longer, source)
+    @new_board = @plan.swap(span, longer, source)
     return
   }
 }

@@ -101,6 +101,18 @@ test "a gap that was too short already doesn't stop a joint in its row from bein
   expect (move.row, move.to) == (0, 7) and move.plan.boards == plan.boards
 }
 
+test "a joint that a cut piece touches can't move, so staggering takes the other" {
+  var plan = jointed_in_the_middle(2, [16, 16, 16, 16])
+  (cut, number) = each((span(1, 0, 9), 3), (span(1, 9, 18), 4))
+  plan.tick(cut)
+  expect move_joint(plan, 1, 9, each(1, 8, 10)) fails Refusal.already_cut(number)
+
+  flag = Flag { row: 0, joist: 9, next_joist: 9 }
+  expect stagger(plan, flag, [])?.row == 0
+  plan.tick(span(0, 0, 9))
+  expect stagger(plan, flag, store.usual_offers()) is none
+}
+
 type SpareBays = Int where 0 <= it <= 3
 
 // A row with one joint, whose pieces may stop short of its ends, and their boards' spare bays.
@@ -167,6 +179,8 @@ data Laying {
   board: Int where 0 <= it <= 3,
 }
 
+type FewTicks = List<u8> where it.size <= 2
+
 type Feet = Int where 3 <= it <= 9
 type FewJoists = Int where 2 <= it <= 4
 type Sixteenths = Int where 0 <= it <= 2
@@ -201,7 +215,10 @@ fn could_move(plan: Plan, row: Row, joist: Joist, to: Joist) -> Bool {
       moved
     })
 
-    could_be_laid(pieces, plan)
+    is_fixed = plan.pieces.any(
+      it => it.is_ticked and it.span.row == row and [it.span.from, it.span.to].has(joist)
+    )
+    could_be_laid(pieces, plan) and not is_fixed
   })
 }
 
@@ -211,6 +228,7 @@ test "an end moves to just those joists that the rules and the wood allow" (
   min_joists: FewJoists,
   overhang: Sixteenths,
   kerf: Sixteenths,
+  ticks: FewTicks,
 ) {
   var plan = plan_with(feet, Deck { length: 9 * foot, min_joists, overhang, kerf })
   last = plan.deck.last_joist()
@@ -220,6 +238,8 @@ test "an end moves to just those joists that the rules and the wood allow" (
       continue
     }
   }
+
+  for at in ticks { plan.tick(plan.pieces.get(at % 8)?.span else continue) }
 
   for piece in plan.pieces {
     for joist in [piece.span.from, piece.span.to] {

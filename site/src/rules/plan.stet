@@ -4,6 +4,7 @@
 // there's no second record of it to forget when a piece is removed. Other modules can only change a
 // plan by the methods here, which all have to keep the claims below.
 import json { Json }
+import ./cuts { numbers_by_span }
 import ./deck { Deck, Span }
 import ./lengths { foot }
 
@@ -15,17 +16,30 @@ pub type BoardId = Size
 pub type Origin = on_hand | to_buy
 
 pub data Board { length: BoardLength, origin: Origin }
-pub data Piece { span: Span, board: BoardId }
+
+// A piece is ticked once it's been cut. Its `number` is 0 until sawing starts, since the cut list
+// numbers the pieces afresh at each change until then.
+pub data Piece { span: Span, board: BoardId, number: Size = 0, is_ticked: Bool = false }
 
 // A piece is cut from what's left of a board in the pile, or from a new board of some length.
 pub type Source = pile(BoardId) | store(BoardLength)
 
-pub type Refusal = off_the_deck | too_few_joists | already_covered | too_short | not_there | in_use
+pub type Refusal =
+  | off_the_deck
+  | too_few_joists
+  | already_covered
+  | too_short
+  | not_there
+  | in_use
+  | already_cut(number: Size)
+  | sawing_has_started
 
+// `last_number` is the highest that any piece has had since sawing started.
 pub type Plan {
   pub readonly deck: Deck,
   pub readonly boards: Map<BoardId, Board>,
   pub readonly pieces: List<Piece>,
+  pub readonly last_number: Size = 0,
 }
   // The deck's rows can be covered.
   claim @deck.has_room()
@@ -49,6 +63,17 @@ pub type Plan {
   // allow(slow-guard): There are about as many boards as pieces.
   claim every id, board in @boards {
     board.origin == :on_hand or @pieces.any(piece => piece.board == id)
+  }
+  // A board has been bought before anything is cut from it.
+  claim every piece in @pieces {
+    not piece.is_ticked or @boards[piece.board].origin == :on_hand
+  }
+  // Numbers are kept just while something has been sawn, and then every piece has its own.
+  claim (@last_number > 0) == @pieces.any(piece => piece.is_ticked)
+  claim every piece in @pieces { min(1, @last_number) <= piece.number <= @last_number }
+  // allow(slow-guard): The largest deck has only a few thousand pieces.
+  claim @last_number == 0 or every later in 0..@pieces.size {
+    every earlier in 0..later { @pieces[earlier].number != @pieces[later].number }
   }
   // No edit changes the deck. Another deck takes another plan, from `moved_to`.
   claim every method { @deck == old @deck }
@@ -112,6 +137,8 @@ pub fn Plan.length_of(self, source: Source) -> Int {
 }
 
 pub fn Plan.is_cut(self, id: BoardId) -> Bool { @pieces.any(piece => piece.board == id) }
+
+pub fn Plan.is_sawing(self) -> Bool { @last_number > 0 }
 
 pub fn Plan.is_bare(self, span: Span) -> Bool {
   not @pieces.any(piece => piece.span.overlaps(span))
@@ -179,7 +206,15 @@ pub fn Plan.lay(edit self, span: Span, source: Source) -> ignorable BoardId {
     == old (@deck.allows(span) and @is_bare(span) and @deck.measure(span) <= @length_of(source))
 
   claim if fails { identical(self, old self) }
-  claim if succeeds { @pieces == old @pieces + [Piece { span, board: result }] }
+
+  // Once sawing has started, its number is the next above all that have been used.
+  claim if succeeds {
+    @last_number == old (if @is_sawing() { @last_number + 1 } else { 0 })
+  }
+
+  claim if succeeds {
+    @pieces == old @pieces + [Piece { span, board: result, number: @last_number }]
+  }
 
   // The boards stay as they were, but for a new one if it's bought.
   claim every id, board in old @boards { @boards.get(id) == board }
@@ -203,16 +238,27 @@ pub fn Plan.lay(edit self, span: Span, source: Source) -> ignorable BoardId {
       == max(0, wood_in(old self, source) - @deck.measure(span) - @deck.kerf)
   }
 
+  @lay_numbered(span, source, if @is_sawing() { @last_number + 1 } else { 0 })
+}
+
+// Cuts the piece that covers a span from other wood, to cover `new_span` under the same number.
+pub fn Plan.swap(edit self, span: Span, new_span: Span, source: Source) -> ignorable BoardId {
+  removed = @remove(span)
+  @lay_numbered(new_span, source, removed.number)
+}
+
+fn Plan.lay_numbered(edit self, span: Span, source: Source, number: Size) -> BoardId {
   (id, board) = match source {
     :pile(picked) => (picked, @boards.get(picked) else fail Refusal.not_there)
     :store(length) => (@unused_id(), Board { length, origin: :to_buy })
   }
 
-  @put(Piece { span, board: id }, board)
+  @put(Piece { span, board: id, number }, board)
   id
 }
 
-// Adds a piece, and `board` as its board if the plan doesn't have that yet.
+// Adds a piece, and `board` as its board if the plan doesn't have that yet. Each board's pieces are
+// kept in the order of their numbers.
 fn Plan.put(edit self, piece: Piece, board: Board) {
   available = if @boards.has(piece.board) { @leftover(piece.board) } else { board.length }
 
@@ -222,13 +268,15 @@ fn Plan.put(edit self, piece: Piece, board: Board) {
   if @deck.measure(piece.span) > available { fail Refusal.too_short }
 
   if not @boards.has(piece.board) { @boards[piece.board] = board }
-  @pieces.push(piece)
+  next = @pieces.find_where(other => other.board == piece.board and other.number > piece.number)
+  @pieces.insert(next else @pieces.size, piece)
+  @last_number = max(@last_number, piece.number)
 }
 
-// Takes up the piece that covers a span. Any pieces that were cut from its offcut stay where they
-// are, and the board's one offcut grows.
+// Removes the piece that covers a span, unless it's been cut. Any pieces that come from its offcut
+// stay where they are, and the board's one offcut grows.
 pub fn Plan.remove(edit self, span: Span) -> ignorable Piece {
-  claim succeeds == (old @pieces).any(piece => piece.span == span)
+  claim succeeds == (old @pieces).any(piece => piece.span == span and not piece.is_ticked)
   claim if fails { identical(self, old self) }
   claim if succeeds { (old @pieces).has(result) and result.span == span }
   claim if succeeds { @pieces.size == old @pieces.size - 1 and @is_bare(span) }
@@ -253,6 +301,8 @@ pub fn Plan.remove(edit self, span: Span) -> ignorable Piece {
   }
 
   position = @pieces.find_where(piece => piece.span == span) else fail Refusal.not_there
+  if @pieces[position].is_ticked { fail Refusal.already_cut(@pieces[position].number) }
+
   removed = @pieces.remove(position)
   is_needed = @pieces.any(piece => piece.board == removed.board)
   if @boards[removed.board].origin == :to_buy and not is_needed {
@@ -262,10 +312,35 @@ pub fn Plan.remove(edit self, span: Span) -> ignorable Piece {
   removed
 }
 
+// Marks a piece as cut. The first tick fixes the numbers that the cut list has given.
+pub fn Plan.tick(edit self, span: Span) {
+  position = @pieces.find_where(piece => piece.span == span) else fail Refusal.not_there
+  if not @is_sawing() {
+    numbers = numbers_by_span(self)
+    for edit piece in @pieces { piece.number = numbers[piece.span] }
+    @last_number = @pieces.size
+  }
+
+  @pieces[position].is_ticked = true
+  @boards[@pieces[position].board].origin = :on_hand
+}
+
+// Says that a piece was never cut. Its board stays on hand.
+pub fn Plan.untick(edit self, span: Span) {
+  position = @pieces.find_where(piece => piece.span == span) else fail Refusal.not_there
+  @pieces[position].is_ticked = false
+
+  if not @pieces.any(piece => piece.is_ticked) {
+    for edit piece in @pieces { piece.number = 0 }
+    @last_number = 0
+  }
+}
+
 // The plan with one piece made longer or shorter, and still cut from the same board.
 pub fn Plan.recut(self, span: Span, new_span: Span) -> Plan {
   claim succeeds == any piece in @pieces {
     piece.span == span
+      and not piece.is_ticked
       and @deck.allows(new_span)
       and (every other in @pieces { other.span == span or not other.span.overlaps(new_span) })
       and wood_used(@deck, @pieces, piece.board) - @deck.measure(span) + @deck.measure(new_span)
@@ -304,30 +379,52 @@ pub fn Plan.recut(self, span: Span, new_span: Span) -> Plan {
 }
 
 // The same pile on another deck, with as many of the pieces that `keeps` accepts as still fit.
-pub fn Plan.moved_to(self, deck: Deck, keeps: fn(Span) -> Bool) -> Plan {
+// It's refused unless every cut piece stays, at the same size.
+pub fn Plan.moved_to(self, deck: Deck, keeps: fn(Piece) -> Bool) -> Plan {
   require deck.has_room()
   proved require deck.has_room()
-  claim result.deck == deck
-  claim every id, board in @boards { board.origin == :to_buy or result.boards.get(id) == board }
+  claim if succeeds { result.deck == deck }
+  claim if succeeds {
+    every id, board in @boards { board.origin == :to_buy or result.boards.get(id) == board }
+  }
 
   // No board or piece appears, and no piece moves or changes its board.
-  claim every id, board in result.boards { @boards.get(id) == board }
-  claim every piece in result.pieces { @pieces.has(piece) and keeps(piece.span) }
+  claim if succeeds {
+    every id, board in result.boards { @boards.get(id) == board }
+  }
+
+  claim if succeeds {
+    every piece in result.pieces { @pieces.has(piece) and keeps(piece) }
+  }
 
   // An accepted piece is only lost if the new deck doesn't allow it, or its board runs out there.
-  claim every piece in @pieces {
-    if keeps(piece.span) and deck.allows(piece.span) and not result.pieces.has(piece) {
-      wood_used(deck, result.pieces, piece.board) + deck.measure(piece.span)
-        > @boards[piece.board].length
+  claim if succeeds {
+    every piece in @pieces {
+      if keeps(piece) and deck.allows(piece.span) and not result.pieces.has(piece) {
+        wood_used(deck, result.pieces, piece.board) + deck.measure(piece.span)
+          > @boards[piece.board].length
+      }
+    }
+  }
+
+  if @is_sawing() and deck.kerf != @deck.kerf { fail Refusal.sawing_has_started }
+
+  ticked = @pieces.filter(piece => piece.is_ticked)
+  for piece in ticked {
+    if not (keeps(piece)
+        and deck.allows(piece.span)
+        and deck.size_of(piece.span) == @deck.size_of(piece.span)) {
+      fail Refusal.already_cut(piece.number)
     }
   }
 
   var on_hand = copy @boards
   on_hand.retain((_, board) => board.origin == :on_hand)
 
-  var moved = Plan { deck, boards: on_hand, pieces: [] }
+  // The cut pieces have their wood already, whatever their numbers.
+  var moved = Plan { deck, boards: on_hand, pieces: ticked, last_number: @last_number }
   for piece in @pieces {
-    if keeps(piece.span) {
+    if not piece.is_ticked and keeps(piece) {
       moved.put(piece, @boards[piece.board]) catch _ { continue }
     }
   }

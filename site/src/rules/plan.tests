@@ -1,5 +1,5 @@
 import ./cuts { cut_list }
-import ./helpers { plan_with, span }
+import ./helpers { numbered_rows, plan_with, span }
 import ./lengths { inch }
 import ./pile { pile }
 import ./shopping
@@ -59,6 +59,56 @@ test "a board can't be discarded once it's cut" {
   expect plan.discard_board(0) fails :in_use
   plan.discard_board(1)
   expect plan.boards.keys() == [0]
+}
+
+// Rows 0 and 2 are from board B, and row 1 is from board A.
+fn three_pieces() -> Plan {
+  var plan = plan_with([16, 16])
+  for row, board in [1, 0, 1] { plan.lay(span(row, 0, 3), :pile(board)) }
+  plan
+}
+
+test "the first tick keeps the cut list's numbers, and unticking it leaves no trace" {
+  var plan = three_pieces()
+  row = each(0..3)
+  plan.tick(span(row, 0, 3))
+  expect plan.is_sawing() and numbered_rows(plan) == [(1, 1), (2, 0), (3, 2)]
+  plan.untick(span(row, 0, 3))
+  expect plan == three_pieces()
+}
+
+test "while a piece is ticked, no number changes or comes back" {
+  var plan = three_pieces()
+  plan.tick(span(0, 0, 3))
+  plan.remove(span(2, 0, 3))
+  plan.lay(span(3, 0, 3), :pile(0))
+  expect numbered_rows(plan) == [(1, 1), (4, 3), (2, 0)]
+
+  plan = plan.recut(span(1, 0, 3), span(1, 0, 4))
+  expect numbered_rows(plan) == [(1, 1), (4, 3), (2, 0)]
+  plan.swap(span(1, 0, 4), span(1, 0, 4), :pile(1))
+  plan.lay(span(4, 0, 3), :pile(0))
+  expect numbered_rows(plan) == [(4, 3), (5, 4), (1, 1), (2, 0)]
+
+  plan.untick(span(0, 0, 3))
+  expect numbered_rows(plan) == [(1, 3), (2, 4), (3, 1), (4, 0)]
+}
+
+test "a cut piece can't be removed, swapped or recut" {
+  var plan = three_pieces()
+  cut = span(2, 0, 3)
+  plan.tick(cut)
+  expect plan.remove(cut) fails :already_cut(3)
+  expect plan.swap(cut, cut, :pile(0)) fails :already_cut(3)
+  expect plan.recut(cut, span(2, 0, 2)) fails :already_cut(3)
+}
+
+test "ticking a piece buys its board, and no other" {
+  var plan = plan_with([])
+  for row in 0..2 { plan.lay(span(row, 0, 3), :store(8 * foot)) }
+  plan.tick(span(1, 0, 3))
+  plan.untick(span(1, 0, 3))
+  expect plan.boards.values().map(board => board.origin) == [Origin.to_buy, Origin.on_hand]
 }
 
 // With few rows, joists and boards, the steps often meet on the same ones.

@@ -24,6 +24,23 @@ test "a saved plan that breaks a rule isn't read" {
   expect json.try_decode<Project>(saved.replace(good, bad)) is none
 }
 
+test "a save whose ticks and numbers don't agree isn't read" {
+  var plan = plan_with([16])
+  for row in 0..2 { plan.lay(span(row, 0, 3), :pile(0)) }
+  plan.tick(span(0, 0, 3))
+  saved = json.encode(Project { plan, offers: [] })
+  expect json.try_decode<Project>(saved)?.plan == plan
+
+  (good, bad) = each(
+    (`"number":2`, `"number":1`),
+    (`"number":2`, `"number":0`),
+    (`"last_number":2`, `"last_number":1`),
+    (`"is_ticked":true`, `"is_ticked":false`),
+    ("on_hand", "to_buy"),
+  )
+  expect json.try_decode<Project>(saved.replace(good, bad)) is none
+}
+
 test "a saved deck is only read if it has room for its shortest piece" {
   // A 4 foot deck on 16 inch centers has four joists.
   saved = json.encode(Project { plan: plan_with([16], Deck { length: 4 * foot }), offers: [] })

@@ -58,13 +58,16 @@ spec fn only_takes_up(before: Plan, after: Plan) -> Bool {
 }
 
 // Keeps the pieces that still make sense on the new deck, and gives the rest back to their boards.
+// It's refused if a cut piece would be among those, or would change its size.
 pub fn resized(plan: Plan, deck: Deck) -> Plan {
   proved require deck.has_room()
-  claim result.deck == deck and only_takes_up(plan, result)
+  claim if succeeds { result.deck == deck and only_takes_up(plan, result) }
 
   // Every gap that's left can be covered.
-  claim every gap: Span {
-    if stretches.is_gap(result, gap) { deck.allows(gap) }
+  claim if succeeds {
+    every gap: Span {
+      if stretches.is_gap(result, gap) { deck.allows(gap) }
+    }
   }
 
   joists_have_moved = deck.spacing != plan.deck.spacing
@@ -73,20 +76,25 @@ pub fn resized(plan: Plan, deck: Deck) -> Plan {
   old_end = plan.deck.last_joist()
   is_longer = deck.last_joist() > old_end
 
-  moved =
-    plan.moved_to(deck, span => not joists_have_moved and not (is_longer and span.to == old_end))
+  moved = plan.moved_to(
+    deck,
+    piece => not joists_have_moved and not (is_longer and piece.span.to == old_end),
+  )
   without_stubs(moved)
 }
 
 // A gap that's too short for any piece is opened up, by taking up the pieces beside it.
 fn without_stubs(plan: Plan) -> Plan {
-  claim result.deck == plan.deck and only_takes_up(plan, result)
-  claim every gap: Span {
-    if stretches.is_gap(result, gap) { plan.deck.allows(gap) }
+  claim if succeeds { result.deck == plan.deck and only_takes_up(plan, result) }
+  claim if succeeds {
+    every gap: Span {
+      if stretches.is_gap(result, gap) { plan.deck.allows(gap) }
+    }
   }
 
   stubs = stretches.stubs(plan)
-  plan.moved_to(plan.deck, span => {
+  plan.moved_to(plan.deck, piece => {
+    span = piece.span
     not stubs.any(stub => stub.row == span.row and (stub.from == span.to or stub.to == span.from))
   })
 }

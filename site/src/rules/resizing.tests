@@ -32,6 +32,31 @@ test "a stub takes up no piece in another row" {
     == [span(0, 4, 8), span(2, 4, 8)]
 }
 
+test "a cut piece has its wood before a lower number does" {
+  var plan = plan_with([8], Deck { kerf: 0 })
+  plan.lay(span(0, 0, 3), :pile(0))
+  plan.lay(span(1, 3, 6), :pile(0))
+  plan.tick(span(1, 3, 6))
+  expect resized(plan, Deck { kerf: 0, overhang: inch }).pieces.map(piece => piece.number) == [2]
+}
+
+test "a change is refused if a cut piece would come up, or change its length or width" {
+  var plan = plan_with([8], Deck { width: foot })
+  plan.lay(span(2, 15, 18), :pile(0))
+  plan.tick(span(2, 15, 18))
+  deck = plan.deck
+  changed = each(
+    Deck { ..deck, length: deck.length + 1 },
+    Deck { ..deck, length: 30 * foot },
+    Deck { ..deck, width: foot + 1 },
+    Deck { ..deck, gap: 0 },
+    Deck { ..deck, min_joists: 5 },
+  )
+  expect resized(plan, changed) fails :already_cut(1)
+  expect resized(plan, Deck { ..deck, kerf: 0 }) fails :sawing_has_started
+  expect resized(plan, Deck { ..deck, stagger: 1 }).pieces == plan.pieces
+}
+
 // A piece in one of the first four rows, and how much longer its board is. It shares the board of
 // the piece before it, if that can give it.
 data Laying {
@@ -95,7 +120,7 @@ fn pieces_that_stay(plan: Plan, deck: Deck) -> List<Piece> {
   (old_end, end) = (plan.deck.last_joist(), deck.last_joist())
 
   var fitting = List<Piece>()
-  for piece in plan.pieces {
+  for piece in plan.pieces.sorted_by(it => (not it.is_ticked, it.number)) {
     is_on_deck = piece.span.row < deck.row_count() and piece.span.to <= end
     is_long_enough = piece.span.to - piece.span.from + 1 >= deck.min_joists
     is_at_old_end = end > old_end and piece.span.to == old_end
@@ -114,12 +139,27 @@ fn pieces_that_stay(plan: Plan, deck: Deck) -> List<Piece> {
   })
 }
 
+// The numbers of the cut pieces that the change would take up, or make another length or width.
+fn in_the_way(plan: Plan, deck: Deck) -> List<Int> {
+  staying = pieces_that_stay(plan, deck)
+  plan.pieces.filter(it => it.is_ticked).filter_map(it => {
+    is_same = staying.has(it)
+      and deck.measure(it.span) == plan.deck.measure(it.span)
+      and deck.row_width(it.span.row) == plan.deck.row_width(it.span.row)
+    if is_same { none } else { some(Int(it.number)) }
+  })
+}
+
+type FewTicks = List<u8> where it.size <= 2
+
 test "a change to the deck keeps just the pieces that README.md says it keeps" (
   layings: [Laying; 12],
   levels: Levels,
   other_levels: Levels,
+  ticks: FewTicks,
 ) {
-  plan = plan_of(layings, deck_at(levels))
+  var plan = plan_of(layings, deck_at(levels))
+  for at in ticks { plan.tick(plan.pieces.get(at % 8)?.span else continue) }
 
   // The form changes one thing at a time. The first of these changes several.
   var decks: List<Deck> = [Deck { ..deck_at(other_levels), spacing: plan.deck.spacing }]
@@ -134,6 +174,19 @@ test "a change to the deck keeps just the pieces that README.md says it keeps" (
   }
 
   for deck in decks {
-    expect resized(plan, deck).pieces == pieces_that_stay(plan, deck)
+    is_new_blade = plan.pieces.any(it => it.is_ticked) and deck.kerf != plan.deck.kerf
+    kept = resized(plan, deck).pieces catch refusal {
+      expect if refusal is :already_cut(number) {
+        in_the_way(plan, deck).has(number)
+      } else {
+        is_new_blade
+      }
+
+      continue
+    }
+
+    expect not is_new_blade and in_the_way(plan, deck).is_empty()
+    expect kept.sorted_by(it => it.number)
+      == pieces_that_stay(plan, deck).sorted_by(it => it.number)
   }
 }

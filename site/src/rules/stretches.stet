@@ -19,7 +19,7 @@ pub spec fn is_gap(plan: Plan, span: Span) -> Bool {
 
 pub spec fn is_stretch(plan: Plan, stretch: Stretch) -> Bool {
   match stretch.board {
-    some(board) => plan.pieces.has(Piece { span: stretch.span, board })
+    some(board) => any piece in plan.pieces { piece.span == stretch.span and piece.board == board }
     none => is_gap(plan, stretch.span)
   }
 }

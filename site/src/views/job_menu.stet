@@ -56,7 +56,7 @@ fn bring_back() {
 
 fn remove_every_piece() {
   laid = job.plan
-  bare = laid.moved_to(laid.deck, _ => false)
+  bare = laid.moved_to(laid.deck, piece => piece.is_ticked)
   job.set_plan(bare, "Every board on hand is whole again, and there's nothing to buy. {undo_hint}")
   selection.select(none)
 }
