@@ -19,7 +19,7 @@ test "the figures follow what's laid" {
   // made eight cuts, and so taken an inch.
   expect figures(tab)[..2] == ["34%", "408' to go"]
   expect figures(tab)[2..6] == ["18 boards", "23 not used", "1 board", "$33.00"]
-  expect figures(tab)[6..] == [`23' 11"`, "From 5 boards"]
+  expect figures(tab)[6..] == [`23' 11"`, "From 5 boards", "0 of 22", "Numbers may change"]
 }
 
 test "Fill the rest covers the deck, as one step to undo" {

@@ -37,5 +37,17 @@ pub fn add_boards(tab: BrowserTab, count: Int, length: Str) {
 
 pub fn show_list(tab: BrowserTab, title: Str) { tab.click(css("[role=tab]", text: title)) }
 
+pub fn cut_rows(tab: BrowserTab) -> List<Text> {
+  tab.texts(css(".cut-table tbody td"))
+    .filter(cell => cell != "")
+    .chunks(6)
+    .map(row => row.join(" | "))
+}
+
+pub fn progress(tab: BrowserTab) -> Text { tab.texts(css(".progress")).join("") }
+
+// The cut list's numbers, in its order.
+pub fn numbers(tab: BrowserTab) -> Text { tab.texts(css(".cut-table tbody button")).join(" ") }
+
 // Strokes and rounding move an edge by up to a pixel or so.
 pub fn is_near(pixels: F64, wanted: F64) -> Bool { (pixels - wanted).abs() < 1.5 }

@@ -7,7 +7,7 @@ import ./rules/deck { Joist, Span }
 import ./rules/joints { Flag }
 import ./rules/lengths { in_feet }
 import ./rules/moves { Move }
-import ./rules/plan { BoardId, Plan }
+import ./rules/plan { BoardId, Plan, Refusal }
 import ./rules/planner
 import ./rules/stretches
 import ./selection
@@ -36,7 +36,7 @@ pub fn remove_selected() {
   board = target.board else return
 
   var plan = copy job.plan
-  plan.remove(target.span)
+  plan.remove(target.span) catch refusal { return refuse(refusal) }
   job.set_plan(plan, "Removed a piece from row {target.span.row + 1}. {whats_left(plan, board)}")
 }
 
@@ -55,22 +55,29 @@ pub fn fill_the_rest() {
 
 // Moves the end of a piece that's on `joist`, and keeps that piece selected.
 pub fn move_end(span: Span, joist: Joist, to: Joist) {
-  move = moves.move_joint(job.plan, span.row, joist, to) catch refusal {
-    return toasts.show(words.explain(refusal, job.deck), kind: :error)
-  }
+  move = moves.move_joint(job.plan, span.row, joist, to) catch refusal { return refuse(refusal) }
 
   make(move)
   selection.select(moves.with_end_moved(span, joist, to))
 }
 
 pub fn stagger(flag: Flag) {
-  move = moves.stagger(job.plan, flag, job.offers) else return toasts.show(
-    "Neither joint can move clear. Remove a piece, and try again.",
-    kind: :error,
-  )
-
+  move = moves.stagger(job.plan, flag, job.offers) else return toasts.show(why_stuck(flag), kind: :error)
   make(move)
 }
+
+fn why_stuck(flag: Flag) -> Text {
+  in_the_way = [(Int(flag.row), flag.joist), (flag.row + 1, flag.next_joist)]
+    .filter_map(((row, joist)) => moves.cut_piece_at(job.plan, row, joist))
+
+  match in_the_way {
+    [upper, lower] => "Neither joint can move, since #{upper.number} and #{lower.number} are already cut."
+    [piece] => "#{piece.number} is already cut, and the other joint can't move clear."
+    else => "Neither joint can move clear. Remove a piece, and try again."
+  }
+}
+
+fn refuse(refusal: Refusal) { toasts.show(words.explain(refusal, job.deck), kind: :error) }
 
 fn make(move: Move) {
   var news = "Moved a joint in row {move.row + 1} to joist {move.to + 1}."

@@ -14,7 +14,13 @@ var pointed_at: Source? = none
 pub var start = End.left
 
 pub live stretch = stretch_at(@place) else first_gap()
-pub live wood = choices.list(job.plan, job.offers, @stretch, @start)
+
+pub live cut =
+  job.sawn_boards.flat_map(sawn => sawn.cuts).first_where(it => @stretch?.span == it.span)
+
+// What wood is picked for. A cut piece can't be swapped.
+pub live target = if @cut?.is_ticked == true { none } else { @stretch }
+pub live wood = choices.list(job.plan, job.offers, @target, @start)
 pub live preview = @wood.first_where(choice => @pointed_at == choice.source)?.outcome
 
 fn stretch_at(wanted: Span?) -> Stretch? {

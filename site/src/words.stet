@@ -3,7 +3,7 @@ import ./rules/cuts { board_name }
 import ./rules/deck { Deck, Span }
 import ./rules/joints { Flag }
 import ./rules/lengths { in_feet, in_inches }
-import ./rules/plan { Board, BoardId, Refusal }
+import ./rules/plan { Board, BoardId, Plan, Refusal }
 import ./rules/store { Usd }
 
 pub fn joists(span: Span) -> Text { "{span.from + 1} to {span.to + 1}" }
@@ -35,6 +35,11 @@ pub fn board(described: Board) -> Text {
 
 pub fn named_board(id: BoardId, described: Board) -> Text {
   "{board_name(id)} ({board(described)})"
+}
+
+// How many of the pieces are cut.
+pub fn progress(plan: Plan) -> Text {
+  "{plan.pieces.count(piece => piece.is_ticked)} of {plan.pieces.size}"
 }
 
 pub fn dollars(amount: Usd) -> Text {

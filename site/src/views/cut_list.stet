@@ -10,11 +10,14 @@ import /site/src/rules/deck { Span }
 import /site/src/rules/lengths { in_feet, in_inches }
 import /site/src/selection
 import /site/src/words
+import ./tick { Tick }
 
-data CutRow { number: Int, board: Text, length: Int, row: Int, span: Span, note: Text }
+data CutRow { number: Int, board: Text, length: Int, row: Int, cut: Cut, note: Text }
 pub CutRow is fields.Fields
 
 live rows = job.sawn_boards.flat_map(sawn => sawn.cuts.map(cut => row_for(sawn, cut)))
+
+live tick_column = column("tick", "Cut", sortable: false, width: 48, has_data: false)
 
 live columns = [
   column("number", "No.", width: 68),
@@ -31,7 +34,7 @@ fn row_for(sawn: SawnBoard, cut: Cut) -> CutRow {
     board: words.named_board(sawn.id, sawn.board),
     length: cut.length,
     row: cut.span.row + 1,
-    span: cut.span,
+    cut,
     note: rip_note(cut.span) + what_comes_next(sawn, cut),
   }
 }
@@ -42,7 +45,8 @@ fn rip_note(span: Span) -> Text {
 }
 
 fn what_comes_next(sawn: SawnBoard, cut: Cut) -> Text {
-  if sawn.cuts.last() != cut { return "Cut #{cut.number + 1} from the offcut" }
+  next = sawn.cuts.first_where(other => other.number > cut.number and not other.is_ticked)
+  if next is some(other) { return "Cut #{other.number} from the offcut" }
   if sawn.leftover > 0 { return "{in_feet(sawn.leftover)} is left over" }
   if cut.sawdust == 0 { "Use its full length" } else { "Nothing is left" }
 }
@@ -53,15 +57,19 @@ fn cell_text(row: CutRow, field: Str) -> Text {
     "board" => row.board
     "length" => "{in_feet(row.length)} ({in_inches(row.length)})"
     "row" => "{row.row}"
-    "joists" => words.joists(row.span)
+    "joists" => words.joists(row.cut.span)
+    "tick" => if row.cut.is_ticked { "Yes" } else { "" }
     else => row.note
   }
 }
 
 fn download() {
+  // The tick comes last, so that a sheet which reads the other columns still finds them.
+  written = @columns[..] + [@tick_column]
+
   var file = csv.Writer.for_people(',')
-  file.write_row(@columns.map(it => it.label))
-  for row in @rows { file.write_row(@columns.map(it => cell_text(row, it.field))) }
+  file.write_row(written.map(it => it.label))
+  for row in @rows { file.write_row(written.map(it => cell_text(row, it.field))) }
   Files.download(File([file.take_text()], "cut-list.csv"))
 }
 
@@ -71,16 +79,17 @@ fn show_on_drawing(span: Span) {
 }
 
 pub view CutList() {
+  // Once the numbers are fixed, sorting by them would part a board's cuts.
   live table = data_table.table(
     @rows,
     row => "{row.number}",
-    @columns,
-    default_sort: "number",
+    [@tick_column] + @columns[..],
+    default_sort: if job.plan.is_sawing() { "" } else { "number" },
     is_paged: false,
   )
 
   <header>
-    <p>"Mark each board with its letter, and each piece with its number."</p>
+    <p>"Mark each board with its letter, and each piece with its number. Tick it once it's cut."</p>
     <button class="small screen-only" disabled={@rows.is_empty()} on.click={download()}>
       <Icon name={icons.download}/>"Download CSV"
     </button>
@@ -93,11 +102,13 @@ pub view CutList() {
     empty="Lay a piece, and its cut will be listed here."
   >
     view cell(row, field) {
-      if field == "number" {
+      if field == "tick" {
+        <Tick cut={row.cut} label="Piece {row.number} is cut"/>
+      } else if field == "number" {
         <button
           class="link"
           aria-label="Show piece {row.number}"
-          on.click={show_on_drawing(row.span)}
+          on.click={show_on_drawing(row.cut.span)}
         >
           "#{row.number}"
         </button>

@@ -87,7 +87,13 @@ fn change_deck(deck: Deck) {
     )
   }
 
-  plan = resized(job.plan, deck)
+  plan = resized(job.plan, deck) catch refusal {
+    return refuse(match refusal {
+      :already_cut(number) => "That would take up or resize #{number}, which is already cut."
+      else => words.explain(refusal, deck)
+    })
+  }
+
   lost = job.plan.pieces.size - plan.pieces.size
   var news = "The deck has {deck.row_count().with_noun("row", "rows")} on {joists} joists."
   if lost > 0 {

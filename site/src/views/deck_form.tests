@@ -178,3 +178,18 @@ test "whichever button a typed measurement moves, the click reaches it" {
   if is_finger { tab.tap(button) } else { tab.click(button) }
   expect tab.is_visible(outcome) and tab.value("Joist spacing") == `12"`
 }
+
+test "a tick lands even if a typed measurement moves the cut list" {
+  tab = open_tab("/")
+  tab.resize(1280, 2400)
+  tab.type("Deck width", "3")
+  if each(false, true) { tab.tap("Piece 1 is cut") } else { tab.click("Piece 1 is cut") }
+  expect tab.is_checked("Piece 1 is cut") and tab.value("Deck width") == "3'"
+}
+
+test "a press that's dragged off a tick doesn't tick it" {
+  tab = open_tab("/")
+  tab.resize(1280, 2400)
+  tab.drag("Piece 1 is cut", "Piece 3 is cut")
+  expect not tab.is_checked("Piece 1 is cut") and tab.is_disabled("Undo")
+}

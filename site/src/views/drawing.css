@@ -11,6 +11,10 @@ pattern path { fill: none; stroke: #4a2a0c1c; stroke-width: 0.8 }
 .piece text { fill: var(--ink-on-wood) }
 .cut-number { font-weight: 700 }
 
+/* A cut piece is hatched and has a tick, which both show in black and white. A plate keeps its label clear. */
+pattern line { stroke: var(--ink-on-wood); stroke-width: 1.2 }
+.plate { fill: var(--wood); stroke: var(--ground); stroke-width: 1 }
+
 .flag { fill: #e0201833; stroke: #d3170f; stroke-width: 2.5; pointer-events: none }
 
 .stretch { cursor: pointer; outline: none }
@@ -26,7 +30,8 @@ pattern path { fill: none; stroke: #4a2a0c1c; stroke-width: 0.8 }
 .preview text { fill: var(--ink-on-wood); font-weight: 700 }
 
 @media screen {
-  .piece.same-board .face { fill: #ffd966 }
+  .piece.same-board { --wood: #ffd966 }
+  .piece.same-board .face { fill: var(--wood) }
 }
 
 @media print {

@@ -35,7 +35,7 @@ pub view Drawing() {
       viewBox="0 0 {drawing_width} {@layout.height()}"
       font-size={@layout.font_size()}
     >
-      <Grain/>
+      <Patterns/>
       <Frame/>
       <text class="caption" x={drawing_width / 2.0} y={@layout.height() - footer / 2.0}>
         {words.caption(job.deck)}
@@ -54,10 +54,19 @@ view Block(area: Area, ...rect) {
   <rect x={area.x} y={area.y} width={area.width} height={area.height} .../>
 }
 
-view Grain() {
+view Patterns() {
   <defs>
     <pattern id="grain" width="240" height="31" patternUnits="userSpaceOnUse">
       <path d="M0 3q60-3 120 0t120 0M0 9q40 3 110 0t130 0M20 15q70-3 170 0M0 21q80 3 140 0t100 0M90 27q60-2 140 0"/>
+    </pattern>
+    <pattern
+      id="hatching"
+      width="7"
+      height="7"
+      patternUnits="userSpaceOnUse"
+      patternTransform="rotate(45)"
+    >
+      <line x1="3.5" x2="3.5" y2="7"/>
     </pattern>
   </defs>
 }
@@ -132,16 +141,21 @@ view LaidPiece(sawn: SawnBoard, cut: Cut) {
   is_label_below = area.height < font_size * 0.9
   label_y = if is_label_below { area.y + area.height + font_size * 0.7 } else { area.middle_y() }
 
-  <Selectable span={cut.span} kind="Piece">
+  (number, room_needed) = if cut.is_ticked { ("✓ #{cut.number}", 9.5) } else { ("#{cut.number}", 8.5) }
+  details = if area.width > font_size * room_needed { " {board_name(sawn.id)} · {in_feet(cut.length)}" } else { "" }
+  label_width = F64(number.char_count() + details.char_count() + 1) * font_size * 0.5
+
+  <Selectable span={cut.span} kind={if cut.is_ticked { "Cut piece" } else { "Piece" }}>
     <g
       class="piece {sawn.board.origin.name} shade-{sawn.id % 5}"
       class.same-board={selection.stretch?.board == sawn.id}
     >
       <Block class="face" area={area} rx="1.5"/>
-      <Block area={area} fill="url(#grain)"/>
+      <Block area={area} fill={if cut.is_ticked { "url(#hatching)" } else { "url(#grain)" }}/>
+      if cut.is_ticked { <Block class="plate" area={area.around_middle(label_width)}/> }
       <text class.below={is_label_below} x={area.middle_x()} y={label_y}>
-        <tspan class="cut-number">"#{cut.number}"</tspan>
-        if area.width > font_size * 8.5 { " {board_name(sawn.id)} · {in_feet(cut.length)}" }
+        <tspan class="cut-number">{number}</tspan>
+        {details}
       </text>
     </g>
   </Selectable>

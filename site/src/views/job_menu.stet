@@ -57,7 +57,8 @@ fn bring_back() {
 fn remove_every_piece() {
   laid = job.plan
   bare = laid.moved_to(laid.deck, piece => piece.is_ticked)
-  job.set_plan(bare, "Every board on hand is whole again, and there's nothing to buy. {undo_hint}")
+  kept = if bare.is_sawing() { "Only what's been cut stays" } else { "Every board on hand is whole again" }
+  job.set_plan(bare, "{kept}, and there's nothing to buy. {undo_hint}")
   selection.select(none)
 }
 

@@ -14,6 +14,10 @@ section :global(.cut-table td) { height: auto; padding-block: 0.3rem }
 section :global(td) { white-space: normal }
 section :global(td.joists) { white-space: nowrap }
 
+/* The whole of a tick's cell takes a press. */
+section :global(.cut-table td:has(.tick)) { position: relative }
+section :global(.cut-table .tick) { position: absolute; inset: 0; padding-inline-start: 0.2rem }
+
 h2 { margin-block-start: 1.5rem; break-after: avoid }
 
 @media screen {
@@ -21,8 +25,13 @@ h2 { margin-block-start: 1.5rem; break-after: avoid }
   section :global(.cut-table) { max-height: 75vh }
 }
 
-/* With no room for six columns, a cut's note goes under the rest. Cards would fit only three cuts on a phone. */
-@container (max-width: 42rem) {
+/* On paper the short columns give up their room, so that a note still fits on one line. */
+@media print {
+  section :global(.cut-table :is(th, td):is(:nth-child(1), :nth-child(2), :nth-child(5))) { width: 2.75rem !important; min-width: 0; padding-inline: 0.25rem }
+}
+
+/* With no room for seven columns, a cut's tick and note go under the rest. Cards would fit only three cuts on a phone. */
+@container (max-width: 45rem) {
   section :global(.cut-table :is(table, thead, tbody)) { display: block; min-width: 0 }
   section :global(.cut-table thead) { position: sticky; top: 0; z-index: 1 }
   section :global(.cut-table tr) { display: grid; grid-template-columns: 3.25rem 1fr 1.4fr 3.25rem 5rem }
@@ -30,8 +39,10 @@ h2 { margin-block-start: 1.5rem; break-after: avoid }
   section :global(.cut-table :is(th, td)) { width: auto; min-width: 0; height: auto; padding: 0.3rem 0.25rem; border: 0 }
   section :global(.cut-table th) { align-content: center }
   section :global(.cut-table th button) { gap: 0; margin-inline: 0; padding-inline: 0 }
-  section :global(.cut-table :is(th, td):nth-child(5)) { padding-inline: 1rem 0 }
-  section :global(.cut-table th:last-child) { display: none }
-  section :global(.cut-table td:last-child) { grid-column: 2 / -1; padding-top: 0; font-size: 0.8rem; color: var(--muted-foreground) }
+  section :global(.cut-table :is(th, td):nth-child(6)) { padding-inline: 1rem 0 }
+  section :global(.cut-table th:is(:first-child, :last-child)) { display: none }
+  section :global(.cut-table td:has(.tick)) { grid-area: 2 / 1; min-height: 2.75rem }
+  section :global(.cut-table .tick) { justify-content: end; padding-inline-end: 0.25rem }
+  section :global(.cut-table td:last-child) { grid-column: 2 / -1; align-content: center; padding-top: 0; font-size: 0.8rem; color: var(--muted-foreground) }
   section :global(.cut-table td:only-child) { grid-column: 1 / -1 }
 }

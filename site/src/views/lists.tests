@@ -1,6 +1,6 @@
 import json
 import test_tabs { BrowserTab, css, open_blank_tab, open_tab }
-import /site/src/helpers { fill_in, is_near, selected }
+import /site/src/helpers { cut_rows, fill_in, is_near, selected }
 import /site/src/rules/deck { Deck, Span }
 import /site/src/rules/example
 import /site/src/rules/lengths { foot, inch, parse }
@@ -8,13 +8,6 @@ import /site/src/rules/plan { Plan }
 import /site/src/rules/project { Project }
 
 with test_tabs
-
-fn cut_rows(tab: BrowserTab) -> List<Text> {
-  tab.texts(css(".cut-table tbody td"))
-    .filter(cell => cell != "")
-    .chunks(6)
-    .map(row => row.join(" | "))
-}
 
 test "the cut list follows each board through the saw" {
   tab = open_tab("/")
@@ -64,7 +57,7 @@ test "the download has every cut" {
   tab.click("Download CSV")
   lines = tab.downloads()[0].text().lines().map(line => Text(line))
   expect lines.size == 23
-  expect lines[22] == `22,AP (new 8'),"5' 4"" (64"")",9,15 to 19,"2' 7 7/8"" is left over"`
+  expect lines[22] == `22,AP (new 8'),"5' 4"" (64"")",9,15 to 19,"2' 7 7/8"" is left over",`
 }
 
 test "each board is shown adding up" {
@@ -114,8 +107,8 @@ test "a cut's joists are on one line, on a phone, a wide screen and paper" {
   tab = open_tab("/")
   tab.resize(width, 800)
   tab.set_printing(is_printing)
-  expect tab.texts(css(".cut-table td:nth-child(5)"))[..3] == ["1 to 13", "1 to 5", "15 to 19"]
-  cells = tab.bounding_boxes(css(".cut-table td:nth-child(5)"))
+  expect tab.texts(css(".cut-table td:nth-child(6)"))[..3] == ["1 to 13", "1 to 5", "15 to 19"]
+  cells = tab.bounding_boxes(css(".cut-table td:nth-child(6)"))
   expect is_near(cells[2].height, cells[0].height)
 }
 
@@ -156,8 +149,8 @@ test "at any width, every cell of the cut list is in sight and uncut, with its j
     tab.set_printing(is_printing)
     expect not tab.overflows_horizontally(css("html, .cut-table, .cut-table th, .cut-table td"))
 
-    line = tab.bounding_boxes(css(".cut-table td:nth-child(4) span"))[0].height
-    joists = tab.bounding_boxes(css(".cut-table td:nth-child(5) span"))
+    line = tab.bounding_boxes(css(".cut-table td:nth-child(5) span"))[0].height
+    joists = tab.bounding_boxes(css(".cut-table td:nth-child(6) span"))
     expect joists.all(box => is_near(box.height, line))
     expect cut_rows(tab).size == joists.size
   }

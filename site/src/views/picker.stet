@@ -77,7 +77,7 @@ view WoodButton(choice: Choice) {
           <Icon name={icons.triangle_alert}/><span class="sr-only">"Joint too close. "</span>
         }
         {describe(outcome, choice.length)}
-      } else if selection.stretch is not none {
+      } else if selection.target is not none {
         "Won't fit"
       }
     </span>

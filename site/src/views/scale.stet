@@ -15,6 +15,11 @@ pub data Area { x: F64, y: F64, width: F64, height: F64 }
 pub fn Area.middle_x(self) -> F64 { @x + @width / 2.0 }
 pub fn Area.middle_y(self) -> F64 { @y + @height / 2.0 }
 
+pub fn Area.around_middle(self, most_width: F64) -> Area {
+  width = min(@width, most_width)
+  Area { ..self, x: @middle_x() - width / 2.0, width }
+}
+
 // `factor` is the drawing's units to a sixteenth, and `left` is where the frame begins.
 pub type Scale { deck: Deck, factor: F64, left: F64 }
 

@@ -2,20 +2,21 @@
 import icons { Icon }
 import /site/src/job
 import /site/src/laying
-import /site/src/rules/cuts { board_name }
+import /site/src/rules/cuts { Cut, board_name }
 import /site/src/rules/deck { Span }
 import /site/src/rules/lengths { in_feet }
 import /site/src/rules/plan { BoardId }
 import /site/src/rules/stretches { End }
 import /site/src/selection
 import /site/src/words
+import ./tick { Tick }
 
 pub view SelectedStretch() {
   <div class="selected-stretch">
     if selection.stretch is some(stretch) {
       <h2 aria-live="polite">{words.place(stretch.span)}</h2>
       match stretch.board {
-        some(board) => <SelectedPiece span={stretch.span} board={board}/>
+        some(board) => if selection.cut is some(cut) { <SelectedPiece cut={cut} board={board}/> }
         none => <SelectedGap span={stretch.span}/>
       }
     } else {
@@ -47,11 +48,21 @@ view SelectedGap(span: Span) {
   </div>
 }
 
-view SelectedPiece(span: Span, board: BoardId) {
+view SelectedPiece(cut: Cut, board: BoardId) {
   <p>
-    <strong>{in_feet(job.deck.measure(span))}</strong>
-    " from board {board_name(board)}. Pick wood to swap it."
+    <strong>{in_feet(cut.length)}</strong>
+    " from board {board_name(board)}. "
+    if cut.is_ticked {
+      "#{cut.number} can't be swapped, moved or removed."
+    } else {
+      "Pick wood to swap it."
+    }
   </p>
+  <Tick cut={cut} label="#{cut.number} is cut">"#{cut.number} is cut"</Tick>
+  if not cut.is_ticked { <PlanningControls span={cut.span}/> }
+}
+
+view PlanningControls(span: Span) {
   <div class="controls">
     <EndMover span={span} end={:left}/>
     <EndMover span={span} end={:right}/>

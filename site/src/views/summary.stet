@@ -31,5 +31,12 @@ pub view Summary() {
       <dd>{in_feet(in_use.sum(sawn => sawn.leftover))}</dd>
       <dd>"From {in_use.count(sawn => sawn.leftover > 0).with_noun("board", "boards")}"</dd>
     </div>
+    <div>
+      <dt>"Pieces cut"</dt>
+      <dd class="progress">{words.progress(job.plan)}</dd>
+      <dd>
+        if job.plan.is_sawing() { "Numbers are fixed" } else { "Numbers may change" }
+      </dd>
+    </div>
   </dl>
 }

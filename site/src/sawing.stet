@@ -1,0 +1,32 @@
+// The things that someone does at the saw.
+import ./job
+import ./rules/cuts { Cut, board_name }
+import ./words
+
+pub fn set_ticked(cut: Cut, is_ticked: Bool) {
+  if is_ticked { tick(cut) } else { untick(cut) }
+}
+
+fn tick(cut: Cut) {
+  var plan = copy job.plan
+  plan.tick(cut.span)
+
+  var news = "#{cut.number} is cut, which makes {words.progress(plan)}."
+  for id, board in job.plan.boards {
+    if plan.boards[id].origin != board.origin { news += " Board {board_name(id)} is now on hand." }
+  }
+
+  job.set_plan(plan, news)
+}
+
+fn untick(cut: Cut) {
+  var plan = copy job.plan
+  plan.untick(cut.span)
+
+  var news = "#{cut.number} isn't cut."
+  if not plan.is_sawing() {
+    news += " Nothing is sawn, so the numbers follow the plan again."
+  }
+
+  job.set_plan(plan, news)
+}

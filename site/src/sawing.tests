@@ -1,0 +1,159 @@
+import test_tabs { css, open_blank_tab, open_tab }
+import ./helpers {
+  choose_from_job_menu, cut_rows, figures, fill_in, has_toast, news, numbers, progress, selected,
+  show_list, tab_with_new_job, whole_boards,
+}
+
+with test_tabs
+
+fn counting(from: Int, to: Int) -> Text {
+  List.filled_by(to - from + 1, at => "#{from + at}").join(" ")
+}
+
+test "while a piece is ticked the numbers stay, and none is used twice" {
+  tab = open_tab("/")
+  tab.click("Piece 3 is cut")
+  tab.reload()
+  expect tab.is_checked("Piece 3 is cut") and progress(tab) == "1 of 21"
+
+  tab.click("Show piece 1")
+  tab.click("Remove")
+  expect news(tab).ends_with("Board A is whole again.") and numbers(tab) == counting(2, 21)
+
+  for number in [22, 23] {
+    if number == 23 {
+      tab.click("Show piece 22")
+      tab.click("Remove")
+    }
+
+    tab.click("Gap: Row 9, joists 15 to 19")
+    tab.click(`Use 6' 7 3/4" offcut`)
+    expect numbers(tab) == "{counting(2, 8)} #{number} {counting(9, 21)}"
+    expect cut_rows(tab)[6].ends_with("Cut #{number} from the offcut")
+  }
+
+  tab.click("Piece 3 is cut")
+  expect numbers(tab) == counting(1, 21) and progress(tab) == "0 of 21"
+}
+
+test "a selected piece can be ticked, as one step to undo" {
+  tab = open_tab("/")
+  tab.click("Piece: Row 3, joists 15 to 19")
+  tab.click("#3 is cut")
+  expect news(tab) == "#3 is cut, which makes 1 of 21." and tab.is_checked("Piece 3 is cut")
+  expect tab.has_text(css(".selected-stretch"), "#3 can't be swapped, moved or removed.")
+  expect tab.is_disabled("Use 16' board") and not tab.is_visible("Remove")
+  expect cut_rows(tab)[1].ends_with("Cut #4 from the offcut")
+
+  tab.press("ctrl+z")
+  expect not tab.is_checked("#3 is cut") and not tab.is_checked("Piece 3 is cut")
+  expect tab.is_visible("Remove") and tab.is_disabled("Undo")
+}
+
+test "a swap on the filled example renumbers nothing" {
+  tab = open_tab("/")
+  tab.click("Fill the rest")
+  tab.click("Piece 3 is cut")
+  labels = tab.texts(css(".cut-number"))
+  tab.click("Show piece 1")
+  tab.click("Buy 20' board")
+  expect tab.is_visible("#1 is cut") and selected(tab) == "Row 1, joists 1 to 13"
+  expect tab.texts(css(".cut-number")) == labels[1..] + labels[..1]
+}
+
+test "a tick buys its board, and I bought these buys the rest" {
+  tab = tab_with_new_job()
+  fill_in(tab, "Deck length", `5' 4"`)
+  for feet in [20, 16] { tab.click("Buy {feet}' board") }
+  expect figures(tab)[5] == "$56.00"
+  tab.click("Piece 1 is cut")
+  expect news(tab).ends_with("Board A is now on hand.") and figures(tab)[5] == "$23.00"
+  tab.click("Piece 1 is cut")
+  expect figures(tab)[5] == "$23.00"
+
+  show_list(tab, "Shopping list")
+  tab.click("Buy the cheapest that will do")
+  expect figures(tab)[5] == "$11.50"
+  tab.click("I bought these")
+  expect figures(tab)[4..6] == ["0 boards", "$0.00"] and tab.is_disabled("I bought these")
+  show_list(tab, "Cut list")
+  expect cut_rows(tab).map(row => Text(row.first_bytes(12))) == ["#1 | A (20')", "#2 | B (8') "]
+  tab.click("Undo")
+  expect figures(tab)[5] == "$11.50"
+}
+
+test "a cut piece and its joints stay put, so Stagger moves the other joint" {
+  tab = open_tab("/")
+  tab.click("Piece 6 is cut")
+  tab.click("Cut piece: Row 7, joists 1 to 13")
+  tab.press("delete")
+  expect has_toast(tab, "#6 is already cut") and progress(tab) == "1 of 21"
+
+  tab.reload()
+  tab.click("Show piece 21")
+  tab.click("Move the left end {each("left", "right")}")
+  expect has_toast(tab, "#6 is already cut") and selected(tab) == "Row 7, joists 13 to 19"
+
+  tab.click("Stagger")
+  expect news(tab).starts_with("Moved a joint in row 6 to joist 15.")
+  for (number, joists) in [(4, "1 to 4"), (14, "4 to 15"), (20, "15 to 19")] {
+    tab.click("Show piece {number}")
+    expect selected(tab) == "Row 6, joists {joists}"
+  }
+
+  tab.click("Undo")
+  tab.click("Piece 14 is cut")
+  tab.click("Stagger")
+  expect has_toast(tab, "Neither joint can move, since #14 and #6 are already cut.")
+  expect tab.count(css(".flag")) == 1
+}
+
+test "a change to the deck that would disturb a cut piece is refused" {
+  tab = open_tab("/")
+  tab.click("Piece 10 is cut")
+  tab.click("More")
+  saved = tab.stored(:local, "deck-project")
+
+  (field, typed) = each(
+    ("End overhang", "1"),
+    ("Joist spacing", "12"),
+    ("Board width", "3 1/2"),
+    ("Deck length", "10"),
+  )
+  shown = tab.value(field)
+  fill_in(tab, field, typed)
+  expect has_toast(tab, "That would take up or resize #10, which is already cut.")
+  expect tab.stored(:local, "deck-project") == saved and tab.value(field) == shown
+}
+
+test "other pieces can come up round a cut one" {
+  tab = open_tab("/")
+  tab.click("Piece 10 is cut")
+  fill_in(tab, "Deck length", "20")
+  expect numbers(tab) == "#1 #2 #4 #6 #8 #10 #12 #14 #17 #19"
+  choose_from_job_menu(tab, "Remove every piece")
+  expect numbers(tab) == "#10" and news(tab).starts_with("Only what's been cut stays")
+  expect whole_boards(tab) == ["16' × 8", "14' × 5", "12' × 11", "10' × 6", "8' × 10"]
+}
+
+test "a finger can tick any cut on a phone, and the CSV and the printout show which" {
+  tab = open_blank_tab()
+  tab.add_touch_screen()
+  tab.resize(390, 800)
+  tab.visit("/")
+  expect tab.bounding_boxes(css(".cut-table .tick")).all(box => min(box.width, box.height) >= 44.0)
+  for number in [2, 3, 21, 21] { tab.tap("Piece {number} is cut") }
+  expect not tab.overflows_horizontally(css("html, .cut-table"))
+
+  tab.click("Download CSV")
+  lines = tab.downloads()[0].text().lines().map(line => Text(line))
+  expect lines[0].ends_with("No.,Board,Cut to,Row,Joists,Note,Cut")
+  expect lines.filter(line => line.ends_with(",Yes")) == lines[2..4]
+
+  tab.set_printing(true)
+  expect tab.bounding_boxes(css(".cut-table input:checked")).size == 2
+  expect tab.is_visible("Piece 2 is cut")
+    and tab.is_checked("Piece 2 is cut")
+    and tab.is_checked("Piece 3 is cut")
+  expect tab.texts(css(`.piece:has([fill*="hatching"]) .cut-number`)) == ["✓ #2", "✓ #3"]
+}
