@@ -7,7 +7,7 @@ import ./rules/deck { Joist, Span }
 import ./rules/joints { Flag }
 import ./rules/lengths { in_feet }
 import ./rules/moves { Move }
-import ./rules/plan { BoardId, Plan, Refusal }
+import ./rules/plan { Plan, Refusal, WoodId }
 import ./rules/planner
 import ./rules/stretches
 import ./selection
@@ -19,11 +19,11 @@ pub fn pick(choice: Choice) {
   outcome = choice.outcome else return
 
   var plan = copy job.plan
-  board = choices.pick(edit plan, target, choice.source, outcome)
+  wood = choices.pick(edit plan, target, choice.source, outcome)
 
   laid = "Laid {in_feet(outcome.length)} in row {outcome.span.row + 1}."
-  job.set_plan(plan, "{laid} {whats_left(plan, board)}")
-  if target.board is none { selection.select(next_gap(target.span)) }
+  job.set_plan(plan, "{laid} {whats_left(plan, wood)}")
+  if target.wood is none { selection.select(next_gap(target.span)) }
 }
 
 // What's left of this gap, or else the first gap after it.
@@ -33,11 +33,11 @@ fn next_gap(covered: Span) -> Span? {
 
 pub fn remove_selected() {
   target = selection.stretch else return
-  board = target.board else return
+  wood = target.wood else return
 
   var plan = copy job.plan
   plan.remove(target.span) catch refusal { return refuse(refusal) }
-  job.set_plan(plan, "Removed a piece from row {target.span.row + 1}. {whats_left(plan, board)}")
+  job.set_plan(plan, "Removed a piece from row {target.span.row + 1}. {whats_left(plan, wood)}")
 }
 
 pub fn fill_the_rest() {
@@ -62,16 +62,19 @@ pub fn move_end(span: Span, joist: Joist, to: Joist) {
 }
 
 pub fn stagger(flag: Flag) {
-  move = moves.stagger(job.plan, flag, job.offers) else return toasts.show(why_stuck(flag), kind: :error)
+  move =
+    moves.stagger(job.plan, flag, job.offers) else return toasts.show(why_stuck(flag), kind: :error)
   make(move)
 }
 
 fn why_stuck(flag: Flag) -> Text {
-  in_the_way = [(Int(flag.row), flag.joist), (flag.row + 1, flag.next_joist)]
-    .filter_map(((row, joist)) => moves.cut_piece_at(job.plan, row, joist))
+  in_the_way = [(Int(flag.row), flag.joist), (flag.row + 1, flag.next_joist)].filter_map(
+    ((row, joist)) => moves.cut_piece_at(job.plan, row, joist)
+  )
 
   match in_the_way {
-    [upper, lower] => "Neither joint can move, since #{upper.number} and #{lower.number} are already cut."
+    [upper, lower] =>
+      "Neither joint can move, since #{upper.number} and #{lower.number} are already cut."
     [piece] => "#{piece.number} is already cut, and the other joint can't move clear."
     else => "Neither joint can move clear. Remove a piece, and try again."
   }
@@ -81,15 +84,17 @@ fn refuse(refusal: Refusal) { toasts.show(words.explain(refusal, job.deck), kind
 
 fn make(move: Move) {
   var news = "Moved a joint in row {move.row + 1} to joist {move.to + 1}."
-  if move.new_board is some(id) {
+  if move.new_wood is some(wood) {
+    id = wood.board
     news += " The piece that grew now comes from board {words.named_board(id, move.plan.boards[id])}."
   }
 
   job.set_plan(move.plan, news)
 }
 
-fn whats_left(plan: Plan, id: BoardId) -> Text {
-  (name, leftover) = (board_name(id), plan.leftover(id))
+fn whats_left(plan: Plan, wood: WoodId) -> Text {
+  id = wood.board
+  (name, leftover) = (board_name(id), plan.leftover(wood))
   if not plan.boards.has(id) { return "Board {name} is off the shopping list." }
   if not plan.is_cut(id) { return "Board {name} is whole again." }
   if leftover == 0 { return "Board {name} is used up." }

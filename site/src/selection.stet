@@ -29,7 +29,7 @@ fn stretch_at(wanted: Span?) -> Stretch? {
   stretches.in_row(job.plan, span.row).first_where(other => other.span.overlaps(span))
 }
 
-fn first_gap() -> Stretch? { Stretch { span: try job.gaps.first(), board: none } }
+fn first_gap() -> Stretch? { Stretch { span: try job.gaps.first(), wood: none } }
 
 // With none, the selection is the first gap.
 pub fn select(span: Span?) {

@@ -1,5 +1,5 @@
 // Changes the boards to buy for the cheapest lengths that will give the same pieces.
-import ./plan { Board, BoardId, BoardLength, Plan, keeps_deck_and_pile, wood_used }
+import ./plan { Board, BoardId, BoardLength, Plan, WoodId, keeps_deck_and_pile, wood_used }
 import ./shopping { cents_for, cents_to_pay }
 import ./store { Offer, sells }
 
@@ -37,7 +37,7 @@ fn best_length(current: BoardLength, needed: Int, offers: [Offer]) -> BoardLengt
 
 // The board is still to be bought, in the best length for its pieces and the saw cuts between them.
 spec fn is_bought_best(id: BoardId, before: Plan, after: Plan, offers: [Offer]) -> Bool {
-  needed = wood_used(before.deck, before.pieces, id) - before.deck.kerf
+  needed = wood_used(before.deck, before.pieces, WoodId { board: id }) - before.deck.kerf
 
   after.boards.get(id) is some(board)
     and board.origin == :to_buy

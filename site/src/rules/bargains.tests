@@ -9,7 +9,7 @@ import ./store { Usd, usual_offers }
 fn changed_to(feet: Int, offers: [Offer]) -> Int {
   var plan = plan_with([])
   id = plan.lay(span(0, 0, 4), :store(feet * foot))
-  at_cheapest(plan, offers).boards[id].length / foot
+  at_cheapest(plan, offers).boards[id.board].length / foot
 }
 
 fn offer(feet: Int, dollars: Int) -> Offer {
@@ -36,7 +36,7 @@ test "a board needs a saw cut between its pieces, and none after the last" {
   var plan = plan_with([], Deck { length: 4 * foot, kerf })
   id = plan.lay(span(0, 0, 3), :store(20 * foot))
   for row in 1..rows { plan.lay(span(row, 0, 3), :pile(id)) }
-  expect at_cheapest(plan, [offer(4, 1), offer(8, 2), offer(10, 3)]).boards[id].length
+  expect at_cheapest(plan, [offer(4, 1), offer(8, 2), offer(10, 3)]).boards[id.board].length
     == feet * foot
 }
 

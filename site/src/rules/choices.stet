@@ -2,7 +2,7 @@
 import ./deck { Joist, Span }
 import ./joints
 import ./pile { pile }
-import ./plan { BoardId, Plan, Source, keeps_deck_and_pile }
+import ./plan { Plan, Source, WoodId, keeps_deck_and_pile }
 import ./store { Offer }
 import ./stretches { End, Stretch, cut_back, is_stretch }
 
@@ -20,7 +20,7 @@ spec fn foretells(outcome: Outcome, plan: Plan, target: Stretch, wood: Int) -> B
   piece.row == stretch.row
     and stretch.from <= piece.from
     and piece.to <= stretch.to
-    and (if target.board is none {
+    and (if target.wood is none {
       piece.joist_count() >= plan.deck.min_joists
     } else {
       piece == stretch
@@ -37,8 +37,8 @@ spec fn is_flagged_inside(plan: Plan, stretch: Span, joist: Int) -> Bool {
   stretch.from < joist < stretch.to and joints.is_near_joint(plan, stretch.row, joist)
 }
 
-spec fn is_own_board(source: Source, target: Stretch) -> Bool {
-  source is :pile(id) and target.board == id
+spec fn is_own_wood(source: Source, target: Stretch) -> Bool {
+  source is :pile(id) and target.wood == id
 }
 
 // A choice has a true outcome, or else its wood really won't fit.
@@ -46,11 +46,11 @@ spec fn is_truthful(listed: Choice, plan: Plan, target: Stretch?, start: End) ->
   if listed.length != plan.length_of(listed.source) { return false }
   stretch = target else return listed.outcome is none
 
-  not is_own_board(listed.source, stretch) and match listed.outcome {
+  not is_own_wood(listed.source, stretch) and match listed.outcome {
     some(outcome) => foretells(outcome, plan, stretch, listed.length)
-      and (stretch.board is not none
+      and (stretch.wood is not none
         or cut_back(plan.deck, stretch.span, listed.length, start) == outcome.span)
-    none if stretch.board is none => cut_back(plan.deck, stretch.span, listed.length, start) is none
+    none if stretch.wood is none => cut_back(plan.deck, stretch.span, listed.length, start) is none
     none => listed.length < plan.deck.measure(stretch.span)
   }
 }
@@ -65,8 +65,8 @@ pub fn list(plan: Plan, offers: [Offer], target: Stretch?, start: End) -> List<C
   claim every listed in result { is_truthful(listed, plan, target, start) }
 
   // No wood is hidden, but for scraps and the piece's own offcut.
-  claim every id: BoardId {
-    if plan.leftover(id) > 0 and not plan.deck.is_scrap(plan.leftover(id)) and target?.board != id {
+  claim every id: WoodId {
+    if plan.leftover(id) > 0 and not plan.deck.is_scrap(plan.leftover(id)) and target?.wood != id {
       has_from_pile(result, plan.leftover(id))
     }
   }
@@ -80,24 +80,24 @@ pub fn list(plan: Plan, offers: [Offer], target: Stretch?, start: End) -> List<C
   for at, stock in in_pile {
     invariant every done in in_pile[..at] {
       plan.deck.is_scrap(done.length)
-        or target?.board == done.board
+        or target?.wood == done.wood
         or has_from_pile(found, done.length)
     }
 
     // To swap a piece for its own offcut would change nothing.
-    if plan.deck.is_scrap(stock.length) or target?.board == stock.board { continue }
+    if plan.deck.is_scrap(stock.length) or target?.wood == stock.wood { continue }
 
     kind: Kind = if stock.is_offcut { :offcut } else { :whole }
     match found.find_where(it => it.kind == kind and it.length == stock.length) {
       some(position) => found[position].count += 1
-      none => found.push(choice(plan, kind, :pile(stock.board), target, start))
+      none => found.push(choice(plan, kind, :pile(stock.wood), target, start))
     }
   }
 
   for offer in offers {
     invariant every done in in_pile {
       plan.deck.is_scrap(done.length)
-        or target?.board == done.board
+        or target?.wood == done.wood
         or has_from_pile(found, done.length)
     }
 
@@ -111,7 +111,7 @@ pub fn list(plan: Plan, offers: [Offer], target: Stretch?, start: End) -> List<C
 
 fn choice(plan: Plan, kind: Kind, source: Source, target: Stretch?, start: End) -> Choice {
   claim result.kind == kind and result.source == source and result.length == plan.length_of(source)
-  claim if not (target is some(stretch) and is_own_board(source, stretch)) {
+  claim if not (target is some(stretch) and is_own_wood(source, stretch)) {
     is_truthful(result, plan, target, start)
   }
 
@@ -125,7 +125,7 @@ fn foresee(plan: Plan, wood: Int, target: Stretch?, start: End) -> Outcome? {
   }
 
   stretch = try target
-  span = match stretch.board {
+  span = match stretch.wood {
     some(_) => stretch.span
     none => try cut_back(plan.deck, stretch.span, wood, start)
   }
@@ -143,14 +143,14 @@ fn adds_flag(plan: Plan, piece: Span, stretch: Span) -> Bool {
   })
 }
 
-// Lays the piece that was foreseen, in the gap or in place of the old piece, and returns its board.
-pub fn pick(edit plan: Plan, target: Stretch, source: Source, outcome: Outcome) -> BoardId {
+// Lays the piece that was foreseen, in the gap or in place of the old piece, and returns its wood.
+pub fn pick(edit plan: Plan, target: Stretch, source: Source, outcome: Outcome) -> WoodId {
   spec was_listed = old (is_stretch(plan, target)
       and foretells(outcome, plan, target, plan.length_of(source)))
-    and not is_own_board(source, target)
+    and not is_own_wood(source, target)
     and not (old plan.pieces).any(piece => piece.span == target.span and piece.is_ticked)
   claim if was_listed {
-    succeeds and any piece in plan.pieces { piece.span == outcome.span and piece.board == result }
+    succeeds and any piece in plan.pieces { piece.span == outcome.span and piece.wood() == result }
   }
 
   claim if was_listed and succeeds { plan.leftover(result) == outcome.leftover }
@@ -162,7 +162,7 @@ pub fn pick(edit plan: Plan, target: Stretch, source: Source, outcome: Outcome) 
   claim every piece in plan.pieces { piece.span == outcome.span or (old plan.pieces).has(piece) }
 
   spec before = plan
-  board = if target.board is none {
+  wood = if target.wood is none {
     plan.lay(outcome.span, source)
   } else {
     plan.swap(target.span, outcome.span, source)
@@ -193,5 +193,5 @@ pub fn pick(edit plan: Plan, target: Stretch, source: Source, outcome: Outcome) 
     joints.new_joint_is_flagged(before, plan, span.row, span.to)
   }
 
-  board
+  wood
 }

@@ -1,6 +1,6 @@
 // The cut list, which follows each board through the saw, and accounts for all of its length.
 import ./deck { Deck, Span }
-import ./plan { Board, BoardId, BoardLength, Piece, Plan }
+import ./plan { Board, BoardId, BoardLength, Piece, Plan, WoodId }
 
 // One piece, and the wood that the saw takes as it's cut off.
 pub data Cut { number: Int, span: Span, length: Int, sawdust: Int, is_ticked: Bool = false }
@@ -44,7 +44,7 @@ fn saw(plan: Plan, id: BoardId, first_number: Int) -> SawnBoard {
   claim plan.is_sawing() or counts_up_from(first_number, result.cuts)
 
   // What comes off the saw is the offcut that the pile offers.
-  claim result.leftover == plan.leftover(id)
+  claim result.leftover == plan.leftover(WoodId { board: id })
 
   board = plan.boards[id]
   pieces = plan.pieces.filter(piece => piece.board == id)
@@ -90,7 +90,7 @@ fn cut_off(deck: Deck, pieces: [Piece], whole: BoardLength, first_number: Int) -
 pub fn cut_list(plan: Plan) -> List<SawnBoard> {
   claim is_permutation(result.map(sawn => sawn.id), plan.boards.keys())
   claim every sawn in result { follows(sawn, plan) }
-  claim every sawn in result { sawn.leftover == plan.leftover(sawn.id) }
+  claim every sawn in result { sawn.leftover == plan.leftover(WoodId { board: sawn.id }) }
 
   // No number is repeated or skipped.
   claim plan.is_sawing() or counts_up_from(1, all_cuts(result))

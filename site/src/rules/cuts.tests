@@ -1,11 +1,11 @@
-import ./helpers { plan_with, span }
+import ./helpers { own, plan_with, span }
 import ./lengths { foot }
 
 test "cuts are numbered a board at a time" {
   var plan = plan_with([16, 10, 12])
-  plan.lay(span(0, 0, 9), :pile(2))
-  plan.lay(span(1, 0, 6), :pile(0))
-  plan.lay(span(2, 0, 3), :pile(0))
+  plan.lay(span(0, 0, 9), :pile(own(2)))
+  plan.lay(span(1, 0, 6), :pile(own(0)))
+  plan.lay(span(2, 0, 3), :pile(own(0)))
 
   boards = cut_list(plan)
   expect boards.map(sawn => sawn.leftover) == [4 * foot - 4, 10 * foot, 0]

@@ -3,11 +3,11 @@
 import ./deck { Deck, Joist, Span }
 import ./joints
 import ./pile { pile }
-import ./plan { BoardId, Plan, Source, wood_in, wood_used }
+import ./plan { Plan, Source, WoodId, wood_in, wood_used }
 import ./store { Offer }
 
-// A length of wood and the pieces to cut from it. `board` is none if it has to be bought.
-pub data Wood { board: BoardId?, length: Int, used: Int = 0, spans: List<Span> = [] }
+// A length of wood and the pieces to cut from it. `id` is none if it has to be bought.
+pub data Wood { id: WoodId?, length: Int, used: Int = 0, spans: List<Span> = [] }
 
 pub fn Wood.left(self) -> Int { max(0, @length - @used) }
 
@@ -20,7 +20,7 @@ pub type Draft {
 }
   claim every offer in @offers { offer.is_sold }
   claim every wood in @woods { holds_its_pieces(wood, @deck) }
-  claim every wood in @woods { wood.board is not none or store.sells(@offers, wood.length) }
+  claim every wood in @woods { wood.id is not none or store.sells(@offers, wood.length) }
   claim every later in 0..@woods.size {
     every earlier in 0..later { are_separate(@woods[earlier], @woods[later]) }
   }
@@ -45,9 +45,9 @@ spec fn is_clear_of(spans: [Span], span: Span) -> Bool {
   every other in spans { not other.overlaps(span) }
 }
 
-// Two woods are neither the same board, nor meant for the same part of the deck.
+// Two woods are neither the same wood, nor meant for the same part of the deck.
 spec fn are_separate(wood: Wood, other: Wood) -> Bool {
-  (wood.board is none or wood.board != other.board)
+  (wood.id is none or wood.id != other.id)
     and every span in other.spans { is_clear_of(wood.spans, span) }
 }
 
@@ -56,7 +56,7 @@ pub spec fn Draft.is_bare(self, span: Span) -> Bool {
 }
 
 pub spec fn is_in_pile(wood: Wood, plan: Plan) -> Bool {
-  if wood.board is some(id) { wood.length > 0 and wood.length == wood_in(plan, :pile(id)) }
+  if wood.id is some(id) { wood.length > 0 and wood.length == wood_in(plan, :pile(id)) }
 }
 
 // The draft only counts on wood that the plan has, and keeps off the plan's pieces.
@@ -74,9 +74,9 @@ pub spec fn Draft.adds_only_in(self, areas: [Span], earlier: Draft) -> Bool {
       if earlier.is_bare(span) and is_clear_of(areas, span) { @is_bare(span) }
     })
     and every position, wood in @woods {
-      wood.board is none
+      wood.id is none
         or (position < earlier.woods.size
-          and wood.board == earlier.woods[position].board
+          and wood.id == earlier.woods[position].id
           and wood.length == earlier.woods[position].length)
     }
 }
@@ -100,7 +100,7 @@ pub fn Draft.new(plan: Plan, offers: [Offer]) -> Draft {
   Draft {
     deck: plan.deck,
     offers: offers.filter(offer => offer.is_sold),
-    woods: usable.map(stock => Wood { board: stock.board, length: stock.length }),
+    woods: usable.map(stock => Wood { id: stock.wood, length: stock.length }),
     joints: List.filled_by(plan.deck.row_count(), row => joints.in_row(plan, row)),
   }
 }
@@ -112,7 +112,7 @@ pub fn Draft.cut(edit self, span: Span, pick: Pick) {
   position = match pick {
     :have(found) => found
     :buy(offer) => {
-      @woods.push(Wood { board: none, length: offer.length })
+      @woods.push(Wood { id: none, length: offer.length })
       @woods.size - 1
     }
   }
@@ -142,7 +142,7 @@ pub fn Draft.has_joint_near(self, row: Int, joist: Joist, rows_away: Int, bays: 
 // The cheapest board that holds a new wood's pieces, which may not be the one that was first
 // picked.
 pub fn Draft.offer_for(self, wood: Wood) -> Offer {
-  proved require @woods.has(wood) and wood.board is none
+  proved require @woods.has(wood) and wood.id is none
   claim never panics
   claim @offers.has(result) and wood.used <= result.length + @deck.kerf
 
@@ -171,7 +171,7 @@ pub fn Draft.lay_on(self, edit plan: Plan) {
       every span in @woods[later].spans { plan.is_bare(span) }
     }
 
-    source: Source = match wood.board {
+    source: Source = match wood.id {
       some(id) => :pile(id)
       none => :store(@offer_for(wood).length)
     }
@@ -191,19 +191,19 @@ fn lay_all(edit plan: Plan, spans: [Span], wood: Source) {
   for at, span in spans {
     invariant only_cuts(wood, spans[..at], old plan, plan)
     invariant wood_for(plan.deck, spans[at..]) <= wood_in(plan, source) + plan.deck.kerf
-    invariant source == wood or (source is :pile(id) and not (old plan.boards).has(id))
+    invariant source == wood or (source is :pile(id) and not (old plan.boards).has(id.board))
 
     prove wood_for(plan.deck, spans[at + 1..]) >= 0
     prove wood_for(plan.deck, spans[at..])
       == plan.deck.measure(span) + plan.deck.kerf + wood_for(plan.deck, spans[at + 1..])
     spec before = plan
-    board = plan.lay(span, source)
-    prove every id: BoardId {
-      id == board
+    used = plan.lay(span, source)
+    prove every id: WoodId {
+      id == used
         or wood_used(plan.deck, plan.pieces, id) == wood_used(before.deck, before.pieces, id)
     }
 
-    source = :pile(board)
+    source = :pile(used)
   }
 }
 
@@ -212,8 +212,9 @@ spec fn only_cuts(wood: Source, spans: [Span], before: Plan, after: Plan) -> Boo
     and before.pieces.is_prefix_of(after.pieces)
     and (every piece in after.pieces { before.pieces.has(piece) or spans.has(piece.span) })
     and (every id, board in before.boards { after.boards.get(id) == board })
-    and (every id, _ in before.boards {
+    and (every id: WoodId {
       wood == :pile(id)
+        or not before.boards.has(id.board)
         or wood_used(after.deck, after.pieces, id) == wood_used(before.deck, before.pieces, id)
     })
     and every id, board in after.boards {

@@ -1,7 +1,7 @@
 // The job that a first visit shows: a deck that's partly laid, with one joint to put right.
 import ./deck { Deck, Joist, Span }
 import ./lengths { foot }
-import ./plan { BoardId, Plan }
+import ./plan { BoardId, Plan, WoodId }
 import ./project { Project }
 import ./store { usual_offers }
 
@@ -32,7 +32,7 @@ fn partly_laid() -> Plan {
   for row, pieces in rows_laid {
     var from: Joist = 0
     for (to, board) in pieces {
-      example.lay(Span { row, from, to }, :pile(board)) catch _ {
+      example.lay(Span { row, from, to }, :pile(WoodId { board })) catch _ {
         panic("the example breaks a rule")
       }
 

@@ -1,9 +1,12 @@
 import ./cuts { cut_list }
 import ./deck { Deck, Joist, Row, Span }
 import ./lengths { foot }
-import ./plan { Plan }
+import ./plan { BoardId, Plan, WoodId }
 
 pub fn span(row: Row, from: Joist, to: Joist) -> Span { Span { row, from, to } }
+
+// A board's own wood.
+pub fn own(board: BoardId) -> WoodId { WoodId { board } }
 
 // Makes a generated deck into one that a plan can have, with no more than so many rows.
 pub fn with_room(deck: Deck, rows: Int) -> Deck {

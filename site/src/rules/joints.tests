@@ -1,9 +1,9 @@
 import ./deck { Deck }
-import ./helpers { plan_with, span }
+import ./helpers { own, plan_with, span }
 
 fn rows_ending_at(joists: [Joist], deck: Deck = Deck {}) -> Plan {
   var plan = plan_with(joists.map(_ => 24), deck)
-  for row, joist in joists { plan.lay(span(row, 0, joist), :pile(row)) }
+  for row, joist in joists { plan.lay(span(row, 0, joist), :pile(own(row))) }
   plan
 }
 
@@ -23,6 +23,6 @@ test "the ends of the deck, and joints two rows apart, aren't flagged" {
 
 test "a joint is flagged once, though two pieces end there" {
   var plan = rows_ending_at([9, 9])
-  plan.lay(span(1, 9, 12), :pile(1))
+  plan.lay(span(1, 9, 12), :pile(own(1)))
   expect flags(plan).size == 1
 }

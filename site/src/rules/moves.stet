@@ -2,12 +2,14 @@
 import ./deck { Joist, Row, Span }
 import ./joints { Flag }
 import ./pile { pile }
-import ./plan { BoardId, Piece, Plan, Refusal, Source, keeps_deck_and_pile, wood_in, wood_used }
+import ./plan {
+  BoardId, Piece, Plan, Refusal, Source, WoodId, keeps_deck_and_pile, wood_in, wood_used,
+}
 import ./store { Offer }
 import ./stretches
 
-// The plan after a move. `new_board` is there if the piece that grew had to take another board.
-pub data Move { plan: Plan, row: Row, to: Joist, new_board: BoardId? = none }
+// The plan after a move. `new_wood` is there if the piece that grew had to take other wood.
+pub data Move { plan: Plan, row: Row, to: Joist, new_wood: WoodId? = none }
 
 pub fn with_end_moved(span: Span, joist: Joist, to: Joist) -> Span {
   if span.from == joist { Span { ..span, from: to } } else { Span { ..span, to } }
@@ -26,7 +28,7 @@ spec fn moves_only(joist: Joist, plan: Plan, move: Move) -> Bool {
       if ends_on(piece.span, move.row, joist) {
         any now in move.plan.pieces {
           now.span == with_end_moved(piece.span, joist, move.to)
-            and (now.board == piece.board or move.new_board == now.board)
+            and (now.wood() == piece.wood() or move.new_wood == now.wood())
         }
       } else {
         move.plan.pieces.has(piece)
@@ -38,17 +40,18 @@ spec fn moves_only(joist: Joist, plan: Plan, move: Move) -> Bool {
 // The only board that can be new is the one that the move reports, and the store sells it.
 spec fn buys_only_from(offers: [Offer], plan: Plan, move: Move) -> Bool {
   every id, board in move.plan.boards {
-    plan.boards.get(id) == board or (move.new_board == id and store.sells(offers, board.length))
+    plan.boards.get(id) == board
+      or (move.new_wood?.board == id and store.sells(offers, board.length))
   }
 }
 
-// The piece's own board has enough to spare, or other wood in the pile would give all of it.
+// The piece's own wood has enough to spare, or other wood in the pile would give all of it.
 spec fn has_wood_for(plan: Plan, piece: Piece, recut: Span) -> Bool {
   growth = plan.deck.measure(recut) - plan.deck.measure(piece.span)
 
-  wood_used(plan.deck, plan.pieces, piece.board) + growth
-      <= plan.boards[piece.board].length + plan.deck.kerf
-    or any id: BoardId { wood_in(plan, :pile(id)) >= plan.deck.measure(recut) }
+  wood_used(plan.deck, plan.pieces, piece.wood()) + growth
+      <= plan.room(piece.wood()) + plan.deck.kerf
+    or any id: WoodId { wood_in(plan, :pile(id)) >= plan.deck.measure(recut) }
 }
 
 // The pieces that meet at the joint aren't cut, would still be allowed, run into no other, and have
@@ -148,7 +151,7 @@ spec fn can_grow(plan: Plan, span: Span, longer: Span) -> Bool {
 proof fn wood_is_still_there(before: Plan, after: Plan, longer: Span) {
   require after.deck == before.deck
   require every id: BoardId { after.boards.get(id) == before.boards.get(id) }
-  require every id: BoardId {
+  require every id: WoodId {
     wood_used(before.deck, after.pieces, id) <= wood_used(before.deck, before.pieces, id)
   }
 
@@ -169,7 +172,7 @@ fn Move.lengthen(edit self, span: Span, longer: Span, offers: [Offer]) {
     every piece in old @plan.pieces {
       if piece.span == span {
         any now in @plan.pieces {
-          now.span == longer and (now.board == piece.board or @new_board == now.board)
+          now.span == longer and (now.wood() == piece.wood() or @new_wood == now.wood())
         }
       } else {
         @plan.pieces.has(piece)
@@ -185,9 +188,9 @@ fn Move.lengthen(edit self, span: Span, longer: Span, offers: [Offer]) {
   }
 
   @plan = @plan.recut(span, longer) catch :too_short {
-    // Its own board has run out, so if there's wood for it, that's on another.
+    // Its own wood has run out, so if there's any for it, that's other wood.
     source = wood_for(@plan, @plan.deck.measure(longer), offers) else fail Refusal.too_short
-    @new_board = @plan.swap(span, longer, source)
+    @new_wood = @plan.swap(span, longer, source)
     return
   }
 }
@@ -196,18 +199,18 @@ fn wood_for(plan: Plan, length: Int, offers: [Offer]) -> Source? {
   claim if result is some(source) { plan.length_of(source) >= length }
   claim if result is some(:store(bought)) { store.sells(offers, bought) }
   claim if result is none and length > 0 {
-    every id: BoardId { wood_in(plan, :pile(id)) < length }
+    every id: WoodId { wood_in(plan, :pile(id)) < length }
   }
 
   // It's the shortest wood in the pile that will do, if there is any.
-  claim every id: BoardId {
+  claim every id: WoodId {
     if plan.leftover(id) >= length > 0 {
       result is some(:pile(picked)) and plan.leftover(picked) <= plan.leftover(id)
     }
   }
 
   long_enough = pile(plan).filter(stock => stock.length >= length)
-  if long_enough.min_by(stock => stock.length) is some(shortest) { return :pile(shortest.board) }
+  if long_enough.min_by(stock => stock.length) is some(shortest) { return :pile(shortest.wood) }
   :store((try store.cheapest(offers, length)).length)
 }
 

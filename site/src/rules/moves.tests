@@ -1,13 +1,13 @@
 import ./deck { Deck }
-import ./helpers { plan_with, span }
+import ./helpers { own, plan_with, span }
 import ./lengths { foot, inch }
 
 // Rows of two 12 foot pieces, each from the next board.
 fn jointed_in_the_middle(rows: Row, feet: [Int]) -> Plan {
   var plan = plan_with(feet)
   for row in 0..rows {
-    plan.lay(span(row, 0, 9), :pile(2 * row))
-    plan.lay(span(row, 9, 18), :pile(2 * row + 1))
+    plan.lay(span(row, 0, 9), :pile(own(2 * row)))
+    plan.lay(span(row, 9, 18), :pile(own(2 * row + 1)))
   }
 
   plan
@@ -15,13 +15,13 @@ fn jointed_in_the_middle(rows: Row, feet: [Int]) -> Plan {
 
 test "a moved joint recuts both pieces from their own boards" {
   move = move_joint(jointed_in_the_middle(1, [12, 16]), 0, 9, 8)
-  expect move.plan.leftover(0) == 16 * inch - 2 and move.plan.leftover(1) == 32 * inch - 2
-  expect move.new_board is none
+  expect move.plan.leftover(own(0)) == 16 * inch - 2 and move.plan.leftover(own(1)) == 32 * inch - 2
+  expect move.new_wood is none
 }
 
 test "a piece that outgrows its board takes the shortest wood that will do" {
   move = move_joint(jointed_in_the_middle(1, [12, 12, 16, 14, 10]), 0, 9, 10)
-  expect move.new_board == 3 and move.plan.leftover(0) == 12 * foot
+  expect move.new_wood == own(3) and move.plan.leftover(own(0)) == 12 * foot
 }
 
 test "a move is refused if a piece would be too short, or has no wood" {
@@ -56,23 +56,23 @@ test "a piece that's the only one from a new board keeps that board when it's re
 
 test "an end can't move over another piece" {
   var plan = plan_with([24])
-  plan.lay(span(0, 0, 3), :pile(0))
-  plan.lay(span(0, 4, 7), :pile(0))
+  plan.lay(span(0, 0, 3), :pile(own(0)))
+  plan.lay(span(0, 4, 7), :pile(own(0)))
   expect move_joint(plan, 0, 3, 4) succeeds
   expect move_joint(plan, 0, 3, 5) fails :already_covered
 }
 
 test "staggering passes over a joist that's too close to the row on the other side" {
   var plan = jointed_in_the_middle(2, [12, 12, 16, 16, 24])
-  plan.lay(span(2, 0, 6), :pile(4))
+  plan.lay(span(2, 0, 6), :pile(own(4)))
   move = stagger(plan, Flag { row: 0, joist: 9, next_joist: 9 }, []) else panic("there's a move")
   expect (move.row, move.to) == (1, 11) and joints.flags(move.plan).is_empty()
 }
 
 test "staggering passes over a joist that would leave a gap too short to cover" {
   var plan = plan_with([24, 24])
-  plan.lay(span(0, 3, 18), :pile(0))
-  plan.lay(span(1, 3, 18), :pile(1))
+  plan.lay(span(0, 3, 18), :pile(own(0)))
+  plan.lay(span(1, 3, 18), :pile(own(1)))
   move = stagger(plan, Flag { row: 0, joist: 3, next_joist: 3 }, []) else panic("there's a move")
   expect (move.row, move.to) == (1, 5)
 }
@@ -80,8 +80,8 @@ test "staggering passes over a joist that would leave a gap too short to cover" 
 test "staggering moves the upper joint if the lower one can't move, and only as far as it has to" {
   var plan = plan_with([12, 14, 12, 12], Deck { stagger: 1 })
   for row in 0..2 {
-    plan.lay(span(row, 0, 9), :pile(2 * row))
-    plan.lay(span(row, 9, 18), :pile(2 * row + 1))
+    plan.lay(span(row, 0, 9), :pile(own(2 * row)))
+    plan.lay(span(row, 9, 18), :pile(own(2 * row + 1)))
   }
 
   // A new board would let the lower joint move, but this move needs none.
@@ -92,9 +92,9 @@ test "staggering moves the upper joint if the lower one can't move, and only as 
 
 test "a gap that was too short already doesn't stop a joint in its row from being staggered" {
   var plan = plan_with([14, 12, 12])
-  plan.lay(span(0, 1, 9), :pile(0))
-  plan.lay(span(1, 0, 9), :pile(1))
-  plan.lay(span(1, 9, 18), :pile(2))
+  plan.lay(span(0, 1, 9), :pile(own(0)))
+  plan.lay(span(1, 0, 9), :pile(own(1)))
+  plan.lay(span(1, 9, 18), :pile(own(2)))
 
   flag = Flag { row: 0, joist: 9, next_joist: 9 }
   move = stagger(plan, flag, each([], store.usual_offers())) else panic("there's a move")
@@ -128,7 +128,7 @@ fn plan_of(rows: [JointedRow]) -> Plan {
   for row, laid in rows {
     for at, piece in [span(row, laid.from, laid.joint), span(row, laid.joint, laid.to)] {
       board = plan.add_board(plan.deck.measure(piece) + laid.spare[at] * plan.deck.spacing)
-      plan.lay(piece, :pile(board))
+      plan.lay(piece, :pile(own(board)))
     }
   }
 
@@ -233,7 +233,7 @@ test "an end moves to just those joists that the rules and the wood allow" (
   var plan = plan_with(feet, Deck { length: 9 * foot, min_joists, overhang, kerf })
   last = plan.deck.last_joist()
   for laid in layings {
-    source: Source = if laid.board < 3 { :pile(laid.board) } else { :store(8 * foot) }
+    source: Source = if laid.board < 3 { :pile(own(laid.board)) } else { :store(8 * foot) }
     plan.lay(span(laid.row, laid.from, min(last, laid.from + laid.bays)), source) catch _ {
       continue
     }

@@ -1,34 +1,35 @@
 // The wood that's left to pick from.
-import ./plan { Board, BoardId, BoardLength, Plan, wood_in }
+import ./plan { Board, BoardId, BoardLength, Plan, WoodId, wood_in }
 
-pub data Stock { board: BoardId, length: Int, is_offcut: Bool }
+pub data Stock { wood: WoodId, length: Int, is_offcut: Bool }
 
 // The whole boards and the offcuts, longest first.
 pub fn pile(plan: Plan) -> List<Stock> {
-  // A board is in the pile once if any of it is left, and never twice.
-  claim every id: BoardId {
-    result.count(stock => stock.board == id) == if plan.leftover(id) > 0 { 1 } else { 0 }
+  // Wood is in the pile once if any of it is left, and never twice.
+  claim every wood: WoodId {
+    result.count(stock => stock.wood == wood) == if plan.leftover(wood) > 0 { 1 } else { 0 }
   }
 
-  claim every id: BoardId {
-    wood_in(plan, :pile(id)) == 0 or any stock in result {
-      stock.board == id and stock.length == wood_in(plan, :pile(id))
+  claim every wood: WoodId {
+    wood_in(plan, :pile(wood)) == 0 or any stock in result {
+      stock.wood == wood and stock.length == wood_in(plan, :pile(wood))
     }
   }
 
-  claim result.all_distinct(stock => stock.board)
-  claim every stock in result { stock.length == plan.leftover(stock.board) }
-  claim every stock in result { stock.is_offcut == plan.is_cut(stock.board) }
+  claim result.all_distinct(stock => stock.wood)
+  claim every stock in result { stock.length == plan.leftover(stock.wood) }
+  claim every stock in result { stock.is_offcut == plan.is_cut(stock.wood.board) }
 
   var found = List<Stock>()
   for id, _ in plan.boards {
-    length = plan.leftover(id)
+    wood = WoodId { board: id }
+    length = plan.leftover(wood)
     if length > 0 {
-      found.push(Stock { board: id, length, is_offcut: plan.is_cut(id) })
+      found.push(Stock { wood, length, is_offcut: plan.is_cut(id) })
     }
   }
 
-  found.sort_by(stock => (-stock.length, stock.board))
+  found.sort_by(stock => (-stock.length, stock.wood.board, stock.wood.part))
   found
 }
 

@@ -17,12 +17,30 @@ pub type Origin = on_hand | to_buy
 
 pub data Board { length: BoardLength, origin: Origin }
 
+// One length of wood. Part 0 of a board is the board itself, or what's left of it.
+pub data WoodId { board: BoardId, part: Size = 0 }
+
+pub fn Board.has_part(self, part: Size) -> Bool { part == 0 }
+
+// How much a part has for pieces and their saw cuts.
+pub fn Board.room(self, part: Size, _: Int) -> Int {
+  if @has_part(part) { @length } else { 0 }
+}
+
 // A piece is ticked once it's been cut. Its `number` is 0 until sawing starts, since the cut list
 // numbers the pieces afresh at each change until then.
-pub data Piece { span: Span, board: BoardId, number: Size = 0, is_ticked: Bool = false }
+pub data Piece {
+  span: Span,
+  board: BoardId,
+  part: Size = 0,
+  number: Size = 0,
+  is_ticked: Bool = false,
+}
 
-// A piece is cut from what's left of a board in the pile, or from a new board of some length.
-pub type Source = pile(BoardId) | store(BoardLength)
+pub fn Piece.wood(self) -> WoodId { WoodId { board: @board, part: @part } }
+
+// A piece is cut from what's left of some wood in the pile, or from a new board of some length.
+pub type Source = pile(WoodId) | store(BoardLength)
 
 pub type Refusal =
   | off_the_deck
@@ -55,10 +73,14 @@ pub type Plan {
     every earlier in 0..later { not @pieces[earlier].span.overlaps(@pieces[later].span) }
   }
   // Every piece comes from one of the boards.
-  claim every piece in @pieces { @boards.has(piece.board) }
-  // No board gives more than it has. Its last piece may reach its very end, with no saw cut.
+  claim every piece in @pieces {
+    @boards.has(piece.board) and @boards[piece.board].has_part(piece.part)
+  }
+  // No wood gives more than it has. Its last piece may reach its very end, with no saw cut.
   // allow(slow-guard): There are about as many boards as pieces.
-  claim every id, board in @boards { wood_used(@deck, @pieces, id) <= board.length + @deck.kerf }
+  claim every id, board in @boards {
+    wood_used(@deck, @pieces, WoodId { board: id }) <= board.room(0, @deck.kerf) + @deck.kerf
+  }
   // No board is bought for nothing.
   // allow(slow-guard): There are about as many boards as pieces.
   claim every id, board in @boards {
@@ -81,9 +103,9 @@ pub type Plan {
 // A plan that's read is tested against those claims, and refused if it breaks one.
 pub Plan is Json
 
-// The length of a board's pieces, with a saw cut after each.
-pub spec fn wood_used(deck: Deck, pieces: [Piece], id: BoardId) -> Int {
-  pieces.sum(piece => if piece.board == id { deck.measure(piece.span) + deck.kerf } else { 0 })
+// The length of the pieces that come from some wood, with a saw cut after each.
+pub spec fn wood_used(deck: Deck, pieces: [Piece], wood: WoodId) -> Int {
+  pieces.sum(piece => if piece.wood() == wood { deck.measure(piece.span) + deck.kerf } else { 0 })
 }
 
 // The deck and the boards on hand are what someone has measured, so planning mustn't change them.
@@ -104,24 +126,23 @@ pub fn Plan.new(deck: Deck) -> Plan {
   Plan { deck, boards: Map(), pieces: [] }
 }
 
-// The length of a board's offcut, or of the board itself if nothing is cut from it.
-pub fn Plan.leftover(self, id: BoardId) -> Int {
-  claim never panics
-  claim result == match @boards.get(id) {
-    some(board) => max(0, board.length - wood_used(@deck, @pieces, id))
-    none => 0
-  }
+pub spec fn Plan.room(self, wood: WoodId) -> Int { @boards[wood.board].room(wood.part, @deck.kerf) }
 
-  board = @boards.get(id) else return 0
-  used = @pieces.sum(it => if it.board == id { @deck.measure(it.span) + @deck.kerf } else { 0 })
-  max(0, board.length - used)
+// The length of some wood's offcut, or of the wood itself if nothing is cut from it.
+pub fn Plan.leftover(self, wood: WoodId) -> Int {
+  claim never panics
+  claim result == wood_in(self, :pile(wood))
+
+  board = @boards.get(wood.board) else return 0
+  used = @pieces.sum(it => if it.wood() == wood { @deck.measure(it.span) + @deck.kerf } else { 0 })
+  max(0, board.room(wood.part, @deck.kerf) - used)
 }
 
 // How much wood a source has left to give.
 pub spec fn wood_in(plan: Plan, source: Source) -> Int {
   match source {
-    :pile(id) if plan.boards.has(id) =>
-      max(0, plan.boards[id].length - wood_used(plan.deck, plan.pieces, id))
+    :pile(wood) if plan.boards.has(wood.board) =>
+      max(0, plan.room(wood) - wood_used(plan.deck, plan.pieces, wood))
     :pile(_) => 0
     :store(length) => length
   }
@@ -131,7 +152,7 @@ pub fn Plan.length_of(self, source: Source) -> Int {
   claim result == wood_in(self, source)
 
   match source {
-    :pile(id) => @leftover(id)
+    :pile(wood) => @leftover(wood)
     :store(length) => length
   }
 }
@@ -178,16 +199,17 @@ pub fn Plan.discard_board(edit self, id: BoardId) {
 
 // The length of a board's pieces, with the saw cuts between them.
 pub fn Plan.wood_needed(self, id: BoardId) -> Int {
-  claim result == wood_used(@deck, @pieces, id) - @deck.kerf
+  claim result == wood_used(@deck, @pieces, WoodId { board: id }) - @deck.kerf
 
-  @pieces.sum(it => if it.board == id { @deck.measure(it.span) + @deck.kerf } else { 0 })
+  wood = WoodId { board: id }
+  @pieces.sum(it => if it.wood() == wood { @deck.measure(it.span) + @deck.kerf } else { 0 })
     - @deck.kerf
 }
 
 // Buys another length in place of a new board, to give the same pieces under the same letter.
 pub fn Plan.buy_instead(edit self, id: BoardId, length: BoardLength) {
   proved require @boards.has(id) and @boards[id].origin == :to_buy
-  proved require wood_used(@deck, @pieces, id) <= length + @deck.kerf
+  proved require wood_used(@deck, @pieces, WoodId { board: id }) <= length + @deck.kerf
 
   @boards[id] = Board { length, origin: :to_buy }
 }
@@ -200,8 +222,8 @@ pub fn Plan.buy_all(edit self) {
   for _, edit board in @boards { board.origin = :on_hand }
 }
 
-// Covers a span with one piece, and returns the board that it's cut from.
-pub fn Plan.lay(edit self, span: Span, source: Source) -> ignorable BoardId {
+// Covers a span with one piece, and returns the wood that it's cut from.
+pub fn Plan.lay(edit self, span: Span, source: Source) -> ignorable WoodId {
   claim succeeds
     == old (@deck.allows(span) and @is_bare(span) and @deck.measure(span) <= @length_of(source))
 
@@ -213,21 +235,23 @@ pub fn Plan.lay(edit self, span: Span, source: Source) -> ignorable BoardId {
   }
 
   claim if succeeds {
-    @pieces == old @pieces + [Piece { span, board: result, number: @last_number }]
+    @pieces
+      == old @pieces
+        + [Piece { span, board: result.board, part: result.part, number: @last_number }]
   }
 
   // The boards stay as they were, but for a new one if it's bought.
   claim every id, board in old @boards { @boards.get(id) == board }
   claim if succeeds {
     every id, _ in @boards {
-      (old @boards).has(id) != (id == result and source is :store(_))
+      (old @boards).has(id) != (id == result.board and source is :store(_))
     }
   }
 
   claim if succeeds {
     match source {
       :pile(picked) => result == picked and @boards.size == old @boards.size
-      :store(length) => @boards.get(result) == Board { length, origin: :to_buy }
+      :store(length) => @boards.get(result.board) == Board { length, origin: :to_buy }
         and @boards.size == old @boards.size + 1
     }
   }
@@ -242,25 +266,25 @@ pub fn Plan.lay(edit self, span: Span, source: Source) -> ignorable BoardId {
 }
 
 // Cuts the piece that covers a span from other wood, to cover `new_span` under the same number.
-pub fn Plan.swap(edit self, span: Span, new_span: Span, source: Source) -> ignorable BoardId {
+pub fn Plan.swap(edit self, span: Span, new_span: Span, source: Source) -> ignorable WoodId {
   removed = @remove(span)
   @lay_numbered(new_span, source, removed.number)
 }
 
-fn Plan.lay_numbered(edit self, span: Span, source: Source, number: Size) -> BoardId {
-  (id, board) = match source {
-    :pile(picked) => (picked, @boards.get(picked) else fail Refusal.not_there)
-    :store(length) => (@unused_id(), Board { length, origin: :to_buy })
+fn Plan.lay_numbered(edit self, span: Span, source: Source, number: Size) -> WoodId {
+  (wood, board) = match source {
+    :pile(picked) => (picked, @boards.get(picked.board) else fail Refusal.not_there)
+    :store(length) => (WoodId { board: @unused_id() }, Board { length, origin: :to_buy })
   }
 
-  @put(Piece { span, board: id, number }, board)
-  id
+  @put(Piece { span, board: wood.board, part: wood.part, number }, board)
+  wood
 }
 
 // Adds a piece, and `board` as its board if the plan doesn't have that yet. Each board's pieces are
 // kept in the order of their numbers.
 fn Plan.put(edit self, piece: Piece, board: Board) {
-  available = if @boards.has(piece.board) { @leftover(piece.board) } else { board.length }
+  available = if @boards.has(piece.board) { @leftover(piece.wood()) } else { board.length }
 
   if not @deck.has(piece.span) { fail Refusal.off_the_deck }
   if not @deck.allows(piece.span) { fail Refusal.too_few_joists }
@@ -283,11 +307,11 @@ pub fn Plan.remove(edit self, span: Span) -> ignorable Piece {
   claim every piece in old @pieces { piece.span == span or @pieces.has(piece) }
   claim every piece in @pieces { (old @pieces).has(piece) }
 
-  // Its own board gets back the piece and one saw cut, and no other board gets anything.
+  // Its own wood gets back the piece and one saw cut, and no other wood gets anything.
   claim if succeeds {
-    every id: BoardId {
-      old wood_used(@deck, @pieces, id) - wood_used(@deck, @pieces, id)
-        == if id == result.board { @deck.measure(span) + @deck.kerf } else { 0 }
+    every wood: WoodId {
+      old wood_used(@deck, @pieces, wood) - wood_used(@deck, @pieces, wood)
+        == if wood == result.wood() { @deck.measure(span) + @deck.kerf } else { 0 }
     }
   }
 
@@ -343,8 +367,8 @@ pub fn Plan.recut(self, span: Span, new_span: Span) -> Plan {
       and not piece.is_ticked
       and @deck.allows(new_span)
       and (every other in @pieces { other.span == span or not other.span.overlaps(new_span) })
-      and wood_used(@deck, @pieces, piece.board) - @deck.measure(span) + @deck.measure(new_span)
-        <= @boards[piece.board].length + @deck.kerf
+      and wood_used(@deck, @pieces, piece.wood()) - @deck.measure(span) + @deck.measure(new_span)
+        <= @room(piece.wood()) + @deck.kerf
   }
 
   // Nothing changes but that piece's span.
@@ -367,8 +391,8 @@ pub fn Plan.recut(self, span: Span, new_span: Span) -> Plan {
 
   // A piece that shrinks takes no more from any board.
   claim if succeeds and @deck.measure(new_span) <= @deck.measure(span) {
-    every id: BoardId {
-      wood_used(@deck, result.pieces, id) <= wood_used(@deck, @pieces, id)
+    every wood: WoodId {
+      wood_used(@deck, result.pieces, wood) <= wood_used(@deck, @pieces, wood)
     }
   }
 
@@ -401,8 +425,8 @@ pub fn Plan.moved_to(self, deck: Deck, keeps: fn(Piece) -> Bool) -> Plan {
   claim if succeeds {
     every piece in @pieces {
       if keeps(piece) and deck.allows(piece.span) and not result.pieces.has(piece) {
-        wood_used(deck, result.pieces, piece.board) + deck.measure(piece.span)
-          > @boards[piece.board].length
+        wood_used(deck, result.pieces, piece.wood()) + deck.measure(piece.span)
+          > @room(piece.wood())
       }
     }
   }

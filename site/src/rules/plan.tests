@@ -1,5 +1,5 @@
 import ./cuts { cut_list }
-import ./helpers { numbered_rows, plan_with, span }
+import ./helpers { numbered_rows, own, plan_with, span }
 import ./lengths { inch }
 import ./pile { pile }
 import ./shopping
@@ -7,46 +7,46 @@ import ./stretches
 
 test "a piece takes its length and a saw cut from its board" {
   var plan = plan_with([10])
-  plan.lay(span(0, 0, 7), :pile(0))
-  expect plan.leftover(0) == 8 * inch - 2
+  plan.lay(span(0, 0, 7), :pile(own(0)))
+  expect plan.leftover(own(0)) == 8 * inch - 2
 }
 
 test "a board can be used to its very end" {
   var plan = plan_with([8])
-  plan.lay(span(0, 0, 6), :pile(0))
-  expect plan.leftover(0) == 0
+  plan.lay(span(0, 0, 6), :pile(own(0)))
+  expect plan.leftover(own(0)) == 0
 }
 
 test "an 8 foot board doesn't give two 4 foot pieces, because of the saw cut" {
   var plan = plan_with([8])
-  plan.lay(span(0, 0, 3), :pile(0))
-  expect plan.lay(span(1, 0, 3), :pile(0)) fails :too_short
+  plan.lay(span(0, 0, 3), :pile(own(0)))
+  expect plan.lay(span(1, 0, 3), :pile(own(0))) fails :too_short
 }
 
 test "a piece that breaks a rule is refused" {
   var plan = plan_with([16])
-  plan.lay(span(0, 0, 3), :pile(0))
-  expect plan.lay(span(0, 2, 5), :pile(0)) fails :already_covered
-  expect plan.lay(span(0, 3, 4), :pile(0)) fails :too_few_joists
-  expect plan.lay(span(0, 16, 19), :pile(0)) fails :off_the_deck
-  expect plan.lay(span(26, 0, 3), :pile(0)) fails :off_the_deck
-  expect plan.lay(span(0, 3, 6), :pile(1)) fails :not_there
+  plan.lay(span(0, 0, 3), :pile(own(0)))
+  expect plan.lay(span(0, 2, 5), :pile(own(0))) fails :already_covered
+  expect plan.lay(span(0, 3, 4), :pile(own(0))) fails :too_few_joists
+  expect plan.lay(span(0, 16, 19), :pile(own(0))) fails :off_the_deck
+  expect plan.lay(span(26, 0, 3), :pile(own(0))) fails :off_the_deck
+  expect plan.lay(span(0, 3, 6), :pile(own(1))) fails :not_there
 }
 
 test "removing a piece leaves the one that was cut from its offcut" {
   var plan = plan_with([16])
-  plan.lay(span(0, 0, 6), :pile(0))
-  plan.lay(span(1, 0, 3), :pile(0))
+  plan.lay(span(0, 0, 6), :pile(own(0)))
+  plan.lay(span(1, 0, 3), :pile(own(0)))
   plan.remove(span(0, 0, 6))
   expect plan.pieces == [Piece { span: span(1, 0, 3), board: 0 }]
-  expect plan.leftover(0) == 12 * foot - 2
+  expect plan.leftover(own(0)) == 12 * foot - 2
   expect plan.remove(span(0, 0, 6)) fails :not_there
 }
 
 test "a new board is bought for as long as any piece needs it" {
   var plan = plan_with([])
   plan.lay(span(0, 0, 6), :store(16 * foot))
-  plan.lay(span(1, 0, 3), :pile(0))
+  plan.lay(span(1, 0, 3), :pile(own(0)))
   plan.remove(span(0, 0, 6))
   expect plan.boards.values() == [Board { length: 16 * foot, origin: :to_buy }]
   plan.remove(span(1, 0, 3))
@@ -55,7 +55,7 @@ test "a new board is bought for as long as any piece needs it" {
 
 test "a board can't be discarded once it's cut" {
   var plan = plan_with([16, 12])
-  plan.lay(span(0, 0, 6), :pile(0))
+  plan.lay(span(0, 0, 6), :pile(own(0)))
   expect plan.discard_board(0) fails :in_use
   plan.discard_board(1)
   expect plan.boards.keys() == [0]
@@ -64,7 +64,7 @@ test "a board can't be discarded once it's cut" {
 // Rows 0 and 2 are from board B, and row 1 is from board A.
 fn three_pieces() -> Plan {
   var plan = plan_with([16, 16])
-  for row, board in [1, 0, 1] { plan.lay(span(row, 0, 3), :pile(board)) }
+  for row, board in [1, 0, 1] { plan.lay(span(row, 0, 3), :pile(own(board))) }
   plan
 }
 
@@ -81,13 +81,13 @@ test "while a piece is ticked, no number changes or comes back" {
   var plan = three_pieces()
   plan.tick(span(0, 0, 3))
   plan.remove(span(2, 0, 3))
-  plan.lay(span(3, 0, 3), :pile(0))
+  plan.lay(span(3, 0, 3), :pile(own(0)))
   expect numbered_rows(plan) == [(1, 1), (4, 3), (2, 0)]
 
   plan = plan.recut(span(1, 0, 3), span(1, 0, 4))
   expect numbered_rows(plan) == [(1, 1), (4, 3), (2, 0)]
-  plan.swap(span(1, 0, 4), span(1, 0, 4), :pile(1))
-  plan.lay(span(4, 0, 3), :pile(0))
+  plan.swap(span(1, 0, 4), span(1, 0, 4), :pile(own(1)))
+  plan.lay(span(4, 0, 3), :pile(own(0)))
   expect numbered_rows(plan) == [(4, 3), (5, 4), (1, 1), (2, 0)]
 
   plan.untick(span(0, 0, 3))
@@ -99,7 +99,7 @@ test "a cut piece can't be removed, swapped or recut" {
   cut = span(2, 0, 3)
   plan.tick(cut)
   expect plan.remove(cut) fails :already_cut(3)
-  expect plan.swap(cut, cut, :pile(0)) fails :already_cut(3)
+  expect plan.swap(cut, cut, :pile(own(0))) fails :already_cut(3)
   expect plan.recut(cut, span(2, 0, 2)) fails :already_cut(3)
 }
 
@@ -133,7 +133,8 @@ test "whatever is laid and removed, the deck, the sawdust and the pile hold all 
 
 fn take_step(edit plan: Plan, step: Step) {
   match step {
-    :lay(row, from, bays, board) => plan.lay(span(row, 3 * from, 3 * from + 2 * bays), :pile(board))
+    :lay(row, from, bays, board) =>
+      plan.lay(span(row, 3 * from, 3 * from + 2 * bays), :pile(own(board)))
     :buy(row, from) => plan.lay(span(row, 3 * from, 3 * from + 3), :store(12 * foot))
     :remove(position) => plan.remove(plan.pieces.get(position)?.span else return)
   }

@@ -85,7 +85,7 @@ fn cost_of(draft: Draft) -> Int {
 fn wood_cost(draft: Draft, wood: Wood) -> Int {
   proved require draft.woods.has(wood)
 
-  if wood.board is none { search.worth(draft, draft.offer_for(wood)) } else { wood.left() / 2 }
+  if wood.id is none { search.worth(draft, draft.offer_for(wood)) } else { wood.left() / 2 }
 }
 
 fn span_cost(draft: Draft, span: Span) -> Int {

@@ -1,7 +1,7 @@
 import ./choices
 import ./deck { Deck }
 import ./example
-import ./helpers { plan_with, span, with_room }
+import ./helpers { own, plan_with, span, with_room }
 import ./joints
 import ./lengths { inch }
 import ./store { usual_offers }
@@ -62,7 +62,7 @@ test "only a length that's for sale is bought, even if another would be cheaper"
 
 test "a gap that's too short for a piece is left, and the others are filled" {
   var plan = plan_with([8], Deck { width: foot })
-  plan.lay(span(1, 1, 4), :pile(0))
+  plan.lay(span(1, 1, 4), :pile(own(0)))
   expect stretches.gaps(filled(plan, usual_offers())) == [span(1, 0, 1)]
 }
 
@@ -97,7 +97,7 @@ test "a gap is only left if the pile has nothing to pick for it, from either end
   plan = filled(start, [])
   for gap in stretches.gaps(plan) {
     for end in End.all {
-      expect choices.list(plan, [], Stretch { span: gap, board: none }, end)
+      expect choices.list(plan, [], Stretch { span: gap, wood: none }, end)
         .all(choice => choice.outcome is none)
     }
   }

@@ -1,6 +1,6 @@
 import ./deck { Deck }
 import ./example
-import ./helpers { plan_with, span }
+import ./helpers { own, plan_with, span }
 import ./lengths { foot }
 
 test "a project reads back as it was saved" {
@@ -9,8 +9,8 @@ test "a project reads back as it was saved" {
 
 test "a saved plan that breaks a rule isn't read" {
   var plan = plan_with([16])
-  plan.lay(span(0, 0, 6), :pile(0))
-  plan.lay(span(1, 0, 3), :pile(0))
+  plan.lay(span(0, 0, 6), :pile(own(0)))
+  plan.lay(span(1, 0, 3), :pile(own(0)))
   saved = json.encode(Project { plan, offers: [] })
   expect json.try_decode<Project>(saved) is not none
 
@@ -26,7 +26,7 @@ test "a saved plan that breaks a rule isn't read" {
 
 test "a save whose ticks and numbers don't agree isn't read" {
   var plan = plan_with([16])
-  for row in 0..2 { plan.lay(span(row, 0, 3), :pile(0)) }
+  for row in 0..2 { plan.lay(span(row, 0, 3), :pile(own(0))) }
   plan.tick(span(0, 0, 3))
   saved = json.encode(Project { plan, offers: [] })
   expect json.try_decode<Project>(saved)?.plan == plan

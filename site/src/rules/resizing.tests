@@ -1,11 +1,11 @@
-import ./helpers { plan_with, span }
+import ./helpers { own, plan_with, span }
 import ./plan { Piece }
 
 // Lays one row with an 8 foot board that needs no cut and two other pieces, and changes the deck.
 fn spans_kept(deck: Deck) -> List<Span> {
   var plan = plan_with([8, 24])
-  plan.lay(span(5, 0, 6), :pile(0))
-  plan.lay(span(5, 6, 14), :pile(1))
+  plan.lay(span(5, 0, 6), :pile(own(0)))
+  plan.lay(span(5, 6, 14), :pile(own(1)))
   plan.lay(span(5, 14, 18), :store(8 * foot))
   resized(plan, deck).pieces.map(piece => piece.span)
 }
@@ -26,23 +26,23 @@ test "a deck that's longer by less than a joist keeps its end pieces" {
 
 test "a stub takes up no piece in another row" {
   var plan = plan_with([24, 24])
-  for row in 0..3 { plan.lay(span(row, 4, 8), :pile(0)) }
-  plan.lay(span(1, 0, 3), :pile(1))
+  for row in 0..3 { plan.lay(span(row, 4, 8), :pile(own(0))) }
+  plan.lay(span(1, 0, 3), :pile(own(1)))
   expect resized(plan, Deck { stagger: 1 }).pieces.map(piece => piece.span)
     == [span(0, 4, 8), span(2, 4, 8)]
 }
 
 test "a cut piece has its wood before a lower number does" {
   var plan = plan_with([8], Deck { kerf: 0 })
-  plan.lay(span(0, 0, 3), :pile(0))
-  plan.lay(span(1, 3, 6), :pile(0))
+  plan.lay(span(0, 0, 3), :pile(own(0)))
+  plan.lay(span(1, 3, 6), :pile(own(0)))
   plan.tick(span(1, 3, 6))
   expect resized(plan, Deck { kerf: 0, overhang: inch }).pieces.map(piece => piece.number) == [2]
 }
 
 test "a change is refused if a cut piece would come up, or change its length or width" {
   var plan = plan_with([8], Deck { width: foot })
-  plan.lay(span(2, 15, 18), :pile(0))
+  plan.lay(span(2, 15, 18), :pile(own(0)))
   plan.tick(span(2, 15, 18))
   deck = plan.deck
   changed = each(
@@ -102,12 +102,12 @@ fn plan_of(layings: [Laying], deck: Deck) -> Plan {
     reached[laid.row] = wanted.to
 
     length = max(foot, deck.measure(wanted) + laid.spare.length)
-    if plan.pieces.last() is some(last) and plan.leftover(last.board) >= deck.measure(wanted) {
-      plan.lay(wanted, :pile(last.board))
+    if plan.pieces.last() is some(last) and plan.leftover(own(last.board)) >= deck.measure(wanted) {
+      plan.lay(wanted, :pile(own(last.board)))
     } else if laid.is_bought {
       plan.lay(wanted, :store(length))
     } else {
-      plan.lay(wanted, :pile(plan.add_board(length)))
+      plan.lay(wanted, :pile(own(plan.add_board(length))))
     }
   }
 

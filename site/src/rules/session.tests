@@ -116,7 +116,7 @@ fn take_step(step: Step, edit plan: Plan, edit on_hand: List<Int>, offers: [Offe
       // A gap is only left if there's no wood to start it with.
       for gap in stretches.gaps(plan) {
         for start in End.all {
-          expect choices.list(plan, offers, Stretch { span: gap, board: none }, start)
+          expect choices.list(plan, offers, Stretch { span: gap, wood: none }, start)
             .all(it => it.outcome is none)
         }
       }

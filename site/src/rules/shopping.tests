@@ -1,9 +1,9 @@
-import ./helpers { plan_with, span }
+import ./helpers { own, plan_with, span }
 import ./lengths { foot }
 
 test "each new board is bought once, however many pieces it gives" {
   var plan = plan_with([16])
-  plan.lay(span(0, 0, 3), :pile(0))
+  plan.lay(span(0, 0, 3), :pile(own(0)))
   shared = plan.lay(span(1, 0, 3), :store(16 * foot))
   plan.lay(span(2, 0, 3), :pile(shared))
   plan.lay(span(3, 0, 12), :store(16 * foot))

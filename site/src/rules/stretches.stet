@@ -1,9 +1,9 @@
 // A row is a run of stretches, each of which is either one piece or a gap that's still bare.
 import ./deck { Deck, Joist, Row, Span }
-import ./plan { BoardId, Piece, Plan }
+import ./plan { Piece, Plan, WoodId }
 
-// `board` is the board that the piece is cut from, and none for a gap.
-pub data Stretch { span: Span, board: BoardId? }
+// `wood` is what the piece is cut from, and none for a gap.
+pub data Stretch { span: Span, wood: WoodId? }
 
 pub type End = left | right
 
@@ -18,8 +18,8 @@ pub spec fn is_gap(plan: Plan, span: Span) -> Bool {
 }
 
 pub spec fn is_stretch(plan: Plan, stretch: Stretch) -> Bool {
-  match stretch.board {
-    some(board) => any piece in plan.pieces { piece.span == stretch.span and piece.board == board }
+  match stretch.wood {
+    some(wood) => any piece in plan.pieces { piece.span == stretch.span and piece.wood() == wood }
     none => is_gap(plan, stretch.span)
   }
 }
@@ -54,7 +54,7 @@ pub fn in_row(plan: Plan, row: Row) -> List<Stretch> {
     }
 
     if reached < piece.span.from { found.push(bare(row, reached, piece.span.from)) }
-    found.push(Stretch { span: piece.span, board: piece.board })
+    found.push(Stretch { span: piece.span, wood: piece.wood() })
     reached = piece.span.to
   }
 
@@ -83,7 +83,7 @@ fn pieces_in(plan: Plan, row: Row) -> List<Piece> {
 }
 
 fn bare(row: Row, from: Joist, to: Joist) -> Stretch {
-  Stretch { span: Span { row, from, to }, board: none }
+  Stretch { span: Span { row, from, to }, wood: none }
 }
 
 // Every stretch of the deck, a row at a time.
@@ -130,8 +130,8 @@ pub fn gaps(plan: Plan) -> List<Span> {
   }
 
   stretches = all(plan)
-  found = stretches.filter(stretch => stretch.board is none).map(stretch => stretch.span)
-  prove every stretch in stretches { stretch.board is not none or found.has(stretch.span) }
+  found = stretches.filter(stretch => stretch.wood is none).map(stretch => stretch.span)
+  prove every stretch in stretches { stretch.wood is not none or found.has(stretch.span) }
   prove every span: Span {
     if is_gap(plan, span) { found.has(span) }
   } by {

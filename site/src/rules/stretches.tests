@@ -1,11 +1,11 @@
-import ./helpers { plan_with, span }
+import ./helpers { own, plan_with, span }
 import ./lengths { foot }
 
 test "a row's pieces and gaps come in order" {
   var plan = plan_with([16], Deck { width: foot })
-  plan.lay(span(1, 15, 18), :pile(0))
-  plan.lay(span(1, 3, 6), :pile(0))
-  expect in_row(plan, 1).map(stretch => stretch.board) == [none, some(0), none, some(0)]
+  plan.lay(span(1, 15, 18), :pile(own(0)))
+  plan.lay(span(1, 3, 6), :pile(own(0)))
+  expect in_row(plan, 1).map(stretch => stretch.wood?.board) == [none, some(0), none, some(0)]
   expect gaps(plan) == [span(0, 0, 18), span(1, 0, 3), span(1, 6, 15), span(2, 0, 18)]
 }
 

@@ -128,7 +128,7 @@ view Selection() {
   if selection.stretch is some(stretch) {
     <Block
       class="outline"
-      class.bare={stretch.board is none}
+      class.bare={stretch.wood is none}
       area={@layout.span(stretch.span)}
       rx="2"
     />
@@ -148,7 +148,7 @@ view LaidPiece(sawn: SawnBoard, cut: Cut) {
   <Selectable span={cut.span} kind={if cut.is_ticked { "Cut piece" } else { "Piece" }}>
     <g
       class="piece {sawn.board.origin.name} shade-{sawn.id % 5}"
-      class.same-board={selection.stretch?.board == sawn.id}
+      class.same-board={selection.stretch?.wood?.board == sawn.id}
     >
       <Block class="face" area={area} rx="1.5"/>
       <Block area={area} fill={if cut.is_ticked { "url(#hatching)" } else { "url(#grain)" }}/>

@@ -89,7 +89,7 @@ view WoodButton(choice: Choice) {
 
 fn origin_of(choice: Choice) -> Origin {
   match choice.source {
-    :pile(id) => job.plan.boards.get(id)?.origin else :on_hand
+    :pile(wood) => job.plan.boards.get(wood.board)?.origin else :on_hand
     :store(_) => :to_buy
   }
 }

@@ -5,7 +5,7 @@ import /site/src/laying
 import /site/src/rules/cuts { Cut, board_name }
 import /site/src/rules/deck { Span }
 import /site/src/rules/lengths { in_feet }
-import /site/src/rules/plan { BoardId }
+import /site/src/rules/plan { WoodId }
 import /site/src/rules/stretches { End }
 import /site/src/selection
 import /site/src/words
@@ -15,8 +15,8 @@ pub view SelectedStretch() {
   <div class="selected-stretch">
     if selection.stretch is some(stretch) {
       <h2 aria-live="polite">{words.place(stretch.span)}</h2>
-      match stretch.board {
-        some(board) => if selection.cut is some(cut) { <SelectedPiece cut={cut} board={board}/> }
+      match stretch.wood {
+        some(wood) => if selection.cut is some(cut) { <SelectedPiece cut={cut} wood={wood}/> }
         none => <SelectedGap span={stretch.span}/>
       }
     } else {
@@ -48,10 +48,10 @@ view SelectedGap(span: Span) {
   </div>
 }
 
-view SelectedPiece(cut: Cut, board: BoardId) {
+view SelectedPiece(cut: Cut, wood: WoodId) {
   <p>
     <strong>{in_feet(cut.length)}</strong>
-    " from board {board_name(board)}. "
+    " from board {board_name(wood.board)}. "
     if cut.is_ticked {
       "#{cut.number} can't be swapped, moved or removed."
     } else {
