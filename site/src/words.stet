@@ -57,6 +57,8 @@ pub fn explain(refusal: Refusal, deck: Deck) -> Text {
     :already_covered => "Another piece is in the way."
     :too_short => "No wood in the pile is long enough for that."
     :not_there => "That's no longer there."
+    :not_cut => "That piece hasn't been cut."
+    :ripped => "That piece has been ripped narrower, so it can only be spoiled."
     :in_use => "That board is in use."
     :already_cut(number) => "#{number} is already cut, so it has to stay as it is."
     :sawing_has_started => "The saw cut can't be changed now that sawing has started, since what's left of each board depends on it."

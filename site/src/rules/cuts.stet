@@ -1,28 +1,71 @@
 // The cut list, which follows each board through the saw, and accounts for all of its length.
 import ./deck { Deck, Span }
-import ./plan { Board, BoardId, BoardLength, Piece, Plan, WoodId }
+import ./plan { Board, BoardId, Piece, Plan, WoodId, wood_in }
 
 // One piece, and the wood that the saw takes as it's cut off.
 pub data Cut { number: Int, span: Span, length: Int, sawdust: Int, is_ticked: Bool = false }
 
+// A board's own wood, or one of its separate offcuts. `spent` is what the saw took for the pieces
+// that have since been taken up or spoiled.
+pub data SawnPart { wood: WoodId, cuts: List<Cut>, spent: Int, leftover: Int }
+
+pub fn SawnPart.sawdust(self) -> Int { @cuts.sum(cut => cut.sawdust) + @spent }
+
+// A part's pieces, saw cuts and leftover.
+spec fn accounted_for(part: SawnPart) -> Int {
+  part.cuts.sum(cut => cut.length) + part.cuts.sum(cut => cut.sawdust) + part.spent + part.leftover
+}
+
+spec fn has_nothing_negative(part: SawnPart) -> Bool {
+  part.leftover >= 0
+    and part.spent >= 0
+    and every cut in part.cuts { cut.length > 0 and cut.sawdust >= 0 }
+}
+
 pub type SawnBoard {
   pub readonly id: BoardId,
   pub readonly board: Board,
-  pub readonly cuts: List<Cut>,
-  pub readonly leftover: Int,
+  pub readonly parts: List<SawnPart>,
 }
-  // Pieces, saw cuts and the leftover add up exactly to the board, and none of them is negative.
-  claim @cuts.sum(cut => cut.length) + @cuts.sum(cut => cut.sawdust) + @leftover == @board.length
-  claim @leftover >= 0 and every cut in @cuts { cut.length > 0 and cut.sawdust >= 0 }
+  // Pieces, saw cuts, spoiled wood and all the leftovers add up exactly to the board, and none of
+  // them is negative.
+  claim @parts.sum(accounted_for) + @board.spoiled.sum(mistake => mistake.length) == @board.length
+  claim every part in @parts { has_nothing_negative(part) }
+
+pub fn SawnBoard.cuts(self) -> List<Cut> { @parts.flat_map(part => part.cuts) }
+
+pub fn SawnBoard.sawdust(self) -> Int { @parts.sum(part => part.sawdust()) }
+
+pub fn SawnBoard.leftover(self) -> Int { @parts.sum(part => part.leftover) }
+
+pub fn SawnBoard.is_in_use(self) -> Bool { @board.has_mistakes() or not @cuts().is_empty() }
 
 // Whether `sawn` is a true account of one of the plan's boards.
 spec fn follows(sawn: SawnBoard, plan: Plan) -> Bool {
-  pieces = plan.pieces.filter(piece => piece.board == sawn.id)
-
   plan.boards.get(sawn.id) == sawn.board
-    and sawn.cuts.map(cut => cut.span) == pieces.map(piece => piece.span)
-    and every cut in sawn.cuts { cut.length == plan.deck.measure(cut.span) }
-    and takes_full_kerfs(sawn.cuts, sawn.leftover, plan.deck.kerf)
+    and sawn.parts.size == sawn.board.taken_up.size + 1
+    and every at, part in sawn.parts {
+      part.wood == WoodId { board: sawn.id, part: at } and part_follows(part, plan)
+    }
+}
+
+spec fn part_follows(part: SawnPart, plan: Plan) -> Bool {
+  pieces = plan.pieces.filter(piece => piece.wood() == part.wood)
+
+  // What comes off the saw is the offcut that the pile offers.
+  part.leftover == wood_in(plan, :pile(part.wood))
+    and lists(part.cuts, pieces, plan.deck)
+    and takes_full_kerfs(part.cuts, part.leftover, plan.deck.kerf)
+}
+
+// There's a cut for each piece, with its length, its tick and any number that it's keeping.
+spec fn lists(cuts: [Cut], pieces: [Piece], deck: Deck) -> Bool {
+  cuts.size == pieces.size and every at, cut in cuts {
+    cut.span == pieces[at].span
+      and cut.length == deck.measure(cut.span)
+      and cut.is_ticked == pieces[at].is_ticked
+      and (pieces[at].number == 0 or cut.number == pieces[at].number)
+  }
 }
 
 // Each cut takes the width of the blade, though the last takes less if the board runs out.
@@ -36,20 +79,38 @@ spec fn counts_up_from(first: Int, cuts: [Cut]) -> Bool {
   every at, cut in cuts { cut.number == first + at }
 }
 
-pub spec fn all_cuts(boards: [SawnBoard]) -> [Cut] { boards.flat_map(sawn => sawn.cuts) }
+pub spec fn all_cuts(boards: [SawnBoard]) -> [Cut] {
+  boards.flat_map(sawn => sawn.parts.flat_map(part => part.cuts))
+}
 
 fn saw(plan: Plan, id: BoardId, first_number: Int) -> SawnBoard {
   require plan.boards.has(id)
   claim result.id == id and follows(result, plan)
+  claim plan.is_sawing() or counts_up_from(first_number, result.parts.flat_map(part => part.cuts))
+
+  // A board only has a second part once sawing has started, when `first_number` isn't used.
+  board = plan.boards[id]
+  var parts = List<SawnPart>()
+  for part in 0..=board.taken_up.size {
+    parts.push(saw_part(plan, WoodId { board: id, part }, first_number))
+  }
+
+  SawnBoard { id, board, parts }
+}
+
+fn saw_part(plan: Plan, wood: WoodId, first_number: Int) -> SawnPart {
+  proved require plan.boards.has(wood.board) and plan.boards[wood.board].has_part(wood.part)
+  claim result.wood == wood and part_follows(result, plan) and has_nothing_negative(result)
   claim plan.is_sawing() or counts_up_from(first_number, result.cuts)
 
-  // What comes off the saw is the offcut that the pile offers.
-  claim result.leftover == plan.leftover(WoodId { board: id })
+  // That's all of the part, but for the mistakes that were cut from it.
+  claim accounted_for(result) == plan.boards[wood.board].room(wood.part, 0)
 
-  board = plan.boards[id]
-  pieces = plan.pieces.filter(piece => piece.board == id)
-  (cuts, leftover) = cut_off(plan.deck, pieces, board.length, first_number)
-  SawnBoard { id, board, cuts, leftover }
+  board = plan.boards[wood.board]
+  room = max(0, board.room(wood.part, plan.deck.kerf))
+  pieces = plan.pieces.filter(piece => piece.wood() == wood)
+  (cuts, leftover) = cut_off(plan.deck, pieces, room, first_number)
+  SawnPart { wood, cuts, spent: board.room(wood.part, 0) - room, leftover }
 }
 
 spec fn wood_for(deck: Deck, pieces: [Piece]) -> Int {
@@ -57,13 +118,12 @@ spec fn wood_for(deck: Deck, pieces: [Piece]) -> Int {
 }
 
 // Cuts the pieces from one length of wood in turn, and returns the cuts and what's left.
-fn cut_off(deck: Deck, pieces: [Piece], whole: BoardLength, first_number: Int) -> (List<Cut>, Int) {
+fn cut_off(deck: Deck, pieces: [Piece], whole: Int, first_number: Int) -> (List<Cut>, Int) {
   proved require every piece in pieces { deck.measure(piece.span) > 0 }
   proved require wood_for(deck, pieces) <= whole + deck.kerf
-  claim result.0.map(cut => cut.span) == pieces.map(piece => piece.span)
-  claim every cut in result.0 {
-    cut.length == deck.measure(cut.span) and cut.length > 0 and cut.sawdust >= 0
-  }
+  proved require whole >= 0
+  claim lists(result.0, pieces, deck)
+  claim every cut in result.0 { cut.length > 0 and cut.sawdust >= 0 }
 
   claim if pieces.all(piece => piece.number == 0) { counts_up_from(first_number, result.0) }
   claim takes_full_kerfs(result.0, result.1, deck.kerf)
@@ -90,7 +150,6 @@ fn cut_off(deck: Deck, pieces: [Piece], whole: BoardLength, first_number: Int) -
 pub fn cut_list(plan: Plan) -> List<SawnBoard> {
   claim is_permutation(result.map(sawn => sawn.id), plan.boards.keys())
   claim every sawn in result { follows(sawn, plan) }
-  claim every sawn in result { sawn.leftover == plan.leftover(WoodId { board: sawn.id }) }
 
   // No number is repeated or skipped.
   claim plan.is_sawing() or counts_up_from(1, all_cuts(result))
@@ -101,7 +160,7 @@ pub fn cut_list(plan: Plan) -> List<SawnBoard> {
     invariant next_number == all_cuts(boards).size + 1
 
     sawn = saw(plan, id, next_number)
-    next_number += sawn.cuts.size
+    next_number += sawn.cuts().size
     boards.push(sawn)
   }
 
@@ -110,7 +169,7 @@ pub fn cut_list(plan: Plan) -> List<SawnBoard> {
 
 // The number that the cut list gives each piece.
 pub fn numbers_by_span(plan: Plan) -> Map<Span, Int> {
-  Map.of(cut_list(plan).flat_map(sawn => sawn.cuts), cut => (cut.span, cut.number))
+  Map.of(cut_list(plan).flat_map(sawn => sawn.cuts()), cut => (cut.span, cut.number))
 }
 
 // Boards go by letters, from A to Z and then AA, so that nobody takes one for a cut's number.
@@ -120,6 +179,11 @@ pub fn board_name(id: BoardId) -> Text {
 
   letter = Char(u8('A') + u8(id % 26))
   if id < 26 { "{letter}" } else { "{board_name(id / 26 - 1)}{letter}" }
+}
+
+// The first piece that's taken up from board A is A2.
+pub fn wood_name(wood: WoodId) -> Text {
+  if wood.part == 0 { board_name(wood.board) } else { "{board_name(wood.board)}{wood.part + 1}" }
 }
 
 spec fn place_in_alphabet(name: [u8]) -> Int {

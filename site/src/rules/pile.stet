@@ -21,11 +21,13 @@ pub fn pile(plan: Plan) -> List<Stock> {
   claim every stock in result { stock.is_offcut == plan.is_cut(stock.wood.board) }
 
   var found = List<Stock>()
-  for id, _ in plan.boards {
-    wood = WoodId { board: id }
-    length = plan.leftover(wood)
-    if length > 0 {
-      found.push(Stock { wood, length, is_offcut: plan.is_cut(id) })
+  for id, board in plan.boards {
+    for part in 0..=board.taken_up.size {
+      wood = WoodId { board: id, part }
+      length = plan.leftover(wood)
+      if length > 0 {
+        found.push(Stock { wood, length, is_offcut: plan.is_cut(id) })
+      }
     }
   }
 

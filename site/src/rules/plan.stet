@@ -1,8 +1,8 @@
 // The plan for a deck: which boards there are, and which piece is cut from which.
 //
-// An offcut is never stored. It's whatever a board has left after its pieces and their saw cuts, so
-// there's no second record of it to forget when a piece is removed. Other modules can only change a
-// plan by the methods here, which all have to keep the claims below.
+// An offcut is never stored. It's whatever some wood has left after its pieces, its mistakes and
+// their saw cuts, so there's no second record of it to forget when a piece is removed. Other
+// modules can only change a plan by the methods here, which all have to keep the claims below.
 import json { Json }
 import ./cuts { numbers_by_span }
 import ./deck { Deck, Span }
@@ -15,16 +15,40 @@ pub type BoardLength = Int where shortest_board <= it <= longest_board
 pub type BoardId = Size
 pub type Origin = on_hand | to_buy
 
-pub data Board { length: BoardLength, origin: Origin }
-
-// One length of wood. Part 0 of a board is the board itself, or what's left of it.
+// One length of wood. Part 0 of a board is the board itself, or what's left of it. Parts from 1 up
+// are its separate offcuts, which are the pieces that have been taken up.
 pub data WoodId { board: BoardId, part: Size = 0 }
 
-pub fn Board.has_part(self, part: Size) -> Bool { part == 0 }
+// A piece that was cut from `part` of a board, and is no longer on the deck.
+pub data Mistake { part: Size, length: Int where 0 < it <= longest_board }
 
-// How much a part has for pieces and their saw cuts.
-pub fn Board.room(self, part: Size, _: Int) -> Int {
-  if @has_part(part) { @length } else { 0 }
+// `taken_up` has parts 1, 2 and so on, each of which was cut from an earlier part.
+pub data Board {
+  length: BoardLength,
+  origin: Origin,
+  taken_up: List<Mistake> = [],
+  spoiled: List<Mistake> = [],
+}
+  where (every at, mistake in taken_up { mistake.part <= at })
+    and every mistake in spoiled { mistake.part <= taken_up.size }
+
+pub fn Board.has_mistakes(self) -> Bool { not (@taken_up.is_empty() and @spoiled.is_empty()) }
+
+pub fn Board.has_part(self, part: Size) -> Bool { part <= @taken_up.size }
+
+// How long a part was before anything was cut from it.
+pub fn Board.length_of(self, part: Size) -> Int {
+  if part == 0 { @length } else { @taken_up.get(part - 1)?.length else 0 }
+}
+
+// The length of the mistakes that were cut from a part, with `kerf` after each.
+pub fn wood_lost(mistakes: [Mistake], part: Size, kerf: Int) -> Int {
+  mistakes.sum(mistake => if mistake.part == part { mistake.length + kerf } else { 0 })
+}
+
+// How much a part has for pieces and their saw cuts. It never gets back what went in a mistake.
+pub fn Board.room(self, part: Size, kerf: Int) -> Int {
+  @length_of(part) - wood_lost(@taken_up, part, kerf) - wood_lost(@spoiled, part, kerf)
 }
 
 // A piece is ticked once it's been cut. Its `number` is 0 until sawing starts, since the cut list
@@ -51,6 +75,8 @@ pub type Refusal =
   | in_use
   | already_cut(number: Size)
   | sawing_has_started
+  | not_cut
+  | ripped
 
 // `last_number` is the highest that any piece has had since sawing started.
 pub type Plan {
@@ -79,7 +105,10 @@ pub type Plan {
   // No wood gives more than it has. Its last piece may reach its very end, with no saw cut.
   // allow(slow-guard): There are about as many boards as pieces.
   claim every id, board in @boards {
-    wood_used(@deck, @pieces, WoodId { board: id }) <= board.room(0, @deck.kerf) + @deck.kerf
+    every part in 0..=board.taken_up.size {
+      wood_used(@deck, @pieces, WoodId { board: id, part })
+        <= board.room(part, @deck.kerf) + @deck.kerf
+    }
   }
   // No board is bought for nothing.
   // allow(slow-guard): There are about as many boards as pieces.
@@ -90,8 +119,9 @@ pub type Plan {
   claim every piece in @pieces {
     not piece.is_ticked or @boards[piece.board].origin == :on_hand
   }
+  claim every _, board in @boards { not board.has_mistakes() or board.origin == :on_hand }
   // Numbers are kept just while something has been sawn, and then every piece has its own.
-  claim (@last_number > 0) == @pieces.any(piece => piece.is_ticked)
+  claim (@last_number > 0) == has_sawn_wood(@boards, @pieces)
   claim every piece in @pieces { min(1, @last_number) <= piece.number <= @last_number }
   // allow(slow-guard): The largest deck has only a few thousand pieces.
   claim @last_number == 0 or every later in 0..@pieces.size {
@@ -102,6 +132,10 @@ pub type Plan {
 
 // A plan that's read is tested against those claims, and refused if it breaks one.
 pub Plan is Json
+
+fn has_sawn_wood(boards: Map<BoardId, Board>, pieces: [Piece]) -> Bool {
+  pieces.any(piece => piece.is_ticked) or boards.any((_, board) => board.has_mistakes())
+}
 
 // The length of the pieces that come from some wood, with a saw cut after each.
 pub spec fn wood_used(deck: Deck, pieces: [Piece], wood: WoodId) -> Int {
@@ -157,7 +191,11 @@ pub fn Plan.length_of(self, source: Source) -> Int {
   }
 }
 
-pub fn Plan.is_cut(self, id: BoardId) -> Bool { @pieces.any(piece => piece.board == id) }
+// Whether a board is no longer whole, or won't be once its pieces are cut.
+pub fn Plan.is_cut(self, id: BoardId) -> Bool {
+  @pieces.any(piece => piece.board == id)
+    or (@boards.get(id) is some(board) and board.has_mistakes())
+}
 
 pub fn Plan.is_sawing(self) -> Bool { @last_number > 0 }
 
@@ -354,10 +392,31 @@ pub fn Plan.untick(edit self, span: Span) {
   position = @pieces.find_where(piece => piece.span == span) else fail Refusal.not_there
   @pieces[position].is_ticked = false
 
-  if not @pieces.any(piece => piece.is_ticked) {
+  if not has_sawn_wood(@boards, @pieces) {
     for edit piece in @pieces { piece.number = 0 }
     @last_number = 0
   }
+}
+
+// Puts a cut piece in the pile as a separate offcut, and returns that.
+pub fn Plan.take_up(edit self, span: Span) -> ignorable WoodId {
+  position = @find_cut(span)
+  if @deck.is_ripped(span.row) { fail Refusal.ripped }
+
+  piece = @pieces.remove(position)
+  @boards[piece.board].taken_up.push(Mistake { part: piece.part, length: @deck.measure(span) })
+  WoodId { board: piece.board, part: @boards[piece.board].taken_up.size }
+}
+
+// Writes off a cut piece's wood.
+pub fn Plan.spoil(edit self, span: Span) {
+  position = @find_cut(span)
+  piece = @pieces.remove(position)
+  @boards[piece.board].spoiled.push(Mistake { part: piece.part, length: @deck.measure(span) })
+}
+
+fn Plan.find_cut(self, span: Span) -> Size {
+  @pieces.find_where(piece => piece.span == span and piece.is_ticked) else fail Refusal.not_cut
 }
 
 // The plan with one piece made longer or shorter, and still cut from the same board.

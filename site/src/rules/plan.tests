@@ -1,4 +1,4 @@
-import ./cuts { cut_list }
+import ./cuts { cut_list, wood_name }
 import ./helpers { numbered_rows, own, plan_with, span }
 import ./lengths { inch }
 import ./pile { pile }
@@ -111,6 +111,48 @@ test "ticking a piece buys its board, and no other" {
   expect plan.boards.values().map(board => board.origin) == [Origin.to_buy, Origin.on_hand]
 }
 
+test "a piece that's taken up is a separate offcut, which never rejoins its board" {
+  var plan = plan_with([16])
+  for row in 0..2 { plan.lay(span(row, 0, 4), :pile(own(0))) }
+  plan.tick(span(0, 0, 4))
+  offcut = plan.take_up(span(0, 0, 4))
+  expect pile(plan).map(it => (it.wood, it.length))
+    == [(offcut, 64 * inch), (own(0), 64 * inch - 4)]
+
+  plan.remove(span(1, 0, 4))
+  expect pile(plan).map(it => (it.wood, it.length))
+    == [(own(0), 128 * inch - 2), (offcut, 64 * inch)]
+  expect pile(plan).all(it => it.is_offcut) and plan.is_sawing()
+  expect plan.discard_board(0) fails :in_use
+}
+
+test "a board's offcuts are marked in turn, and use up no letter" {
+  var plan = plan_with([16]), wood = own(0), marks = List<Text>()
+  plan.lay(span(1, 0, 2), :pile(wood))
+  plan.tick(span(1, 0, 2))
+  plan.spoil(span(1, 0, 2))
+  for to in [9, 6, 3] {
+    plan.lay(span(0, 0, to), :pile(wood))
+    plan.tick(span(0, 0, to))
+    wood = plan.take_up(span(0, 0, to))
+    marks.push(wood_name(wood))
+  }
+
+  expect marks == ["A2", "A3", "A4"] and plan.add_board(8 * foot) == 1
+}
+
+test "only a cut piece can be spoiled, or taken up unless it's ripped" {
+  var plan = plan_with([16])
+  ripped = span(25, 0, 3)
+  plan.lay(ripped, :pile(own(0)))
+  expect plan.take_up(ripped) fails :not_cut
+  expect plan.spoil(ripped) fails :not_cut
+  plan.tick(ripped)
+  expect plan.take_up(ripped) fails :ripped
+  plan.spoil(ripped)
+  expect pile(plan).map(it => it.length) == [12 * foot - 2]
+}
+
 // With few rows, joists and boards, the steps often meet on the same ones.
 type Few = Int where 0 <= it <= 3
 type Step = lay(row: Few, from: Few, bays: Few, board: Few) | buy(row: Few, from: Few) | remove(Few)
@@ -123,7 +165,7 @@ test "whatever is laid and removed, the deck, the sawdust and the pile hold all 
     take_step(edit plan, step) catch _ { continue }
 
     laid = plan.pieces.sum(piece => (piece.span.to - piece.span.from) * 16 * inch)
-    sawdust = cut_list(plan).sum(sawn => sawn.cuts.sum(cut => cut.sawdust))
+    sawdust = cut_list(plan).sum(sawn => sawn.cuts().sum(cut => cut.sawdust))
     in_pile = pile(plan).sum(stock => stock.length)
     bought = shopping.list(plan, []).sum(line => line.length * line.boards.size)
     expect laid + sawdust + in_pile == 24 * foot + bought

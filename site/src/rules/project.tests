@@ -41,6 +41,27 @@ test "a save whose ticks and numbers don't agree isn't read" {
   expect json.try_decode<Project>(saved.replace(good, bad)) is none
 }
 
+test "a save whose separate offcuts come from nowhere isn't read" {
+  var plan = plan_with([8])
+  plan.lay(span(0, 0, 6), :pile(own(0)))
+  plan.tick(span(0, 0, 6))
+  offcut = plan.take_up(span(0, 0, 6))
+  plan.lay(span(0, 0, 3), :pile(offcut))
+  saved = json.encode(Project { plan, offers: [] })
+  expect json.try_decode<Project>(saved)?.plan == plan
+
+  (good, bad) = each(
+    (`"part":0,"length":1536`, `"part":0,"length":1537`),
+    (`"part":0,"length":1536`, `"part":1,"length":1`),
+    (`"part":1`, `"part":0`),
+    (`"part":1`, `"part":2`),
+    (`"spoiled":[]`, `"spoiled":[{"part":1,"length":768}]`),
+    (`"spoiled":[]`, `"spoiled":[{"part":2,"length":1}]`),
+    ("on_hand", "to_buy"),
+  )
+  expect json.try_decode<Project>(saved.replace(good, bad)) is none
+}
+
 test "a saved deck is only read if it has room for its shortest piece" {
   // A 4 foot deck on 16 inch centers has four joists.
   saved = json.encode(Project { plan: plan_with([16], Deck { length: 4 * foot }), offers: [] })

@@ -143,7 +143,7 @@ fn expect_wood_to_add_up(plan: Plan, on_hand: [Int], offers: [Offer]) {
   expect bundles(plan).flat_map(it => List.filled(it.count, Int(it.length)))
     == on_hand.sorted().reversed()
 
-  cuts = cut_list(plan).flat_map(sawn => sawn.cuts)
+  cuts = cut_list(plan).flat_map(sawn => sawn.cuts())
   expect cuts.map(cut => cut.number) == List.filled_by(plan.pieces.size, at => at + 1)
 
   laid = plan.pieces.sum(piece => length_of(piece.span, plan.deck))

@@ -4,7 +4,7 @@ import /site/src/rules/cuts { SawnBoard, board_name }
 import /site/src/rules/lengths { in_feet }
 import /site/src/words
 
-live in_use = job.sawn_boards.filter(sawn => not sawn.cuts.is_empty())
+live in_use = job.sawn_boards.filter(sawn => not sawn.cuts().is_empty())
 live longest = @in_use.map(sawn => Int(sawn.board.length)).max() else 1
 
 pub view BoardList() {
@@ -21,7 +21,7 @@ view BoardDiagram(sawn: SawnBoard) {
       <strong>{board_name(sawn.id)}</strong><small>{words.board(sawn.board)}</small>
     </div>
     <div class="plank" style.width="{percent(sawn.board.length, @longest)}%">
-      for cut in sawn.cuts key cut.number {
+      for cut in sawn.cuts() key cut.number {
         <span style.width="{percent(cut.length + cut.sawdust, sawn.board.length)}%">
           "#{cut.number}"
         </span>
@@ -34,10 +34,10 @@ view BoardDiagram(sawn: SawnBoard) {
 fn percent(part: Int, whole: Int) -> F64 { 100.0 * F64(part) / F64(whole) }
 
 fn sum_for(sawn: SawnBoard) -> Text {
-  var terms = sawn.cuts.map(cut => in_feet(cut.length))
-  sawdust = sawn.cuts.sum(cut => cut.sawdust)
+  var terms = sawn.cuts().map(cut => in_feet(cut.length))
+  sawdust = sawn.cuts().sum(cut => cut.sawdust)
   if sawdust > 0 { terms.push("{in_feet(sawdust)} saw") }
-  if sawn.leftover > 0 { terms.push("{in_feet(sawn.leftover)} left") }
+  if sawn.leftover() > 0 { terms.push("{in_feet(sawn.leftover())} left") }
 
   whole = in_feet(sawn.board.length)
   if terms.size == 1 { "{whole}, used whole" } else { "{terms.join(" + ")} = {whole}" }

@@ -15,7 +15,7 @@ import ./tick { Tick }
 data CutRow { number: Int, board: Text, length: Int, row: Int, cut: Cut, note: Text }
 pub CutRow is fields.Fields
 
-live rows = job.sawn_boards.flat_map(sawn => sawn.cuts.map(cut => row_for(sawn, cut)))
+live rows = job.sawn_boards.flat_map(sawn => sawn.cuts().map(cut => row_for(sawn, cut)))
 
 live tick_column = column("tick", "Cut", sortable: false, width: 48, has_data: false)
 
@@ -45,9 +45,9 @@ fn rip_note(span: Span) -> Text {
 }
 
 fn what_comes_next(sawn: SawnBoard, cut: Cut) -> Text {
-  next = sawn.cuts.first_where(other => other.number > cut.number and not other.is_ticked)
+  next = sawn.cuts().first_where(other => other.number > cut.number and not other.is_ticked)
   if next is some(other) { return "Cut #{other.number} from the offcut" }
-  if sawn.leftover > 0 { return "{in_feet(sawn.leftover)} is left over" }
+  if sawn.leftover() > 0 { return "{in_feet(sawn.leftover())} is left over" }
   if cut.sawdust == 0 { "Use its full length" } else { "Nothing is left" }
 }
 

@@ -42,7 +42,7 @@ pub view Drawing() {
       </text>
       for gap in job.gaps key gap { <Gap span={gap}/> }
       for sawn in job.sawn_boards key sawn.id {
-        for cut in sawn.cuts key cut.span { <LaidPiece sawn={sawn} cut={cut}/> }
+        for cut in sawn.cuts() key cut.span { <LaidPiece sawn={sawn} cut={cut}/> }
       }
       <Selection/>
       for flag in job.flags key flag { <FlagMark flag={flag}/> }
@@ -141,8 +141,18 @@ view LaidPiece(sawn: SawnBoard, cut: Cut) {
   is_label_below = area.height < font_size * 0.9
   label_y = if is_label_below { area.y + area.height + font_size * 0.7 } else { area.middle_y() }
 
-  (number, room_needed) = if cut.is_ticked { ("✓ #{cut.number}", 9.5) } else { ("#{cut.number}", 8.5) }
-  details = if area.width > font_size * room_needed { " {board_name(sawn.id)} · {in_feet(cut.length)}" } else { "" }
+  (number, room_needed) = if cut.is_ticked {
+    ("✓ #{cut.number}", 9.5)
+  } else {
+    ("#{cut.number}", 8.5)
+  }
+
+  details = if area.width > font_size * room_needed {
+    " {board_name(sawn.id)} · {in_feet(cut.length)}"
+  } else {
+    ""
+  }
+
   label_width = F64(number.char_count() + details.char_count() + 1) * font_size * 0.5
 
   <Selectable span={cut.span} kind={if cut.is_ticked { "Cut piece" } else { "Piece" }}>
@@ -152,7 +162,9 @@ view LaidPiece(sawn: SawnBoard, cut: Cut) {
     >
       <Block class="face" area={area} rx="1.5"/>
       <Block area={area} fill={if cut.is_ticked { "url(#hatching)" } else { "url(#grain)" }}/>
-      if cut.is_ticked { <Block class="plate" area={area.around_middle(label_width)}/> }
+      if cut.is_ticked {
+        <Block class="plate" area={area.around_middle(label_width)}/>
+      }
       <text class.below={is_label_below} x={area.middle_x()} y={label_y}>
         <tspan class="cut-number">{number}</tspan>
         {details}

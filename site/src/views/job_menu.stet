@@ -57,7 +57,12 @@ fn bring_back() {
 fn remove_every_piece() {
   laid = job.plan
   bare = laid.moved_to(laid.deck, piece => piece.is_ticked)
-  kept = if bare.is_sawing() { "Only what's been cut stays" } else { "Every board on hand is whole again" }
+  kept = if bare.is_sawing() {
+    "Only what's been cut stays"
+  } else {
+    "Every board on hand is whole again"
+  }
+
   job.set_plan(bare, "{kept}, and there's nothing to buy. {undo_hint}")
   selection.select(none)
 }

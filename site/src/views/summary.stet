@@ -4,7 +4,7 @@ import /site/src/rules/lengths { in_feet }
 import /site/src/words
 
 pub view Summary() {
-  in_use = job.sawn_boards.filter(sawn => not sawn.cuts.is_empty())
+  in_use = job.sawn_boards.filter(sawn => not sawn.cuts().is_empty())
   whole_deck = job.deck.row_count() * job.deck.row_length()
   to_buy = job.shopping_list.sum(line => line.boards.size)
 
@@ -28,8 +28,8 @@ pub view Summary() {
     </div>
     <div>
       <dt>"Offcuts and scraps"</dt>
-      <dd>{in_feet(in_use.sum(sawn => sawn.leftover))}</dd>
-      <dd>"From {in_use.count(sawn => sawn.leftover > 0).with_noun("board", "boards")}"</dd>
+      <dd>{in_feet(in_use.sum(sawn => sawn.leftover()))}</dd>
+      <dd>"From {in_use.count(sawn => sawn.leftover() > 0).with_noun("board", "boards")}"</dd>
     </div>
     <div>
       <dt>"Pieces cut"</dt>
