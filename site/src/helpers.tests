@@ -22,6 +22,12 @@ pub fn choose_from_job_menu(tab: BrowserTab, item: Str) {
   tab.click(item)
 }
 
+pub fn open_file(tab: BrowserTab, contents: Str) {
+  tab.add_file("deck.json", "application/json", contents.bytes)
+  choose_from_job_menu(tab, "Open a file")
+  tab.drop_files(css(".drop-zone"), ["deck.json"])
+}
+
 pub fn tab_with_new_job() -> BrowserTab {
   tab = open_tab("/")
   choose_from_job_menu(tab, "Start a new job")

@@ -2,7 +2,7 @@
 import widgets/toasts
 import ./job
 import ./rules/choices { Choice }
-import ./rules/cuts { board_name }
+import ./rules/cuts { wood_name }
 import ./rules/deck { Joist, Span }
 import ./rules/joints { Flag }
 import ./rules/lengths { in_feet }
@@ -85,18 +85,18 @@ fn refuse(refusal: Refusal) { toasts.show(words.explain(refusal, job.deck), kind
 fn make(move: Move) {
   var news = "Moved a joint in row {move.row + 1} to joist {move.to + 1}."
   if move.new_wood is some(wood) {
-    id = wood.board
-    news += " The piece that grew now comes from board {words.named_board(id, move.plan.boards[id])}."
+    named = words.named_wood(wood, move.plan.boards[wood.board])
+    news += " The piece that grew now comes from {words.kind_of(wood)} {named}."
   }
 
   job.set_plan(move.plan, news)
 }
 
 fn whats_left(plan: Plan, wood: WoodId) -> Text {
-  id = wood.board
-  (name, leftover) = (board_name(id), plan.leftover(wood))
-  if not plan.boards.has(id) { return "Board {name} is off the shopping list." }
-  if not plan.is_cut(id) { return "Board {name} is whole again." }
-  if leftover == 0 { return "Board {name} is used up." }
-  "Board {name} has {in_feet(leftover)} left in the pile."
+  name = "{if wood.part == 0 { "Board" } else { "Offcut" }} {wood_name(wood)}"
+  leftover = plan.leftover(wood)
+  if not plan.boards.has(wood.board) { return "{name} is off the shopping list." }
+  if not plan.is_cut(wood.board) { return "{name} is whole again." }
+  if leftover == 0 { return "{name} is used up." }
+  "{name} has {in_feet(leftover)} left in the pile."
 }

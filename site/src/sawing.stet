@@ -1,6 +1,7 @@
 // The things that someone does at the saw.
 import ./job
-import ./rules/cuts { Cut, board_name }
+import ./rules/cuts { Cut, board_name, wood_name }
+import ./rules/lengths { in_feet }
 import ./words
 
 pub fn set_ticked(cut: Cut, is_ticked: Bool) {
@@ -29,4 +30,19 @@ fn untick(cut: Cut) {
   }
 
   job.set_plan(plan, news)
+}
+
+pub fn take_up(cut: Cut) {
+  var plan = copy job.plan
+  offcut = plan.take_up(cut.span)
+  job.set_plan(
+    plan,
+    "Took up #{cut.number}. Mark it {wood_name(offcut)}. It's in the pile, at {in_feet(cut.length)}.",
+  )
+}
+
+pub fn spoil(cut: Cut) {
+  var plan = copy job.plan
+  plan.spoil(cut.span)
+  job.set_plan(plan, "#{cut.number} is spoiled, so its {in_feet(cut.length)} is written off.")
 }

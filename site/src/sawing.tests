@@ -1,7 +1,7 @@
-import test_tabs { css, open_blank_tab, open_tab }
+import test_tabs { BrowserTab, css, open_blank_tab, open_tab }
 import ./helpers {
-  choose_from_job_menu, cut_rows, figures, fill_in, has_toast, news, numbers, progress, selected,
-  show_list, tab_with_new_job, whole_boards,
+  add_boards, choose_from_job_menu, cut_rows, figures, fill_in, has_toast, news, numbers, offcuts,
+  open_file, progress, selected, show_list, tab_with_new_job, whole_boards,
 }
 
 with test_tabs
@@ -156,4 +156,139 @@ test "a finger can tick any cut on a phone, and the CSV and the printout show wh
     and tab.is_checked("Piece 2 is cut")
     and tab.is_checked("Piece 3 is cut")
   expect tab.texts(css(`.piece:has([fill*="hatching"]) .cut-number`)) == ["✓ #2", "✓ #3"]
+}
+
+// Each offcut that can be picked, with its marks.
+fn marked_offcuts(tab: BrowserTab) -> List<Text> {
+  marks = tab.texts(css(".shelf.offcut .marks"))
+  List.filled_by(marks.size, at => "{marks[at]}: {offcuts(tab)[at]}")
+}
+
+fn sums(tab: BrowserTab) -> List<Text> {
+  show_list(tab, "Board by board")
+  found = tab.texts(css(".sum"))
+  show_list(tab, "Cut list")
+  found
+}
+
+fn take_up_piece(tab: BrowserTab, number: Int) {
+  tab.click("Show piece {number}")
+  tab.click("Take up")
+}
+
+test "a piece that's taken up stays apart from its board's offcut, and is used like any other" {
+  tab = tab_with_new_job()
+  fill_in(tab, "Deck length", `5' 4"`)
+  add_boards(tab, 1, "16")
+  for label in ["Use 16' board", `Use 10' 7 7/8" offcut`, "Piece 1 is cut", "Piece 2 is cut"] {
+    tab.click(label)
+  }
+
+  take_up_piece(tab, 1)
+  expect news(tab) == `Took up #1. Mark it A2. It's in the pile, at 5' 4".`
+  expect marked_offcuts(tab) == [`A2: 5' 4"`, `A: 5' 3 3/4"`]
+  expect sums(tab) == [`5' 4" + 1/4" saw + 5' 3 3/4" left + 5' 4" left as A2 = 16'`]
+  expect figures(tab)[2..8]
+    == ["1 board", "0 not used", "0 boards", "$0.00", `10' 7 3/4"`, "From 1 board"]
+
+  tab.click("Gap: Row 3, joists 1 to 5")
+  expect tab.texts(css(".shelf.offcut .outcome"))[0] == "Fits with no cut"
+  tab.click(`Use 5' 4" offcut`)
+  expect cut_rows(tab)[1] == `#3 | A2 (5' 4") | 5' 4" (64") | 3 | 1 to 5 | Use its full length`
+
+  tab.click("Undo")
+  tab.click("Fill the rest")
+  expect cut_rows(tab)[0].starts_with(`#2 | A (16') | 5' 4" (64") | 2 | 1 to 5 |`)
+    and tab.is_checked("Piece 2 is cut")
+  expect cut_rows(tab).count(row => row.contains("| A2 (")) == 1
+}
+
+test "a separate offcut can be cut and taken up in its turn, and all of it is kept" {
+  set_time_limit(120s)
+
+  tab = tab_with_new_job()
+  add_boards(tab, 1, "14")
+  for label in ["Use 14' board", "Piece 1 is cut", "More"] { tab.click(label) }
+  take_up_piece(tab, 1)
+  fill_in(tab, "Saw cut", "1/4")
+  expect has_toast(tab, "The saw cut can't be changed now that sawing has started")
+  expect tab.value("Saw cut") == `1/8"` and progress(tab) == "0 of 0"
+
+  fill_in(tab, "Deck length", "8")
+  tab.click(`Use 13' 4" offcut`)
+  expect numbers(tab) == "#2" and not tab.is_checked("Piece 2 is cut")
+  expect sums(tab) == [`8' from A2 + 1/4" saw + 7 7/8" left + 5' 3 7/8" left as A2 = 14'`]
+  tab.click("Show piece 2")
+  expect tab.is_visible("8' from offcut A2. Pick wood to swap it.")
+  tab.click("Remove")
+  expect news(tab).ends_with(`Offcut A2 has 13' 4" left in the pile.`)
+
+  for label in [`Use 13' 4" offcut`, "Piece 3 is cut"] { tab.click(label) }
+  take_up_piece(tab, 3)
+  choose_from_job_menu(tab, "Save to a file")
+  for way in ["as it is", "file", "previous"] {
+    if way != "as it is" { choose_from_job_menu(tab, "Start a new job") }
+    if way == "file" { open_file(tab, tab.downloads()[0].text()) }
+    if way == "previous" {
+      tab.reload()
+      choose_from_job_menu(tab, "Bring back the previous job")
+    }
+
+    expect marked_offcuts(tab) == ["A3: 8'", `A2: 5' 3 7/8"`]
+    expect sums(tab) == [`1/4" saw + 7 7/8" left + 5' 3 7/8" left as A2 + 8' left as A3 = 14'`]
+  }
+
+  tab.click("Use 8' offcut")
+  expect numbers(tab) == "#4"
+}
+
+test "spoiled wood is written off, and is the only choice for a ripped piece" {
+  set_time_limit(120s)
+
+  tab = tab_with_new_job()
+  fill_in(tab, "Deck length", "8")
+  fill_in(tab, "Deck width", `1' 2"`)
+  add_boards(tab, 3, "8")
+  tab.click("Fill the rest")
+  for number in 1..=3 { tab.click("Piece {number} is cut") }
+  tab.click("Show piece 3")
+  expect cut_rows(tab)[2].contains(`Rip to 2 3/4" wide.`)
+  expect tab.is_disabled("Take up") and not tab.is_disabled("Spoiled")
+
+  for label in ["Show piece 2", "Spoiled"] { tab.click(label) }
+  expect sums(tab) == ["8', used whole", "8' spoiled = 8'", "8', used whole"]
+  expect whole_boards(tab).is_empty() and offcuts(tab).is_empty()
+  tab.click("Add or remove")
+  expect tab.is_disabled("One fewer 8' board")
+  tab.click("Close")
+
+  tab.click("Fill the rest")
+  expect cut_rows(tab)[2].starts_with("#4 | D (new 8')") and progress(tab) == "2 of 3"
+  expect figures(tab)[2..6] == ["3 boards", "0 not used", "1 board", "$11.50"]
+  for _ in 0..2 { tab.click("Undo") }
+  expect tab.is_visible("Cut piece: Row 2, joists 1 to 7") and tab.is_checked("Piece 2 is cut")
+}
+
+// This is what the page saved before pieces could be ticked.
+const older_save = """
+  \{"plan":\{"deck":\{"length":768,"width":2304,"spacing":256,"overhang":0,"board_width":88,"gap":2,
+  "kerf":2,"min_joists":3,"stagger":2},"boards":[[0,\{"length":3072,"origin":"on_hand"}],
+  [1,\{"length":1536,"origin":"to_buy"}]],"pieces":[\{"span":\{"row":0,"from":0,"to":3},"board":1},
+  \{"span":\{"row":1,"from":0,"to":3},"board":0},\{"span":\{"row":2,"from":0,"to":3},"board":0}]},
+  "offers":[\{"length":1536,"price":11.50,"is_sold":true}]}
+  """
+
+test "an older save or file opens with nothing cut, and the same numbers" {
+  tab = open_tab("/")
+  way = each("deck-project", "deck-previous-project", "file")
+  if way == "file" {
+    open_file(tab, older_save)
+  } else {
+    tab.store(:local, way, older_save)
+    tab.reload()
+  }
+
+  if way == "deck-previous-project" { choose_from_job_menu(tab, "Bring back the previous job") }
+  expect tab.texts(css(".piece")) == ["#1 A · 4'", "#2 A · 4'", "#3 B · 4'"]
+  expect progress(tab) == "0 of 3" and tab.has_text(css("#stretch-0-0"), "#3")
 }

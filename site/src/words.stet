@@ -1,9 +1,9 @@
 // How the page names things. It counts rows and joists from 1.
-import ./rules/cuts { board_name }
+import ./rules/cuts { wood_name }
 import ./rules/deck { Deck, Span }
 import ./rules/joints { Flag }
 import ./rules/lengths { in_feet, in_inches }
-import ./rules/plan { Board, BoardId, Plan, Refusal }
+import ./rules/plan { Board, Plan, Refusal, WoodId }
 import ./rules/store { Usd }
 
 pub fn joists(span: Span) -> Text { "{span.from + 1} to {span.to + 1}" }
@@ -33,8 +33,14 @@ pub fn board(described: Board) -> Text {
   }
 }
 
-pub fn named_board(id: BoardId, described: Board) -> Text {
-  "{board_name(id)} ({board(described)})"
+// Some wood's mark, and its length before anything was cut from it.
+pub fn named_wood(wood: WoodId, from: Board) -> Text {
+  size = if wood.part == 0 { board(from) } else { in_feet(from.length_of(wood.part)) }
+  "{wood_name(wood)} ({size})"
+}
+
+pub fn kind_of(wood: WoodId) -> Str {
+  if wood.part == 0 { "board" } else { "offcut" }
 }
 
 // How many of the pieces are cut.

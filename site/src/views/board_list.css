@@ -14,3 +14,5 @@ small, .sum { font-size: 0.8rem; color: var(--muted-foreground) }
 }
 .plank span { font-size: 0.75rem; font-weight: 700; line-height: 1.4rem; text-align: center; color: var(--ink-on-wood); background: var(--wood) }
 .plank span + span { border-inline-start: 2px solid var(--ink-on-wood) }
+.plank .spoiled { color: var(--foreground); background: var(--border) }
+.plank .separate { color: var(--foreground); background: none; border-inline-end: 2px solid var(--ink-on-wood) }

@@ -5,7 +5,7 @@ import fields
 import icons { Icon }
 import extra/data_table { column }
 import /site/src/job
-import /site/src/rules/cuts { Cut, SawnBoard }
+import /site/src/rules/cuts { Cut, SawnBoard, SawnPart }
 import /site/src/rules/deck { Span }
 import /site/src/rules/lengths { in_feet, in_inches }
 import /site/src/selection
@@ -15,7 +15,9 @@ import ./tick { Tick }
 data CutRow { number: Int, board: Text, length: Int, row: Int, cut: Cut, note: Text }
 pub CutRow is fields.Fields
 
-live rows = job.sawn_boards.flat_map(sawn => sawn.cuts().map(cut => row_for(sawn, cut)))
+live rows = job.sawn_boards.flat_map(sawn => {
+  sawn.parts.flat_map(part => part.cuts.map(cut => row_for(sawn, part, cut)))
+})
 
 live tick_column = column("tick", "Cut", sortable: false, width: 48, has_data: false)
 
@@ -28,14 +30,14 @@ live columns = [
   column("note", "Note", sortable: false),
 ]
 
-fn row_for(sawn: SawnBoard, cut: Cut) -> CutRow {
+fn row_for(sawn: SawnBoard, part: SawnPart, cut: Cut) -> CutRow {
   CutRow {
     number: cut.number,
-    board: words.named_board(sawn.id, sawn.board),
+    board: words.named_wood(part.wood, sawn.board),
     length: cut.length,
     row: cut.span.row + 1,
     cut,
-    note: rip_note(cut.span) + what_comes_next(sawn, cut),
+    note: rip_note(cut.span) + what_comes_next(part, cut),
   }
 }
 
@@ -44,10 +46,10 @@ fn rip_note(span: Span) -> Text {
   "Rip to {in_inches(job.deck.row_width(span.row))} wide. "
 }
 
-fn what_comes_next(sawn: SawnBoard, cut: Cut) -> Text {
-  next = sawn.cuts().first_where(other => other.number > cut.number and not other.is_ticked)
+fn what_comes_next(part: SawnPart, cut: Cut) -> Text {
+  next = part.cuts.first_where(other => other.number > cut.number and not other.is_ticked)
   if next is some(other) { return "Cut #{other.number} from the offcut" }
-  if sawn.leftover() > 0 { return "{in_feet(sawn.leftover())} is left over" }
+  if part.leftover > 0 { return "{in_feet(part.leftover)} is left over" }
   if cut.sawdust == 0 { "Use its full length" } else { "Nothing is left" }
 }
 

@@ -2,7 +2,8 @@
 import extra/zoomable { Zoom, Zoomable }
 import /site/src/job
 import /site/src/keys
-import /site/src/rules/cuts { Cut, SawnBoard, board_name }
+import /site/src/rules/cuts { Cut, SawnBoard, wood_name }
+import /site/src/rules/plan { WoodId }
 import /site/src/rules/deck { Span }
 import /site/src/rules/joints { Flag }
 import /site/src/rules/lengths { in_feet }
@@ -42,7 +43,9 @@ pub view Drawing() {
       </text>
       for gap in job.gaps key gap { <Gap span={gap}/> }
       for sawn in job.sawn_boards key sawn.id {
-        for cut in sawn.cuts() key cut.span { <LaidPiece sawn={sawn} cut={cut}/> }
+        for part in sawn.parts key part.wood {
+          for cut in part.cuts key cut.span { <LaidPiece sawn={sawn} wood={part.wood} cut={cut}/> }
+        }
       }
       <Selection/>
       for flag in job.flags key flag { <FlagMark flag={flag}/> }
@@ -135,7 +138,7 @@ view Selection() {
   }
 }
 
-view LaidPiece(sawn: SawnBoard, cut: Cut) {
+view LaidPiece(sawn: SawnBoard, wood: WoodId, cut: Cut) {
   area = @layout.span(cut.span)
   font_size = @layout.font_size()
   is_label_below = area.height < font_size * 0.9
@@ -148,7 +151,7 @@ view LaidPiece(sawn: SawnBoard, cut: Cut) {
   }
 
   details = if area.width > font_size * room_needed {
-    " {board_name(sawn.id)} · {in_feet(cut.length)}"
+    " {wood_name(wood)} · {in_feet(cut.length)}"
   } else {
     ""
   }

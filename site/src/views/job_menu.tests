@@ -1,16 +1,10 @@
 import test_tabs { BrowserTab, css, open_tab, role }
 import /site/src/helpers {
-  add_boards, choose_from_job_menu, figures, fill_in, has_toast, offcuts, selected,
+  add_boards, choose_from_job_menu, figures, fill_in, has_toast, offcuts, open_file, selected,
   tab_with_new_job, whole_boards,
 }
 
 with test_tabs
-
-fn open_file(tab: BrowserTab, contents: Str) {
-  tab.add_file("deck.json", "application/json", contents.bytes)
-  choose_from_job_menu(tab, "Open a file")
-  tab.drop_files(css(".drop-zone"), ["deck.json"])
-}
 
 test "a new job has no wood, and can be undone" {
   tab = open_tab("/")

@@ -21,7 +21,7 @@ p { padding: 0.25rem 0.5rem; font-size: 0.8rem; color: var(--muted-foreground) }
 
 .wood {
   display: grid;
-  grid-template-columns: auto 1fr;
+  grid-template-columns: auto 1fr auto;
   gap: 0.1rem 0.5rem;
   align-items: baseline;
   width: 100%;
@@ -33,6 +33,8 @@ p { padding: 0.25rem 0.5rem; font-size: 0.8rem; color: var(--muted-foreground) }
 
 .size { font-weight: 600 }
 .size small { font-weight: 400; color: var(--muted-foreground) }
+.marks { overflow: hidden; font-size: 0.8rem; font-weight: 600; text-align: start; text-overflow: ellipsis; white-space: nowrap }
+.marks:not(:empty) { min-width: 2.25rem }
 .outcome { justify-self: end; font-size: 0.8rem; color: var(--muted-foreground) }
 .outcome :global(svg) { margin-inline-end: 0.3rem; color: var(--destructive) }
 

@@ -3,6 +3,7 @@ import icons { Icon }
 import /site/src/job
 import /site/src/laying
 import /site/src/rules/choices { Choice, Kind, Outcome }
+import /site/src/rules/cuts { wood_name }
 import /site/src/rules/lengths { in_feet }
 import /site/src/rules/plan { Origin }
 import /site/src/selection
@@ -59,7 +60,7 @@ view WoodButton(choice: Choice) {
   <button
     class="plain wood {origin_of(choice).name}"
     aria-label={label(choice)}
-    aria-describedby="outcome-{choice.kind.name}-{choice.length}"
+    aria-describedby="marks-{choice.kind.name}-{choice.length} outcome-{choice.kind.name}-{choice.length}"
     disabled={choice.outcome is none}
     on.click={laying.pick(choice)}
     on.pointermove={if not event.touch { selection.point_at(choice.source) }}
@@ -71,6 +72,7 @@ view WoodButton(choice: Choice) {
       {in_feet(choice.length)}
       if choice.count > 1 or choice.kind == :whole { <small>" × {choice.count}"</small> }
     </span>
+    <span class="marks" id="marks-{choice.kind.name}-{choice.length}">{marks(choice)}</span>
     <span class="outcome" id="outcome-{choice.kind.name}-{choice.length}">
       if choice.outcome is some(outcome) {
         if outcome.is_flagged {
@@ -85,6 +87,15 @@ view WoodButton(choice: Choice) {
       <span style.width="{(choice.outcome?.length else 0) * 100 / choice.length}%"></span>
     </span>
   </button>
+}
+
+// Once sawing has started, offcuts are real, and have to be found by their marks.
+fn marks(choice: Choice) -> Text {
+  if choice.kind != :offcut or not job.plan.is_sawing() { return "" }
+  job.stock
+    .filter(it => it.is_offcut and it.length == choice.length and selection.target?.wood != it.wood)
+    .map(it => wood_name(it.wood))
+    .join(", ")
 }
 
 fn origin_of(choice: Choice) -> Origin {

@@ -2,11 +2,12 @@
 import icons { Icon }
 import /site/src/job
 import /site/src/laying
-import /site/src/rules/cuts { Cut, board_name }
+import /site/src/rules/cuts { Cut, wood_name }
 import /site/src/rules/deck { Span }
 import /site/src/rules/lengths { in_feet }
 import /site/src/rules/plan { WoodId }
 import /site/src/rules/stretches { End }
+import /site/src/sawing
 import /site/src/selection
 import /site/src/words
 import ./tick { Tick }
@@ -51,7 +52,7 @@ view SelectedGap(span: Span) {
 view SelectedPiece(cut: Cut, wood: WoodId) {
   <p>
     <strong>{in_feet(cut.length)}</strong>
-    " from board {board_name(wood.board)}. "
+    " from {words.kind_of(wood)} {wood_name(wood)}. "
     if cut.is_ticked {
       "#{cut.number} can't be swapped, moved or removed."
     } else {
@@ -59,7 +60,26 @@ view SelectedPiece(cut: Cut, wood: WoodId) {
     }
   </p>
   <Tick cut={cut} label="#{cut.number} is cut">"#{cut.number} is cut"</Tick>
-  if not cut.is_ticked { <PlanningControls span={cut.span}/> }
+  if cut.is_ticked { <MistakeControls cut={cut}/> } else { <PlanningControls span={cut.span}/> }
+}
+
+view MistakeControls(cut: Cut) {
+  is_ripped = job.deck.is_ripped(cut.span.row)
+
+  <div class="row">
+    <button
+      class="small"
+      data-tip="Put it in the pile as a separate offcut"
+      disabled={is_ripped}
+      on.click={sawing.take_up(cut)}
+    >
+      "Take up"
+    </button>
+    <button class="small" data-tip="Write its wood off" on.click={sawing.spoil(cut)}>
+      "Spoiled"
+    </button>
+  </div>
+  if is_ripped { <p>{words.explain(:ripped, job.deck)}</p> }
 }
 
 view PlanningControls(span: Span) {

@@ -4,7 +4,7 @@ import /site/src/rules/lengths { in_feet }
 import /site/src/words
 
 pub view Summary() {
-  in_use = job.sawn_boards.filter(sawn => not sawn.cuts().is_empty())
+  in_use = job.sawn_boards.filter(sawn => sawn.is_in_use())
   whole_deck = job.deck.row_count() * job.deck.row_length()
   to_buy = job.shopping_list.sum(line => line.boards.size)
 
