@@ -2,7 +2,7 @@
 import ./deck { Joist, Span }
 import ./joints
 import ./pile { pile }
-import ./plan { Plan, Source, WoodId, keeps_deck_and_pile }
+import ./plan { Plan, Source, WoodId, keeps_cut_pieces, keeps_deck_and_pile }
 import ./store { Offer }
 import ./stretches { End, Stretch, cut_back, is_stretch }
 
@@ -156,8 +156,16 @@ pub fn pick(edit plan: Plan, target: Stretch, source: Source, outcome: Outcome) 
   claim if was_listed and succeeds { plan.leftover(result) == outcome.leftover }
   claim if was_listed and succeeds { outcome.is_flagged == joints.has_new_flag(old plan, plan) }
 
-  // Whatever is picked, no other piece and no board on hand changes.
-  claim keeps_deck_and_pile(old plan, plan)
+  // A piece that's swapped keeps its number.
+  claim if succeeds and target.wood is not none {
+    every was in old plan.pieces {
+      was.span != target.span
+        or any now in plan.pieces { now.span == outcome.span and now.number == was.number }
+    }
+  }
+
+  // Whatever is picked, no cut piece, no other piece and no board on hand changes.
+  claim keeps_deck_and_pile(old plan, plan) and keeps_cut_pieces(old plan, plan)
   claim every piece in old plan.pieces { piece.span == target.span or plan.pieces.has(piece) }
   claim every piece in plan.pieces { piece.span == outcome.span or (old plan.pieces).has(piece) }
 

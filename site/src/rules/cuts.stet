@@ -1,6 +1,8 @@
 // The cut list, which follows each board through the saw, and accounts for all of its length.
-import ./deck { Deck, Span }
-import ./plan { Board, BoardId, Piece, Plan, WoodId, wood_in }
+import ./deck { Deck, Kerf, Span }
+import ./plan { Board, BoardId, Mistake, Piece, Plan, WoodId, wood_in, wood_lost }
+
+part proofs/cuts
 
 // One piece, and the wood that the saw takes as it's cut off.
 pub data Cut { number: Int, span: Span, length: Int, sawdust: Int, is_ticked: Bool = false }
@@ -51,9 +53,12 @@ spec fn follows(sawn: SawnBoard, plan: Plan) -> Bool {
 
 spec fn part_follows(part: SawnPart, plan: Plan) -> Bool {
   pieces = plan.pieces.filter(piece => piece.wood() == part.wood)
+  with_no_blade = plan.boards[part.wood.board].room(part.wood.part, 0)
 
-  // What comes off the saw is the offcut that the pile offers.
+  // What comes off the saw is the offcut that the pile offers. Each mistake took a whole saw cut,
+  // unless the wood ran out.
   part.leftover == wood_in(plan, :pile(part.wood))
+    and part.spent == min(with_no_blade - plan.room(part.wood), with_no_blade)
     and lists(part.cuts, pieces, plan.deck)
     and takes_full_kerfs(part.cuts, part.leftover, plan.deck.kerf)
 }
@@ -75,7 +80,7 @@ spec fn takes_full_kerfs(cuts: [Cut], leftover: Int, kerf: Int) -> Bool {
   }
 }
 
-spec fn counts_up_from(first: Int, cuts: [Cut]) -> Bool {
+pub spec fn counts_up_from(first: Int, cuts: [Cut]) -> Bool {
   every at, cut in cuts { cut.number == first + at }
 }
 
@@ -92,9 +97,20 @@ fn saw(plan: Plan, id: BoardId, first_number: Int) -> SawnBoard {
   board = plan.boards[id]
   var parts = List<SawnPart>()
   for part in 0..=board.taken_up.size {
+    invariant parts.size == part and parts.sum(accounted_for) == room_before(board, part)
+    invariant every at, done in parts {
+      done.wood == WoodId { board: id, part: at }
+        and part_follows(done, plan)
+        and has_nothing_negative(done)
+        and (plan.is_sawing() or counts_up_from(first_number, done.cuts))
+    }
+
+    proof one_more_part(board, part)
     parts.push(saw_part(plan, WoodId { board: id, part }, first_number))
   }
 
+  proof all_parts(board)
+  prove plan.is_sawing() or (parts.size == 1 and parts.flat_map(part => part.cuts) == parts[0].cuts)
   SawnBoard { id, board, parts }
 }
 
@@ -107,6 +123,8 @@ fn saw_part(plan: Plan, wood: WoodId, first_number: Int) -> SawnPart {
   claim accounted_for(result) == plan.boards[wood.board].room(wood.part, 0)
 
   board = plan.boards[wood.board]
+  proof saw_cuts_are_lost_too(board.taken_up, wood.part, plan.deck.kerf)
+  proof saw_cuts_are_lost_too(board.spoiled, wood.part, plan.deck.kerf)
   room = max(0, board.room(wood.part, plan.deck.kerf))
   pieces = plan.pieces.filter(piece => piece.wood() == wood)
   (cuts, leftover) = cut_off(plan.deck, pieces, room, first_number)
@@ -167,9 +185,25 @@ pub fn cut_list(plan: Plan) -> List<SawnBoard> {
   boards
 }
 
-// The number that the cut list gives each piece.
-pub fn numbers_by_span(plan: Plan) -> Map<Span, Int> {
-  Map.of(cut_list(plan).flat_map(sawn => sawn.cuts()), cut => (cut.span, cut.number))
+// The cut list's cuts, in its order.
+pub fn every_cut(plan: Plan) -> List<Cut> {
+  claim result == all_cuts(cut_list(plan))
+  claim plan.is_sawing() or counts_up_from(1, result)
+  claim every piece in plan.pieces { result.any(cut => cut.span == piece.span) }
+
+  boards = cut_list(plan)
+  prove every piece in plan.pieces { all_cuts(boards).any(cut => cut.span == piece.span) } by {
+    prove any sawn in boards { sawn.id == piece.board }
+    is_listed(piece, plan, boards)
+  }
+
+  boards.flat_map(sawn => sawn.cuts())
+}
+
+pub fn number_for(span: Span, cuts: [Cut]) -> Size {
+  claim any cut in cuts { cut.span == span and cut.number == result }
+
+  cuts.first_where(cut => cut.span == span)?.number else panic("every piece has a cut")
 }
 
 // Boards go by letters, from A to Z and then AA, so that nobody takes one for a cut's number.

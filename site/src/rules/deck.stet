@@ -9,6 +9,7 @@ const end_clearance = joist_thickness + joist_thickness / 2
 
 pub type Joist = Int where 0 <= it <= 90
 pub type Row = Int where 0 <= it <= 160
+pub type Kerf = Int where 0 <= it <= inch / 2
 
 // The boards run along the deck's length, and cross the joists. `overhang` is how far they reach
 // past the frame at each end, and `kerf` is the width of a saw cut. `stagger` is how many bays have

@@ -20,14 +20,17 @@ spec fn ends_on(span: Span, row: Row, joist: Joist) -> Bool {
 }
 
 // The pieces that ended on `joist` now end on the move's joist, with their far ends where they
-// were. Every other piece is as it was, and comes from the same board.
+// were and the same numbers, and none of them had been cut. Every other piece is as it was, and
+// comes from the same board.
 spec fn moves_only(joist: Joist, plan: Plan, move: Move) -> Bool {
   keeps_deck_and_pile(plan, move.plan)
     and move.plan.pieces.size == plan.pieces.size
+    and move.plan.last_number == plan.last_number
     and every piece in plan.pieces {
       if ends_on(piece.span, move.row, joist) {
-        any now in move.plan.pieces {
+        not piece.is_ticked and any now in move.plan.pieces {
           now.span == with_end_moved(piece.span, joist, move.to)
+            and now.number == piece.number
             and (now.wood() == piece.wood() or move.new_wood == now.wood())
         }
       } else {
@@ -161,7 +164,7 @@ proof fn wood_is_still_there(before: Plan, after: Plan, longer: Span) {
 }
 
 fn Move.lengthen(edit self, span: Span, longer: Span, offers: [Offer]) {
-  claim @row == old @row and @to == old @to
+  claim @row == old @row and @to == old @to and @plan.last_number == old @plan.last_number
   claim if old can_grow(@plan, span, longer) { succeeds }
   claim if succeeds {
     keeps_deck_and_pile(old @plan, @plan) and @plan.pieces.size == old @plan.pieces.size
@@ -172,7 +175,9 @@ fn Move.lengthen(edit self, span: Span, longer: Span, offers: [Offer]) {
     every piece in old @plan.pieces {
       if piece.span == span {
         any now in @plan.pieces {
-          now.span == longer and (now.wood() == piece.wood() or @new_wood == now.wood())
+          now.span == longer
+            and now.number == piece.number
+            and (now.wood() == piece.wood() or @new_wood == now.wood())
         }
       } else {
         @plan.pieces.has(piece)

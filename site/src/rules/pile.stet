@@ -21,18 +21,41 @@ pub fn pile(plan: Plan) -> List<Stock> {
   claim every stock in result { stock.is_offcut == plan.is_cut(stock.wood.board) }
 
   var found = List<Stock>()
-  for id, board in plan.boards {
-    for part in 0..=board.taken_up.size {
-      wood = WoodId { board: id, part }
-      length = plan.leftover(wood)
-      if length > 0 {
-        found.push(Stock { wood, length, is_offcut: plan.is_cut(id) })
-      }
+  for wood in every_wood(plan) {
+    length = plan.leftover(wood)
+    if length > 0 {
+      found.push(Stock { wood, length, is_offcut: plan.is_cut(wood.board) })
     }
   }
 
   found.sort_by(stock => (-stock.length, stock.wood.board, stock.wood.part))
   found
+}
+
+fn every_wood(plan: Plan) -> Set<WoodId> {
+  claim every wood: WoodId { result.has(wood) or wood_in(plan, :pile(wood)) == 0 }
+
+  var found = Set<WoodId>()
+  for id, board in plan.boards {
+    invariant every wood: WoodId {
+      _rest.has(wood.board) or found.has(wood) or not has_wood(plan, wood)
+    }
+
+    spec before = found
+    for part in 0..=board.taken_up.size {
+      invariant every wood: WoodId {
+        if before.has(wood) or (wood.board == id and wood.part < part) { found.has(wood) }
+      }
+
+      found.add(WoodId { board: id, part })
+    }
+  }
+
+  found
+}
+
+spec fn has_wood(plan: Plan, wood: WoodId) -> Bool {
+  plan.boards.has(wood.board) and plan.boards[wood.board].has_part(wood.part)
 }
 
 // The boards on hand of one length, and those of them that nothing is cut from.

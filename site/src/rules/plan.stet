@@ -4,8 +4,8 @@
 // their saw cuts, so there's no second record of it to forget when a piece is removed. Other
 // modules can only change a plan by the methods here, which all have to keep the claims below.
 import json { Json }
-import ./cuts { numbers_by_span }
-import ./deck { Deck, Span }
+import ./cuts { every_cut, number_for }
+import ./deck { Deck, Kerf, Span }
 import ./lengths { foot }
 
 pub const shortest_board = foot
@@ -22,15 +22,13 @@ pub data WoodId { board: BoardId, part: Size = 0 }
 // A piece that was cut from `part` of a board, and is no longer on the deck.
 pub data Mistake { part: Size, length: Int where 0 < it <= longest_board }
 
-// `taken_up` has parts 1, 2 and so on, each of which was cut from an earlier part.
+// `taken_up` has parts 1, 2 and so on.
 pub data Board {
   length: BoardLength,
   origin: Origin,
   taken_up: List<Mistake> = [],
   spoiled: List<Mistake> = [],
 }
-  where (every at, mistake in taken_up { mistake.part <= at })
-    and every mistake in spoiled { mistake.part <= taken_up.size }
 
 pub fn Board.has_mistakes(self) -> Bool { not (@taken_up.is_empty() and @spoiled.is_empty()) }
 
@@ -42,12 +40,12 @@ pub fn Board.length_of(self, part: Size) -> Int {
 }
 
 // The length of the mistakes that were cut from a part, with `kerf` after each.
-pub fn wood_lost(mistakes: [Mistake], part: Size, kerf: Int) -> Int {
+pub fn wood_lost(mistakes: [Mistake], part: Size, kerf: Kerf) -> Int {
   mistakes.sum(mistake => if mistake.part == part { mistake.length + kerf } else { 0 })
 }
 
 // How much a part has for pieces and their saw cuts. It never gets back what went in a mistake.
-pub fn Board.room(self, part: Size, kerf: Int) -> Int {
+pub fn Board.room(self, part: Size, kerf: Kerf) -> Int {
   @length_of(part) - wood_lost(@taken_up, part, kerf) - wood_lost(@spoiled, part, kerf)
 }
 
@@ -102,6 +100,12 @@ pub type Plan {
   claim every piece in @pieces {
     @boards.has(piece.board) and @boards[piece.board].has_part(piece.part)
   }
+  // So does every mistake, and a separate offcut comes from an earlier part of its board.
+  // allow(slow-guard): There are few mistakes.
+  claim every _, board in @boards {
+    (every at, mistake in board.taken_up { mistake.part <= at })
+      and every mistake in board.spoiled { board.has_part(mistake.part) }
+  }
   // No wood gives more than it has. Its last piece may reach its very end, with no saw cut.
   // allow(slow-guard): There are about as many boards as pieces.
   claim every id, board in @boards {
@@ -129,6 +133,10 @@ pub type Plan {
   }
   // No edit changes the deck. Another deck takes another plan, from `moved_to`.
   claim every method { @deck == old @deck }
+  // Sawn wood never grows back together, and no number is free again unless sawing is called off.
+  claim every method { keeps_mistakes(old self, self) }
+  claim every method except [untick, take_up, spoil] { keeps_cut_pieces(old self, self) }
+  claim every method except [untick] { @last_number >= old @last_number }
 
 // A plan that's read is tested against those claims, and refused if it breaks one.
 pub Plan is Json
@@ -151,6 +159,21 @@ pub spec fn keeps_deck_and_pile(before: Plan, after: Plan) -> Bool {
     and (every id, board in after.boards {
       board.origin == :to_buy or before.boards.get(id) == board
     })
+}
+
+// Every cut piece is in the same place, with the same wood and number, and is still ticked.
+pub spec fn keeps_cut_pieces(before: Plan, after: Plan) -> Bool {
+  every piece in before.pieces { not piece.is_ticked or after.pieces.has(piece) }
+}
+
+spec fn keeps_mistakes(before: Plan, after: Plan) -> Bool {
+  every id, was in before.boards {
+    not was.has_mistakes()
+      or (after.boards.get(id) is some(now)
+        and now.length == was.length
+        and was.taken_up.is_prefix_of(now.taken_up)
+        and was.spoiled.is_prefix_of(now.spoiled))
+  }
 }
 
 pub fn Plan.new(deck: Deck) -> Plan {
@@ -260,6 +283,20 @@ pub fn Plan.buy_all(edit self) {
   for _, edit board in @boards { board.origin = :on_hand }
 }
 
+// The boards stay as they were, but for a new one if it's bought.
+spec fn takes_from(source: Source, wood: WoodId, before: Plan, after: Plan) -> Bool {
+  (every id, board in before.boards { after.boards.get(id) == board })
+    and (every id, _ in after.boards {
+      before.boards.has(id) != (id == wood.board and source is :store(_))
+    })
+    and match source {
+      :pile(picked) => wood == picked and after.boards.size == before.boards.size
+      :store(length) => after.boards.get(wood.board) == Board { length, origin: :to_buy }
+        and wood.part == 0
+        and after.boards.size == before.boards.size + 1
+    }
+}
+
 // Covers a span with one piece, and returns the wood that it's cut from.
 pub fn Plan.lay(edit self, span: Span, source: Source) -> ignorable WoodId {
   claim succeeds
@@ -278,21 +315,7 @@ pub fn Plan.lay(edit self, span: Span, source: Source) -> ignorable WoodId {
         + [Piece { span, board: result.board, part: result.part, number: @last_number }]
   }
 
-  // The boards stay as they were, but for a new one if it's bought.
-  claim every id, board in old @boards { @boards.get(id) == board }
-  claim if succeeds {
-    every id, _ in @boards {
-      (old @boards).has(id) != (id == result.board and source is :store(_))
-    }
-  }
-
-  claim if succeeds {
-    match source {
-      :pile(picked) => result == picked and @boards.size == old @boards.size
-      :store(length) => @boards.get(result.board) == Board { length, origin: :to_buy }
-        and @boards.size == old @boards.size + 1
-    }
-  }
+  claim if succeeds { takes_from(source, result, old self, self) }
 
   // The wood loses the piece and a saw cut.
   claim if succeeds {
@@ -305,11 +328,89 @@ pub fn Plan.lay(edit self, span: Span, source: Source) -> ignorable WoodId {
 
 // Cuts the piece that covers a span from other wood, to cover `new_span` under the same number.
 pub fn Plan.swap(edit self, span: Span, new_span: Span, source: Source) -> ignorable WoodId {
+  spec is_other_wood = every was in old @pieces { was.span != span or source != :pile(was.wood()) }
+  claim if is_other_wood {
+    succeeds
+      == old (@pieces.any(was => was.span == span and not was.is_ticked)
+        and @deck.allows(new_span)
+        and (every other in @pieces { other.span == span or not other.span.overlaps(new_span) })
+        and @deck.measure(new_span) <= wood_in(self, source))
+  }
+
+  claim if is_other_wood and succeeds {
+    wood_in(self, :pile(result))
+      == max(0, wood_in(old self, source) - @deck.measure(new_span) - @deck.kerf)
+  }
+
+  // No other piece changes, and the only board that can be new is the one that's bought.
+  claim keeps_deck_and_pile(old self, self) and @last_number == old @last_number
+  claim if succeeds { @pieces.size == old @pieces.size }
+  claim every other in old @pieces {
+    other.span == span
+      or (@pieces.has(other) and @boards.get(other.board) == (old @boards).get(other.board))
+  }
+
+  claim every other in @pieces {
+    other.span == new_span or ((old @pieces).has(other) and (fails or other.span != span))
+  }
+
+  claim if succeeds {
+    every id, board in @boards {
+      (old @boards).get(id) == board or (id == result.board and source == :store(board.length))
+    }
+  }
+
+  claim if succeeds {
+    any was in old @pieces {
+      was.span == span and not was.is_ticked and @pieces.has(Piece {
+        span: new_span,
+        board: result.board,
+        part: result.part,
+        number: was.number,
+      })
+    }
+  }
+
+  spec before = self
   removed = @remove(span)
+  prove if is_other_wood { wood_in(self, source) == wood_in(before, source) }
+  prove every other in @pieces { @boards.get(other.board) == before.boards.get(other.board) }
   @lay_numbered(new_span, source, removed.number)
 }
 
+spec fn Plan.is_free(self, number: Int) -> Bool {
+  if @is_sawing() {
+    number > 0 and every piece in @pieces { piece.number != number }
+  } else {
+    number == 0
+  }
+}
+
+// There's one more piece, which goes last unless it's keeping an earlier number.
+spec fn gains(piece: Piece, before: Plan, after: Plan) -> Bool {
+  after.pieces.size == before.pieces.size + 1
+    and after.pieces.has(piece)
+    and (every other in before.pieces { after.pieces.has(other) })
+    and (every other in after.pieces { other == piece or before.pieces.has(other) })
+    and (piece.number < before.last_number or after.pieces == before.pieces + [piece])
+    and after.last_number == max(before.last_number, piece.number)
+}
+
 fn Plan.lay_numbered(edit self, span: Span, source: Source, number: Size) -> WoodId {
+  proved require @is_free(number)
+  claim succeeds
+    == old (@deck.allows(span) and @is_bare(span) and @deck.measure(span) <= wood_in(self, source))
+  claim if fails { identical(self, old self) }
+  claim if succeeds {
+    gains(Piece { span, board: result.board, part: result.part, number }, old self, self)
+  }
+
+  claim if succeeds { takes_from(source, result, old self, self) }
+  claim if succeeds {
+    wood_in(self, :pile(result))
+      == max(0, wood_in(old self, source) - @deck.measure(span) - @deck.kerf)
+  }
+
   (wood, board) = match source {
     :pile(picked) => (picked, @boards.get(picked.board) else fail Refusal.not_there)
     :store(length) => (WoodId { board: @unused_id() }, Board { length, origin: :to_buy })
@@ -322,6 +423,32 @@ fn Plan.lay_numbered(edit self, span: Span, source: Source, number: Size) -> Woo
 // Adds a piece, and `board` as its board if the plan doesn't have that yet. Each board's pieces are
 // kept in the order of their numbers.
 fn Plan.put(edit self, piece: Piece, board: Board) {
+  proved require @is_free(piece.number) and not piece.is_ticked
+  proved require @boards.has(piece.board) or (piece.part == 0 and not board.has_mistakes())
+  claim succeeds
+    == old (@deck.allows(piece.span)
+      and @is_bare(piece.span)
+      and @deck.measure(piece.span)
+        <= if @boards.has(piece.board) { wood_in(self, :pile(piece.wood())) } else { board.length })
+
+  claim if fails { identical(self, old self) }
+  claim if succeeds { gains(piece, old self, self) }
+  claim if succeeds {
+    every wood: WoodId {
+      wood_used(@deck, @pieces, wood) - old wood_used(@deck, @pieces, wood)
+        == if wood == piece.wood() { @deck.measure(piece.span) + @deck.kerf } else { 0 }
+    }
+  }
+
+  claim if (old @boards).has(piece.board) { identical(@boards, old @boards) }
+  claim if succeeds and not (old @boards).has(piece.board) {
+    @boards.get(piece.board) == board and @boards.size == old @boards.size + 1
+  }
+
+  claim every id: BoardId {
+    id == piece.board or @boards.get(id) == (old @boards).get(id)
+  }
+
   available = if @boards.has(piece.board) { @leftover(piece.wood()) } else { board.length }
 
   if not @deck.has(piece.span) { fail Refusal.off_the_deck }
@@ -344,6 +471,8 @@ pub fn Plan.remove(edit self, span: Span) -> ignorable Piece {
   claim if succeeds { @pieces.size == old @pieces.size - 1 and @is_bare(span) }
   claim every piece in old @pieces { piece.span == span or @pieces.has(piece) }
   claim every piece in @pieces { (old @pieces).has(piece) }
+  claim @last_number == old @last_number
+    and if succeeds { @is_free(result.number) and not result.is_ticked }
 
   // Its own wood gets back the piece and one saw cut, and no other wood gets anything.
   claim if succeeds {
@@ -376,11 +505,40 @@ pub fn Plan.remove(edit self, span: Span) -> ignorable Piece {
 
 // Marks a piece as cut. The first tick fixes the numbers that the cut list has given.
 pub fn Plan.tick(edit self, span: Span) {
+  claim succeeds == (old @pieces).any(piece => piece.span == span)
+  claim if fails { identical(self, old self) }
+
+  // Only its tick changes, and each piece has the number that the cut list showed.
+  claim if succeeds {
+    @pieces.size == old @pieces.size and every at, was in old @pieces {
+      @pieces[at] == Piece {
+        ..was,
+        number: @pieces[at].number,
+        is_ticked: was.is_ticked or was.span == span,
+      }
+        and if old @is_sawing() {
+          @pieces[at].number == was.number
+        } else {
+          any cut in every_cut(old self) {
+            cut.span == was.span and cut.number == @pieces[at].number
+          }
+        }
+    }
+  }
+
+  // Its board is now on hand, and no other changes.
+  claim if succeeds {
+    @boards.size == old @boards.size and every id, was in old @boards {
+      is_its_board = (old @pieces).any(piece => piece.span == span and piece.board == id)
+      @boards.get(id) == if is_its_board { Board { ..was, origin: :on_hand } } else { was }
+    }
+  }
+
   position = @pieces.find_where(piece => piece.span == span) else fail Refusal.not_there
   if not @is_sawing() {
-    numbers = numbers_by_span(self)
-    for edit piece in @pieces { piece.number = numbers[piece.span] }
-    @last_number = @pieces.size
+    listed = every_cut(self)
+    @pieces = @pieces.map(piece => Piece { ..piece, number: number_for(piece.span, listed) })
+    @last_number = listed.size
   }
 
   @pieces[position].is_ticked = true
@@ -389,6 +547,19 @@ pub fn Plan.tick(edit self, span: Span) {
 
 // Says that a piece was never cut. Its board stays on hand.
 pub fn Plan.untick(edit self, span: Span) {
+  claim succeeds == (old @pieces).any(piece => piece.span == span)
+  claim identical(@boards, old @boards)
+
+  // Only its tick changes, unless nothing else has been sawn, when the numbers are let go.
+  claim @last_number == old @last_number or not has_sawn_wood(@boards, @pieces)
+  claim @pieces.size == old @pieces.size and every at, was in old @pieces {
+    @pieces[at] == Piece {
+      ..was,
+      number: if @is_sawing() { was.number } else { 0 },
+      is_ticked: was.is_ticked and was.span != span,
+    }
+  }
+
   position = @pieces.find_where(piece => piece.span == span) else fail Refusal.not_there
   @pieces[position].is_ticked = false
 
@@ -398,21 +569,94 @@ pub fn Plan.untick(edit self, span: Span) {
   }
 }
 
+// One cut piece has gone. Every other piece, every other board and the numbers used are as they
+// were, and so is what's left of all the wood that there was, including the piece's own.
+spec fn loses_only(piece: Piece, before: Plan, after: Plan) -> Bool {
+  piece.is_ticked
+    and (every other in before.pieces { other == piece or after.pieces.has(other) })
+    and (every other in after.pieces { other != piece and before.pieces.has(other) })
+    and after.last_number == before.last_number
+    and (every id: BoardId {
+      id == piece.board or after.boards.get(id) == before.boards.get(id)
+    })
+    and every part in 0..=before.boards[piece.board].taken_up.size {
+      wood = WoodId { board: piece.board, part }
+      wood_in(after, :pile(wood)) == wood_in(before, :pile(wood))
+    }
+}
+
 // Puts a cut piece in the pile as a separate offcut, and returns that.
 pub fn Plan.take_up(edit self, span: Span) -> ignorable WoodId {
+  claim succeeds
+    == (not @deck.is_ripped(span.row)
+      and (old @pieces).any(piece => piece.span == span and piece.is_ticked))
+  claim if fails { identical(self, old self) }
+  claim if succeeds {
+    any piece in old @pieces {
+      piece.span == span and piece.board == result.board and loses_only(piece, old self, self)
+    }
+  }
+
+  // It's the next part of its board, and has the piece's whole length.
+  claim if succeeds {
+    result.part == (old @boards)[result.board].taken_up.size + 1
+      and result.part == @boards[result.board].taken_up.size
+      and @boards[result.board].spoiled == (old @boards)[result.board].spoiled
+      and wood_in(self, :pile(result)) == @deck.measure(span)
+  }
+
   position = @find_cut(span)
   if @deck.is_ripped(span.row) { fail Refusal.ripped }
 
+  spec before = self
   piece = @pieces.remove(position)
   @boards[piece.board].taken_up.push(Mistake { part: piece.part, length: @deck.measure(span) })
+
+  spec (was, now) = (before.boards[piece.board], @boards[piece.board])
+  prove every wood: WoodId {
+    wood_used(@deck, before.pieces, wood) - wood_used(@deck, @pieces, wood)
+      == if wood == piece.wood() { @deck.measure(span) + @deck.kerf } else { 0 }
+  }
+
+  prove every part in 0..=was.taken_up.size {
+    was.room(part, @deck.kerf) - now.room(part, @deck.kerf)
+      == if part == piece.part { @deck.measure(span) + @deck.kerf } else { 0 }
+  }
+
+  prove now.room(now.taken_up.size, @deck.kerf) == @deck.measure(span)
+  prove wood_used(@deck, @pieces, WoodId { board: piece.board, part: now.taken_up.size }) == 0
   WoodId { board: piece.board, part: @boards[piece.board].taken_up.size }
 }
 
 // Writes off a cut piece's wood.
 pub fn Plan.spoil(edit self, span: Span) {
+  claim succeeds == (old @pieces).any(piece => piece.span == span and piece.is_ticked)
+  claim if fails { identical(self, old self) }
+  claim if succeeds {
+    any piece in old @pieces {
+      (was, now) = ((old @boards)[piece.board], @boards[piece.board])
+      piece.span == span
+        and loses_only(piece, old self, self)
+        and now.taken_up == was.taken_up
+        and now.spoiled == was.spoiled + [Mistake { part: piece.part, length: @deck.measure(span) }]
+    }
+  }
+
   position = @find_cut(span)
+  spec before = self
   piece = @pieces.remove(position)
   @boards[piece.board].spoiled.push(Mistake { part: piece.part, length: @deck.measure(span) })
+
+  spec (was, now) = (before.boards[piece.board], @boards[piece.board])
+  prove every wood: WoodId {
+    wood_used(@deck, before.pieces, wood) - wood_used(@deck, @pieces, wood)
+      == if wood == piece.wood() { @deck.measure(span) + @deck.kerf } else { 0 }
+  }
+
+  prove every part in 0..=was.taken_up.size {
+    was.room(part, @deck.kerf) - now.room(part, @deck.kerf)
+      == if part == piece.part { @deck.measure(span) + @deck.kerf } else { 0 }
+  }
 }
 
 fn Plan.find_cut(self, span: Span) -> Size {
@@ -430,8 +674,19 @@ pub fn Plan.recut(self, span: Span, new_span: Span) -> Plan {
         <= @room(piece.wood()) + @deck.kerf
   }
 
+  // If the piece isn't cut and there's a place for it, only its wood can be lacking.
+  claim if @pieces.any(piece => piece.span == span and not piece.is_ticked)
+      and @deck.allows(new_span)
+      and (every other in @pieces { other.span == span or not other.span.overlaps(new_span) }) {
+    succeeds or fails :too_short
+  }
+
   // Nothing changes but that piece's span.
   claim if succeeds { result.deck == @deck and result.pieces.size == @pieces.size }
+  claim if succeeds {
+    result.last_number == @last_number and keeps_cut_pieces(self, result)
+  }
+
   claim if succeeds {
     every id: BoardId { result.boards.get(id) == @boards.get(id) }
   }
@@ -461,12 +716,29 @@ pub fn Plan.recut(self, span: Span, new_span: Span) -> Plan {
   changed
 }
 
+// What's been sawn is the same size on this deck, and so are its saw cuts.
+pub spec fn keeps_sizes(plan: Plan, deck: Deck) -> Bool {
+  (not plan.is_sawing() or deck.kerf == plan.deck.kerf) and every piece in plan.pieces {
+    not piece.is_ticked
+      or (deck.measure(piece.span) == plan.deck.measure(piece.span)
+        and deck.row_width(piece.span.row) == plan.deck.row_width(piece.span.row))
+  }
+}
+
 // The same pile on another deck, with as many of the pieces that `keeps` accepts as still fit.
 // It's refused unless every cut piece stays, at the same size.
 pub fn Plan.moved_to(self, deck: Deck, keeps: fn(Piece) -> Bool) -> Plan {
   require deck.has_room()
   proved require deck.has_room()
-  claim if succeeds { result.deck == deck }
+  claim succeeds
+    == (keeps_sizes(self, deck) and every piece in @pieces {
+      not piece.is_ticked or (keeps(piece) and deck.allows(piece.span))
+    })
+
+  claim if succeeds {
+    result.deck == deck and result.last_number == @last_number and keeps_cut_pieces(self, result)
+  }
+
   claim if succeeds {
     every id, board in @boards { board.origin == :to_buy or result.boards.get(id) == board }
   }
@@ -485,32 +757,74 @@ pub fn Plan.moved_to(self, deck: Deck, keeps: fn(Piece) -> Bool) -> Plan {
     every piece in @pieces {
       if keeps(piece) and deck.allows(piece.span) and not result.pieces.has(piece) {
         wood_used(deck, result.pieces, piece.wood()) + deck.measure(piece.span)
-          > @room(piece.wood())
+          > @boards[piece.board].room(piece.part, deck.kerf)
       }
     }
   }
 
   if @is_sawing() and deck.kerf != @deck.kerf { fail Refusal.sawing_has_started }
 
-  ticked = @pieces.filter(piece => piece.is_ticked)
-  for piece in ticked {
-    if not (keeps(piece)
-        and deck.allows(piece.span)
-        and deck.size_of(piece.span) == @deck.size_of(piece.span)) {
+  for at, piece in @pieces {
+    invariant every done in @pieces[..at] {
+      not done.is_ticked
+        or (keeps(done)
+          and deck.allows(done.span)
+          and deck.size_of(done.span) == @deck.size_of(done.span))
+    }
+
+    span = piece.span
+    if piece.is_ticked
+        and not (keeps(piece) and deck.allows(span) and deck.size_of(span) == @deck.size_of(span)) {
       fail Refusal.already_cut(piece.number)
     }
   }
 
-  var on_hand = copy @boards
-  on_hand.retain((_, board) => board.origin == :on_hand)
-
   // The cut pieces have their wood already, whatever their numbers.
-  var moved = Plan { deck, boards: on_hand, pieces: ticked, last_number: @last_number }
-  for piece in @pieces {
+  var moved = @sawn_only(deck)
+  for at, piece in @pieces {
+    invariant moved.deck == deck and moved.last_number == @last_number
+    invariant keeps_cut_pieces(self, moved)
+    invariant every id, board in @boards {
+      board.origin == :to_buy or moved.boards.get(id) == board
+    }
+
+    invariant every id, board in moved.boards { @boards.get(id) == board }
+    invariant every kept in moved.pieces {
+      @pieces.has(kept) and keeps(kept) and (kept.is_ticked or @pieces[..at].has(kept))
+    }
+
+    invariant every done in @pieces[..at] {
+      if keeps(done) and deck.allows(done.span) and not moved.pieces.has(done) {
+        wood_used(deck, moved.pieces, done.wood()) + deck.measure(done.span)
+          > @boards[done.board].room(done.part, deck.kerf)
+      }
+    }
+
     if not piece.is_ticked and keeps(piece) {
       moved.put(piece, @boards[piece.board]) catch _ { continue }
     }
   }
 
   moved
+}
+
+// The boards on hand and the cut pieces, on a deck where those stay as they are.
+fn Plan.sawn_only(self, deck: Deck) -> Plan {
+  proved require deck.has_room() and keeps_sizes(self, deck)
+  proved require every piece in @pieces { not piece.is_ticked or deck.allows(piece.span) }
+  claim result.deck == deck
+    and result.last_number == @last_number
+    and keeps_cut_pieces(self, result)
+  claim every piece in result.pieces { piece.is_ticked and @pieces.has(piece) }
+  claim every id, board in @boards { board.origin == :to_buy or result.boards.get(id) == board }
+  claim every id, board in result.boards { @boards.get(id) == board }
+
+  var on_hand = copy @boards
+  on_hand.retain((_, board) => board.origin == :on_hand)
+  ticked = @pieces.filter(piece => piece.is_ticked)
+  prove every wood: WoodId {
+    wood_used(deck, ticked, wood) <= wood_used(@deck, @pieces, wood)
+  }
+
+  Plan { deck, boards: on_hand, pieces: ticked, last_number: @last_number }
 }

@@ -1,7 +1,7 @@
 // Changes to the deck's measurements, and what becomes of the pieces that are already laid.
 import ./deck { Deck, Span }
 import ./lengths { Unit, foot, inch }
-import ./plan { Plan }
+import ./plan { Plan, keeps_cut_pieces, keeps_sizes }
 import ./stretches
 
 pub table Measurement | label: Str      | unit: Unit | least: Int | most: Int {
@@ -49,10 +49,12 @@ pub fn Measurement.set(self, deck: Deck, value: Int) -> Deck? {
   }
 }
 
-// Pieces may have come up, along with the boards that were bought for them, but nothing else
-// differs.
+// Pieces that aren't cut may have come up, along with the boards that were bought for them, but
+// nothing else differs.
 spec fn only_takes_up(before: Plan, after: Plan) -> Bool {
   (every piece in after.pieces { before.pieces.has(piece) })
+    and keeps_cut_pieces(before, after)
+    and after.last_number == before.last_number
     and (every id, board in after.boards { before.boards.get(id) == board })
     and every id, board in before.boards { board.origin == :to_buy or after.boards.has(id) }
 }
@@ -61,7 +63,10 @@ spec fn only_takes_up(before: Plan, after: Plan) -> Bool {
 // It's refused if a cut piece would be among those, or would change its size.
 pub fn resized(plan: Plan, deck: Deck) -> Plan {
   proved require deck.has_room()
-  claim if succeeds { result.deck == deck and only_takes_up(plan, result) }
+  claim plan.is_sawing() or succeeds
+  claim if succeeds {
+    result.deck == deck and only_takes_up(plan, result) and keeps_sizes(plan, deck)
+  }
 
   // Every gap that's left can be covered.
   claim if succeeds {
@@ -85,6 +90,7 @@ pub fn resized(plan: Plan, deck: Deck) -> Plan {
 
 // A gap that's too short for any piece is opened up, by taking up the pieces beside it.
 fn without_stubs(plan: Plan) -> Plan {
+  claim plan.is_sawing() or succeeds
   claim if succeeds { result.deck == plan.deck and only_takes_up(plan, result) }
   claim if succeeds {
     every gap: Span {
