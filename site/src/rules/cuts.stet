@@ -174,7 +174,6 @@ pub fn cut_list(plan: Plan) -> List<SawnBoard> {
 
   var boards = List<SawnBoard>(), next_number = 1
   for id in plan.boards.keys().sorted() {
-    invariant plan.is_sawing() or counts_up_from(1, all_cuts(boards))
     invariant next_number == all_cuts(boards).size + 1
 
     sawn = saw(plan, id, next_number)

@@ -272,6 +272,16 @@ fn move_clear(plan: Plan, row: Row, joist: Joist, to: Int, offers: [Offer]) -> M
 
   if not (0 < to < plan.deck.last_joist()) or joints.would_be_flagged(plan, row, to) { return none }
   move = move_joint(plan, row, joist, to, offers) catch _ { return none }
+
+  // The only new joint is the moved one, and it has no neighbor close by.
+  prove every other_row: Int {
+    every other: Joist {
+      if joints.is_joint(move.plan, other_row, other) {
+        joints.is_joint(plan, other_row, other) or (other_row == row and other == to)
+      }
+    }
+  }
+
   old_stubs = stretches.stubs(plan)
   if stretches.stubs(move.plan).all(stub => old_stubs.has(stub)) { move } else { none }
 }

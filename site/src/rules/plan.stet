@@ -612,6 +612,7 @@ pub fn Plan.take_up(edit self, span: Span) -> ignorable WoodId {
   piece = @pieces.remove(position)
   @boards[piece.board].taken_up.push(Mistake { part: piece.part, length: @deck.measure(span) })
 
+  // Its wood loses as much room as it no longer needs, so the offcut is the same.
   spec (was, now) = (before.boards[piece.board], @boards[piece.board])
   prove every wood: WoodId {
     wood_used(@deck, before.pieces, wood) - wood_used(@deck, @pieces, wood)
@@ -647,6 +648,7 @@ pub fn Plan.spoil(edit self, span: Span) {
   piece = @pieces.remove(position)
   @boards[piece.board].spoiled.push(Mistake { part: piece.part, length: @deck.measure(span) })
 
+  // Its wood loses as much room as it no longer needs, so the offcut is the same.
   spec (was, now) = (before.boards[piece.board], @boards[piece.board])
   prove every wood: WoodId {
     wood_used(@deck, before.pieces, wood) - wood_used(@deck, @pieces, wood)

@@ -18,11 +18,11 @@ proof fn one_more_part(board: Board, part: Size) {
   require board.has_part(part)
   claim room_before(board, part + 1) == room_before(board, part) + board.room(part, 0)
 
+  // Each list of mistakes adds those that were cut from this part.
   prove lost_before(board.taken_up, part + 1)
     == lost_before(board.taken_up, part) + wood_lost(board.taken_up, part, 0)
   prove lost_before(board.spoiled, part + 1)
     == lost_before(board.spoiled, part) + wood_lost(board.spoiled, part, 0)
-  prove lost_before(board.taken_up, 0) == 0 and lost_before(board.spoiled, 0) == 0
 }
 
 // What one part loses when a piece is taken up, another has. So only spoiled wood is missing.
@@ -32,6 +32,7 @@ proof fn all_parts(board: Board) {
   claim room_before(board, board.taken_up.size + 1) + board.spoiled.sum(mistake => mistake.length)
     == board.length
 
+  // Every mistake was cut from one of the parts.
   prove lost_before(board.taken_up, board.taken_up.size + 1)
     == board.taken_up.sum(mistake => mistake.length)
   prove lost_before(board.spoiled, board.taken_up.size + 1)
