@@ -1,6 +1,6 @@
 # Deck Board Layout
 
-A web page that assigns a pile of lumber to the rows of a deck. It keeps joints on the joists, flags those that line up, reuses offcuts, and gives you a numbered cut list and a shopping list. It runs in the browser, with no server.
+A web page that assigns a pile of lumber to the rows of a deck. It keeps joints on the joists, flags those that line up, reuses offcuts, and gives you a numbered cut list and a shopping list. Then it follows the job as you saw. It runs in the browser, with no server.
 
 It's written in Stet, whose pages are experimental. This one has only been tried in Chromium.
 
@@ -18,9 +18,11 @@ A first visit shows an example. **Job > Start a new job** clears it.
 3. Select a gap on the drawing, and pick a board, an offcut or a new board for it. Each choice shows what it would leave, and warns if its joint would be flagged. Or press **Fill the rest**.
 4. Select a piece to move its ends, swap its wood or remove it. **Stagger** moves a flagged joint clear.
 5. On the shopping list, **Buy the cheapest that will do** changes any new board that costs more than it has to.
-6. Print the drawing with the cut list and the shopping list.
+6. Print the drawing with the cut list and the shopping list. **I bought these** puts the new boards on hand.
+7. Tick each piece as you cut it, on the cut list or when it's selected. It's then fixed, and so are the numbers.
+8. If a cut piece is wrong, select it. **Take up** puts it in the pile as a separate offcut, and **Spoiled** writes it off.
 
-The job is saved in the browser, and can be kept in a file. If you replace it by mistake, choose **Job > Bring back the previous job**. The last 200 changes can be undone, until the page is reloaded or another tab changes the job.
+The job is saved in the browser, and can be kept in a file, with all that's been sawn. Older saves open with nothing cut. If you replace it by mistake, choose **Job > Bring back the previous job**. The last 200 changes can be undone, until the page is reloaded or another tab changes the job.
 
 ## The rules
 
@@ -30,11 +32,12 @@ The files are in site/src/rules. A proof is about calls that return, so it doesn
 
 | What's proved | Where |
 |-|-|
-| Each board's pieces, saw cuts and leftover add up exactly to its length, and none is negative. A saw cut takes the blade's whole width, unless the board runs out first. | cuts.stet |
+| Each board's pieces, saw cuts, spoiled wood and leftovers, including its separate offcuts, add up exactly to its length, and none is negative. A saw cut takes the blade's whole width, unless the wood runs out first. | cuts.stet |
 | Every piece runs from one joist to another, so every joint is on a joist's center. Every piece spans the chosen minimum of joists, and no two overlap. The deck has enough joists for that minimum. | plan.stet, deck.stet |
-| The cut list has every board once, with just the pieces that are cut from it. Its numbers run from 1, with none repeated or skipped. No two boards have the same letters. | cuts.stet |
+| The cut list has every board once, with just the pieces that are cut from it and from each of its separate offcuts, and with their ticks. Until sawing starts, its numbers run from 1, with none repeated or skipped. After that it shows each piece's own number, and no two have the same. No two boards have the same letters. | cuts.stet, plan.stet |
+| Sawing counts as started just while a piece is ticked, or one has been taken up or spoiled. Nothing has been sawn from a board that's still to buy. | plan.stet |
 | Any length up to 1,000 feet, written in feet or in inches, reads back as the same length. Nothing that's typed reads as a negative length, or makes the reader panic. | lengths.stet |
-| The pile has each board's remainder exactly once, at the length that the cut list leaves. | pile.stet, cuts.stet |
+| The pile has what's left of each board and of each separate offcut exactly once, at the length that the cut list leaves. | pile.stet, cuts.stet |
 | Wood is scrap just when it's too short for every piece that the deck allows. | deck.stet |
 | Each bare bay is in exactly one gap, and nothing else is. So there are no gaps just when every bay of every row has a piece, which is what "The deck is covered" goes by. | stretches.stet |
 | Joints in neighboring rows are flagged if they're closer than the chosen stagger, and no others are. | joints.stet |
@@ -42,31 +45,37 @@ The files are in site/src/rules. A proof is about calls that return, so it doesn
 
 ### Proved of each change
 
+Sawn wood never grows back together. No change below gives a board back what was taken up or spoiled, or alters the saw cut once sawing has started. Only unticking, Take up and Spoiled can change a cut piece's place, size, wood or number. Undo, and replacing the job, put another plan in this one's place.
+
 | Change | What's proved | What's only tested | Where |
 |-|-|-|-|
-| Adding or discarding a board | One board of that length comes, or the named one goes, and nothing else changes. It's refused just when that board is cut. "One fewer" is offered only whole boards on hand of its own length. | The counts in the dialog, and that every whole board is offered. | plan.stet, pile.stet |
-| Laying a piece | It's accepted if it keeps the rules above and its wood is long enough. A refusal changes nothing. | Which reason a refusal gives. | plan.stet |
-| Picking wood | Every length in the pile is offered, but for scraps and the piece's own offcut. Wood is cut back to the farthest joist that it reaches without leaving a gap too short for any piece, and "won't fit" only if there's none. A pick that's offered is accepted, leaves what it said, and adds a flag just when it warned of one. No other piece or board on hand changes. | The shelf and the count of each choice, and that every length for sale is offered. | choices.stet, stretches.stet |
-| Removing a piece | It frees its length and its saw cut on its own board and no other, and leaves every other piece in place. | | plan.stet |
-| Moving a joint | It's made if the pieces that meet there would keep the rules, and the one that grows has the wood on its own board or in the pile. Only those pieces change, and only at that end. The deck and the boards on hand stay as they were. A piece keeps its board unless the move reports another, and any new board is a length that's for sale. | That it can also use wood which the shrinking piece gives up, and is refused otherwise. | moves.stet, plan.stet |
+| Adding or discarding a board | One board of that length comes, or the named one goes, and nothing else changes. It's refused just when that board has a piece, or has had one taken up or spoiled. "One fewer" is offered only whole boards on hand of its own length. | The counts in the dialog, and that every whole board is offered. | plan.stet, pile.stet |
+| Laying a piece | It's accepted if it keeps the rules above and its wood is long enough. A refusal changes nothing. Once sawing has started, it takes the number after the last that was given, which never goes down until sawing is called off. | Which reason a refusal gives. | plan.stet |
+| Picking wood | Every length in the pile is offered, but for scraps and the piece's own offcut. Wood is cut back to the farthest joist that it reaches without leaving a gap too short for any piece, and "won't fit" only if there's none. A pick that's offered is accepted unless it would swap a cut piece, leaves what it said, and adds a flag just when it warned of one. Once sawing has started, a swapped piece keeps its number. No other piece or board on hand changes. | The shelf, the count and the marks of each choice, that none is offered for a cut piece, and that every length for sale is offered. | choices.stet, stretches.stet |
+| Removing a piece | It's refused if the piece is cut. Otherwise it frees its length and its saw cut on its own wood and no other, and leaves every other piece in place. | That the refusal names the piece. | plan.stet |
+| Moving a joint | It's refused if a piece that meets there is cut. Otherwise it's made if they would keep the rules, and the one that grows has the wood in its own offcut or in the pile. Only those pieces change, only at that end, and once sawing has started they keep their numbers. The deck and the boards on hand stay as they were. A piece keeps its wood unless the move reports another, and any new board is a length that's for sale. | That it can also use wood which the shrinking piece gives up, and is refused otherwise. Which piece a refusal names. | moves.stet, plan.stet |
 | Stagger | It's such a move, of one of the flag's two joints. That flag goes, no flag is added, and it makes no gap too short to cover. | That it finds a move if there is one, takes the nearest, and buys only if every move would. | moves.stet |
 | Fill the rest | None of its pieces is ever refused. The deck, the boards and the laid pieces stay as they were, and it buys only lengths that are for sale. | That it covers any deck that the store could, leaves a gap only if no wood can be picked for it, avoids flags, buys little and doesn't panic. | planner.stet, draft.stet |
 | Buy the cheapest that will do | Each board to buy gets the length that "What was decided" gives it, ties included. Every piece keeps its place and its letter, no board comes or goes, and the deck and the boards on hand stay as they were. While every board to buy is a length that's sold, the total doesn't go up. | That the cut numbers stay, and that a second press would change nothing. | bargains.stet, shopping.stet |
+| Ticking and unticking | Only that piece's tick changes, and its board is on hand afterward. The first tick gives each piece the number that the cut list showed. Unticking changes no board, and changes no number unless nothing else has been sawn. | That the first new number is the very next one. | plan.stet |
+| I bought these | Every board is on hand, with the same letter, length and pieces. | | plan.stet |
+| Take up and Spoiled | Each is accepted just for a cut piece, and Take up only if it isn't ripped. That piece goes, and no other changes. All the wood that there was has the same offcut as before. Take up adds the board's next separate offcut, at the piece's length, and Spoiled records that length and adds none. | That an offcut's mark is spelled as A2, A3 and so on. | plan.stet |
 | Replacing the job | When a different job takes its place, one that's worth keeping becomes the previous one, exactly as it was, and nothing else pushes out the previous one. | Which jobs are worth keeping, and that the previous one is saved, read back and undone. | jobs.stet |
-| Changing the deck | A typed measurement changes no other. Pieces may come up, but none appears, moves or changes its board, and the boards on hand stay. No gap is left that's too short for a piece. | That the pieces which stay are those that "What was decided" names. | resizing.stet, plan.stet |
+| Changing the deck | A typed measurement changes no other. Pieces may come up, but none appears, moves or changes its board, and the boards on hand stay. No gap is left that's too short for a piece. Every cut piece stays, at the same length and width, or else the change is refused, which it never is before sawing starts. | That the pieces which stay are those that "What was decided" names, that a change is refused only when it has to be, and which piece it names. | resizing.stet, plan.stet |
 
 Fill the rest is a search, so it may miss the cheapest layout, and it will lay a flagged joint rather than leave a gap. Like a pick, it only lays wood against one end of a gap. Stagger moves one joint to another joist inside the deck, and doesn't try trading the two pieces' boards.
 
 ### Checked at run time
 
-A job that's read from storage or a file is refused unless its deck has room for a piece, its pieces keep the rules above, no board gives more than it has or is bought for nothing, and no length has two prices.
+A job that's read from storage or a file is refused unless its deck has room for a piece, its pieces keep the rules above, no wood gives more than it has, no board is bought for nothing, its ticks, numbers and separate offcuts agree, and no length has two prices.
 
 ### Also only tested
 
 - All that the page draws, prints and downloads, and its handlers, undo and saving.
+- That a board's cuts are listed in the order of their numbers once sawing has started.
 - Reading a price, the other ways to type a length, the count of screws, and the width of the last row.
 
-session.tests makes random changes of every kind to generated decks, and compares the wood, the gaps and the flags with a plain model after each one. moves.tests and resizing.tests have models of when an end can move, and of which pieces stay.
+session.tests makes random changes of every kind to generated decks, and compares the wood, the cut pieces, the numbers, the gaps and the flags with a plain model after each one. moves.tests and resizing.tests have models of when an end can move, and of which pieces stay.
 
 ## What was decided
 
@@ -93,6 +102,7 @@ The brief leaves these open.
 - Either way the piece leaves a gap, its saw cut stays spent, and the wood that it came from keeps its other pieces and the same offcut. That board is never whole again.
 - Sawing has started while any piece is ticked, or once any has been taken up or spoiled. From then on the saw cut can't be changed, and every piece keeps its number, even when it's moved or swapped. A new piece takes the next number above all that have been used since.
 - The cut list then keeps each board's cuts together: its own by number, and then each separate offcut's. A note doesn't tell you to cut a piece that's already cut.
+- In the CSV the tick is the last column, so the others stay where they were.
 - Once sawing has started, the pile gives each offcut's mark. Offcuts of one length are still one choice, and a pick takes the first that's named.
 
 ### Buying
@@ -112,10 +122,11 @@ The brief leaves these open.
 
 ## The code
 
-site/src/rules has the rules, with no page in them. An offcut is never stored, but is worked out from a board and its pieces, so there's no second record of it to go stale. Its folder proofs has the lemmas about lengths. The files in site/src hold the state and the actions, and site/src/views draws them.
+site/src/rules has the rules, with no page in them. An offcut is never stored, but is worked out from a board, its pieces and its mistakes, so there's no second record of it to go stale. A piece that's taken up is one of those mistakes, and also a further *part* of its board, which pieces can come from. The folder proofs has the lemmas about lengths and cuts. The files in site/src hold the state and the actions, and site/src/views draws them.
 
-The page uses Stet's look, icons, data table, zoomable, undo, uploads, dialogs, menus, tabs, toasts, tooltips and shortcuts. It leaves out three parts that might have fitted:
+The page uses Stet's look, icons, data table, zoomable, undo, uploads, dialogs, menus, tabs, toasts, tooltips and shortcuts. It leaves out four parts that might have fitted:
 
 - **A popover,** for the less common measurements. A click outside one lost what had just been typed, so they unfold in place.
 - **The data table's cards,** for the cut list on a phone. Only three would fit on the screen, so its rows are restyled instead.
+- **The data table's selection,** for the ticks. It's the table's own state, and a tick is part of the job.
 - **extra/panes,** between the drawing and the pile. Panes fill a box of fixed size, and this page scrolls, and stacks on a phone.

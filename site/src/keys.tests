@@ -38,6 +38,7 @@ test "the help lists the keys" {
   tab = open_tab("/")
   tab.click("Help")
   expect tab.has_text(role(:dialog), "Remove the selected piece")
+  expect tab.has_text(role(:dialog), "Tick each piece as you cut it")
 }
 
 test "a piece can be selected from the keyboard once the deck is covered" {

@@ -158,6 +158,26 @@ test "a finger can tick any cut on a phone, and the CSV and the printout show wh
   expect tab.texts(css(`.piece:has([fill*="hatching"]) .cut-number`)) == ["✓ #2", "✓ #3"]
 }
 
+test "the first tick leaves the cut list and the focus where they were" {
+  tab = open_tab("/")
+  tab.click("Fill the rest")
+  tab.focus("Piece 20 is cut")
+  box = tab.bounding_box("Piece 20 is cut")
+  tab.press("space")
+  expect tab.is_checked("Piece 20 is cut") and tab.is_focused("Piece 20 is cut")
+  expect tab.bounding_box("Piece 20 is cut") == box
+}
+
+test "two tabs tick off one job, and neither can remove what the other has cut" {
+  (first, second) = (open_tab("/"), open_tab("/"))
+  second.click("Piece: Row 1, joists 1 to 13")
+  first.click("Piece 1 is cut")
+  second.press("delete")
+  expect has_toast(second, "#1 is already cut")
+  second.click("Piece 2 is cut")
+  expect progress(first) == "2 of 21" and progress(second) == "2 of 21"
+}
+
 // Each offcut that can be picked, with its marks.
 fn marked_offcuts(tab: BrowserTab) -> List<Text> {
   marks = tab.texts(css(".shelf.offcut .marks"))

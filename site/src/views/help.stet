@@ -25,6 +25,20 @@ pub view Help() {
             "Select a piece to move its ends or remove it. The others from its board turn yellow."
           </li>
           <li>"Stagger any joints that are ringed in red, and print the plan."</li>
+          <li>
+            "Tick each piece as you cut it, on the cut list or when it's selected. It's then hatched, "
+            "and can't be moved, swapped or removed. Untick it only if you never cut it."
+          </li>
+          <li>
+            "Once sawing has started, every piece keeps its number, and the saw cut can't be changed."
+          </li>
+          <li>
+            "A tick puts a new board on hand. “I bought these” does that for the whole shopping list."
+          </li>
+          <li>
+            "If a cut piece is wrong, select it. “Take up” puts it in the pile as a separate offcut, "
+            "such as A2, and “Spoiled” writes its wood off."
+          </li>
         </ol>
         <shortcuts.Sheet commands={keys.all}/>
         <div class="row"><button class="end" on.click={@is_open = false}>"Close"</button></div>
