@@ -52,7 +52,7 @@ spec fn follows(sawn: SawnBoard, plan: Plan) -> Bool {
 }
 
 spec fn part_follows(part: SawnPart, plan: Plan) -> Bool {
-  pieces = plan.pieces.filter(piece => piece.wood() == part.wood)
+  pieces = plan.pieces.filter(piece => piece.is_from(part.wood))
   with_no_blade = plan.boards[part.wood.board].room(part.wood.part, 0)
 
   // What comes off the saw is the offcut that the pile offers. Each mistake took a whole saw cut,
@@ -126,7 +126,7 @@ fn saw_part(plan: Plan, wood: WoodId, first_number: Int) -> SawnPart {
   proof saw_cuts_are_lost_too(board.taken_up, wood.part, plan.deck.kerf)
   proof saw_cuts_are_lost_too(board.spoiled, wood.part, plan.deck.kerf)
   room = max(0, board.room(wood.part, plan.deck.kerf))
-  pieces = plan.pieces.filter(piece => piece.wood() == wood)
+  pieces = plan.pieces.filter(piece => piece.is_from(wood))
   (cuts, leftover) = cut_off(plan.deck, pieces, room, first_number)
   SawnPart { wood, cuts, spent: board.room(wood.part, 0) - room, leftover }
 }

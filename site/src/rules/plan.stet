@@ -61,6 +61,13 @@ pub data Piece {
 
 pub fn Piece.wood(self) -> WoodId { WoodId { board: @board, part: @part } }
 
+// This builds no WoodId, which tells on a large deck.
+pub fn Piece.is_from(self, wood: WoodId) -> Bool {
+  claim result == (@wood() == wood)
+
+  @board == wood.board and @part == wood.part
+}
+
 // A piece is cut from what's left of some wood in the pile, or from a new board of some length.
 pub type Source = pile(WoodId) | store(BoardLength)
 
@@ -147,7 +154,7 @@ fn has_sawn_wood(boards: Map<BoardId, Board>, pieces: [Piece]) -> Bool {
 
 // The length of the pieces that come from some wood, with a saw cut after each.
 pub spec fn wood_used(deck: Deck, pieces: [Piece], wood: WoodId) -> Int {
-  pieces.sum(piece => if piece.wood() == wood { deck.measure(piece.span) + deck.kerf } else { 0 })
+  pieces.sum(piece => if piece.is_from(wood) { deck.measure(piece.span) + deck.kerf } else { 0 })
 }
 
 // The deck and the boards on hand are what someone has measured, so planning mustn't change them.
@@ -191,7 +198,7 @@ pub fn Plan.leftover(self, wood: WoodId) -> Int {
   claim result == wood_in(self, :pile(wood))
 
   board = @boards.get(wood.board) else return 0
-  used = @pieces.sum(it => if it.wood() == wood { @deck.measure(it.span) + @deck.kerf } else { 0 })
+  used = @pieces.sum(it => if it.is_from(wood) { @deck.measure(it.span) + @deck.kerf } else { 0 })
   max(0, board.room(wood.part, @deck.kerf) - used)
 }
 
@@ -263,7 +270,7 @@ pub fn Plan.wood_needed(self, id: BoardId) -> Int {
   claim result == wood_used(@deck, @pieces, WoodId { board: id }) - @deck.kerf
 
   wood = WoodId { board: id }
-  @pieces.sum(it => if it.wood() == wood { @deck.measure(it.span) + @deck.kerf } else { 0 })
+  @pieces.sum(it => if it.is_from(wood) { @deck.measure(it.span) + @deck.kerf } else { 0 })
     - @deck.kerf
 }
 

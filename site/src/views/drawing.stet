@@ -2,8 +2,8 @@
 import extra/zoomable { Zoom, Zoomable }
 import /site/src/job
 import /site/src/keys
-import /site/src/rules/cuts { Cut, SawnBoard, wood_name }
-import /site/src/rules/plan { WoodId }
+import /site/src/rules/cuts { Cut, wood_name }
+import /site/src/rules/plan { Origin, WoodId }
 import /site/src/rules/deck { Span }
 import /site/src/rules/joints { Flag }
 import /site/src/rules/lengths { in_feet }
@@ -44,7 +44,9 @@ pub view Drawing() {
       for gap in job.gaps key gap { <Gap span={gap}/> }
       for sawn in job.sawn_boards key sawn.id {
         for part in sawn.parts key part.wood {
-          for cut in part.cuts key cut.span { <LaidPiece sawn={sawn} wood={part.wood} cut={cut}/> }
+          for cut in part.cuts key cut.span {
+            <LaidPiece origin={sawn.board.origin} wood={part.wood} cut={cut}/>
+          }
         }
       }
       <Selection/>
@@ -138,7 +140,7 @@ view Selection() {
   }
 }
 
-view LaidPiece(sawn: SawnBoard, wood: WoodId, cut: Cut) {
+view LaidPiece(origin: Origin, wood: WoodId, cut: Cut) {
   area = @layout.span(cut.span)
   font_size = @layout.font_size()
   is_label_below = area.height < font_size * 0.9
@@ -160,8 +162,8 @@ view LaidPiece(sawn: SawnBoard, wood: WoodId, cut: Cut) {
 
   <Selectable span={cut.span} kind={if cut.is_ticked { "Cut piece" } else { "Piece" }}>
     <g
-      class="piece {sawn.board.origin.name} shade-{sawn.id % 5}"
-      class.same-board={selection.stretch?.wood?.board == sawn.id}
+      class="piece {origin.name} shade-{wood.board % 5}"
+      class.same-board={selection.stretch?.wood?.board == wood.board}
     >
       <Block class="face" area={area} rx="1.5"/>
       <Block area={area} fill={if cut.is_ticked { "url(#hatching)" } else { "url(#grain)" }}/>

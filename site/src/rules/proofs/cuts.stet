@@ -57,7 +57,7 @@ proof fn is_listed(piece: Piece, plan: Plan, boards: [SawnBoard]) {
 
   sawn = boards.first_where(it => it.id == piece.board) else return
   part = sawn.parts[piece.part]
-  pieces = plan.pieces.filter(it => it.wood() == part.wood)
+  pieces = plan.pieces.filter(it => it.is_from(part.wood))
   prove pieces.has(piece)
   at = pieces.find(piece) else return
   cut = part.cuts[at]
