@@ -102,8 +102,17 @@ The brief leaves these open.
 - Either way the piece leaves a gap, its saw cut stays spent, and the wood that it came from keeps its other pieces and the same offcut. That board is never whole again.
 - Sawing has started while any piece is ticked, or once any has been taken up or spoiled. From then on the saw cut can't be changed, and every piece keeps its number, even when it's moved or swapped. A new piece takes the next number above all that have been used since.
 - The cut list then keeps each board's cuts together: its own by number, and then each separate offcut's. A note doesn't tell you to cut a piece that's already cut.
+- Only the last cut from a board, or from a separate offcut, says how that wood ends up. That's its highest number, however the list is sorted.
+- A measurement under Cut to is never split across lines, though the one in brackets may go below the other.
 - In the CSV the tick is the last column, so the others stay where they were.
 - Once sawing has started, the pile gives each offcut's mark. Offcuts of one length are still one choice, and a pick takes the first that's named.
+
+### Correcting a board's length
+
+- On Board by board, each board on hand has **Correct its length**, which takes a length from 1' to 24'. A board that's not in use isn't listed there, so it's changed under **Add or remove**.
+- The board keeps its letter, and its own offcut shrinks or grows to match. If it's too short for all of its pieces, each that still fits is kept, in order of number, and the rest are removed. The page names those by the numbers that they had. Nothing is laid or bought in their place, and a longer board doesn't bring them back.
+- **A correction never removes a cut piece,** though going by number alone might. As in a change to the deck, cut pieces have their wood already, so an uncut one goes instead, even if its number is lower.
+- What was taken up or spoiled stays spent, and the board's separate offcuts and their pieces don't change. The length is that of the whole board, before any sawing. One that's too short for what's already been sawn is refused, and the page gives the least that it can be.
 
 ### Buying
 
