@@ -43,12 +43,12 @@ pub fn add_boards(tab: BrowserTab, count: Int, length: Str) {
 
 pub fn show_list(tab: BrowserTab, title: Str) { tab.click(css("[role=tab]", text: title)) }
 
+// Every cell but the tick.
 pub fn cut_rows(tab: BrowserTab) -> List<Text> {
-  tab.texts(css(".cut-table tbody td"))
-    .filter(cell => cell != "")
-    .chunks(6)
-    .map(row => row.join(" | "))
+  tab.texts(css(".cut-table tbody td:not(:first-child)")).chunks(6).map(row => row.join(" | "))
 }
+
+pub fn notes(tab: BrowserTab) -> List<Text> { tab.texts(css(".cut-table tbody td:nth-child(7)")) }
 
 pub fn progress(tab: BrowserTab) -> Text { tab.texts(css(".progress")).join("") }
 

@@ -37,18 +37,21 @@ fn row_for(sawn: SawnBoard, part: SawnPart, cut: Cut) -> CutRow {
     length: cut.length,
     row: cut.span.row + 1,
     cut,
-    note: rip_note(cut.span) + what_comes_next(part, cut),
+    note: [rip_note(cut.span), what_comes_next(part, cut)].filter(it => it != "").join(" "),
   }
 }
 
 fn rip_note(span: Span) -> Text {
   if not job.deck.is_ripped(span.row) { return "" }
-  "Rip to {in_inches(job.deck.row_width(span.row))} wide. "
+  "Rip to {in_inches(job.deck.row_width(span.row))} wide."
 }
 
 fn what_comes_next(part: SawnPart, cut: Cut) -> Text {
   next = part.cuts.first_where(other => other.number > cut.number and not other.is_ticked)
   if next is some(other) { return "Cut #{other.number} from the offcut" }
+
+  // Said on every line, one offcut would read as several.
+  if part.cuts.last() != cut { return "" }
   if part.leftover > 0 { return "{in_feet(part.leftover)} is left over" }
   if cut.sawdust == 0 { "Use its full length" } else { "Nothing is left" }
 }

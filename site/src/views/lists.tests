@@ -1,6 +1,8 @@
 import json
 import test_tabs { BrowserTab, css, open_blank_tab, open_tab }
-import /site/src/helpers { cut_rows, fill_in, is_near, selected }
+import /site/src/helpers {
+  add_boards, cut_rows, fill_in, is_near, notes, selected, tab_with_new_job,
+}
 import /site/src/rules/deck { Deck, Span }
 import /site/src/rules/example
 import /site/src/rules/lengths { foot, inch, parse }
@@ -20,6 +22,43 @@ test "the cut list follows each board through the saw" {
 
   tab.click("Show piece 4")
   expect selected(tab) == "Row 6, joists 1 to 4"
+}
+
+test "only a board's last line says what's left, on screen, on paper and in the CSV" {
+  tab = open_tab("/")
+  for number in 2..=4 { tab.click("Piece {number} is cut") }
+  tab.click("Download CSV")
+  expect tab.downloads()[0].text().lines()[2..5] == [
+    `2,B (16'),"5' 4"" (64"")",3,1 to 5,,Yes`,
+    `3,B (16'),"5' 4"" (64"")",3,15 to 19,,Yes`,
+    `4,B (16'),"4' (48"")",6,1 to 4,"1' 3 5/8"" is left over",Yes`,
+  ]
+
+  for is_printing in [true, false] {
+    tab.set_printing(is_printing)
+    expect notes(tab)[1..4] == ["", "", `1' 3 5/8" is left over`]
+  }
+
+  tab.click("Piece 4 is cut")
+  expect notes(tab)[1..4]
+    == ["Cut #4 from the offcut", "Cut #4 from the offcut", `1' 3 5/8" is left over`]
+}
+
+test "a separate offcut has its own last line, and an earlier line still says to rip" {
+  tab = tab_with_new_job()
+  fill_in(tab, "Deck length", "8")
+  fill_in(tab, "Deck width", `1' 2"`)
+  add_boards(tab, 1, "24")
+  for label in ["Use 24' board", "Piece 1 is cut", "Show piece 1", "Take up"] { tab.click(label) }
+  fill_in(tab, "Deck length", "4")
+  for (row, offcut) in [(3, `15' 11 7/8"`), (1, `11' 11 3/4"`), (2, "8'")] {
+    tab.click("Gap: Row {row}, joists 1 to 4")
+    tab.click("Use {offcut} offcut")
+  }
+
+  expect notes(tab)[0] == `Rip to 2 3/4" wide. Cut #3 from the offcut`
+  for number in 2..=4 { tab.click("Piece {number} is cut") }
+  expect notes(tab) == [`Rip to 2 3/4" wide.`, `7' 11 5/8" is left over`, `3' 11 7/8" is left over`]
 }
 
 test "pieces that are cut to the lengths as written fill each row, to the sixteenth" {
