@@ -117,6 +117,10 @@ pub view CutList() {
         >
           "#{row.number}"
         </button>
+      } else if field == "length" {
+        <span class="measurement">{in_feet(row.length)}</span>
+        " "
+        <span class="measurement">"({in_inches(row.length)})"</span>
       } else {
         <span>{cell_text(row, field)}</span>
       }

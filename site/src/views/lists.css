@@ -12,7 +12,7 @@ section > :global(header) {
 
 section :global(.cut-table td) { height: auto; padding-block: 0.3rem }
 section :global(td) { white-space: normal }
-section :global(td.joists) { white-space: nowrap }
+section :global(:is(td.joists, .measurement)) { white-space: nowrap }
 
 /* The whole of a tick's cell takes a press. */
 section :global(.cut-table td:has(.tick)) { position: relative }
@@ -34,7 +34,7 @@ h2 { margin-block-start: 1.5rem; break-after: avoid }
 @container (max-width: 45rem) {
   section :global(.cut-table :is(table, thead, tbody)) { display: block; min-width: 0 }
   section :global(.cut-table thead) { position: sticky; top: 0; z-index: 1 }
-  section :global(.cut-table tr) { display: grid; grid-template-columns: 3.25rem 1fr 1.4fr 3.25rem 5rem }
+  section :global(.cut-table tr) { display: grid; grid-template-columns: 3.25rem 1fr minmax(6.25rem, 1.4fr) 3.25rem 5rem }
   section :global(.cut-table tbody tr) { border-bottom: 1px solid var(--border) }
   section :global(.cut-table :is(th, td)) { width: auto; min-width: 0; height: auto; padding: 0.3rem 0.25rem; border: 0 }
   section :global(.cut-table th) { align-content: center }
@@ -45,4 +45,12 @@ h2 { margin-block-start: 1.5rem; break-after: avoid }
   section :global(.cut-table .tick) { justify-content: end; padding-inline-end: 0.25rem }
   section :global(.cut-table td:last-child) { grid-column: 2 / -1; align-content: center; padding-top: 0; font-size: 0.8rem; color: var(--muted-foreground) }
   section :global(.cut-table td:only-child) { grid-column: 1 / -1 }
+}
+
+/* On the narrowest phones the board goes under the rest too, so that the longest measurement fits on a line. */
+@container (max-width: 21.5rem) {
+  section :global(.cut-table tr) { grid-template-columns: 3.25rem 1fr 3.25rem 5rem }
+  section :global(.cut-table th:nth-child(3)) { display: none }
+  section :global(.cut-table td:nth-child(3)) { grid-area: 2 / 2 / 3 / -1; padding-block: 0 }
+  section :global(.cut-table td:has(.tick)) { grid-row: 2 / 4 }
 }

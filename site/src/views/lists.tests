@@ -6,7 +6,7 @@ import /site/src/helpers {
 import /site/src/rules/deck { Deck, Span }
 import /site/src/rules/example
 import /site/src/rules/lengths { foot, inch, parse }
-import /site/src/rules/plan { Plan }
+import /site/src/rules/plan { Plan, WoodId }
 import /site/src/rules/project { Project }
 
 with test_tabs
@@ -174,15 +174,51 @@ fn job_with_wide_cells() -> Project {
   Project { plan, offers: [] }
 }
 
+// Its one cut is 23' 10 15/16", which is as wide as a measurement gets.
+fn job_with_widest_measurement() -> Project {
+  var plan = Plan(Deck { length: 24 * foot - inch - 1 })
+  plan.lay(Span { row: 0, from: 0, to: 18 }, :pile(WoodId { board: plan.add_board(24 * foot - 1) }))
+  Project { plan, offers: [] }
+}
+
+fn expect_whole_measurements(tab: BrowserTab) {
+  line = tab.bounding_boxes(css(".cut-table td:nth-child(5) span"))[0].height
+  cells = tab.bounding_boxes(css(".cut-table td:nth-child(4)"))
+  measurements = tab.bounding_boxes(css(".cut-table td:nth-child(4) .measurement"))
+  expect measurements.size == 2 * cells.size
+  for at, box in measurements {
+    cell = cells[at / 2]
+    expect is_near(box.height, line) and box.x + box.width <= cell.x + cell.width
+  }
+}
+
+test "a measurement isn't split across lines, and the CSV has ordinary spaces" {
+  tab = tab_with_new_job()
+  tab.click("More")
+  fill_in(tab, "End overhang", "1 1/2")
+  tab.click("Buy 14' board")
+  tab.click("Download CSV")
+  expect tab.downloads()[0].text().lines()[1]
+    == `1,A (new 14'),"13' 5 1/2"" (161 1/2"")",1,1 to 11,"6 3/8"" is left over",`
+
+  for (width, is_printing) in [(1280, false), (390, false), (720, true)] {
+    tab.resize(width, 800)
+    tab.set_printing(is_printing)
+    expect tab.texts(css(".measurement")) == [`13' 5 1/2"`, `(161 1/2")`]
+    expect_whole_measurements(tab)
+  }
+}
+
 test "at any width, every cell of the cut list is in sight and uncut, with its joists on one line" {
   set_time_limit(120s)
 
   tab = open_blank_tab()
-  tab.store(:local, "deck-project", json.encode(each(job_with_wide_cells(), example.project())))
+  project = each(job_with_wide_cells(), job_with_widest_measurement(), example.project())
+  tab.store(:local, "deck-project", json.encode(project))
   tab.visit("/")
 
   // A sheet of paper is about 720 pixels across.
-  screens = [320, 360, 390, 600, 700, 768, 960, 1100, 1280].map(width => (width, false))
+  screens = [320, 360, 370, 390, 600, 700, 768, 960, 1100, 1280].map(width => (width, false))
   for (width, is_printing) in screens + [(720, true), (1280, true)] {
     tab.resize(width, 800)
     tab.set_printing(is_printing)
@@ -192,5 +228,6 @@ test "at any width, every cell of the cut list is in sight and uncut, with its j
     joists = tab.bounding_boxes(css(".cut-table td:nth-child(6) span"))
     expect joists.all(box => is_near(box.height, line))
     expect cut_rows(tab).size == joists.size
+    expect_whole_measurements(tab)
   }
 }
