@@ -82,6 +82,7 @@ pub type Refusal =
   | sawing_has_started
   | not_cut
   | ripped
+  | already_sawn(length: Int)
 
 // `last_number` is the highest that any piece has had since sawing started.
 pub type Plan {
@@ -142,6 +143,7 @@ pub type Plan {
   claim every method { @deck == old @deck }
   // Sawn wood never grows back together, and no number is free again unless sawing is called off.
   claim every method { keeps_mistakes(old self, self) }
+  claim every method except [correct_length] { keeps_sawn_lengths(old self, self) }
   claim every method except [untick, take_up, spoil] { keeps_cut_pieces(old self, self) }
   claim every method except [untick] { @last_number >= old @last_number }
 
@@ -177,9 +179,14 @@ spec fn keeps_mistakes(before: Plan, after: Plan) -> Bool {
   every id, was in before.boards {
     not was.has_mistakes()
       or (after.boards.get(id) is some(now)
-        and now.length == was.length
         and was.taken_up.is_prefix_of(now.taken_up)
         and was.spoiled.is_prefix_of(now.spoiled))
+  }
+}
+
+spec fn keeps_sawn_lengths(before: Plan, after: Plan) -> Bool {
+  every id, was in before.boards {
+    not was.has_mistakes() or (after.boards.get(id) is some(now) and now.length == was.length)
   }
 }
 
@@ -280,6 +287,39 @@ pub fn Plan.buy_instead(edit self, id: BoardId, length: BoardLength) {
   proved require wood_used(@deck, @pieces, WoodId { board: id }) <= length + @deck.kerf
 
   @boards[id] = Board { length, origin: :to_buy }
+}
+
+// What's been sawn from a board itself, for cut pieces and mistakes, with a saw cut after each.
+fn Plan.wood_sawn(self, id: BoardId) -> Int {
+  (wood, board) = (WoodId { board: id }, @boards[id])
+  cut = @pieces.sum(it => {
+    if it.is_ticked and it.is_from(wood) { @deck.measure(it.span) + @deck.kerf } else { 0 }
+  })
+
+  cut + wood_lost(board.taken_up, 0, @deck.kerf) + wood_lost(board.spoiled, 0, @deck.kerf)
+}
+
+// Gives a board on hand its true length, and returns the pieces that it no longer has the wood for,
+// which are removed. It's refused if more than that length has been sawn from the board.
+pub fn Plan.correct_length(edit self, id: BoardId, length: BoardLength) -> ignorable List<Piece> {
+  if @boards.get(id)?.origin != :on_hand { fail Refusal.not_there }
+
+  // The last piece may reach the board's very end, with no saw cut.
+  least = @wood_sawn(id) - @deck.kerf
+  if length < least { fail Refusal.already_sawn(least) }
+
+  // The cut pieces have their wood already, whatever their numbers.
+  wood = WoodId { board: id }
+  var spare = length - least, removed = List<Piece>()
+  for piece in @pieces {
+    if piece.is_ticked or not piece.is_from(wood) { continue }
+    needed = @deck.measure(piece.span) + @deck.kerf
+    if needed <= spare { spare -= needed } else { removed.push(piece) }
+  }
+
+  @pieces.retain(piece => not removed.has(piece))
+  @boards[id].length = length
+  removed
 }
 
 // Every board to buy becomes one on hand, with the same letter and pieces.

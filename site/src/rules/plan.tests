@@ -153,6 +153,67 @@ test "only a cut piece can be spoiled, or taken up unless it's ripped" {
   expect pile(plan).map(it => it.length) == [12 * foot - 2]
 }
 
+// Board A gives #1 and #2, which are 64 inches, and #3, which is 48. Board B gives #4.
+fn board_of_three() -> Plan {
+  var plan = plan_with([16, 8])
+  plan.lay(span(3, 0, 3), :pile(own(1)))
+  for row, to in [4, 4, 3] { plan.lay(span(row, 0, to), :pile(own(0))) }
+  plan
+}
+
+fn rows_of(pieces: [Piece]) -> List<Int> { pieces.map(piece => Int(piece.span.row)) }
+
+test "a corrected board keeps each piece that still fits, to the sixteenth" {
+  var plan = board_of_three()
+  (length, rows, left) = each(
+    (24 * foot, List<Int>(), 112 * inch - 6),
+    (176 * inch + 4, [], 0),
+    (176 * inch + 3, [2], 48 * inch - 1),
+    (10 * foot, [1], 8 * inch - 4),
+    (4 * foot, [0, 1], 0),
+    (foot, [0, 1, 2], foot),
+  )
+  expect rows_of(plan.correct_length(0, length)) == rows and plan.leftover(own(0)) == left
+  expect rows_of(plan.pieces) == [3, 0, 1, 2].filter(row => not rows.has(row))
+}
+
+test "a correction removes an uncut piece rather than a cut one with a higher number" {
+  var plan = board_of_three()
+  plan.tick(span(1, 0, 4))
+  expect rows_of(plan.correct_length(0, 10 * foot)) == [0]
+  expect numbered_rows(plan) == [(2, 1), (3, 2), (4, 3)]
+}
+
+test "a board can't be corrected to less than has been sawn from it" {
+  var plan = board_of_three()
+  for row in 0..2 { plan.tick(span(row, 0, 4)) }
+  match each("cut", "taken up", "spoiled") {
+    "taken up" => plan.take_up(span(0, 0, 4))
+    "spoiled" => plan.spoil(span(0, 0, 4))
+    else => {}
+  }
+
+  expect plan.correct_length(0, 128 * inch + 1) fails :already_sawn(2050)
+  expect rows_of(plan.correct_length(0, 128 * inch + 2)) == [2] and plan.leftover(own(0)) == 0
+}
+
+test "a correction leaves a separate offcut and its pieces alone" {
+  var plan = plan_with([16])
+  plan.lay(span(0, 0, 6), :pile(own(0)))
+  plan.tick(span(0, 0, 6))
+  offcut = plan.take_up(span(0, 0, 6))
+  plan.lay(span(1, 0, 3), :pile(own(0)))
+  plan.lay(span(2, 0, 3), :pile(offcut))
+  expect rows_of(plan.correct_length(0, 8 * foot)) == [1]
+  expect pile(plan).map(it => (it.wood, it.length)) == [(offcut, 4 * foot - 2)]
+}
+
+test "only a board on hand can be corrected" {
+  var plan = plan_with([])
+  plan.lay(span(0, 0, 3), :store(8 * foot))
+  expect plan.correct_length(each(0, 1), 9 * foot) fails :not_there
+}
+
 // With few rows, joists and boards, the steps often meet on the same ones.
 type Few = Int where 0 <= it <= 3
 type Step = lay(row: Few, from: Few, bays: Few, board: Few) | buy(row: Few, from: Few) | remove(Few)

@@ -11,7 +11,7 @@ import ./joints
 import ./lengths { foot }
 import ./moves
 import ./pile { bundles, pile }
-import ./plan { BoardLength, Piece, Plan, WoodId }
+import ./plan { BoardId, BoardLength, Piece, Plan, WoodId }
 import ./planner
 import ./project { Project }
 import ./resizing { Measurement, resized }
@@ -37,6 +37,8 @@ type Step =
   | untick(u8)
   | take_up(u8)
   | spoil(u8)
+  | correct(board: u8, BoardLength)
+  | correct_to_fit(board: u8, Nudge)
 
 type Nudge = Int where -16 <= it <= 16
 type Steps = List<Step> where it.size <= 12
@@ -230,8 +232,55 @@ fn take_step(step: Step, edit plan: Plan, edit site: Site, offers: [Offer]) {
       site.spoiled += cut.length
       site.note_mistake(cut)
     }
+    :correct(which, length) => {
+      id = one_of(plan.pieces, which)?.board else return
+      correct(edit plan, id, length, edit site)
+    }
+    // A length near what its pieces need is where a slip would show.
+    :correct_to_fit(which, amount) => {
+      id = one_of(plan.pieces, which)?.board else return
+      length = plan.boards[id].length - plan.leftover(WoodId { board: id }) + amount
+      correct(edit plan, id, BoardLength.of(length) else return, edit site)
+    }
   }
 }
+
+// README.md's rule for correcting a board, taken a clause at a time.
+fn correct(edit plan: Plan, id: BoardId, length: BoardLength, edit site: Site) {
+  before = copy plan
+  (wood, board) = (WoodId { board: id }, before.boards[id])
+  if board.origin == :to_buy {
+    expect plan.correct_length(id, length) fails :not_there
+    return
+  }
+
+  var kept = site.cut.filter(it => it.wood == wood).map(it => it.length)
+    + site.mistakes.filter(it => it.0 == wood).map(it => it.1)
+  sawn = end_to_end(kept, before.deck)
+  if sawn > length {
+    plan.correct_length(id, length) catch :already_sawn(least) {
+      expect least == sawn and plan == before
+      return
+    }
+
+    panic("a board is shorter than what was sawn from it")
+  }
+
+  numbered = numbers(before)
+  var removed = List<Piece>()
+  for piece in before.pieces.sorted_by(it => numbered[it.span]) {
+    if piece.wood() != wood or piece.is_ticked { continue }
+    with_it = kept + [length_of(piece.span, before.deck)]
+    if end_to_end(with_it, before.deck) <= length { kept = with_it } else { removed.push(piece) }
+  }
+
+  expect plan.correct_length(id, length) == removed
+  expect plan.pieces == before.pieces.filter(it => not removed.has(it))
+  expect before.boards.all((other, was) => other == id or plan.boards.get(other) == was)
+  site.on_hand[site.on_hand.find(board.length) else panic("it's on hand")] = length
+}
+
+fn end_to_end(lengths: [Int], deck: Deck) -> Int { lengths.sum() + (lengths.size - 1) * deck.kerf }
 
 fn Site.note_mistake(edit self, cut: Cut) {
   @cut.retain(it => it != cut)
