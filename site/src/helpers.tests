@@ -50,6 +50,17 @@ pub fn cut_rows(tab: BrowserTab) -> List<Text> {
 
 pub fn notes(tab: BrowserTab) -> List<Text> { tab.texts(css(".cut-table tbody td:nth-child(7)")) }
 
+pub fn sums(tab: BrowserTab) -> List<Text> {
+  show_list(tab, "Board by board")
+  found = tab.texts(css(".sum"))
+  show_list(tab, "Cut list")
+  found
+}
+
+pub fn counting(from: Int, to: Int) -> Text {
+  List.filled_by(to - from + 1, at => "#{from + at}").join(" ")
+}
+
 pub fn progress(tab: BrowserTab) -> Text { tab.texts(css(".progress")).join("") }
 
 // The cut list's numbers, in its order.

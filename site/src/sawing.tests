@@ -1,14 +1,10 @@
 import test_tabs { BrowserTab, css, open_blank_tab, open_tab }
 import ./helpers {
-  add_boards, choose_from_job_menu, cut_rows, figures, fill_in, has_toast, news, numbers, offcuts,
-  open_file, progress, selected, show_list, tab_with_new_job, whole_boards,
+  add_boards, choose_from_job_menu, counting, cut_rows, figures, fill_in, has_toast, news, numbers,
+  offcuts, open_file, progress, selected, show_list, sums, tab_with_new_job, whole_boards,
 }
 
 with test_tabs
-
-fn counting(from: Int, to: Int) -> Text {
-  List.filled_by(to - from + 1, at => "#{from + at}").join(" ")
-}
 
 test "while a piece is ticked the numbers stay, and none is used twice" {
   tab = open_tab("/")
@@ -182,13 +178,6 @@ test "two tabs tick off one job, and neither can remove what the other has cut" 
 fn marked_offcuts(tab: BrowserTab) -> List<Text> {
   marks = tab.texts(css(".shelf.offcut .marks"))
   List.filled_by(marks.size, at => "{marks[at]}: {offcuts(tab)[at]}")
-}
-
-fn sums(tab: BrowserTab) -> List<Text> {
-  show_list(tab, "Board by board")
-  found = tab.texts(css(".sum"))
-  show_list(tab, "Cut list")
-  found
 }
 
 fn take_up_piece(tab: BrowserTab, number: Int) {

@@ -1,9 +1,9 @@
 // How the page names things. It counts rows and joists from 1.
-import ./rules/cuts { wood_name }
+import ./rules/cuts { Cut, wood_name }
 import ./rules/deck { Deck, Span }
 import ./rules/joints { Flag }
 import ./rules/lengths { in_feet, in_inches }
-import ./rules/plan { Board, Plan, Refusal, WoodId }
+import ./rules/plan { Board, Plan, Refusal, WoodId, longest_board, shortest_board }
 import ./rules/store { Usd }
 
 pub fn joists(span: Span) -> Text { "{span.from + 1} to {span.to + 1}" }
@@ -43,6 +43,13 @@ pub fn kind_of(wood: WoodId) -> Str {
   if wood.part == 0 { "board" } else { "offcut" }
 }
 
+// As in "#2, #3 and #4".
+pub fn numbers(listed: [Cut]) -> Text {
+  var named = listed.map(cut => "#{cut.number}")
+  last = named.pop() else return ""
+  if named.is_empty() { last } else { "{named.join(", ")} and {last}" }
+}
+
 // How many of the pieces are cut.
 pub fn progress(plan: Plan) -> Text {
   "{plan.pieces.count(piece => piece.is_ticked)} of {plan.pieces.size}"
@@ -57,6 +64,10 @@ pub fn not_a_length(typed: Str) -> Text {
   if typed.is_blank() { advice } else { "Couldn't read “{typed.trim()}”. {advice}" }
 }
 
+pub fn board_range() -> Text {
+  "A board has to be from {in_feet(shortest_board)} to {in_feet(longest_board)} long."
+}
+
 pub fn explain(refusal: Refusal, deck: Deck) -> Text {
   match refusal {
     :off_the_deck | :too_few_joists => "Every piece has to span at least {deck.min_joists} joists."
@@ -67,7 +78,7 @@ pub fn explain(refusal: Refusal, deck: Deck) -> Text {
     :ripped => "That piece has been ripped narrower, so it can only be spoiled."
     :in_use => "That board is in use."
     :already_cut(number) => "#{number} is already cut, so it has to stay as it is."
-    :already_sawn(length) => "{in_feet(length)} has already been sawn from it, so it can't be shorter than that."
+    :already_sawn(length) => "It can't be shorter than the {in_feet(length)} that's already been sawn from it."
     :sawing_has_started => "The saw cut can't be changed now that sawing has started, since what's left of each board depends on it."
   }
 }

@@ -1,6 +1,7 @@
 .boards { display: grid; grid-template-columns: repeat(auto-fill, minmax(min(100%, 21rem), 1fr)); gap: 0.6rem 1.5rem; margin: 0; padding: 0 }
-li { display: grid; grid-template-columns: 3.75rem 1fr; align-content: start; margin: 0; break-inside: avoid }
+li { display: grid; grid-template-columns: 5.5rem 1fr; align-content: start; margin: 0; break-inside: avoid }
 .name { display: grid; grid-row: span 2; align-content: start }
+.under { display: flex; flex-wrap: wrap; column-gap: 0.75rem; align-items: baseline }
 small, .sum { font-size: 0.8rem; color: var(--muted-foreground) }
 
 /* The hatching shows wherever no piece covers it, which is the leftover. */

@@ -4,6 +4,7 @@ import /site/src/rules/cuts { SawnBoard, board_name, wood_name }
 import /site/src/rules/lengths { in_feet }
 import /site/src/rules/plan { WoodId }
 import /site/src/words
+import ./length_editor { LengthEditor }
 
 live in_use = job.sawn_boards.filter(sawn => sawn.is_in_use())
 live longest = @in_use.map(sawn => Int(sawn.board.length)).max() else 1
@@ -13,7 +14,7 @@ pub view BoardList() {
     <p>"Each board's pieces, saw cuts, spoiled wood and leftovers add up to its length."</p>
   </header>
   if @in_use.is_empty() { <p class="empty">"No board is in use yet."</p> }
-  <ul class="boards">
+  <ul class="boards" tabindex="-1">
     for sawn in @in_use key sawn.id { <BoardDiagram sawn={sawn}/> }
   </ul>
 }
@@ -39,7 +40,10 @@ view BoardDiagram(sawn: SawnBoard) {
         </span>
       }
     </div>
-    <p class="sum">{sum_for(sawn)}</p>
+    <div class="under">
+      <p class="sum">{sum_for(sawn)}</p>
+      if sawn.board.origin == :on_hand { <LengthEditor sawn={sawn}/> }
+    </div>
   </li>
 }
 

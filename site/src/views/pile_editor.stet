@@ -4,7 +4,7 @@ import widgets/dialog
 import /site/src/job
 import /site/src/rules/lengths { in_feet }
 import /site/src/rules/pile { Bundle }
-import /site/src/rules/plan { BoardLength, longest_board, shortest_board }
+import /site/src/rules/plan { BoardLength }
 import /site/src/words
 
 // This keeps a slip of the finger from making the page crawl.
@@ -67,8 +67,7 @@ view AddBoards() {
 // Returns what's wrong with the entry, if anything is.
 fn add_typed(typed_length: Str, typed_count: Str) -> Text? {
   parsed = lengths.parse(typed_length, :feet) else return words.not_a_length(typed_length)
-  length = BoardLength.of(parsed)
-    else return "A board has to be from {in_feet(shortest_board)} to {in_feet(longest_board)} long."
+  length = BoardLength.of(parsed) else return words.board_range()
 
   count = typed_count.trim().to_int() else 0
   if count < 1 { return "Say how many boards, as a whole number from 1 up." }
