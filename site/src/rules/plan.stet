@@ -291,6 +291,12 @@ pub fn Plan.buy_instead(edit self, id: BoardId, length: BoardLength) {
 
 // What's been sawn from a board itself, for cut pieces and mistakes, with a saw cut after each.
 fn Plan.wood_sawn(self, id: BoardId) -> Int {
+  require @boards.has(id)
+  claim result
+    == wood_used(@deck, @pieces.filter(piece => piece.is_ticked), WoodId { board: id })
+      + @boards[id].length
+      - @room(WoodId { board: id })
+
   (wood, board) = (WoodId { board: id }, @boards[id])
   cut = @pieces.sum(it => {
     if it.is_ticked and it.is_from(wood) { @deck.measure(it.span) + @deck.kerf } else { 0 }
@@ -299,9 +305,48 @@ fn Plan.wood_sawn(self, id: BoardId) -> Int {
   cut + wood_lost(board.taken_up, 0, @deck.kerf) + wood_lost(board.spoiled, 0, @deck.kerf)
 }
 
+// Whether a board would have the wood for its cut pieces and its mistakes, if it were this long.
+spec fn Plan.has_room_for_cut(self, wood: WoodId, length: BoardLength) -> Bool {
+  wood_used(@deck, @pieces.filter(piece => piece.is_ticked), wood)
+    <= Board { ..@boards[wood.board], length }.room(wood.part, @deck.kerf) + @deck.kerf
+}
+
 // Gives a board on hand its true length, and returns the pieces that it no longer has the wood for,
 // which are removed. It's refused if more than that length has been sawn from the board.
 pub fn Plan.correct_length(edit self, id: BoardId, length: BoardLength) -> ignorable List<Piece> {
+  spec own = WoodId { board: id }
+  claim succeeds == old (@boards.get(id)?.origin == :on_hand and @has_room_for_cut(own, length))
+  claim if fails { identical(self, old self) }
+
+  // Its length changes, and nothing else about it or any other board.
+  claim if succeeds { @boards.get(id) == Board { ..(old @boards)[id], length } }
+  claim every other: BoardId {
+    other == id or @boards.get(other) == (old @boards).get(other)
+  }
+
+  // Only uncut pieces of its own wood go. The rest keep their places, their order and their
+  // numbers.
+  claim @last_number == old @last_number
+  claim every piece in @pieces { (old @pieces).has(piece) }
+  claim if succeeds {
+    every piece in old @pieces { @pieces.has(piece) != result.has(piece) }
+  }
+
+  claim if succeeds {
+    every piece in result {
+      (old @pieces).has(piece) and piece.is_from(own) and not piece.is_ticked
+    }
+  }
+
+  // No piece is lost that the board still has the wood for, or by making the board longer.
+  claim if succeeds {
+    every piece in result { @deck.measure(piece.span) > wood_in(self, :pile(own)) }
+  }
+
+  claim if old (@boards.get(id) is some(was) and was.origin == :on_hand and was.length <= length) {
+    succeeds and result.is_empty()
+  }
+
   if @boards.get(id)?.origin != :on_hand { fail Refusal.not_there }
 
   // The last piece may reach the board's very end, with no saw cut.
@@ -309,15 +354,41 @@ pub fn Plan.correct_length(edit self, id: BoardId, length: BoardLength) -> ignor
   if length < least { fail Refusal.already_sawn(least) }
 
   // The cut pieces have their wood already, whatever their numbers.
-  wood = WoodId { board: id }
+  uncut = @pieces.filter(piece => piece.is_from(WoodId { board: id }) and not piece.is_ticked)
   var spare = length - least, removed = List<Piece>()
-  for piece in @pieces {
-    if piece.is_ticked or not piece.is_from(wood) { continue }
+  spec before = self
+  spec was = @boards[id]
+  prove wood_used(@deck, @pieces, own)
+    == wood_used(@deck, uncut, own)
+      + wood_used(@deck, @pieces.filter(piece => piece.is_ticked), own)
+  prove uncut.all_distinct(piece => piece.span)
+  prove was.length >= least + wood_used(@deck, uncut, own)
+  for at, piece in uncut {
+    invariant @deck == before.deck and @last_number == before.last_number
+    invariant every other: BoardId { @boards.get(other) == before.boards.get(other) }
+    invariant every kept in @pieces { before.pieces.has(kept) and not removed.has(kept) }
+    invariant every it in before.pieces { @pieces.has(it) or removed.has(it) }
+    invariant every it in uncut[at..] { @pieces.has(it) }
+    invariant every gone in removed {
+      uncut.has(gone) and @deck.measure(gone.span) + @deck.kerf > spare
+    }
+
+    invariant spare >= 0
+    invariant wood_used(@deck, @pieces, own) - wood_used(@deck, uncut[at..], own) + spare
+      == was.room(0, @deck.kerf) + length - was.length + @deck.kerf
+    invariant every wood: WoodId {
+      wood == own or wood_used(@deck, @pieces, wood) == wood_used(@deck, before.pieces, wood)
+    }
+
+    invariant length < was.length
+      or (removed.is_empty() and spare >= wood_used(@deck, uncut[at..], own))
+
     needed = @deck.measure(piece.span) + @deck.kerf
-    if needed <= spare { spare -= needed } else { removed.push(piece) }
+    prove wood_used(@deck, uncut[at..], own) == needed + wood_used(@deck, uncut[at + 1..], own)
+    prove wood_used(@deck, uncut[at + 1..], own) >= 0
+    if needed <= spare { spare -= needed } else { removed.push(@remove(piece.span)) }
   }
 
-  @pieces.retain(piece => not removed.has(piece))
   @boards[id].length = length
   removed
 }
