@@ -324,8 +324,7 @@ pub fn Plan.correct_length(edit self, id: BoardId, length: BoardLength) -> ignor
     other == id or @boards.get(other) == (old @boards).get(other)
   }
 
-  // Only uncut pieces of its own wood go. The rest keep their places, their order and their
-  // numbers.
+  // Only uncut pieces of its own wood go. The rest stay just as they were.
   claim @last_number == old @last_number
   claim every piece in @pieces { (old @pieces).has(piece) }
   claim if succeeds {
@@ -358,13 +357,10 @@ pub fn Plan.correct_length(edit self, id: BoardId, length: BoardLength) -> ignor
   var spare = length - least, removed = List<Piece>()
   spec before = self
   spec was = @boards[id]
-  prove wood_used(@deck, @pieces, own)
-    == wood_used(@deck, uncut, own)
-      + wood_used(@deck, @pieces.filter(piece => piece.is_ticked), own)
+
+  // So removing one piece leaves those that are still to come.
   prove uncut.all_distinct(piece => piece.span)
-  prove was.length >= least + wood_used(@deck, uncut, own)
   for at, piece in uncut {
-    invariant @deck == before.deck and @last_number == before.last_number
     invariant every other: BoardId { @boards.get(other) == before.boards.get(other) }
     invariant every kept in @pieces { before.pieces.has(kept) and not removed.has(kept) }
     invariant every it in before.pieces { @pieces.has(it) or removed.has(it) }
@@ -373,15 +369,10 @@ pub fn Plan.correct_length(edit self, id: BoardId, length: BoardLength) -> ignor
       uncut.has(gone) and @deck.measure(gone.span) + @deck.kerf > spare
     }
 
+    // What's spare is the new length's room, less what's been sawn and what's been kept so far.
     invariant spare >= 0
     invariant wood_used(@deck, @pieces, own) - wood_used(@deck, uncut[at..], own) + spare
       == was.room(0, @deck.kerf) + length - was.length + @deck.kerf
-    invariant every wood: WoodId {
-      wood == own or wood_used(@deck, @pieces, wood) == wood_used(@deck, before.pieces, wood)
-    }
-
-    invariant length < was.length
-      or (removed.is_empty() and spare >= wood_used(@deck, uncut[at..], own))
 
     needed = @deck.measure(piece.span) + @deck.kerf
     prove wood_used(@deck, uncut[at..], own) == needed + wood_used(@deck, uncut[at + 1..], own)
