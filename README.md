@@ -21,6 +21,7 @@ A first visit shows an example. **Job > Start a new job** clears it.
 6. Print the drawing with the cut list and the shopping list. **I bought these** puts the new boards on hand.
 7. Tick each piece as you cut it, on the cut list or when it's selected. It's then fixed, and so are the numbers.
 8. If a cut piece is wrong, select it. **Take up** puts it in the pile as a separate offcut, and **Spoiled** writes it off.
+9. If a board isn't the length that you entered, press **Correct its length** on Board by board.
 
 The job is saved in the browser, and can be kept in a file, with all that's been sawn. Older saves open with nothing cut. If you replace it by mistake, choose **Job > Bring back the previous job**. The last 200 changes can be undone, until the page is reloaded or another tab changes the job.
 
@@ -50,6 +51,7 @@ Sawn wood never grows back together. No change below gives a board back what was
 | Change | What's proved | What's only tested | Where |
 |-|-|-|-|
 | Adding or discarding a board | One board of that length comes, or the named one goes, and nothing else changes. It's refused just when that board has a piece, or has had one taken up or spoiled. "One fewer" is offered only whole boards on hand of its own length. | The counts in the dialog, and that every whole board is offered. | plan.stet, pile.stet |
+| Correcting a board's length | It's accepted just for a board on hand that would still have the wood for all that's been sawn from it, and a refusal changes nothing. Only that board's length changes, and no other board does. No piece appears or changes. The only ones that go are uncut pieces of the board itself, not of its separate offcuts, and each is longer than the offcut that's left. None goes unless the board gets shorter. | That the lower numbers are the ones kept, that the rest stay in order, and the numbers and the least length that the page gives. | plan.stet |
 | Laying a piece | It's accepted if it keeps the rules above and its wood is long enough. A refusal changes nothing. Once sawing has started, it takes the number after the last that was given, which never goes down until sawing is called off. | Which reason a refusal gives. | plan.stet |
 | Picking wood | Every length in the pile is offered, but for scraps and the piece's own offcut. Wood is cut back to the farthest joist that it reaches without leaving a gap too short for any piece, and "won't fit" only if there's none. A pick that's offered is accepted unless it would swap a cut piece, leaves what it said, and adds a flag just when it warned of one. Once sawing has started, a swapped piece keeps its number. No other piece or board on hand changes. | The shelf, the count and the marks of each choice, that none is offered for a cut piece, and that every length for sale is offered. | choices.stet, stretches.stet |
 | Removing a piece | It's refused if the piece is cut. Otherwise it frees its length and its saw cut on its own wood and no other, and leaves every other piece in place. | That the refusal names the piece. | plan.stet |
@@ -75,7 +77,7 @@ A job that's read from storage or a file is refused unless its deck has room for
 - That a board's cuts are listed in the order of their numbers once sawing has started.
 - Reading a price, the other ways to type a length, the count of screws, and the width of the last row.
 
-session.tests makes random changes of every kind to generated decks, and compares the wood, the cut pieces, the numbers, the gaps and the flags with a plain model after each one. moves.tests and resizing.tests have models of when an end can move, and of which pieces stay.
+session.tests makes random changes of every kind to generated decks, and compares the wood, the cut pieces, the numbers, the gaps and the flags with a plain model after each one. It has a model of which pieces a correction keeps. moves.tests and resizing.tests have models of when an end can move, and of which pieces stay.
 
 ## What was decided
 
@@ -103,14 +105,14 @@ The brief leaves these open.
 - Sawing has started while any piece is ticked, or once any has been taken up or spoiled. From then on the saw cut can't be changed, and every piece keeps its number, even when it's moved or swapped. A new piece takes the next number above all that have been used since.
 - The cut list then keeps each board's cuts together: its own by number, and then each separate offcut's. A note doesn't tell you to cut a piece that's already cut.
 - Only the last cut from a board, or from a separate offcut, says how that wood ends up. That's its highest number, however the list is sorted.
-- A measurement under Cut to is never split across lines, though the one in brackets may go below the other.
+- A measurement under Cut to is never split across lines, though the one in brackets may go below the other. To make room on the narrowest phones, the board goes on a line of its own.
 - In the CSV the tick is the last column, so the others stay where they were.
 - Once sawing has started, the pile gives each offcut's mark. Offcuts of one length are still one choice, and a pick takes the first that's named.
 
 ### Correcting a board's length
 
 - On Board by board, each board on hand has **Correct its length**, which takes a length from 1' to 24'. A board that's not in use isn't listed there, so it's changed under **Add or remove**.
-- The board keeps its letter, and its own offcut shrinks or grows to match. If it's too short for all of its pieces, each that still fits is kept, in order of number, and the rest are removed. The page names those by the numbers that they had. Nothing is laid or bought in their place, and a longer board doesn't bring them back.
+- The board keeps its letter, and its own offcut shrinks or grows to match. If it's too short for all of its pieces, each that still fits is kept, in order of number, and the rest are removed. The page names those by the numbers that they had, under the drawing and in a toast. Nothing is laid or bought in their place, and a longer board doesn't bring them back.
 - **A correction never removes a cut piece,** though going by number alone might. As in a change to the deck, cut pieces have their wood already, so an uncut one goes instead, even if its number is lower.
 - What was taken up or spoiled stays spent, and the board's separate offcuts and their pieces don't change. The length is that of the whole board, before any sawing. One that's too short for what's already been sawn is refused, and the page gives the least that it can be.
 

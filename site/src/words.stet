@@ -78,7 +78,8 @@ pub fn explain(refusal: Refusal, deck: Deck) -> Text {
     :ripped => "That piece has been ripped narrower, so it can only be spoiled."
     :in_use => "That board is in use."
     :already_cut(number) => "#{number} is already cut, so it has to stay as it is."
-    :already_sawn(length) => "It can't be shorter than the {in_feet(length)} that's already been sawn from it."
+    :already_sawn(length) =>
+      "It can't be shorter than the {in_feet(length)} that's already been sawn from it."
     :sawing_has_started => "The saw cut can't be changed now that sawing has started, since what's left of each board depends on it."
   }
 }

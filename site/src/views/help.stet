@@ -39,6 +39,10 @@ pub view Help() {
             "If a cut piece is wrong, select it. “Take up” puts it in the pile as a separate offcut, "
             "such as A2, and “Spoiled” writes its wood off."
           </li>
+          <li>
+            "If a board isn't the length that you entered, press “Correct its length” on Board by "
+            "board. Pieces that no longer fit are removed, but never one that's already cut."
+          </li>
         </ol>
         <shortcuts.Sheet commands={keys.all}/>
         <div class="row"><button class="end" on.click={@is_open = false}>"Close"</button></div>
