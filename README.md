@@ -27,7 +27,13 @@ The job is saved in the browser, and can be kept in a file, with all that's been
 
 ## The rules
 
-The files are in site/src/rules. A proof is about calls that return, so it doesn't rule out a panic unless it says so. No proof covers what the page draws, or that a handler passes the right values to a rule.
+Here a *cut piece* is one that's been ticked, a *separate offcut* is a cut piece that's been taken up and put back in the pile, and a *bay* is the space between two joists. The files are in site/src/rules.
+
+Every proof below has these limits:
+
+- It's about the plan and the lists that are worked out from it. That the page shows, prints and saves them correctly, and that each button asks for the right change, is only tested. **Open the Cut list tab before you print.** From the other tabs, a long list prints with cuts missing, as REVIEWS.md reports.
+- It relies on three things that are only tested: which boards count as in use, how far apart the rows are, and the width of the last row, which decides whether it's ripped.
+- It doesn't rule out a panic, which stops a change with an error, unless it says so.
 
 ### Proved of every plan
 
@@ -35,35 +41,35 @@ The files are in site/src/rules. A proof is about calls that return, so it doesn
 |-|-|
 | Each board's pieces, saw cuts, spoiled wood and leftovers, including its separate offcuts, add up exactly to its length, and none is negative. A saw cut takes the blade's whole width, unless the wood runs out first. | cuts.stet |
 | Every piece runs from one joist to another, so every joint is on a joist's center. Every piece spans the chosen minimum of joists, and no two overlap. The deck has enough joists for that minimum. | plan.stet, deck.stet |
-| The cut list has every board once, with just the pieces that are cut from it and from each of its separate offcuts, and with their ticks. Until sawing starts, its numbers run from 1, with none repeated or skipped. After that it shows each piece's own number, and no two have the same. No two boards have the same letters. | cuts.stet, plan.stet |
-| Sawing counts as started just while a piece is ticked, or one has been taken up or spoiled. Nothing has been sawn from a board that's still to buy. | plan.stet |
+| The cut list has each piece once, with its length and its tick, under the board or separate offcut that it's cut from. Until sawing starts, the numbers run from 1, with none repeated or skipped. After that each piece has a number of its own. No two boards have the same letters. | cuts.stet, plan.stet |
+| Sawing has started if any piece is ticked, or any has been taken up or spoiled, and not otherwise. Nothing has been sawn from a board that's still to buy. | plan.stet |
 | Any length up to 1,000 feet, written in feet or in inches, reads back as the same length. Nothing that's typed reads as a negative length, or makes the reader panic. | lengths.stet |
 | The pile has what's left of each board and of each separate offcut exactly once, at the length that the cut list leaves. | pile.stet, cuts.stet |
-| Wood is scrap just when it's too short for every piece that the deck allows. | deck.stet |
-| Each bare bay is in exactly one gap, and nothing else is. So there are no gaps just when every bay of every row has a piece, which is what "The deck is covered" goes by. | stretches.stet |
+| Wood is scrap if it's too short for every piece that the deck allows, and not otherwise. | deck.stet |
+| Each bare bay is in exactly one gap, and nothing else is. So "The deck is covered" means that every bay of every row has a piece. | stretches.stet |
 | Joints in neighboring rows are flagged if they're closer than the chosen stagger, and no others are. | joints.stet |
-| Every board to buy is on the shopping list once, under its length, and no other board is. Each has a piece cut from it. A line is marked just when its length isn't sold. The total has each one's price once, and leaves out a length that has no price. | shopping.stet, plan.stet |
+| Every board to buy is on the shopping list once, under its length, and no other board is. Each gives at least one piece. The lengths that aren't sold are marked, and no others. The total counts each board's price once, and leaves out a length that has no price. | shopping.stet, plan.stet |
 
 ### Proved of each change
 
-Sawn wood never grows back together. No change below gives a board back what was taken up or spoiled, or alters the saw cut once sawing has started. Only unticking, Take up and Spoiled can change a cut piece's place, size, wood or number. Undo, and replacing the job, put another plan in this one's place.
+Sawn wood never grows back together. A board never gets back what was taken up or spoiled, and the saw cut can't change once sawing has started. A cut piece keeps its place, size, wood and number until it's unticked, taken up or spoiled. Undo and replacing the job are the exceptions, since they put a whole other plan in this one's place.
 
 | Change | What's proved | What's only tested | Where |
 |-|-|-|-|
-| Adding or discarding a board | One board of that length comes, or the named one goes, and nothing else changes. It's refused just when that board has a piece, or has had one taken up or spoiled. "One fewer" is offered only whole boards on hand of its own length. | The counts in the dialog, and that every whole board is offered. | plan.stet, pile.stet |
-| Correcting a board's length | It's accepted just for a board on hand that would still have the wood for all that's been sawn from it, and a refusal changes nothing. Only that board's length changes, and no other board does. No piece appears or changes. The only ones that go are uncut pieces of the board itself, not of its separate offcuts, and each is longer than the offcut that's left. None goes unless the board gets shorter. | That the lower numbers are the ones kept, that the rest stay in order, and the numbers and the least length that the page gives. | plan.stet |
-| Laying a piece | It's accepted if it keeps the rules above and its wood is long enough. A refusal changes nothing. Once sawing has started, it takes the number after the last that was given, which never goes down until sawing is called off. | Which reason a refusal gives. | plan.stet |
-| Picking wood | Every length in the pile is offered, but for scraps and the piece's own offcut. Wood is cut back to the farthest joist that it reaches without leaving a gap too short for any piece, and "won't fit" only if there's none. A pick that's offered is accepted unless it would swap a cut piece, leaves what it said, and adds a flag just when it warned of one. Once sawing has started, a swapped piece keeps its number. No other piece or board on hand changes. | The shelf, the count and the marks of each choice, that none is offered for a cut piece, and that every length for sale is offered. | choices.stet, stretches.stet |
+| Adding or discarding a board | One board of that length comes, or the named one goes, and nothing else changes. A board that has a piece, or has had one taken up or spoiled, can't be discarded. "One fewer" only takes a whole board on hand, of the length beside it. | The counts in the dialog, and that every whole board can be discarded. | plan.stet, pile.stet |
+| Correcting a board's length | It's accepted if the board is on hand and the length covers all that's been sawn from it. Otherwise nothing changes. No other board changes, and no piece appears or changes. A piece is removed only if the board got shorter, and what's left of it is too short for that piece. Cut pieces, and pieces from separate offcuts, always stay. | That the lower numbers are the ones kept, that the rest stay in order, and the numbers and the least length that the page gives. | plan.stet |
+| Laying a piece | It's accepted if it keeps the rules above and its wood is long enough. A refusal changes nothing. Once sawing has started, it takes the next number above all that have been used since. | Which reason a refusal gives. | plan.stet |
+| Picking wood | Every length in the pile is offered, but for scraps and the piece's own offcut. Wood is cut back to the farthest joist that it reaches without leaving a gap too short for any piece, and "won't fit" only if there's none. A pick that's offered is accepted, unless it would swap a cut piece. It leaves the length that it said, and adds a flag if it warned of one, and not otherwise. Once sawing has started, a swapped piece keeps its number. No other piece or board on hand changes. | That the piece comes from the very wood that was picked, and not from other wood of that length. The shelf, count and marks of each choice, that none is offered for a cut piece, and that every length for sale is offered. | choices.stet, stretches.stet |
 | Removing a piece | It's refused if the piece is cut. Otherwise it frees its length and its saw cut on its own wood and no other, and leaves every other piece in place. | That the refusal names the piece. | plan.stet |
-| Moving a joint | It's refused if a piece that meets there is cut. Otherwise it's made if they would keep the rules, and the one that grows has the wood in its own offcut or in the pile. Only those pieces change, only at that end, and once sawing has started they keep their numbers. The deck and the boards on hand stay as they were. A piece keeps its wood unless the move reports another, and any new board is a length that's for sale. | That it can also use wood which the shrinking piece gives up, and is refused otherwise. Which piece a refusal names. | moves.stet, plan.stet |
-| Stagger | It's such a move, of one of the flag's two joints. That flag goes, no flag is added, and it makes no gap too short to cover. | That it finds a move if there is one, takes the nearest, and buys only if every move would. | moves.stet |
-| Fill the rest | None of its pieces is ever refused. The deck, the boards and the laid pieces stay as they were, and it buys only lengths that are for sale. | That it covers any deck that the store could, leaves a gap only if no wood can be picked for it, avoids flags, buys little and doesn't panic. | planner.stet, draft.stet |
+| Moving a joint | It's refused if a piece that meets there is cut. Otherwise it's made if the pieces there would keep the rules above, and the one that grows has the wood in its own offcut or in the pile. Only those pieces change, only at that end, and once sawing has started they keep their numbers. The deck and the boards on hand stay as they were. A piece keeps its wood unless the move names other wood for it, and any new board is a length that's for sale. | That it can also use wood which the shrinking piece gives up, and is refused otherwise. Which piece a refusal names. | moves.stet, plan.stet |
+| Stagger | It moves one of the flag's two joints, under the rules for moving a joint. That flag goes, no flag is added, and it makes no gap too short to cover. | That it finds a move if there is one, takes the nearest, and buys only if every move would. | moves.stet |
+| Fill the rest | Every piece that it plans can be laid. The deck, the boards and the laid pieces stay as they were, and it buys only lengths that are for sale. | That it covers any deck that the store could, leaves a gap only if no wood can be picked for it, avoids flags, buys little and doesn't panic. | planner.stet, draft.stet |
 | Buy the cheapest that will do | Each board to buy gets the length that "What was decided" gives it, ties included. Every piece keeps its place and its letter, no board comes or goes, and the deck and the boards on hand stay as they were. While every board to buy is a length that's sold, the total doesn't go up. | That the cut numbers stay, and that a second press would change nothing. | bargains.stet, shopping.stet |
-| Ticking and unticking | Only that piece's tick changes, and its board is on hand afterward. The first tick gives each piece the number that the cut list showed. Unticking changes no board, and changes no number unless nothing else has been sawn. | That the first new number is the very next one. | plan.stet |
+| Ticking and unticking | A tick marks only that piece, and puts its board on hand. The first tick gives each piece the number that the cut list showed. Unticking changes no board, and changes no number unless nothing else has been sawn. | That the first new number is the very next one. | plan.stet |
 | I bought these | Every board is on hand, with the same letter, length and pieces. | | plan.stet |
-| Take up and Spoiled | Each is accepted just for a cut piece, and Take up only if it isn't ripped. That piece goes, and no other changes. All the wood that there was has the same offcut as before. Take up adds the board's next separate offcut, at the piece's length, and Spoiled records that length and adds none. | That an offcut's mark is spelled as A2, A3 and so on. | plan.stet |
-| Replacing the job | When a different job takes its place, one that's worth keeping becomes the previous one, exactly as it was, and nothing else pushes out the previous one. | Which jobs are worth keeping, and that the previous one is saved, read back and undone. | jobs.stet |
-| Changing the deck | A typed measurement changes no other. Pieces may come up, but none appears, moves or changes its board, and the boards on hand stay. No gap is left that's too short for a piece. Every cut piece stays, at the same length and width, or else the change is refused, which it never is before sawing starts. | That the pieces which stay are those that "What was decided" names, that a change is refused only when it has to be, and which piece it names. | resizing.stet, plan.stet |
+| Take up and Spoiled | Any cut piece can be spoiled, or taken up if it isn't ripped, and no other piece can. That piece goes, and no other changes. Every offcut keeps its length. Take up adds a separate offcut as long as the piece, and Spoiled writes that length off. | That an offcut's mark is spelled as A2, A3 and so on. | plan.stet |
+| Replacing the job | A job that's worth keeping becomes the previous job, exactly as it was, when a different one replaces it. No other replacement pushes out the previous job. | Which jobs are worth keeping, and that the previous one is saved, read back and undone. | jobs.stet |
+| Changing the deck | A typed measurement changes no other. Uncut pieces may be removed, but no piece appears, and the boards on hand stay. A piece that stays keeps its row, its joists and its board, though an uncut one may change in length or width. No gap is left that's too short for a piece. Every cut piece stays at the same length and width, or else the change is refused. Before sawing starts, any deck within the limits is accepted, if it has room for a piece. | That the pieces which stay are those that "What was decided" names, that a change is refused only when it has to be, and which piece it names. | resizing.stet, plan.stet |
 
 Fill the rest is a search, so it may miss the cheapest layout, and it will lay a flagged joint rather than leave a gap. Like a pick, it only lays wood against one end of a gap. Stagger moves one joint to another joist inside the deck, and doesn't try trading the two pieces' boards.
 
@@ -73,9 +79,9 @@ A job that's read from storage or a file is refused unless its deck has room for
 
 ### Also only tested
 
-- All that the page draws, prints and downloads, and its handlers, undo and saving.
+- Undo, and the files that the page downloads.
 - That a board's cuts are listed in the order of their numbers once sawing has started.
-- Reading a price, the other ways to type a length, the count of screws, and the width of the last row.
+- Reading a price, the other ways to type a length, and the count of screws.
 
 session.tests makes random changes of every kind to generated decks, and compares the wood, the cut pieces, the numbers, the gaps and the flags with a plain model after each one. It has a model of which pieces a correction keeps. moves.tests and resizing.tests have models of when an end can move, and of which pieces stay.
 
