@@ -53,17 +53,22 @@ class Tab:
     def wait_for_drawing(self):
         self.run("new Promise(done => requestAnimationFrame(() => requestAnimationFrame(done)))")
 
-    def visit(self, width, height):
-        """Makes a first visit, in a window of this size."""
-        self.call("Page.navigate", url="about:blank")
-        self.call("Storage.clearDataForOrigin", origin=self.address, storageTypes="all")
+    def visit(self, width, height, job=None):
+        """Opens the page in a window of this size, with only this job saved, if any."""
         self.call("Emulation.setDeviceMetricsOverride", width=width, height=height, deviceScaleFactor=1, mobile=False)
-        self.call("Page.navigate", url=self.address)
+        self.load("/logo.svg", "svg")
+        self.run("localStorage.clear()")
+        if job:
+            self.run(f"localStorage['deck-project'] = {json.dumps(job)}")
+        self.load("/", ".news")
+        self.wait_for_drawing()
+
+    def load(self, path, selector):
+        self.call("Page.navigate", url=self.address + path)
         deadline = time.monotonic() + 60
-        while not self.run("document.readyState == 'complete' && !!document.querySelector('.news')"):
+        while not self.run(f"location.pathname == '{path}' && !!document.querySelector('{selector}')"):
             assert time.monotonic() < deadline, "the page didn't load"
             time.sleep(0.05)
-        self.wait_for_drawing()
 
     def click(self, label):
         self.run(f"""[...document.querySelectorAll('button, [role=tab], [role=menuitem]')]
@@ -82,6 +87,14 @@ class Tab:
     def fill_in(self, label, text):
         self.type(label, text)
         self.run("document.activeElement.blur()")
+        self.wait_for_drawing()
+
+    def scroll_halfway(self, selector):
+        self.run(f"""{{
+            const box = document.querySelector('{selector}')
+            box.scrollIntoView()
+            box.scrollTop = box.scrollHeight / 2
+        }}""")
         self.wait_for_drawing()
 
     def print(self):
