@@ -25,14 +25,14 @@ def new_job(tab, window, length, width):
     tab.fill_in("Deck width", width)
 
 
-def check_printout(tab, situation):
+def check_printout(tab, situation, by_button=False):
     plan = tab.run("JSON.parse(localStorage['deck-project']).plan")
     lengths = {board["length"] for _, board in plan["boards"] if board["origin"] == "to_buy"}
     assert len(plan["pieces"]) > 80, "a shorter list might all be drawn on the screen"
 
     # The drawing's wood grain takes up no room, and is most of the time that printing takes.
     tab.run("document.querySelector('#grain')?.remove()")
-    text = pdf.text_of(tab.print())
+    text = pdf.text_of(tab.print_by_button() if by_button else tab.print())
 
     # Only on the cut list is a number followed by a board and its length, as in #1 A (16').
     numbers = [int(number) for number in re.findall(r"#(\d+)[A-Z]+\d*\(", text)]
@@ -79,5 +79,11 @@ with chromium.open_site(os.environ["SITE"]) as tab:
     for title in reversed(LISTS):
         tab.click(title)
         check_printout(tab, f"{title}, 120 lengths to buy")
+
+with chromium.open_site(os.environ["SITE"], with_print_dialog=True) as tab:
+    tab.visit(*DESKTOP, job=job_with_many_lengths())
+    for title in ["Cut list", "Shopping list"]:
+        tab.click(title)
+        check_printout(tab, f"{title}, by the Print button", by_button=True)
 
 sys.exit("\n".join(failures) or None)

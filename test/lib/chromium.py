@@ -1,10 +1,11 @@
-"""Opens the built site in headless Chromium, for what a page test can't do."""
+"""Opens the built site in Chromium, for what a page test can't do."""
 import base64
 import contextlib
 import functools
 import http.server
 import json
 import os
+import pathlib
 import shutil
 import subprocess
 import tempfile
@@ -20,8 +21,8 @@ class QuietHandler(http.server.SimpleHTTPRequestHandler):
 class Tab:
     """Speaks the DevTools protocol, in which a zero byte ends each message."""
 
-    def __init__(self, browser, address):
-        self.browser, self.address = browser, address
+    def __init__(self, browser, address, printed):
+        self.browser, self.address, self.printed = browser, address, printed
         self.unread, self.last_id, self.session = b"", 0, None
         target = self.call("Target.createTarget", url="about:blank")["targetId"]
         self.session = self.call("Target.attachToTarget", targetId=target, flatten=True)["sessionId"]
@@ -65,10 +66,7 @@ class Tab:
 
     def load(self, path, selector):
         self.call("Page.navigate", url=self.address + path)
-        deadline = time.monotonic() + 60
-        while not self.run(f"location.pathname == '{path}' && !!document.querySelector('{selector}')"):
-            assert time.monotonic() < deadline, "the page didn't load"
-            time.sleep(0.05)
+        wait_for(lambda: self.run(f"location.pathname == '{path}' && !!document.querySelector('{selector}')"))
 
     def click(self, label):
         self.run(f"""[...document.querySelectorAll('button, [role=tab], [role=menuitem]')]
@@ -98,7 +96,39 @@ class Tab:
         self.wait_for_drawing()
 
     def print(self):
+        """Prints as the browser's own menu does."""
         return base64.b64decode(self.call("Page.printToPDF")["data"])
+
+    def print_by_button(self):
+        """Has the page ask for the print dialog, which stops its scripts until the sheets are made."""
+        self.click("Print")
+        [file] = wait_for(lambda: [it for it in self.printed.iterdir() if b"%%EOF" in it.read_bytes()[-8:]])
+        pdf = file.read_bytes()
+        file.unlink()
+        return pdf
+
+
+def wait_for(look):
+    deadline = time.monotonic() + 60
+    while not (found := look()):
+        assert time.monotonic() < deadline, "Chromium took over a minute"
+        time.sleep(0.05)
+    return found
+
+
+def print_to_folder(profile):
+    """Makes the print dialog save a PDF, and returns the folder that it will be in."""
+    printed, settings = pathlib.Path(profile, "printed"), pathlib.Path(profile, "Default")
+    printed.mkdir()
+    settings.mkdir()
+    printer = {"id": "Save as PDF", "origin": "local", "account": ""}
+    dialog = {"version": 2, "recentDestinations": [printer], "selectedDestinationId": printer["id"]}
+    preferences = {
+        "printing": {"print_preview_sticky_settings": {"appState": json.dumps(dialog)}},
+        "savefile": {"default_directory": str(printed)},
+    }
+    (settings / "Preferences").write_text(json.dumps(preferences))
+    return printed
 
 
 def program():
@@ -108,14 +138,19 @@ def program():
 
 
 @contextlib.contextmanager
-def open_site(folder):
+def open_site(folder, with_print_dialog=False):
     handler = functools.partial(QuietHandler, directory=folder)
     server = http.server.ThreadingHTTPServer(("127.0.0.1", 0), handler)
     threading.Thread(target=server.serve_forever, daemon=True).start()
 
     with tempfile.TemporaryDirectory(ignore_cleanup_errors=True) as profile:
-        command = [program(), "--headless", "--remote-debugging-pipe", f"--user-data-dir={profile}"]
+        printed = print_to_folder(profile)
+        command = [program(), "--remote-debugging-pipe", f"--user-data-dir={profile}", "--no-first-run"]
         command += ["--disable-background-networking", "--disable-dev-shm-usage"]
+
+        # The print dialog takes the whole browser, which is slower, even with no screen.
+        whole_browser = ["--ozone-platform=headless", "--disable-gpu", "--kiosk-printing"]
+        command += whole_browser if with_print_dialog else ["--headless"]
 
         # Chromium has no sandbox for root, and won't start unless that's acknowledged.
         if os.geteuid() == 0:
@@ -128,7 +163,7 @@ def open_site(folder):
             stdout=subprocess.PIPE,
         )
         try:
-            yield Tab(browser, f"http://127.0.0.1:{server.server_port}")
+            yield Tab(browser, f"http://127.0.0.1:{server.server_port}", printed)
         finally:
             browser.terminate()
             browser.wait()
