@@ -6,6 +6,7 @@ It's written in Stet, whose pages are experimental. This one has only been tried
 
     stet run --watch    # serves it at http://127.0.0.1:8080
     stet test           # needs Node 22.15 or later, and Chromium
+    stet test --scripts # also prints the built page, and needs Python 3.10 or later
     stet prove
     stet release        # writes the site to site/dist
 
@@ -31,7 +32,7 @@ Here a *cut piece* is one that's been ticked, a *separate offcut* is a cut piece
 
 Every proof below has these limits:
 
-- It's about the plan and the lists that are worked out from it. That the page shows, prints and saves them correctly, and that each button asks for the right change, is only tested. **Open the Cut list tab before you print.** From the other tabs, a long list prints with cuts missing, as REVIEWS.md reports.
+- It's about the plan and the lists that are worked out from it. That the page shows, prints and saves them correctly, and that each button asks for the right change, is only tested.
 - It relies on three things that are only tested: which boards count as in use, how far apart the rows are, and the width of the last row, which decides whether it's ripped.
 - It doesn't rule out a panic, which stops a change with an error, unless it says so.
 
@@ -80,6 +81,7 @@ A job that's read from storage or a file is refused unless its deck has room for
 ### Also only tested
 
 - Undo, and the files that the page downloads.
+- That a printout has every line of every list once, whichever is open. test/print.py reads Chromium's own PDFs, from its menu and from the page's **Print**. The data table prints up to 10,000 lines.
 - That a board's cuts are listed in the order of their numbers once sawing has started.
 - Reading a price, the other ways to type a length, and the count of screws.
 

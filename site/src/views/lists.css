@@ -23,6 +23,9 @@ h2 { margin-block-start: 1.5rem; break-after: avoid }
 @media screen {
   section { container-type: inline-size }
   section :global(.cut-table) { max-height: 75vh }
+
+  /* A table only draws the rows that are in view. It adds the rest for a printout, but not if it's under display: none. */
+  section.put-away { contain: strict; visibility: hidden }
 }
 
 /* On paper the short columns give up their room, so that a note still fits on one line. */

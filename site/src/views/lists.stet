@@ -26,7 +26,7 @@ pub view Lists() {
     </tabs.Tabs>
     <tabs.Panel id="lists">
       for sheet in Sheet.all {
-        <section class.paper-only={sheet != @chosen}>
+        <section class.put-away={sheet != @chosen}>
           <h2 class="paper-only">{sheet.title}</h2>
           match sheet {
             :cuts => <CutList/>

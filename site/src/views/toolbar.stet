@@ -1,8 +1,19 @@
 // The page's title, and the controls for the job as a whole.
+import browser
 import icons { Icon }
 import /site/src/job
 import ./help { Help }
 import ./job_menu { JobMenu }
+
+// The lists and the drawing get ready for paper at beforeprint. When it's the page that asks to
+// print, the browser makes the sheets before any of that can be drawn, so they're told first.
+action print() {
+  skip if running
+
+  _ = await window.dispatch_event(Event("beforeprint"))
+  await next_draw()
+  Window.print()
+}
 
 pub view Toolbar() {
   <header>
@@ -29,7 +40,7 @@ pub view Toolbar() {
       </button>
       <Help/>
       <JobMenu/>
-      <button aria-label="Print" on.click={Window.print()}>
+      <button aria-label="Print" on.click={print()}>
         <Icon name={icons.printer}/><span class="wide-only">"Print"</span>
       </button>
     </div>
