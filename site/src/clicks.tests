@@ -1,5 +1,15 @@
+import json
 import test_tabs { BrowserTab, css, open_blank_tab, open_tab }
 import ./helpers { cut_rows, news, progress, selected }
+import ./rules/cuts { every_cut }
+import ./rules/deck { Span }
+import ./rules/example
+import ./rules/lengths
+import ./rules/plan { Plan }
+import ./rules/project { Project }
+import ./rules/resizing { Measurement, resized }
+import ./rules/stretches
+import ./words
 
 with test_tabs
 
@@ -55,4 +65,112 @@ test "a pick is laid in the gap that it was shown for, though the measurement op
   expect tab.is_visible("Piece: Row 9, joists 15 to 19") and progress(tab) == "0 of 16"
   expect tab.is_visible("Gap: Row 1, joists 13 to 19")
   expect news(tab) == six_came_up + ` Laid 5' 5" in row 9. Board F has 10' 6 7/8" left in the pile.`
+}
+
+// The last three are pressed in the panel, once their piece or gap has been selected.
+type Press = tick | number | on_drawing | remove | tick_selected | pick
+
+fn saved_plan(tab: BrowserTab) -> Plan {
+  json.decode<Project>(tab.stored(:local, "deck-project") else "").plan
+}
+
+// Where there's a piece in just one of the plans, or one with other wood or another tick.
+fn differences(plan: Plan, other: Plan) -> List<Span> {
+  [first, second] = [plan, other].map(it => {
+    it.pieces.map(piece => (piece.span, piece.wood(), piece.is_ticked))
+  }) else panic("there are two plans")
+
+  (first + second).filter(it => first.has(it) != second.has(it)).map(it => it.0)
+}
+
+// Makes a press for the piece or gap at `seen` in the example, straight after typing a measurement.
+fn expect_press_to_keep_its_aim(
+  tab: BrowserTab,
+  measurement: Measurement,
+  typed: Str,
+  press: Press,
+  seen: Span,
+  is_finger: Bool,
+) {
+  (before, after) = (example.project().plan, example_with(measurement, typed))
+  tab.store(:local, "deck-project", none, is_heard: false)
+  tab.reload()
+
+  number = every_cut(before).first_where(cut => cut.span == seen)?.number else 0
+  on_drawing = "{if number == 0 { "Gap" } else { "Piece" }}: {words.place(seen)}"
+  if press is :remove | :tick_selected | :pick and selected(tab) != words.place(seen) {
+    tab.click(on_drawing)
+  }
+
+  tab.click("More")
+  tab.type(measurement.label, typed)
+  control = match press {
+    :tick => "Piece {number} is cut"
+    :number => "Show piece {number}"
+    :on_drawing => on_drawing
+    :remove => "Remove"
+    :tick_selected => "#{number} is cut"
+    :pick => "Buy 20' board"
+  }
+
+  if is_finger { tab.tap(control) } else { tab.click(control) }
+
+  lost = before.pieces.size - after.pieces.size
+  expect saved_plan(tab).deck == after.deck
+  expect lost == 0 or news(tab).contains(". {lost.with_noun("piece", "pieces")} had to come up")
+
+  is_there = stays(before, after, seen)
+  changed = differences(after, saved_plan(tab))
+  if press is :number | :on_drawing {
+    expected = if is_there { seen } else { stretches.gaps(after)[0] }
+    expect changed.is_empty() and selected(tab) == words.place(expected)
+  } else {
+    is_same_size = before.deck.size_of(seen) == after.deck.size_of(seen)
+    expect changed.all(span => span.overlaps(seen))
+    expect changed.is_empty() != (is_there and (is_same_size or press is :remove | :pick))
+  }
+}
+
+fn example_with(measurement: Measurement, typed: Str) -> Plan {
+  plan = example.project().plan
+  length = lengths.parse(typed, measurement.unit) else panic("it's a length")
+  resized(plan, measurement.set(plan.deck, length) else panic("it's in range"))
+}
+
+fn stays(before: Plan, after: Plan, span: Span) -> Bool {
+  stretches.all(before).any(it => it.span == span and stretches.all(after).has(it))
+}
+
+test "straight after any measurement, a press acts on what was pressed, or on nothing if that's gone" {
+  set_time_limit(120s)
+
+  (measurement, typed, is_finger) = each(
+    (Measurement.length, `24' 1"`, true),
+    (Measurement.width, "3", false),
+    (Measurement.spacing, "12", false),
+    (Measurement.board_width, "3 1/2", true),
+    (Measurement.overhang, "1", false),
+    (Measurement.kerf, "1/4", true),
+  )
+
+  tab = open_tab("/")
+  tab.resize(1280, 2400)
+  (before, after) = (example.project().plan, example_with(measurement, typed))
+  pieces = every_cut(before).map(cut => cut.span)
+  staying = pieces.filter(span => stays(before, after, span))
+  going = pieces.filter(span => not staying.has(span))
+
+  // Each kind of press gets another piece that stays, and another that goes.
+  for at, press in Press.all {
+    for spans in [staying, going] {
+      if spans.is_empty() { continue }
+      seen = spans[(5 * at + 3) % spans.size]
+      expect_press_to_keep_its_aim(tab, measurement, typed, press, seen, is_finger)
+    }
+  }
+
+  for press in [Press.on_drawing, :pick] {
+    first_gap = stretches.gaps(before)[0]
+    expect_press_to_keep_its_aim(tab, measurement, typed, press, first_gap, is_finger)
+  }
 }
