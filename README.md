@@ -71,6 +71,7 @@ Sawn wood never grows back together. A board never gets back what was taken up o
 | Take up and Spoiled | Any cut piece can be spoiled, or taken up if it isn't ripped, and no other piece can. That piece goes, and no other changes. Every offcut keeps its length. Take up adds a separate offcut as long as the piece, and Spoiled writes that length off. | That an offcut's mark is spelled as A2, A3 and so on. | plan.stet |
 | Replacing the job | A job that's worth keeping becomes the previous job, exactly as it was, when a different one replaces it. No other replacement pushes out the previous job. | Which jobs are worth keeping, and that the previous one is saved, read back and undone. | jobs.stet |
 | Changing the deck | A typed measurement changes no other. Uncut pieces may be removed, but no piece appears, and the boards on hand stay. A piece that stays keeps its row, its joists and its board, though an uncut one may change in length or width. No gap is left that's too short for a piece. Every cut piece stays at the same length and width, or else the change is refused. Before sawing starts, any deck within the limits is accepted, if it has room for a piece. | That the pieces which stay are those that "What was decided" names, that a change is refused only when it has to be, and which piece it names. | resizing.stet, plan.stet |
+| A press straight after a measurement | The piece or gap that's found on the changed deck is the one that was pressed, as "What was decided" has it, and one that's unchanged is always found. A pick keeps its wood. | That each control looks for its piece, gap or flag in that way, that a tick goes by size, and what the page says. | resizing.stet, choices.stet |
 
 Fill the rest is a search, so it may miss the cheapest layout, and it will lay a flagged joint rather than leave a gap. Like a pick, it only lays wood against one end of a gap. Stagger moves one joint to another joist inside the deck, and doesn't try trading the two pieces' boards.
 
@@ -101,6 +102,12 @@ The brief leaves these open.
 - A piece that isn't ticked hasn't been sawn. So when it's removed, the pieces that came from its offcut stay, and that offcut grows. Until sawing starts, cut numbers change as the plan does.
 - A piece's end counts as a joint even before another piece meets it.
 - A change to the deck keeps the pieces that still fit, except beside a gap that would be too short to cover, or at the old end of a deck that has gained joists. If a board can no longer give all of its pieces, those that are cut have its wood already, and then the lower numbers get it first. A new spacing takes them all up. Every setting clears such short gaps, even the stagger or the row gap. What you've selected stays selected, if its place is still on the deck.
+
+### A press straight after typing
+
+- A measurement takes effect at Enter, or when its field is left. If that's by a press, the measurement comes first, and the press then acts on the piece, gap, flag or board that was pressed. If the change took that away, the press does nothing. So does a tick whose piece changed in length or width. They're two steps to undo, and the page still says how many pieces came up.
+- A gap is the same gap if it's between the same joists, or if it ended its row and has only grown or shrunk with the deck. One that has run into the place of a piece that came up is gone.
+- An offcut is the same offcut at a new length, but is gone if its board is whole again. A pick is cut to fit the new deck, and does nothing if it no longer fits.
 
 ### At the saw
 

@@ -9,9 +9,8 @@ var pressed: Element? = none
 var pressed_at = (0.0, 0.0)
 
 pub fn note_press(press: PointerEvent) {
-  // By the time that a press on a tick is heard, the field has already lost the focus.
   is_leaving_field = document.active_element?.as<HTMLInputElement>() is not none
-  @pressed = target_of(press)?.closest(if is_leaving_field { "button, .tick" } else { ".tick" })
+  @pressed = if is_leaving_field { target_of(press)?.closest("button") } else { none }
   @pressed_at = (press.client_x, press.client_y)
 }
 

@@ -2,7 +2,8 @@
 // change, and so is the job that it replaced.
 import storage
 import extra/undo { History }
-import ./rules/cuts
+import ./rules/cuts { Cut }
+import ./rules/deck { Span }
 import ./rules/example
 import ./rules/jobs { Jobs }
 import ./rules/joints
@@ -26,6 +27,9 @@ var history = History<Jobs>.new(undo_steps)
 pub var news =
   "Select a gap on the deck and pick wood for it from the pile, or let the page fill the rest."
 
+// News that the next change adds to, and doesn't replace.
+var held_news: Text? = none
+
 pub live project = @saved.value
 pub live previous = @kept.value
 pub live is_unreadable = @saved.is_unreadable
@@ -43,15 +47,23 @@ pub live flags = joints.flags(@plan)
 pub live shopping_list = shopping.list(@plan, @offers)
 pub live total_cost = shopping.total(@shopping_list)
 
+pub fn cut_at(span: Span) -> Cut? {
+  @sawn_boards.flat_map(sawn => sawn.cuts()).first_where(cut => cut.span == span)
+}
+
 fn both_jobs() -> Jobs { Jobs { current: @project, previous: @previous } }
 
 // Every change goes through here, and is one step to undo.
 fn set_jobs(changed: Jobs, what_happened: Str) {
-  @news = what_happened
+  @news = if @held_news.take() is some(held) { "{held} {what_happened}" } else { what_happened }
   if changed.current == @project { return }
   @history.record(both_jobs())
   save(changed)
 }
+
+pub fn hold_news() { @held_news = @news }
+
+pub fn release_news() { @held_news = none }
 
 fn save(changed: Jobs) {
   if changed.previous != @previous { @kept.set(changed.previous) }

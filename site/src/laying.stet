@@ -1,6 +1,7 @@
 // The things that someone does to the pieces on the deck.
 import widgets/toasts
 import ./job
+import ./measuring
 import ./rules/choices { Choice }
 import ./rules/cuts { wood_name }
 import ./rules/deck { Joist, Span }
@@ -14,8 +15,9 @@ import ./selection
 import ./words
 
 // Covers the selected gap, or as much of it as the wood reaches, or else swaps the selected piece.
-pub fn pick(choice: Choice) {
-  target = selection.stretch else return
+pub fn pick(seen: Choice) {
+  target = measuring.follow_selected() else return
+  choice = choices.renewed(seen, job.plan, selection.wood) else return
   outcome = choice.outcome else return
 
   var plan = copy job.plan
@@ -32,7 +34,7 @@ fn next_gap(covered: Span) -> Span? {
 }
 
 pub fn remove_selected() {
-  target = selection.stretch else return
+  target = measuring.follow_selected() else return
   wood = target.wood else return
 
   var plan = copy job.plan
@@ -55,6 +57,7 @@ pub fn fill_the_rest() {
 
 // Moves the end of a piece that's on `joist`, and keeps that piece selected.
 pub fn move_end(span: Span, joist: Joist, to: Joist) {
+  if measuring.follow(span) is none { return }
   move = moves.move_joint(job.plan, span.row, joist, to) catch refusal { return refuse(refusal) }
 
   make(move)
@@ -62,6 +65,9 @@ pub fn move_end(span: Span, joist: Joist, to: Joist) {
 }
 
 pub fn stagger(flag: Flag) {
+  measuring.take_effect()
+  if not job.flags.has(flag) { return }
+
   move =
     moves.stagger(job.plan, flag, job.offers) else return toasts.show(why_stuck(flag), kind: :error)
   make(move)

@@ -1,11 +1,21 @@
 // The things that someone does at the saw.
 import ./job
+import ./measuring
 import ./rules/cuts { Cut, board_name, wood_name }
 import ./rules/lengths { in_feet }
 import ./words
 
-pub fn set_ticked(cut: Cut, is_ticked: Bool) {
+pub fn set_ticked(seen: Cut, is_ticked: Bool) {
+  cut = follow(seen) else return
   if is_ticked { tick(cut) } else { untick(cut) }
+}
+
+// The cut that was pressed, with the number that it has now. If its size has changed, it's not the
+// one that was sawn.
+fn follow(seen: Cut) -> Cut? {
+  size = job.deck.size_of(seen.span)
+  if measuring.follow(seen.span) is none or job.deck.size_of(seen.span) != size { return none }
+  job.cut_at(seen.span)
 }
 
 fn tick(cut: Cut) {
@@ -32,7 +42,8 @@ fn untick(cut: Cut) {
   job.set_plan(plan, news)
 }
 
-pub fn take_up(cut: Cut) {
+pub fn take_up(seen: Cut) {
+  cut = follow(seen) else return
   var plan = copy job.plan
   offcut = plan.take_up(cut.span)
   job.set_plan(
@@ -41,7 +52,8 @@ pub fn take_up(cut: Cut) {
   )
 }
 
-pub fn spoil(cut: Cut) {
+pub fn spoil(seen: Cut) {
+  cut = follow(seen) else return
   var plan = copy job.plan
   plan.spoil(cut.span)
   job.set_plan(plan, "#{cut.number} is spoiled, so its {in_feet(cut.length)} is written off.")

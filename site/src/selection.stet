@@ -15,8 +15,7 @@ pub var start = End.left
 
 pub live stretch = stretch_at(@place) else first_gap()
 
-pub live cut =
-  job.sawn_boards.flat_map(sawn => sawn.cuts()).first_where(it => @stretch?.span == it.span)
+pub live cut = if @stretch is some(selected) { job.cut_at(selected.span) } else { none }
 
 // What wood is picked for. A cut piece can't be swapped.
 pub live target = if @cut?.is_ticked == true { none } else { @stretch }

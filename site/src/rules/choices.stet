@@ -109,6 +109,24 @@ pub fn list(plan: Plan, offers: [Offer], target: Stretch?, start: End) -> List<C
   found
 }
 
+// What a choice that was listed before a change to the deck now offers. It's the very same wood,
+// though an offcut may have another length. One that's a whole board again has gone.
+pub fn renewed(seen: Choice, plan: Plan, listed: [Choice]) -> Choice? {
+  claim if result is some(now) {
+    now.source == seen.source
+      and now.kind == seen.kind
+      and now.length == plan.length_of(seen.source)
+  }
+
+  if seen.source is :pile(wood) and plan.is_cut(wood.board) != (seen.kind == :offcut) {
+    return none
+  }
+
+  length = plan.length_of(seen.source)
+  alike = try listed.first_where(it => it.kind == seen.kind and it.length == length)
+  Choice { ..alike, source: seen.source }
+}
+
 fn choice(plan: Plan, kind: Kind, source: Source, target: Stretch?, start: End) -> Choice {
   claim result.kind == kind and result.source == source and result.length == plan.length_of(source)
   claim if not (target is some(stretch) and is_own_wood(source, stretch)) {

@@ -1,8 +1,8 @@
 // Changes to the deck's measurements, and what becomes of the pieces that are already laid.
 import ./deck { Deck, Span }
 import ./lengths { Unit, foot, inch }
-import ./plan { Plan, keeps_cut_pieces, keeps_sizes }
-import ./stretches
+import ./plan { Plan, WoodId, keeps_cut_pieces, keeps_sizes }
+import ./stretches { Stretch, is_stretch }
 
 pub table Measurement | label: Str      | unit: Unit | least: Int | most: Int {
   length              | "Deck length"   | :feet      | 4 * foot   | 60 * foot
@@ -103,4 +103,39 @@ fn without_stubs(plan: Plan) -> Plan {
     span = piece.span
     not stubs.any(stub => stub.row == span.row and (stub.from == span.to or stub.to == span.from))
   })
+}
+
+// The piece or gap that was at `seen` before a change to the deck, or none if that took it away.
+// A gap at the end of its row may have grown or shrunk with the deck. One that has run into the
+// place of a piece beside it is another gap.
+pub fn what_became_of(seen: Span, before: Plan, after: Plan) -> Stretch? {
+  // It's never some other piece or gap.
+  claim if result is some(now) {
+    is_stretch(after, now)
+      and is_stretch(before, Stretch { span: seen, wood: now.wood })
+      and (now.span == seen
+        or (now.wood is none
+          and seen.to == before.deck.last_joist()
+          and now.span == Span { ..seen, to: after.deck.last_joist() }))
+  }
+
+  // Nor is one lost that's still there.
+  claim every wood: WoodId? {
+    stretch = Stretch { span: seen, wood }
+    if is_stretch(before, stretch) and is_stretch(after, stretch) { result == stretch }
+  }
+
+  was = try starting_at(seen, before)
+  now = try starting_at(seen, after)
+  if was.span != seen or now.wood != was.wood { return none }
+
+  is_last_gap = was.wood is none
+    and seen.to == before.deck.last_joist()
+    and now.span.to == after.deck.last_joist()
+  if now.span == seen or is_last_gap { now } else { none }
+}
+
+fn starting_at(span: Span, plan: Plan) -> Stretch? {
+  if span.row >= plan.deck.row_count() { return none }
+  stretches.in_row(plan, span.row).first_where(stretch => stretch.span.from == span.from)
 }

@@ -5,6 +5,7 @@ import fields
 import icons { Icon }
 import extra/data_table { column }
 import /site/src/job
+import /site/src/measuring
 import /site/src/rules/cuts { Cut, SawnBoard, SawnPart }
 import /site/src/rules/deck { Span }
 import /site/src/rules/lengths { in_feet, in_inches }
@@ -79,6 +80,7 @@ fn download() {
 }
 
 fn show_on_drawing(span: Span) {
+  if measuring.follow(span) is none { return }
   selection.select(span)
   Window.scroll_into_view("drawing")
 }
@@ -87,7 +89,7 @@ pub view CutList() {
   // Once the numbers are fixed, sorting by them would part a board's cuts.
   live table = data_table.table(
     @rows,
-    row => "{row.number}",
+    row => words.place(row.cut.span),
     [@tick_column] + @columns[..],
     default_sort: if job.plan.is_sawing() { "" } else { "number" },
     is_paged: false,
@@ -112,6 +114,7 @@ pub view CutList() {
       } else if field == "number" {
         <button
           class="link"
+          data-part-of-plan=""
           aria-label="Show piece {row.number}"
           on.click={show_on_drawing(row.cut.span)}
         >

@@ -1,11 +1,9 @@
 // The deck's measurements and rules. Each takes effect when its field is left, or at Enter.
 import icons { Icon }
-import widgets/toasts
 import /site/src/job
+import /site/src/measuring { change_deck }
 import /site/src/rules/deck { Deck }
-import /site/src/rules/lengths
-import /site/src/rules/resizing { Measurement, resized }
-import /site/src/words
+import /site/src/rules/resizing { Measurement }
 
 // `children` go at the end of the first line.
 pub view DeckForm(children: view()) {
@@ -63,44 +61,8 @@ view LengthField(measurement: Measurement) {
     {measurement.label}
     <input
       autocomplete="off"
-      value={measurement.unit.show(measurement.get(job.deck))}
-      on.change={enter(measurement, value)}
+      value={measuring.text_of(measurement)}
+      on.change={measuring.enter(measurement, value)}
     />
   </label>
 }
-
-fn enter(measurement: Measurement, typed: Str) {
-  unit = measurement.unit
-  length = lengths.parse(typed, unit) else return refuse(words.not_a_length(typed))
-  range = "from {unit.show(measurement.least)} to {unit.show(measurement.most)}"
-  deck =
-    measurement.set(job.deck, length) else return refuse("{measurement.label} has to be {range}.")
-  change_deck(deck)
-}
-
-fn change_deck(deck: Deck) {
-  if deck == job.deck { return }
-  joists = deck.last_joist() + 1
-  if not deck.has_room() {
-    return refuse(
-      "A deck with {joists} joists has no room for a piece that spans {deck.min_joists}."
-    )
-  }
-
-  plan = resized(job.plan, deck) catch refusal {
-    return refuse(match refusal {
-      :already_cut(number) => "That would take up or resize #{number}, which is already cut."
-      else => words.explain(refusal, deck)
-    })
-  }
-
-  lost = job.plan.pieces.size - plan.pieces.size
-  var news = "The deck has {deck.row_count().with_noun("row", "rows")} on {joists} joists."
-  if lost > 0 {
-    news += " {lost.with_noun("piece", "pieces")} had to come up, which you can undo."
-  }
-
-  job.set_plan(plan, news)
-}
-
-fn refuse(reason: Str) { toasts.show(reason, kind: :error) }

@@ -166,11 +166,12 @@ test "whichever button a typed measurement moves, the click reaches it" {
   (width, is_finger) = each((1280, false), (390, false), (390, true))
   tab = open_tab("/")
   tab.resize(width, 2400)
+  tab.click("Gap: Row 10, joists 1 to 19")
 
   // This takes up every piece, which changes the pile, the flags, the figures and the news.
   tab.type("Joist spacing", "12")
   (button, outcome) = each(
-    ("Use 8' board", "Piece: Row 1, joists 1 to 9"),
+    ("Use 8' board", "Piece: Row 10, joists 1 to 9"),
     ("Add or remove", "Board length"),
     ("Lengths and prices", "Price for 8'"),
     (css("[role=tab]", text: "Shopping list"), "Copy the list"),

@@ -1,6 +1,7 @@
 // The deck as seen from above.
 import extra/zoomable { Zoom, Zoomable }
 import /site/src/job
+import /site/src/measuring
 import /site/src/keys
 import /site/src/rules/cuts { Cut, wood_name }
 import /site/src/rules/plan { Origin, WoodId }
@@ -100,8 +101,9 @@ view Selectable(span: Span, kind: Str, children: view()) {
     role="button"
     aria-label="{kind}: {words.place(span)}"
     tabindex={if tab_stop == (span.row, span.from) { 0 } else { -1 }}
-    on.click={selection.select(span)}
-    on.focus={selection.select_if_none(span)}
+    data-part-of-plan=""
+    on.click={if measuring.follow(span) is some(stretch) { selection.select(stretch.span) }}
+    on.focus={if not measuring.is_waiting { selection.select_if_none(span) }}
     on.keydown={
       selection.select_if_none(span)
       keys.press(event, keys.on_drawing)

@@ -31,7 +31,9 @@ pub view FlagList() {
       <li>
         <Icon name={icons.triangle_alert}/>
         <span>{words.describe(flag)}</span>
-        <button class="small screen-only" on.click={laying.stagger(flag)}>"Stagger"</button>
+        <button class="small screen-only" data-part-of-plan="" on.click={laying.stagger(flag)}>
+          "Stagger"
+        </button>
       </li>
     }
   </ul>

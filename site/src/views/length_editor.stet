@@ -3,6 +3,7 @@ import browser
 import widgets/dialog
 import widgets/toasts
 import /site/src/job
+import /site/src/measuring
 import /site/src/rules/cuts { SawnBoard, board_name }
 import /site/src/rules/lengths { in_feet }
 import /site/src/rules/plan { BoardLength }
@@ -14,7 +15,11 @@ pub view LengthEditor(sawn: SawnBoard) {
   <button
     class="link small screen-only"
     aria-label="Correct its length, board {board_name(sawn.id)}"
-    on.click={@is_open = true}
+    data-part-of-plan=""
+    on.click={
+      measuring.take_effect()
+      @is_open = true
+    }
   >
     "Correct its length"
   </button>

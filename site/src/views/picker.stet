@@ -61,6 +61,7 @@ view WoodButton(choice: Choice) {
     class="plain wood {origin_of(choice).name}"
     aria-label={label(choice)}
     aria-describedby="marks-{choice.kind.name}-{choice.length} outcome-{choice.kind.name}-{choice.length}"
+    data-part-of-plan=""
     disabled={choice.outcome is none}
     on.click={laying.pick(choice)}
     on.pointermove={if not event.touch { selection.point_at(choice.source) }}

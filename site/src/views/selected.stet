@@ -2,6 +2,7 @@
 import icons { Icon }
 import /site/src/job
 import /site/src/laying
+import /site/src/measuring
 import /site/src/rules/cuts { Cut, wood_name }
 import /site/src/rules/deck { Span }
 import /site/src/rules/lengths { in_feet }
@@ -13,7 +14,7 @@ import /site/src/words
 import ./tick { Tick }
 
 pub view SelectedStretch() {
-  <div class="selected-stretch">
+  <div class="selected-stretch" data-part-of-plan="">
     if selection.stretch is some(stretch) {
       <h2 aria-live="polite">{words.place(stretch.span)}</h2>
       match stretch.wood {
@@ -41,7 +42,7 @@ view SelectedGap(span: Span) {
       <button
         class="small"
         aria-pressed={selection.start == end}
-        on.click={selection.start_from(end)}
+        on.click={if measuring.follow_selected() is not none { selection.start_from(end) }}
       >
         "From the {end.name}"
       </button>

@@ -3,7 +3,7 @@ import /site/src/rules/cuts { Cut }
 import /site/src/sawing
 
 pub view Tick(cut: Cut, label: Str, children: view() = view() {}) {
-  <label class="tick" data-allow-double-press="">
+  <label class="tick" data-part-of-plan="" data-allow-double-press="">
     <input
       type="checkbox"
       data-allow-double-press=""

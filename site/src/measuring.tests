@@ -1,6 +1,6 @@
 import json
-import test_tabs { BrowserTab, css, open_blank_tab, open_tab }
-import ./helpers { cut_rows, news, progress, selected }
+import test_tabs { BrowserTab, css, open_blank_tab, open_tab, wait }
+import ./helpers { cut_rows, has_toast, news, progress, selected, show_list, tab_with_new_job }
 import ./rules/cuts { every_cut }
 import ./rules/deck { Span }
 import ./rules/example
@@ -67,6 +67,88 @@ test "a pick is laid in the gap that it was shown for, though the measurement op
   expect news(tab) == six_came_up + ` Laid 5' 5" in row 9. Board F has 10' 6 7/8" left in the pile.`
 }
 
+test "a gap that ends its row is the same gap on a deck of another length" {
+  tab = tab_with_new_job()
+  tab.click("Gap: Row 2, joists 1 to 19")
+  tab.type("Deck length", "12")
+  tab.click("Buy 16' board")
+  expect news(tab) == `Laid 12' in row 2. Board A has 3' 11 7/8" left in the pile.`
+}
+
+test "an offcut is picked at its new length, but not if its board is whole again" {
+  tab = after_typing("Deck length", `24' 1"`)
+  tab.click(`Use 6' 7 3/4" offcut`)
+  expect news(tab).ends_with(`Laid 5' 5" in row 9. Board E has 1' 1 5/8" left in the pile.`)
+
+  // A new spacing takes up every piece, and leaves a bare row as it was.
+  tab.click("Undo")
+  tab.click("Gap: Row 10, joists 1 to 19")
+  tab.type("Joist spacing", "12")
+  tab.click(`Use 6' 6 3/4" offcut`)
+  expect progress(tab) == "0 of 0" and news(tab).contains("15 pieces had to come up")
+}
+
+test "Stagger and the selected piece's ends only move joints that are still there" {
+  (typed, is_there) = each((`23' 11"`, true), ("10", false))
+  tab = open_tab("/")
+  tab.click("Piece: Row 6, joists 4 to 13")
+  tab.type("Deck length", typed)
+  tab.click(each("Stagger", "Move the right end left"))
+  expect tab.value("Deck length").starts_with(typed) and tab.count(css(".toasts [data-kind]")) == 0
+  expect news(tab).contains("Moved a joint") == is_there
+}
+
+test "the end to start from is chosen for the gap that was shown" {
+  tab = after_typing("Deck length", `24' 1"`)
+  tab.click("From the right")
+  expect selected(tab) == "Row 9, joists 15 to 19"
+}
+
+test "a board's length is corrected for the board that was pressed, if it's still in use" {
+  tab = open_tab("/")
+  show_list(tab, "Board by board")
+  tab.type("Deck length", `24' 1"`)
+  (board, title) = each(("I", "Correct board I"), ("C", ""))
+  tab.click("Correct its length, board {board}")
+  expect tab.texts(css("dialog h2")).join("") == title and news(tab) == six_came_up
+}
+
+test "any press leaves the word of pieces that came up, and the next one doesn't repeat it" {
+  tab = after_typing("Deck length", `24' 1"`)
+  if each(true, false) {
+    tab.click("Fill the rest")
+    expect news(tab).starts_with("{six_came_up} Laid ")
+  } else {
+    tab.click("More")
+  }
+
+  wait(1s)
+  tab.click("Piece 1 is cut")
+  expect news(tab).starts_with("#1 is cut")
+}
+
+test "a measurement waits while a piece is pressed, and takes effect if the press is dragged off" {
+  tab = open_tab("/")
+  tab.resize(1280, 2400)
+  tab.type("Deck length", `24' 1"`)
+  tab.hover("Piece 9 is cut")
+  tab.pointer_down()
+  wait(1s)
+  expect progress(tab) == "0 of 21" and tab.value("Deck length") == `24' 1"`
+
+  tab.point_at(css("h1"), 5.0, 5.0)
+  tab.pointer_up()
+  wait(100ms)
+  expect progress(tab) == "0 of 15" and news(tab) == six_came_up
+}
+
+test "a measurement that's refused leaves the press to act on the deck as it was" {
+  tab = after_typing("Deck length", "61")
+  tab.click("Piece 9 is cut")
+  expect has_toast(tab, "Deck length has to be") and tab.value("Deck length") == "24'"
+  expect news(tab) == "#9 is cut, which makes 1 of 21."
+}
+
 // The last three are pressed in the panel, once their piece or gap has been selected.
 type Press = tick | number | on_drawing | remove | tick_selected | pick
 
@@ -122,8 +204,9 @@ fn expect_press_to_keep_its_aim(
   is_there = stays(before, after, seen)
   changed = differences(after, saved_plan(tab))
   if press is :number | :on_drawing {
-    expected = if is_there { seen } else { stretches.gaps(after)[0] }
-    expect changed.is_empty() and selected(tab) == words.place(expected)
+    expected = if is_there { some(seen) } else { stretches.gaps(after).first() }
+    expect changed.is_empty()
+    expect selected(tab) == (expected.map(span => words.place(span)) else "The deck is covered")
   } else {
     is_same_size = before.deck.size_of(seen) == after.deck.size_of(seen)
     expect changed.all(span => span.overlaps(seen))
