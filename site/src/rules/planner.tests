@@ -130,3 +130,22 @@ test "a deck that the store can cover is covered, whatever the pile" (
   offers = [Offer { length: (shortest + 1) * deck.spacing, price: 10 }]
   expect stretches.gaps(filled(start, offers)).is_empty()
 }
+
+fn selling(feet: [Int]) -> List<Offer> {
+  usual_offers().map(offer => Offer { ..offer, is_sold: feet.has(offer.length / foot) })
+}
+
+fn is_flawless(plan: Plan) -> Bool {
+  stretches.gaps(plan).is_empty() and joints.flags(plan).is_empty()
+}
+
+test "a pile that's enough is used, even if a new board would leave less over" {
+  (length, width, pile) = each(
+    (12, 16, List.filled(16, 20) + List.filled(39, 8)),
+    (14, 10, List.filled(11, 16) + List.filled(22, 8)),
+  )
+
+  deck = Deck { length: length * foot, width: width * foot, spacing: 24 * inch }
+  plan = filled(plan_with(pile, deck), usual_offers())
+  expect is_flawless(plan) and bought(plan).is_empty()
+}
