@@ -1,3 +1,4 @@
+import random
 import ./choices
 import ./deck { Deck }
 import ./example
@@ -148,4 +149,42 @@ test "a pile that's enough is used, even if a new board would leave less over" {
   deck = Deck { length: length * foot, width: width * foot, spacing: 24 * inch }
   plan = filled(plan_with(pile, deck), usual_offers())
   expect is_flawless(plan) and bought(plan).is_empty()
+}
+
+// A deck of a size that people build, with a row or two begun, and a pile of two lengths
+// that has from one to two times the wood that it takes.
+fn job_with_ample_pile(seed: Int) -> Plan {
+  var chance = random.new(seed)
+  deck = Deck {
+    length: (8 + chance.below(13)) * foot,
+    width: (3 + chance.below(8)) * foot,
+    spacing: [12, 16, 24][chance.below(3)] * inch,
+  }
+
+  var plan = Plan(deck)
+  for row in 0..chance.below(3) {
+    plan.lay(span(row, 0, 2), :pile(own(plan.add_board(8 * foot))))
+  }
+
+  lengths = List.filled_by(2, _ => (5 + chance.below(16)) * foot)
+  var wanted = deck.row_count() * deck.length * (100 + chance.below(100)) / 100
+  while wanted > 0 {
+    length = lengths[chance.below(lengths.size)]
+    plan.add_board(length)
+    wanted -= length
+  }
+
+  plan
+}
+
+test "nothing is bought if the deck would be covered with no new flag when nothing is for sale" {
+  set_time_limit(120s)
+
+  start = job_with_ample_pile(each(0..600))
+  from_pile = filled(start, selling([]))
+  if stretches.gaps(from_pile).is_empty() and joints.flags(from_pile) == joints.flags(start) {
+    plan = filled(start, usual_offers())
+    expect bought(plan).is_empty()
+    expect stretches.gaps(plan).is_empty() and joints.flags(plan) == joints.flags(start)
+  }
 }
