@@ -26,6 +26,9 @@ h2 { margin-block-start: 1.5rem; break-after: avoid }
 
   /* A table only draws the rows that are in view. It adds the rest for a printout, but not if it's under display: none. */
   section.put-away { contain: strict; visibility: hidden }
+
+  /* Board by board has no table, and is slow to lay out for a large deck. */
+  section.put-away :global(.boards) { display: none }
 }
 
 /* On paper the short columns give up their room, so that a note still fits on one line. */
