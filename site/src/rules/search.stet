@@ -89,7 +89,7 @@ pub fn cover(edit draft: Draft, gap: Span, style: Style) {
     invariant draft.adds_only_in([gap], old draft)
     invariant rest.from == rest.to or draft.is_bare(rest)
 
-    wood = best_pick(draft, draft.deck.measure(span), style) else panic("the longest wood will do")
+    wood = best_pick(draft, one_of_each_length(draft), draft.deck.measure(span), style) else panic("the longest wood will do")
     draft.cut(span, wood.pick)
     rest.to = span.from
   }
@@ -125,6 +125,7 @@ fn best_route(draft: Draft, gap: Span, joint_costs: [Int], style: Style) -> Rout
   min_bays = draft.deck.min_joists - 1
   var routes = List.filled(gap.to + 1, Route {})
   var best_by_length = Map<Int, Priced?>()
+  woods = one_of_each_length(draft)
 
   for from in reverse gap.from..gap.to {
     invariant routes.size == gap.to + 1
@@ -137,7 +138,7 @@ fn best_route(draft: Draft, gap: Span, joint_costs: [Int], style: Style) -> Rout
     for to in from + min_bays..=gap.to {
       if 0 < gap.to - to < min_bays { continue }
       length = draft.deck.measure(Span { ..gap, from, to })
-      if not best_by_length.has(length) { best_by_length[length] = best_pick(draft, length, style) }
+      if not best_by_length.has(length) { best_by_length[length] = best_pick(draft, woods, length, style) }
 
       wood = best_by_length[length] else break
       cost = wood.cost + style.piece_cost + joint_costs[to] + routes[to].cost
@@ -150,11 +151,24 @@ fn best_route(draft: Draft, gap: Span, joint_costs: [Int], style: Style) -> Rout
   routes[gap.from]
 }
 
-fn best_pick(draft: Draft, length: Int, style: Style) -> Priced? {
+// Positions in the draft's woods. Wood of one length is all alike, and a large pile has few lengths.
+fn one_of_each_length(draft: Draft) -> List<Size> {
+  var lengths = Set<Int>(), positions = List<Size>()
+  for position, wood in draft.woods {
+    if lengths.has(wood.left()) { continue }
+    lengths.add(wood.left())
+    positions.push(position)
+  }
+
+  positions
+}
+
+fn best_pick(draft: Draft, woods: [Size], length: Int, style: Style) -> Priced? {
   claim if result is some(found) { draft.can_cut(length, found.pick) }
 
   var best: Priced? = none
-  for position, wood in draft.woods {
+  for position in woods {
+    wood = draft.woods[position]
     if wood.left() < length { continue }
 
     // What wood has beyond a whole number of bays is lost however it's used.
