@@ -139,6 +139,17 @@ pub fn Draft.has_joint_near(self, row: Int, joist: Joist, rows_away: Int, bays: 
   })
 }
 
+pub fn Draft.flag_count(self) -> Int {
+  var count = 0
+  for row in 1..@joints.size {
+    for joist in @joints[row] {
+      count += @joints[row - 1].count(other => (other - joist).abs() < @deck.stagger)
+    }
+  }
+
+  count
+}
+
 // The cheapest board that holds a new wood's pieces, which may not be the one that was first
 // picked.
 pub fn Draft.offer_for(self, wood: Wood) -> Offer {

@@ -30,22 +30,57 @@ pub fn filled(plan: Plan, offers: [Offer]) -> Plan {
 }
 
 fn best_draft(plan: Plan, offers: [Offer]) -> Draft {
-  claim result.suits(plan) and every offer in result.offers { offers.has(offer) }
+  claim is_for(result, plan, offers)
 
-  (blank, gaps) = (Draft(plan, offers), stretches.gaps(plan))
-  bare_bays = gaps.sum(gap => gap.to - gap.from)
-  work = 1 + bare_bays * (blank.woods.size + bare_bays / 10)
+  gaps = stretches.gaps(plan)
+  if from_pile_alone(plan, gaps) is some(draft) { return draft }
 
-  attempts = (work_limit / work).clamp(1, most_attempts)
-  var drafts = List.filled_by(attempts, seed => attempt(blank, gaps, Style(seed)))
+  blank = Draft(plan, offers)
+  var drafts = attempts(blank, gaps, styles_for(blank, gaps))
 
   // Each of those may have counted on a board twice, and been left with a gap that nothing fits.
-  if not blank.offers.is_empty() and drafts.all(draft => bays_laid(draft) < bare_bays) {
+  if not blank.offers.is_empty() and drafts.all(draft => not covers(draft, gaps)) {
     drafts.push(attempt(blank, gaps, Style { ..Style(0), is_cautious: true }))
   }
 
   prove every draft in drafts { draft.suits(plan) } by { still_suits(draft, blank, gaps, plan) }
   drafts.min_by(draft => cost_of(draft)) else panic("there's at least one attempt")
+}
+
+spec fn is_for(draft: Draft, plan: Plan, offers: [Offer]) -> Bool {
+  draft.suits(plan) and every offer in draft.offers { offers.has(offer) }
+}
+
+// A layout that needs no new board, and has no gap or new flag. This makes every attempt that
+// `best_draft` would make with nothing for sale, so an open store can't hide one that works.
+fn from_pile_alone(plan: Plan, gaps: [Span]) -> Draft? {
+  blank = Draft(plan, [])
+  if blank.woods.sum(wood => wood.length) < gaps.sum(gap => plan.deck.measure(gap)) { return none }
+
+  styles = styles_for(blank, gaps)
+  if best_flawless(blank, gaps, styles) is some(draft) { return draft }
+
+  // Going row by row can use up the long boards early, when every other row needs one.
+  best_flawless(blank, gaps.sorted_by(gap => gap.row % 2), fewer(styles))
+}
+
+fn best_flawless(blank: Draft, gaps: [Span], styles: [Style]) -> Draft? {
+  attempts(blank, gaps, styles)
+    .filter(draft => is_flawless(draft, blank, gaps))
+    .min_by(draft => cost_of(draft))
+}
+
+fn styles_for(blank: Draft, gaps: [Span]) -> List<Style> {
+  bare_bays = bays_in(gaps)
+  work = 1 + bare_bays * (blank.woods.size + bare_bays / 10)
+  List.filled_by((work_limit / work).clamp(1, most_attempts), seed => Style(seed))
+}
+
+// A second try mustn't double the wait.
+fn fewer(styles: [Style]) -> [Style] { styles[..styles.size.ceil_div(4)] }
+
+fn attempts(blank: Draft, gaps: [Span], styles: [Style]) -> List<Draft> {
+  styles.map(style => attempt(blank, gaps, style))
 }
 
 fn attempt(blank: Draft, gaps: [Span], style: Style) -> Draft {
@@ -72,8 +107,14 @@ proof fn still_suits(draft: Draft, blank: Draft, gaps: [Span], plan: Plan) {
   claim draft.suits(plan)
 }
 
-fn bays_laid(draft: Draft) -> Int {
-  draft.woods.sum(wood => wood.spans.sum(span => span.to - span.from))
+fn bays_in(spans: [Span]) -> Int { spans.sum(span => span.to - span.from) }
+
+fn covers(draft: Draft, gaps: [Span]) -> Bool {
+  draft.woods.sum(wood => bays_in(wood.spans)) == bays_in(gaps)
+}
+
+fn is_flawless(draft: Draft, blank: Draft, gaps: [Span]) -> Bool {
+  covers(draft, gaps) and draft.flag_count() == blank.flag_count()
 }
 
 fn cost_of(draft: Draft) -> Int {

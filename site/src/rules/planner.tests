@@ -136,7 +136,7 @@ fn selling(feet: [Int]) -> List<Offer> {
   usual_offers().map(offer => Offer { ..offer, is_sold: feet.has(offer.length / foot) })
 }
 
-fn is_flawless(plan: Plan) -> Bool {
+fn is_done_well(plan: Plan) -> Bool {
   stretches.gaps(plan).is_empty() and joints.flags(plan).is_empty()
 }
 
@@ -148,7 +148,7 @@ test "a pile that's enough is used, even if a new board would leave less over" {
 
   deck = Deck { length: length * foot, width: width * foot, spacing: 24 * inch }
   plan = filled(plan_with(pile, deck), usual_offers())
-  expect is_flawless(plan) and bought(plan).is_empty()
+  expect is_done_well(plan) and bought(plan).is_empty()
 }
 
 // A deck of a size that people build, with a row or two begun, and a pile of two lengths
