@@ -5,6 +5,7 @@ import ./example
 import ./helpers { own, plan_with, span, with_room }
 import ./joints
 import ./lengths { inch }
+import ./shopping
 import ./store { usual_offers }
 import ./stretches { End, Stretch }
 
@@ -187,4 +188,21 @@ test "nothing is bought if the deck would be covered with no new flag when nothi
     expect bought(plan).is_empty()
     expect stretches.gaps(plan).is_empty() and joints.flags(plan) == joints.flags(start)
   }
+}
+
+fn fill_from_short_boards(length: Int, for_sale: [Int]) -> Plan {
+  deck = Deck { length: length * foot, spacing: 24 * inch, min_joists: 4 }
+  filled(Plan(deck), selling(for_sale))
+}
+
+test "joints are staggered when the yard has only short boards, though that costs more" {
+  plan = fill_from_short_boards(16, [8, 10, 12])
+  expect is_done_well(plan)
+  expect shopping.total(shopping.list(plan, usual_offers())) <= 676
+  expect is_done_well(fill_from_short_boards(24, [8, 10]))
+}
+
+test "a deck whose joints can't be staggered is still covered" {
+  plan = fill_from_short_boards(14, [8, 10, 12])
+  expect stretches.gaps(plan).is_empty() and joints.flags(plan).size == 25
 }
