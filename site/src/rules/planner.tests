@@ -206,3 +206,56 @@ test "a deck whose joints can't be staggered is still covered" {
   plan = fill_from_short_boards(14, [8, 10, 12])
   expect stretches.gaps(plan).is_empty() and joints.flags(plan).size == 25
 }
+
+// The joints of every way to cover the rest of a row with pieces up to this long.
+fn ways_across(deck: Deck, longest: Int, from: Int) -> List<List<Int>> {
+  last = deck.last_joist()
+
+  var ways = List<List<Int>>()
+  for to in from + deck.min_joists - 1..=last {
+    if deck.measure(span(0, from, to)) > longest { continue }
+    if to == last {
+      ways.push([])
+    } else {
+      for rest in ways_across(deck, longest, to) { ways.push([to] + rest) }
+    }
+  }
+
+  ways
+}
+
+fn can_be_laid_by_turns(deck: Deck, offers: [Offer]) -> Bool {
+  longest = offers.filter(offer => offer.is_sold).map(offer => Int(offer.length)).max() else 0
+  ways = ways_across(deck, longest, 0)
+  ways.any(one => {
+    ways.any(other => one.all(a => other.all(b => (a - b).abs() >= deck.stagger)))
+  })
+}
+
+test "a bare deck gets no flag if two kinds of row would do, whatever the prices and the pile" {
+  set_time_limit(120s)
+
+  var chance = random.new(each(0..600))
+  spacing = [12, 16, 24][chance.below(3)] * inch
+  deck = Deck {
+    length: (6 + chance.below(12)) * spacing + [0, 0, 5 * inch][chance.below(3)],
+    width: foot + chance.below(2 * foot),
+    spacing,
+    overhang: [0, 0, inch][chance.below(3)],
+    min_joists: 3 + chance.below(4),
+    stagger: 1 + chance.below(3),
+  }
+
+  // Some of the shorter lengths are sold, at prices that may be far apart.
+  longest = (8 + 2 * chance.below(4)) * foot
+  offers = usual_offers().map(offer => Offer {
+    ..offer,
+    price: [offer.price, offer.price, 0.01, 1000][chance.below(4)],
+    is_sold: offer.length == longest or (offer.length < longest and chance.below(2) == 0),
+  })
+
+  pile = List.filled_by(chance.below(2) * chance.below(8), _ => 4 + chance.below(17))
+  if can_be_laid_by_turns(deck, offers) {
+    expect is_done_well(filled(plan_with(pile, deck), offers))
+  }
+}
