@@ -64,7 +64,7 @@ Sawn wood never grows back together. A board never gets back what was taken up o
 | Removing a piece | It's refused if the piece is cut. Otherwise it frees its length and its saw cut on its own wood and no other, and leaves every other piece in place. | That the refusal names the piece. | plan.stet |
 | Moving a joint | It's refused if a piece that meets there is cut. Otherwise it's made if the pieces there would keep the rules above, and the one that grows has the wood in its own offcut or in the pile. Only those pieces change, only at that end, and once sawing has started they keep their numbers. The deck and the boards on hand stay as they were. A piece keeps its wood unless the move names other wood for it, and any new board is a length that's for sale. | That it can also use wood which the shrinking piece gives up, and is refused otherwise. Which piece a refusal names. | moves.stet, plan.stet |
 | Stagger | It moves one of the flag's two joints, under the rules for moving a joint. That flag goes, no flag is added, and it makes no gap too short to cover. | That it finds a move if there is one, takes the nearest, and buys only if every move would. | moves.stet |
-| Fill the rest | Every piece that it plans can be laid. The deck, the boards and the laid pieces stay as they were, and it buys only lengths that are for sale. | That it covers any deck that the store could, leaves a gap only if no wood can be picked for it, avoids flags, buys little and doesn't panic. | planner.stet, draft.stet |
+| Fill the rest | Every piece that it plans can be laid. The deck, the boards and the laid pieces stay as they were, and it buys only lengths that are for sale. | The two rules below. That it covers any deck that the store could, leaves a gap only if no wood can be picked for it, avoids flags, buys little and doesn't panic. | planner.stet, draft.stet, pattern.stet |
 | Buy the cheapest that will do | Each board to buy gets the length that "What was decided" gives it, ties included. Every piece keeps its place and its letter, no board comes or goes, and the deck and the boards on hand stay as they were. While every board to buy is a length that's sold, the total doesn't go up. | That the cut numbers stay, and that a second press would change nothing. | bargains.stet, shopping.stet |
 | Ticking and unticking | A tick marks only that piece, and puts its board on hand. The first tick gives each piece the number that the cut list showed. Unticking changes no board, and changes no number unless nothing else has been sawn. | That the first new number is the very next one. | plan.stet |
 | I bought these | Every board is on hand, with the same letter, length and pieces. | | plan.stet |
@@ -73,7 +73,14 @@ Sawn wood never grows back together. A board never gets back what was taken up o
 | Changing the deck | A typed measurement changes no other. Uncut pieces may be removed, but no piece appears, and the boards on hand stay. A piece that stays keeps its row, its joists and its board, though an uncut one may change in length or width. No gap is left that's too short for a piece. Every cut piece stays at the same length and width, or else the change is refused. Before sawing starts, any deck within the limits is accepted, if it has room for a piece. | That the pieces which stay are those that "What was decided" names, that a change is refused only when it has to be, and which piece it names. | resizing.stet, plan.stet |
 | A press straight after a measurement | The piece or gap that's found on the changed deck is the one that was pressed, as "What was decided" has it, and one that's unchanged is always found. A pick keeps its wood. | That each control looks for its piece, gap or flag in that way, that a tick goes by size, and what the page says. | resizing.stet, choices.stet |
 
-Fill the rest is a search, so it may miss the cheapest layout, and it will lay a flagged joint rather than leave a gap. Like a pick, it only lays wood against one end of a gap. Stagger moves one joint to another joist inside the deck, and doesn't try trading the two pieces' boards.
+Fill the rest keeps two rules:
+
+- If it would cover the deck with no new flag when nothing is for sale, it buys nothing.
+- On a bare deck, if two kinds of row made of new boards would cover it by turns with no flag, it leaves no flag, even if that costs more.
+
+Beyond those it's a search. It may miss the cheapest layout, or one that the pile alone would give. It may leave a flag that could be avoided, if some pieces are already laid, or if that would take wood from the pile or more than two kinds of row. It will lay a flagged joint rather than leave a gap, and like a pick, it only lays wood against one end of a gap.
+
+Stagger moves one joint to another joist inside the deck, and doesn't try trading the two pieces' boards.
 
 ### Checked at run time
 

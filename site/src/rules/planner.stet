@@ -2,6 +2,7 @@
 import ./deck { Span }
 import ./draft { Draft, Wood, only_adds }
 import ./lengths { foot }
+import ./pattern
 import ./plan { Plan, keeps_deck_and_pile }
 import ./search { Style }
 import ./store { Offer }
@@ -36,7 +37,8 @@ fn best_draft(plan: Plan, offers: [Offer]) -> Draft {
   if from_pile_alone(plan, gaps) is some(draft) { return draft }
 
   blank = Draft(plan, offers)
-  var drafts = attempts(blank, gaps, styles_for(blank, gaps))
+  styles = styles_for(blank, gaps)
+  var drafts = attempts(blank, gaps, styles)
 
   // Each of those may have counted on a board twice, and been left with a gap that nothing fits.
   if not blank.offers.is_empty() and drafts.all(draft => not covers(draft, gaps)) {
@@ -44,7 +46,13 @@ fn best_draft(plan: Plan, offers: [Offer]) -> Draft {
   }
 
   prove every draft in drafts { draft.suits(plan) } by { still_suits(draft, blank, gaps, plan) }
-  drafts.min_by(draft => cost_of(draft)) else panic("there's at least one attempt")
+  best = drafts.min_by(draft => cost_of(draft)) else panic("there's at least one attempt")
+  if is_flawless(best, blank, gaps) or not plan.pieces.is_empty() { return best }
+
+  // The cheapest first row may be one that no row can lie beside.
+  by_turns = pattern.cheapest(plan.deck, offers) else return best
+  patterned = fewer(styles).map(style => Style { ..style, pattern: by_turns })
+  best_flawless(blank, gaps, patterned) else panic("the store can cover a pattern, with no flag")
 }
 
 spec fn is_for(draft: Draft, plan: Plan, offers: [Offer]) -> Bool {

@@ -255,7 +255,7 @@ test "a bare deck gets no flag if two kinds of row would do, whatever the prices
   })
 
   pile = List.filled_by(chance.below(2) * chance.below(8), _ => 4 + chance.below(17))
-  if can_be_laid_by_turns(deck, offers) {
-    expect is_done_well(filled(plan_with(pile, deck), offers))
-  }
+  can_be_laid = can_be_laid_by_turns(deck, offers)
+  expect (pattern.cheapest(deck, offers) is not none) == can_be_laid
+  if can_be_laid { expect is_done_well(filled(plan_with(pile, deck), offers)) }
 }

@@ -3,6 +3,7 @@ import random
 import ./deck { Joist, Row, Span }
 import ./draft { Draft, Pick }
 import ./lengths { foot }
+import ./pattern { Pattern }
 import ./store { Offer }
 import ./stretches { cut_back }
 
@@ -13,12 +14,16 @@ pub const bare_bay_cost = 1000 * flag_cost
 // A joint that the store couldn't finish the gap from is worse than a whole row of flagged ones.
 const dead_end_cost = 100 * flag_cost
 
+// A joint that's off the pattern is worse than the longest row left bare, so none is ever made.
+const off_pattern_cost = 100 * bare_bay_cost
+
 // A joint that's in line with one two rows away isn't flagged, but it does catch the eye.
 const echo_cost = foot / 2
 
 // What one attempt cares about. The percentages are how much of a usable offcut it expects to go to
 // waste, and how much it minds buying wood. `whim` is the most that chance adds to a joint's cost.
-// A cautious attempt doesn't count on the pile to finish a gap that the store could.
+// A cautious attempt doesn't count on the pile to finish a gap that the store could, and one with a
+// pattern only has joints where that does.
 pub data Style {
   piece_cost: Int,
   offcut_percent: Int,
@@ -26,6 +31,7 @@ pub data Style {
   whim: Int,
   seed: Int,
   is_cautious: Bool = false,
+  pattern: Pattern? = none,
 }
 
 // The first style is a thrifty one, since the largest jobs get no other.
@@ -67,6 +73,7 @@ pub fn cover(edit draft: Draft, gap: Span, style: Style) {
   to_avoid = if style.is_cautious { dead_ends(draft, gap) } else { [] }
   joint_costs = List.filled_by(gap.to + 1, joist => {
     if joist == gap.to { return 0 }
+    if style.pattern?.has_end(gap.row, joist) == false { return off_pattern_cost }
     risk = if to_avoid.has(joist) { dead_end_cost } else { 0 }
     joint_cost(draft, gap.row, joist) + risk + chance.below(style.whim)
   })
