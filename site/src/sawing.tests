@@ -301,3 +301,18 @@ test "an older save or file opens with nothing cut, and the same numbers" {
   expect tab.texts(css(".piece")) == ["#1 A · 4'", "#2 A · 4'", "#3 B · 4'"]
   expect progress(tab) == "0 of 3" and tab.has_text(css("#stretch-0-0"), "#3")
 }
+
+const stays_on_hand = "counts as on hand and isn't on the shopping list."
+
+test "a stray tick and untick says that its board is off the shopping list" {
+  tab = tab_with_new_job()
+  tab.click("Fill the rest")
+  expect figures(tab)[4..6] == ["52 boards", "$897.00"] and tab.count(css(".flag")) == 0
+
+  for _ in 0..2 { tab.click("Piece 1 is cut") }
+  expect figures(tab)[4..6] == ["51 boards", "$874.00"]
+  expect news(tab).contains("Board A {stays_on_hand}") and has_toast(tab, "Board A {stays_on_hand}")
+
+  for _ in 0..2 { tab.click("Undo") }
+  expect figures(tab)[4..6] == ["52 boards", "$897.00"]
+}
