@@ -316,3 +316,29 @@ test "a stray tick and untick says that its board is off the shopping list" {
   for _ in 0..2 { tab.click("Undo") }
   expect figures(tab)[4..6] == ["52 boards", "$897.00"]
 }
+
+// Board B gives #2, #3 and #4 in the example, and board A gives only #1.
+test "an untick names its board just when nothing is left sawn from it" {
+  set_time_limit(120s)
+
+  tab = open_tab("/")
+  mistake = each("", "Take up", "Spoiled")
+  if mistake != "" {
+    for label in ["Piece 4 is cut", "Show piece 4", mistake] { tab.click(label) }
+  }
+
+  // Each piece is unticked both alone and beside the others.
+  var cut = Set<Int>()
+  for number in [1, 2, 3, 3, 2, 1, 2, 3, 2, 3, 1, 3, 2, 1, 3, 2, 3, 1, 3, 2, 1, 2, 1, 1] {
+    tab.click("Piece {number} is cut")
+    was_cut = cut.has(number)
+    if was_cut { _ = cut.swap_remove(number) } else { cut.add(number) }
+
+    is_b_sawn = mistake != "" or cut.has(2) or cut.has(3)
+    if was_cut and (number == 1 or not is_b_sawn) {
+      expect news(tab).contains("Board {if number == 1 { "A" } else { "B" }} {stays_on_hand}")
+    } else {
+      expect not news(tab).contains(stays_on_hand)
+    }
+  }
+}
