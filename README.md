@@ -66,7 +66,7 @@ Sawn wood never grows back together. A board never gets back what was taken up o
 | Stagger | It moves one of the flag's two joints, under the rules for moving a joint. That flag goes, no flag is added, and it makes no gap too short to cover. | That it finds a move if there is one, takes the nearest, and buys only if every move would. | moves.stet |
 | Fill the rest | Every piece that it plans can be laid. The deck, the boards and the laid pieces stay as they were, and it buys only lengths that are for sale. | The two rules below. That it covers any deck that the store could, leaves a gap only if no wood can be picked for it, avoids flags, buys little and doesn't panic. | planner.stet, draft.stet, pattern.stet |
 | Buy the cheapest that will do | Each board to buy gets the length that "What was decided" gives it, ties included. Every piece keeps its place and its letter, no board comes or goes, and the deck and the boards on hand stay as they were. While every board to buy is a length that's sold, the total doesn't go up. | That the cut numbers stay, and that a second press would change nothing. | bargains.stet, shopping.stet |
-| Ticking and unticking | A tick marks only that piece, and puts its board on hand. The first tick gives each piece the number that the cut list showed. Unticking changes no board, and changes no number unless nothing else has been sawn. | That the first new number is the very next one. | plan.stet |
+| Ticking and unticking | A tick marks only that piece, and puts its board on hand. The first tick gives each piece the number that the cut list showed. Unticking changes no board, and changes no number unless nothing else has been sawn. | That the first new number is the very next one, and when an untick names its board. | plan.stet |
 | I bought these | Every board is on hand, with the same letter, length and pieces. | | plan.stet |
 | Take up and Spoiled | Any cut piece can be spoiled, or taken up if it isn't ripped, and no other piece can. That piece goes, and no other changes. Every offcut keeps its length. Take up adds a separate offcut as long as the piece, and Spoiled writes that length off. | That an offcut's mark is spelled as A2, A3 and so on. | plan.stet |
 | Replacing the job | A job that's worth keeping becomes the previous job, exactly as it was, when a different one replaces it. No other replacement pushes out the previous job. | Which jobs are worth keeping, and that the previous one is saved, read back and undone. | jobs.stet |
@@ -143,7 +143,7 @@ The brief leaves these open.
 - Prices are in dollars, from 0.01 to 1,000, and may be typed with a dollar sign. The starting prices are made up.
 - A length that's no longer sold stays on the shopping list and in its total. Its line says so, on screen, on paper and in the copy.
 - New boards never change by themselves. **Buy the cheapest that will do** changes each to the cheapest length for sale that gives all of its pieces, with the saw cuts between them. On a tie a board keeps its length if it can, and otherwise takes the shortest. A length that's no longer sold is replaced even by a dearer one, and stays if nothing for sale will do.
-- Ticking a piece from a board to buy makes that board one on hand, with the same letter and pieces, and unticking leaves it so. **I bought these** does that for every board to buy, and doesn't start the sawing.
+- Ticking a piece from a board to buy makes that board one on hand, with the same letter and pieces, and unticking leaves it so. If an untick leaves a board with nothing sawn from it, the page names that board under the drawing and in a toast, and says that it counts as on hand and isn't on the shopping list. Undoing the tick puts a new board back on the list. **I bought these** does that for every board to buy, and doesn't start the sawing.
 - If the deck isn't covered, a copied shopping list says so in its last line.
 
 ### Replacing a job

@@ -1,4 +1,5 @@
 // The things that someone does at the saw.
+import widgets/toasts
 import ./job
 import ./measuring
 import ./rules/cuts { Cut, board_name, wood_name }
@@ -35,6 +36,15 @@ fn untick(cut: Cut) {
   plan.untick(cut.span)
 
   var news = "#{cut.number} isn't cut."
+  id = plan.pieces.first_where(piece => piece.span == cut.span)?.board else panic("it's still laid")
+  if not plan.is_sawn(id) {
+    warning = "Board {board_name(id)} counts as on hand and isn't on the shopping list."
+    news += " {warning}"
+
+    // The news is under the drawing, which is often out of sight from the cut list.
+    toasts.show(warning, kind: :warning)
+  }
+
   if not plan.is_sawing() {
     news += " Nothing is sawn, so the numbers follow the plan again."
   }

@@ -654,6 +654,12 @@ pub fn Plan.tick(edit self, span: Span) {
   @boards[@pieces[position].board].origin = :on_hand
 }
 
+// Whether anything has really been sawn from a board, and not only planned.
+pub fn Plan.is_sawn(self, id: BoardId) -> Bool {
+  @boards.get(id)?.has_mistakes() == true
+    or @pieces.any(piece => piece.board == id and piece.is_ticked)
+}
+
 // Says that a piece was never cut. Its board stays on hand.
 pub fn Plan.untick(edit self, span: Span) {
   claim succeeds == (old @pieces).any(piece => piece.span == span)

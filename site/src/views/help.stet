@@ -33,7 +33,8 @@ pub view Help() {
             "Once sawing has started, every piece keeps its number, and the saw cut can't be changed."
           </li>
           <li>
-            "A tick puts a new board on hand. “I bought these” does that for the whole shopping list."
+            "A tick puts a new board on hand, and unticking leaves it there. “I bought these” does "
+            "that for the whole shopping list."
           </li>
           <li>
             "If a cut piece is wrong, select it. “Take up” puts it in the pile as a separate offcut, "
