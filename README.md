@@ -93,7 +93,7 @@ A job that's read from storage or a file is refused unless its deck has room for
 - That a board's cuts are listed in the order of their numbers once sawing has started.
 - Reading a price, the other ways to type a length, and the count of screws.
 
-session.tests makes random changes of every kind to generated decks, and compares the wood, the cut pieces, the numbers, the gaps and the flags with a plain model after each one. It has a model of which pieces a correction keeps. moves.tests and resizing.tests have models of when an end can move, and of which pieces stay.
+session.tests makes random changes of every kind to generated decks, and compares the wood, the cut pieces, the numbers, the gaps and the flags with a plain model after each one. It has a model of which pieces a correction keeps. moves.tests and resizing.tests have models of when an end can move, and of which pieces stay. planner.tests tries each of Fill the rest's two rules on 600 drawn jobs, and measuring.tests makes presses on pieces and gaps straight after six kinds of measurement.
 
 ## What was decided
 
@@ -104,7 +104,7 @@ The brief leaves these open.
 - Lengths are in feet and inches, to the sixteenth. There's no metric. A spacing of 19.2" is refused, since it falls between sixteenths.
 - The deck is a rectangle of up to 60 by 40 feet. Its boards are all one width, and the last row is ripped to fit. The strip that comes off isn't tracked.
 - Joists are 1 1/2" thick, and are laid out from the left, so the last bay takes any odd length. One that would overlap the end joist is left out.
-- A piece's count of joists includes the two that its ends rest on, even if the end joist is close to the one before it. A deck with fewer joists than its shortest piece is refused, whether it comes from the form, a file or storage, where it counts as unreadable.
+- A piece's count of joists includes the two that its ends rest on, even if the end joist is close to the one before it. A piece has no least length beyond its joists, so one in a narrow last bay may be only inches long. A deck with fewer joists than its shortest piece is refused, whether it comes from the form, a file or storage, where it counts as unreadable.
 - A board's whole length counts as usable, and joints are butted tight. If a board's ends need squaring, enter it that much shorter.
 - A piece that isn't ticked hasn't been sawn. So when it's removed, the pieces that came from its offcut stay, and that offcut grows. Until sawing starts, cut numbers change as the plan does.
 - A piece's end counts as a joint even before another piece meets it.
@@ -133,7 +133,7 @@ The brief leaves these open.
 
 ### Correcting a board's length
 
-- On Board by board, each board on hand has **Correct its length**, which takes a length from 1' to 24'. A board that's not in use isn't listed there, so it's changed under **Add or remove**.
+- On Board by board, each board on hand has **Correct its length**, which takes a length from 1' to 24'. An unused board isn't corrected. It's not listed there, so it's discarded and added again under **Add or remove**.
 - The board keeps its letter, and its own offcut shrinks or grows to match. If it's too short for all of its pieces, each that still fits is kept, in order of number, and the rest are removed. The page names those by the numbers that they had, under the drawing and in a toast. Nothing is laid or bought in their place, and a longer board doesn't bring them back.
 - **A correction never removes a cut piece,** though going by number alone might. As in a change to the deck, cut pieces have their wood already, so an uncut one goes instead, even if its number is lower.
 - What was taken up or spoiled stays spent, and the board's separate offcuts and their pieces don't change. The length is that of the whole board, before any sawing. One that's too short for what's already been sawn is refused, and the page gives the least that it can be.
@@ -148,14 +148,14 @@ The brief leaves these open.
 
 ### Replacing a job
 
-- Start a new job, Load the example and Open a file don't ask first. The browser keeps the job that they replace, with its prices, through reloads and for every tab. Only the latest is kept. A job with no boards, or the example with its plan unchanged, is never kept.
+- Start a new job, Load the example and Open a file don't ask first. The browser keeps the job that they replace, with its prices, through reloads and for every tab. Only the latest is kept. A job with no boards, or the example with its plan unchanged, is never kept. A changed example is kept like any other job, so it can push out the one that was kept before.
 - **Job > Bring back the previous job** replaces the current job under the same rule, so two jobs can trade places. If the current one isn't kept, the previous one stays kept too. Undo puts both jobs back where they were. Replacing a job with the very same one changes nothing.
-- A new job and the example leave your prices, and which lengths are sold, alone. A file and the previous job bring their own.
+- A new job and the example leave your prices, and which lengths are sold, alone. Prices go with their job, so a file and the previous job bring their own, and a price that was changed in a job that isn't kept goes with it.
 - A save that can't be read isn't offered as a file. At the next change its warning goes, and its text is kept in the browser's storage as `deck-project.unread`, which the page never shows.
 
 ## The code
 
-site/src/rules has the rules, with no page in them. An offcut is never stored, but is worked out from a board, its pieces and its mistakes, so there's no second record of it to go stale. A piece that's taken up is one of those mistakes, and also a further *part* of its board, which pieces can come from. The folder proofs has the lemmas about lengths and cuts. The files in site/src hold the state and the actions, and site/src/views draws them.
+site/src/rules has the rules, with no page in them. An offcut is never stored, but is worked out from a board, its pieces and its mistakes, so there's no second record of it to go stale. A piece that's taken up is one of those mistakes, and also a further *part* of its board, which pieces can come from. The folder proofs has the lemmas about lengths and cuts. The files in site/src hold the state and the actions, and site/src/views draws them. A control that stands for a piece, a gap, a flag or a board has to do as the top of measuring.stet says.
 
 The page uses Stet's look, icons, data table, zoomable, undo, uploads, dialogs, menus, tabs, toasts, tooltips and shortcuts. It leaves out four parts that might have fitted:
 

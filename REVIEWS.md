@@ -1,5 +1,7 @@
 # Reviews
 
+Both bugs below are fixed, and the owner has answered every question. README.md says what holds now.
+
 ## 2027-01-08, after "Correct a board's length"
 
 One bug was found. Nothing broke the three rules in SPEC.md.
