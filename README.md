@@ -71,7 +71,7 @@ Sawn wood never grows back together. A board never gets back what was taken up o
 | Take up and Spoiled | Any cut piece can be spoiled, or taken up if it isn't ripped, and no other piece can. That piece goes, and no other changes. Every offcut keeps its length. Take up adds a separate offcut as long as the piece, and Spoiled writes that length off. | That an offcut's mark is spelled as A2, A3 and so on. | plan.stet |
 | Replacing the job | A job that's worth keeping becomes the previous job, exactly as it was, when a different one replaces it. No other replacement pushes out the previous job. | Which jobs are worth keeping, and that the previous one is saved, read back and undone. | jobs.stet |
 | Changing the deck | A typed measurement changes no other. Uncut pieces may be removed, but no piece appears, and the boards on hand stay. A piece that stays keeps its row, its joists and its board, though an uncut one may change in length or width. No gap is left that's too short for a piece. Every cut piece stays at the same length and width, or else the change is refused. Before sawing starts, any deck within the limits is accepted, if it has room for a piece. | That the pieces which stay are those that "What was decided" names, that a change is refused only when it has to be, and which piece it names. | resizing.stet, plan.stet |
-| A press straight after a measurement | The piece or gap that's found on the changed deck is the one that was pressed, as "What was decided" has it, and one that's unchanged is always found. A pick keeps its wood. | That each control looks for its piece, gap or flag in that way, that a tick goes by size, and what the page says. | resizing.stet, choices.stet |
+| A press straight after a measurement | The piece or gap that's found on the changed deck is the one that was pressed, as "What was decided" has it, and one that's unchanged is always found. Any wood that's found for a pick is the wood that was pressed. | That each control looks for its piece, gap, flag or wood in that way, that a resized gap or offcut is found, that a tick goes by size, and what the page says. | resizing.stet, choices.stet |
 
 Fill the rest keeps two rules:
 

@@ -12,7 +12,9 @@ data Way { cents: Int, to: Joist }
 
 // The two rows are laid together, and the next piece always goes in the one that's behind. So the
 // only joint that it can come too close to is the other row's latest.
-fn behind(reached: [Joist; 2]) -> Size { if reached[0] <= reached[1] { 0 } else { 1 } }
+fn behind(reached: [Joist; 2]) -> Size {
+  if reached[0] <= reached[1] { 0 } else { 1 }
+}
 
 // The pattern that costs least, with a board for each piece, or none if there's no such pattern.
 pub fn cheapest(deck: Deck, offers: [Offer]) -> Pattern? {

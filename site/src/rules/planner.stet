@@ -31,12 +31,11 @@ pub fn filled(plan: Plan, offers: [Offer]) -> Plan {
 }
 
 fn best_draft(plan: Plan, offers: [Offer]) -> Draft {
-  claim is_for(result, plan, offers)
+  claim result.suits(plan) and every offer in result.offers { offers.has(offer) }
 
-  gaps = stretches.gaps(plan)
-  if from_pile_alone(plan, gaps) is some(draft) { return draft }
+  if from_pile_alone(plan) is some(draft) { return draft }
 
-  blank = Draft(plan, offers)
+  (blank, gaps) = (Draft(plan, offers), stretches.gaps(plan))
   styles = styles_for(blank, gaps)
   var drafts = attempts(blank, gaps, styles)
 
@@ -55,14 +54,12 @@ fn best_draft(plan: Plan, offers: [Offer]) -> Draft {
   best_flawless(blank, gaps, patterned) else panic("the store can cover a pattern, with no flag")
 }
 
-spec fn is_for(draft: Draft, plan: Plan, offers: [Offer]) -> Bool {
-  draft.suits(plan) and every offer in draft.offers { offers.has(offer) }
-}
-
 // A layout that needs no new board, and has no gap or new flag. This makes every attempt that
 // `best_draft` would make with nothing for sale, so an open store can't hide one that works.
-fn from_pile_alone(plan: Plan, gaps: [Span]) -> Draft? {
-  blank = Draft(plan, [])
+fn from_pile_alone(plan: Plan) -> Draft? {
+  claim if result is some(draft) { draft.suits(plan) and draft.offers.is_empty() }
+
+  (blank, gaps) = (Draft(plan, []), stretches.gaps(plan))
   if blank.woods.sum(wood => wood.length) < gaps.sum(gap => plan.deck.measure(gap)) { return none }
 
   styles = styles_for(blank, gaps)
@@ -73,6 +70,9 @@ fn from_pile_alone(plan: Plan, gaps: [Span]) -> Draft? {
 }
 
 fn best_flawless(blank: Draft, gaps: [Span], styles: [Style]) -> Draft? {
+  proved require can_be_filled(gaps, blank)
+  claim if result is some(draft) { draft.adds_only_in(gaps, blank) }
+
   attempts(blank, gaps, styles)
     .filter(draft => is_flawless(draft, blank, gaps))
     .min_by(draft => cost_of(draft))
@@ -88,16 +88,22 @@ fn styles_for(blank: Draft, gaps: [Span]) -> List<Style> {
 fn fewer(styles: [Style]) -> [Style] { styles[..styles.size.ceil_div(4)] }
 
 fn attempts(blank: Draft, gaps: [Span], styles: [Style]) -> List<Draft> {
+  proved require can_be_filled(gaps, blank)
+  claim every draft in result { draft.adds_only_in(gaps, blank) }
+
   styles.map(style => attempt(blank, gaps, style))
 }
 
-fn attempt(blank: Draft, gaps: [Span], style: Style) -> Draft {
-  proved require every later, gap in gaps {
+spec fn can_be_filled(gaps: [Span], blank: Draft) -> Bool {
+  every later, gap in gaps {
     blank.deck.has(gap)
       and blank.is_bare(gap)
       and every earlier in 0..later { not gaps[earlier].overlaps(gap) }
   }
+}
 
+fn attempt(blank: Draft, gaps: [Span], style: Style) -> Draft {
+  proved require can_be_filled(gaps, blank)
   claim result.adds_only_in(gaps, blank)
 
   var draft = copy blank

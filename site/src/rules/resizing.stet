@@ -136,6 +136,26 @@ pub fn what_became_of(seen: Span, before: Plan, after: Plan) -> Stretch? {
 }
 
 fn starting_at(span: Span, plan: Plan) -> Stretch? {
+  claim if result is some(found) {
+    is_stretch(plan, found) and found.span.row == span.row and found.span.from == span.from
+  }
+
+  claim every wood: WoodId? {
+    if is_stretch(plan, Stretch { span, wood }) { result == Stretch { span, wood } }
+  }
+
   if span.row >= plan.deck.row_count() { return none }
-  stretches.in_row(plan, span.row).first_where(stretch => stretch.span.from == span.from)
+  row = stretches.in_row(plan, span.row)
+
+  // One of them covers the span's first bay, and no two stretches share a bay.
+  prove every wood: WoodId? {
+    if is_stretch(plan, Stretch { span, wood }) { row.has(Stretch { span, wood }) }
+  } by {
+    prove any stretch in row { stretch.span.covers(span.row, span.from) }
+    prove every stretch in row {
+      if stretch.span.covers(span.row, span.from) { stretch == Stretch { span, wood } }
+    }
+  }
+
+  row.first_where(stretch => stretch.span.from == span.from)
 }

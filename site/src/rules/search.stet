@@ -96,7 +96,8 @@ pub fn cover(edit draft: Draft, gap: Span, style: Style) {
     invariant draft.adds_only_in([gap], old draft)
     invariant rest.from == rest.to or draft.is_bare(rest)
 
-    wood = best_pick(draft, one_of_each_length(draft), draft.deck.measure(span), style) else panic("the longest wood will do")
+    wood = best_pick(draft, one_of_each_length(draft), draft.deck.measure(span), style)
+      else panic("the longest wood will do")
     draft.cut(span, wood.pick)
     rest.to = span.from
   }
@@ -145,7 +146,9 @@ fn best_route(draft: Draft, gap: Span, joint_costs: [Int], style: Style) -> Rout
     for to in from + min_bays..=gap.to {
       if 0 < gap.to - to < min_bays { continue }
       length = draft.deck.measure(Span { ..gap, from, to })
-      if not best_by_length.has(length) { best_by_length[length] = best_pick(draft, woods, length, style) }
+      if not best_by_length.has(length) {
+        best_by_length[length] = best_pick(draft, woods, length, style)
+      }
 
       wood = best_by_length[length] else break
       cost = wood.cost + style.piece_cost + joint_costs[to] + routes[to].cost
@@ -158,7 +161,8 @@ fn best_route(draft: Draft, gap: Span, joint_costs: [Int], style: Style) -> Rout
   routes[gap.from]
 }
 
-// Positions in the draft's woods. Wood of one length is all alike, and a large pile has few lengths.
+// Positions in the draft's woods. Wood of one length is all alike, and a large pile has few
+// lengths.
 fn one_of_each_length(draft: Draft) -> List<Size> {
   var lengths = Set<Int>(), positions = List<Size>()
   for position, wood in draft.woods {
