@@ -142,6 +142,14 @@ test "a measurement waits while a piece is pressed, and takes effect if the pres
   expect progress(tab) == "0 of 15" and news(tab) == six_came_up
 }
 
+test "the second half of a double click doesn't tick the piece that has moved under it" {
+  tab = open_tab("/")
+  tab.resize(1280, 2400)
+  tab.type("Deck length", `24' 1"`)
+  tab.double_click("Piece 9 is cut")
+  expect tab.is_visible("Cut piece: Row 3, joists 5 to 15") and progress(tab) == "1 of 15"
+}
+
 test "a measurement that's refused leaves the press to act on the deck as it was" {
   tab = after_typing("Deck length", "61")
   tab.click("Piece 9 is cut")
