@@ -112,7 +112,7 @@ The brief leaves these open.
 
 ### A press straight after typing
 
-- A measurement takes effect at Enter, or when its field is left. If that's by a press, the measurement comes first, and the press then acts on the piece, gap, flag or board that was pressed. If the change took that away, the press does nothing. So does a tick whose piece changed in length or width. They're two steps to undo, and the page still says how many pieces came up.
+- A measurement takes effect at Enter, or when its field is left. If that's by a press, the measurement comes first, and the press then acts on the piece, gap, flag or board that was pressed. If the change took that away, the press does nothing. So does a tick whose piece changed in length or width. They're two steps to undo, and the page still says how many pieces came up. If that press is a double one, its second half doesn't tick a piece that has moved under it.
 - A gap is the same gap if it's between the same joists, or if it ended its row and has only grown or shrunk with the deck. One that has run into the place of a piece that came up is gone.
 - An offcut is the same offcut at a new length, but is gone if its board is whole again. A pick is cut to fit the new deck, and does nothing if it no longer fits.
 

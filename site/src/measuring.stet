@@ -14,11 +14,16 @@ import ./rules/stretches { Stretch }
 import ./selection
 import ./words
 
+const double_press = 500ms
+
 data Entry { measurement: Measurement, typed: Text }
 
 var waiting: Entry? = none
 
 pub live is_waiting = @waiting is not none
+
+// Whether a measurement may have moved the page between the two halves of a double press.
+pub live is_settling = enter.running
 
 pub fn text_of(measurement: Measurement) -> Text {
   if @waiting is some(entry) and entry.measurement == measurement { return entry.typed }
@@ -33,9 +38,11 @@ pub action enter(measurement: Measurement, typed: Text) {
   if not is_pressed("[data-part-of-plan]") { take_effect() }
 
   // A press may end with no click, as when it's dragged away.
+  was_pressed = is_pressed("html")
   while is_pressed("html") { _ = await Window.next_frame() }
   take_effect()
   job.release_news()
+  if was_pressed { await sleep(double_press) }
 }
 
 // A field can be left before any handler has heard of the press, so this asks the browser.
