@@ -143,14 +143,15 @@ The brief leaves these open.
 - Prices are in dollars, from 0.01 to 1,000, and may be typed with a dollar sign. The starting prices are made up.
 - A length that's no longer sold stays on the shopping list and in its total. Its line says so, on screen, on paper and in the copy.
 - New boards never change by themselves. **Buy the cheapest that will do** changes each to the cheapest length for sale that gives all of its pieces, with the saw cuts between them. On a tie a board keeps its length if it can, and otherwise takes the shortest. A length that's no longer sold is replaced even by a dearer one, and stays if nothing for sale will do.
-- Ticking a piece from a board to buy makes that board one on hand, with the same letter and pieces, and unticking leaves it so. If an untick leaves a board with nothing sawn from it, the page names that board under the drawing and in a toast, and says that it counts as on hand and isn't on the shopping list. Undoing the tick puts a new board back on the list. **I bought these** does that for every board to buy, and doesn't start the sawing.
+- Ticking a piece from a board to buy makes that board one on hand, with the same letter and pieces, and unticking leaves it so. **I bought these** does that for every board to buy, and doesn't start the sawing.
+- If an untick leaves a board with nothing sawn from it, the page names that board under the drawing and in a toast, and says that it counts as on hand and isn't on the shopping list. Undoing the tick puts a new board back on the list.
 - If the deck isn't covered, a copied shopping list says so in its last line.
 
 ### Replacing a job
 
 - Start a new job, Load the example and Open a file don't ask first. The browser keeps the job that they replace, with its prices, through reloads and for every tab. Only the latest is kept. A job with no boards, or the example with its plan unchanged, is never kept. A changed example is kept like any other job, so it can push out the one that was kept before.
 - **Job > Bring back the previous job** replaces the current job under the same rule, so two jobs can trade places. If the current one isn't kept, the previous one stays kept too. Undo puts both jobs back where they were. Replacing a job with the very same one changes nothing.
-- A new job and the example leave your prices, and which lengths are sold, alone. Prices go with their job, so a file and the previous job bring their own, and a price that was changed in a job that isn't kept goes with it.
+- A new job and the example leave your prices, and which lengths are sold, alone. Prices go with their job, so a file and the previous job bring their own, and a price that was changed in a job that isn't kept is lost with that job.
 - A save that can't be read isn't offered as a file. At the next change its warning goes, and its text is kept in the browser's storage as `deck-project.unread`, which the page never shows.
 
 ## The code
