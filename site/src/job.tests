@@ -1,5 +1,5 @@
 import test_tabs { css, open_tab, role }
-import ./helpers { news, offcuts }
+import ./helpers { add_boards, news, offcuts, tab_with_new_job, whole_boards }
 
 with test_tabs
 
@@ -19,6 +19,20 @@ test "undo takes back a piece and its offcut, and redo brings back both" {
   tab.click("Redo")
   expect offcuts(tab) == [`10' 7 7/8"`, `6' 7 3/4"`] and tab.count(css(".piece")) == 22
   expect tab.is_disabled("Redo")
+}
+
+test "the last 200 changes can be undone, and no more" {
+  set_time_limit(120s)
+
+  tab = tab_with_new_job()
+  add_boards(tab, 1, "8")
+  tab.click("Add or remove")
+  for _ in 0..201 { tab.click("One more 8' board") }
+  tab.click("Close")
+  expect whole_boards(tab) == ["8' × 202"]
+
+  for _ in 0..200 { tab.click("Undo") }
+  expect whole_boards(tab) == ["8' × 2"] and tab.is_disabled("Undo")
 }
 
 test "two tabs work on one pile, and neither can undo the other's work" {

@@ -1,5 +1,7 @@
 import test_tabs { css, open_tab }
-import ./helpers { add_boards, has_toast, news, offcuts, selected, tab_with_new_job, whole_boards }
+import ./helpers {
+  add_boards, cut_rows, fill_in, has_toast, news, offcuts, selected, tab_with_new_job, whole_boards,
+}
 
 with test_tabs
 
@@ -150,4 +152,24 @@ test "a stub is pointed out, and can be closed by lengthening its neighbor" {
   tab.click("Piece: Row 9, joists 15 to 18")
   tab.click("Move the right end right")
   expect tab.count(css(".stub")) == 0
+}
+
+test "with no wood to spare, Stagger and a piece's end say why no joint can move" {
+  tab = tab_with_new_job()
+  fill_in(tab, "Deck length", "16")
+  add_boards(tab, 4, "8")
+  tab.click("Lengths and prices")
+  for feet in [8, 10, 12, 14, 16, 20] { tab.click("{feet}' boards") }
+  tab.click("Close")
+  for _ in 0..4 { tab.click("Use 8' board") }
+  expect tab.texts(css(".flags span")) == ["Rows 1 and 2: joints line up on joist 7."]
+  laid = cut_rows(tab)
+
+  tab.click("Stagger")
+  expect has_toast(tab, "Neither joint can move clear. Remove a piece, and try again.")
+  for label in ["Piece 1 is cut", "Stagger"] { tab.click(label) }
+  expect has_toast(tab, "#1 is already cut, and the other joint can't move clear.")
+  for label in ["Show piece 3", "Move the right end right"] { tab.click(label) }
+  expect has_toast(tab, "No wood in the pile is long enough for that.")
+  expect cut_rows(tab) == laid
 }

@@ -51,6 +51,28 @@ test "nothing is ticked if the measurement takes the piece up, or changes its si
   expect tab.value("Deck length") == `24' 1"` and news(tab) == six_came_up
 }
 
+test "a measurement and the tick that follows it are two steps to undo" {
+  tab = after_typing("Deck length", `24' 1"`)
+  tab.click("Piece 9 is cut")
+  tab.click("Undo")
+  expect tab.value("Deck length") == `24' 1"` and progress(tab) == "0 of 15"
+  tab.click("Undo")
+  expect tab.value("Deck length") == "24'" and progress(tab) == "0 of 21"
+  expect tab.is_disabled("Undo")
+}
+
+test "Take up and Spoiled act on the cut piece that was selected, after the word of the others" {
+  tab = open_tab("/")
+  for label in ["Piece 9 is cut", "Show piece 9"] { tab.click(label) }
+  tab.type("Deck length", `24' 1"`)
+  (button, outcome) = each(
+    ("Take up", `Took up #9. Mark it I2. It's in the pile, at 13' 4".`),
+    ("Spoiled", `#9 is spoiled, so its 13' 4" is written off.`),
+  )
+  tab.click(button)
+  expect news(tab) == "{six_came_up} {outcome}"
+}
+
 test "a cut's number selects its piece, though the measurement renumbers it" {
   tab = after_typing("Deck length", `24' 1"`)
   tab.click("Show piece 9")

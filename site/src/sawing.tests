@@ -251,6 +251,46 @@ test "a separate offcut can be cut and taken up in its turn, and all of it is ke
   expect numbers(tab) == "#4"
 }
 
+test "a piece that grows can take a separate offcut, and leaves its own board whole" {
+  tab = tab_with_new_job()
+  fill_in(tab, "Deck length", "16")
+  add_boards(tab, 1, "16")
+  add_boards(tab, 2, "8")
+  for label in ["Use 16' board", "Piece 1 is cut"] { tab.click(label) }
+  take_up_piece(tab, 1)
+  for label in ["Use 8' board", "Use 8' board", "Show piece 2", "Move the right end right"] {
+    tab.click(label)
+  }
+
+  expect news(tab)
+    == "Moved a joint in row 1 to joist 8. The piece that grew now comes from offcut A2 (16')."
+  expect cut_rows(tab) == [
+    `#2 | A2 (16') | 9' 4" (112") | 1 | 1 to 8 | 6' 7 7/8" is left over`,
+    `#3 | C (8') | 6' 8" (80") | 1 | 8 to 13 | 1' 3 7/8" is left over`,
+  ]
+
+  expect whole_boards(tab) == ["8' × 1"]
+}
+
+test "Fill the rest uses a separate offcut like a whole board, and goes on with the numbers" {
+  tab = tab_with_new_job()
+  fill_in(tab, "Deck length", "12")
+  fill_in(tab, "Deck width", `1' 4 3/4"`)
+  add_boards(tab, 3, "12")
+  for label in ["Use 12' board", "Piece 1 is cut"] { tab.click(label) }
+  take_up_piece(tab, 1)
+  tab.click("Fill the rest")
+
+  expect cut_rows(tab) == [
+    `#2 | A2 (12') | 12' (144") | 1 | 1 to 10 | Use its full length`,
+    `#3 | B (12') | 12' (144") | 2 | 1 to 10 | Use its full length`,
+    `#4 | C (12') | 12' (144") | 3 | 1 to 10 | Use its full length`,
+  ]
+
+  expect figures(tab)[4..6] == ["0 boards", "$0.00"]
+  expect figures(tab)[8..] == ["0 of 3", "Numbers are fixed"]
+}
+
 test "spoiled wood is written off, and is the only choice for a ripped piece" {
   set_time_limit(120s)
 

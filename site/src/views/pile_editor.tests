@@ -1,5 +1,5 @@
 import test_tabs { css, open_tab, role }
-import /site/src/helpers { whole_boards }
+import /site/src/helpers { add_boards, news, whole_boards }
 
 with test_tabs
 
@@ -49,4 +49,14 @@ test "a half filled form is forgotten" {
   expect tab.is_disabled("Undo")
   tab.click("Add or remove")
   expect tab.value("Board length") == ""
+}
+
+test "a board that's added takes the letter of one that was taken out" {
+  tab = open_tab("/")
+  for label in ["Add or remove", "One fewer 16' board", "Close"] { tab.click(label) }
+  expect news(tab) == "Took 1 × 16' out of the pile."
+
+  add_boards(tab, 1, "9")
+  tab.click("Use 9' board")
+  expect news(tab) == `Laid 5' 4" in row 9. Board H has 3' 7 7/8" left in the pile.`
 }

@@ -1,5 +1,5 @@
 import test_tabs { BrowserTab, css, open_tab }
-import /site/src/helpers { figures, fill_in, news, show_list, tab_with_new_job }
+import /site/src/helpers { figures, fill_in, news, open_file, show_list, tab_with_new_job }
 
 with test_tabs
 
@@ -168,6 +168,27 @@ test "a length that's no longer sold gives way to a dearer one" {
   expect totals(tab) == ["$11.50", "$14.50"]
   tab.click(cheapest_button)
   expect tab.is_visible(`10' deck board, 5 1/2" wide`) and totals(tab) == ["$14.50", "$14.50"]
+}
+
+// Its one piece is 16', from an 18' board to buy, and only 16' boards have a price.
+const job_with_unpriced_board = """
+  \{"plan":\{"deck":\{},"boards":[[0,\{"length":3456,"origin":"to_buy"}]],
+  "pieces":[\{"span":\{"row":0,"from":0,"to":12},"board":0}]},
+  "offers":[\{"length":3072,"price":23.00}]}
+  """
+
+test "a length that has no price is listed with no cost, and gives way to one that's sold" {
+  tab = open_tab("/")
+  open_file(tab, job_with_unpriced_board)
+  show_list(tab, "Shopping list")
+  expect tab.texts(css(".shopping-table tbody td"))[..5]
+    == [`18' deck board, 5 1/2" wide (no longer sold)`, "1", "No price", "", "Mark as A"]
+  expect totals(tab) == ["$0.00", "$23.00"]
+
+  tab.click(cheapest_button)
+  expect tab.texts(css(".shopping-table tbody td"))[..5]
+    == [`16' deck board, 5 1/2" wide`, "1", "$23.00", "$23.00", "Mark as A"]
+  expect totals(tab) == ["$23.00", "$23.00"]
 }
 
 test "boards that have been bought are on hand, with the same letters and pieces" {
