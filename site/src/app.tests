@@ -1,5 +1,5 @@
 import test_tabs { css, open_tab }
-import ./helpers { figures, news, selected }
+import ./helpers { figure, news, selected, show_list }
 
 with test_tabs
 
@@ -17,9 +17,11 @@ test "the figures follow what's laid" {
 
   // Nine of the 26 rows are laid, which is 216 feet, from 220 feet on hand and 20 new. The saw has
   // made eight cuts, and so taken an inch.
-  expect figures(tab)[..2] == ["34%", "408' to go"]
-  expect figures(tab)[2..6] == ["18 boards", "23 not used", "1 board", "$33.00"]
-  expect figures(tab)[6..] == [`23' 11"`, "From 5 boards", "0 of 22", "Numbers may change"]
+  expect figure(tab, "Covered") == ["34%", "408' to go"]
+  expect figure(tab, "From the pile") == ["18 boards", "23 not used"]
+  expect figure(tab, "To buy") == ["1 board", "$33.00"]
+  expect figure(tab, "Offcuts and scraps") == [`23' 11"`, "From 5 boards"]
+  expect figure(tab, "Pieces cut") == ["0 of 22", "Numbers may change"]
 }
 
 test "Fill the rest covers the deck, as one step to undo" {
@@ -27,7 +29,8 @@ test "Fill the rest covers the deck, as one step to undo" {
   tab.click("Stagger")
   tab.click("Fill the rest")
   expect news(tab).ends_with("The deck is covered.") and selected(tab) == "The deck is covered"
-  expect figures(tab)[..4] == ["100%", "Nothing to go", "41 boards", "0 not used"]
+  expect figure(tab, "Covered") == ["100%", "Nothing to go"]
+  expect figure(tab, "From the pile") == ["41 boards", "0 not used"]
   expect tab.count(css(".gap, .flag")) == 0 and tab.is_disabled("Fill the rest")
 
   tab.click("Undo")
@@ -37,7 +40,7 @@ test "Fill the rest covers the deck, as one step to undo" {
 test "the page fits a phone" {
   tab = open_tab("/")
   tab.resize(360, 740)
-  tab.click(css("[role=tab]", text: each("Cut list", "Board by board", "Shopping list")))
+  show_list(tab, each("Cut list", "Board by board", "Shopping list"))
   expect not tab.overflows_horizontally(css("html"))
 }
 

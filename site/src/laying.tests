@@ -1,6 +1,7 @@
 import test_tabs { css, open_tab }
 import ./helpers {
-  add_boards, cut_rows, fill_in, has_toast, news, offcuts, selected, tab_with_new_job, whole_boards,
+  add_boards, cut_rows, fill_in, has_toast, news, offcuts, selected, stop_selling, tab_with_new_job,
+  whole_boards,
 }
 
 with test_tabs
@@ -158,9 +159,7 @@ test "with no wood to spare, Stagger and a piece's end say why no joint can move
   tab = tab_with_new_job()
   fill_in(tab, "Deck length", "16")
   add_boards(tab, 4, "8")
-  tab.click("Lengths and prices")
-  for feet in [8, 10, 12, 14, 16, 20] { tab.click("{feet}' boards") }
-  tab.click("Close")
+  stop_selling(tab)
   for _ in 0..4 { tab.click("Use 8' board") }
   expect tab.texts(css(".flags span")) == ["Rows 1 and 2: joints line up on joist 7."]
   laid = cut_rows(tab)

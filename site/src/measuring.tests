@@ -1,6 +1,8 @@
 import json
-import test_tabs { BrowserTab, css, open_blank_tab, open_tab, wait }
-import ./helpers { cut_rows, has_toast, news, progress, selected, show_list, tab_with_new_job }
+import test_tabs { BrowserTab, css, open_tab, wait }
+import ./helpers {
+  cut_rows, has_toast, news, progress, selected, show_list, tab_on_phone, tab_with_new_job,
+}
 import ./rules/cuts { every_cut }
 import ./rules/deck { Span }
 import ./rules/example
@@ -15,13 +17,7 @@ with test_tabs
 
 // The example, with a measurement typed and the cursor still in its field.
 fn after_typing(field: Str, typed: Str, is_phone: Bool = false) -> BrowserTab {
-  tab = open_blank_tab()
-  if is_phone {
-    tab.add_touch_screen()
-    tab.resize(390, 800)
-  }
-
-  tab.visit("/")
+  tab = if is_phone { tab_on_phone() } else { open_tab("/") }
   tab.type(field, typed)
   tab
 }

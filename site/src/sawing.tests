@@ -1,7 +1,8 @@
-import test_tabs { BrowserTab, css, open_blank_tab, open_tab }
+import test_tabs { BrowserTab, css, open_tab }
 import ./helpers {
-  add_boards, choose_from_job_menu, counting, cut_rows, figures, fill_in, has_toast, news, numbers,
-  offcuts, open_file, progress, selected, show_list, sums, tab_with_new_job, whole_boards,
+  add_boards, choose_from_job_menu, counting, cut_rows, figure, fill_in, has_toast, news, numbers,
+  offcuts, open_file, progress, selected, show_list, sums, tab_on_phone, tab_with_new_job,
+  whole_boards,
 }
 
 with test_tabs
@@ -61,21 +62,22 @@ test "a tick buys its board, and I bought these buys the rest" {
   tab = tab_with_new_job()
   fill_in(tab, "Deck length", `5' 4"`)
   for feet in [20, 16] { tab.click("Buy {feet}' board") }
-  expect figures(tab)[5] == "$56.00"
+  expect figure(tab, "To buy") == ["2 boards", "$56.00"]
   tab.click("Piece 1 is cut")
-  expect news(tab).ends_with("Board A is now on hand.") and figures(tab)[5] == "$23.00"
+  expect news(tab).ends_with("Board A is now on hand.")
+  expect figure(tab, "To buy") == ["1 board", "$23.00"]
   tab.click("Piece 1 is cut")
-  expect figures(tab)[5] == "$23.00"
+  expect figure(tab, "To buy") == ["1 board", "$23.00"]
 
   show_list(tab, "Shopping list")
   tab.click("Buy the cheapest that will do")
-  expect figures(tab)[5] == "$11.50"
+  expect figure(tab, "To buy") == ["1 board", "$11.50"]
   tab.click("I bought these")
-  expect figures(tab)[4..6] == ["0 boards", "$0.00"] and tab.is_disabled("I bought these")
+  expect figure(tab, "To buy") == ["0 boards", "$0.00"] and tab.is_disabled("I bought these")
   show_list(tab, "Cut list")
   expect cut_rows(tab).map(row => Text(row.first_bytes(12))) == ["#1 | A (20')", "#2 | B (8') "]
   tab.click("Undo")
-  expect figures(tab)[5] == "$11.50"
+  expect figure(tab, "To buy") == ["1 board", "$11.50"]
 }
 
 test "a cut piece and its joints stay put, so Stagger moves the other joint" {
@@ -133,10 +135,7 @@ test "other pieces can come up round a cut one" {
 }
 
 test "a finger can tick any cut on a phone, and the CSV and the printout show which" {
-  tab = open_blank_tab()
-  tab.add_touch_screen()
-  tab.resize(390, 800)
-  tab.visit("/")
+  tab = tab_on_phone()
   expect tab.bounding_boxes(css(".cut-table .tick")).all(box => min(box.width, box.height) >= 44.0)
   for number in [2, 3, 21, 21] { tab.tap("Piece {number} is cut") }
   expect not tab.overflows_horizontally(css("html, .cut-table"))
@@ -197,8 +196,9 @@ test "a piece that's taken up stays apart from its board's offcut, and is used l
   expect news(tab) == `Took up #1. Mark it A2. It's in the pile, at 5' 4".`
   expect marked_offcuts(tab) == [`A2: 5' 4"`, `A: 5' 3 3/4"`]
   expect sums(tab) == [`5' 4" + 1/4" saw + 5' 3 3/4" left + 5' 4" left as A2 = 16'`]
-  expect figures(tab)[2..8]
-    == ["1 board", "0 not used", "0 boards", "$0.00", `10' 7 3/4"`, "From 1 board"]
+  expect figure(tab, "From the pile") == ["1 board", "0 not used"]
+  expect figure(tab, "To buy") == ["0 boards", "$0.00"]
+  expect figure(tab, "Offcuts and scraps") == [`10' 7 3/4"`, "From 1 board"]
 
   tab.click("Gap: Row 3, joists 1 to 5")
   expect tab.texts(css(".shelf.offcut .outcome"))[0] == "Fits with no cut"
@@ -287,8 +287,8 @@ test "Fill the rest uses a separate offcut like a whole board, and goes on with 
     `#4 | C (12') | 12' (144") | 3 | 1 to 10 | Use its full length`,
   ]
 
-  expect figures(tab)[4..6] == ["0 boards", "$0.00"]
-  expect figures(tab)[8..] == ["0 of 3", "Numbers are fixed"]
+  expect figure(tab, "To buy") == ["0 boards", "$0.00"]
+  expect figure(tab, "Pieces cut") == ["0 of 3", "Numbers are fixed"]
 }
 
 test "spoiled wood is written off, and is the only choice for a ripped piece" {
@@ -313,7 +313,8 @@ test "spoiled wood is written off, and is the only choice for a ripped piece" {
 
   tab.click("Fill the rest")
   expect cut_rows(tab)[2].starts_with("#4 | D (new 8')") and progress(tab) == "2 of 3"
-  expect figures(tab)[2..6] == ["3 boards", "0 not used", "1 board", "$11.50"]
+  expect figure(tab, "From the pile") == ["3 boards", "0 not used"]
+  expect figure(tab, "To buy") == ["1 board", "$11.50"]
   for _ in 0..2 { tab.click("Undo") }
   expect tab.is_visible("Cut piece: Row 2, joists 1 to 7") and tab.is_checked("Piece 2 is cut")
 }
@@ -347,14 +348,14 @@ const stays_on_hand = "counts as on hand and isn't on the shopping list."
 test "a stray tick and untick says that its board is off the shopping list" {
   tab = tab_with_new_job()
   tab.click("Fill the rest")
-  expect figures(tab)[4..6] == ["52 boards", "$897.00"] and tab.count(css(".flag")) == 0
+  expect figure(tab, "To buy") == ["52 boards", "$897.00"] and tab.count(css(".flag")) == 0
 
   for _ in 0..2 { tab.click("Piece 1 is cut") }
-  expect figures(tab)[4..6] == ["51 boards", "$874.00"]
+  expect figure(tab, "To buy") == ["51 boards", "$874.00"]
   expect news(tab).contains("Board A {stays_on_hand}") and has_toast(tab, "Board A {stays_on_hand}")
 
   for _ in 0..2 { tab.click("Undo") }
-  expect figures(tab)[4..6] == ["52 boards", "$897.00"]
+  expect figure(tab, "To buy") == ["52 boards", "$897.00"]
 }
 
 // Board B gives #2, #3 and #4 in the example, and board A gives only #1.

@@ -1,6 +1,6 @@
 import test_tabs { css, open_tab }
 import /site/src/helpers {
-  add_boards, fill_in, has_toast, news, offcuts, selected, show_list, tab_with_new_job,
+  add_boards, fill_in, has_toast, news, offcuts, open_prices, selected, sums, tab_with_new_job,
   whole_boards,
 }
 import /site/src/rules/deck { Deck }
@@ -146,8 +146,7 @@ test "a piece stays when the overhang shrinks, and is cut shorter" {
 
   fill_in(tab, "End overhang", "0")
   expect tab.is_visible("Piece: Row 1, joists 1 to 12")
-  show_list(tab, "Board by board")
-  expect tab.texts(css(".sum")) == [`14' 8" + 1/8" saw + 1' 3 7/8" left = 16'`]
+  expect sums(tab) == [`14' 8" + 1/8" saw + 1' 3 7/8" left = 16'`]
 }
 
 // With no saw cut, a scrap becomes an offcut, which pushes the store down the panel.
@@ -156,7 +155,7 @@ test "a click isn't lost when the measurement that it leaves moves its button" {
   tab.click("Stagger")
   tab.click("More")
   tab.type("Saw cut", "0")
-  tab.click("Lengths and prices")
+  open_prices(tab)
   expect tab.is_visible("Price for 8'") and offcuts(tab).has(`2' 8"`)
 }
 

@@ -1,7 +1,7 @@
 import test_tabs { BrowserTab, css, open_tab, role }
 import /site/src/helpers {
-  add_boards, choose_from_job_menu, figures, fill_in, has_toast, offcuts, open_file, selected,
-  tab_with_new_job, whole_boards,
+  add_boards, choose_from_job_menu, figure, fill_in, has_toast, offcuts, open_file, open_prices,
+  selected, set_price, stop_selling, tab_with_new_job, whole_boards,
 }
 
 with test_tabs
@@ -10,7 +10,7 @@ test "a new job has no wood, and can be undone" {
   tab = open_tab("/")
   choose_from_job_menu(tab, "Start a new job")
   expect whole_boards(tab).is_empty() and selected(tab) == "Row 1, joists 1 to 19"
-  expect figures(tab)[..2] == ["0%", "624' to go"]
+  expect figure(tab, "Covered") == ["0%", "624' to go"]
   tab.click("Undo")
   expect tab.count(css(".piece")) == 21
 }
@@ -20,7 +20,7 @@ test "removing every piece gives back the pile as it began" {
   tab.click("Buy 20' board")
   choose_from_job_menu(tab, "Remove every piece")
   expect whole_boards(tab) == ["16' × 8", "14' × 5", "12' × 12", "10' × 6", "8' × 10"]
-  expect offcuts(tab).is_empty() and figures(tab)[4] == "0 boards"
+  expect offcuts(tab).is_empty() and figure(tab, "To buy") == ["0 boards", "$0.00"]
   choose_from_job_menu(tab, "Load the example")
   expect tab.count(css(".piece")) == 21
 }
@@ -108,10 +108,8 @@ test "however a job is replaced, it comes back exactly as it was, with its price
   tab.click("Buy 20' board")
   tab.click("Piece: Row 3, joists 1 to 5")
   tab.click("Remove")
-  tab.click("Lengths and prices")
-  fill_in(tab, "Price for 20'", "40")
-  tab.click("10' boards")
-  tab.click("Close")
+  set_price(tab, 20, "40")
+  stop_selling(tab, [10])
   choose_from_job_menu(tab, "Save to a file")
 
   (way, price) =
@@ -122,7 +120,7 @@ test "however a job is replaced, it comes back exactly as it was, with its price
     choose_from_job_menu(tab, way)
   }
 
-  tab.click("Lengths and prices")
+  open_prices(tab)
   expect tab.value("Price for 20'") == price
   fill_in(tab, "Price for 20'", "5")
   tab.reload()
@@ -134,14 +132,12 @@ test "however a job is replaced, it comes back exactly as it was, with its price
 
 test "the example leaves the prices and ticks alone, and so does a price that's refused" {
   tab = tab_with_new_job()
-  tab.click("Lengths and prices")
-  fill_in(tab, "Price for 8'", "$13.75")
-  tab.click("14' boards")
-  tab.click("Close")
+  set_price(tab, 8, "$13.75")
+  stop_selling(tab, [14])
   choose_from_job_menu(tab, "Load the example")
   tab.reload()
 
-  tab.click("Lengths and prices")
+  open_prices(tab)
   expect tab.value("Price for 8'") == "13.75" and not tab.is_checked("14' boards")
   fill_in(tab, "Price for 8'", each("0", "1000.01", "free"))
   expect has_toast(tab, "Give a price from 0.01 to 1,000 dollars.")

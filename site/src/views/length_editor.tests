@@ -1,7 +1,7 @@
-import test_tabs { BrowserTab, css, open_blank_tab, open_tab, role }
+import test_tabs { BrowserTab, css, open_tab, role }
 import /site/src/helpers {
-  choose_from_job_menu, counting, cut_rows, figures, fill_in, has_toast, news, notes, numbers,
-  offcuts, show_list, sums, whole_boards,
+  choose_from_job_menu, counting, cut_rows, figure, fill_in, has_toast, news, notes, numbers,
+  offcuts, show_list, sums, tab_on_phone, whole_boards,
 }
 
 with test_tabs
@@ -70,7 +70,7 @@ test "a board that was used whole gains a leftover, or goes back to the pile" {
   correct(tab, "A", `15' 11"`)
   expect news(tab) == `Board A is now 15' 11". #1 was removed, for lack of wood.`
   expect whole_boards(tab)[..2] == ["16' × 3", `15' 11" × 1`]
-  expect figures(tab)[4..6] == ["0 boards", "$0.00"]
+  expect figure(tab, "To buy") == ["0 boards", "$0.00"]
 }
 
 test "a bad entry is refused with its reason, and neither it nor the same length is a change" {
@@ -110,10 +110,7 @@ test "an entry that's canceled is forgotten" {
 }
 
 test "a board can be corrected once it's bought, with a finger, and the button isn't printed" {
-  tab = open_blank_tab()
-  tab.add_touch_screen()
-  tab.resize(390, 800)
-  tab.visit("/")
+  tab = tab_on_phone()
   choose_from_job_menu(tab, "Start a new job")
   tab.tap("Buy 16' board")
   show_list(tab, "Board by board")
@@ -129,7 +126,8 @@ test "a board can be corrected once it's bought, with a finger, and the button i
   tab.type("True length", `16' 2"`)
   tab.tap("Correct")
   expect tab.texts(css(".sum")) == [`16' + 1/8" saw + 1 7/8" left = 16' 2"`]
-  expect figures(tab)[4..6] == ["0 boards", "$0.00"] and not tab.overflows_horizontally(css("html"))
+  expect figure(tab, "To buy") == ["0 boards", "$0.00"]
+  expect not tab.overflows_horizontally(css("html"))
 
   tab.set_printing(true)
   expect tab.is_visible(css(".sum")) and not tab.is_visible(button)

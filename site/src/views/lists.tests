@@ -1,7 +1,7 @@
 import json
 import test_tabs { BrowserTab, css, open_blank_tab, open_tab }
 import /site/src/helpers {
-  add_boards, cut_rows, fill_in, is_near, notes, selected, tab_with_new_job,
+  add_boards, cut_rows, fill_in, is_near, notes, selected, sums, tab_with_new_job,
 }
 import /site/src/rules/deck { Deck, Span }
 import /site/src/rules/example
@@ -101,10 +101,9 @@ test "the download has every cut" {
 
 test "each board is shown adding up" {
   tab = open_tab("/")
-  tab.click("Board by board")
-  expect tab.count(css(".sum")) == 18
-  expect tab.texts(css(".sum"))[..2]
-    == ["16', used whole", `5' 4" + 5' 4" + 4' + 3/8" saw + 1' 3 5/8" left = 16'`]
+  shown = sums(tab)
+  expect shown.size == 18
+  expect shown[..2] == ["16', used whole", `5' 4" + 5' 4" + 4' + 3/8" saw + 1' 3 5/8" left = 16'`]
 }
 
 test "the lists say when they're empty" {

@@ -1,5 +1,5 @@
 import test_tabs { BrowserTab, open_blank_tab, wait }
-import /site/src/helpers { fill_in, has_toast }
+import /site/src/helpers { fill_in, has_toast, open_prices }
 import /site/src/rules/store { Usd }
 import /site/src/words { dollars }
 
@@ -11,7 +11,7 @@ fn tab_at_prices(language: Str = "en-US") -> BrowserTab {
   tab = open_blank_tab()
   tab.set_language(language)
   tab.visit("/")
-  tab.click("Lengths and prices")
+  open_prices(tab)
   tab
 }
 

@@ -1,5 +1,8 @@
 import test_tabs { BrowserTab, css, open_tab }
-import /site/src/helpers { figures, fill_in, news, open_file, show_list, tab_with_new_job }
+import /site/src/helpers {
+  figure, fill_in, news, open_file, open_prices, set_price, show_list, stop_selling, sums,
+  tab_with_new_job,
+}
 
 with test_tabs
 
@@ -52,16 +55,10 @@ test "the copy for a covered deck has no warning" {
     """
 }
 
-fn toggle_length(tab: BrowserTab, feet: Int) {
-  tab.click("Lengths and prices")
-  tab.click("{feet}' boards")
-  tab.click("Close")
-}
-
 test "a length that's no longer sold is marked on screen, in the copy and on paper" {
   tab = tab_with_new_job()
   tab.click("Buy 20' board")
-  toggle_length(tab, 20)
+  stop_selling(tab, [20])
   show_list(tab, "Shopping list")
   marked = `20' deck board, 5 1/2" wide (no longer sold)`
   expect tab.is_visible(marked) and tab.texts(css(".total")) == ["$33.00"]
@@ -81,28 +78,26 @@ test "a length that's no longer sold is marked on screen, in the copy and on pap
 
 test "the total follows a new price, and ignores one that makes no sense" {
   tab = tab_with_three_to_buy()
-  tab.click("Lengths and prices")
-  fill_in(tab, "Price for 12'", "600.05")
-  fill_in(tab, "Price for 8'", each("0", "free"))
-  tab.click("Close")
+  set_price(tab, 12, "600.05")
+  set_price(tab, 8, each("0", "free"))
   expect tab.texts(css(".total")) == ["$1,211.60"]
 }
 
 test "with nothing for sale, filling the deck uses up the pile and says that gaps are left" {
   tab = open_tab("/")
-  tab.click("Lengths and prices")
-  for feet in [8, 10, 12, 14, 16, 20] { tab.click("{feet}' boards") }
-  tab.click("Close")
+  stop_selling(tab)
   expect tab.is_visible("No length is for sale.")
 
   tab.click("Fill the rest")
   expect news(tab).ends_with("No wood was found for the gaps that are left.")
-  expect figures(tab)[1..6] == ["152' to go", "41 boards", "0 not used", "0 boards", "$0.00"]
+  expect figure(tab, "Covered") == ["75%", "152' to go"]
+  expect figure(tab, "From the pile") == ["41 boards", "0 not used"]
+  expect figure(tab, "To buy") == ["0 boards", "$0.00"]
 }
 
 test "a price isn't lost to a click outside its dialog" {
   tab = tab_with_three_to_buy()
-  tab.click("Lengths and prices")
+  open_prices(tab)
   tab.type("Price for 8'", "10")
   tab.point_at(css("dialog"), -20.0, 20.0)
   tab.pointer_down()
@@ -112,13 +107,6 @@ test "a price isn't lost to a click outside its dialog" {
 
 // The total as it is, and as the button would make it.
 fn totals(tab: BrowserTab) -> List<Text> { tab.texts(css(".total, #cheapest-total strong")) }
-
-fn board_sums(tab: BrowserTab) -> List<Text> {
-  show_list(tab, "Board by board")
-  sums = tab.texts(css(".sum"))
-  show_list(tab, "Shopping list")
-  sums
-}
 
 fn tab_with_one_to_buy(deck_length: Str, feet: Int) -> BrowserTab {
   tab = tab_with_new_job()
@@ -133,18 +121,16 @@ test "a cheaper board is offered, and taking it is one step to undo" {
   expect totals(tab) == ["$33.00", "$11.50"]
   tab.click(cheapest_button)
   expect news(tab) == "Changed the length of 1 board to buy. New boards come to $11.50."
-  expect board_sums(tab) == [`5' 4" + 1/8" saw + 2' 7 7/8" left = 8'`]
+  expect sums(tab) == [`5' 4" + 1/8" saw + 2' 7 7/8" left = 8'`]
   expect totals(tab) == ["$11.50", "$11.50"] and tab.is_disabled(cheapest_button)
 
   tab.click("Undo")
-  expect board_sums(tab) == [`5' 4" + 1/8" saw + 14' 7 7/8" left = 20'`]
+  expect sums(tab) == [`5' 4" + 1/8" saw + 14' 7 7/8" left = 20'`]
 
-  tab.click("Lengths and prices")
-  tab.click("8' boards")
-  for feet in [10, 12] { fill_in(tab, "Price for {feet}'", "$14.50") }
-  tab.click("Close")
+  stop_selling(tab, [8])
+  for feet in [10, 12] { set_price(tab, feet, "$14.50") }
   tab.click(cheapest_button)
-  expect board_sums(tab) == [`5' 4" + 1/8" saw + 4' 7 7/8" left = 10'`]
+  expect sums(tab) == [`5' 4" + 1/8" saw + 4' 7 7/8" left = 10'`]
 }
 
 test "the cheaper board has room for the saw cut between its pieces" {
@@ -158,13 +144,13 @@ test "the cheaper board has room for the saw cut between its pieces" {
   fill_in(tab, "Saw cut", kerf)
   expect totals(tab) == ["$33.00", total]
   tab.click(cheapest_button)
-  expect board_sums(tab) == [sum]
+  expect sums(tab) == [sum]
 }
 
 test "a length that's no longer sold gives way to a dearer one" {
   tab = tab_with_one_to_buy("8", 8)
   expect tab.is_disabled(cheapest_button)
-  toggle_length(tab, 8)
+  stop_selling(tab, [8])
   expect totals(tab) == ["$11.50", "$14.50"]
   tab.click(cheapest_button)
   expect tab.is_visible(`10' deck board, 5 1/2" wide`) and totals(tab) == ["$14.50", "$14.50"]
@@ -196,7 +182,8 @@ test "boards that have been bought are on hand, with the same letters and pieces
   pieces = tab.texts(css(".piece"))
   tab.click("I bought these")
   expect news(tab) == "Put 3 new boards on hand." and tab.is_disabled("I bought these")
-  expect figures(tab)[2..6] == ["21 boards", "23 not used", "0 boards", "$0.00"]
+  expect figure(tab, "From the pile") == ["21 boards", "23 not used"]
+  expect figure(tab, "To buy") == ["0 boards", "$0.00"]
   expect tab.texts(css(".piece.on_hand")) == pieces
 
   tab.click("Undo")
