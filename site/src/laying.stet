@@ -7,8 +7,9 @@ import ./rules/cuts { wood_name }
 import ./rules/deck { Joist, Span }
 import ./rules/joints { Flag }
 import ./rules/lengths { in_feet }
+import ./rules/lumber { WoodId }
 import ./rules/moves { Move }
-import ./rules/plan { Plan, Refusal, WoodId }
+import ./rules/plan { Plan, Refusal }
 import ./rules/planner
 import ./rules/stretches
 import ./selection

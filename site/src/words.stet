@@ -3,7 +3,8 @@ import ./rules/cuts { Cut, wood_name }
 import ./rules/deck { Deck, Span }
 import ./rules/joints { Flag }
 import ./rules/lengths { in_feet, in_inches }
-import ./rules/plan { Board, Plan, Refusal, WoodId, longest_board, shortest_board }
+import ./rules/lumber { Board, WoodId, longest_board, shortest_board }
+import ./rules/plan { Plan, Refusal }
 import ./rules/store { Usd }
 
 pub fn joists(span: Span) -> Text { "{span.from + 1} to {span.to + 1}" }

@@ -1,5 +1,6 @@
 // Changes the boards to buy for the cheapest lengths that will give the same pieces.
-import ./plan { Board, BoardId, BoardLength, Plan, WoodId, keeps_deck_and_pile, wood_used }
+import ./lumber { Board, BoardId, BoardLength, WoodId }
+import ./plan { Plan, keeps_deck_and_pile, wood_used }
 import ./shopping { cents_for, cents_to_pay }
 import ./store { Offer, sells }
 

@@ -1,8 +1,9 @@
 // The wood that could be picked for a stretch, and what would come of each pick.
 import ./deck { Joist, Span }
 import ./joints
+import ./lumber { WoodId }
 import ./pile { pile }
-import ./plan { Plan, Source, WoodId, keeps_cut_pieces, keeps_deck_and_pile }
+import ./plan { Plan, Source, keeps_cut_pieces, keeps_deck_and_pile }
 import ./store { Offer }
 import ./stretches { End, Stretch, cut_back, is_stretch }
 

@@ -1,6 +1,7 @@
 // The cut list, which follows each board through the saw, and accounts for all of its length.
 import ./deck { Deck, Kerf, Span }
-import ./plan { Board, BoardId, Mistake, Piece, Plan, WoodId, wood_in, wood_lost }
+import ./lumber { Board, BoardId, Mistake, WoodId, wood_lost }
+import ./plan { Piece, Plan, wood_in }
 
 part proofs/cuts
 

@@ -2,8 +2,9 @@
 // by the plan's own rules, and the claims here show that those never refuse it.
 import ./deck { Deck, Joist, Span }
 import ./joints
+import ./lumber { WoodId }
 import ./pile { pile }
-import ./plan { Plan, Source, WoodId, wood_in, wood_used }
+import ./plan { Plan, Source, wood_in, wood_used }
 import ./store { Offer }
 
 // A length of wood and the pieces to cut from it. `id` is none if it has to be bought.

@@ -1,7 +1,8 @@
 // The job that a first visit shows: a deck that's partly laid, with one joint to put right.
 import ./deck { Deck, Joist, Span }
 import ./lengths { foot }
-import ./plan { BoardId, Plan, WoodId }
+import ./lumber { BoardId, WoodId }
+import ./plan { Plan }
 import ./project { Project }
 import ./store { usual_offers }
 

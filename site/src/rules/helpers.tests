@@ -1,7 +1,8 @@
 import ./cuts { cut_list }
 import ./deck { Deck, Joist, Row, Span }
 import ./lengths { foot }
-import ./plan { BoardId, Plan, WoodId }
+import ./lumber { BoardId, WoodId }
+import ./plan { Plan }
 
 pub fn span(row: Row, from: Joist, to: Joist) -> Span { Span { row, from, to } }
 

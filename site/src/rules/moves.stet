@@ -1,10 +1,9 @@
 // Moves a joint to another joist, by recutting the pieces that meet there.
 import ./deck { Joist, Row, Span }
 import ./joints { Flag }
+import ./lumber { BoardId, WoodId }
 import ./pile { pile }
-import ./plan {
-  BoardId, Piece, Plan, Refusal, Source, WoodId, keeps_deck_and_pile, wood_in, wood_used,
-}
+import ./plan { Piece, Plan, Refusal, Source, keeps_deck_and_pile, wood_in, wood_used }
 import ./store { Offer }
 import ./stretches
 

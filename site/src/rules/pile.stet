@@ -1,5 +1,6 @@
 // The wood that's left to pick from.
-import ./plan { Board, BoardId, BoardLength, Plan, WoodId, wood_in }
+import ./lumber { Board, BoardId, BoardLength, WoodId }
+import ./plan { Plan, wood_in }
 
 pub data Stock { wood: WoodId, length: Int, is_offcut: Bool }
 

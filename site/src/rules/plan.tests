@@ -1,6 +1,7 @@
 import ./cuts { cut_list, wood_name }
 import ./helpers { numbered_rows, own, plan_with, span }
-import ./lengths { inch }
+import ./lengths { foot, inch }
+import ./lumber { Origin }
 import ./pile { pile }
 import ./shopping
 import ./stretches

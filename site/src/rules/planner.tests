@@ -5,6 +5,7 @@ import ./example
 import ./helpers { own, plan_with, span, with_room }
 import ./joints
 import ./lengths { inch }
+import ./lumber { BoardLength }
 import ./shopping
 import ./store { usual_offers }
 import ./stretches { End, Stretch }
@@ -47,7 +48,7 @@ test "with nothing for sale, the pile goes as far as it can" {
 }
 
 // Five rows are enough for a row to have two neighbors on each side.
-test "any deck is covered, whatever the pile" (deck: Deck, lengths: List<plan.BoardLength>) {
+test "any deck is covered, whatever the pile" (deck: Deck, lengths: List<BoardLength>) {
   set_time_limit(120s)
 
   var start = Plan(with_room(deck, 5))

@@ -1,7 +1,8 @@
 // Changes to the deck's measurements, and what becomes of the pieces that are already laid.
 import ./deck { Deck, Span }
 import ./lengths { Unit, foot, inch }
-import ./plan { Plan, WoodId, keeps_cut_pieces, keeps_sizes }
+import ./lumber { WoodId }
+import ./plan { Plan, keeps_cut_pieces, keeps_sizes }
 import ./stretches { Stretch, is_stretch }
 
 pub table Measurement | label: Str      | unit: Unit | least: Int | most: Int {

@@ -9,9 +9,10 @@ import ./deck { Deck, Span }
 import ./helpers { with_room }
 import ./joints
 import ./lengths { foot }
+import ./lumber { BoardId, BoardLength, WoodId }
 import ./moves
 import ./pile { bundles, pile }
-import ./plan { BoardId, BoardLength, Piece, Plan, WoodId }
+import ./plan { Piece, Plan }
 import ./planner
 import ./project { Project }
 import ./resizing { Measurement, resized }

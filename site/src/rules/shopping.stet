@@ -1,5 +1,6 @@
 // What has to be bought for the pieces that are laid.
-import ./plan { Board, BoardId, BoardLength, Plan }
+import ./lumber { Board, BoardId, BoardLength }
+import ./plan { Plan }
 import ./store { Offer, Usd, sells }
 
 // The new boards of one length. A plan from a file may have a length that the store has no price

@@ -1,7 +1,7 @@
 // What the lumberyard sells.
 import unicode
 import ./lengths { foot }
-import ./plan { BoardLength }
+import ./lumber { BoardLength }
 
 pub type Usd = Decimal(2)
 pub type Price = Usd where 0 < it <= 1000

@@ -1,6 +1,7 @@
 // A row is a run of stretches, each of which is either one piece or a gap that's still bare.
 import ./deck { Deck, Joist, Row, Span }
-import ./plan { Piece, Plan, WoodId }
+import ./lumber { WoodId }
+import ./plan { Piece, Plan }
 
 // `wood` is what the piece is cut from, and none for a gap.
 pub data Stretch { span: Span, wood: WoodId? }

@@ -2,7 +2,7 @@
 import /site/src/job
 import /site/src/rules/cuts { SawnBoard, board_name, wood_name }
 import /site/src/rules/lengths { in_feet }
-import /site/src/rules/plan { WoodId }
+import /site/src/rules/lumber { WoodId }
 import /site/src/words
 import ./length_editor { LengthEditor }
 

@@ -4,10 +4,10 @@ import /site/src/job
 import /site/src/measuring
 import /site/src/keys
 import /site/src/rules/cuts { Cut, wood_name }
-import /site/src/rules/plan { Origin, WoodId }
 import /site/src/rules/deck { Span }
 import /site/src/rules/joints { Flag }
 import /site/src/rules/lengths { in_feet }
+import /site/src/rules/lumber { Origin, WoodId }
 import /site/src/selection
 import /site/src/words
 import ./scale { Area, Scale, drawing_width, footer }

@@ -6,7 +6,7 @@ import /site/src/job
 import /site/src/measuring
 import /site/src/rules/cuts { SawnBoard, board_name }
 import /site/src/rules/lengths { in_feet }
-import /site/src/rules/plan { BoardLength }
+import /site/src/rules/lumber { BoardLength }
 import /site/src/words
 
 pub view LengthEditor(sawn: SawnBoard) {

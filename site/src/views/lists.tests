@@ -6,7 +6,8 @@ import /site/src/helpers {
 import /site/src/rules/deck { Deck, Span }
 import /site/src/rules/example
 import /site/src/rules/lengths { foot, inch, parse }
-import /site/src/rules/plan { Plan, WoodId }
+import /site/src/rules/lumber { WoodId }
+import /site/src/rules/plan { Plan }
 import /site/src/rules/project { Project }
 
 with test_tabs

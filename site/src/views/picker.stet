@@ -5,7 +5,7 @@ import /site/src/laying
 import /site/src/rules/choices { Choice, Kind, Outcome }
 import /site/src/rules/cuts { wood_name }
 import /site/src/rules/lengths { in_feet }
-import /site/src/rules/plan { Origin }
+import /site/src/rules/lumber { Origin }
 import /site/src/selection
 import ./pile_editor { PileEditor }
 import ./price_editor { PriceEditor }

@@ -3,8 +3,8 @@ import icons { Icon }
 import widgets/dialog
 import /site/src/job
 import /site/src/rules/lengths { in_feet }
+import /site/src/rules/lumber { BoardLength }
 import /site/src/rules/pile { Bundle }
-import /site/src/rules/plan { BoardLength }
 import /site/src/words
 
 // This keeps a slip of the finger from making the page crawl.

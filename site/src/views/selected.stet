@@ -6,7 +6,7 @@ import /site/src/measuring
 import /site/src/rules/cuts { Cut, wood_name }
 import /site/src/rules/deck { Span }
 import /site/src/rules/lengths { in_feet }
-import /site/src/rules/plan { WoodId }
+import /site/src/rules/lumber { WoodId }
 import /site/src/rules/stretches { End }
 import /site/src/sawing
 import /site/src/selection
