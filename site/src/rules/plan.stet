@@ -151,8 +151,7 @@ pub fn Plan.leftover(self, wood: WoodId) -> Int {
   claim result == wood_in(self, :pile(wood))
 
   board = @boards.get(wood.board) else return 0
-  used = @pieces.sum(it => if it.is_from(wood) { @deck.measure(it.span) + @deck.kerf } else { 0 })
-  max(0, board.room(wood.part, @deck.kerf) - used)
+  max(0, board.room(wood.part, @deck.kerf) - add_up_wood(@deck, @pieces, wood))
 }
 
 pub fn Plan.length_of(self, source: Source) -> Int {
@@ -162,6 +161,13 @@ pub fn Plan.length_of(self, source: Source) -> Int {
     :pile(wood) => @leftover(wood)
     :store(length) => length
   }
+}
+
+// The code's side of `wood_used`. They're kept apart, so that one slip can't change both.
+fn add_up_wood(deck: Deck, pieces: [Piece], wood: WoodId) -> Int {
+  claim result == wood_used(deck, pieces, wood)
+
+  pieces.sum(piece => if piece.is_from(wood) { deck.measure(piece.span) + deck.kerf } else { 0 })
 }
 
 // What the claims are written in

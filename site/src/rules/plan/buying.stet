@@ -5,9 +5,7 @@ part of plan
 pub fn Plan.wood_needed(self, id: BoardId) -> Int {
   claim result == wood_used(@deck, @pieces, WoodId { board: id }) - @deck.kerf
 
-  wood = WoodId { board: id }
-  @pieces.sum(it => if it.is_from(wood) { @deck.measure(it.span) + @deck.kerf } else { 0 })
-    - @deck.kerf
+  add_up_wood(@deck, @pieces, WoodId { board: id }) - @deck.kerf
 }
 
 // Buys another length in place of a new board, to give the same pieces under the same letter.

@@ -114,11 +114,8 @@ fn Plan.wood_sawn(self, id: BoardId) -> Int {
       + @boards[id].length
       - @room(WoodId { board: id })
 
-  (wood, board) = (WoodId { board: id }, @boards[id])
-  cut = @pieces.sum(it => {
-    if it.is_ticked and it.is_from(wood) { @deck.measure(it.span) + @deck.kerf } else { 0 }
-  })
-
+  board = @boards[id]
+  cut = add_up_wood(@deck, @pieces.filter(piece => piece.is_ticked), WoodId { board: id })
   cut + wood_lost(board.taken_up, 0, @deck.kerf) + wood_lost(board.spoiled, 0, @deck.kerf)
 }
 

@@ -90,25 +90,13 @@ pub fn Plan.take_up(edit self, span: Span) -> ignorable WoodId {
   position = @find_cut(span)
   if @deck.is_ripped(span.row) { fail Refusal.ripped }
 
-  spec before = self
-  piece = @pieces.remove(position)
-  @boards[piece.board].taken_up.push(Mistake { part: piece.part, length: @deck.measure(span) })
+  id = @pieces[position].board
+  record_mistake(edit @pieces, position, edit @boards[id].taken_up, @deck)
 
-  // Its wood loses as much room as it no longer needs, so the offcut is the same.
-  spec (was, now) = (before.boards[piece.board], @boards[piece.board])
-  prove every wood: WoodId {
-    wood_used(@deck, before.pieces, wood) - wood_used(@deck, @pieces, wood)
-      == if wood == piece.wood() { @deck.measure(span) + @deck.kerf } else { 0 }
-  }
-
-  prove every part in 0..=was.taken_up.size {
-    was.room(part, @deck.kerf) - now.room(part, @deck.kerf)
-      == if part == piece.part { @deck.measure(span) + @deck.kerf } else { 0 }
-  }
-
-  prove now.room(now.taken_up.size, @deck.kerf) == @deck.measure(span)
-  prove wood_used(@deck, @pieces, WoodId { board: piece.board, part: now.taken_up.size }) == 0
-  WoodId { board: piece.board, part: @boards[piece.board].taken_up.size }
+  offcut = WoodId { board: id, part: @boards[id].taken_up.size }
+  prove @boards[id].room(offcut.part, @deck.kerf) == @deck.measure(span)
+  prove wood_used(@deck, @pieces, offcut) == 0
+  offcut
 }
 
 // Writes off a cut piece's wood.
@@ -126,21 +114,35 @@ pub fn Plan.spoil(edit self, span: Span) {
   }
 
   position = @find_cut(span)
-  spec before = self
-  piece = @pieces.remove(position)
-  @boards[piece.board].spoiled.push(Mistake { part: piece.part, length: @deck.measure(span) })
+  id = @pieces[position].board
+  record_mistake(edit @pieces, position, edit @boards[id].spoiled, @deck)
+}
+
+// Moves a piece off the deck, and into one of its board's two lists of mistakes. The plan's claims
+// don't hold until both are done, so this is given just those fields.
+fn record_mistake(
+  edit pieces: List<Piece>,
+  position: Size,
+  edit mistakes: List<Mistake>,
+  deck: Deck,
+) {
+  proved require position < pieces.size
+  spec piece = (old pieces)[position]
+  spec length = deck.measure(piece.span) + deck.kerf
 
   // Its wood loses as much room as it no longer needs, so the offcut is the same.
-  spec (was, now) = (before.boards[piece.board], @boards[piece.board])
-  prove every wood: WoodId {
-    wood_used(@deck, before.pieces, wood) - wood_used(@deck, @pieces, wood)
-      == if wood == piece.wood() { @deck.measure(span) + @deck.kerf } else { 0 }
+  claim every wood: WoodId {
+    wood_used(deck, old pieces, wood) - wood_used(deck, pieces, wood)
+      == if wood == piece.wood() { length } else { 0 }
   }
 
-  prove every part in 0..=was.taken_up.size {
-    was.room(part, @deck.kerf) - now.room(part, @deck.kerf)
-      == if part == piece.part { @deck.measure(span) + @deck.kerf } else { 0 }
+  claim every part: Size {
+    wood_lost(mistakes, part, deck.kerf) - wood_lost(old mistakes, part, deck.kerf)
+      == if part == piece.part { length } else { 0 }
   }
+
+  removed = pieces.remove(position)
+  mistakes.push(Mistake { part: removed.part, length: deck.measure(removed.span) })
 }
 
 fn Plan.find_cut(self, span: Span) -> Size {
