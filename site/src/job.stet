@@ -39,7 +39,8 @@ pub live can_redo = @history.can_redo()
 pub live plan = @project.plan
 pub live offers = @project.offers
 pub live deck = @plan.deck
-pub live sawn_boards = cuts.cut_list(@plan)
+pub live accounts = cuts.cut_list(@plan)
+pub live boards_in_use = @accounts.filter(account => account.is_in_use())
 pub live stock = pile(@plan)
 pub live gaps = stretches.gaps(@plan)
 pub live bare_length = @gaps.sum(gap => @deck.measure(gap))
@@ -48,7 +49,7 @@ pub live shopping_list = shopping.list(@plan, @offers)
 pub live total_cost = shopping.total(@shopping_list)
 
 pub fn cut_at(span: Span) -> Cut? {
-  @sawn_boards.flat_map(sawn => sawn.cuts()).first_where(cut => cut.span == span)
+  @accounts.flat_map(account => account.cuts()).first_where(cut => cut.span == span)
 }
 
 fn both_jobs() -> Jobs { Jobs { current: @project, previous: @previous } }

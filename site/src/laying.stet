@@ -103,7 +103,7 @@ fn whats_left(plan: Plan, wood: WoodId) -> Text {
   name = "{if wood.part == 0 { "Board" } else { "Offcut" }} {wood_name(wood)}"
   leftover = plan.leftover(wood)
   if not plan.boards.has(wood.board) { return "{name} is off the shopping list." }
-  if not plan.is_cut(wood.board) { return "{name} is whole again." }
+  if not plan.is_in_use(wood.board) { return "{name} is whole again." }
   if leftover == 0 { return "{name} is used up." }
   "{name} has {in_feet(leftover)} left in the pile."
 }

@@ -60,5 +60,5 @@ test "every piece keeps its number and letter, and a second time changes nothing
 }
 
 fn labels(plan: Plan) -> List<(BoardId, Int, Span)> {
-  cut_list(plan).flat_map(sawn => sawn.cuts().map(cut => (sawn.id, cut.number, cut.span)))
+  cut_list(plan).flat_map(account => account.cuts().map(cut => (account.id, cut.number, cut.span)))
 }

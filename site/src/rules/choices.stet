@@ -119,7 +119,7 @@ pub fn renewed(seen: Choice, plan: Plan, listed: [Choice]) -> Choice? {
       and now.length == plan.length_of(seen.source)
   }
 
-  if seen.source is :pile(wood) and plan.is_cut(wood.board) != (seen.kind == :offcut) {
+  if seen.source is :pile(wood) and plan.is_in_use(wood.board) != (seen.kind == :offcut) {
     return none
   }
 

@@ -5,54 +5,56 @@ import ./plan { Piece, Plan, wood_in }
 
 part proofs/cuts
 
-// One piece, and the wood that the saw takes as it's cut off.
+// A line of the cut list, ticked or not: one piece, and the wood that the saw takes with it.
 pub data Cut { number: Int, span: Span, length: Int, sawdust: Int, is_ticked: Bool = false }
 
 // A board's own wood, or one of its separate offcuts. `spent` is what the saw took for the pieces
 // that have since been taken up or spoiled.
-pub data SawnPart { wood: WoodId, cuts: List<Cut>, spent: Int, leftover: Int }
+pub data PartAccount { wood: WoodId, cuts: List<Cut>, spent: Int, leftover: Int }
 
-pub fn SawnPart.sawdust(self) -> Int { @cuts.sum(cut => cut.sawdust) + @spent }
+pub fn PartAccount.sawdust(self) -> Int { @cuts.sum(cut => cut.sawdust) + @spent }
 
 // A part's pieces, saw cuts and leftover.
-spec fn accounted_for(part: SawnPart) -> Int {
+spec fn accounted_for(part: PartAccount) -> Int {
   part.cuts.sum(cut => cut.length) + part.cuts.sum(cut => cut.sawdust) + part.spent + part.leftover
 }
 
-spec fn has_nothing_negative(part: SawnPart) -> Bool {
+spec fn has_nothing_negative(part: PartAccount) -> Bool {
   part.leftover >= 0
     and part.spent >= 0
     and every cut in part.cuts { cut.length > 0 and cut.sawdust >= 0 }
 }
 
-pub type SawnBoard {
+// Where all of a board goes, whether it's whole, planned for or sawn.
+pub type BoardAccount {
   pub readonly id: BoardId,
   pub readonly board: Board,
-  pub readonly parts: List<SawnPart>,
+  pub readonly parts: List<PartAccount>,
 }
   // Pieces, saw cuts, spoiled wood and all the leftovers add up exactly to the board, and none of
   // them is negative.
   claim @parts.sum(accounted_for) + @board.spoiled.sum(mistake => mistake.length) == @board.length
   claim every part in @parts { has_nothing_negative(part) }
 
-pub fn SawnBoard.cuts(self) -> List<Cut> { @parts.flat_map(part => part.cuts) }
+pub fn BoardAccount.cuts(self) -> List<Cut> { @parts.flat_map(part => part.cuts) }
 
-pub fn SawnBoard.sawdust(self) -> Int { @parts.sum(part => part.sawdust()) }
+pub fn BoardAccount.sawdust(self) -> Int { @parts.sum(part => part.sawdust()) }
 
-pub fn SawnBoard.leftover(self) -> Int { @parts.sum(part => part.leftover) }
+pub fn BoardAccount.leftover(self) -> Int { @parts.sum(part => part.leftover) }
 
-pub fn SawnBoard.is_in_use(self) -> Bool { @board.has_mistakes() or not @cuts().is_empty() }
+// The same question as `Plan.is_in_use`, without a search of every piece.
+pub fn BoardAccount.is_in_use(self) -> Bool { @board.has_mistakes() or not @cuts().is_empty() }
 
-// Whether `sawn` is a true account of one of the plan's boards.
-spec fn follows(sawn: SawnBoard, plan: Plan) -> Bool {
-  plan.boards.get(sawn.id) == sawn.board
-    and sawn.parts.size == sawn.board.taken_up.size + 1
-    and every at, part in sawn.parts {
-      part.wood == WoodId { board: sawn.id, part: at } and part_follows(part, plan)
+// Whether it's a true account of one of the plan's boards.
+spec fn follows(account: BoardAccount, plan: Plan) -> Bool {
+  plan.boards.get(account.id) == account.board
+    and account.parts.size == account.board.taken_up.size + 1
+    and every at, part in account.parts {
+      part.wood == WoodId { board: account.id, part: at } and part_follows(part, plan)
     }
 }
 
-spec fn part_follows(part: SawnPart, plan: Plan) -> Bool {
+spec fn part_follows(part: PartAccount, plan: Plan) -> Bool {
   pieces = plan.pieces.filter(piece => piece.is_from(part.wood))
   with_no_blade = plan.boards[part.wood.board].room(part.wood.part, 0)
 
@@ -85,18 +87,18 @@ pub spec fn counts_up_from(first: Int, cuts: [Cut]) -> Bool {
   every at, cut in cuts { cut.number == first + at }
 }
 
-pub spec fn all_cuts(boards: [SawnBoard]) -> [Cut] {
-  boards.flat_map(sawn => sawn.parts.flat_map(part => part.cuts))
+pub spec fn all_cuts(boards: [BoardAccount]) -> [Cut] {
+  boards.flat_map(account => account.parts.flat_map(part => part.cuts))
 }
 
-fn saw(plan: Plan, id: BoardId, first_number: Int) -> SawnBoard {
+fn account_for_board(plan: Plan, id: BoardId, first_number: Int) -> BoardAccount {
   require plan.boards.has(id)
   claim result.id == id and follows(result, plan)
   claim plan.is_sawing() or counts_up_from(first_number, result.parts.flat_map(part => part.cuts))
 
   // A board only has a second part once sawing has started, when `first_number` isn't used.
   board = plan.boards[id]
-  var parts = List<SawnPart>()
+  var parts = List<PartAccount>()
   for part in 0..=board.taken_up.size {
     invariant parts.size == part and parts.sum(accounted_for) == room_before(board, part)
     invariant every at, done in parts {
@@ -107,15 +109,15 @@ fn saw(plan: Plan, id: BoardId, first_number: Int) -> SawnBoard {
     }
 
     proof one_more_part(board, part)
-    parts.push(saw_part(plan, WoodId { board: id, part }, first_number))
+    parts.push(account_for_part(plan, WoodId { board: id, part }, first_number))
   }
 
   proof all_parts(board)
   prove plan.is_sawing() or (parts.size == 1 and parts.flat_map(part => part.cuts) == parts[0].cuts)
-  SawnBoard { id, board, parts }
+  BoardAccount { id, board, parts }
 }
 
-fn saw_part(plan: Plan, wood: WoodId, first_number: Int) -> SawnPart {
+fn account_for_part(plan: Plan, wood: WoodId, first_number: Int) -> PartAccount {
   proved require plan.boards.has(wood.board) and plan.boards[wood.board].has_part(wood.part)
   claim result.wood == wood and part_follows(result, plan) and has_nothing_negative(result)
   claim plan.is_sawing() or counts_up_from(first_number, result.cuts)
@@ -128,18 +130,18 @@ fn saw_part(plan: Plan, wood: WoodId, first_number: Int) -> SawnPart {
   proof saw_cuts_are_lost_too(board.spoiled, wood.part, plan.deck.kerf)
   room = max(0, board.room(wood.part, plan.deck.kerf))
   pieces = plan.pieces.filter(piece => piece.is_from(wood))
-  (cuts, leftover) = cut_off(plan.deck, pieces, room, first_number)
-  SawnPart { wood, cuts, spent: board.room(wood.part, 0) - room, leftover }
+  (cuts, leftover) = list_cuts(plan.deck, pieces, room, first_number)
+  PartAccount { wood, cuts, spent: board.room(wood.part, 0) - room, leftover }
 }
 
-spec fn wood_for(deck: Deck, pieces: [Piece]) -> Int {
+spec fn length_with_saw_cuts(deck: Deck, pieces: [Piece]) -> Int {
   pieces.sum(piece => deck.measure(piece.span) + deck.kerf)
 }
 
-// Cuts the pieces from one length of wood in turn, and returns the cuts and what's left.
-fn cut_off(deck: Deck, pieces: [Piece], whole: Int, first_number: Int) -> (List<Cut>, Int) {
+// The cuts that would take the pieces from one length of wood in turn, and what would be left.
+fn list_cuts(deck: Deck, pieces: [Piece], whole: Int, first_number: Int) -> (List<Cut>, Int) {
   proved require every piece in pieces { deck.measure(piece.span) > 0 }
-  proved require wood_for(deck, pieces) <= whole + deck.kerf
+  proved require length_with_saw_cuts(deck, pieces) <= whole + deck.kerf
   proved require whole >= 0
   claim lists(result.0, pieces, deck)
   claim every cut in result.0 { cut.length > 0 and cut.sawdust >= 0 }
@@ -147,12 +149,12 @@ fn cut_off(deck: Deck, pieces: [Piece], whole: Int, first_number: Int) -> (List<
   claim if pieces.all(piece => piece.number == 0) { counts_up_from(first_number, result.0) }
   claim takes_full_kerfs(result.0, result.1, deck.kerf)
   claim result.0.sum(cut => cut.length) + result.0.sum(cut => cut.sawdust) + result.1 == whole
-  claim result.1 == max(0, whole - wood_for(deck, pieces))
+  claim result.1 == max(0, whole - length_with_saw_cuts(deck, pieces))
 
   var cuts = List<Cut>(), leftover: Int = whole
   for at, piece in pieces {
     invariant cuts.sum(cut => cut.length) + cuts.sum(cut => cut.sawdust) + leftover == whole
-    invariant leftover == max(0, whole - wood_for(deck, pieces[..at]))
+    invariant leftover == max(0, whole - length_with_saw_cuts(deck, pieces[..at]))
 
     length = deck.measure(piece.span)
     sawdust = min(deck.kerf, leftover - length)
@@ -164,22 +166,22 @@ fn cut_off(deck: Deck, pieces: [Piece], whole: Int, first_number: Int) -> (List<
   (cuts, leftover)
 }
 
-// Every board, cut or not, in order. Until sawing starts, the cuts are numbered from 1, a board at
+// Every board, used or not, in order. Until sawing starts, the cuts are numbered from 1, a board at
 // a time, so that each board goes on the saw once.
-pub fn cut_list(plan: Plan) -> List<SawnBoard> {
-  claim is_permutation(result.map(sawn => sawn.id), plan.boards.keys())
-  claim every sawn in result { follows(sawn, plan) }
+pub fn cut_list(plan: Plan) -> List<BoardAccount> {
+  claim is_permutation(result.map(account => account.id), plan.boards.keys())
+  claim every account in result { follows(account, plan) }
 
   // No number is repeated or skipped.
   claim plan.is_sawing() or counts_up_from(1, all_cuts(result))
 
-  var boards = List<SawnBoard>(), next_number = 1
+  var boards = List<BoardAccount>(), next_number = 1
   for id in plan.boards.keys().sorted() {
     invariant next_number == all_cuts(boards).size + 1
 
-    sawn = saw(plan, id, next_number)
-    next_number += sawn.cuts().size
-    boards.push(sawn)
+    account = account_for_board(plan, id, next_number)
+    next_number += account.cuts().size
+    boards.push(account)
   }
 
   boards
@@ -193,11 +195,11 @@ pub fn every_cut(plan: Plan) -> List<Cut> {
 
   boards = cut_list(plan)
   prove every piece in plan.pieces { all_cuts(boards).any(cut => cut.span == piece.span) } by {
-    prove any sawn in boards { sawn.id == piece.board }
+    prove any account in boards { account.id == piece.board }
     is_listed(piece, plan, boards)
   }
 
-  boards.flat_map(sawn => sawn.cuts())
+  boards.flat_map(account => account.cuts())
 }
 
 pub fn number_for(span: Span, cuts: [Cut]) -> Size {

@@ -8,8 +8,8 @@ test "cuts are numbered a board at a time" {
   plan.lay(span(2, 0, 3), :pile(own(0)))
 
   boards = cut_list(plan)
-  expect boards.map(sawn => sawn.leftover()) == [4 * foot - 4, 10 * foot, 0]
-  expect boards.flat_map(sawn => sawn.cuts()) == [
+  expect boards.map(account => account.leftover()) == [4 * foot - 4, 10 * foot, 0]
+  expect boards.flat_map(account => account.cuts()) == [
     Cut { number: 1, span: span(1, 0, 6), length: 8 * foot, sawdust: 2 },
     Cut { number: 2, span: span(2, 0, 3), length: 4 * foot, sawdust: 2 },
     Cut { number: 3, span: span(0, 0, 9), length: 12 * foot, sawdust: 0 },
@@ -19,8 +19,8 @@ test "cuts are numbered a board at a time" {
 test "a cut that's nearer the end than the blade is wide takes just what's there" {
   var plan = plan_with([])
   plan.lay(span(0, 0, 6), :store(8 * foot + 1))
-  sawn = cut_list(plan)[0]
-  expect sawn.cuts()[0].sawdust == 1 and sawn.leftover() == 0
+  account = cut_list(plan)[0]
+  expect account.cuts()[0].sawdust == 1 and account.leftover() == 0
 }
 
 test "a mistake's saw cut stays spent, unless the board ran out first" {
@@ -30,8 +30,8 @@ test "a mistake's saw cut stays spent, unless the board ran out first" {
   plan.tick(span(0, 0, 6))
   offcut = plan.take_up(span(0, 0, 6))
   expect cut_list(plan)[0].parts == [
-    SawnPart { wood: own(0), cuts: [], spent, leftover: length - 8 * foot - spent },
-    SawnPart { wood: offcut, cuts: [], spent: 0, leftover: 8 * foot },
+    PartAccount { wood: own(0), cuts: [], spent, leftover: length - 8 * foot - spent },
+    PartAccount { wood: offcut, cuts: [], spent: 0, leftover: 8 * foot },
   ]
 }
 

@@ -9,11 +9,13 @@ const end_clearance = joist_thickness + joist_thickness / 2
 
 pub type Joist = Int where 0 <= it <= 90
 pub type Row = Int where 0 <= it <= 160
+
+// The width of a saw cut.
 pub type Kerf = Int where 0 <= it <= inch / 2
 
 // The boards run along the deck's length, and cross the joists. `overhang` is how far they reach
-// past the frame at each end, and `kerf` is the width of a saw cut. `stagger` is how many bays have
-// to lie between two joints in neighboring rows.
+// past the frame at each end. `stagger` is how many bays have to lie between two joints in
+// neighboring rows.
 pub data Deck {
   length: Int where 4 * foot <= it <= 60 * foot = 24 * foot,
   width: Int where foot <= it <= 40 * foot = 12 * foot,
@@ -21,7 +23,8 @@ pub data Deck {
   overhang: Int where 0 <= it <= 4 * inch = 0,
   board_width: Int where 3 * inch <= it <= 12 * inch = 11 * inch / 2,
   gap: Int where 0 <= it <= inch = inch / 8,
-  kerf: Int where 0 <= it <= inch / 2 = inch / 8,
+  // Saved decks have this as an Int, and the check on saved types won't take a plain `Kerf` for it.
+  kerf: Int where Kerf.of(it) is not none = inch / 8,
   min_joists: Int where 2 <= it <= 6 = 3,
   stagger: Int where 1 <= it <= 3 = 2,
 }

@@ -26,7 +26,7 @@ pub type Draft {
     every earlier in 0..later { are_separate(@woods[earlier], @woods[later]) }
   }
 
-spec fn wood_for(deck: Deck, spans: [Span]) -> Int {
+spec fn length_with_saw_cuts(deck: Deck, spans: [Span]) -> Int {
   spans.sum(span => deck.measure(span) + deck.kerf)
 }
 
@@ -38,7 +38,7 @@ spec fn can_all_be_laid(spans: [Span], deck: Deck) -> Bool {
 
 spec fn holds_its_pieces(wood: Wood, deck: Deck) -> Bool {
   can_all_be_laid(wood.spans, deck)
-    and wood.used == wood_for(deck, wood.spans)
+    and wood.used == length_with_saw_cuts(deck, wood.spans)
     and wood.used <= wood.length + deck.kerf
 }
 
@@ -85,7 +85,7 @@ pub spec fn Draft.adds_only_in(self, areas: [Span], earlier: Draft) -> Bool {
 // Either a position in the draft's `woods`, or a board to buy.
 pub type Pick = have(Size) | buy(Offer)
 
-pub spec fn Draft.can_cut(self, length: Int, pick: Pick) -> Bool {
+pub spec fn Draft.can_give(self, length: Int, pick: Pick) -> Bool {
   match pick {
     :have(position) =>
       position < @woods.size and length <= max(0, @woods[position].length - @woods[position].used)
@@ -106,8 +106,8 @@ pub fn Draft.new(plan: Plan, offers: [Offer]) -> Draft {
   }
 }
 
-pub fn Draft.cut(edit self, span: Span, pick: Pick) {
-  proved require @deck.allows(span) and @is_bare(span) and @can_cut(@deck.measure(span), pick)
+pub fn Draft.add_piece(edit self, span: Span, pick: Pick) {
+  proved require @deck.allows(span) and @is_bare(span) and @can_give(@deck.measure(span), pick)
   claim @adds_only_in([span], old self)
 
   position = match pick {
@@ -192,22 +192,22 @@ pub fn Draft.lay_on(self, edit plan: Plan) {
   }
 }
 
-// Cuts the first piece from `wood`, and each of the others from the offcut before it.
+// Lays the first piece from `wood`, and each of the others from the offcut before it.
 fn lay_all(edit plan: Plan, spans: [Span], wood: Source) {
   proved require can_all_be_laid(spans, plan.deck) and every span in spans { plan.is_bare(span) }
-  proved require wood_for(plan.deck, spans) <= wood_in(plan, wood) + plan.deck.kerf
+  proved require length_with_saw_cuts(plan.deck, spans) <= wood_in(plan, wood) + plan.deck.kerf
   claim succeeds
-  claim only_cuts(wood, spans, old plan, plan)
+  claim only_lays(wood, spans, old plan, plan)
 
   var source = wood
   for at, span in spans {
-    invariant only_cuts(wood, spans[..at], old plan, plan)
-    invariant wood_for(plan.deck, spans[at..]) <= wood_in(plan, source) + plan.deck.kerf
+    invariant only_lays(wood, spans[..at], old plan, plan)
+    invariant length_with_saw_cuts(plan.deck, spans[at..]) <= wood_in(plan, source) + plan.deck.kerf
     invariant source == wood or (source is :pile(id) and not (old plan.boards).has(id.board))
 
-    prove wood_for(plan.deck, spans[at + 1..]) >= 0
-    prove wood_for(plan.deck, spans[at..])
-      == plan.deck.measure(span) + plan.deck.kerf + wood_for(plan.deck, spans[at + 1..])
+    prove length_with_saw_cuts(plan.deck, spans[at + 1..]) >= 0
+    prove length_with_saw_cuts(plan.deck, spans[at..])
+      == plan.deck.measure(span) + plan.deck.kerf + length_with_saw_cuts(plan.deck, spans[at + 1..])
     spec before = plan
     used = plan.lay(span, source)
     prove every id: WoodId {
@@ -219,7 +219,7 @@ fn lay_all(edit plan: Plan, spans: [Span], wood: Source) {
   }
 }
 
-spec fn only_cuts(wood: Source, spans: [Span], before: Plan, after: Plan) -> Bool {
+spec fn only_lays(wood: Source, spans: [Span], before: Plan, after: Plan) -> Bool {
   after.deck == before.deck
     and before.pieces.is_prefix_of(after.pieces)
     and (every piece in after.pieces { before.pieces.has(piece) or spans.has(piece.span) })

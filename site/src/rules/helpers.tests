@@ -27,5 +27,5 @@ pub fn plan_with(feet: [Int], deck: Deck = Deck {}) -> Plan {
 
 // Each cut's number and row, in the cut list's order.
 pub fn numbered_rows(plan: Plan) -> List<(Int, Int)> {
-  cut_list(plan).flat_map(sawn => sawn.cuts().map(cut => (cut.number, Int(cut.span.row))))
+  cut_list(plan).flat_map(account => account.cuts().map(cut => (cut.number, Int(cut.span.row))))
 }

@@ -1,4 +1,4 @@
-// Moves a joint to another joist, by recutting the pieces that meet there.
+// Moves a joint to another joist, by changing the spans of the pieces that meet there.
 import ./deck { Joist, Row, Span }
 import ./joints { Flag }
 import ./lumber { BoardId, WoodId }
@@ -48,12 +48,12 @@ spec fn buys_only_from(offers: [Offer], plan: Plan, move: Move) -> Bool {
 }
 
 // The piece's own wood has enough to spare, or other wood in the pile would give all of it.
-spec fn has_wood_for(plan: Plan, piece: Piece, recut: Span) -> Bool {
-  growth = plan.deck.measure(recut) - plan.deck.measure(piece.span)
+spec fn has_wood_for(plan: Plan, piece: Piece, new_span: Span) -> Bool {
+  growth = plan.deck.measure(new_span) - plan.deck.measure(piece.span)
 
   wood_used(plan.deck, plan.pieces, piece.wood()) + growth
       <= plan.room(piece.wood()) + plan.deck.kerf
-    or any id: WoodId { wood_in(plan, :pile(id)) >= plan.deck.measure(recut) }
+    or any id: WoodId { wood_in(plan, :pile(id)) >= plan.deck.measure(new_span) }
 }
 
 // The pieces that meet at the joint aren't cut, would still be allowed, run into no other, and have
@@ -117,7 +117,7 @@ pub fn move_joint(plan: Plan, row: Row, joist: Joist, to: Joist, offers: [Offer]
   // One piece has to shrink before there's room for the other to grow.
   var move = Move { plan, row, to }
   if shrinking is some(span) {
-    move.plan = move.plan.recut(span, with_end_moved(span, joist, to))
+    move.plan = move.plan.with_new_span(span, with_end_moved(span, joist, to))
   }
 
   prove keeps_deck_and_pile(plan, move.plan)
@@ -191,15 +191,15 @@ fn Move.lengthen(edit self, span: Span, longer: Span, offers: [Offer]) {
     }
   }
 
-  @plan = @plan.recut(span, longer) catch :too_short {
+  @plan = @plan.with_new_span(span, longer) catch :too_short {
     // Its own wood has run out, so if there's any for it, that's other wood.
-    source = wood_for(@plan, @plan.deck.measure(longer), offers) else fail Refusal.too_short
+    source = find_wood(@plan, @plan.deck.measure(longer), offers) else fail Refusal.too_short
     @new_wood = @plan.swap(span, longer, source)
     return
   }
 }
 
-fn wood_for(plan: Plan, length: Int, offers: [Offer]) -> Source? {
+fn find_wood(plan: Plan, length: Int, offers: [Offer]) -> Source? {
   claim if result is some(source) { plan.length_of(source) >= length }
   claim if result is some(:store(bought)) { store.sells(offers, bought) }
   claim if result is none and length > 0 {

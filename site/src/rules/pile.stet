@@ -19,13 +19,13 @@ pub fn pile(plan: Plan) -> List<Stock> {
 
   claim result.all_distinct(stock => stock.wood)
   claim every stock in result { stock.length == plan.leftover(stock.wood) }
-  claim every stock in result { stock.is_offcut == plan.is_cut(stock.wood.board) }
+  claim every stock in result { stock.is_offcut == plan.is_in_use(stock.wood.board) }
 
   var found = List<Stock>()
   for wood in every_wood(plan) {
     length = plan.leftover(wood)
     if length > 0 {
-      found.push(Stock { wood, length, is_offcut: plan.is_cut(wood.board) })
+      found.push(Stock { wood, length, is_offcut: plan.is_in_use(wood.board) })
     }
   }
 
@@ -59,12 +59,13 @@ spec fn has_wood(plan: Plan, wood: WoodId) -> Bool {
   plan.boards.has(wood.board) and plan.boards[wood.board].has_part(wood.part)
 }
 
-// The boards on hand of one length, and those of them that nothing is cut from.
+// The boards on hand of one length, and those of them that aren't in use.
 pub data Bundle { length: BoardLength, count: Int = 0, unused: List<BoardId> = [] }
 
 spec fn lists_whole_boards(bundle: Bundle, plan: Plan) -> Bool {
   every id in bundle.unused {
-    plan.boards.get(id) == Board { length: bundle.length, origin: :on_hand } and not plan.is_cut(id)
+    plan.boards.get(id) == Board { length: bundle.length, origin: :on_hand }
+      and not plan.is_in_use(id)
   }
 }
 
@@ -81,7 +82,7 @@ pub fn bundles(plan: Plan) -> List<Bundle> {
     if board.origin == :to_buy { continue }
     edit bundle = by_length.get_or_insert(board.length, Bundle { length: board.length })
     bundle.count += 1
-    if not plan.is_cut(id) { bundle.unused.push(id) }
+    if not plan.is_in_use(id) { bundle.unused.push(id) }
   }
 
   by_length.values().sorted_by(bundle => -bundle.length)

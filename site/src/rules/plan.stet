@@ -130,7 +130,7 @@ fn has_sawn_wood(boards: Map<BoardId, Board>, pieces: [Piece]) -> Bool {
 }
 
 // Whether a board is no longer whole, or won't be once its pieces are cut.
-pub fn Plan.is_cut(self, id: BoardId) -> Bool {
+pub fn Plan.is_in_use(self, id: BoardId) -> Bool {
   @pieces.any(piece => piece.board == id)
     or (@boards.get(id) is some(board) and board.has_mistakes())
 }
@@ -145,7 +145,7 @@ pub fn Plan.is_bare(self, span: Span) -> Bool {
   not @pieces.any(piece => piece.span.overlaps(span))
 }
 
-// The length of some wood's offcut, or of the wood itself if nothing is cut from it.
+// The length of some wood's offcut, or of the wood itself if it's all still there.
 pub fn Plan.leftover(self, wood: WoodId) -> Int {
   claim never panics
   claim result == wood_in(self, :pile(wood))

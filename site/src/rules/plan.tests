@@ -54,7 +54,7 @@ test "a new board is bought for as long as any piece needs it" {
   expect plan.boards.is_empty()
 }
 
-test "a board can't be discarded once it's cut" {
+test "a board can't be discarded once it's in use" {
   var plan = plan_with([16, 12])
   plan.lay(span(0, 0, 6), :pile(own(0)))
   expect plan.discard_board(0) fails :in_use
@@ -85,7 +85,7 @@ test "while a piece is ticked, no number changes or comes back" {
   plan.lay(span(3, 0, 3), :pile(own(0)))
   expect numbered_rows(plan) == [(1, 1), (4, 3), (2, 0)]
 
-  plan = plan.recut(span(1, 0, 3), span(1, 0, 4))
+  plan = plan.with_new_span(span(1, 0, 3), span(1, 0, 4))
   expect numbered_rows(plan) == [(1, 1), (4, 3), (2, 0)]
   plan.swap(span(1, 0, 4), span(1, 0, 4), :pile(own(1)))
   plan.lay(span(4, 0, 3), :pile(own(0)))
@@ -101,7 +101,7 @@ test "a cut piece can't be removed, swapped or recut" {
   plan.tick(cut)
   expect plan.remove(cut) fails :already_cut(3)
   expect plan.swap(cut, cut, :pile(own(0))) fails :already_cut(3)
-  expect plan.recut(cut, span(2, 0, 2)) fails :already_cut(3)
+  expect plan.with_new_span(cut, span(2, 0, 2)) fails :already_cut(3)
 }
 
 test "ticking a piece buys its board, and no other" {
@@ -227,7 +227,7 @@ test "whatever is laid and removed, the deck, the sawdust and the pile hold all 
     take_step(edit plan, step) catch _ { continue }
 
     laid = plan.pieces.sum(piece => (piece.span.to - piece.span.from) * 16 * inch)
-    sawdust = cut_list(plan).sum(sawn => sawn.cuts().sum(cut => cut.sawdust))
+    sawdust = cut_list(plan).sum(account => account.cuts().sum(cut => cut.sawdust))
     in_pile = pile(plan).sum(stock => stock.length)
     bought = shopping.list(plan, []).sum(line => line.length * line.boards.size)
     expect laid + sawdust + in_pile == 24 * foot + bought

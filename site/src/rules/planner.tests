@@ -110,7 +110,7 @@ test "a board on hand isn't laid so as to leave a gap that nothing for sale can 
   // Pieces of 6 to 8 feet can cover 20 feet, but not the 10 feet that the whole board would leave.
   deck = Deck { length: 20 * foot, width: foot, spacing: 24 * inch, min_joists: 4 }
   plan = filled(plan_with([10], deck), usual_offers()[..1])
-  expect stretches.gaps(plan).is_empty() and plan.is_cut(0)
+  expect stretches.gaps(plan).is_empty() and plan.is_in_use(0)
 }
 
 type FewBays = Int where 0 <= it <= 3

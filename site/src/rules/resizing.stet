@@ -52,7 +52,7 @@ pub fn Measurement.set(self, deck: Deck, value: Int) -> Deck? {
 
 // Pieces that aren't cut may have come up, along with the boards that were bought for them, but
 // nothing else differs.
-spec fn only_takes_up(before: Plan, after: Plan) -> Bool {
+spec fn only_removes(before: Plan, after: Plan) -> Bool {
   (every piece in after.pieces { before.pieces.has(piece) })
     and keeps_cut_pieces(before, after)
     and after.last_number == before.last_number
@@ -66,7 +66,7 @@ pub fn resized(plan: Plan, deck: Deck) -> Plan {
   proved require deck.has_room()
   claim plan.is_sawing() or succeeds
   claim if succeeds {
-    result.deck == deck and only_takes_up(plan, result) and keeps_sizes(plan, deck)
+    result.deck == deck and only_removes(plan, result) and keeps_sizes(plan, deck)
   }
 
   // Every gap that's left can be covered.
@@ -89,10 +89,10 @@ pub fn resized(plan: Plan, deck: Deck) -> Plan {
   without_stubs(moved)
 }
 
-// A gap that's too short for any piece is opened up, by taking up the pieces beside it.
+// A gap that's too short for any piece is opened up, by removing the pieces beside it.
 fn without_stubs(plan: Plan) -> Plan {
   claim plan.is_sawing() or succeeds
-  claim if succeeds { result.deck == plan.deck and only_takes_up(plan, result) }
+  claim if succeeds { result.deck == plan.deck and only_removes(plan, result) }
   claim if succeeds {
     every gap: Span {
       if stretches.is_gap(result, gap) { plan.deck.allows(gap) }

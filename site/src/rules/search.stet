@@ -60,11 +60,11 @@ data Route { cost: Int = 0, first: Step? = none }
 spec fn can_start(route: Route, draft: Draft, row: Row, from: Joist, end: Joist) -> Bool {
   if route.first is some(step) {
     from + draft.deck.min_joists - 1 <= step.to <= end
-      and draft.can_cut(draft.deck.measure(Span { row, from, to: step.to }), step.pick)
+      and draft.can_give(draft.deck.measure(Span { row, from, to: step.to }), step.pick)
   }
 }
 
-// A route may count on the same wood twice, so only its first piece is cut before looking again.
+// A route may count on the same wood twice, so only its first piece is added before looking again.
 pub fn cover(edit draft: Draft, gap: Span, style: Style) {
   proved require draft.deck.has(gap) and draft.is_bare(gap)
   claim draft.adds_only_in([gap], old draft)
@@ -86,7 +86,7 @@ pub fn cover(edit draft: Draft, gap: Span, style: Style) {
     invariant draft.adds_only_in([gap], old draft)
     invariant rest.from == rest.to or draft.is_bare(rest)
 
-    draft.cut(Span { ..rest, to: step.to }, step.pick)
+    draft.add_piece(Span { ..rest, to: step.to }, step.pick)
     rest.from = step.to
   }
 
@@ -98,7 +98,7 @@ pub fn cover(edit draft: Draft, gap: Span, style: Style) {
 
     wood = best_pick(draft, one_of_each_length(draft), draft.deck.measure(span), style)
       else panic("the longest wood will do")
-    draft.cut(span, wood.pick)
+    draft.add_piece(span, wood.pick)
     rest.to = span.from
   }
 }
@@ -139,7 +139,7 @@ fn best_route(draft: Draft, gap: Span, joint_costs: [Int], style: Style) -> Rout
     invariant routes.size == gap.to + 1
       and every joist, route in routes { can_start(route, draft, gap.row, joist, gap.to) }
     invariant every wanted, best in best_by_length {
-      if best is some(found) { draft.can_cut(wanted, found.pick) }
+      if best is some(found) { draft.can_give(wanted, found.pick) }
     }
 
     routes[from].cost = (gap.to - from) * bare_bay_cost
@@ -175,7 +175,7 @@ fn one_of_each_length(draft: Draft) -> List<Size> {
 }
 
 fn best_pick(draft: Draft, woods: [Size], length: Int, style: Style) -> Priced? {
-  claim if result is some(found) { draft.can_cut(length, found.pick) }
+  claim if result is some(found) { draft.can_give(length, found.pick) }
 
   var best: Priced? = none
   for position in woods {

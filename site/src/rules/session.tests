@@ -108,7 +108,7 @@ data Cut { span: Span, wood: WoodId, number: Int, length: Int, width: Int }
 fn Site.is_sawing(self) -> Bool { not @cut.is_empty() or not @mistakes.is_empty() }
 
 fn numbers(plan: Plan) -> Map<Span, Int> {
-  Map.of(cut_list(plan).flat_map(sawn => sawn.cuts()), cut => (cut.span, cut.number))
+  Map.of(cut_list(plan).flat_map(account => account.cuts()), cut => (cut.span, cut.number))
 }
 
 fn as_cut(piece: Piece, plan: Plan) -> Cut {
@@ -335,7 +335,7 @@ fn expect_true_numbers(before: Plan, after: Plan, edit site: Site) {
     site.highest_number += added.size
   }
 
-  for part in cut_list(after).flat_map(sawn => sawn.parts) {
+  for part in cut_list(after).flat_map(account => account.parts) {
     expect part.cuts == part.cuts.sorted_by(cut => cut.number)
   }
 }
@@ -362,7 +362,7 @@ fn expect_wood_to_add_up(plan: Plan, site: Site, offers: [Offer]) {
 
   laid = plan.pieces.sum(piece => length_of(piece.span, plan.deck))
   bought = shopping.list(plan, offers).sum(line => line.length * line.boards.size)
-  sawdust = cut_list(plan).sum(sawn => sawn.sawdust())
+  sawdust = cut_list(plan).sum(account => account.sawdust())
   expect laid + sawdust + site.spoiled + pile(plan).sum(stock => stock.length)
     == site.on_hand.sum() + bought
 }

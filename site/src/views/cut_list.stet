@@ -6,7 +6,7 @@ import icons { Icon }
 import extra/data_table { column }
 import /site/src/job
 import /site/src/measuring
-import /site/src/rules/cuts { Cut, SawnBoard, SawnPart }
+import /site/src/rules/cuts { Cut, BoardAccount, PartAccount }
 import /site/src/rules/deck { Span }
 import /site/src/rules/lengths { in_feet, in_inches }
 import /site/src/selection
@@ -16,8 +16,8 @@ import ./tick { Tick }
 data CutRow { number: Int, board: Text, length: Int, row: Int, cut: Cut, note: Text }
 pub CutRow is fields.Fields
 
-live rows = job.sawn_boards.flat_map(sawn => {
-  sawn.parts.flat_map(part => part.cuts.map(cut => row_for(sawn, part, cut)))
+live rows = job.accounts.flat_map(account => {
+  account.parts.flat_map(part => part.cuts.map(cut => row_for(account, part, cut)))
 })
 
 live tick_column = column("tick", "Cut", sortable: false, width: 48, has_data: false)
@@ -31,10 +31,10 @@ live columns = [
   column("note", "Note", sortable: false),
 ]
 
-fn row_for(sawn: SawnBoard, part: SawnPart, cut: Cut) -> CutRow {
+fn row_for(account: BoardAccount, part: PartAccount, cut: Cut) -> CutRow {
   CutRow {
     number: cut.number,
-    board: words.named_wood(part.wood, sawn.board),
+    board: words.named_wood(part.wood, account.board),
     length: cut.length,
     row: cut.span.row + 1,
     cut,
@@ -47,7 +47,7 @@ fn rip_note(span: Span) -> Text {
   "Rip to {in_inches(job.deck.row_width(span.row))} wide."
 }
 
-fn what_comes_next(part: SawnPart, cut: Cut) -> Text {
+fn what_comes_next(part: PartAccount, cut: Cut) -> Text {
   next = part.cuts.first_where(other => other.number > cut.number and not other.is_ticked)
   if next is some(other) { return "Cut #{other.number} from the offcut" }
 

@@ -43,10 +43,10 @@ pub view Drawing() {
         {words.caption(job.deck)}
       </text>
       for gap in job.gaps key gap { <Gap span={gap}/> }
-      for sawn in job.sawn_boards key sawn.id {
-        for part in sawn.parts key part.wood {
+      for account in job.accounts key account.id {
+        for part in account.parts key part.wood {
           for cut in part.cuts key cut.span {
-            <LaidPiece origin={sawn.board.origin} wood={part.wood} cut={cut}/>
+            <LaidPiece origin={account.board.origin} wood={part.wood} cut={cut}/>
           }
         }
       }

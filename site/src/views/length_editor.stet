@@ -4,17 +4,17 @@ import widgets/dialog
 import widgets/toasts
 import /site/src/job
 import /site/src/measuring
-import /site/src/rules/cuts { SawnBoard, board_name }
+import /site/src/rules/cuts { BoardAccount, board_name }
 import /site/src/rules/lengths { in_feet }
 import /site/src/rules/lumber { BoardLength }
 import /site/src/words
 
-pub view LengthEditor(sawn: SawnBoard) {
+pub view LengthEditor(account: BoardAccount) {
   var is_open = false
 
   <button
     class="link small screen-only"
-    aria-label="Correct its length, board {board_name(sawn.id)}"
+    aria-label="Correct its length, board {board_name(account.id)}"
     data-part-of-plan=""
     on.click={
       measuring.take_effect()
@@ -23,19 +23,21 @@ pub view LengthEditor(sawn: SawnBoard) {
   >
     "Correct its length"
   </button>
-  if @is_open { <LengthDialog sawn={sawn} on.close={@is_open = false}/> }
+  if @is_open {
+    <LengthDialog account={account} on.close={@is_open = false}/>
+  }
 }
 
-view LengthDialog(sawn: SawnBoard, on.close) {
-  var typed = in_feet(sawn.board.length)
+view LengthDialog(account: BoardAccount, on.close) {
+  var typed = in_feet(account.board.length)
   var problem: Text? = none
 
   fn submit() {
-    @problem = correct_typed(sawn, @typed)
+    @problem = correct_typed(account, @typed)
     if @problem is none { on.close() }
   }
 
-  title = "Correct board {board_name(sawn.id)}"
+  title = "Correct board {board_name(account.id)}"
 
   <dialog.Dialog aria-label={title} on.close={on.close()}>
     <form class="stack" on.submit={submit()}>
@@ -63,21 +65,21 @@ fn select_all() {
 }
 
 // Returns what's wrong with the entry, if anything is.
-fn correct_typed(sawn: SawnBoard, typed: Str) -> Text? {
+fn correct_typed(account: BoardAccount, typed: Str) -> Text? {
   parsed = lengths.parse(typed, :feet) else return words.not_a_length(typed)
   length = BoardLength.of(parsed) else return words.board_range()
-  if length == sawn.board.length { return none }
+  if length == account.board.length { return none }
 
   var changed = copy job.plan
-  removed = changed.correct_length(sawn.id, length) catch refusal {
-    cut = sawn.parts[0].cuts.filter(it => it.is_ticked)
+  removed = changed.correct_length(account.id, length) catch refusal {
+    cut = account.parts[0].cuts.filter(it => it.is_ticked)
     reason = words.explain(refusal, job.deck)
     return if cut.is_empty() { reason } else { "{reason} That includes {words.numbers(cut)}." }
   }
 
-  var news = "Board {board_name(sawn.id)} is now {in_feet(length)}."
+  var news = "Board {board_name(account.id)} is now {in_feet(length)}."
   if not removed.is_empty() {
-    lost = sawn.cuts().filter(cut => removed.any(piece => piece.span == cut.span))
+    lost = account.cuts().filter(cut => removed.any(piece => piece.span == cut.span))
     verb = if lost.size == 1 { "was" } else { "were" }
     news += " {words.numbers(lost)} {verb} removed, for lack of wood."
 

@@ -4,7 +4,7 @@ import /site/src/rules/lengths { in_feet }
 import /site/src/words
 
 pub view Summary() {
-  in_use = job.sawn_boards.filter(sawn => sawn.is_in_use())
+  in_use = job.boards_in_use
   whole_deck = job.deck.row_count() * job.deck.row_length()
   to_buy = job.shopping_list.sum(line => line.boards.size)
 
@@ -19,7 +19,7 @@ pub view Summary() {
     <div>
       <dt><span class="swatch on_hand"></span>"From the pile"</dt>
       <dd>{(in_use.size - to_buy).with_noun("board", "boards")}</dd>
-      <dd>"{job.sawn_boards.size - in_use.size} not used"</dd>
+      <dd>"{job.accounts.size - in_use.size} not used"</dd>
     </div>
     <div>
       <dt><span class="swatch to_buy"></span>"To buy"</dt>
@@ -28,8 +28,8 @@ pub view Summary() {
     </div>
     <div>
       <dt>"Offcuts and scraps"</dt>
-      <dd>{in_feet(in_use.sum(sawn => sawn.leftover()))}</dd>
-      <dd>"From {in_use.count(sawn => sawn.leftover() > 0).with_noun("board", "boards")}"</dd>
+      <dd>{in_feet(in_use.sum(account => account.leftover()))}</dd>
+      <dd>"From {in_use.count(account => account.leftover() > 0).with_noun("board", "boards")}"</dd>
     </div>
     <div>
       <dt>"Pieces cut"</dt>

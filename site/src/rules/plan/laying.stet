@@ -124,7 +124,7 @@ pub fn Plan.swap(edit self, span: Span, new_span: Span, source: Source) -> ignor
 }
 
 // The plan with one piece made longer or shorter, and still cut from the same board.
-pub fn Plan.recut(self, span: Span, new_span: Span) -> Plan {
+pub fn Plan.with_new_span(self, span: Span, new_span: Span) -> Plan {
   claim succeeds == any piece in @pieces {
     piece.span == span
       and not piece.is_ticked

@@ -23,13 +23,13 @@ fn Plan.unused_id(self) -> BoardId {
 }
 
 pub fn Plan.discard_board(edit self, id: BoardId) {
-  claim fails == old @is_cut(id) and @pieces == old @pieces
+  claim fails == old @is_in_use(id) and @pieces == old @pieces
   claim if fails { identical(self, old self) } else { not @boards.has(id) }
   claim every other: BoardId {
     other == id or @boards.get(other) == (old @boards).get(other)
   }
 
-  if @is_cut(id) { fail Refusal.in_use }
+  if @is_in_use(id) { fail Refusal.in_use }
   _ = @boards.swap_remove(id)
 }
 
@@ -37,7 +37,7 @@ pub fn Plan.discard_board(edit self, id: BoardId) {
 // which are removed. It's refused if more than that length has been sawn from the board.
 pub fn Plan.correct_length(edit self, id: BoardId, length: BoardLength) -> ignorable List<Piece> {
   spec own = WoodId { board: id }
-  claim succeeds == old (@boards.get(id)?.origin == :on_hand and @has_room_for_cut(own, length))
+  claim succeeds == old (@boards.get(id)?.origin == :on_hand and @has_room_for_sawn(own, length))
   claim if fails { identical(self, old self) }
 
   // Its length changes, and nothing else about it or any other board.
@@ -120,7 +120,7 @@ fn Plan.wood_sawn(self, id: BoardId) -> Int {
 }
 
 // Whether a board would have the wood for its cut pieces and its mistakes, if it were this long.
-spec fn Plan.has_room_for_cut(self, wood: WoodId, length: BoardLength) -> Bool {
+spec fn Plan.has_room_for_sawn(self, wood: WoodId, length: BoardLength) -> Bool {
   wood_used(@deck, @pieces.filter(piece => piece.is_ticked), wood)
     <= Board { ..@boards[wood.board], length }.room(wood.part, @deck.kerf) + @deck.kerf
 }

@@ -87,7 +87,7 @@ pub fn Plan.take_up(edit self, span: Span) -> ignorable WoodId {
       and wood_in(self, :pile(result)) == @deck.measure(span)
   }
 
-  position = @find_cut(span)
+  position = @find_cut_piece(span)
   if @deck.is_ripped(span.row) { fail Refusal.ripped }
 
   id = @pieces[position].board
@@ -113,7 +113,7 @@ pub fn Plan.spoil(edit self, span: Span) {
     }
   }
 
-  position = @find_cut(span)
+  position = @find_cut_piece(span)
   id = @pieces[position].board
   record_mistake(edit @pieces, position, edit @boards[id].spoiled, @deck)
 }
@@ -145,7 +145,7 @@ fn record_mistake(
   mistakes.push(Mistake { part: removed.part, length: deck.measure(removed.span) })
 }
 
-fn Plan.find_cut(self, span: Span) -> Size {
+fn Plan.find_cut_piece(self, span: Span) -> Size {
   @pieces.find_where(piece => piece.span == span and piece.is_ticked) else fail Refusal.not_cut
 }
 

@@ -50,17 +50,17 @@ proof fn saw_cuts_are_lost_too(mistakes: [Mistake], part: Size, kerf: Kerf) {
   }
 }
 
-proof fn is_listed(piece: Piece, plan: Plan, boards: [SawnBoard]) {
-  require plan.pieces.has(piece) and any sawn in boards { sawn.id == piece.board }
-  require every sawn in boards { follows(sawn, plan) }
+proof fn is_listed(piece: Piece, plan: Plan, boards: [BoardAccount]) {
+  require plan.pieces.has(piece) and any account in boards { account.id == piece.board }
+  require every account in boards { follows(account, plan) }
   claim all_cuts(boards).any(cut => cut.span == piece.span)
 
-  sawn = boards.first_where(it => it.id == piece.board) else return
-  part = sawn.parts[piece.part]
+  account = boards.first_where(it => it.id == piece.board) else return
+  part = account.parts[piece.part]
   pieces = plan.pieces.filter(it => it.is_from(part.wood))
   prove pieces.has(piece)
   at = pieces.find(piece) else return
   cut = part.cuts[at]
-  prove cut.span == piece.span and sawn.parts.flat_map(it => it.cuts).has(cut)
+  prove cut.span == piece.span and account.parts.flat_map(it => it.cuts).has(cut)
   prove all_cuts(boards).has(cut)
 }
