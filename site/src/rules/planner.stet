@@ -1,10 +1,21 @@
 // Fills a plan's gaps, by drafting many layouts in different styles and laying the best of them.
+//
+// A layout is flawless if it has no gap and no new flag. There are three stages, and a later one is
+// only tried if there's no flawless layout yet:
+//
+// 1. The pile alone, row by row and then every other row first. It's the whole search when nothing
+//    is for sale, so nothing is bought for a deck that would be flawless without the store.
+// 2. The pile and the store, with one cautious attempt more if all the others leave a gap.
+// 3. On a bare deck, two kinds of row by turns, if new boards can make such a pattern.
+//
+// If none is flawless, the layout that costs least in stage 2 is laid, or in stage 1 if nothing is
+// for sale. search.stet makes one attempt at one gap, and pattern.stet finds the two kinds of row.
 import ./deck { Span }
 import ./draft { Draft, Wood, only_adds }
 import ./lengths { foot }
 import ./pattern
-import ./plan { Plan, keeps_deck_and_pile }
-import ./search { Style }
+import ./plan { Plan }
+import ./search { Style, Tactic }
 import ./store { Offer }
 import ./stretches
 
@@ -13,16 +24,15 @@ const most_attempts = 120
 // A larger job gets fewer attempts, so that none keeps the page busy for long.
 const work_limit = 6_000_000
 
+// Roughly, as when a 14' board covers ten bays of 16".
+const bays_per_board = 10
+
 // Each piece is another joint to cut and fasten, which is worth this much wood to avoid.
 const piece_cost = foot
 
 // The same plan always gets the same answer.
 pub fn filled(plan: Plan, offers: [Offer]) -> Plan {
   claim succeeds
-
-  // What was laid before stays as it was.
-  claim if succeeds { plan.pieces.is_prefix_of(result.pieces) }
-  claim if succeeds { keeps_deck_and_pile(plan, result) }
   claim if succeeds { only_adds(plan, result, offers) }
 
   var finished = copy plan
@@ -30,105 +40,142 @@ pub fn filled(plan: Plan, offers: [Offer]) -> Plan {
   finished
 }
 
+// The stages
+
 fn best_draft(plan: Plan, offers: [Offer]) -> Draft {
   claim result.suits(plan) and every offer in result.offers { offers.has(offer) }
 
-  if from_pile_alone(plan) is some(draft) { return draft }
-
-  (blank, gaps) = (Draft(plan, offers), stretches.gaps(plan))
-  styles = styles_for(blank, gaps)
-  var drafts = attempts(blank, gaps, styles)
-
-  // Each of those may have counted on a board twice, and been left with a gap that nothing fits.
-  if not blank.offers.is_empty() and drafts.all(draft => not covers(draft, gaps)) {
-    drafts.push(attempt(blank, gaps, Style { ..Style(0), is_cautious: true }))
+  pile_alone = Setup(plan, [])
+  is_store_closed = not offers.any(offer => offer.is_sold)
+  if is_store_closed or pile_alone.has_enough_wood() {
+    draft = from_pile(pile_alone)
+    if is_store_closed or pile_alone.is_flawless(draft) { return draft }
   }
 
-  prove every draft in drafts { draft.suits(plan) } by { still_suits(draft, blank, gaps, plan) }
-  best = drafts.min_by(draft => cost_of(draft)) else panic("there's at least one attempt")
-  if is_flawless(best, blank, gaps) or not plan.pieces.is_empty() { return best }
+  with_store = Setup(plan, offers)
+  draft = from_pile_and_store(with_store)
+  if with_store.is_flawless(draft) or not plan.pieces.is_empty() { return draft }
 
-  // The cheapest first row may be one that no row can lie beside.
-  by_turns = pattern.cheapest(plan.deck, offers) else return best
-  patterned = fewer(styles).map(style => Style { ..style, pattern: by_turns })
-  best_flawless(blank, gaps, patterned) else panic("the store can cover a pattern, with no flag")
+  by_turns(with_store) else draft
 }
 
-// A layout that needs no new board, and has no gap or new flag. This makes every attempt that
-// `best_draft` would make with nothing for sale, so an open store can't hide one that works.
-fn from_pile_alone(plan: Plan) -> Draft? {
-  claim if result is some(draft) { draft.suits(plan) and draft.offers.is_empty() }
+fn from_pile(setup: Setup) -> Draft {
+  claim setup.leads_to(result)
 
-  (blank, gaps) = (Draft(plan, []), stretches.gaps(plan))
-  if blank.woods.sum(wood => wood.length) < gaps.sum(gap => plan.deck.measure(gap)) { return none }
-
-  styles = styles_for(blank, gaps)
-  if best_flawless(blank, gaps, styles) is some(draft) { return draft }
+  drafts = setup.attempts(:free)
+  if setup.best_flawless(drafts) is some(draft) { return draft }
 
   // Going row by row can use up the long boards early, when every other row needs one.
-  best_flawless(blank, gaps.sorted_by(gap => gap.row % 2), fewer(styles))
-}
-
-fn best_flawless(blank: Draft, gaps: [Span], styles: [Style]) -> Draft? {
-  proved require can_be_filled(gaps, blank)
-  claim if result is some(draft) { draft.adds_only_in(gaps, blank) }
-
-  attempts(blank, gaps, styles)
-    .filter(draft => is_flawless(draft, blank, gaps))
-    .min_by(draft => cost_of(draft))
-}
-
-fn styles_for(blank: Draft, gaps: [Span]) -> List<Style> {
-  bare_bays = bays_in(gaps)
-  work = 1 + bare_bays * (blank.woods.size + bare_bays / 10)
-  List.filled_by((work_limit / work).clamp(1, most_attempts), seed => Style(seed))
-}
-
-// A second try mustn't double the wait.
-fn fewer(styles: [Style]) -> [Style] { styles[..styles.size.ceil_div(4)] }
-
-fn attempts(blank: Draft, gaps: [Span], styles: [Style]) -> List<Draft> {
-  proved require can_be_filled(gaps, blank)
-  claim every draft in result { draft.adds_only_in(gaps, blank) }
-
-  styles.map(style => attempt(blank, gaps, style))
-}
-
-spec fn can_be_filled(gaps: [Span], blank: Draft) -> Bool {
-  every later, gap in gaps {
-    blank.deck.has(gap)
-      and blank.is_bare(gap)
-      and every earlier in 0..later { not gaps[earlier].overlaps(gap) }
+  if setup.has_enough_wood() {
+    again = setup.second_try(setup.gaps.sorted_by(gap => gap.row % 2))
+    if setup.best_flawless(again.attempts(:free)) is some(draft) { return draft }
   }
+
+  least_costly(drafts)
 }
 
-fn attempt(blank: Draft, gaps: [Span], style: Style) -> Draft {
-  proved require can_be_filled(gaps, blank)
-  claim result.adds_only_in(gaps, blank)
+fn from_pile_and_store(setup: Setup) -> Draft {
+  claim setup.leads_to(result)
 
-  var draft = copy blank
-  for gap in gaps { search.cover(edit draft, gap, style) }
+  var drafts = setup.attempts(:free)
+
+  // Each of those may have counted on a board twice, and been left with a gap that nothing fits.
+  if drafts.all(draft => not setup.is_covered_by(draft)) {
+    drafts.push(setup.attempt(Style(0), :cautious))
+  }
+
+  least_costly(drafts)
+}
+
+// Stage 2's cheapest first row may be one that no row can lie beside.
+fn by_turns(setup: Setup) -> Draft? {
+  claim if result is some(draft) { setup.leads_to(draft) }
+
+  rows = try pattern.cheapest(setup.blank.deck, setup.blank.offers)
+  drafts = setup.second_try(setup.gaps).attempts(:patterned(rows))
+  setup.best_flawless(drafts) else panic("the store can cover a pattern, with no flag")
+}
+
+// Making attempts
+
+// What a stage starts from: a draft with no pieces, the gaps in the order that they're filled, and
+// a style for each attempt.
+type Setup { blank: Draft, gaps: List<Span>, styles: List<Style> }
+  claim every later, gap in @gaps {
+    @blank.deck.has(gap)
+      and @blank.is_bare(gap)
+      and every earlier in 0..later { not @gaps[earlier].overlaps(gap) }
+  }
+
+fn Setup.new(plan: Plan, offers: [Offer]) -> Setup {
+  claim every draft: Draft {
+    if result.leads_to(draft) {
+      draft.suits(plan) and every offer in draft.offers { offers.has(offer) }
+    }
+  }
+
+  (blank, gaps) = (Draft(plan, offers), stretches.gaps(plan))
+  styles = List.filled_by(attempt_count(blank, gaps), seed => Style(seed))
+  Setup { blank, gaps, styles }
+}
+
+spec fn Setup.leads_to(self, draft: Draft) -> Bool { draft.adds_only_in(@gaps, @blank) }
+
+// An attempt lays a piece every few bays, and looks through all the draft's wood for each. That's
+// the pile, and the boards that it has bought so far. So its work goes as the bays times the wood.
+fn attempt_count(blank: Draft, gaps: [Span]) -> Int {
+  bare_bays = bays_in(gaps)
+  work = 1 + bare_bays * (blank.woods.size + bare_bays / bays_per_board)
+  (work_limit / work).clamp(1, most_attempts)
+}
+
+// A second try mustn't double the wait, so it has a quarter of the styles.
+fn Setup.second_try(self, gaps: [Span]) -> Setup {
+  proved require is_permutation(gaps, @gaps)
+  claim every draft: Draft {
+    if result.leads_to(draft) { @leads_to(draft) }
+  }
+
+  Setup { blank: @blank, gaps, styles: @styles[..@styles.size.ceil_div(4)] }
+}
+
+fn Setup.attempts(self, tactic: Tactic) -> List<Draft> {
+  claim every draft in result { @leads_to(draft) }
+
+  @styles.map(style => @attempt(style, tactic))
+}
+
+fn Setup.attempt(self, style: Style, tactic: Tactic) -> Draft {
+  claim @leads_to(result)
+
+  var draft = copy @blank
+  for gap in @gaps { search.cover(edit draft, gap, style, tactic) }
 
   draft
 }
 
-proof fn still_suits(draft: Draft, blank: Draft, gaps: [Span], plan: Plan) {
-  require blank.suits(plan) and draft.adds_only_in(gaps, blank)
-  require every piece in plan.pieces {
-    every gap in gaps { not gap.overlaps(piece.span) }
-  }
-
-  claim draft.suits(plan)
+fn Setup.has_enough_wood(self) -> Bool {
+  @blank.woods.sum(wood => wood.length) >= @gaps.sum(gap => @blank.deck.measure(gap))
 }
+
+// Judging them
 
 fn bays_in(spans: [Span]) -> Int { spans.sum(span => span.to - span.from) }
 
-fn covers(draft: Draft, gaps: [Span]) -> Bool {
-  draft.woods.sum(wood => bays_in(wood.spans)) == bays_in(gaps)
+fn Setup.is_covered_by(self, draft: Draft) -> Bool {
+  draft.woods.sum(wood => bays_in(wood.spans)) == bays_in(@gaps)
 }
 
-fn is_flawless(draft: Draft, blank: Draft, gaps: [Span]) -> Bool {
-  covers(draft, gaps) and draft.flag_count() == blank.flag_count()
+fn Setup.is_flawless(self, draft: Draft) -> Bool {
+  @is_covered_by(draft) and draft.flag_count() == @blank.flag_count()
+}
+
+fn Setup.best_flawless(self, drafts: [Draft]) -> Draft? {
+  drafts.filter(draft => @is_flawless(draft)).min_by(draft => cost_of(draft))
+}
+
+fn least_costly(drafts: [Draft]) -> Draft {
+  drafts.min_by(draft => cost_of(draft)) else panic("there's at least one attempt")
 }
 
 fn cost_of(draft: Draft) -> Int {

@@ -22,17 +22,7 @@ const echo_cost = foot / 2
 
 // What one attempt cares about. The percentages are how much of a usable offcut it expects to go to
 // waste, and how much it minds buying wood. `whim` is the most that chance adds to a joint's cost.
-// A cautious attempt doesn't count on the pile to finish a gap that the store could, and one with a
-// pattern only has joints where that does.
-pub data Style {
-  piece_cost: Int,
-  offcut_percent: Int,
-  buying_percent: Int,
-  whim: Int,
-  seed: Int,
-  is_cautious: Bool = false,
-  pattern: Pattern? = none,
-}
+pub data Style { piece_cost: Int, offcut_percent: Int, buying_percent: Int, whim: Int, seed: Int }
 
 // The first style is a thrifty one, since the largest jobs get no other.
 pub fn Style.new(seed: Size) -> Style {
@@ -50,6 +40,10 @@ pub fn Style.new(seed: Size) -> Style {
   }
 }
 
+// Where an attempt may put its joints. A cautious one doesn't count on the pile to finish a gap
+// that the store could, and one with a pattern only has joints where that does.
+pub type Tactic = free | cautious | patterned(Pattern)
+
 data Priced { pick: Pick, cost: Int }
 data Step { to: Joist, pick: Pick }
 
@@ -65,15 +59,18 @@ spec fn can_start(route: Route, draft: Draft, row: Row, from: Joist, end: Joist)
 }
 
 // A route may count on the same wood twice, so only its first piece is added before looking again.
-pub fn cover(edit draft: Draft, gap: Span, style: Style) {
+pub fn cover(edit draft: Draft, gap: Span, style: Style, tactic: Tactic) {
   proved require draft.deck.has(gap) and draft.is_bare(gap)
   claim draft.adds_only_in([gap], old draft)
 
   var chance = random.new(style.seed * 1000 + gap.row)
-  to_avoid = if style.is_cautious { dead_ends(draft, gap) } else { [] }
+  to_avoid = if tactic is :cautious { dead_ends(draft, gap) } else { [] }
   joint_costs = List.filled_by(gap.to + 1, joist => {
     if joist == gap.to { return 0 }
-    if style.pattern?.has_end(gap.row, joist) == false { return off_pattern_cost }
+    if tactic is :patterned(pattern) and not pattern.has_end(gap.row, joist) {
+      return off_pattern_cost
+    }
+
     risk = if to_avoid.has(joist) { dead_end_cost } else { 0 }
     joint_cost(draft, gap.row, joist) + risk + chance.below(style.whim)
   })
