@@ -2,6 +2,7 @@
 // change, and so is the job that it replaced.
 import storage
 import extra/undo { History }
+import widgets/toasts
 import ./rules/cuts { Cut }
 import ./rules/deck { Span }
 import ./rules/example
@@ -86,6 +87,9 @@ pub fn set_project(changed: Project, what_happened: Str) {
 pub fn set_plan(changed: Plan, what_happened: Str) {
   set_project(Project { plan: changed, offers: @offers }, what_happened)
 }
+
+// Says why a change wasn't made.
+pub fn refuse(reason: Str) { toasts.show(reason, kind: :error) }
 
 pub fn undo() {
   var restored = both_jobs()

@@ -1,5 +1,4 @@
 // The things that someone does to the pieces on the deck.
-import widgets/toasts
 import ./job
 import ./measuring
 import ./rules/choices { Choice }
@@ -9,7 +8,7 @@ import ./rules/joints { Flag }
 import ./rules/lengths { in_feet }
 import ./rules/lumber { WoodId }
 import ./rules/moves { Move }
-import ./rules/plan { Plan, Refusal }
+import ./rules/plan { Plan }
 import ./rules/planner
 import ./rules/stretches
 import ./selection
@@ -39,7 +38,7 @@ pub fn remove_selected() {
   wood = target.wood else return
 
   var plan = copy job.plan
-  plan.remove(target.span) catch refusal { return refuse(refusal) }
+  plan.remove(target.span) catch refusal { return job.refuse(words.explain(refusal, job.deck)) }
   job.set_plan(plan, "Removed a piece from row {target.span.row + 1}. {whats_left(plan, wood)}")
 }
 
@@ -59,7 +58,9 @@ pub fn fill_the_rest() {
 // Moves the end of a piece that's on `joist`, and keeps that piece selected.
 pub fn move_end(span: Span, joist: Joist, to: Joist) {
   if measuring.follow(span) is none { return }
-  move = moves.move_joint(job.plan, span.row, joist, to) catch refusal { return refuse(refusal) }
+  move = moves.move_joint(job.plan, span.row, joist, to) catch refusal {
+    return job.refuse(words.explain(refusal, job.deck))
+  }
 
   make(move)
   selection.select(moves.with_end_moved(span, joist, to))
@@ -69,8 +70,7 @@ pub fn stagger(flag: Flag) {
   measuring.take_effect()
   if not job.flags.has(flag) { return }
 
-  move =
-    moves.stagger(job.plan, flag, job.offers) else return toasts.show(why_stuck(flag), kind: :error)
+  move = moves.stagger(job.plan, flag, job.offers) else return job.refuse(why_stuck(flag))
   make(move)
 }
 
@@ -86,8 +86,6 @@ fn why_stuck(flag: Flag) -> Text {
     else => "Neither joint can move clear. Remove a piece, and try again."
   }
 }
-
-fn refuse(refusal: Refusal) { toasts.show(words.explain(refusal, job.deck), kind: :error) }
 
 fn make(move: Move) {
   var news = "Moved a joint in row {move.row + 1} to joist {move.to + 1}."

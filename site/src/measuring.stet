@@ -5,7 +5,6 @@
 // one is pressed the measurement waits, and the click reaches the control as it was seen. Its
 // handler then starts with `follow` or `take_effect`, and only acts on what's still there.
 import browser
-import widgets/toasts
 import ./job
 import ./rules/deck { Deck, Span }
 import ./rules/lengths
@@ -52,10 +51,10 @@ fn is_pressed(selector: Str) -> Bool { document.query_selector("{selector}:activ
 pub fn take_effect() {
   Entry { measurement, typed } = @waiting.take() else return
   unit = measurement.unit
-  length = lengths.parse(typed, unit) else return refuse(words.not_a_length(typed))
+  length = lengths.parse(typed, unit) else return job.refuse(words.not_a_length(typed))
   range = "from {unit.show(measurement.least)} to {unit.show(measurement.most)}"
-  deck =
-    measurement.set(job.deck, length) else return refuse("{measurement.label} has to be {range}.")
+  deck = measurement.set(job.deck, length)
+    else return job.refuse("{measurement.label} has to be {range}.")
 
   laid = job.plan.pieces.size
   change_deck(deck)
@@ -82,13 +81,13 @@ pub fn change_deck(deck: Deck) {
   if deck == job.deck { return }
   joists = deck.last_joist() + 1
   if not deck.has_room() {
-    return refuse(
+    return job.refuse(
       "A deck with {joists} joists has no room for a piece that spans {deck.min_joists}."
     )
   }
 
   plan = resized(job.plan, deck) catch refusal {
-    return refuse(match refusal {
+    return job.refuse(match refusal {
       :already_cut(number) => "That would take up or resize #{number}, which is already cut."
       else => words.explain(refusal, deck)
     })
@@ -102,5 +101,3 @@ pub fn change_deck(deck: Deck) {
 
   job.set_plan(plan, news)
 }
-
-fn refuse(reason: Str) { toasts.show(reason, kind: :error) }

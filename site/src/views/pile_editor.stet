@@ -1,18 +1,11 @@
 // A dialog for saying which boards are on hand, and the button that opens it.
 import icons { Icon }
 import widgets/dialog
-import /site/src/job
 import /site/src/rules/lengths { in_feet }
-import /site/src/rules/lumber { BoardLength }
 import /site/src/rules/pile { Bundle }
-import /site/src/words
+import /site/src/stocking
 
-// This keeps a slip of the finger from making the page crawl.
-const most_boards = 1000
-
-live bundles = pile.bundles(job.plan)
-live board_count = @bundles.sum(bundle => bundle.count)
-live total_length = @bundles.sum(bundle => bundle.count * bundle.length)
+live total_length = stocking.bundles.sum(bundle => bundle.count * bundle.length)
 
 pub view PileEditor() {
   var is_open = false
@@ -23,11 +16,13 @@ pub view PileEditor() {
       <div class="stack">
         <hgroup>
           <h2>"Boards on hand"</h2>
-          <p>"{@board_count.with_noun("board", "boards")}, {in_feet(@total_length)} in all"</p>
+          <p>
+            "{stocking.board_count.with_noun("board", "boards")}, {in_feet(@total_length)} in all"
+          </p>
         </hgroup>
         <AddBoards/>
         <ul class="list" tabindex="-1">
-          for bundle in @bundles key bundle.length { <BundleRow bundle={bundle}/> }
+          for bundle in stocking.bundles key bundle.length { <BundleRow bundle={bundle}/> }
         </ul>
         <div class="row"><button class="end" on.click={@is_open = false}>"Close"</button></div>
       </div>
@@ -41,7 +36,7 @@ view AddBoards() {
   var problem: Text? = none
 
   fn submit() {
-    @problem = add_typed(@typed_length, @typed_count)
+    @problem = stocking.add_typed(@typed_length, @typed_count)
     if @problem is not none { return }
     (@typed_length, @typed_count) = ("", "1")
     Window.focus("board-length")
@@ -64,30 +59,6 @@ view AddBoards() {
   if @problem is some(message) { <p class="alert danger" role="alert">{message}</p> }
 }
 
-// Returns what's wrong with the entry, if anything is.
-fn add_typed(typed_length: Str, typed_count: Str) -> Text? {
-  parsed = lengths.parse(typed_length, :feet) else return words.not_a_length(typed_length)
-  length = BoardLength.of(parsed) else return words.board_range()
-
-  count = typed_count.trim().to_int() else 0
-  if count < 1 { return "Say how many boards, as a whole number from 1 up." }
-  if count > most_boards - @board_count { return "The pile holds {most_boards} boards at most." }
-  add(length, count)
-  none
-}
-
-fn add(length: BoardLength, count: Int) {
-  var changed = copy job.plan
-  for _ in 0..count { changed.add_board(length) }
-  job.set_plan(changed, "Added {count} × {in_feet(length)} to the pile.")
-}
-
-fn discard_one(bundle: Bundle) {
-  var changed = copy job.plan
-  changed.discard_board(bundle.unused.max() else return)
-  job.set_plan(changed, "Took 1 × {in_feet(bundle.length)} out of the pile.")
-}
-
 view BundleRow(bundle: Bundle) {
   length = in_feet(bundle.length)
 
@@ -97,7 +68,7 @@ view BundleRow(bundle: Bundle) {
       class="icon small"
       aria-label="One fewer {length} board"
       disabled={bundle.unused.is_empty()}
-      on.click={discard_one(bundle)}
+      on.click={stocking.discard_one(bundle)}
     >
       <Icon name={icons.minus}/>
     </button>
@@ -105,8 +76,8 @@ view BundleRow(bundle: Bundle) {
     <button
       class="icon small"
       aria-label="One more {length} board"
-      disabled={@board_count >= most_boards}
-      on.click={add(bundle.length, 1)}
+      disabled={stocking.is_full}
+      on.click={stocking.add(bundle.length, 1)}
     >
       <Icon name={icons.plus}/>
     </button>
