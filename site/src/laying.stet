@@ -42,6 +42,19 @@ pub fn remove_selected() {
   job.set_plan(plan, "Removed a piece from row {target.span.row + 1}. {whats_left(plan, wood)}")
 }
 
+pub fn remove_every_piece() {
+  laid = job.plan
+  bare = laid.moved_to(laid.deck, piece => piece.is_ticked)
+  kept = if bare.is_sawing() {
+    "Only what's been cut stays"
+  } else {
+    "Every board on hand is whole again"
+  }
+
+  job.set_plan(bare, "{kept}, and there's nothing to buy. {words.undo_hint}")
+  selection.select(none)
+}
+
 pub fn fill_the_rest() {
   plan = planner.filled(job.plan, job.offers)
   laid = plan.pieces.size - job.plan.pieces.size

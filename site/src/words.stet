@@ -7,6 +7,8 @@ import ./rules/lumber { Board, WoodId, longest_board, shortest_board }
 import ./rules/plan { Plan, Refusal }
 import ./rules/store { Usd }
 
+pub const undo_hint = "Undo brings back what was here."
+
 pub fn joists(span: Span) -> Text { "{span.from + 1} to {span.to + 1}" }
 
 pub fn place(span: Span) -> Text { "Row {span.row + 1}, joists {joists(span)}" }

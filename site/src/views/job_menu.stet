@@ -1,5 +1,4 @@
-// Starting over, and keeping a job in a file. Nothing here asks first, since it can all be undone,
-// and a job that's replaced is kept.
+// The menu for starting over, and for keeping a job in a file.
 import browser
 import icons { Icon }
 import json
@@ -7,23 +6,24 @@ import uploads
 import widgets/dialog
 import widgets/menus { Menu, MenuItem }
 import /site/src/job
-import /site/src/rules/deck { Deck }
-import /site/src/rules/example
-import /site/src/rules/plan { Plan }
-import /site/src/rules/project { Project }
-import /site/src/selection
+import /site/src/laying
+import /site/src/replacing
 
 pub view JobMenu() {
   var is_opening = false
 
   <Menu>
     view label() { "Job" <Icon name={icons.chevron_down}/> }
-    <MenuItem on.click={start_new()}><Icon name={icons.file_plus}/>"Start a new job"</MenuItem>
-    <MenuItem on.click={remove_every_piece()}>
+    <MenuItem on.click={replacing.start_new()}>
+      <Icon name={icons.file_plus}/>"Start a new job"
+    </MenuItem>
+    <MenuItem on.click={laying.remove_every_piece()}>
       <Icon name={icons.eraser}/>"Remove every piece"
     </MenuItem>
-    <MenuItem on.click={load_example()}><Icon name={icons.lightbulb}/>"Load the example"</MenuItem>
-    <MenuItem disabled={job.previous is none} on.click={bring_back()}>
+    <MenuItem on.click={replacing.load_example()}>
+      <Icon name={icons.lightbulb}/>"Load the example"
+    </MenuItem>
+    <MenuItem disabled={job.previous is none} on.click={replacing.bring_back()}>
       <Icon name={icons.history}/>"Bring back the previous job"
     </MenuItem>
     <hr/>
@@ -31,40 +31,6 @@ pub view JobMenu() {
     <MenuItem on.click={@is_opening = true}><Icon name={icons.folder_open}/>"Open a file"</MenuItem>
   </Menu>
   if @is_opening { <OpenDialog on.close={@is_opening = false}/> }
-}
-
-const undo_hint = "Undo brings back what was here."
-
-fn switch_to(next: Project, what_happened: Str) {
-  job.replace_with(next, "{what_happened} {undo_hint}")
-  selection.select(none)
-}
-
-// The lumberyard's prices carry over from one job to the next.
-fn start_new() {
-  blank = Project { plan: Plan(Deck {}), offers: job.offers }
-  switch_to(blank, "This is a new job. Enter the deck's size, and then add your boards.")
-}
-
-fn load_example() {
-  switch_to(Project { ..example.project(), offers: job.offers }, "This is the example job.")
-}
-
-fn bring_back() {
-  switch_to(job.previous else return, "This is the previous job.")
-}
-
-fn remove_every_piece() {
-  laid = job.plan
-  bare = laid.moved_to(laid.deck, piece => piece.is_ticked)
-  kept = if bare.is_sawing() {
-    "Only what's been cut stays"
-  } else {
-    "Every board on hand is whole again"
-  }
-
-  job.set_plan(bare, "{kept}, and there's nothing to buy. {undo_hint}")
-  selection.select(none)
 }
 
 fn save_file() {
@@ -78,12 +44,7 @@ view OpenDialog(on.close) {
     restart if running
 
     text = await Files.read_text(file)
-    if json.try_decode<Project>(text else "") is some(opened) {
-      switch_to(opened, "Opened the job in that file.")
-      await on.close()
-    } else {
-      @is_refused = true
-    }
+    if replacing.open(text else "") { await on.close() } else { @is_refused = true }
   }
 
   <dialog.Dialog aria-label="Open a job" on.close={on.close()}>

@@ -1,11 +1,9 @@
 // A dialog for saying which lengths the lumberyard sells and for how much, and its button.
-import browser
 import widgets/dialog
-import widgets/toasts
+import /site/src/buying
 import /site/src/job
 import /site/src/rules/lengths { in_feet }
-import /site/src/rules/project { Project }
-import /site/src/rules/store { Offer, parse_price }
+import /site/src/rules/store { Offer }
 
 pub view PriceEditor() {
   var is_open = false
@@ -30,11 +28,7 @@ view OfferRow(offer: Offer) {
 
   <div class="row">
     <label>
-      <input
-        type="checkbox"
-        checked={offer.is_sold}
-        on.change={update(Offer { ..offer, is_sold: checked })}
-      />
+      <input type="checkbox" checked={offer.is_sold} on.change={buying.set_sold(offer, checked)}/>
       "{length} boards"
     </label>
     <input
@@ -43,27 +37,7 @@ view OfferRow(offer: Offer) {
       inputmode="decimal"
       aria-label="Price for {length}"
       value={offer.price.text()}
-      on.change={enter_price(offer, value)}
+      on.change={buying.enter_price(offer, value)}
     />
   </div>
-}
-
-fn enter_price(offer: Offer, typed: Str) {
-  price = parse_price(typed, decimal_mark())
-    else return toasts.show("Give a price from 0.01 to 1,000 dollars.", kind: :error)
-  update(Offer { ..offer, price })
-}
-
-// This goes by the reader's language, where `locale` would go by the page's.
-fn decimal_mark() -> Text {
-  parts = NumberFormat(navigator.language).format_to_parts(0.5) catch _ { return "." }
-  parts.first_where(part => part.type == "decimal")?.value else "."
-}
-
-fn update(changed: Offer) {
-  offers = job.offers.map(offer => if offer.length == changed.length { changed } else { offer })
-  job.set_project(
-    Project { plan: job.plan, offers },
-    "Updated the lumberyard's {in_feet(changed.length)} boards.",
-  )
 }

@@ -3,8 +3,8 @@ import fields
 import icons { Icon }
 import extra/data_table { column }
 import widgets/toasts
+import /site/src/buying
 import /site/src/job
-import /site/src/rules/bargains
 import /site/src/rules/cuts { board_name }
 import /site/src/rules/lengths { in_feet, in_inches }
 import /site/src/rules/shopping { Line, screw_count }
@@ -14,9 +14,6 @@ data Item { quantity: Int, name: Text, note: Text, price: Text = "", cost: Text 
 pub Item is fields.Fields
 
 live items = job.shopping_list.map(line => boards(line)) + screws()
-
-live cheapest = bargains.at_cheapest(job.plan, job.offers)
-live cheapest_total = shopping.total(shopping.list(@cheapest, job.offers))
 
 live warning: Text? = if job.bare_length > 0 {
   "This is only for what's laid. There's still {in_feet(job.bare_length)} to cover."
@@ -67,19 +64,6 @@ action copy_list() {
   }
 }
 
-fn buy_cheapest() {
-  count = @cheapest.boards.count((id, board) => job.plan.boards[id] != board)
-  changed = "Changed the length of {count.with_noun("board", "boards")} to buy."
-  job.set_plan(@cheapest, "{changed} New boards come to {dollars(@cheapest_total)}.")
-}
-
-fn buy_all() {
-  count = job.shopping_list.sum(line => line.boards.size)
-  var plan = copy job.plan
-  plan.buy_all()
-  job.set_plan(plan, "Put {count.with_noun("new board", "new boards")} on hand.")
-}
-
 pub view ShoppingList() {
   live table = data_table.table(@items, item => item.name, @columns, is_paged: false)
 
@@ -94,13 +78,15 @@ pub view ShoppingList() {
       <button
         class="small"
         aria-describedby="cheapest-total"
-        disabled={@cheapest == job.plan}
-        on.click={buy_cheapest()}
+        disabled={buying.cheapest == job.plan}
+        on.click={buying.buy_cheapest()}
       >
         "Buy the cheapest that will do"
       </button>
-      <span id="cheapest-total">"for " <strong>{dollars(@cheapest_total)}</strong> " in all"</span>
-      <button class="small end" disabled={job.shopping_list.is_empty()} on.click={buy_all()}>
+      <span id="cheapest-total">
+        "for " <strong>{dollars(buying.cheapest_total)}</strong> " in all"
+      </span>
+      <button class="small end" disabled={job.shopping_list.is_empty()} on.click={buying.buy_all()}>
         "I bought these"
       </button>
     </div>
