@@ -8,9 +8,10 @@ import ./keys
 import ./laying
 import ./views/deck_form { DeckForm }
 import ./views/drawing { Drawing }
-import ./views/flags { FlagList, SliverWarning }
+import ./views/flags { FlagList }
 import ./views/lists { Lists }
 import ./views/picker { Picker }
+import ./views/sliver_warning { SliverWarning }
 import ./views/summary { Summary }
 import ./views/toolbar { Toolbar }
 
