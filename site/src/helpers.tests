@@ -82,10 +82,12 @@ pub fn progress(tab: BrowserTab) -> Text { tab.texts(css(".progress")).join("") 
 
 // Every cell but the tick.
 pub fn cut_rows(tab: BrowserTab) -> List<Text> {
-  tab.texts(css(".cut-table tbody td:not(:first-child)")).chunks(6).map(row => row.join(" | "))
+  tab.texts(css(".cut-table tbody td:not(.tick-cell, :only-child)"))
+    .chunks(6)
+    .map(row => row.join(" | "))
 }
 
-pub fn notes(tab: BrowserTab) -> List<Text> { tab.texts(css(".cut-table tbody td:nth-child(7)")) }
+pub fn notes(tab: BrowserTab) -> List<Text> { tab.texts(css(".note-cell")) }
 
 // The cut list's numbers, in its order.
 pub fn numbers(tab: BrowserTab) -> Text { tab.texts(css(".cut-table tbody button")).join(" ") }

@@ -20,15 +20,24 @@ live rows = job.accounts.flat_map(account => {
   account.parts.flat_map(part => part.cuts.map(cut => row_for(account, part, cut)))
 })
 
-live tick_column = column("tick", "Cut", sortable: false, width: 48, has_data: false)
+// cut_list.css finds a column's cells by their class, and its heading by its label.
+live tick_column =
+  column("tick", "Cut", sortable: false, width: 48, cell_class: "tick-cell", has_data: false)
 
 live columns = [
-  column("number", "No.", width: 68),
-  column("board", "Board", sortable: false, width: 148),
-  column("length", "Cut to", width: 124),
-  column("row", "Row", width: 72),
-  column("joists", "Joists", sortable: false, width: 120, cell_class: "joists", has_data: false),
-  column("note", "Note", sortable: false),
+  column("number", "No.", width: 68, cell_class: "number-cell"),
+  column("board", "Board", sortable: false, width: 148, cell_class: "board-cell"),
+  column("length", "Cut to", width: 124, cell_class: "length-cell"),
+  column("row", "Row", width: 72, cell_class: "row-cell"),
+  column(
+    "joists",
+    "Joists",
+    sortable: false,
+    width: 120,
+    cell_class: "joists-cell",
+    has_data: false,
+  ),
+  column("note", "Note", sortable: false, cell_class: "note-cell"),
 ]
 
 fn row_for(account: BoardAccount, part: PartAccount, cut: Cut) -> CutRow {

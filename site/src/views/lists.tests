@@ -146,8 +146,8 @@ test "a cut's joists are on one line, on a phone, a wide screen and paper" {
   tab = open_tab("/")
   tab.resize(width, 800)
   tab.set_printing(is_printing)
-  expect tab.texts(css(".cut-table td:nth-child(6)"))[..3] == ["1 to 13", "1 to 5", "15 to 19"]
-  cells = tab.bounding_boxes(css(".cut-table td:nth-child(6)"))
+  expect tab.texts(css(".joists-cell"))[..3] == ["1 to 13", "1 to 5", "15 to 19"]
+  cells = tab.bounding_boxes(css(".joists-cell"))
   expect is_near(cells[2].height, cells[0].height)
 }
 
@@ -182,9 +182,9 @@ fn job_with_widest_measurement() -> Project {
 }
 
 fn expect_whole_measurements(tab: BrowserTab) {
-  line = tab.bounding_boxes(css(".cut-table td:nth-child(5) span"))[0].height
-  cells = tab.bounding_boxes(css(".cut-table td:nth-child(4)"))
-  measurements = tab.bounding_boxes(css(".cut-table td:nth-child(4) .measurement"))
+  line = tab.bounding_boxes(css(".row-cell span"))[0].height
+  cells = tab.bounding_boxes(css(".length-cell"))
+  measurements = tab.bounding_boxes(css(".length-cell .measurement"))
   expect measurements.size == 2 * cells.size
   for at, box in measurements {
     cell = cells[at / 2]
@@ -224,8 +224,8 @@ test "at any width, every cell of the cut list is in sight and uncut, with its j
     tab.set_printing(is_printing)
     expect not tab.overflows_horizontally(css("html, .cut-table, .cut-table th, .cut-table td"))
 
-    line = tab.bounding_boxes(css(".cut-table td:nth-child(5) span"))[0].height
-    joists = tab.bounding_boxes(css(".cut-table td:nth-child(6) span"))
+    line = tab.bounding_boxes(css(".row-cell span"))[0].height
+    joists = tab.bounding_boxes(css(".joists-cell span"))
     expect joists.all(box => is_near(box.height, line))
     expect cut_rows(tab).size == joists.size
     expect_whole_measurements(tab)
