@@ -2,10 +2,10 @@
 import icons { Icon }
 import widgets/toasts
 import widgets/tooltips
-import ./clicks
 import ./job
 import ./keys
 import ./laying
+import ./pressing
 import ./views/deck_form { DeckForm }
 import ./views/drawing { Drawing }
 import ./views/flags { FlagList }
@@ -20,8 +20,8 @@ view Page() {
     class="page"
     role="presentation"
     on.keydown={keys.press(event, keys.anywhere)}
-    on.pointerdown={clicks.note_press(event)}
-    on.click={clicks.pass_on_if_missed(event)}
+    on.pointerdown={pressing.note_press(event)}
+    on.click={pressing.pass_on_if_missed(event)}
   >
     <Toolbar/>
     if job.is_unreadable {

@@ -3,6 +3,7 @@
 import storage
 import extra/undo { History }
 import widgets/toasts
+import ./pressing
 import ./rules/cuts { Cut }
 import ./rules/deck { Span }
 import ./rules/example
@@ -27,9 +28,6 @@ var history = History<Jobs>.new(undo_steps)
 // What the latest change did, in a sentence or two.
 pub var news =
   "Select a gap on the deck and pick wood for it from the pile, or let the page fill the rest."
-
-// News that the next change adds to, and doesn't replace.
-var held_news: Text? = none
 
 pub live project = @saved.value
 pub live previous = @kept.value
@@ -57,15 +55,11 @@ fn both_jobs() -> Jobs { Jobs { current: @project, previous: @previous } }
 
 // Every change goes through here, and is one step to undo.
 fn set_jobs(changed: Jobs, what_happened: Str) {
-  @news = if @held_news.take() is some(held) { "{held} {what_happened}" } else { what_happened }
+  @news = pressing.with_held_news(what_happened)
   if changed.current == @project { return }
   @history.record(both_jobs())
   save(changed)
 }
-
-pub fn hold_news() { @held_news = @news }
-
-pub fn release_news() { @held_news = none }
 
 fn save(changed: Jobs) {
   if changed.previous != @previous { @kept.set(changed.previous) }

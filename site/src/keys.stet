@@ -2,6 +2,7 @@
 import widgets/shortcuts { Command }
 import ./job
 import ./laying
+import ./pressing
 import ./rules/stretches { Direction }
 import ./selection
 
@@ -38,7 +39,7 @@ pub fn press(key: KeyEvent, commands: [Command<Action>]) {
     :go(direction) => go(direction)
     :pick_wood => Window.focus("picker")
     :remove => {
-      laying.remove_selected()
+      if pressing.is_still_there(:selected) { laying.remove_selected() }
       focus_selection()
     }
   }

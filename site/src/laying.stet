@@ -1,6 +1,5 @@
 // The things that someone does to the pieces on the deck.
 import ./job
-import ./measuring
 import ./rules/choices { Choice }
 import ./rules/cuts { wood_name }
 import ./rules/deck { Joist, Span }
@@ -15,8 +14,9 @@ import ./selection
 import ./words
 
 // Covers the selected gap, or as much of it as the wood reaches, or else swaps the selected piece.
+// The wood is looked up again, since a measurement may have changed it since it was `seen`.
 pub fn pick(seen: Choice) {
-  target = measuring.follow_selected() else return
+  target = selection.stretch else return
   choice = choices.renewed(seen, job.plan, selection.wood) else return
   outcome = choice.outcome else return
 
@@ -34,7 +34,7 @@ fn next_gap(covered: Span) -> Span? {
 }
 
 pub fn remove_selected() {
-  target = measuring.follow_selected() else return
+  target = selection.stretch else return
   wood = target.wood else return
 
   var plan = copy job.plan
@@ -70,7 +70,6 @@ pub fn fill_the_rest() {
 
 // Moves the end of a piece that's on `joist`, and keeps that piece selected.
 pub fn move_end(span: Span, joist: Joist, to: Joist) {
-  if measuring.follow(span) is none { return }
   move = moves.move_joint(job.plan, span.row, joist, to) catch refusal {
     return job.refuse(words.explain(refusal, job.deck))
   }
@@ -80,9 +79,6 @@ pub fn move_end(span: Span, joist: Joist, to: Joist) {
 }
 
 pub fn stagger(flag: Flag) {
-  measuring.take_effect()
-  if not job.flags.has(flag) { return }
-
   move = moves.stagger(job.plan, flag, job.offers) else return job.refuse(why_stuck(flag))
   make(move)
 }

@@ -1,22 +1,14 @@
 // The things that someone does at the saw.
 import widgets/toasts
 import ./job
-import ./measuring
 import ./rules/cuts { Cut, board_name, wood_name }
+import ./rules/deck { Span }
 import ./rules/lengths { in_feet }
 import ./words
 
-pub fn set_ticked(seen: Cut, is_ticked: Bool) {
-  cut = follow(seen) else return
+pub fn set_ticked(span: Span, is_ticked: Bool) {
+  cut = job.cut_at(span) else return
   if is_ticked { tick(cut) } else { untick(cut) }
-}
-
-// The cut that was pressed, with the number that it has now. If its size has changed, it's not the
-// one that was sawn.
-fn follow(seen: Cut) -> Cut? {
-  size = job.deck.size_of(seen.span)
-  if measuring.follow(seen.span) is none or job.deck.size_of(seen.span) != size { return none }
-  job.cut_at(seen.span)
 }
 
 fn tick(cut: Cut) {
@@ -52,8 +44,8 @@ fn untick(cut: Cut) {
   job.set_plan(plan, news)
 }
 
-pub fn take_up(seen: Cut) {
-  cut = follow(seen) else return
+pub fn take_up(span: Span) {
+  cut = job.cut_at(span) else return
   var plan = copy job.plan
   offcut = plan.take_up(cut.span)
   job.set_plan(
@@ -62,8 +54,8 @@ pub fn take_up(seen: Cut) {
   )
 }
 
-pub fn spoil(seen: Cut) {
-  cut = follow(seen) else return
+pub fn spoil(span: Span) {
+  cut = job.cut_at(span) else return
   var plan = copy job.plan
   plan.spoil(cut.span)
   job.set_plan(plan, "#{cut.number} is spoiled, so its {in_feet(cut.length)} is written off.")

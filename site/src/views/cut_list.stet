@@ -5,7 +5,7 @@ import fields
 import icons { Icon }
 import extra/data_table { column }
 import /site/src/job
-import /site/src/measuring
+import /site/src/pressing { PlanButton }
 import /site/src/rules/cuts { Cut, BoardAccount, PartAccount }
 import /site/src/rules/deck { Span }
 import /site/src/rules/lengths { in_feet, in_inches }
@@ -89,7 +89,6 @@ fn download() {
 }
 
 fn show_on_drawing(span: Span) {
-  if measuring.follow(span) is none { return }
   selection.select(span)
   Window.scroll_into_view("drawing")
 }
@@ -121,14 +120,14 @@ pub view CutList() {
       if field == "tick" {
         <Tick cut={row.cut} label="Piece {row.number} is cut"/>
       } else if field == "number" {
-        <button
+        <PlanButton
+          subject={:stretch(row.cut.span)}
           class="link"
-          data-part-of-plan=""
           aria-label="Show piece {row.number}"
-          on.click={show_on_drawing(row.cut.span)}
+          on.press={show_on_drawing(row.cut.span)}
         >
           "#{row.number}"
-        </button>
+        </PlanButton>
       } else if field == "length" {
         <span class="measurement">{in_feet(row.length)}</span>
         " "

@@ -2,6 +2,7 @@
 import icons { Icon }
 import /site/src/job
 import /site/src/measuring { change_deck }
+import /site/src/pressing
 import /site/src/rules/deck { Deck }
 import /site/src/rules/resizing { Measurement }
 
@@ -61,8 +62,8 @@ view LengthField(measurement: Measurement) {
     {measurement.label}
     <input
       autocomplete="off"
-      value={measuring.text_of(measurement)}
-      on.change={measuring.enter(measurement, value)}
+      value={pressing.text_of(measurement)}
+      on.change={pressing.enter(measurement, value)}
     />
   </label>
 }

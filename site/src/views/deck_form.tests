@@ -1,7 +1,6 @@
 import test_tabs { css, open_tab }
 import /site/src/helpers {
-  add_boards, fill_in, has_toast, news, offcuts, open_prices, selected, sums, tab_with_new_job,
-  whole_boards,
+  add_boards, fill_in, has_toast, news, offcuts, selected, sums, tab_with_new_job, whole_boards,
 }
 import /site/src/rules/deck { Deck }
 import /site/src/rules/resizing { Measurement }
@@ -62,14 +61,6 @@ test "a deck can't be too short for the shortest piece" {
   expect has_toast(tab, "A deck with 4 joists has no room for a piece that spans 5.")
 }
 
-test "a measurement that's typed and left counts for the next pick" {
-  tab = open_tab("/")
-  tab.click("More")
-  tab.type("Saw cut", "1/2")
-  tab.click("Use 16' board")
-  expect news(tab) == `Laid 5' 4" in row 9. Board F has 10' 7 1/2" left in the pile.`
-}
-
 test "an overhang lengthens the end pieces, and takes up those that have no wood for it" {
   tab = open_tab("/")
   tab.click("More")
@@ -90,15 +81,6 @@ test "a wider stagger flags more joints" {
     "Rows 8 and 9: joints on joists 8 and 6 are too close.",
     "Rows 8 and 9: joints on joists 17 and 15 are too close.",
   ]
-}
-
-test "a measurement that's typed and left doesn't send the next pick to another row" {
-  tab = open_tab("/")
-  tab.click("More")
-  tab.click("Gap: Row 20, joists 1 to 19")
-  tab.type("Saw cut", "1/4")
-  tab.click("Use 12' board")
-  expect news(tab) == "Laid 12' in row 20. Board U is used up."
 }
 
 test "the selection stays through a change to any field that leaves its place on the deck" {
@@ -136,49 +118,4 @@ test "a piece stays when the overhang shrinks, and is cut shorter" {
   fill_in(tab, "End overhang", "0")
   expect tab.is_visible("Piece: Row 1, joists 1 to 12")
   expect sums(tab) == [`14' 8" + 1/8" saw + 1' 3 7/8" left = 16'`]
-}
-
-// With no saw cut, a scrap becomes an offcut, which pushes the store down the panel.
-test "a click isn't lost when the measurement that it leaves moves its button" {
-  tab = open_tab("/")
-  tab.click("Stagger")
-  tab.click("More")
-  tab.type("Saw cut", "0")
-  open_prices(tab)
-  expect tab.is_visible("Price for 8'") and offcuts(tab).has(`2' 8"`)
-}
-
-test "whichever button a typed measurement moves, the click reaches it" {
-  set_time_limit(120s)
-
-  (width, is_finger) = each((1280, false), (390, false), (390, true))
-  tab = open_tab("/")
-  tab.resize(width, 2400)
-  tab.click("Gap: Row 10, joists 1 to 19")
-
-  // This takes up every piece, which changes the pile, the flags, the figures and the news.
-  tab.type("Joist spacing", "12")
-  (button, outcome) = each(
-    ("Use 8' board", "Piece: Row 10, joists 1 to 9"),
-    ("Add or remove", "Board length"),
-    ("Lengths and prices", "Price for 8'"),
-    (css("[role=tab]", text: "Shopping list"), "Copy the list"),
-  )
-  if is_finger { tab.tap(button) } else { tab.click(button) }
-  expect tab.is_visible(outcome) and tab.value("Joist spacing") == `12"`
-}
-
-test "a tick lands even if a typed measurement moves the cut list" {
-  tab = open_tab("/")
-  tab.resize(1280, 2400)
-  tab.type("Deck width", "3")
-  if each(false, true) { tab.tap("Piece 1 is cut") } else { tab.click("Piece 1 is cut") }
-  expect tab.is_checked("Piece 1 is cut") and tab.value("Deck width") == "3'"
-}
-
-test "a press that's dragged off a tick doesn't tick it" {
-  tab = open_tab("/")
-  tab.resize(1280, 2400)
-  tab.drag("Piece 1 is cut", "Piece 3 is cut")
-  expect not tab.is_checked("Piece 1 is cut") and tab.is_disabled("Undo")
 }

@@ -1,8 +1,8 @@
 // The deck as seen from above.
 import extra/zoomable { Zoom, Zoomable }
 import /site/src/job
-import /site/src/measuring
 import /site/src/keys
+import /site/src/pressing
 import /site/src/rules/cuts { Cut, wood_name }
 import /site/src/rules/deck { Span }
 import /site/src/rules/joints { Flag }
@@ -102,8 +102,8 @@ view Selectable(span: Span, kind: Str, children: view()) {
     aria-label="{kind}: {words.place(span)}"
     tabindex={if tab_stop == (span.row, span.from) { 0 } else { -1 }}
     data-part-of-plan=""
-    on.click={if measuring.follow(span) is some(stretch) { selection.select(stretch.span) }}
-    on.focus={if not measuring.is_waiting { selection.select_if_none(span) }}
+    on.click={if pressing.is_still_there(:stretch(span)) { selection.select(span) }}
+    on.focus={if not pressing.is_waiting { selection.select_if_none(span) }}
     on.keydown={
       selection.select_if_none(span)
       keys.press(event, keys.on_drawing)

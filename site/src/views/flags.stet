@@ -2,6 +2,7 @@
 import icons { Icon }
 import /site/src/job
 import /site/src/laying
+import /site/src/pressing { PlanButton }
 import /site/src/words
 
 pub view FlagList() {
@@ -12,9 +13,9 @@ pub view FlagList() {
       <li>
         <Icon name={icons.triangle_alert}/>
         <span>{words.describe(flag)}</span>
-        <button class="small screen-only" data-part-of-plan="" on.click={laying.stagger(flag)}>
+        <PlanButton subject={:flag(flag)} class="small screen-only" on.press={laying.stagger(flag)}>
           "Stagger"
-        </button>
+        </PlanButton>
       </li>
     }
   </ul>

@@ -1,7 +1,7 @@
 // A dialog for correcting the length of a board on hand, and the button that opens it.
 import browser
 import widgets/dialog
-import /site/src/measuring
+import /site/src/pressing { PlanButton }
 import /site/src/rules/cuts { BoardAccount, board_name }
 import /site/src/rules/lengths { in_feet }
 import /site/src/stocking
@@ -9,17 +9,14 @@ import /site/src/stocking
 pub view LengthEditor(account: BoardAccount) {
   var is_open = false
 
-  <button
+  <PlanButton
+    subject={:board(account.id)}
     class="link small screen-only"
     aria-label="Correct its length, board {board_name(account.id)}"
-    data-part-of-plan=""
-    on.click={
-      measuring.take_effect()
-      @is_open = true
-    }
+    on.press={@is_open = true}
   >
     "Correct its length"
-  </button>
+  </PlanButton>
   if @is_open {
     <LengthDialog account={account} on.close={@is_open = false}/>
   }

@@ -2,6 +2,7 @@
 import icons { Icon }
 import /site/src/job
 import /site/src/laying
+import /site/src/pressing { PlanButton }
 import /site/src/rules/choices { Choice, Kind, Outcome }
 import /site/src/rules/cuts { wood_name }
 import /site/src/rules/lengths { in_feet }
@@ -57,13 +58,13 @@ view Shelf(kind: Kind, empty: Str) {
 }
 
 view WoodButton(choice: Choice) {
-  <button
+  <PlanButton
+    subject={:selected}
     class="plain wood {origin_of(choice).name}"
     aria-label={label(choice)}
     aria-describedby="marks-{choice.kind.name}-{choice.length} outcome-{choice.kind.name}-{choice.length}"
-    data-part-of-plan=""
     disabled={choice.outcome is none}
-    on.click={laying.pick(choice)}
+    on.press={laying.pick(choice)}
     on.pointermove={if not event.touch { selection.point_at(choice.source) }}
     on.pointerleave={selection.point_at(none)}
     on.focus={selection.point_at(choice.source)}
@@ -87,7 +88,7 @@ view WoodButton(choice: Choice) {
     <span class="bar" style.width="{choice.length * 100 / @longest}%">
       <span style.width="{(choice.outcome?.length else 0) * 100 / choice.length}%"></span>
     </span>
-  </button>
+  </PlanButton>
 }
 
 // Once sawing has started, offcuts are real, and have to be found by their marks.

@@ -2,7 +2,7 @@
 import icons { Icon }
 import /site/src/job
 import /site/src/laying
-import /site/src/measuring
+import /site/src/pressing { PlanButton }
 import /site/src/rules/cuts { Cut, wood_name }
 import /site/src/rules/deck { Span }
 import /site/src/rules/lengths { in_feet }
@@ -13,6 +13,7 @@ import /site/src/selection
 import /site/src/words
 import ./tick { Tick }
 
+// A measurement waits for a press anywhere in here, even beside a control or on a disabled one.
 pub view SelectedStretch() {
   <div class="selected-stretch" data-part-of-plan="">
     if selection.stretch is some(stretch) {
@@ -39,13 +40,14 @@ view SelectedGap(span: Span) {
   </p>
   <div class="segmented" role="group" aria-label="End to start from">
     for end in End.all {
-      <button
+      <PlanButton
+        subject={:selected}
         class="small"
         aria-pressed={selection.start == end}
-        on.click={if measuring.follow_selected() is not none { selection.start_from(end) }}
+        on.press={selection.start_from(end)}
       >
         "From the {end.name}"
-      </button>
+      </PlanButton>
     }
   </div>
 }
@@ -68,17 +70,23 @@ view MistakeControls(cut: Cut) {
   is_ripped = job.deck.is_ripped(cut.span.row)
 
   <div class="row">
-    <button
+    <PlanButton
+      subject={:cut(cut.span)}
       class="small"
       data-tip="Put it in the pile as a separate offcut"
       disabled={is_ripped}
-      on.click={sawing.take_up(cut)}
+      on.press={sawing.take_up(cut.span)}
     >
       "Take up"
-    </button>
-    <button class="small" data-tip="Write its wood off" on.click={sawing.spoil(cut)}>
+    </PlanButton>
+    <PlanButton
+      subject={:cut(cut.span)}
+      class="small"
+      data-tip="Write its wood off"
+      on.press={sawing.spoil(cut.span)}
+    >
       "Spoiled"
-    </button>
+    </PlanButton>
   </div>
   if is_ripped { <p>{words.explain(:ripped, job.deck)}</p> }
 }
@@ -87,14 +95,15 @@ view PlanningControls(span: Span) {
   <div class="controls">
     <EndMover span={span} end={:left}/>
     <EndMover span={span} end={:right}/>
-    <button
+    <PlanButton
+      subject={:selected}
       class="icon small"
       aria-label="Remove"
       data-tip="Remove"
-      on.click={laying.remove_selected()}
+      on.press={laying.remove_selected()}
     >
       <Icon name={icons.trash_2}/>
-    </button>
+    </PlanButton>
   </div>
 }
 
@@ -102,22 +111,24 @@ view EndMover(span: Span, end: End) {
   joist = if end == :left { span.from } else { span.to }
 
   <div class="mover">
-    <button
+    <PlanButton
+      subject={:stretch(span)}
       class="icon small"
       aria-label="Move the {end.name} end left"
       disabled={joist == 0}
-      on.click={laying.move_end(span, joist, joist - 1)}
+      on.press={laying.move_end(span, joist, joist - 1)}
     >
       <Icon name={icons.chevron_left}/>
-    </button>
+    </PlanButton>
     <span>"{end.name} end"</span>
-    <button
+    <PlanButton
+      subject={:stretch(span)}
       class="icon small"
       aria-label="Move the {end.name} end right"
       disabled={joist == job.deck.last_joist()}
-      on.click={laying.move_end(span, joist, joist + 1)}
+      on.press={laying.move_end(span, joist, joist + 1)}
     >
       <Icon name={icons.chevron_right}/>
-    </button>
+    </PlanButton>
   </div>
 }

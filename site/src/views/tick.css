@@ -1,2 +1,2 @@
 .tick { display: flex; gap: 0.4rem; align-items: center; font-size: 0.85rem; cursor: pointer }
-input { margin: 0 }
+.tick :global(input) { margin: 0 }

@@ -1,7 +1,8 @@
 import json
 import test_tabs { BrowserTab, css, open_tab, wait }
 import ./helpers {
-  cut_rows, has_toast, news, progress, selected, show_list, tab_on_phone, tab_with_new_job,
+  cut_rows, has_toast, news, offcuts, open_prices, progress, selected, show_list, tab_on_phone,
+  tab_with_new_job,
 }
 import ./rules/cuts { every_cut }
 import ./rules/deck { Span }
@@ -173,6 +174,68 @@ test "a measurement that's refused leaves the press to act on the deck as it was
   tab.click("Piece 9 is cut")
   expect has_toast(tab, "Deck length has to be") and tab.value("Deck length") == "24'"
   expect news(tab) == "#9 is cut, which makes 1 of 21."
+}
+
+test "a measurement that's typed and left counts for the next pick" {
+  tab = open_tab("/")
+  tab.click("More")
+  tab.type("Saw cut", "1/2")
+  tab.click("Use 16' board")
+  expect news(tab) == `Laid 5' 4" in row 9. Board F has 10' 7 1/2" left in the pile.`
+}
+
+test "a measurement that's typed and left doesn't send the next pick to another row" {
+  tab = open_tab("/")
+  tab.click("More")
+  tab.click("Gap: Row 20, joists 1 to 19")
+  tab.type("Saw cut", "1/4")
+  tab.click("Use 12' board")
+  expect news(tab) == "Laid 12' in row 20. Board U is used up."
+}
+
+// With no saw cut, a scrap becomes an offcut, which pushes the store down the panel.
+test "a click isn't lost when the measurement that it leaves moves its button" {
+  tab = open_tab("/")
+  tab.click("Stagger")
+  tab.click("More")
+  tab.type("Saw cut", "0")
+  open_prices(tab)
+  expect tab.is_visible("Price for 8'") and offcuts(tab).has(`2' 8"`)
+}
+
+test "whichever button a typed measurement moves, the click reaches it" {
+  set_time_limit(120s)
+
+  (width, is_finger) = each((1280, false), (390, false), (390, true))
+  tab = open_tab("/")
+  tab.resize(width, 2400)
+  tab.click("Gap: Row 10, joists 1 to 19")
+
+  // This takes up every piece, which changes the pile, the flags, the figures and the news.
+  tab.type("Joist spacing", "12")
+  (button, outcome) = each(
+    ("Use 8' board", "Piece: Row 10, joists 1 to 9"),
+    ("Add or remove", "Board length"),
+    ("Lengths and prices", "Price for 8'"),
+    (css("[role=tab]", text: "Shopping list"), "Copy the list"),
+  )
+  if is_finger { tab.tap(button) } else { tab.click(button) }
+  expect tab.is_visible(outcome) and tab.value("Joist spacing") == `12"`
+}
+
+test "a tick lands even if a typed measurement moves the cut list" {
+  tab = open_tab("/")
+  tab.resize(1280, 2400)
+  tab.type("Deck width", "3")
+  if each(false, true) { tab.tap("Piece 1 is cut") } else { tab.click("Piece 1 is cut") }
+  expect tab.is_checked("Piece 1 is cut") and tab.value("Deck width") == "3'"
+}
+
+test "a press that's dragged off a tick doesn't tick it" {
+  tab = open_tab("/")
+  tab.resize(1280, 2400)
+  tab.drag("Piece 1 is cut", "Piece 3 is cut")
+  expect not tab.is_checked("Piece 1 is cut") and tab.is_disabled("Undo")
 }
 
 // The last three are pressed in the panel, once their piece or gap has been selected.
