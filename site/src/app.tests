@@ -1,5 +1,7 @@
 import test_tabs { css, open_tab }
-import ./helpers { figure, news, selected, show_list }
+import ./helpers {
+  add_boards, cut_rows, figure, fill_in, news, selected, show_list, tab_with_new_job,
+}
 
 with test_tabs
 
@@ -48,4 +50,31 @@ test "clicking and typing at random breaks nothing" {
   set_time_limit(120s)
   tab = open_tab("/")
   tab.run_random_steps(80)
+}
+
+test "README.md's first job goes as it's shown there" {
+  tab = tab_with_new_job()
+  fill_in(tab, "Deck length", "16")
+  fill_in(tab, "Deck width", `1' 4 3/4"`)
+  add_boards(tab, 2, "12")
+  for _ in 0..2 { tab.click("Use 12' board") }
+  expect news(tab) == `Laid 4' in row 1. Board B has 7' 11 7/8" left in the pile.`
+
+  tab.click("Fill the rest")
+  expect news(tab) == "Laid 3 pieces. The deck is covered."
+  expect cut_rows(tab) == [
+    `#1 | A (12') | 12' (144") | 1 | 1 to 10 | Use its full length`,
+    `#2 | B (12') | 4' (48") | 1 | 10 to 13 | Cut #3 from the offcut`,
+    `#3 | B (12') | 6' 8" (80") | 2 | 1 to 6 | 1' 3 3/4" is left over`,
+    `#4 | C (new 10') | 9' 4" (112") | 2 | 6 to 13 | 7 7/8" is left over`,
+    `#5 | D (new 16') | 16' (192") | 3 | 1 to 13 | Use its full length`,
+  ]
+
+  show_list(tab, "Shopping list")
+  expect tab.texts(css(".total")) == ["$37.50"]
+  expect tab.texts(css(".shopping-table tbody td")).chunks(5).map(row => row.join(" | ")) == [
+    `10' deck board, 5 1/2" wide | 1 | $14.50 | $14.50 | Mark as C`,
+    `16' deck board, 5 1/2" wide | 1 | $23.00 | $23.00 | Mark as D`,
+    "Deck screw | 82 |  |  | Two wherever a piece is on a joist",
+  ]
 }
